@@ -1,0 +1,3 @@
+// A tabletop soccer arena for byte-programmed players. README.md describes the game.
+
+pub module
