@@ -1,0 +1,81 @@
+// Fixed-point lengths, angles and vectors.
+//
+// Everything here rounds toward zero, and never down. So turning the table around turns every
+// answer around exactly, and neither team gains from the rounding.
+
+import arrays
+import math { tau }
+
+pub const cm = 128  // Lengths are counted in 128ths of a centimeter.
+
+// The limit is more than the table's length, and small enough to square a product of two lengths.
+pub type Length = Int where -256 * cm <= it <= 256 * cm
+
+// A place, measured from the center spot, or a movement.
+pub data Vector { x: Length = 0, y: Length = 0 }
+
+// A direction in 256ths of a turn, counterclockwise from the x axis.
+pub type Angle = u8
+
+pub const half_turn: Angle = 128
+
+const sine_scale = 1 << 14
+
+type Sine = Int where -sine_scale <= it <= sine_scale
+
+const sines: [Sine; 256] =
+  arrays.filled_by(i => { rounded(F64(sine_scale) * (tau * F64(i) / 256.0).sin()) })
+
+// The angles whose tangents are 0, 1/256, 2/256 and so on up to 1.
+const arctangents: [u8; 257] =
+  arrays.filled_by(i => { u8(rounded(F64(i).atan2(256.0) * 256.0 / tau)) })
+
+fn rounded(x: F64) -> Int { x.round().to_int() else panic("a table's entries are small") }
+
+pub fn Vector.plus(self, other: Vector) -> Vector { Vector { x: @x + other.x, y: @y + other.y } }
+
+pub fn Vector.minus(self, other: Vector) -> Vector { Vector { x: @x - other.x, y: @y - other.y } }
+
+pub fn Vector.opposite(self) -> Vector { Vector { x: -@x, y: -@y } }
+
+pub fn Vector.scaled(self, times: Int, over: Int) -> Vector {
+  require over > 0
+
+  Vector { x: @x * times / over, y: @y * times / over }
+}
+
+pub fn Vector.dot(self, other: Vector) -> Int { @x * other.x + @y * other.y }
+
+// This is positive when `other` points to the left of `self`.
+pub fn Vector.cross(self, other: Vector) -> Int { @x * other.y - @y * other.x }
+
+pub fn Vector.length_squared(self) -> Int { @x * @x + @y * @y }
+
+pub fn Vector.length(self) -> Int { @length_squared().isqrt() }
+
+pub fn Vector.is_shorter_than(self, limit: Length) -> Bool { @length_squared() < limit * limit }
+
+// Returns the vector that points along `angle`. A negative length points the other way.
+pub fn toward(angle: Angle, length: Length) -> Vector {
+  Vector { x: sines[angle +% 64] * length / sine_scale, y: sines[angle] * length / sine_scale }
+}
+
+// Returns the vector's direction, to within two thirds of a step. The zero vector's is 0.
+pub fn Vector.angle(self) -> Angle {
+  across = @x.abs()
+  up = @y.abs()
+  if across == 0 and up == 0 { return 0 }
+
+  in_quadrant = if up <= across { arctangent(up, across) } else { 64 -% arctangent(across, up) }
+  in_half = if @x < 0 { half_turn -% in_quadrant } else { in_quadrant }
+  if @y < 0 { 0 -% in_half } else { in_half }
+}
+
+fn arctangent(rise: Length, run: Length) -> Angle {
+  require 0 <= rise <= run, run > 0
+
+  arctangents[(rise * 256 + run / 2) / run]
+}
+
+// Returns the shortest turn from one direction to another. A turn to the left is positive.
+pub fn swing(from: Angle, to: Angle) -> i8 { i8.wrap(to -% from) }
