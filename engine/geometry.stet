@@ -55,6 +55,11 @@ pub fn Vector.length(self) -> Int { @length_squared().isqrt() }
 
 pub fn Vector.is_shorter_than(self, limit: Length) -> Bool { @length_squared() < limit * limit }
 
+// Shortens the vector, if it has to, so that it's no longer than `limit`.
+pub fn Vector.limited_to(self, limit: Length) -> Vector {
+  if @length_squared() <= limit * limit { self } else { @scaled(limit, @length() + 1) }
+}
+
 // Returns the vector that points along `angle`. A negative length points the other way.
 pub fn toward(angle: Angle, length: Length) -> Vector {
   Vector { x: sines[angle +% 64] * length / sine_scale, y: sines[angle] * length / sine_scale }

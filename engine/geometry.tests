@@ -35,3 +35,7 @@ test "half a turn reverses a vector exactly" (length: Length) {
 test "a reversed vector's angle is exactly half a turn away" (v: Vector) {
   if v != Vector {} { expect v.opposite().angle() == v.angle() +% half_turn }
 }
+
+test "a limited vector is within its limit" (v: Vector, limit: u8) {
+  expect v.limited_to(limit).length_squared() <= Int(limit) * limit
+}
