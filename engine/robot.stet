@@ -1,0 +1,108 @@
+// A player's body: its wheels, its camera's mount and its kicker.
+
+import ./ball { top_speed }
+import ./geometry { Angle, Vector, cm, swing, toward }
+import ./pitch { ball_radius, goal_line, player_count, rim_width, robot_radius, side_board }
+
+// What the motors can do in one tick.
+const full_speed = 3 * cm
+const max_acceleration = 3 * cm / 4
+const max_turn = 12
+const max_camera_turn = 24
+
+pub const recharge_ticks = 30  // The shortest time from one kick to the next.
+
+const kicker_reach = robot_radius + ball_radius + 3 * cm
+
+// Pushing two robots apart may push one into a third, so that's repeated. Their bumpers give way
+// for whatever overlap is left.
+const shoving_rounds = 3
+
+// What a program asks of its robot for the next tick.
+pub data Orders {
+  drive: Int where -100 <= it <= 100 = 0,  // A percentage of full speed.
+  turn: i8 = 0,                            // The body turns toward this bearing,
+  look: i8 = 0,                            // and the camera toward this one.
+  kick: Int where 0 <= it <= 100 = 0,      // A percentage of full power, or 0 not to kick.
+  say: u8? = none,
+}
+
+pub data Robot {
+  at: Vector,
+  heading: Angle,
+  camera: Angle,  // Like the heading, this is measured on the table, and not from the body.
+  speed: Int where -full_speed <= it <= full_speed = 0,
+  recharge: Int where 0 <= it < recharge_ticks = 0,  // The ticks to wait before the next kick.
+  has_kicked: Bool = false,  // Whether the kicker fired in the last tick, even if it missed.
+  is_bumping: Bool = false,  // Whether another robot or the rim stopped it in the last tick.
+}
+
+pub type Robots = [Robot; player_count]
+
+// Says whether the ball is close, and within 45° of straight ahead.
+pub fn Robot.can_reach(self, ball: Vector) -> Bool {
+  offset = ball.minus(@at)
+  if not offset.is_shorter_than(kicker_reach) { return false }
+
+  ahead = toward(@heading, kicker_reach)
+  ahead.dot(offset) > ahead.cross(offset).abs()
+}
+
+// Fires the kicker if it's asked to and is charged, and otherwise recharges it for a tick.
+pub fn Robot.work_kicker(edit self, is_asked: Bool) {
+  @has_kicked = is_asked and @recharge == 0
+  @recharge = if @has_kicked { recharge_ticks - 1 } else { max(@recharge - 1, 0) }
+}
+
+// Returns the velocity that this tick's kick, if there was one, adds to the ball.
+pub fn Robot.impulse(self, orders: Orders, ball: Vector) -> Vector {
+  if not @has_kicked or not @can_reach(ball) { return Vector {} }
+
+  toward(@heading, top_speed * orders.kick / 100)
+}
+
+// Turns and drives for one tick, as if nothing were in the way.
+pub fn Robot.drive(edit self, orders: Orders) {
+  // The camera keeps its direction while the body turns beneath it.
+  camera_turn = swing(@camera, @heading +% u8.wrap(orders.look))
+  @camera = @camera +% u8.wrap(camera_turn.clamp(-max_camera_turn, max_camera_turn))
+  @heading = @heading +% u8.wrap(orders.turn.clamp(-max_turn, max_turn))
+
+  wanted_speed = full_speed * orders.drive / 100
+  @speed = wanted_speed.clamp(@speed - max_acceleration, @speed + max_acceleration)
+  @is_bumping = false
+  @move_by(toward(@heading, @speed))
+}
+
+fn Robot.move_by(edit self, step: Vector) {
+  max_x = goal_line - rim_width - robot_radius
+  max_y = side_board - rim_width - robot_radius
+  wanted = @at.plus(step)
+  @at = Vector { x: wanted.x.clamp(-max_x, max_x), y: wanted.y.clamp(-max_y, max_y) }
+  if @at != wanted { @is_bumping = true }
+}
+
+// Pushes apart the robots that have driven into each other.
+pub fn shove(edit robots: Robots) {
+  for _ in 0..shoving_rounds {
+    // All the pushes are worked out before anyone moves, so that nobody gains by being first.
+    var pushes = [Vector {}; player_count], is_crowded = false
+    for a in 0..player_count {
+      for b in a + 1..player_count {
+        apart = robots[a].at.minus(robots[b].at)
+        if not apart.is_shorter_than(2 * robot_radius) or apart == Vector {} { continue }
+
+        distance = apart.length()
+        push = apart.scaled(robot_radius - distance / 2 + 1, distance)
+        pushes[a] = pushes[a].plus(push)
+        pushes[b] = pushes[b].minus(push)
+        robots[a].is_bumping = true
+        robots[b].is_bumping = true
+        is_crowded = true
+      }
+    }
+
+    if not is_crowded { return }
+    for player in 0..player_count { robots[player].move_by(pushes[player]) }
+  }
+}
