@@ -1,0 +1,43 @@
+test "an instruction is an operation, a target and two operands" {
+  // turn = ball_bearing * -2
+  bytes: [u8] = [0x47, 38, 11, 0xfe, 0xff]
+  program = Program.from_bytes(bytes)
+  [only] = program.instructions() else panic("there's one instruction")
+  expect only.operation == :multiply and only.target == Int(Cell.turn)
+  expect only.left.cell == Int(Cell.ball_bearing) and only.right.number == -2
+  expect program.bytes() == bytes
+}
+
+expect Program.from_bytes([]) == Program.empty()
+expect Program.from_bytes([5]) fails BadBytes { offset: 0, fault: :cut_short }
+expect Program.from_bytes([0x45, 64, 1, 0]) fails BadBytes { offset: 0, fault: :cut_short }
+expect Program.from_bytes([19, 64, 1, 1]) fails BadBytes { offset: 0, fault: :unknown_operation }
+expect Program.from_bytes([0, 0, 0, 0, 5, 64, 1]) fails BadBytes { offset: 4, fault: :cut_short }
+
+test "a program can't read outside its own cells" {
+  expect Program.from_bytes([5, 64, 1, each(42, 63, 128, 255)]) fails BadBytes {
+    offset: 0,
+    fault: :unknown_cell,
+  }
+}
+
+test "a program can't write to a sensor" {
+  expect Program.from_bytes([5, each(0, 1, 36, 42, 128), 1, 1]) fails BadBytes {
+    offset: 0,
+    fault: :unwritable_cell,
+  }
+}
+
+test "a program has room for 256 instructions" {
+  expect Program.from_bytes(List.filled(4 * 256, u8(0))).instructions().size == 256
+  expect Program.from_bytes(List.filled(4 * 257, u8(0))) fails BadBytes {
+    offset: 1024,
+    fault: :too_long,
+  }
+}
+
+test "a program comes back from its bytes" (instructions: List<Instruction>) {
+  var program = Program.empty()
+  for instruction in instructions { _ = program.add(instruction) }
+  expect Program.from_bytes(program.bytes()) == program
+}
