@@ -1,0 +1,57 @@
+fn complaint(source: Str) -> Text {
+  _ = assemble(source) catch e { return "{e}" }
+  "none"
+}
+
+test "each line becomes one instruction" {
+  source = """
+    # Labels and comments take no room.
+    top:
+      if ball_distance > 300 goto done  # This is stored as 300 < ball_distance.
+      count = count + 1
+      turn = min(count, -2)
+      goto top
+    done:
+      end
+    """
+
+  expect assemble(source).bytes() == [
+    0x83, 4, 44, 1, 12,
+    0x45, 64, 64, 1, 0,
+    0x4c, 38, 64, 0xfe, 0xff,
+    0xc1, 0, 0, 0, 0, 0,
+    0xc0, 0, 0, 0, 0, 0,
+  ]
+}
+
+test complaint {
+  ""                               => "none"
+  "drive = later\r\nlater = 3\r\n" => "none"
+  "drive=1"                        => "line 1: this isn't an instruction (are there spaces around each sign?)"
+  "a = add(1, 2)"                  => "line 1: this isn't an instruction (are there spaces around each sign?)"
+  "\n\nturn = bal_bearing"         => "line 3: bal_bearing isn't a sensor, and no line sets it"
+  "ball_seen = 1"                  => "line 1: ball_seen is a sensor, so it can't be set"
+  "a = 32768"                      => "line 1: 32768 isn't a whole number from -32768 to 32767"
+  "a = -x"                         => "line 1: -x isn't a whole number from -32768 to 32767"
+  "2 = 1"                          => "line 1: 2 isn't a name"
+  ":"                              => "line 1:  isn't a name"
+  "goto away"                      => "line 1: there's no label away"
+  "a:\nend\na:"                    => "line 3: there's already a label a"
+}
+
+test "a program has room for 64 variables" {
+  lines = List.filled_by(65, i => "v{i} = 1")
+  expect complaint(lines[..64].join("\n")) == "none"
+  expect complaint(lines.join("\n")) == "line 65: a program has at most 64 variables"
+}
+
+test "a program has room for 256 instructions" {
+  expect complaint("end\n".repeat(256)) == "none"
+  expect complaint("end\n".repeat(257)) == "line 257: a program has at most 256 instructions"
+}
+
+test "a jump can't reach past the 256th instruction" {
+  expect complaint("goto out\n" + "end\n".repeat(254) + "out:") == "none"
+  expect complaint("goto out\n" + "end\n".repeat(255) + "out:")
+    == "line 1: out is past the last instruction that a jump can reach"
+}
