@@ -1,0 +1,66 @@
+// The referee, who lines up the players, gives goals and restarts a game that has got stuck.
+
+import random
+
+import ./geometry { Vector, cm }
+import ./pitch { Side, player_count, scorer, shirt_of, side_of, team_size }
+import ./robot { Robot, Robots }
+
+// The ball is stuck if it stays this close to one place for this long.
+const stuck_distance = 20 * cm
+const stuck_ticks = 100
+
+// Where each shirt starts, as its own team sees the table.
+const formation: [Vector; team_size] = [
+  Vector { x: -100 * cm },
+  Vector { x: -40 * cm, y: 25 * cm },
+  Vector { x: -40 * cm, y: -25 * cm },
+]
+
+// After a goal, this player of the team that let it in starts nearer to the ball.
+const taker_shirt = 2
+const taker_place = Vector { x: -20 * cm }
+
+// Players are put down up to this far from their marks, so that kickoffs don't repeat themselves.
+const scatter = 5 * cm
+
+// What the referee made of a tick. The tick after a goal or a stuck ball is a kickoff.
+pub type Ruling = kickoff | play_on | goal(Side) | stuck
+
+pub fn Ruling.stops_play(self) -> Bool { self is :goal(_) | :stuck }
+
+pub type Referee { rng: random.Rng, last_progress: Vector = Vector {}, idle_ticks: Size = 0 }
+
+pub fn Referee.new(seed: Int) -> Referee { Referee { rng: random.new(seed) } }
+
+// Puts the robots in their places for a kickoff. Their kickers go on recharging as they were.
+pub fn Referee.line_up(edit self, edit robots: Robots, after: Ruling) {
+  @last_progress = Vector {}
+  @idle_ticks = 0
+  for player in 0..player_count {
+    side = side_of(player)
+    is_taker = after == :goal(side.other()) and shirt_of(player) == taker_shirt
+    mark = if is_taker { taker_place } else { formation[shirt_of(player) - 1] }
+    slip = Vector { x: @rng.between(-scatter, scatter), y: @rng.between(-scatter, scatter) }
+    robots[player] = Robot {
+      at: side.view(mark.plus(slip)),
+      heading: side.attack,
+      camera: side.attack,
+      recharge: robots[player].recharge,
+    }
+  }
+}
+
+// Rules on a tick of play, given where the ball stopped.
+pub fn Referee.rule(edit self, ball: Vector) -> Ruling {
+  if scorer(ball) is some(side) { return :goal(side) }
+
+  if ball.minus(@last_progress).is_shorter_than(stuck_distance) {
+    @idle_ticks += 1
+  } else {
+    @last_progress = ball
+    @idle_ticks = 0
+  }
+
+  if @idle_ticks >= stuck_ticks { :stuck } else { :play_on }
+}

@@ -1,0 +1,44 @@
+fn lined_up(seed: Int, after: Ruling) -> Robots {
+  var robots = [Robot { at: Vector {}, heading: 9, camera: 9, speed: 5, recharge: 7 }; player_count]
+  var referee = Referee.new(seed)
+  referee.line_up(edit robots, after)
+  robots
+}
+
+test "players start apart, in their own half, facing the other goal" (seed: Int, after: Ruling) {
+  robots = lined_up(seed, after)
+  for player, robot in robots {
+    side = side_of(player)
+    expect side.view(robot.at).x <= -15 * cm and robot.heading == side.attack
+    expect robot.speed == 0 and robot.recharge == 7
+    for other in robots[..player] { expect not other.at.minus(robot.at).is_shorter_than(14 * cm) }
+  }
+}
+
+test "the team that let in a goal starts nearest to the ball" (seed: Int, scored: Side) {
+  nearest = lined_up(seed, :goal(scored)).find_min_by(robot => robot.at.length())
+  expect nearest == scored.other().player(2)
+}
+
+expect lined_up(1, :kickoff) == lined_up(1, :kickoff)
+expect lined_up(1, :kickoff) != lined_up(2, :kickoff)
+
+test "a ball that goes nowhere for 100 ticks is stuck" {
+  var referee = Referee.new(0)
+  for tick in 1..100 {
+    expect referee.rule(Vector { y: tick % 20 * cm }) == :play_on
+  }
+
+  expect referee.rule(Vector {}) == :stuck
+}
+
+test "a ball that keeps moving is never stuck" {
+  var referee = Referee.new(0)
+  for tick in 0..400 { expect referee.rule(Vector { x: tick * cm / 4 }) == :play_on }
+}
+
+test "a goal at the last moment beats a stuck ball" {
+  var referee = Referee.new(0)
+  for _ in 0..100 { expect referee.rule(Vector { x: -120 * cm }) == :play_on }
+  expect referee.rule(Vector { x: -123 * cm }) == :goal(:away)
+}
