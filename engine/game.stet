@@ -1,0 +1,144 @@
+// A match, in which the programs, the physics and the referee advance together.
+
+import arrays
+
+import ./ball { Ball, Disc, Path }
+import ./geometry { Vector }
+import ./machine { Thought, think }
+import ./pitch { Side, player_count, side_of, team_size }
+import ./program { Program }
+import ./referee { Referee, Ruling }
+import ./robot { Robot, Robots, shove }
+import ./senses { Calls, Senses, sense }
+
+pub const ticks_per_second = 20
+pub const standard_ticks = 3 * 60 * ticks_per_second
+
+pub data Team { name: Text, programs: [Program; team_size] }  // The programs are by shirt.
+
+pub data Score { home: Size = 0, away: Size = 0 }
+
+// A match at the end of one tick. The last three fields are indexed by `side.player(shirt)`.
+pub data Frame {
+  tick: Size,
+  score: Score,
+  ruling: Ruling,
+  ball: Ball,
+  ball_path: Path,  // How the ball got here from the frame before.
+  robots: Robots,
+  senses: [Senses; player_count],     // What each player can tell about this frame.
+  thoughts: [Thought; player_count],  // What it remembers, and what it has decided to do next.
+}
+
+// A Match owns no memory, so a copy of one is a cheap snapshot that can be played on separately.
+pub type Match {
+  programs: [Program; player_count],
+  referee: Referee,
+  pub readonly ticks: Size,
+  pub readonly frame: Frame,
+}
+
+// Returns a match at its first kickoff. The same teams and seed always play the same match.
+pub fn Match.new(home: Team, away: Team, seed: Int = 0, ticks: Size = standard_ticks) -> Match {
+  programs: [Program; player_count] = arrays.filled_by(player => {
+    if player < team_size { home.programs[player] } else { away.programs[player - team_size] }
+  })
+
+  var referee = Referee.new(seed)
+  var robots = [Robot { at: Vector {}, heading: 0, camera: 0 }; player_count]
+  referee.line_up(edit robots, after: :kickoff)
+  Match { programs, referee, ticks, frame: first_frame(programs, robots) }
+}
+
+fn first_frame(programs: [Program; player_count], robots: Robots) -> Frame {
+  ball = Ball.new(Vector {})
+  senses: [Senses; player_count] = arrays.filled_by(player => {
+    sense(player, robots, ball.at, [none; team_size], is_kickoff: true)
+  })
+
+  Frame {
+    tick: 0,
+    score: Score {},
+    ruling: :kickoff,
+    ball,
+    ball_path: Path.at_rest(ball.at),
+    robots,
+    senses,
+    thoughts: arrays.filled_by(
+      player => think(programs[player], Thought {}.memory, senses[player])
+    ),
+  }
+}
+
+pub fn Match.is_over(self) -> Bool { @frame.tick >= @ticks }
+
+// Plays one tick. The robots carry out their orders, the referee rules, and then each player senses
+// the result and decides what to do next.
+pub fn Match.step(edit self) {
+  require not @is_over()
+
+  @frame.tick += 1
+  if @frame.ruling.stops_play() {
+    @frame.kick_off(edit @referee)
+  } else {
+    @frame.play(edit @referee)
+  }
+
+  @frame.consult(@programs)
+}
+
+// Plays the rest of the match.
+pub fn Match.finish(edit self) -> Score {
+  while not @is_over() { @step() }
+  @frame.score
+}
+
+fn Frame.kick_off(edit self, edit referee: Referee) {
+  for edit robot in @robots { robot.work_kicker(is_asked: false) }
+  referee.line_up(edit @robots, after: @ruling)
+  @ball = Ball.new(Vector {})
+  @ball_path = Path.at_rest(@ball.at)
+  @ruling = :kickoff
+}
+
+fn Frame.play(edit self, edit referee: Referee) {
+  starts = arrays.map(@robots, robot => robot.at)
+
+  // A kick comes before any movement, so it goes where the player was aiming. Kicks in the same
+  // tick add up, and nobody's comes first.
+  var kicks = Vector {}
+  for player in 0..player_count {
+    orders = @thoughts[player].orders
+    edit robot = @robots[player]
+    robot.work_kicker(is_asked: orders.kick > 0)
+    kicks = kicks.plus(robot.impulse(orders, @ball.at))
+    robot.drive(orders)
+  }
+
+  shove(edit @robots)
+  discs: [Disc; player_count] = arrays.filled_by(player => {
+    Disc { at: @robots[player].at, velocity: @robots[player].at.minus(starts[player]) }
+  })
+
+  @ball.push(kicks)
+  @ball_path = @ball.roll(discs)
+  @ruling = referee.rule(@ball.at)
+  if @ruling == :goal(:home) { @score.home += 1 }
+  if @ruling == :goal(:away) { @score.away += 1 }
+}
+
+fn Frame.consult(edit self, programs: [Program; player_count]) {
+  // The radios are read before anyone thinks. Otherwise a later shirt would hear an earlier one in
+  // the same tick.
+  home_calls = @calls_of(:home)
+  away_calls = @calls_of(:away)
+  for player in 0..player_count {
+    calls = if side_of(player) == :home { home_calls } else { away_calls }
+    @senses[player] = sense(player, @robots, @ball.at, calls, is_kickoff: @ruling == :kickoff)
+    @thoughts[player] = think(programs[player], @thoughts[player].memory, @senses[player])
+  }
+}
+
+fn Frame.calls_of(self, side: Side) -> Calls {
+  arrays.filled_by(i => @thoughts[side.player(i + 1)].orders.say)
+}

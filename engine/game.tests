@@ -1,0 +1,106 @@
+import ./geometry { cm }
+import ./helpers { chaser, team_of }
+import ./pitch { shirt_of }
+
+fn idle_match(ticks: Size) -> Match { Match.new(team_of(""), team_of(""), ticks: ticks) }
+
+fn Match.shoot(edit self, from: Vector, velocity: Vector) {
+  @frame.ball = Ball.new(from)
+  @frame.ball.push(velocity)
+}
+
+test "a goal between ticks counts once, and a kickoff follows" {
+  var game = idle_match(ticks: 10)
+  game.shoot(Vector { x: -120 * cm }, Vector { x: -12 * cm })
+  game.step()
+  expect game.frame.ruling == :goal(:away) and game.frame.score == Score { away: 1 }
+
+  game.step()
+  expect game.frame.ruling == :kickoff and game.frame.ball.at == Vector {}
+  expect game.frame.senses.all(senses => senses.hears_whistle)
+  expect game.finish() == Score { away: 1 } and game.frame.tick == 10
+}
+
+test "a goal in the last tick counts" {
+  var game = idle_match(ticks: 1)
+  game.shoot(Vector { x: 120 * cm }, Vector { x: 12 * cm })
+  expect game.finish() == Score { home: 1 }
+}
+
+test "a match of no ticks is a draw" {
+  var game = idle_match(ticks: 0)
+  expect game.is_over() and game.finish() == Score {}
+}
+
+test "teams that stand still get a new kickoff, and no goals" {
+  var game = idle_match(ticks: 101)
+  expect game.finish() == Score {} and game.frame.ruling == :kickoff
+}
+
+test "a byte is heard in the next tick only, and by teammates only" {
+  caller = "if shirt != 1 goto out\nif done == 1 goto out\nsay = 42\ndone = 1\nout:"
+  var game = Match.new(team_of(caller), team_of(""))
+  var heard = List<(Int, Int, u8)>()
+  for _ in 0..4 {
+    for player, senses in game.frame.senses {
+      for byte in senses.heard.filter_map(byte => byte) {
+        heard.push((game.frame.tick, player, byte))
+      }
+    }
+
+    game.step()
+  }
+
+  expect heard == [(1, 1, 42), (1, 2, 42)]
+}
+
+test "six players who all talk and kick keep to the rules" (seed: Int) {
+  var game = Match.new(team_of(chaser), team_of(chaser), seed, ticks: 200)
+  var last_kicks = [-100; player_count]
+  while not game.is_over() {
+    before = copy game.frame
+    game.step()
+    for player in 0..player_count {
+      for other in 0..player_count {
+        if side_of(other) != side_of(player) { continue }
+
+        said = if other == player { none } else { before.thoughts[other].orders.say }
+        expect game.frame.senses[player].heard[shirt_of(other) - 1] == said
+      }
+
+      if game.frame.robots[player].has_kicked {
+        expect game.frame.tick - last_kicks[player] >= 30
+        last_kicks[player] = game.frame.tick
+      }
+    }
+  }
+
+  expect last_kicks.any(tick => tick > 0)
+}
+
+// Returns the same robots with the teams changing ends.
+fn turned_around(robots: Robots) -> Robots {
+  arrays.filled_by(player => {
+    robot = robots[(player + team_size) % player_count]
+    Robot {
+      ..robot,
+      at: robot.at.opposite(),
+      heading: robot.heading +% 128,
+      camera: robot.camera +% 128,
+    }
+  })
+}
+
+test "changing ends changes nothing, up to the next kickoff" (seed: Int) {
+  fast = team_of(chaser)
+  slow = team_of(chaser + "\ndrive = drive / 2")
+  var game = Match.new(fast, slow, seed, ticks: 200), twin = Match.new(slow, fast, seed)
+  twin.frame = first_frame(twin.programs, turned_around(game.frame.robots))
+  while not game.is_over() and not game.frame.ruling.stops_play() {
+    game.step()
+    twin.step()
+    expect twin.frame.robots == turned_around(game.frame.robots)
+    expect twin.frame.ball.at == game.frame.ball.at.opposite()
+    expect twin.frame.score == Score { home: game.frame.score.away, away: game.frame.score.home }
+  }
+}
