@@ -93,6 +93,24 @@ pub fn Match.finish(edit self) -> Score {
   @frame.score
 }
 
+// Plays the rest of the match, and returns this frame and all the later ones. Their memory is
+// allocated once, before the first tick.
+pub fn Match.record(edit self) -> List<Frame> {
+  var frames = List.filled(@ticks - @frame.tick + 1, @frame)
+  @record_into(edit frames[1..])
+  frames
+}
+
+// Plays one tick for each of `frames`, and stores its frame there.
+pub fn Match.record_into(edit self, edit frames: [Frame]) {
+  require frames.size <= @ticks - @frame.tick
+
+  for edit frame in frames {
+    @step()
+    frame = @frame
+  }
+}
+
 fn Frame.kick_off(edit self, edit referee: Referee) {
   for edit robot in @robots { robot.work_kicker(is_asked: false) }
   referee.line_up(edit @robots, after: @ruling)

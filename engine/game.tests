@@ -104,3 +104,30 @@ test "changing ends changes nothing, up to the next kickoff" (seed: Int) {
     expect twin.frame.score == Score { home: game.frame.score.away, away: game.frame.score.home }
   }
 }
+
+test "a recording has every frame of the match that's played without one" (seed: Int) {
+  var game = Match.new(team_of(chaser), team_of(chaser), seed, ticks: 60)
+  var recorded = copy game
+  frames = recorded.record()
+  expect frames.size == 61 and recorded.is_over()
+  for frame in frames {
+    expect frame == game.frame
+    if not game.is_over() { game.step() }
+  }
+}
+
+test "a recording shows all that each player went by" (seed: Int) {
+  team = team_of(chaser)
+  var game = Match.new(team, team, seed, ticks: 120)
+  frames = game.record()
+
+  // Away from the table, the same senses lead to the same thoughts.
+  for player in 0..player_count {
+    var memory = Thought {}.memory
+    for frame in frames {
+      thought = think(team.programs[shirt_of(player) - 1], memory, frame.senses[player])
+      expect thought == frame.thoughts[player]
+      memory = thought.memory
+    }
+  }
+}
