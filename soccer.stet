@@ -1,3 +1,67 @@
-// A tabletop soccer arena for byte-programmed players. README.md describes the game.
+// A tabletop soccer arena for byte-programmed players. README.md describes the game, and
+// PROGRAMS.md how to write a player.
 
 pub module
+
+import ./engine/assembler
+import ./engine/ball
+import ./engine/game
+import ./engine/geometry
+import ./engine/machine
+import ./engine/pitch
+import ./engine/program
+import ./engine/referee
+import ./engine/robot
+import ./engine/senses
+import ./engine/tournament
+
+pub type Length = geometry.Length
+
+pub type Player = pitch.Player
+
+// Entering a team.
+pub type Program = program.Program
+pub type BadBytes = program.BadBytes
+pub type ByteFault = program.ByteFault
+pub type BadSource = assembler.BadSource
+pub type SourceFault = assembler.SourceFault
+pub type Team = game.Team
+
+// Turns a program's text into a Program. `Program.from_bytes` loads one that's already in bytes.
+pub fn assemble(source: Str) -> Program fails BadSource { assembler.assemble(source) }
+
+// Playing.
+pub type Match = game.Match
+pub type Score = game.Score
+pub type Tournament = tournament.Tournament
+pub type Fixture = tournament.Fixture
+pub type Standing = tournament.Standing
+
+pub const ticks_per_second = game.ticks_per_second
+pub const standard_ticks = game.standard_ticks
+
+// What happened.
+pub type Frame = game.Frame
+pub type Ruling = referee.Ruling
+pub type Side = pitch.Side
+pub type Shirt = pitch.Shirt
+pub type Robot = robot.Robot
+pub type Ball = ball.Ball
+pub type BallPath = ball.Path
+pub type Vector = geometry.Vector
+
+// What each player knew.
+pub type Senses = senses.Senses
+pub type Sighting = senses.Sighting
+pub type Thought = machine.Thought
+pub type Orders = robot.Orders
+
+// The table's measurements, for drawing a frame. They're in a Vector's units, of which `cm` make a
+// centimeter, and the first three are distances from the center spot.
+pub const cm = geometry.cm
+pub const goal_line = pitch.goal_line
+pub const side_board = pitch.side_board
+pub const goal_post = pitch.goal_post
+pub const ball_radius = pitch.ball_radius
+pub const robot_radius = pitch.robot_radius
+pub const team_size = pitch.team_size

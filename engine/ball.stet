@@ -30,25 +30,25 @@ pub type Ball { pub readonly at: Vector, pub readonly velocity: Vector }
 // Where the ball went during one tick.
 pub type Path { corners: [Vector; max_strides + 1], strides: Int where 0 <= it <= max_strides }
 
-pub fn Path.at_rest(at: Vector) -> Path { Path { corners: [at; max_strides + 1], strides: 0 } }
+internal fn Path.at_rest(at: Vector) -> Path { Path { corners: [at; max_strides + 1], strides: 0 } }
 
 // The ball went in a straight line from each of these places to the next.
 pub fn Path.points(self) -> [Vector] { @corners[..@strides + 1] }
 
-pub fn Ball.new(at: Vector) -> Ball {
+internal fn Ball.new(at: Vector) -> Ball {
   require has_room_for_ball(at)
 
   Ball { at, velocity: Vector {} }
 }
 
 // Changes the ball's velocity, as far as its top speed allows.
-pub fn Ball.push(edit self, change: Vector) {
+internal fn Ball.push(edit self, change: Vector) {
   @velocity = @velocity.plus(change).limited_to(top_speed)
 }
 
 // Moves the ball through one tick. It stops the moment that it's in a goal, so nothing that would
 // happen later in the tick can take the goal away.
-pub fn Ball.roll(edit self, robots: [Disc]) -> Path {
+internal fn Ball.roll(edit self, robots: [Disc]) -> Path {
   claim result.points().first() == old @at and result.points().last() == @at
   claim every i in 0..result.points().size - 1 { scorer(result.points()[i]) is none }
 

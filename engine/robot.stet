@@ -49,20 +49,20 @@ pub fn Robot.can_reach(self, ball: Vector) -> Bool {
 }
 
 // Fires the kicker if it's asked to and is charged, and otherwise recharges it for a tick.
-pub fn Robot.work_kicker(edit self, is_asked: Bool) {
+internal fn Robot.work_kicker(edit self, is_asked: Bool) {
   @has_kicked = is_asked and @recharge == 0
   @recharge = if @has_kicked { recharge_ticks - 1 } else { max(@recharge - 1, 0) }
 }
 
 // Returns the velocity that this tick's kick, if there was one, adds to the ball.
-pub fn Robot.impulse(self, orders: Orders, ball: Vector) -> Vector {
+internal fn Robot.impulse(self, orders: Orders, ball: Vector) -> Vector {
   if not @has_kicked or not @can_reach(ball) { return Vector {} }
 
   toward(@heading, top_speed * orders.kick / 100)
 }
 
 // Turns and drives for one tick, as if nothing were in the way.
-pub fn Robot.drive(edit self, orders: Orders) {
+internal fn Robot.drive(edit self, orders: Orders) {
   // The camera keeps its direction while the body turns beneath it.
   camera_turn = swing(@camera, @heading +% u8.wrap(orders.look))
   @camera = @camera +% u8.wrap(camera_turn.clamp(-max_camera_turn, max_camera_turn))

@@ -1,0 +1,57 @@
+import ./helpers { chaser, team_of }
+
+fn idle_teams(count: Size) -> List<Team> { List.filled(count, team_of("")) }
+
+// Returns the table after some results, each given as two teams and their goals.
+fn table_after(results: [(Size, Size, Size, Size)]) -> List<Standing> {
+  fixtures = results.map(((home, away, home_goals, away_goals)) => {
+    Fixture { home, away, seed: 0, score: Score { home: home_goals, away: away_goals } }
+  })
+
+  Tournament { teams: idle_teams(4), fixtures, ticks: 0 }.standings()
+}
+
+fn places_after(results: [(Size, Size, Size, Size)]) -> List<(Int, Int)> {
+  table_after(results).map(row => (row.place, row.team))
+}
+
+test "every team plays every other once at each end" {
+  fixtures = Tournament.play(idle_teams(3), ticks: 1).fixtures
+  expect fixtures.map(f => (f.home, f.away)) == [(0, 1), (0, 2), (1, 0), (1, 2), (2, 0), (2, 1)]
+  expect Set.of(fixtures.map(f => f.seed)).size == 6
+}
+
+test "a tournament with too few teams has no matches" {
+  count = each(0, 1)
+  tournament = Tournament.play(idle_teams(count))
+  expect tournament.fixtures.is_empty() and tournament.standings().size == count
+}
+
+test "a win is worth three points and a draw one" {
+  best = table_after([(2, 0, 3, 1), (1, 2, 2, 2), (3, 2, 0, 1), (2, 3, 0, 4)])[0]
+  expect best.points() == 7
+  expect best
+    == Standing { team: 2, place: 1, won: 2, drawn: 1, lost: 1, goals_for: 6, goals_against: 7 }
+}
+
+test "goal difference breaks a tie, and then goals scored" {
+  expect places_after([(0, 1, 5, 4), (2, 3, 2, 0)]) == [(1, 2), (2, 0), (3, 1), (4, 3)]
+  expect places_after([(0, 1, 1, 0), (2, 3, 2, 1)]) == [(1, 2), (2, 0), (3, 3), (4, 1)]
+}
+
+test "teams that are level share a place" {
+  expect places_after([(3, 1, 1, 0), (0, 2, 1, 0)]) == [(1, 0), (1, 3), (3, 1), (3, 2)]
+}
+
+test "a replay shows the goals that were scored" {
+  teams = [team_of(chaser), team_of(""), team_of(chaser + "\ndrive = drive / 2")]
+  tournament = Tournament.play(copy teams[..], seed: each(1, 2), ticks: 600)
+  for fixture in tournament.fixtures {
+    frames = tournament.replay(fixture)
+    expect frames.size == 601 and frames[600].score == fixture.score
+    expect frames.count(frame => frame.ruling == :goal(:home)) == fixture.score.home
+    expect frames.count(frame => frame.ruling == :goal(:away)) == fixture.score.away
+  }
+
+  expect tournament.standings().sum(row => row.goals_for) > 0
+}
