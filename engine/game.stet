@@ -133,7 +133,7 @@ fn Frame.play(edit self, edit referee: Referee) {
     robot.drive(orders)
   }
 
-  shove(edit @robots)
+  shove(edit @robots, starts)
   discs: [Disc; player_count] = arrays.filled_by(player => {
     Disc { at: @robots[player].at, velocity: @robots[player].at.minus(starts[player]) }
   })

@@ -1,5 +1,7 @@
 // A player's body: its wheels, its camera's mount and its kicker.
 
+import arrays
+
 import ./ball { top_speed }
 import ./geometry { Angle, Vector, cm, swing, toward }
 import ./pitch { ball_radius, goal_line, player_count, rim_width, robot_radius, side_board }
@@ -15,8 +17,9 @@ pub const recharge_ticks = 30  // The shortest time from one kick to the next.
 const kicker_reach = robot_radius + ball_radius + 3 * cm
 
 // Pushing two robots apart may push one into a third, so that's repeated. Their bumpers give way
-// for whatever overlap is left.
+// for whatever overlap is left, as long as their centers stay `min_spacing` apart.
 const shoving_rounds = 3
+const min_spacing = 2 * robot_radius - 2 * cm
 
 // What a program asks of its robot for the next tick.
 pub data Orders {
@@ -82,8 +85,8 @@ fn Robot.move_by(edit self, step: Vector) {
   if @at != wanted { @is_bumping = true }
 }
 
-// Pushes apart the robots that have driven into each other.
-pub fn shove(edit robots: Robots) {
+// Pushes apart the robots that have driven into each other since they were at `starts`.
+pub fn shove(edit robots: Robots, starts: [Vector; player_count]) {
   for _ in 0..shoving_rounds {
     // All the pushes are worked out before anyone moves, so that nobody gains by being first.
     var pushes = [Vector {}; player_count], is_crowded = false
@@ -104,5 +107,25 @@ pub fn shove(edit robots: Robots) {
 
     if not is_crowded { return }
     for player in 0..player_count { robots[player].move_by(pushes[player]) }
+  }
+
+  undo_crushes(edit robots, starts)
+}
+
+// Robots that are jammed too tightly to be pushed apart go back to where they started, which was
+// far enough apart. That may be in another's way, but each round sends at least one more back.
+fn undo_crushes(edit robots: Robots, starts: [Vector; player_count]) {
+  for _ in 0..player_count {
+    is_crushed: [Bool; player_count] = arrays.filled_by(a => {
+      robots.count(other => other.at.minus(robots[a].at).is_shorter_than(min_spacing)) > 1
+    })
+
+    if not is_crushed.has(true) { return }
+    for player in 0..player_count {
+      if is_crushed[player] {
+        robots[player].at = starts[player]
+        robots[player].is_bumping = true
+      }
+    }
   }
 }

@@ -65,27 +65,40 @@ test "two robots that meet head on stop each other" {
   robots[0] = robot_at(-20, 0)
   robots[5] = robot_at(20, 0, heading: 128)
   for _ in 0..30 {
+    starts = arrays.map(robots, robot => robot.at)
     for player in [0, 5] { robots[player].drive(Orders { drive: 100 }) }
-    shove(edit robots)
+    shove(edit robots, starts)
   }
 
   expect robots[0].at == robots[5].at.opposite() and robots[0].at.x / cm == -7
   expect robots.map(robot => robot.is_bumping) == [true, false, false, false, false, true]
 }
 
-test "robots that all rush at one place never ride over each other" (goal: Vector) {
-  var robots = spread_out()
-  target = goal.scaled(1, 2)
+// Drives every robot at one place, and returns the closest that any two of them come.
+fn closest_in_rush(target: Vector) -> Int {
+  var robots = spread_out(), closest = 100 * cm
   for _ in 0..80 {
+    starts = arrays.map(robots, robot => robot.at)
     for edit robot in robots {
-      robot.drive(Orders { drive: 100, turn: swing(robot.heading, target.minus(robot.at).angle()) })
+      turn = swing(robot.heading, target.minus(robot.at).angle())
+      robot.drive(Orders { drive: 100, turn })
     }
 
-    shove(edit robots)
+    shove(edit robots, starts)
     for a in 0..player_count {
       for b in 0..a {
-        expect not robots[a].at.minus(robots[b].at).is_shorter_than(robot_radius)
+        closest = min(closest, robots[a].at.minus(robots[b].at).length())
       }
     }
   }
+
+  closest
+}
+
+test "robots that all rush at one place never ride over each other" (goal: Vector) {
+  expect closest_in_rush(goal.scaled(1, 2)) >= 12 * cm
+}
+
+test "six robots can't crush each other into a corner" {
+  expect closest_in_rush(Vector { x: -14977, y: 8818 }) >= 12 * cm
 }
