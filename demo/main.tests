@@ -1,0 +1,14 @@
+import system { FakeStdout }
+
+test "the demo prints a league, and what the players knew before a goal" {
+  var stdout = FakeStdout.new()
+  code = with Console = edit stdout { main() }
+  expect code == 0
+  lines = stdout.out.utf8_lossy().lines().map(line => copy line)
+
+  // These scores change if the physics or the sample programs do.
+  expect lines[..2] == ["Bees 5-6 Foxes", "Bees 4-6 Owls"]
+  expect lines.has("1. Whisperers      4     1     1    31    20    13")
+  expect lines.has(":..................o.A2    H3                                :")
+  expect lines.has("H3 sees A2, and hears 39 from H1, 177 from H2")
+}
