@@ -2,8 +2,8 @@
 
 import ./geometry { Length, Vector, cm }
 import ./pitch {
-  ball_radius, goal_line, goal_post, has_room_for_ball, post_radius, rim_width, robot_radius,
-  scorer, side_board,
+  ball_radius, goal_depth, goal_line, goal_post, has_room_for_ball, post_radius, rim_width,
+  robot_radius, scorer, side_board,
 }
 
 // Speeds are lengths per tick.
@@ -101,9 +101,9 @@ inline fn bounce(edit bounced: Disc, ball: Disc, obstacle: Disc, radius: Length,
 // the mouth meets the end board.
 fn inside_boards(ball: Disc, was_in_mouth: Bool) -> Disc {
   var x = ball.at.x, y = ball.at.y, vx = ball.velocity.x, vy = ball.velocity.y
-  if not was_in_mouth and y.abs() + ball_radius > goal_post {
-    (x, vx) = rebound(x, vx, goal_line - ball_radius)
-  }
+  is_wide = not was_in_mouth and y.abs() + ball_radius > goal_post
+  half_length = if is_wide { goal_line } else { goal_line + goal_depth }
+  (x, vx) = rebound(x, vx, half_length - ball_radius)
 
   half_width = if x.abs() + ball_radius > goal_line { goal_post } else { side_board }
   (y, vy) = rebound(y, vy, half_width - ball_radius)

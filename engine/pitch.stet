@@ -5,6 +5,7 @@ import ./geometry { Angle, Length, Vector, cm, half_turn }
 pub const goal_line = 120 * cm  // The goal lines are this far from the center spot, along x.
 pub const side_board = 80 * cm  // The side boards are this far from it, along y.
 pub const goal_post = 26 * cm   // The posts stand on the goal lines, this far to each side.
+pub const goal_depth = 10 * cm
 pub const post_radius = 1 * cm
 pub const ball_radius = 2 * cm
 pub const robot_radius = 7 * cm
@@ -47,7 +48,8 @@ pub fn Side.view(self, place: Vector) -> Vector {
 // Says whether the ball's center can be here, which is inside the boards or in a goal's mouth.
 pub fn has_room_for_ball(center: Vector) -> Bool {
   half_width = if center.x.abs() + ball_radius > goal_line { goal_post } else { side_board }
-  center.y.abs() + ball_radius <= half_width
+  center.x.abs() + ball_radius <= goal_line + goal_depth
+    and center.y.abs() + ball_radius <= half_width
 }
 
 // Says whether a point is beyond the line that `side` attacks, and between its posts.

@@ -6,6 +6,10 @@ import ./ball { top_speed }
 import ./geometry { Angle, Vector, cm, swing, toward }
 import ./pitch { ball_radius, goal_line, player_count, rim_width, robot_radius, side_board }
 
+// How far a robot's center can get from the center spot.
+const max_x = goal_line - rim_width - robot_radius
+const max_y = side_board - rim_width - robot_radius
+
 // What the motors can do in one tick.
 const full_speed = 3 * cm
 const max_acceleration = 3 * cm / 4
@@ -38,12 +42,15 @@ pub data Robot {
   recharge: Int where 0 <= it < recharge_ticks = 0,  // The ticks to wait before the next kick.
   has_kicked: Bool = false,  // Whether the kicker fired in the last tick, even if it missed.
   is_bumping: Bool = false,  // Whether another robot or the rim stopped it in the last tick.
-}
+} where at.x.abs() <= max_x and at.y.abs() <= max_y
 
 pub type Robots = [Robot; player_count]
 
 // Says whether the ball is close, and within 45° of straight ahead.
 pub fn Robot.can_reach(self, ball: Vector) -> Bool {
+  // A player can feel this without seeing the ball, so it mustn't work from afar.
+  claim if result { ball.minus(@at).length_squared() < (12 * cm) * (12 * cm) }
+
   offset = ball.minus(@at)
   if not offset.is_shorter_than(kicker_reach) { return false }
 
@@ -78,8 +85,6 @@ internal fn Robot.drive(edit self, orders: Orders) {
 }
 
 fn Robot.move_by(edit self, step: Vector) {
-  max_x = goal_line - rim_width - robot_radius
-  max_y = side_board - rim_width - robot_radius
   wanted = @at.plus(step)
   @at = Vector { x: wanted.x.clamp(-max_x, max_x), y: wanted.y.clamp(-max_y, max_y) }
   if @at != wanted { @is_bumping = true }

@@ -1,8 +1,10 @@
 // What a player can learn about the match. A program is given a `Senses`, and nothing else.
 
+import arrays
 import ./geometry { Angle, Vector, cm, swing, toward }
 import ./pitch {
-  Player, Shirt, goal_line, player_count, robot_radius, shirt_of, side_of, team_size,
+  Player, Shirt, Side, goal_line, has_room_for_ball, player_count, robot_radius, shirt_of, side_of,
+  team_size,
 }
 import ./robot { Robot, Robots }
 
@@ -12,6 +14,8 @@ const cone_ahead = 128
 
 // A bearing is measured from the way that the body faces. A distance is in centimeters.
 pub data Sighting { bearing: i8, distance: i16 }
+
+const nobody: [Sighting?; team_size] = [none; team_size]
 
 // The byte that each of a team's players sent in one tick, by shirt.
 pub type Calls = [u8?; team_size]
@@ -42,18 +46,44 @@ pub fn sense(
   calls: Calls,
   is_kickoff: Bool,
 ) -> Senses {
-  robot = robots[player]
-  side = side_of(player)
-  place = side.view(robot.at)
-  view = View.of(player, robots)
+  require has_room_for_ball(ball)
 
-  var teammates: [Sighting?; team_size] = [none; team_size]
-  var rivals: [Sighting?; team_size] = [none; team_size]
-  for i in 0..team_size {
-    teammates[i] = view.sighting(robots[side.player(i + 1)].at)
-    rivals[i] = view.sighting(robots[side.other().player(i + 1)].at)
+  claim never panics
+
+  spec robot = robots[player]
+  spec goal = goal_of(side_of(player))
+
+  // The camera shows where a thing is if it can be seen, and says nothing about it otherwise.
+  claim result.ball == if can_see(player, robots, ball) { locate(robot, ball) } else { none }
+  claim result.goal == if can_see(player, robots, goal) { locate(robot, goal) } else { none }
+  claim every other: Player {
+    result.sighting_of(other, by_player: player)
+      == if can_see(player, robots, robots[other].at) {
+        locate(robot, robots[other].at)
+      } else {
+        none
+      }
   }
 
+  // The rest doesn't depend on the other robots.
+  claim Senses { ..result, ball: none, goal: none, teammates: nobody, rivals: nobody }
+    == feel(player, robot, robot.can_reach(ball), calls, is_kickoff)
+
+  side = side_of(player)
+  view = View.of(player, robots)
+  Senses {
+    ..feel(player, robots[player], robots[player].can_reach(ball), calls, is_kickoff),
+    ball: view.sighting(ball),
+    goal: view.sighting(goal_of(side)),
+    teammates: view.team(side),
+    rivals: view.team(side.other()),
+  }
+}
+
+// Returns what a player would sense with its camera covered.
+fn feel(player: Player, robot: Robot, has_ball: Bool, calls: Calls, is_kickoff: Bool) -> Senses {
+  side = side_of(player)
+  place = side.view(robot.at)
   var heard = copy calls
   heard[shirt_of(player) - 1] = none
 
@@ -64,32 +94,73 @@ pub fn sense(
     heading: robot.heading -% side.attack,
     camera: swing(robot.heading, robot.camera),
     recharge: u8(robot.recharge),
-    has_ball: robot.can_reach(ball),
+    has_ball,
     is_bumping: robot.is_bumping,
     hears_whistle: is_kickoff,
-    ball: view.sighting(ball),
-    goal: view.sighting(side.view(Vector { x: goal_line })),
-    teammates,
-    rivals,
+    ball: none,
+    goal: none,
+    teammates: nobody,
+    rivals: nobody,
     heard,
   }
 }
 
+// Returns the middle of the goal that a side attacks.
+pub fn goal_of(side: Side) -> Vector { side.view(Vector { x: goal_line }) }
+
+pub spec fn Senses.sighting_of(self, other: Player, by_player: Player) -> Sighting? {
+  (if side_of(other) == side_of(by_player) { @teammates } else { @rivals })[shirt_of(other) - 1]
+}
+
+// The rule of sight: the target is in the player's cone, and no robot is in the way.
+pub spec fn can_see(player: Player, robots: Robots, target: Vector) -> Bool {
+  is_in_sight(robots[player].at, toward(robots[player].camera, 128 * cm), robots, target)
+}
+
+spec fn is_in_sight(eye: Vector, ahead: Vector, robots: Robots, target: Vector) -> Bool {
+  x = target.x - eye.x
+  y = target.y - eye.y
+  forward = ahead.x * x + ahead.y * y
+  sideways = ahead.x * y - ahead.y * x
+  -53 * forward < 128 * sideways < 53 * forward and every robot in robots {
+    not is_in_the_way(robot.at.x - eye.x, robot.at.y - eye.y, x, y)
+  }
+}
+
+// The robot is nearest to the line somewhere between the line's ends, and there it's less than its
+// own radius away. All the places are measured from the eye.
+spec fn is_in_the_way(robot_x: Int, robot_y: Int, x: Int, y: Int) -> Bool {
+  across = x * robot_y - y * robot_x
+  0 < x * robot_x + y * robot_y < x * x + y * y
+    and across * across < robot_radius * robot_radius * (x * x + y * y)
+}
+
 // The table, from where one player's camera is.
-type View { eye: Vector, heading: Angle, ahead: Vector, robots: read Robots }
+type View { viewer: read Robot, ahead: Vector, robots: read Robots }
 
 fn View.of(player: Player, robots: Robots) -> View {
-  robot = robots[player]
-  View { eye: robot.at, heading: robot.heading, ahead: toward(robot.camera, 128 * cm), robots }
+  View { viewer: robots[player], ahead: toward(robots[player].camera, 128 * cm), robots }
+}
+
+inline fn View.team(self, side: Side) -> [Sighting?; team_size] {
+  arrays.filled_by(i => @sighting(@robots[side.player(i + 1)].at))
 }
 
 // A thing is seen if its center is.
 inline fn View.sighting(self, target: Vector) -> Sighting? {
-  line = target.minus(@eye)
-  if not is_in_cone(@ahead, line) { return none }
-  if @robots.any(robot => blocks(robot.at.minus(@eye), line)) { return none }
+  claim result
+    == if is_in_sight(@viewer.at, @ahead, @robots, target) { locate(@viewer, target) } else { none }
 
-  Sighting { bearing: swing(@heading, line.angle()), distance: i16(line.length() / cm) }
+  line = target.minus(@viewer.at)
+  if not is_in_cone(@ahead, line) { return none }
+  if @robots.any(robot => blocks(robot.at.minus(@viewer.at), line)) { return none }
+
+  locate(@viewer, target)
+}
+
+fn locate(viewer: Robot, target: Vector) -> Sighting {
+  line = target.minus(viewer.at)
+  Sighting { bearing: swing(viewer.heading, line.angle()), distance: i16(line.length() / cm) }
 }
 
 fn is_in_cone(ahead: Vector, line: Vector) -> Bool {

@@ -1,0 +1,53 @@
+// Rules that compare one call with another.
+
+import ./engine/geometry { Vector }
+import ./engine/pitch { Player, has_room_for_ball, side_of }
+import ./engine/robot { Robots }
+import ./engine/senses { Calls, can_see, goal_of, sense }
+
+// Says that a thing is out of sight on both tables, or is seen in the same place on both.
+spec fn looks_the_same(player: Player, a: Robots, on_a: Vector, b: Robots, on_b: Vector) -> Bool {
+  if can_see(player, a, on_a) {
+    can_see(player, b, on_b) and on_a == on_b
+  } else {
+    not can_see(player, b, on_b)
+  }
+}
+
+// A player can't tell two tables apart by anything that it can't see or touch. That includes where
+// the hidden things are, and every other robot's heading, camera, speed and charge.
+pub proof fn hidden_things_stay_hidden(
+  player: Player,
+  a: Robots,
+  ball_a: Vector,
+  b: Robots,
+  ball_b: Vector,
+  calls: Calls,
+  is_kickoff: Bool,
+) {
+  require has_room_for_ball(ball_a), has_room_for_ball(ball_b)
+  require a[player] == b[player]
+  require looks_the_same(player, a, ball_a, b, ball_b)
+  require looks_the_same(player, a, goal_of(side_of(player)), b, goal_of(side_of(player)))
+  require every other: Player { looks_the_same(player, a, a[other].at, b, b[other].at) }
+
+  spec on_a = sense(player, a, ball_a, calls, is_kickoff)
+  spec on_b = sense(player, b, ball_b, calls, is_kickoff)
+
+  claim if a[player].can_reach(ball_a) == b[player].can_reach(ball_b) { on_a == on_b }
+
+  prove every other: Player {
+    on_a.sighting_of(other, player) == on_b.sighting_of(other, player)
+  }
+
+  prove on_a.sighting_of(0, player) == on_b.sighting_of(0, player)
+  prove on_a.sighting_of(1, player) == on_b.sighting_of(1, player)
+  prove on_a.sighting_of(2, player) == on_b.sighting_of(2, player)
+  prove on_a.sighting_of(3, player) == on_b.sighting_of(3, player)
+  prove on_a.sighting_of(4, player) == on_b.sighting_of(4, player)
+  prove on_a.sighting_of(5, player) == on_b.sighting_of(5, player)
+  prove on_a.teammates == on_b.teammates
+  prove on_a.rivals == on_b.rivals
+  prove on_a.ball == on_b.ball
+  prove on_a.goal == on_b.goal
+}
