@@ -2,8 +2,8 @@
 
 import ./geometry { Length, Vector, cm }
 import ./pitch {
-  ball_radius, goal_depth, goal_line, goal_post, has_room_for_ball, post_radius, rim_width,
-  robot_radius, scorer, side_board,
+  Side, ball_radius, goal_depth, goal_line, goal_post, has_room_for_ball, is_wholly_in_goal,
+  post_radius, rim_width, robot_radius, scorer, side_board,
 }
 
 // Speeds are lengths per tick.
@@ -35,6 +35,12 @@ internal fn Path.at_rest(at: Vector) -> Path { Path { corners: [at; max_strides 
 // The ball went in a straight line from each of these places to the next.
 pub fn Path.points(self) -> [Vector] { @corners[..@strides + 1] }
 
+// Says whether the whole ball got into the goal that `side` attacks. The corners are enough, since
+// the ball is farthest along a straight stride at one of its ends.
+pub spec fn Path.enters_goal(self, side: Side) -> Bool {
+  any point in @points() { is_wholly_in_goal(point, side) }
+}
+
 internal fn Ball.new(at: Vector) -> Ball {
   require has_room_for_ball(at)
 
@@ -50,11 +56,16 @@ internal fn Ball.push(edit self, change: Vector) {
 // happen later in the tick can take the goal away.
 internal fn Ball.roll(edit self, robots: [Disc]) -> Path {
   claim result.points().first() == old @at and result.points().last() == @at
-  claim every i in 0..result.points().size - 1 { scorer(result.points()[i]) is none }
+  claim every side: Side { (scorer(@at) == side) == result.enters_goal(side) }
 
   var path = Path.at_rest(@at)
   strides = max(1, max(@velocity.x.abs(), @velocity.y.abs()).ceil_div(stride))
   while path.strides < strides and scorer(@at) is none {
+    invariant path.corners[0] == old @at and path.corners[path.strides] == @at
+    invariant every i in 0..path.strides {
+      has_room_for_ball(path.corners[i]) and scorer(path.corners[i]) is none
+    }
+
     @take_stride(@velocity.scaled(1, strides), robots)
     path.strides += 1
     path.corners[path.strides] = @at

@@ -1,5 +1,4 @@
 import ./geometry { Angle, toward }
-import ./pitch { Side }
 
 type Speed = Int where 0 <= it <= top_speed
 

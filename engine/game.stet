@@ -5,7 +5,7 @@ import arrays
 import ./ball { Ball, Disc, Path }
 import ./geometry { Vector }
 import ./machine { Thought, think }
-import ./pitch { Side, player_count, side_of, team_size }
+import ./pitch { Player, Shirt, Side, player_count, scorer, shirt_of, side_of, team_size }
 import ./program { Program }
 import ./referee { Referee, Ruling }
 import ./robot { Robot, Robots, shove }
@@ -77,6 +77,47 @@ pub fn Match.is_over(self) -> Bool { @frame.tick >= @ticks }
 pub fn Match.step(edit self) {
   require not @is_over()
 
+  claim never allocates
+  claim never frees
+  claim @frame.tick == old @frame.tick + 1 and @ticks == old @ticks and @programs == old @programs
+
+  // A player's senses are all that's added to what it remembers.
+  claim @frame.follows_from(old @frame, @programs)
+
+  // A byte arrives one tick after it's sent, and only at the sender's teammates.
+  claim every listener: Player, shirt: Shirt {
+    @frame.senses[listener].heard[shirt - 1]
+      == if shirt == shirt_of(listener) {
+        none
+      } else {
+        (old @frame).thoughts[side_of(listener).player(shirt)].orders.say
+      }
+  }
+
+  // A goal is given if the whole ball is in it anywhere on this tick's path, and counts once.
+  claim every side: Side {
+    (@frame.ruling == :goal(side)) == @frame.ball_path.enters_goal(side)
+  }
+
+  claim @frame.score.home == old @frame.score.home + Int(@frame.ruling == :goal(:home))
+  claim @frame.score.away == old @frame.score.away + Int(@frame.ruling == :goal(:away))
+  claim if (old @frame.ruling).stops_play() {
+    @frame.ruling == :kickoff
+  } else {
+    @frame.ball_path.points().first() == old @frame.ball.at
+  }
+
+  claim @frame.ball_path.points().last() == @frame.ball.at
+
+  // A kicker fires when it's told to and is charged, and nothing but time recharges it.
+  claim every player: Player {
+    @frame.robots[player].kicker_follows(
+      (old @frame).robots[player],
+      is_asked: (old @frame).thoughts[player].orders.kick > 0
+        and not (old @frame.ruling).stops_play(),
+    )
+  }
+
   @frame.tick += 1
   if @frame.ruling.stops_play() {
     @frame.kick_off(edit @referee)
@@ -89,7 +130,16 @@ pub fn Match.step(edit self) {
 
 // Plays the rest of the match.
 pub fn Match.finish(edit self) -> Score {
-  while not @is_over() { @step() }
+  claim never allocates
+  claim never frees
+  claim terminates
+
+  while not @is_over() {
+    decreases @ticks - @frame.tick
+
+    @step()
+  }
+
   @frame.score
 }
 
@@ -105,6 +155,9 @@ pub fn Match.record(edit self) -> List<Frame> {
 pub fn Match.record_into(edit self, edit frames: [Frame]) {
   require frames.size <= @ticks - @frame.tick
 
+  claim never allocates
+  claim never frees
+
   for edit frame in frames {
     @step()
     frame = @frame
@@ -112,14 +165,23 @@ pub fn Match.record_into(edit self, edit frames: [Frame]) {
 }
 
 fn Frame.kick_off(edit self, edit referee: Referee) {
+  claim every side: Side { not @ball_path.enters_goal(side) }
+  claim every player: Player { @robots[player].kicker_follows((old @robots)[player], false) }
+
   for edit robot in @robots { robot.work_kicker(is_asked: false) }
   referee.line_up(edit @robots, after: @ruling)
   @ball = Ball.new(Vector {})
   @ball_path = Path.at_rest(@ball.at)
   @ruling = :kickoff
+  prove scorer(@ball.at) is none
 }
 
 fn Frame.play(edit self, edit referee: Referee) {
+  claim every side: Side { (@ruling == :goal(side)) == @ball_path.enters_goal(side) }
+  claim every player: Player {
+    @robots[player].kicker_follows((old @robots)[player], @thoughts[player].orders.kick > 0)
+  }
+
   starts = arrays.map(@robots, robot => robot.at)
 
   // A kick comes before any movement, so it goes where the player was aiming. Kicks in the same
@@ -154,6 +216,15 @@ fn Frame.consult(edit self, programs: [Program; player_count]) {
     calls = if side_of(player) == :home { home_calls } else { away_calls }
     @senses[player] = sense(player, @robots, @ball.at, calls, is_kickoff: @ruling == :kickoff)
     @thoughts[player] = think(programs[player], @thoughts[player].memory, @senses[player])
+  }
+}
+
+spec fn Frame.follows_from(self, before: Frame, programs: [Program; player_count]) -> Bool {
+  every player: Player {
+    @senses[player]
+        == sense(player, @robots, @ball.at, before.calls_of(side_of(player)), @ruling == :kickoff)
+      and @thoughts[player]
+        == think(programs[player], before.thoughts[player].memory, @senses[player])
   }
 }
 

@@ -35,6 +35,10 @@ pub fn Referee.new(seed: Int) -> Referee { Referee { rng: random.new(seed) } }
 
 // Puts the robots in their places for a kickoff. Their kickers go on recharging as they were.
 pub fn Referee.line_up(edit self, edit robots: Robots, after: Ruling) {
+  claim every i in 0..player_count {
+    robots[i].recharge == (old robots)[i].recharge and not robots[i].has_kicked
+  }
+
   @last_progress = Vector {}
   @idle_ticks = 0
   for player in 0..player_count {

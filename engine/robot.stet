@@ -64,6 +64,15 @@ internal fn Robot.work_kicker(edit self, is_asked: Bool) {
   @recharge = if @has_kicked { recharge_ticks - 1 } else { max(@recharge - 1, 0) }
 }
 
+// The rule for a kicker, from one tick to the next.
+pub spec fn Robot.kicker_follows(self, before: Robot, is_asked: Bool) -> Bool {
+  if before.recharge > 0 {
+    not @has_kicked and @recharge == before.recharge - 1
+  } else {
+    @has_kicked == is_asked and @recharge == if is_asked { 29 } else { 0 }
+  }
+}
+
 // Returns the velocity that this tick's kick, if there was one, adds to the ball.
 internal fn Robot.impulse(self, orders: Orders, ball: Vector) -> Vector {
   if not @has_kicked or not @can_reach(ball) { return Vector {} }
@@ -90,8 +99,16 @@ fn Robot.move_by(edit self, step: Vector) {
   if @at != wanted { @is_bumping = true }
 }
 
+spec fn have_same_kickers(a: Robots, b: Robots) -> Bool {
+  every i in 0..player_count {
+    a[i].recharge == b[i].recharge and a[i].has_kicked == b[i].has_kicked
+  }
+}
+
 // Pushes apart the robots that have driven into each other since they were at `starts`.
 pub fn shove(edit robots: Robots, starts: [Vector; player_count]) {
+  claim have_same_kickers(robots, old robots)
+
   for _ in 0..shoving_rounds {
     // All the pushes are worked out before anyone moves, so that nobody gains by being first.
     var pushes = [Vector {}; player_count], is_crowded = false
@@ -120,6 +137,8 @@ pub fn shove(edit robots: Robots, starts: [Vector; player_count]) {
 // Robots that are jammed too tightly to be pushed apart go back to where they started, which was
 // far enough apart. That may be in another's way, but each round sends at least one more back.
 fn undo_crushes(edit robots: Robots, starts: [Vector; player_count]) {
+  claim have_same_kickers(robots, old robots)
+
   for _ in 0..player_count {
     is_crushed: [Bool; player_count] = arrays.filled_by(a => {
       robots.count(other => other.at.minus(robots[a].at).is_shorter_than(min_spacing)) > 1

@@ -46,6 +46,9 @@ pub fn Tournament.play(
 }
 
 fn play_fixture(edit fixture: Fixture, teams: [Team], ticks: Size) {
+  claim never allocates
+  claim never frees
+
   var game = start(fixture, teams, ticks)
   fixture.score = game.finish()
 }
