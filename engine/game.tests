@@ -1,6 +1,6 @@
 import ./geometry { cm }
 import ./helpers { chaser, team_of }
-import ./pitch { shirt_of }
+import ./robot { Orders }
 
 fn idle_match(ticks: Size) -> Match { Match.new(team_of(""), team_of(""), ticks: ticks) }
 
@@ -128,6 +128,22 @@ test "a recording shows all that each player went by" (seed: Int) {
       thought = think(team.programs[shirt_of(player) - 1], memory, frame.senses[player])
       expect thought == frame.thoughts[player]
       memory = thought.memory
+    }
+  }
+}
+
+// Carries out any orders at all, from any start, and checks that nothing impossible happens.
+test "no orders break the table" (seed: Int, bursts: List<[Orders; player_count]>, shot: (i8, i8)) {
+  var game = Match.new(team_of(""), team_of(""), seed)
+  game.shoot(Vector {}, Vector { x: 16 * Int(shot.0), y: 16 * Int(shot.1) })
+  for orders in bursts.first_items(30) {
+    for _ in 0..15 {
+      for player in 0..player_count { game.frame.thoughts[player].orders = orders[player] }
+      game.step()
+      expect game.frame.ball.velocity.length() <= 12 * cm
+      for a, robot in game.frame.robots {
+        for other in game.frame.robots[..a] { expect robot.at.minus(other.at).length() >= 12 * cm }
+      }
     }
   }
 }
