@@ -18,3 +18,18 @@
 6. No program can crash or hang a match, and nothing is allocated during play.
 7. The contest is fair: neither end of the table is better, and a replay shows the very match that
    was scored.
+
+## Other rules
+- The ball is dead the moment that it's wholly over a line. A goal in the last tick counts, and an
+  own goal counts for the other team.
+- After a goal, the team that let it in starts with its number 2 nearest to the ball.
+- If the ball stays within 20 cm of one place for 5 seconds, there's a new kickoff that favors nobody.
+- A kickoff takes one tick, in which no order is carried out but `say`. Variables are kept, and
+  kickers go on recharging.
+- Players start up to 5 cm from their marks, along each axis. That's all that the seed decides.
+- The outer 4 cm of the table slope inward, even in front of a goal. Robots can't go there, and a
+  ball that stops partly over the line rolls back.
+- Robots push each other, with no fouls. Their centers stay at least 12 cm apart.
+- Kicks in the same tick add up, to the ball's top speed of 12 cm a tick.
+- A win is 3 points and a draw 1. Goal difference breaks ties, and then goals scored. Teams that are
+  still level share a place.
