@@ -31,9 +31,9 @@ fn main() {
     Console.print("{row.place}. {league.teams[row.team].name}: {row.points()} points")
   }
 
-  // What the home team's number 2 knew, one second into the first match.
-  frame = league.replay(league.fixtures[0])[20]
-  if frame.senses[Side.home.player(2)].ball is some(ball) {
+  // What the home team's number 3 knew, a quarter of a second into the first match.
+  frame = league.replay(league.fixtures[0])[5]
+  if frame.senses[Side.home.player(3)].ball is some(ball) {
     Console.print("The ball was {ball.distance} cm away.")
   } else {
     Console.print("The ball was out of sight.")
