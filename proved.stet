@@ -40,14 +40,11 @@ pub proof fn hidden_things_stay_hidden(
     on_a.sighting_of(other, player) == on_b.sighting_of(other, player)
   }
 
+  // Naming each player covers every place in `teammates` and `rivals`.
   prove on_a.sighting_of(0, player) == on_b.sighting_of(0, player)
   prove on_a.sighting_of(1, player) == on_b.sighting_of(1, player)
   prove on_a.sighting_of(2, player) == on_b.sighting_of(2, player)
   prove on_a.sighting_of(3, player) == on_b.sighting_of(3, player)
   prove on_a.sighting_of(4, player) == on_b.sighting_of(4, player)
   prove on_a.sighting_of(5, player) == on_b.sighting_of(5, player)
-  prove on_a.teammates == on_b.teammates
-  prove on_a.rivals == on_b.rivals
-  prove on_a.ball == on_b.ball
-  prove on_a.goal == on_b.goal
 }

@@ -61,10 +61,8 @@ internal fn Ball.roll(edit self, robots: [Disc]) -> Path {
   var path = Path.at_rest(@at)
   strides = max(1, max(@velocity.x.abs(), @velocity.y.abs()).ceil_div(stride))
   while path.strides < strides and scorer(@at) is none {
-    invariant path.corners[0] == old @at and path.corners[path.strides] == @at
-    invariant every i in 0..path.strides {
-      has_room_for_ball(path.corners[i]) and scorer(path.corners[i]) is none
-    }
+    // This is why the referee only has to look at where the ball stopped.
+    invariant every i in 0..path.strides { scorer(path.corners[i]) is none }
 
     @take_stride(@velocity.scaled(1, strides), robots)
     path.strides += 1

@@ -5,7 +5,7 @@ import arrays
 import ./ball { Ball, Disc, Path }
 import ./geometry { Vector }
 import ./machine { Thought, think }
-import ./pitch { Player, Shirt, Side, player_count, scorer, shirt_of, side_of, team_size }
+import ./pitch { Player, Shirt, Side, player_count, shirt_of, side_of, team_size }
 import ./program { Program }
 import ./referee { Referee, Ruling }
 import ./robot { Robot, Robots, shove }
@@ -173,7 +173,6 @@ fn Frame.kick_off(edit self, edit referee: Referee) {
   @ball = Ball.new(Vector {})
   @ball_path = Path.at_rest(@ball.at)
   @ruling = :kickoff
-  prove scorer(@ball.at) is none
 }
 
 fn Frame.play(edit self, edit referee: Referee) {

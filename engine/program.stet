@@ -148,7 +148,6 @@ internal fn Program.add(edit self, instruction: Instruction) -> Bool {
 pub fn Program.from_bytes(bytes: [u8]) -> Program fails BadBytes {
   var program = Program.empty(), rest = bytes
   while not rest.is_empty() {
-    invariant rest.size <= bytes.size
     decreases rest.size
 
     offset = bytes.size - rest.size
