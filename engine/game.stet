@@ -1,11 +1,11 @@
 // A match, in which the programs, the physics and the referee advance together.
 
-import arrays
-
 import ./ball { Ball, Disc, Path }
 import ./geometry { Vector }
 import ./machine { Thought, think }
-import ./pitch { Player, Shirt, Side, player_count, shirt_of, side_of, team_size }
+import ./pitch {
+  Player, Shirt, Side, per_player, per_shirt, player_count, shirt_of, side_of, team_size,
+}
 import ./program { Program }
 import ./referee { Referee, Ruling }
 import ./robot { Robot, Robots, shove }
@@ -40,7 +40,7 @@ pub type Match {
 
 // Returns a match at its first kickoff. The same teams and seed always play the same match.
 pub fn Match.new(home: Team, away: Team, seed: Int = 0, ticks: Size = standard_ticks) -> Match {
-  programs: [Program; player_count] = arrays.filled_by(player => {
+  programs = per_player(player => {
     if player < team_size { home.programs[player] } else { away.programs[player - team_size] }
   })
 
@@ -52,7 +52,7 @@ pub fn Match.new(home: Team, away: Team, seed: Int = 0, ticks: Size = standard_t
 
 fn first_frame(programs: [Program; player_count], robots: Robots) -> Frame {
   ball = Ball.new(Vector {})
-  senses: [Senses; player_count] = arrays.filled_by(player => {
+  senses = per_player(player => {
     sense(player, robots, ball.at, [none; team_size], is_kickoff: true)
   })
 
@@ -64,9 +64,7 @@ fn first_frame(programs: [Program; player_count], robots: Robots) -> Frame {
     ball_path: Path.at_rest(ball.at),
     robots,
     senses,
-    thoughts: arrays.filled_by(
-      player => think(programs[player], Thought {}.memory, senses[player])
-    ),
+    thoughts: per_player(player => think(programs[player], Thought {}.memory, senses[player])),
   }
 }
 
@@ -181,7 +179,7 @@ fn Frame.play(edit self, edit referee: Referee) {
     @robots[player].kicker_follows((old @robots)[player], @thoughts[player].orders.kick > 0)
   }
 
-  starts = arrays.map(@robots, robot => robot.at)
+  starts = per_player(player => @robots[player].at)
 
   // A kick comes before any movement, so it goes where the player was aiming. Kicks in the same
   // tick add up, and nobody's comes first.
@@ -195,7 +193,7 @@ fn Frame.play(edit self, edit referee: Referee) {
   }
 
   shove(edit @robots, starts)
-  discs: [Disc; player_count] = arrays.filled_by(player => {
+  discs = per_player(player => {
     Disc { at: @robots[player].at, velocity: @robots[player].at.minus(starts[player]) }
   })
 
@@ -228,5 +226,5 @@ spec fn Frame.follows_from(self, before: Frame, programs: [Program; player_count
 }
 
 fn Frame.calls_of(self, side: Side) -> Calls {
-  arrays.filled_by(i => @thoughts[side.player(i + 1)].orders.say)
+  per_shirt(shirt => @thoughts[side.player(shirt)].orders.say)
 }

@@ -80,7 +80,7 @@ test "six players who all talk and kick keep to the rules" (seed: Int) {
 
 // Returns the same robots with the teams changing ends.
 fn turned_around(robots: Robots) -> Robots {
-  arrays.filled_by(player => {
+  per_player(player => {
     robot = robots[(player + team_size) % player_count]
     Robot {
       ..robot,

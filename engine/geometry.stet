@@ -1,9 +1,8 @@
 // Fixed-point lengths, angles and vectors.
 //
-// Everything here rounds toward zero, and never down. So turning the table around turns every
+// Lengths round toward zero here, and never down. So turning the table around turns every
 // answer around exactly, and neither team gains from the rounding.
 
-import arrays
 import math { tau }
 
 pub const cm = 128  // Lengths are counted in 128ths of a centimeter.
@@ -23,12 +22,24 @@ const sine_scale = 1 << 14
 
 type Sine = Int where -sine_scale <= it <= sine_scale
 
-const sines: [Sine; 256] =
-  arrays.filled_by(i => { rounded(F64(sine_scale) * (tau * F64(i) / 256.0).sin()) })
+const sines = sine_table()
+const arctangents = arctangent_table()
 
-// The angles whose tangents are 0, 1/256, 2/256 and so on up to 1.
-const arctangents: [u8; 257] =
-  arrays.filled_by(i => { u8(rounded(F64(i).atan2(256.0) * 256.0 / tau)) })
+fn sine_table() -> [Sine; 256] {
+  var values: [Sine; 256] = [0; 256]
+  for i in 0..256 {
+    values[i] = rounded(F64(sine_scale) * (tau * F64(i) / 256.0).sin())
+  }
+
+  values
+}
+
+// Returns the angles whose tangents are 0, 1/256, 2/256 and so on up to 1.
+fn arctangent_table() -> [Angle; 257] {
+  var angles: [Angle; 257] = [0; 257]
+  for i in 0..=256 { angles[i] = u8(rounded(F64(i).atan2(256.0) * 256.0 / tau)) }
+  angles
+}
 
 fn rounded(x: F64) -> Int { x.round().to_int() else panic("a table's entries are small") }
 

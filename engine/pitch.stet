@@ -40,6 +40,12 @@ pub fn side_of(player: Player) -> Side {
 
 pub fn shirt_of(player: Player) -> Shirt { player % team_size + 1 }
 
+pub inline fn per_player<T: Plain>(f: fn(Player) -> T) -> [T; player_count] {
+  [f(0), f(1), f(2), f(3), f(4), f(5)]
+}
+
+pub inline fn per_shirt<T: Plain>(f: fn(Shirt) -> T) -> [T; team_size] { [f(1), f(2), f(3)] }
+
 // Converts between the table's axes and a team's own, in which it always attacks positive x.
 pub fn Side.view(self, place: Vector) -> Vector {
   if self == :home { place } else { place.opposite() }

@@ -1,10 +1,10 @@
 // A player's body: its wheels, its camera's mount and its kicker.
 
-import arrays
-
 import ./ball { top_speed }
 import ./geometry { Angle, Vector, cm, swing, toward }
-import ./pitch { ball_radius, goal_line, player_count, rim_width, robot_radius, side_board }
+import ./pitch {
+  ball_radius, goal_line, per_player, player_count, rim_width, robot_radius, side_board,
+}
 
 // How far a robot's center can get from the center spot.
 const max_x = goal_line - rim_width - robot_radius
@@ -140,7 +140,7 @@ fn undo_crushes(edit robots: Robots, starts: [Vector; player_count]) {
   claim have_same_kickers(robots, old robots)
 
   for _ in 0..player_count {
-    is_crushed: [Bool; player_count] = arrays.filled_by(a => {
+    is_crushed = per_player(a => {
       robots.count(other => other.at.minus(robots[a].at).is_shorter_than(min_spacing)) > 1
     })
 

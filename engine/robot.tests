@@ -1,5 +1,3 @@
-import arrays
-
 fn place(x: Int, y: Int) -> Vector { Vector { x: x * cm, y: y * cm } }
 
 fn robot_at(x: Int, y: Int, heading: Angle = 0) -> Robot {
@@ -58,14 +56,14 @@ test "a player who kicks all the time fires once in 30 ticks" {
   expect fired == [0, 30, 60, 90]
 }
 
-fn spread_out() -> Robots { arrays.filled_by(i => robot_at(-100 + 30 * i, 60)) }
+fn spread_out() -> Robots { per_player(i => robot_at(-100 + 30 * i, 60)) }
 
 test "two robots that meet head on stop each other" {
   var robots = spread_out()
   robots[0] = robot_at(-20, 0)
   robots[5] = robot_at(20, 0, heading: 128)
   for _ in 0..30 {
-    starts = arrays.map(robots, robot => robot.at)
+    starts = per_player(player => robots[player].at)
     for player in [0, 5] { robots[player].drive(Orders { drive: 100 }) }
     shove(edit robots, starts)
   }
@@ -78,7 +76,7 @@ test "two robots that meet head on stop each other" {
 fn closest_in_rush(target: Vector) -> Int {
   var robots = spread_out(), closest = 100 * cm
   for _ in 0..80 {
-    starts = arrays.map(robots, robot => robot.at)
+    starts = per_player(player => robots[player].at)
     for edit robot in robots {
       turn = swing(robot.heading, target.minus(robot.at).angle())
       robot.drive(Orders { drive: 100, turn })

@@ -1,10 +1,9 @@
 // What a player can learn about the match. A program is given a `Senses`, and nothing else.
 
-import arrays
 import ./geometry { Angle, Vector, cm, swing, toward }
 import ./pitch {
-  Player, Shirt, Side, goal_line, has_room_for_ball, player_count, robot_radius, shirt_of, side_of,
-  team_size,
+  Player, Shirt, Side, goal_line, has_room_for_ball, per_shirt, player_count, robot_radius,
+  shirt_of, side_of, team_size,
 }
 import ./robot { Robot, Robots }
 
@@ -143,7 +142,7 @@ fn View.of(player: Player, robots: Robots) -> View {
 }
 
 inline fn View.team(self, side: Side) -> [Sighting?; team_size] {
-  arrays.filled_by(i => @sighting(@robots[side.player(i + 1)].at))
+  per_shirt(shirt => @sighting(@robots[side.player(shirt)].at))
 }
 
 // A thing is seen if its center is.

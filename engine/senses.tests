@@ -1,6 +1,5 @@
-import arrays
 import math { tau }
-import ./pitch { Side }
+import ./pitch { per_player }
 
 const silence: Calls = [none; team_size]
 
@@ -12,7 +11,7 @@ fn robot_at(x: Int, y: Int, heading: Angle = 0) -> Robot {
 
 // The first player is on the center spot, facing the goal, and the others are well behind it.
 fn scene() -> Robots {
-  arrays.filled_by(i => if i == 0 { robot_at(0, 0) } else { robot_at(-100, 20 * i - 60) })
+  per_player(i => if i == 0 { robot_at(0, 0) } else { robot_at(-100, 20 * i - 60) })
 }
 
 fn first_player(robots: Robots, ball: Vector) -> Senses { sense(0, robots, ball, silence, false) }
@@ -66,7 +65,11 @@ data Pose {
 fn Pose.place(self) -> Vector { Vector { x: @x, y: @y } }
 
 fn posed(poses: [Pose; player_count]) -> Robots {
-  arrays.map(poses, pose => Robot { at: pose.place(), heading: pose.heading, camera: pose.camera })
+  per_player(i => Robot {
+    at: poses[i].place(),
+    heading: poses[i].heading,
+    camera: poses[i].camera,
+  })
 }
 
 // A plain model, in floats and degrees. It returns none when the answer is too close to call.
@@ -112,7 +115,7 @@ test "sight agrees with a plain model" (poses: [Pose; player_count], ball: Pose,
 }
 
 test "both teams sense the table alike" (poses: [Pose; player_count], ball: Pose, shirt: Shirt) {
-  turned: [Pose; player_count] = arrays.filled_by(i => {
+  turned = per_player(i => {
     pose = poses[(i + team_size) % player_count]
     Pose { x: -pose.x, y: -pose.y, heading: pose.heading +% 128, camera: pose.camera +% 128 }
   })
