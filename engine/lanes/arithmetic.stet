@@ -1,0 +1,82 @@
+// The arithmetic of geometry.stet, for one lane of a vector. It gives exactly the same answers, but
+// has no branch, integer division or large table, so a loop over the lanes becomes vector code.
+//
+// Vectors can only divide and take roots in floats. Those are exact here, since an F32 holds every
+// whole number up to 2^24. The only way back from a float that vectors have is `to_int_clamped`, so
+// each call gives the bounds that its answer is known to have.
+
+import ../geometry { Vector, toward }
+
+// Returns `top / bottom`, rounded toward zero. `top` is below 2^24, and the answer is within
+// `most`.
+pub inline fn quotient(top: i32, bottom: i32, most: i16) -> i16 {
+  i16((F32(top) / F32(bottom)).to_int_clamped(-Int(most), most))
+}
+
+// Returns the square root, rounded down, of a number below 2^22.
+pub inline fn small_root(n: i32) -> i16 { i16(F32(n).sqrt().to_int_clamped(0, 2047)) }
+
+pub inline fn dot(ax: i16, ay: i16, bx: i16, by: i16) -> i32 { i32(ax) * bx + i32(ay) * by }
+
+// Divides as a program does, so that dividing by 0 gives 0 and -32768 / -1 wraps.
+pub inline fn divide(a: i16, b: i16) -> i16 {
+  whole = i16.wrap((F32(i32(a)) / F32(i32(b))).to_int_clamped(-32768, 32768))
+  if b == 0 { 0 } else { whole }
+}
+
+pub inline fn length(x: i16, y: i16) -> u16 {
+  squared = u32(x.abs()) * x.abs() + u32(y.abs()) * y.abs()
+
+  // The float may have been rounded up to the next square, but never down past one.
+  root = u32(F32(squared).sqrt().to_int_clamped(0, 46341))
+  u16(if root * root > squared { root - 1 } else { root })
+}
+
+// The sines of a quarter turn, in 65536ths. A vector can look up a table of this size by shuffling.
+const quarter_sines = quarter_sine_table()
+
+fn quarter_sine_table() -> [u16; 64] {
+  var sines = [u16(0); 64]
+  for i in 0..64 { sines[i] = u16(4 * toward(u8(i), 1 << 14).y) }
+  sines
+}
+
+// Returns `toward(angle, length).y`. Only the angle's low byte counts.
+pub inline fn sine(angle: i16, length: i16) -> i16 {
+  in_half = angle & 127
+  in_quarter = min(in_half, 128 - in_half)
+  part = u16((u32(quarter_sines[in_quarter & 63]) * length.abs()) >> 16)
+  size = i16.wrap(if in_quarter == 64 { length.abs() } else { part })
+  if ((angle <<% 8) ^ length) < 0 { 0 -% size } else { size }
+}
+
+pub inline fn cosine(angle: i16, length: i16) -> i16 { sine(angle +% 64, length) }
+
+// Each entry covers four tangents, among which the angle goes up by one step at most. It's four
+// times the first one's angle, plus the number of them that have the next angle.
+const arctangents = arctangent_table()
+
+fn arctangent_table() -> [u16; 64] {
+  var entries = [u16(0); 64]
+  for tangent in 0..256 {
+    entries[tangent / 4] += Vector { x: 256, y: tangent }.angle()
+  }
+
+  entries
+}
+
+// Returns `Vector { x, y }.angle()`.
+pub inline fn direction(x: i16, y: i16) -> i16 {
+  rise = min(x.abs(), y.abs())
+  run = max(max(x.abs(), y.abs()), 1)
+
+  // The tangents 255 and 256 have the same angle.
+  tangent = u16((F32(i32(rise) * 256 + i32(run >> 1)) / F32(i32(run))).to_int_clamped(0, 255))
+  in_octant = i16.wrap((arctangents[tangent >> 2] +% (tangent & 3)) >> 2)
+  in_quadrant = if y.abs() <= x.abs() { in_octant } else { 64 -% in_octant }
+  in_half = if x < 0 { 128 -% in_quadrant } else { in_quadrant }
+  (if y < 0 { 0 -% in_half } else { in_half }) & 255
+}
+
+// Returns the low byte of an angle as a bearing, from -128 to 127.
+pub inline fn bearing(angle: i16) -> i16 { (angle <<% 8) >> 8 }

@@ -1,0 +1,53 @@
+// A league plays 32 matches at once, one in each lane of the processor's vectors. A row holds one
+// number from each of those matches.
+
+import masks
+
+pub const lane_count = 32
+
+pub type Lane = Int where 0 <= it < lane_count
+pub type Row = [i16; lane_count]
+
+// A set of lanes, with a bit for each.
+pub type Lanes = u32
+
+pub inline fn per_lane<T: Plain>(f: fn(Lane) -> T) -> [T; lane_count] {
+  var row = [f(0); lane_count]
+  for k in 0..lane_count { row[k] = f(k) }
+  row
+}
+
+pub inline fn lanes_where(test: fn(Lane) -> Bool) -> Lanes { masks.bitmask_x32(k => test(k)) }
+
+pub inline fn has_lane(lanes: Lanes, k: Lane) -> Bool { (lanes & (u32(1) << k)) != 0 }
+
+// Visits some lanes one at a time, which is for things that seldom happen.
+pub inline fn each_lane(lanes: Lanes, visit: fn(Lane)) {
+  var left = lanes
+  while left != 0 {
+    visit(left.trailing_zeros())
+    left &= left - 1
+  }
+}
+
+// Loads 32 rows and stores their columns, so that lane j of row i becomes lane i of row j.
+pub inline fn transpose<T: Plain>(
+  load: fn(Lane) -> [T; lane_count],
+  store: fn(Lane, [T; lane_count]),
+) {
+  columns = riffled(riffled(riffled(riffled(riffled(per_lane(i => load(i)))))))
+  for i in 0..lane_count { store(i, columns[i]) }
+}
+
+// Cuts a square of numbers in half, and interleaves the halves as if they were cards.
+inline fn riffled<T: Plain>(rows: [[T; lane_count]; lane_count]) -> [[T; lane_count]; lane_count] {
+  var mixed = copy rows
+  for i in 0..16 {
+    top = rows[i]
+    bottom = rows[i + 16]
+    mixed[2 * i] = per_lane(k => if k % 2 == 0 { top[k / 2] } else { bottom[k / 2] })
+    mixed[2 * i + 1] = per_lane(k => if k % 2 == 0 { top[16 + k / 2] } else { bottom[16 + k / 2] })
+  }
+
+  mixed
+}
