@@ -1,0 +1,144 @@
+// A formula with no jumps, which can be worked out in every lane at once. It's simplified as it's
+// built, and a part that's asked for twice is only kept once.
+
+import ./arithmetic
+
+pub table Op | arity: Int {
+  input      | 0
+  number     | 0
+  add        | 2
+  subtract   | 2
+  multiply   | 2
+  divide     | 2
+  bit_and    | 2
+  bit_or     | 2
+  min        | 2
+  max        | 2
+  swing      | 2
+  angle      | 2
+  length     | 2
+  cos        | 2
+  sin        | 2
+  if_equal   | 4  // These two compare their first two operands, and choose between the others.
+  if_less    | 4
+}
+
+// A program's numbers wrap around, so these do.
+pub inline fn apply(op: Op, a: i16, b: i16, c: i16 = 0, d: i16 = 0) -> i16 {
+  match op {
+    :input | :number => a
+    :add => a +% b
+    :subtract => a -% b
+    :multiply => a *% b
+    :divide => arithmetic.divide(a, b)
+    :bit_and => a & b
+    :bit_or => a | b
+    :min => min(a, b)
+    :max => max(a, b)
+    :swing => arithmetic.bearing(b -% a)
+    :angle => arithmetic.direction(a, b)
+    :length => i16.wrap(arithmetic.length(a, b))
+    :cos => arithmetic.cosine(a, b)
+    :sin => arithmetic.sine(a, b)
+    :if_equal => if a == b { c } else { d }
+    :if_less => if a < b { c } else { d }
+  }
+}
+
+// A node's position in its graph. Its operands all come before it.
+pub type Value = u32
+
+// `number` is a number's value, or says which input this is.
+pub data Node { op: Op, number: i16 = 0, operands: [Value; 4] = [0; 4] }
+
+pub fn Node.used(self) -> [Value] { @operands[..@op.arity] }
+
+// Says that `a` equals `b`, or that it's less.
+pub data Comparison { is_less: Bool, a: Value, b: Value }
+
+pub type Graph { pub readonly nodes: List<Node> = [], positions: Map<Node, Value> = Map() }
+
+pub fn Graph.new() -> Graph { Graph {} }
+
+pub fn Graph.input(edit self, which: i16) -> Value { @find(Node { op: :input, number: which }) }
+
+pub fn Graph.number(edit self, number: i16) -> Value { @find(Node { op: :number, number }) }
+
+// Returns the value of an operation that has two operands.
+pub fn Graph.work_out(edit self, op: Op, a: Value, b: Value) -> Value {
+  match (op, @constant(a), @constant(b)) {
+    (_, some(left), some(right)) => @number(apply(op, left, right))
+    (:add, some(left), _) => @offset(b, left)
+    (:add, _, some(right)) => @offset(a, right)
+    (:subtract, _, some(right)) => @offset(a, 0 -% right)
+    else => @find(Node { op, operands: [a, b, 0, 0] })
+  }
+}
+
+// Adds a number to a value. A run of these becomes one addition, so a loop that counts is free.
+pub fn Graph.offset(edit self, value: Value, by: i16) -> Value {
+  if @constant(value) is some(number) { return @number(number +% by) }
+
+  var base = value, total = by
+  node = @nodes[value]
+  if node.op == :add and @constant(node.operands[1]) is some(earlier) {
+    (base, total) = (node.operands[0], earlier +% by)
+  }
+
+  if total == 0 { return base }
+  amount = @number(total)
+  @find(Node { op: :add, operands: [base, amount, 0, 0] })
+}
+
+pub fn Graph.choose(edit self, test: Comparison, if_so: Value, if_not: Value) -> Value {
+  if if_so == if_not { return if_so }
+  if @outcome(test) is some(holds) {
+    return if holds { if_so } else { if_not }
+  }
+
+  op = if test.is_less { Op.if_less } else { Op.if_equal }
+  @find(Node { op, operands: [test.a, test.b, if_so, if_not] })
+}
+
+// Returns a comparison's outcome, if that's the same whatever the inputs are.
+pub fn Graph.outcome(self, test: Comparison) -> Bool? {
+  if test.a == test.b { return not test.is_less }
+
+  a = try @constant(test.a)
+  b = try @constant(test.b)
+  test.is_less and a < b
+}
+
+fn Graph.constant(self, value: Value) -> i16? {
+  if @nodes[value].op == :number { @nodes[value].number } else { none }
+}
+
+fn Graph.find(edit self, node: Node) -> Value {
+  position = copy @positions.get_or_insert(node, u32(@nodes.size))
+  if position == @nodes.size { @nodes.push(node) }
+  position
+}
+
+// Returns just the nodes that `results` depend on, and changes `results` to their new positions.
+pub fn Graph.pruned(self, edit results: [Value]) -> List<Node> {
+  var is_needed = List.filled(@nodes.size, false)
+  for value in results { is_needed[value] = true }
+  for i, node in reverse @nodes {
+    if is_needed[i] {
+      for operand in node.used() { is_needed[operand] = true }
+    }
+  }
+
+  var kept = List<Node>(), moved_to = List.filled(@nodes.size, u32(0))
+  for i, node in @nodes {
+    if not is_needed[i] { continue }
+
+    var moved = copy node
+    for j, operand in node.used() { moved.operands[j] = moved_to[operand] }
+    moved_to[i] = u32(kept.size)
+    kept.push(moved)
+  }
+
+  for edit value in results { value = moved_to[value] }
+  kept
+}
