@@ -20,7 +20,7 @@ pub data Thought {
   was_cut_off: Bool = false,  // Whether the program used up its steps. Its orders still stand.
 }
 
-type Cells = [i16; cell_count]
+pub type Cells = [i16; cell_count]
 
 const silence: i16 = -1
 
@@ -42,7 +42,7 @@ pub fn think(program: Program, memory: Memory, senses: Senses) -> Thought {
 }
 
 // Returns true if the program was still running when its steps ran out.
-fn run(program: Program, edit cells: Cells) -> Bool {
+pub fn run(program: Program, edit cells: Cells) -> Bool {
   instructions = program.instructions()
   var next = 0
   for _ in 0..max_steps {

@@ -1,0 +1,108 @@
+// Keeps track of which lanes take which way through a program, so that their values can be put
+// together again where the ways meet.
+
+import ./graph { Comparison, Graph, Value }
+
+// A set of lanes, given by its position in a `Conditions`.
+pub type Condition = Int
+
+pub const always: Condition = 0
+
+// Holds in the lanes where a comparison has this outcome.
+pub data Test { comparison: Comparison, outcome: Bool }
+
+pub fn Test.choose(self, edit graph: Graph, if_so: Value, if_not: Value) -> Value {
+  if @outcome {
+    graph.choose(@comparison, if_so, if_not)
+  } else {
+    graph.choose(@comparison, if_not, if_so)
+  }
+}
+
+// Those of the parent's lanes that pass a test. They're one side of a fork, or else a union.
+data Subset { parent: Condition, test: Test, is_fork: Bool }
+
+// A tree, in which a parent comes before its children. Nothing looks at the root's test.
+pub type Conditions { subsets: List<Subset> }
+
+pub fn Conditions.new() -> Conditions {
+  test = Test { comparison: Comparison { is_less: false, a: 0, b: 0 }, outcome: true }
+  Conditions { subsets: [Subset { parent: always, test, is_fork: false }] }
+}
+
+// Returns a comparison's outcome, if it has been made on the way to `condition`.
+pub fn Conditions.outcome(self, condition: Condition, comparison: Comparison) -> Bool? {
+  var at = condition
+  while at != always {
+    if @subsets[at].test.comparison == comparison { return @subsets[at].test.outcome }
+    at = @subsets[at].parent
+  }
+
+  none
+}
+
+// Splits a condition into the lanes where a comparison holds, and those where it doesn't.
+pub fn Conditions.fork(
+  edit self,
+  parent: Condition,
+  comparison: Comparison,
+) -> (Condition, Condition) {
+  for outcome in [true, false] {
+    @subsets.push(Subset { parent, test: Test { comparison, outcome }, is_fork: true })
+  }
+
+  (@subsets.size - 2, @subsets.size - 1)
+}
+
+// Returns the union of two conditions that share no lane, and a test that passes in the first and
+// fails in the second. Where it can, that's a comparison which the program made itself.
+pub fn Conditions.join(
+  edit self,
+  edit graph: Graph,
+  a: Condition,
+  b: Condition,
+) -> (Condition, Test) {
+  var top_a = a, top_b = b
+  while @subsets[top_a].parent != @subsets[top_b].parent {
+    if @subsets[top_a].parent > @subsets[top_b].parent {
+      top_a = @subsets[top_a].parent
+    } else {
+      top_b = @subsets[top_b].parent
+    }
+  }
+
+  parent = @subsets[top_a].parent
+  are_opposite = @subsets[top_a].is_fork and @subsets[top_b].is_fork
+  if are_opposite and a == top_a and b == top_b { return (parent, @subsets[a].test) }
+
+  in_a = @indicator(edit graph, a, within: parent)
+  in_b = @indicator(edit graph, b, within: parent)
+  test = if are_opposite or a == top_a {
+    @subsets[top_a].test
+  } else if b == top_b {
+    Test { ..@subsets[b].test, outcome: not @subsets[b].test.outcome }
+  } else {
+    is_set(edit graph, in_a)
+  }
+
+  in_either = graph.work_out(:bit_or, in_a, in_b)
+  @subsets.push(Subset { parent, test: is_set(edit graph, in_either), is_fork: false })
+  (@subsets.size - 1, test)
+}
+
+// Returns a value that's 1 in a condition's lanes, and 0 in the other lanes of an ancestor.
+fn Conditions.indicator(self, edit graph: Graph, condition: Condition, within: Condition) -> Value {
+  zero = graph.number(0)
+  var value = graph.number(1), at = condition
+  while at != within {
+    value = @subsets[at].test.choose(edit graph, value, zero)
+    at = @subsets[at].parent
+  }
+
+  value
+}
+
+fn is_set(edit graph: Graph, indicator: Value) -> Test {
+  comparison = Comparison { is_less: false, a: indicator, b: graph.number(0) }
+  Test { comparison, outcome: false }
+}

@@ -1,0 +1,201 @@
+// Turns one tick of a program into a formula. It follows every way through the program, going
+// around loops until they end or the steps run out, and joins the ways wherever they meet.
+
+import ../machine { max_steps }
+import ../program { Instruction, Operand, Program, cell_count, first_variable }
+import ./conditions { Condition, Conditions, always }
+import ./graph { Comparison, Graph, Op, Value }
+
+// A formula with more instructions in it than this would be slower than the plain machine.
+const max_visits = 24 * max_steps
+
+// The most nodes that one more instruction is allowed to find in the graph, which bounds its
+// memory.
+const max_nodes = 1 << 17
+
+pub data Trace {
+  cells: [Value; cell_count],  // What each cell holds at the end of the tick.
+  remembered: u64,             // A bit for each variable that may be read before it's set.
+}
+
+// The steps taken so far are `base + extra`, and lie between `fewest` and `most` in every lane.
+data Steps { base: Value, extra: Int = 0, fewest: Int = 0, most: Int = 0 }
+
+// The machine's state in the lanes that have come one way. `unset` has a bit for each variable that
+// some of them haven't set yet.
+data Way { condition: Condition, cells: [Value; cell_count], steps: Steps, unset: u64 }
+
+type Tracer {
+  graph: Graph,
+  conditions: Conditions,
+  waiting: List<List<Way>>,  // The ways that have reached each instruction, and then the end.
+  remembered: u64 = 0,
+}
+
+// Returns none if the program's loops are too tangled to be worth unrolling.
+pub fn follow(program: Program, edit graph: Graph, cells: [Value; cell_count]) -> Trace? {
+  instructions = program.instructions()
+  start = Way {
+    condition: always,
+    cells,
+    steps: Steps { base: graph.number(0) },
+    unset: u64.max_value(),
+  }
+
+  var tracer = Tracer {
+    graph: replace(edit graph, Graph.new()),
+    conditions: Conditions.new(),
+    waiting: List.filled(instructions.size + 1, List<Way>()),
+  }
+
+  tracer.waiting[0].push(start)
+  end = tracer.run(instructions)
+  swap(edit graph, edit tracer.graph)
+  Trace { cells: (try end).cells, remembered: tracer.remembered }
+}
+
+fn Tracer.run(edit self, instructions: [Instruction]) -> Way? {
+  var at = 0, visits = 0
+  while at < instructions.size {
+    if @gather(at) is some(way) {
+      visits += 1
+      if visits > max_visits or @graph.nodes.size > max_nodes { return none }
+      if @take_step(way) is some(running) { @carry_out(instructions[at], at, running) }
+    }
+
+    // Ways that jump back wait for the loop's last jump, so that they all go around together.
+    target = Int(instructions[at].target)
+    goes_around = jumps_to(instructions[at], target)
+      and target <= at
+      and not @waiting[target].is_empty()
+      and not instructions[at + 1..].any(later => jumps_to(later, target))
+    at = if goes_around { target } else { at + 1 }
+  }
+
+  @gather(instructions.size)
+}
+
+fn jumps_to(instruction: Instruction, target: Int) -> Bool {
+  not instruction.operation.stores
+    and instruction.operation != :end
+    and instruction.target == target
+}
+
+// Joins the ways that have reached an instruction. The latest go first, since they parted last.
+fn Tracer.gather(edit self, at: Int) -> Way? {
+  var joined = try @waiting[at].pop()
+  while @waiting[at].pop() is some(earlier) { @join(edit joined, earlier) }
+  joined
+}
+
+fn Tracer.join(edit self, edit way: Way, other: Way) {
+  (condition, test) = @conditions.join(edit @graph, way.condition, other.condition)
+  way.condition = condition
+  way.unset |= other.unset
+  for i in 0..cell_count {
+    if way.cells[i] != other.cells[i] {
+      way.cells[i] = test.choose(edit @graph, way.cells[i], other.cells[i])
+    }
+  }
+
+  other_base = @graph.offset(other.steps.base, i16(other.steps.extra - way.steps.extra))
+  way.steps.base = test.choose(edit @graph, way.steps.base, other_base)
+  way.steps.fewest = min(way.steps.fewest, other.steps.fewest)
+  way.steps.most = max(way.steps.most, other.steps.most)
+}
+
+// Sends the lanes that are out of steps to the end, and returns the others, if there are any.
+fn Tracer.take_step(edit self, way: Way) -> Way? {
+  if way.steps.fewest >= max_steps {
+    @finish(way)
+    return none
+  }
+
+  var running = copy way
+  if way.steps.most >= max_steps {
+    limit = @graph.number(i16(max_steps - way.steps.extra))
+    (left, spent) = @split(way, Comparison { is_less: true, a: way.steps.base, b: limit })
+    if spent is some(condition) { @finish(Way { ..way, condition }) }
+    running.condition = try left
+  }
+
+  running.steps.extra += 1
+  running.steps.fewest += 1
+  running.steps.most = min(way.steps.most + 1, max_steps)
+  running
+}
+
+fn Tracer.carry_out(edit self, instruction: Instruction, at: Int, take way: Way) {
+  a = @fetch(way, instruction.left)
+  b = @fetch(way, instruction.right)
+  target = Int(instruction.target)
+  equal = Comparison { is_less: false, a, b }
+  value = match instruction.operation {
+    :end => return @finish(way)
+    :jump_if_equal => return @branch(way, equal, target, at + 1)
+    :jump_if_unequal => return @branch(way, equal, at + 1, target)
+    :jump_if_less => return @branch(way, Comparison { is_less: true, a, b }, target, at + 1)
+    :jump_if_at_most =>
+      return @branch(way, Comparison { is_less: true, a: b, b: a }, at + 1, target)
+    :add => @graph.work_out(:add, a, b)
+    :subtract => @graph.work_out(:subtract, a, b)
+    :multiply => @graph.work_out(:multiply, a, b)
+    :divide => @graph.work_out(:divide, a, b)
+    :remainder => @remainder(a, b)
+    :bit_and => @graph.work_out(:bit_and, a, b)
+    :bit_or => @graph.work_out(:bit_or, a, b)
+    :min => @graph.work_out(:min, a, b)
+    :max => @graph.work_out(:max, a, b)
+    :swing => @graph.work_out(:swing, a, b)
+    :angle => @graph.work_out(:angle, a, b)
+    :length => @graph.work_out(:length, a, b)
+    :cos => @graph.work_out(:cos, a, b)
+    :sin => @graph.work_out(:sin, a, b)
+  }
+
+  way.cells[target] = value
+  way.unset &= ~variable_bit(target)
+  @waiting[at + 1].push(way)
+}
+
+fn Tracer.fetch(edit self, way: Way, operand: Operand) -> Value {
+  if operand.cell == 0 { return @graph.number(operand.number) }
+
+  @remembered |= way.unset & variable_bit(operand.cell)
+  way.cells[operand.cell]
+}
+
+fn variable_bit(cell: Int) -> u64 {
+  if cell < first_variable { 0 } else { u64(1) << (cell - first_variable) }
+}
+
+// A program that takes a remainder often wants the quotient too, and this shares it.
+fn Tracer.remainder(edit self, a: Value, b: Value) -> Value {
+  zero = @graph.number(0)
+  quotient = @graph.work_out(:divide, a, b)
+  multiple = @graph.work_out(:multiply, quotient, b)
+  rest = @graph.work_out(:subtract, a, multiple)
+  @graph.choose(Comparison { is_less: false, a: b, b: zero }, zero, rest)
+}
+
+fn Tracer.branch(edit self, way: Way, comparison: Comparison, if_so: Int, if_not: Int) {
+  end = @waiting.size - 1
+  (passed, failed) = @split(way, comparison)
+  if passed is some(condition) { @waiting[min(if_so, end)].push(Way { ..way, condition }) }
+  if failed is some(condition) { @waiting[min(if_not, end)].push(Way { ..way, condition }) }
+}
+
+// Returns the lanes where a comparison holds, and those where it doesn't, unless there can't be
+// any.
+fn Tracer.split(edit self, way: Way, comparison: Comparison) -> (Condition?, Condition?) {
+  match @graph.outcome(comparison) else @conditions.outcome(way.condition, comparison) {
+    some(true) => (way.condition, none)
+    some(false) => (none, way.condition)
+    none => {
+      (passed, failed) = @conditions.fork(way.condition, comparison)
+      (passed, failed)
+    }
+  }
+}
+
+fn Tracer.finish(edit self, way: Way) { @waiting[@waiting.size - 1].push(way) }
