@@ -1,0 +1,62 @@
+import sim
+
+// Returns a formula whose first three nodes are its inputs, with a few results from anywhere.
+fn any_formula(size: Int) -> Formula {
+  var nodes = List.filled_by(3, i => Node { op: :input, number: i16(i) })
+  for _ in 0..size {
+    var node = Node { op: Op.all[1 + Sim.below(Op.all.size - 1)], number: i16(Sim.below(5) - 2) }
+    for edit operand in node.operands { operand = u32(Sim.below(nodes.size)) }
+    nodes.push(node)
+  }
+
+  Formula { nodes, results: List.filled_by(4, _ => u32(Sim.below(nodes.size))) }
+}
+
+fn input_in(lane: Int, formula: Int, which: Int) -> i16 { i16((lane - 9) * (50 * which + formula)) }
+
+test "a plan gives each formula's results in each lane" (sizes: [u8; 3]) {
+  formulas = sizes.map(size => any_formula(size % 40))
+  (planned, slots) = plan(formulas) else panic("these are small")
+  var rows: Workspace = [[0; lane_count]; slot_count]
+  for f in 0..3 {
+    for i in 0..3 { rows[slots[f][i]] = per_lane(k => input_in(k, f, i)) }
+  }
+
+  planned.carry_out(edit rows)
+  for f, formula in formulas {
+    for k in 0..lane_count {
+      var values = List.filled_by(3, i => input_in(k, f, i))
+      for node in formula.nodes[3..] {
+        v = node.operands.map(operand => values[operand])
+        first = if node.op == :number { node.number } else { v[0] }
+        values.push(apply(node.op, first, v[1], v[2], v[3]))
+      }
+
+      for result in formula.results { expect rows[slots[f][result]][k] == values[result] }
+    }
+  }
+}
+
+// Returns a formula that adds each of some inputs to itself, and then multiplies that by itself.
+fn doubled_and_squared(count: Int) -> Formula {
+  var formula = Formula { nodes: [], results: [] }
+  for i in 0..count {
+    at = u32(3 * i)
+    formula.nodes.push(Node { op: :input })
+    formula.nodes.push(Node { op: :add, operands: [at; 4] })
+    formula.nodes.push(Node { op: :multiply, operands: [at + 1; 4] })
+    formula.results.push(at + 2)
+  }
+
+  formula
+}
+
+test "like operations share a run, and slots are reused" {
+  (planned, _) = plan([doubled_and_squared(1000), doubled_and_squared(1047)]) else {
+    panic("these just fit")
+  }
+
+  expect planned.runs.map(run => run.op) == [:add, :multiply]
+}
+
+expect plan([doubled_and_squared(slot_count)]) is none
