@@ -7,11 +7,11 @@ import ./pitch {
 }
 
 // How far a robot's center can get from the center spot.
-const max_x = goal_line - rim_width - robot_radius
-const max_y = side_board - rim_width - robot_radius
+pub const max_x = goal_line - rim_width - robot_radius
+pub const max_y = side_board - rim_width - robot_radius
 
 // What the motors can do in one tick.
-const full_speed = 3 * cm
+pub const full_speed = 3 * cm
 const max_acceleration = 3 * cm / 4
 const max_turn = 12
 const max_camera_turn = 24
@@ -22,8 +22,8 @@ const kicker_reach = robot_radius + ball_radius + 3 * cm
 
 // Pushing two robots apart may push one into a third, so that's repeated. Their bumpers give way
 // for whatever overlap is left, as long as their centers stay `min_spacing` apart.
-const shoving_rounds = 3
-const min_spacing = 2 * robot_radius - 2 * cm
+pub const shoving_rounds = 3
+pub const min_spacing = 2 * robot_radius - 2 * cm
 
 // What a program asks of its robot for the next tick.
 pub data Orders {

@@ -18,6 +18,11 @@ pub inline fn small_root(n: i32) -> i16 { i16(F32(n).sqrt().to_int_clamped(0, 20
 
 pub inline fn dot(ax: i16, ay: i16, bx: i16, by: i16) -> i32 { i32(ax) * bx + i32(ay) * by }
 
+// Returns a vector's square in 65536ths, which may be too small by one. It's a cheap first test.
+pub inline fn rough_square(x: i16, y: i16) -> i16 {
+  i16((i32(x) * x) >> 16) + i16((i32(y) * y) >> 16)
+}
+
 // Divides as a program does, so that dividing by 0 gives 0 and -32768 / -1 wraps.
 pub inline fn divide(a: i16, b: i16) -> i16 {
   whole = i16.wrap((F32(i32(a)) / F32(i32(b))).to_int_clamped(-32768, 32768))

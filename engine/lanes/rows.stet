@@ -30,6 +30,22 @@ pub inline fn each_lane(lanes: Lanes, visit: fn(Lane)) {
   }
 }
 
+// Sets a bit in each lane that passes a test.
+pub inline fn mark(edit bits: Row, bit: Int, test: fn(Lane) -> Bool) {
+  bits = per_lane(k => if test(k) { bits[k] | (i16(1) << bit) } else { bits[k] })
+}
+
+// Clears the lowest bit that's set in each lane, and returns it.
+pub inline fn take_lowest(edit bits: Row) -> Row {
+  rest = per_lane(k => bits[k] & (bits[k] -% 1))
+  lowest = per_lane(k => bits[k] ^ rest[k])
+  bits = rest
+  lowest
+}
+
+// A place or a movement in each lane.
+pub data Vectors<T> { x: [T; lane_count], y: [T; lane_count] }
+
 // Loads 32 rows and stores their columns, so that lane j of row i becomes lane i of row j.
 pub inline fn transpose<T: Plain>(
   load: fn(Lane) -> [T; lane_count],
