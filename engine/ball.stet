@@ -11,14 +11,14 @@ pub const top_speed = 12 * cm
 
 // A tick is split into straight strides of about this length, so that a fast ball can't jump over a
 // post or a robot.
-const stride = ball_radius
-const max_strides = top_speed / stride
+pub const stride = ball_radius
+pub const max_strides = top_speed / stride
 
-const rim_pull = cm / 8  // The speed that the rim adds in a tick, toward the middle.
+pub const rim_pull = cm / 8  // The speed that the rim adds in a tick, toward the middle.
 
 // The sixteenths of its speed that the ball keeps. A robot is soft, so that it can take a pass.
-const board_bounce = 12
-const robot_bounce = 4
+pub const board_bounce = 12
+pub const robot_bounce = 4
 
 // Something round that the ball can hit.
 pub data Disc { at: Vector, velocity: Vector = Vector {} }

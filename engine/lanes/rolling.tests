@@ -1,0 +1,77 @@
+import random
+
+import ../ball { Ball, Disc }
+import ../geometry { Vector, toward }
+import ../pitch { has_room_for_ball, per_player }
+import ../robot { max_x, max_y }
+import ./shoving { Place }
+
+test "a speed is split into strides by multiplying" {
+  for speed in -top_speed..=top_speed {
+    for strides in 1..=max_strides { expect part(i16(speed), shares[strides]) == speed / strides }
+  }
+}
+
+fn near(place: Vector, spread: Int, edit rng: random.Rng) -> Vector {
+  place.plus(Vector { x: rng.between(-spread, spread), y: rng.between(-spread, spread) })
+}
+
+// Returns a ball that's often by a post, a board or a goal line.
+fn any_ball(edit rng: random.Rng) -> Ball {
+  x = [0, goal_line, -goal_line][rng.below(3)]
+  y = [0, goal_post, -goal_post, side_board, -side_board][rng.below(5)]
+  loop {
+    at = near(Vector { x, y }, 14 * cm, edit rng)
+    if not has_room_for_ball(at) { continue }
+
+    var rolled = Ball.new(at)
+    rolled.push(toward(u8(rng.below(256)), rng.below(15 * cm)))
+    return rolled
+  }
+}
+
+fn on_table(place: Vector) -> Vector {
+  Vector { x: place.x.clamp(-max_x, max_x), y: place.y.clamp(-max_y, max_y) }
+}
+
+test "the ball rolls as the plain code has it" (seed: Int) {
+  var rng = random.new(seed)
+  balls = per_lane(_ => any_ball(edit rng))
+  discs = per_lane(k => {
+    per_player(_ => {
+      to = on_table(near(balls[k].at, (12 + k) * cm, edit rng))
+      Disc { at: to, velocity: to.minus(on_table(near(to, (3 + k / 4) * cm, edit rng))) }
+    })
+  })
+
+  robots = per_player(p => Vectors<Place> {
+    x: per_lane(k => Place(discs[k][p].at.x)),
+    y: per_lane(k => Place(discs[k][p].at.y)),
+  })
+
+  starts = per_player(p => Vectors<Place> {
+    x: per_lane(k => Place(discs[k][p].at.x - discs[k][p].velocity.x)),
+    y: per_lane(k => Place(discs[k][p].at.y - discs[k][p].velocity.y)),
+  })
+
+  var at = Vectors {
+    x: per_lane(k => BallPlace(balls[k].at.x)),
+    y: per_lane(k => BallPlace(balls[k].at.y)),
+  }
+
+  var velocity = Vectors {
+    x: per_lane(k => Speed(balls[k].velocity.x)),
+    y: per_lane(k => Speed(balls[k].velocity.y)),
+  }
+
+  unusual = roll(edit at, edit velocity, robots, starts)
+  expect unusual.count_ones() < 24
+  for k in 0..lane_count {
+    if has_lane(unusual, k) { continue }
+
+    var plain = copy balls[k]
+    _ = plain.roll(discs[k])
+    expect plain.at == Vector { x: at.x[k], y: at.y[k] }
+    expect plain.velocity == Vector { x: velocity.x[k], y: velocity.y[k] }
+  }
+}
