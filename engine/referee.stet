@@ -7,8 +7,8 @@ import ./pitch { Side, player_count, scorer, shirt_of, side_of, team_size }
 import ./robot { Robot, Robots }
 
 // The ball is stuck if it stays this close to one place for this long.
-const stuck_distance = 20 * cm
-const stuck_ticks = 100
+pub const stuck_distance = 20 * cm
+pub const stuck_ticks = 100
 
 // Where each shirt starts, as its own team sees the table.
 const formation: [Vector; team_size] = [
