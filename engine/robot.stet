@@ -12,13 +12,13 @@ pub const max_y = side_board - rim_width - robot_radius
 
 // What the motors can do in one tick.
 pub const full_speed = 3 * cm
-const max_acceleration = 3 * cm / 4
-const max_turn = 12
-const max_camera_turn = 24
+pub const max_acceleration = 3 * cm / 4
+pub const max_turn = 12
+pub const max_camera_turn = 24
 
 pub const recharge_ticks = 30  // The shortest time from one kick to the next.
 
-const kicker_reach = robot_radius + ball_radius + 3 * cm
+pub const kicker_reach = robot_radius + ball_radius + 3 * cm
 
 // Pushing two robots apart may push one into a third, so that's repeated. Their bumpers give way
 // for whatever overlap is left, as long as their centers stay `min_spacing` apart.

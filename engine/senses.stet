@@ -8,8 +8,8 @@ import ./pitch {
 import ./robot { Robot, Robots }
 
 // The cone is 45° wide, so its edges go 53 to the side for each 128 ahead.
-const cone_side = 53
-const cone_ahead = 128
+pub const cone_side = 53
+pub const cone_ahead = 128
 
 // A bearing is measured from the way that the body faces. A distance is in centimeters.
 pub data Sighting { bearing: i8, distance: i16 }
