@@ -46,11 +46,13 @@ fn source(number: Int, shirt: Int) -> Text {
 // Changes each number in a program by up to a tenth, except in the code that radios share.
 fn varied(text: Str, edit rng: random.Rng) -> Program {
   lines = text.lines().map(line => {
-    line.words().map(word => {
-      number = word.to_int() else return copy word
-      if whisper.contains(line) { return copy word }
-      "{number + rng.between(-number.abs() / 10, number.abs() / 10)}"
-    }).join(" ")
+    line.words()
+      .map(word => {
+        number = word.to_int() else return copy word
+        if whisper.contains(line) { return copy word }
+        "{number + rng.between(-number.abs() / 10, number.abs() / 10)}"
+      })
+      .join(" ")
   })
 
   soccer.assemble(lines.join("\n")) catch e { panic("a sample is faulty: {e}") }

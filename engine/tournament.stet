@@ -3,6 +3,7 @@
 import random
 
 import ./game { Frame, Match, Score, Team, standard_ticks }
+import ./lanes/league { League }
 
 const points_for_win = 3
 const points_for_draw = 1
@@ -41,8 +42,21 @@ pub fn Tournament.play(
     }
   }
 
-  fixtures.parallel_each((_, edit fixture) => play_fixture(edit fixture, teams, ticks))
+  league =
+    League.play(teams, ticks, (home, away) => fixtures[position(home, away, teams.size)].seed)
+  fixtures.parallel_each((_, edit fixture) => {
+    match league.score(fixture.home, fixture.away) {
+      some(score) => fixture.score = score
+      none => play_fixture(edit fixture, teams, ticks)
+    }
+  })
+
   Tournament { teams, fixtures, ticks }
+}
+
+// Returns where a match is in the list of fixtures.
+fn position(home: Int, away: Int, team_count: Int) -> Int {
+  home * (team_count - 1) + if away > home { away - 1 } else { away }
 }
 
 fn play_fixture(edit fixture: Fixture, teams: [Team], ticks: Size) {

@@ -1,4 +1,5 @@
 import ./helpers { chaser, team_of }
+import ./lanes/helpers as lane_helpers { tangle }
 
 fn idle_teams(count: Size) -> List<Team> { List.filled(count, team_of("")) }
 
@@ -54,4 +55,21 @@ test "a replay shows the goals that were scored" {
   }
 
   expect tournament.standings().sum(row => row.goals_for) > 0
+}
+
+// Returns teams that all play differently. The last one's loops leave it to the plain code.
+fn mixed_teams(count: Int) -> List<Team> {
+  List.filled_by(count, i => {
+    team_of(if i == count - 1 { tangle } else { "{chaser}\ndrive = min(drive, {100 - i})" })
+  })
+}
+
+test "a league's scores are those of its matches, played one by one" {
+  tournament = Tournament.play(mixed_teams(6), seed: 5, ticks: 250)
+  for fixture in tournament.fixtures {
+    var game = tournament.rewind(fixture)
+    expect game.finish() == fixture.score
+  }
+
+  expect tournament.standings().sum(row => row.goals_for) > 10
 }

@@ -1,0 +1,80 @@
+// Deals a league's teams into groups, and plays each pair of groups as a tile, on all cores.
+
+import parallel
+
+import ../game { Score, Team }
+import ./group { Group }
+import ./mind { Mind }
+import ./rows { Lane, lane_count, per_lane }
+import ./tile { Tile }
+
+// A smaller or shorter league is quicker in the plain code.
+const fewest_teams = 5
+const fewest_ticks = 20
+
+// A tile counts goals and kickoffs in 32 bits.
+const most_ticks = (1 << 32) - 1
+
+data Seat { group: Size, lane: Lane }
+
+// The results of the matches between the teams that have seats, by their home and away groups.
+pub type League { seats: List<Seat?>, group_count: Size = 0, scores: List<Scores> = [] }
+
+type Scores = [[Score; lane_count]; lane_count]
+
+// `seed_of` is given the positions of the home team and of a different away team.
+pub fn League.play(teams: [Team], ticks: Size, seed_of: pure fn(Int, Int) -> Int) -> League {
+  var league = League { seats: List.filled(teams.size, none) }
+  if teams.size < fewest_teams or not (fewest_ticks <= ticks <= most_ticks) { return league }
+
+  (rosters, groups) = form_groups(teams)
+  for group, roster in rosters {
+    for lane, team in roster { league.seats[team] = Seat { group, lane } }
+  }
+
+  league.group_count = groups.size
+  league.scores = parallel.filled_by(groups.size * groups.size, index => {
+    (home, away) = (index / groups.size, index % groups.size)
+
+    // A lane that has no fixture plays anyway, since that costs nothing.
+    var tile = Tile.new(groups[home], groups[away], (row, lane) => {
+      match rosters[away].get(lane) {
+        some(visitor) if visitor != rosters[home][row] => seed_of(rosters[home][row], visitor)
+        else => 0
+      }
+    })
+
+    tile.play(groups[home], groups[away], ticks)
+    per_lane(row => per_lane(lane => tile.score(row, lane)))
+  })
+
+  league
+}
+
+// Returns the positions of each group's teams, and the groups. Every tile takes about as long, and
+// there are at least four for the cores to share.
+fn form_groups(teams: [Team]) -> (List<List<Int>>, List<Group>) {
+  minds = parallel.map(teams, team => Mind.of(team))
+  var entrants = List<(Int, Int)>()
+  for team, mind in minds {
+    if mind is some(known) { entrants.push((known.formula.nodes.size, team)) }
+  }
+
+  // Each group in turn gets the costliest team that's left, and the turns go back and forth.
+  count = max(2, entrants.size.ceil_div(lane_count))
+  var rosters = List.filled(count, List<Int>())
+  for rank, (_, team) in entrants.sorted().reversed() {
+    turn = rank % (2 * count)
+    rosters[min(turn, 2 * count - 1 - turn)].push(team)
+  }
+
+  groups = parallel.map(rosters, roster => Group.of(roster.filter_map(team => minds[team])))
+  (rosters, groups)
+}
+
+// Returns none if the match was left to the plain code.
+pub fn League.score(self, home: Size, away: Size) -> Score? {
+  host = try @seats[home]
+  visitor = try @seats[away]
+  @scores[host.group * @group_count + visitor.group][host.lane][visitor.lane]
+}
