@@ -97,7 +97,17 @@ pub fn Graph.choose(edit self, test: Comparison, if_so: Value, if_not: Value) ->
   }
 
   op = if test.is_less { Op.if_less } else { Op.if_equal }
-  @find(Node { op, operands: [test.a, test.b, if_so, if_not] })
+
+  // A choice inside one with the same test has been made already.
+  var operands = [test.a, test.b, if_so, if_not]
+  for arm in 2..4 {
+    inner = @nodes[operands[arm]]
+    if inner.op == op and inner.operands[..2] == operands[..2] {
+      operands[arm] = inner.operands[arm]
+    }
+  }
+
+  if operands[2] == operands[3] { operands[2] } else { @find(Node { op, operands }) }
 }
 
 // Returns a comparison's outcome, if that's the same whatever the inputs are.

@@ -21,9 +21,15 @@ pub data Trace {
 // The steps taken so far are `base + extra`, and lie between `fewest` and `most` in every lane.
 data Steps { base: Value, extra: Int = 0, fewest: Int = 0, most: Int = 0 }
 
-// The machine's state in the lanes that have come one way. `unset` has a bit for each variable that
-// some of them haven't set yet.
-data Way { condition: Condition, cells: [Value; cell_count], steps: Steps, unset: u64 }
+// The machine's state in the lanes that have come one way. A lane that's out of steps goes along
+// with the others, but what it sets no longer gets from `cells` into `settled`.
+data Way {
+  condition: Condition,
+  cells: [Value; cell_count],
+  settled: [Value; cell_count],
+  steps: Steps,
+  unset: u64,  // A bit for each variable that some of the lanes haven't set yet.
+}
 
 type Tracer {
   graph: Graph,
@@ -38,6 +44,7 @@ pub fn follow(program: Program, edit graph: Graph, cells: [Value; cell_count]) -
   start = Way {
     condition: always,
     cells,
+    settled: cells,
     steps: Steps { base: graph.number(0) },
     unset: u64.max_value(),
   }
@@ -51,7 +58,7 @@ pub fn follow(program: Program, edit graph: Graph, cells: [Value; cell_count]) -
   tracer.waiting[0].push(start)
   end = tracer.run(instructions)
   swap(edit graph, edit tracer.graph)
-  Trace { cells: (try end).cells, remembered: tracer.remembered }
+  Trace { cells: (try end).settled, remembered: tracer.remembered }
 }
 
 fn Tracer.run(edit self, instructions: [Instruction]) -> Way? {
@@ -60,7 +67,11 @@ fn Tracer.run(edit self, instructions: [Instruction]) -> Way? {
     if @gather(at) is some(way) {
       visits += 1
       if visits > max_visits or @graph.nodes.size > max_nodes { return none }
-      if @take_step(way) is some(running) { @carry_out(instructions[at], at, running) }
+      if way.steps.fewest < max_steps {
+        @carry_out(instructions[at], at, way)
+      } else {
+        @finish(way)
+      }
     }
 
     // Ways that jump back wait for the loop's last jump, so that they all go around together.
@@ -93,9 +104,8 @@ fn Tracer.join(edit self, edit way: Way, other: Way) {
   way.condition = condition
   way.unset |= other.unset
   for i in 0..cell_count {
-    if way.cells[i] != other.cells[i] {
-      way.cells[i] = test.choose(edit @graph, way.cells[i], other.cells[i])
-    }
+    way.cells[i] = test.choose(edit @graph, way.cells[i], other.cells[i])
+    way.settled[i] = test.choose(edit @graph, way.settled[i], other.settled[i])
   }
 
   other_base = @graph.offset(other.steps.base, i16(other.steps.extra - way.steps.extra))
@@ -104,28 +114,11 @@ fn Tracer.join(edit self, edit way: Way, other: Way) {
   way.steps.most = max(way.steps.most, other.steps.most)
 }
 
-// Sends the lanes that are out of steps to the end, and returns the others, if there are any.
-fn Tracer.take_step(edit self, way: Way) -> Way? {
-  if way.steps.fewest >= max_steps {
-    @finish(way)
-    return none
-  }
-
-  var running = copy way
-  if way.steps.most >= max_steps {
-    limit = @graph.number(i16(max_steps - way.steps.extra))
-    (left, spent) = @split(way, Comparison { is_less: true, a: way.steps.base, b: limit })
-    if spent is some(condition) { @finish(Way { ..way, condition }) }
-    running.condition = try left
-  }
-
-  running.steps.extra += 1
-  running.steps.fewest += 1
-  running.steps.most = min(way.steps.most + 1, max_steps)
-  running
-}
-
 fn Tracer.carry_out(edit self, instruction: Instruction, at: Int, take way: Way) {
+  way.steps.extra += 1
+  way.steps.fewest += 1
+  way.steps.most += 1
+
   a = @fetch(way, instruction.left)
   b = @fetch(way, instruction.right)
   target = Int(instruction.target)
@@ -154,6 +147,14 @@ fn Tracer.carry_out(edit self, instruction: Instruction, at: Int, take way: Way)
   }
 
   way.cells[target] = value
+  way.settled[target] = if way.steps.most <= max_steps {
+    value
+  } else {
+    limit = @graph.number(i16(max_steps - way.steps.extra))
+    is_late = Comparison { is_less: true, a: limit, b: way.steps.base }
+    @graph.choose(is_late, way.settled[target], value)
+  }
+
   way.unset &= ~variable_bit(target)
   @waiting[at + 1].push(way)
 }
@@ -178,24 +179,17 @@ fn Tracer.remainder(edit self, a: Value, b: Value) -> Value {
   @graph.choose(Comparison { is_less: false, a: b, b: zero }, zero, rest)
 }
 
-fn Tracer.branch(edit self, way: Way, comparison: Comparison, if_so: Int, if_not: Int) {
+fn Tracer.branch(edit self, take way: Way, comparison: Comparison, if_so: Int, if_not: Int) {
   end = @waiting.size - 1
-  (passed, failed) = @split(way, comparison)
-  if passed is some(condition) { @waiting[min(if_so, end)].push(Way { ..way, condition }) }
-  if failed is some(condition) { @waiting[min(if_not, end)].push(Way { ..way, condition }) }
-}
-
-// Returns the lanes where a comparison holds, and those where it doesn't, unless there can't be
-// any.
-fn Tracer.split(edit self, way: Way, comparison: Comparison) -> (Condition?, Condition?) {
-  match @graph.outcome(comparison) else @conditions.outcome(way.condition, comparison) {
-    some(true) => (way.condition, none)
-    some(false) => (none, way.condition)
-    none => {
-      (passed, failed) = @conditions.fork(way.condition, comparison)
-      (passed, failed)
-    }
+  if (@graph.outcome(comparison) else @conditions.outcome(way.condition, comparison))
+      is some(holds) {
+    @waiting[min(if holds { if_so } else { if_not }, end)].push(way)
+    return
   }
+
+  (passed, failed) = @conditions.fork(way.condition, comparison)
+  @waiting[min(if_so, end)].push(Way { ..way, condition: passed })
+  @waiting[min(if_not, end)].push(Way { ..way, condition: failed })
 }
 
-fn Tracer.finish(edit self, way: Way) { @waiting[@waiting.size - 1].push(way) }
+fn Tracer.finish(edit self, take way: Way) { @waiting[@waiting.size - 1].push(way) }
