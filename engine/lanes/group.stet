@@ -6,7 +6,7 @@ import ../program { Cell, cell_count }
 import ./arithmetic { bearing }
 import ./bodies { Body }
 import ./mind { Address, Mind, order_count }
-import ./plan { Plan, Slot, Workspace, plan, slot_count, spare_slot }
+import ./plan { Plan, Slot, Workspace, plan, spare_slot }
 import ./rolling { BallPlace, Speed }
 import ./rows { Lane, Lanes, Row, Vectors, has_lane, lane_count, lanes_where, per_lane }
 import ./tables { Impulse, Moves, Scene, kickoff, stuck }
@@ -32,7 +32,7 @@ type Wiring {
 // Teams that share a plan. More of them make its runs longer, but take more of the cache.
 type Batch { plan: Plan, wirings: List<Wiring> }
 
-const batch_nodes = slot_count - 1
+const batch_nodes = 4000
 
 pub type Group {
   pub readonly size: Int where 0 <= it <= lane_count,
@@ -65,7 +65,12 @@ pub fn Group.of(minds: [Mind]) -> Group {
 
 fn Group.add_batch(edit self, minds: [Mind], first_seat: Int) {
   (planned, slots) = plan(minds.map(mind => mind.formula)) else {
-    panic("a mind fits by itself, and several only share a batch if all their nodes fit")
+    if minds.size == 1 { panic("a mind fits in the workspace by itself") }
+
+    half = minds.size / 2
+    @add_batch(minds[..half], first_seat)
+    @add_batch(minds[half..], first_seat + half)
+    return
   }
 
   var wirings = List<Wiring>()

@@ -4,7 +4,8 @@ import ../game { Team }
 import ../pitch { team_size }
 import ../program { Cell, Program, cell_count, first_variable, variable_count }
 import ./graph { Comparison, Graph, Value }
-import ./plan { Formula, plan, slot_count }
+import ./plan { plan, roomy_size }
+import ./tasks { Formula }
 import ./tracer { follow }
 
 // One cell of one player's machine. `member` is the player's shirt less one.
@@ -50,7 +51,7 @@ pub fn Mind.of(team: Team) -> Mind? {
 
   var results = orders + values
   formula = Formula { nodes: graph.pruned(edit results), results }
-  if formula.nodes.size >= slot_count and plan([formula]) is none { return none }
+  if formula.nodes.size > roomy_size and plan([formula]) is none { return none }
 
   Mind { formula, kept }
 }

@@ -1,10 +1,14 @@
-// Works out several formulas in every lane. Their nodes are put in an order that has long runs of
-// the same operation, so that choosing the operation costs little, and the steps of a run overlap.
+// Works out several formulas in every lane. Their tasks are put in an order that has long runs of
+// the same kind, so that choosing the code costs little, and the steps of a run overlap.
 
-import ./graph { Node, Op, apply }
+import ./graph { Op, apply }
 import ./rows { Row, lane_count, per_lane }
+import ./tasks { Formula, Kind, Range, Task, Tasks }
 
 pub const slot_count = 2048
+
+// Formulas with this many nodes in all are sure to fit in the workspace.
+pub const roomy_size = (slot_count - 1) / 2
 
 // A row of the workspace. Slots are reused as soon as they can be, to stay in the fastest cache.
 pub type Slot = u16 where it < slot_count
@@ -13,112 +17,131 @@ pub type Workspace = [Row; slot_count]
 // No plan uses this slot, so what nobody reads can be put there without a test.
 pub const spare_slot: Slot = 0
 
-// The results are positions among the nodes.
-pub data Formula { nodes: List<Node>, results: List<u32> }
+data Step { target: Slot, operands: [Slot; 3], number: i16, range: Range }
+data Run { kind: Kind, start: u32, end: u32 }
 
-data Step { target: Slot, operands: [Slot; 4] }
-data Run { op: Op, start: u32, end: u32 }
-
-pub type Plan { numbers: List<(Slot, i16)> = [], steps: List<Step> = [], runs: List<Run> = [] }
+pub type Plan { steps: List<Step> = [], runs: List<Run> = [] }
 
 // The caller has put the inputs in their slots, and finds the results in theirs afterward.
 pub simd fn Plan.carry_out(self, edit rows: Workspace) {
-  for (slot, number) in @numbers { rows[slot] = [number; lane_count] }
   for run in @runs {
     steps = @steps[run.start..run.end]
-    match run.op {
-      :input | :number => {}
-      :add => repeat(:add, steps, edit rows)
-      :subtract => repeat(:subtract, steps, edit rows)
-      :multiply => repeat(:multiply, steps, edit rows)
-      :divide => repeat(:divide, steps, edit rows)
-      :bit_and => repeat(:bit_and, steps, edit rows)
-      :bit_or => repeat(:bit_or, steps, edit rows)
-      :min => repeat(:min, steps, edit rows)
-      :max => repeat(:max, steps, edit rows)
-      :swing => repeat(:swing, steps, edit rows)
-      :angle => repeat(:angle, steps, edit rows)
-      :length => repeat(:length, steps, edit rows)
-      :cos => repeat(:cos, steps, edit rows)
-      :sin => repeat(:sin, steps, edit rows)
-      :if_equal => repeat(:if_equal, steps, edit rows)
-      :if_less => repeat(:if_less, steps, edit rows)
+    match run.kind {
+      :choice => choose(steps, edit rows)
+      :choice_or_number => choose_or_number(steps, edit rows)
+      :with_number(:add) => with_number(:add, steps, edit rows)
+      :with_number(:multiply) => with_number(:multiply, steps, edit rows)
+      :with_number(:divide) => with_number(:divide, steps, edit rows)
+      :with_number(:bit_and) => with_number(:bit_and, steps, edit rows)
+      :with_number(:min) => with_number(:min, steps, edit rows)
+      :with_number(:max) => with_number(:max, steps, edit rows)
+      :pair(:add) => pair(:add, steps, edit rows)
+      :pair(:subtract) => pair(:subtract, steps, edit rows)
+      :pair(:multiply) => pair(:multiply, steps, edit rows)
+      :pair(:divide) => pair(:divide, steps, edit rows)
+      :pair(:bit_and) => pair(:bit_and, steps, edit rows)
+      :pair(:bit_or) => pair(:bit_or, steps, edit rows)
+      :pair(:min) => pair(:min, steps, edit rows)
+      :pair(:max) => pair(:max, steps, edit rows)
+      :pair(:swing) => pair(:swing, steps, edit rows)
+      :pair(:angle) => pair(:angle, steps, edit rows)
+      :pair(:length) => pair(:length, steps, edit rows)
+      :pair(:cos) => pair(:cos, steps, edit rows)
+      :pair(:sin) => pair(:sin, steps, edit rows)
+      :pair(:if_equal) => pair(:if_equal, steps, edit rows)
+      :pair(:if_less) => pair(:if_less, steps, edit rows)
+      :number => for step in steps { rows[step.target] = [step.number; lane_count] }
+      else => panic("no other kind of task becomes a step")
     }
   }
 }
 
-// Each call is compiled for its own `op`.
-inline fn repeat(op: Op, steps: [Step], edit rows: Workspace) {
+// Each call of these two is compiled for its own `op`.
+inline fn pair(op: Op, steps: [Step], edit rows: Workspace) {
   for step in steps {
     a = copy rows[step.operands[0]]
     b = copy rows[step.operands[1]]
-    c = copy rows[step.operands[2]]
-    d = copy rows[step.operands[3]]
-    rows[step.target] = per_lane(k => apply(op, a[k], b[k], c[k], d[k]))
+    rows[step.target] = per_lane(k => apply(op, a[k], b[k], 1, 0))
   }
 }
 
-// Returns a plan, and the slot of each node of each formula, or none if the workspace is too small.
+inline fn with_number(op: Op, steps: [Step], edit rows: Workspace) {
+  for step in steps {
+    a = copy rows[step.operands[0]]
+    rows[step.target] = per_lane(k => apply(op, a[k], step.number))
+  }
+}
+
+inline fn choose(steps: [Step], edit rows: Workspace) {
+  for step in steps {
+    subject = copy rows[step.operands[0]]
+    inside = copy rows[step.operands[1]]
+    outside = copy rows[step.operands[2]]
+    rows[step.target] =
+      per_lane(k => if step.range.has(subject[k]) { inside[k] } else { outside[k] })
+  }
+}
+
+inline fn choose_or_number(steps: [Step], edit rows: Workspace) {
+  for step in steps {
+    subject = copy rows[step.operands[0]]
+    inside = copy rows[step.operands[1]]
+    outside = step.number
+    rows[step.target] = per_lane(k => if step.range.has(subject[k]) { inside[k] } else { outside })
+  }
+}
+
+// Returns a plan, and the slots of each formula's inputs and results, by node. Returns none if the
+// workspace is too small.
 pub fn plan(formulas: [Formula]) -> (Plan, List<List<Slot>>)? {
-  var nodes = List<Node>(), numbers = Map<i16, u32>(), results = List<u32>()
-  var positions = List<List<u32>>()
-  for formula in formulas {
-    var moved_to = List<u32>()
-    for node in formula.nodes {
-      next = u32(nodes.size)
-      position = if node.op == :number {
-        copy numbers.get_or_insert(node.number, next)
-      } else {
-        next
-      }
-
-      moved_to.push(position)
-      if position != next { continue }
-
-      nodes.push(node)
-      for j, operand in node.used() { nodes[next].operands[j] = moved_to[operand] }
+  var tasks = Tasks.new(), positions = List<List<u32?>>(), results = List<u32>()
+  for i, formula in formulas {
+    positions.push(tasks.add(formula))
+    for result in formula.results {
+      results.push(positions[i][result] else panic("a result has a row"))
     }
-
-    for result in formula.results { results.push(moved_to[result]) }
-    positions.push(moved_to)
   }
 
-  (planned, slots) = try assign_slots(nodes, in_runs(nodes), results)
-  (planned, positions.map(moved_to => moved_to.map(position => slots[position])))
+  (planned, slots) = try assign_slots(tasks.list, in_runs(tasks.list), results)
+  (planned, positions.map(nodes => nodes.map(task => task.map(i => slots[i]) else spare_slot)))
 }
 
-// Returns the positions of the nodes in the order to work them out. Each run has the operation that
-// the longest chain is waiting for, and takes along all the others of its kind that are ready.
-fn in_runs(nodes: [Node]) -> List<Int> {
-  var heights = List.filled(nodes.size, 1), users = List.filled(nodes.size, List<Int>())
-  for i, node in reverse nodes {
-    for operand in node.used() {
+// The tasks of one kind that are ready, and the longest chain that's waiting for any of them.
+data Queue { ready: List<u32> = [], urgency: Int = 0 }
+
+// Returns the positions of the tasks in the order to do them. Each run is of the most urgent kind.
+fn in_runs(tasks: [Task]) -> List<u32> {
+  var heights = List.filled(tasks.size, 1), users = List.filled(tasks.size, List<u32>())
+  for i, task in reverse tasks {
+    for operand in task.used() {
       heights[operand] = max(heights[operand], heights[i] + 1)
-      users[operand].push(i)
+      users[operand].push(u32(i))
     }
   }
 
-  var ready = List.filled(Op.all.size, List<Int>()), urgency = List.filled(Op.all.size, 0)
-  var missing = nodes.map(node => node.op.arity), order = List<Int>()
-  for i, node in nodes {
-    if node.op.arity == 0 { ready[Int(node.op)].push(i) }
+  // The inputs come first, since they're in their slots before the first step.
+  var kinds = Map<Kind, Int>.of_pairs([(:input, 0), (:number, 1)])
+  queue_of = tasks.map(task => copy kinds.get_or_insert(task.kind, kinds.size))
+  var queues = List.filled(kinds.size, Queue {})
+  for i, task in tasks {
+    if task.used().is_empty() { queues[queue_of[i]].ready.push(u32(i)) }
   }
 
-  // These two come first, since they're in their slots before the first step.
-  urgency[Int(Op.input)] = Int.max_value()
-  urgency[Int(Op.number)] = Int.max_value()
-  while order.size < nodes.size {
-    op = urgency.find_max_by(height => height) else panic("there are operations")
-    urgency[op] = 0
-    for i in replace(edit ready[op], []) {
+  queues[0].urgency = Int.max_value()
+  queues[1].urgency = Int.max_value() - 1
+
+  var missing = tasks.map(task => task.used().size), order = List<u32>()
+  while order.size < tasks.size {
+    next = queues.find_max_by(queue => queue.urgency) else panic("there are queues")
+    for i in replace(edit queues[next], Queue {}).ready {
       order.push(i)
       for user in users[i] {
         missing[user] -= 1
-        if missing[user] == 0 {
-          kind = Int(nodes[user].op)
-          ready[kind].push(user)
-          urgency[kind] = max(urgency[kind], heights[user])
-        }
+        if missing[user] > 0 { continue }
+
+        edit queue = queues[queue_of[user]]
+        queue.ready.push(user)
+        queue.urgency = max(queue.urgency, heights[user])
       }
     }
   }
@@ -126,38 +149,41 @@ fn in_runs(nodes: [Node]) -> List<Int> {
   order
 }
 
-fn assign_slots(nodes: [Node], order: [Int], results: [u32]) -> (Plan, List<Slot>)? {
-  var uses = List.filled(nodes.size, 0)
+fn assign_slots(tasks: [Task], order: [u32], results: [u32]) -> (Plan, List<Slot>)? {
+  var uses = List.filled(tasks.size, 0)
   for result in results { uses[result] += 1 }
-  for node in nodes {
-    for operand in node.used() { uses[operand] += 1 }
+  for task in tasks {
+    for operand in task.used() { uses[operand] += 1 }
   }
 
-  var planned = Plan {}, slots = List.filled(nodes.size, spare_slot)
+  var planned = Plan {}, slots = List.filled(tasks.size, spare_slot)
   var free = List.filled_by(slot_count - 1, i => Slot(slot_count - 1 - i))
   for i in order {
-    node = nodes[i]
-    var operands = [spare_slot; 4]
-    for j, operand in node.used() {
+    task = tasks[i]
+    var operands = [spare_slot; 3]
+    for j, operand in task.used() {
       operands[j] = slots[operand]
       uses[operand] -= 1
       if uses[operand] == 0 { free.push(slots[operand]) }
     }
 
     slots[i] = try free.pop()
-    match node.op {
-      :input => {}
-      :number => planned.numbers.push((slots[i], node.number))
-      else => planned.add(node.op, Step { target: slots[i], operands })
+    if task.kind != :input {
+      planned.add(task.kind, Step {
+        target: slots[i],
+        operands,
+        number: task.number,
+        range: task.range,
+      })
     }
   }
 
   (planned, slots)
 }
 
-fn Plan.add(edit self, op: Op, step: Step) {
+fn Plan.add(edit self, kind: Kind, step: Step) {
   start = u32(@steps.size)
-  if @runs.last()?.op != op { @runs.push(Run { op, start, end: start }) }
+  if @runs.last()?.kind != kind { @runs.push(Run { kind, start, end: start }) }
   @steps.push(step)
   @runs[@runs.size - 1].end += 1
 }

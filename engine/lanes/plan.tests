@@ -1,10 +1,18 @@
 import sim
 
+import ./graph { Node }
+
 // Returns a formula whose first three nodes are its inputs, with a few results from anywhere.
 fn any_formula(size: Int) -> Formula {
   var nodes = List.filled_by(3, i => Node { op: :input, number: i16(i) })
   for _ in 0..size {
-    var node = Node { op: Op.all[1 + Sim.below(Op.all.size - 1)], number: i16(Sim.below(5) - 2) }
+    op = if Sim.below(2) == 0 {
+      sim.one_of([Op.number, :if_equal, :if_less])
+    } else {
+      Op.all[1 + Sim.below(Op.all.size - 1)]
+    }
+
+    var node = Node { op, number: sim.one_of([i16(0), 1, -1, 2, -2, 50, 32767, -32768]) }
     for edit operand in node.operands { operand = u32(Sim.below(nodes.size)) }
     nodes.push(node)
   }
@@ -56,7 +64,7 @@ test "like operations share a run, and slots are reused" {
     panic("these just fit")
   }
 
-  expect planned.runs.map(run => run.op) == [:add, :multiply]
+  expect planned.runs.map(run => run.kind) == [:pair(:add), :pair(:multiply)]
 }
 
 expect plan([doubled_and_squared(slot_count)]) is none
