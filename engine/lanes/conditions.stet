@@ -102,7 +102,7 @@ fn Conditions.indicator(self, edit graph: Graph, condition: Condition, within: C
   value
 }
 
-fn is_set(edit graph: Graph, indicator: Value) -> Test {
+pub fn is_set(edit graph: Graph, indicator: Value) -> Test {
   comparison = Comparison { is_less: false, a: indicator, b: graph.number(0) }
   Test { comparison, outcome: false }
 }

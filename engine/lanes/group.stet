@@ -63,6 +63,7 @@ pub fn Group.of(minds: [Mind]) -> Group {
   group
 }
 
+// allow(may-not-terminate): each call has half as many minds.
 fn Group.add_batch(edit self, minds: [Mind], first_seat: Int) {
   (planned, slots) = plan(minds.map(mind => mind.formula)) else {
     if minds.size == 1 { panic("a mind fits in the workspace by itself") }

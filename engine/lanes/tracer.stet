@@ -2,8 +2,8 @@
 // around loops until they end or the steps run out, and joins the ways wherever they meet.
 
 import ../machine { max_steps }
-import ../program { Instruction, Operand, Program, cell_count, first_variable }
-import ./conditions { Condition, Conditions, always }
+import ../program { Cell, Instruction, Operand, Program, cell_count, first_variable }
+import ./conditions { Condition, Conditions, Test, always, is_set }
 import ./graph { Comparison, Graph, Op, Value }
 
 // A formula with more instructions in it than this would be slower than the plain machine.
@@ -94,24 +94,59 @@ fn jumps_to(instruction: Instruction, target: Int) -> Bool {
 
 // Joins the ways that have reached an instruction. The latest go first, since they parted last.
 fn Tracer.gather(edit self, at: Int) -> Way? {
-  var joined = try @waiting[at].pop()
-  while @waiting[at].pop() is some(earlier) { @join(edit joined, earlier) }
+  var joined = try @waiting[at].pop(), others = List<(Test, Way)>()
+  while @waiting[at].pop() is some(other) {
+    (condition, test) = @conditions.join(edit @graph, joined.condition, other.condition)
+    joined.condition = condition
+    joined.unset |= other.unset
+    @join_steps(edit joined.steps, other.steps, test)
+    others.push((test, other))
+  }
+
+  if others.is_empty() { return joined }
+
+  for i in Int(Cell.drive)..cell_count {
+    joined.cells[i] = @join_values(joined.cells[i], others, way => way.cells[i])
+    joined.settled[i] = @join_values(joined.settled[i], others, way => way.settled[i])
+  }
+
   joined
 }
 
-fn Tracer.join(edit self, edit way: Way, other: Way) {
-  (condition, test) = @conditions.join(edit @graph, way.condition, other.condition)
-  way.condition = condition
-  way.unset |= other.unset
-  for i in 0..cell_count {
-    way.cells[i] = test.choose(edit @graph, way.cells[i], other.cells[i])
-    way.settled[i] = test.choose(edit @graph, way.settled[i], other.settled[i])
+fn Tracer.join_steps(edit self, edit steps: Steps, other: Steps, test: Test) {
+  other_base = @graph.offset(other.base, i16(other.extra - steps.extra))
+  steps.base = test.choose(edit @graph, steps.base, other_base)
+  steps.fewest = min(steps.fewest, other.fewest)
+  steps.most = max(steps.most, other.most)
+}
+
+// Each test fails in its own way, and passes in those before it. Many ways often have just two
+// values for a cell. That takes one choice, by a flag that's shared with cells that vary alike.
+fn Tracer.join_values(
+  edit self,
+  start: Value,
+  others: [(Test, Way)],
+  value_in: fn(Way) -> Value,
+) -> Value {
+  var first = start, second = start, flag = start, has_first = others[0].0
+  for (test, way) in others {
+    value = value_in(way)
+    if value != first and value != second {
+      first = has_first.choose(edit @graph, first, second)
+      (second, has_first) = (value, test)
+      flag = @flag(test, @graph.number(1), is_first: false)
+    } else if first != second {
+      flag = @flag(test, flag, is_first: value == first)
+      has_first = is_set(edit @graph, flag)
+    }
   }
 
-  other_base = @graph.offset(other.steps.base, i16(other.steps.extra - way.steps.extra))
-  way.steps.base = test.choose(edit @graph, way.steps.base, other_base)
-  way.steps.fewest = min(way.steps.fewest, other.steps.fewest)
-  way.steps.most = max(way.steps.most, other.steps.most)
+  has_first.choose(edit @graph, first, second)
+}
+
+fn Tracer.flag(edit self, test: Test, so_far: Value, is_first: Bool) -> Value {
+  latest = @graph.number(i16(Int(is_first)))
+  test.choose(edit @graph, so_far, latest)
 }
 
 fn Tracer.carry_out(edit self, instruction: Instruction, at: Int, take way: Way) {
