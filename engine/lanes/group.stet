@@ -6,7 +6,7 @@ import ../program { Cell, cell_count }
 import ./arithmetic { bearing }
 import ./bodies { Body }
 import ./mind { Address, Mind, order_count }
-import ./plan { Plan, Slot, Workspace, plan, spare_slot }
+import ./plan { Plan, Slot, plan, slot_count, spare_slot }
 import ./rolling { BallPlace, Speed }
 import ./rows { Lane, Lanes, Row, Vectors, has_lane, lane_count, lanes_where, per_lane }
 import ./tables { Impulse, Moves, Scene, kickoff, stuck }
@@ -42,7 +42,7 @@ pub type Group {
 
 // What a group's teams are like in all of their matches at one end. `kept` has a row for each of
 // the group's kept cells.
-pub data Squads { bodies: [[Body; team_size]; lane_count], kept: List<Row> }
+pub data Squads { bodies: List<[Body; team_size]>, kept: List<Row> }
 
 // A team's seat is its position in `minds`.
 pub fn Group.of(minds: [Mind]) -> Group {
@@ -123,7 +123,7 @@ fn wire(mind: Mind, slots: [Slot], seat: Lane, first_kept: Size) -> Wiring {
 pub fn Group.squads(self, side: Side) -> Squads {
   facing: Row = [side.attack; lane_count]
   Squads {
-    bodies: [[Body { heading: facing, camera: facing }; team_size]; lane_count],
+    bodies: List.filled(@size, [Body { heading: facing, camera: facing }; team_size]),
     kept: @kept.map(((_, address)) => [address.first_value(); lane_count]),
   }
 }
@@ -132,10 +132,10 @@ pub fn Group.squads(self, side: Side) -> Squads {
 pub fn Group.consult(
   self,
   side: Side,
-  scenes: [Scene; lane_count],
+  scenes: [Scene],
   edit squads: Squads,
-  edit moves: [Moves; lane_count],
-  edit rows: Workspace,
+  edit moves: [Moves],
+  edit rows: [Row],
 ) {
   var reaches = [[u32(0); team_size]; lane_count]
   for batch in @batches {
@@ -168,9 +168,9 @@ simd fn Wiring.sense(
   scene: Scene,
   bodies: [Body; team_size],
   kept: [Row],
-  edit rows: Workspace,
+  edit rows: [Row],
 ) -> [Lanes; team_size] {
-  require kept.size == @kept.size
+  require kept.size == @kept.size, rows.size == slot_count
 
   for i, cell in @kept { rows[cell.before] = kept[i] }
 
@@ -220,12 +220,12 @@ simd fn Wiring.act(
   side: Side,
   scene: Scene,
   reaches: [Lanes; team_size],
-  rows: Workspace,
+  rows: [Row],
   edit bodies: [Body; team_size],
   edit kept: [Row],
   edit moves: Moves,
 ) {
-  require kept.size == @kept.size
+  require kept.size == @kept.size, rows.size == slot_count
 
   for i, cell in @kept { kept[i] = rows[cell.after] }
 
@@ -243,7 +243,7 @@ inline fn Wiring.obey(
   stopped: Lanes,
   reaches: [Lanes; team_size],
   side: Side,
-  rows: Workspace,
+  rows: [Row],
   edit bodies: [Body; team_size],
   edit moves: Moves,
 ) -> Vectors<Speed> {

@@ -20,7 +20,7 @@ data Seat { group: Size, lane: Lane }
 // The results of the matches between the teams that have seats, by their home and away groups.
 pub type League { seats: List<Seat?>, group_count: Size = 0, scores: List<Scores> = [] }
 
-type Scores = [[Score; lane_count]; lane_count]
+type Scores = List<[Score; lane_count]>
 
 // `seed_of` is given the positions of the home team and of a different away team.
 pub fn League.play(teams: [Team], ticks: Size, seed_of: pure fn(Int, Int) -> Int) -> League {
@@ -45,7 +45,7 @@ pub fn League.play(teams: [Team], ticks: Size, seed_of: pure fn(Int, Int) -> Int
     })
 
     tile.play(groups[home], groups[away], ticks)
-    per_lane(row => per_lane(lane => tile.score(row, lane)))
+    List.filled_by(groups[home].size, row => per_lane(lane => tile.now.score(row, lane)))
   })
 
   league

@@ -12,7 +12,6 @@ pub const roomy_size = (slot_count - 1) / 2
 
 // A row of the workspace. Slots are reused as soon as they can be, to stay in the fastest cache.
 pub type Slot = u16 where it < slot_count
-pub type Workspace = [Row; slot_count]
 
 // No plan uses this slot, so what nobody reads can be put there without a test.
 pub const spare_slot: Slot = 0
@@ -23,7 +22,9 @@ data Run { kind: Kind, start: u32, end: u32 }
 pub type Plan { steps: List<Step> = [], runs: List<Run> = [] }
 
 // The caller has put the inputs in their slots, and finds the results in theirs afterward.
-pub simd fn Plan.carry_out(self, edit rows: Workspace) {
+pub simd fn Plan.carry_out(self, edit rows: [Row]) {
+  require rows.size == slot_count
+
   for run in @runs {
     steps = @steps[run.start..run.end]
     match run.kind {
@@ -57,7 +58,7 @@ pub simd fn Plan.carry_out(self, edit rows: Workspace) {
 }
 
 // Each call of these two is compiled for its own `op`.
-inline fn pair(op: Op, steps: [Step], edit rows: Workspace) {
+inline fn pair(op: Op, steps: [Step], edit rows: [Row]) {
   for step in steps {
     a = copy rows[step.operands[0]]
     b = copy rows[step.operands[1]]
@@ -65,14 +66,14 @@ inline fn pair(op: Op, steps: [Step], edit rows: Workspace) {
   }
 }
 
-inline fn with_number(op: Op, steps: [Step], edit rows: Workspace) {
+inline fn with_number(op: Op, steps: [Step], edit rows: [Row]) {
   for step in steps {
     a = copy rows[step.operands[0]]
     rows[step.target] = per_lane(k => apply(op, a[k], step.number))
   }
 }
 
-inline fn choose(steps: [Step], edit rows: Workspace) {
+inline fn choose(steps: [Step], edit rows: [Row]) {
   for step in steps {
     subject = copy rows[step.operands[0]]
     inside = copy rows[step.operands[1]]
@@ -82,7 +83,7 @@ inline fn choose(steps: [Step], edit rows: Workspace) {
   }
 }
 
-inline fn choose_or_number(steps: [Step], edit rows: Workspace) {
+inline fn choose_or_number(steps: [Step], edit rows: [Row]) {
   for step in steps {
     subject = copy rows[step.operands[0]]
     inside = copy rows[step.operands[1]]

@@ -15,9 +15,11 @@ fn compare(home: [Team], away: [Team], seed: Int, ticks: Size) {
   for h, home_team in home {
     for a, away_team in away {
       var game = Match.new(home_team, away_team, seed ^ (32 * h + a), ticks)
-      expect game.finish() == tile.score(h, a)
-      expect game.frame.ball == ball_in(a, tile.scenes[h].ball, tile.tables[h].velocity)
-      for p, robot in game.frame.robots { expect robot.at == place_in(a, tile.scenes[h].robots[p]) }
+      expect game.finish() == tile.now.score(h, a)
+      expect game.frame.ball == ball_in(a, tile.now.scenes[h].ball, tile.now.tables[h].velocity)
+      for p, robot in game.frame.robots {
+        expect robot.at == place_in(a, tile.now.scenes[h].robots[p])
+      }
     }
   }
 }
