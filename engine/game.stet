@@ -2,7 +2,7 @@
 
 import ./ball { Ball, Disc, Path }
 import ./geometry { Vector }
-import ./machine { Thought, think }
+import ./machine { Memory, Thought, Variables, think, think_and_note }
 import ./pitch {
   Player, Shirt, Side, per_player, per_shirt, player_count, shirt_of, side_of, team_size,
 }
@@ -33,9 +33,22 @@ pub data Frame {
 // A Match owns no memory, so a copy of one is a cheap snapshot that can be played on separately.
 pub type Match {
   programs: [Program; player_count],
-  referee: Referee,
+  internal referee: Referee,
   pub readonly ticks: Size,
   pub readonly frame: Frame,
+  internal variables_set: [Variables; player_count] = [0; player_count],  // By `step`, so far.
+}
+
+// Enough of a match to play on from, as it is just before the players think.
+internal data Checkpoint {
+  tick: Size,
+  score: Score,
+  ruling: Ruling,
+  ball: Ball,
+  robots: Robots,
+  referee: Referee,
+  calls: [u8?; player_count],        // What each player said in the tick before.
+  memories: [Memory; player_count],  // A variable that's always set before it's read may be left 0.
 }
 
 // Returns a match at its first kickoff. The same teams and seed always play the same match.
@@ -66,6 +79,23 @@ fn first_frame(programs: [Program; player_count], robots: Robots) -> Frame {
     senses,
     thoughts: per_player(player => think(programs[player], Thought {}.memory, senses[player])),
   }
+}
+
+// Skips to a later tick. The frames after that are right, but for variables that the checkpoint
+// left out and that haven't been set since.
+internal fn Match.skip_to(edit self, checkpoint: Checkpoint) {
+  @referee = checkpoint.referee
+  @frame.tick = checkpoint.tick
+  @frame.score = checkpoint.score
+  @frame.ruling = checkpoint.ruling
+  @frame.ball = checkpoint.ball
+  @frame.robots = checkpoint.robots
+  for player, edit thought in @frame.thoughts {
+    thought.memory = checkpoint.memories[player]
+    thought.orders.say = checkpoint.calls[player]
+  }
+
+  @frame.consult(@programs, edit @variables_set)
 }
 
 pub fn Match.is_over(self) -> Bool { @frame.tick >= @ticks }
@@ -123,7 +153,7 @@ pub fn Match.step(edit self) {
     @frame.play(edit @referee)
   }
 
-  @frame.consult(@programs)
+  @frame.consult(@programs, edit @variables_set)
 }
 
 // Plays the rest of the match.
@@ -204,7 +234,11 @@ fn Frame.play(edit self, edit referee: Referee) {
   if @ruling == :goal(:away) { @score.away += 1 }
 }
 
-fn Frame.consult(edit self, programs: [Program; player_count]) {
+fn Frame.consult(
+  edit self,
+  programs: [Program; player_count],
+  edit variables_set: [Variables; player_count],
+) {
   // The radios are read before anyone thinks. Otherwise a later shirt would hear an earlier one in
   // the same tick.
   home_calls = @calls_of(:home)
@@ -212,7 +246,10 @@ fn Frame.consult(edit self, programs: [Program; player_count]) {
   for player in 0..player_count {
     calls = if side_of(player) == :home { home_calls } else { away_calls }
     @senses[player] = sense(player, @robots, @ball.at, calls, is_kickoff: @ruling == :kickoff)
-    @thoughts[player] = think(programs[player], @thoughts[player].memory, @senses[player])
+    (thought, were_set) =
+      think_and_note(programs[player], @thoughts[player].memory, @senses[player])
+    @thoughts[player] = thought
+    variables_set[player] |= were_set
   }
 }
 

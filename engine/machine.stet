@@ -24,8 +24,19 @@ pub type Cells = [i16; cell_count]
 
 const silence: i16 = -1
 
+// A set of variables, with a bit for each.
+pub type Variables = u64
+
 // Runs a program for one tick, from its first instruction.
 pub fn think(program: Program, memory: Memory, senses: Senses) -> Thought {
+  claim terminates
+  claim never panics
+
+  think_and_note(program, memory, senses).0
+}
+
+// The same, and also returns the variables that the program set.
+pub fn think_and_note(program: Program, memory: Memory, senses: Senses) -> (Thought, Variables) {
   claim terminates
   claim never panics
 
@@ -34,47 +45,70 @@ pub fn think(program: Program, memory: Memory, senses: Senses) -> Thought {
   cells[Int(Cell.say)] = silence
   cells[first_variable..].copy_from(memory)
 
-  was_cut_off = run(program, edit cells)
+  (was_cut_off, were_set) = run(program, edit cells)
 
   var thought = Thought { orders: orders_in(cells), was_cut_off }
   thought.memory.copy_from(cells[first_variable..])
-  thought
+  (thought, were_set)
 }
 
-// Returns true if the program was still running when its steps ran out.
-pub fn run(program: Program, edit cells: Cells) -> Bool {
+// Returns whether the program was still running when its steps ran out, and the variables it set.
+pub fn run(program: Program, edit cells: Cells) -> (Bool, Variables) {
   instructions = program.instructions()
-  var next = 0
+  var next = 0, were_set: Variables = 0
   for _ in 0..max_steps {
-    instruction = instructions.get(next) else return false
+    instruction = instructions.get(next) else return (false, were_set)
     next += 1
     a = fetch(cells, instruction.left)
     b = fetch(cells, instruction.right)
     target = instruction.target
-    match instruction.operation {
-      :end => return false
-      :jump_if_equal => if a == b { next = target }
-      :jump_if_unequal => if a != b { next = target }
-      :jump_if_less => if a < b { next = target }
-      :jump_if_at_most => if a <= b { next = target }
-      :add => cells[target] = a +% b
-      :subtract => cells[target] = a -% b
-      :multiply => cells[target] = a *% b
-      :divide => cells[target] = if b == 0 { 0 } else { i16.wrap(Int(a) / b) }
-      :remainder => cells[target] = if b == 0 { 0 } else { i16.wrap(Int(a) % b) }
-      :bit_and => cells[target] = a & b
-      :bit_or => cells[target] = a | b
-      :min => cells[target] = min(a, b)
-      :max => cells[target] = max(a, b)
-      :swing => cells[target] = swing(u8.wrap(a), u8.wrap(b))
-      :angle => cells[target] = Vector { x: a, y: b }.angle()
-      :length => cells[target] = i16.wrap(Vector { x: a, y: b }.length())
-      :cos => cells[target] = i16.wrap(toward(u8.wrap(a), b).x)
-      :sin => cells[target] = i16.wrap(toward(u8.wrap(a), b).y)
+    value = match instruction.operation {
+      :end => return (false, were_set)
+      :jump_if_equal => {
+        if a == b { next = target }
+        continue
+      }
+      :jump_if_unequal => {
+        if a != b { next = target }
+        continue
+      }
+      :jump_if_less => {
+        if a < b { next = target }
+        continue
+      }
+      :jump_if_at_most => {
+        if a <= b { next = target }
+        continue
+      }
+      :add => a +% b
+      :subtract => a -% b
+      :multiply => a *% b
+      :divide => if b == 0 { 0 } else { i16.wrap(Int(a) / b) }
+      :remainder => if b == 0 { 0 } else { i16.wrap(Int(a) % b) }
+      :bit_and => a & b
+      :bit_or => a | b
+      :min => min(a, b)
+      :max => max(a, b)
+      :swing => i16(swing(u8.wrap(a), u8.wrap(b)))
+      :angle => i16(Vector { x: a, y: b }.angle())
+      :length => i16.wrap(Vector { x: a, y: b }.length())
+      :cos => i16.wrap(toward(u8.wrap(a), b).x)
+      :sin => i16.wrap(toward(u8.wrap(a), b).y)
     }
+
+    cells[target] = value
+    were_set |= variable_bits[target]
   }
 
-  next < instructions.size
+  (next < instructions.size, were_set)
+}
+
+const variable_bits = variable_bit_table()
+
+fn variable_bit_table() -> [Variables; cell_count] {
+  var bits = [u64(0); cell_count]
+  for variable in 0..variable_count { bits[first_variable + variable] = u64(1) << variable }
+  bits
 }
 
 fn fetch(cells: Cells, operand: Operand) -> i16 { cells[operand.cell] +% operand.number }

@@ -33,6 +33,19 @@ pub type Referee { rng: random.Rng, last_progress: Vector = Vector {}, idle_tick
 
 pub fn Referee.new(seed: Int) -> Referee { Referee { rng: random.new(seed) } }
 
+// Returns a referee who has held some kickoffs, and has been watching the ball since the last one.
+pub fn Referee.resume(
+  seed: Int,
+  kickoffs: Size,
+  last_progress: Vector,
+  idle_ticks: Size,
+) -> Referee {
+  var referee = Referee.new(seed)
+  var robots = [Robot { at: Vector {}, heading: 0, camera: 0 }; player_count]
+  for _ in 0..kickoffs { referee.line_up(edit robots, after: :kickoff) }
+  Referee { ..referee, last_progress, idle_ticks }
+}
+
 // Puts the robots in their places for a kickoff. Their kickers go on recharging as they were.
 pub fn Referee.line_up(edit self, edit robots: Robots, after: Ruling) {
   claim every i in 0..player_count {
