@@ -4,6 +4,7 @@ import random
 
 import ./game { Frame, Match, Score, Team, standard_ticks }
 import ./lanes/league { League }
+import ./replay { record_in_parts }
 
 const points_for_win = 3
 const points_for_draw = 1
@@ -25,7 +26,10 @@ pub type Tournament {
   pub readonly teams: List<Team>,
   pub readonly fixtures: List<Fixture>,
   pub readonly ticks: Size,  // The length of each match.
+  league: League,
 }
+
+Tournament is Equal
 
 // Plays every match, on all the machine's cores. The results don't depend on how many it has.
 pub fn Tournament.play(
@@ -51,7 +55,7 @@ pub fn Tournament.play(
     }
   })
 
-  Tournament { teams, fixtures, ticks }
+  Tournament { teams, fixtures, ticks, league }
 }
 
 // Returns where a match is in the list of fixtures.
@@ -76,8 +80,19 @@ pub fn Tournament.rewind(self, fixture: Fixture) -> Match { start(fixture, @team
 
 // Returns every frame of one of this tournament's matches.
 pub fn Tournament.replay(self, fixture: Fixture) -> List<Frame> {
-  var game = @rewind(fixture)
-  game.record()
+  game = @rewind(fixture)
+
+  // A caller can make up a fixture of its own, which has no checkpoints.
+  was_played = fixture.home != fixture.away
+    and @fixtures[position(fixture.home, fixture.away, @teams.size)].seed == fixture.seed
+  record_in_parts(
+    game,
+    if was_played {
+      @league.checkpoints(fixture.home, fixture.away, fixture.seed)
+    } else {
+      []
+    },
+  )
 }
 
 // Returns the table, best first: by points, then by goal difference, and then by goals scored.

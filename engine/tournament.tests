@@ -9,7 +9,7 @@ fn table_after(results: [(Size, Size, Size, Size)]) -> List<Standing> {
     Fixture { home, away, seed: 0, score: Score { home: home_goals, away: away_goals } }
   })
 
-  Tournament { teams: idle_teams(4), fixtures, ticks: 0 }.standings()
+  Tournament { teams: idle_teams(4), fixtures, ticks: 0, league: League.none_of(4) }.standings()
 }
 
 fn places_after(results: [(Size, Size, Size, Size)]) -> List<(Int, Int)> {
@@ -64,12 +64,21 @@ fn mixed_teams(count: Int) -> List<Team> {
   })
 }
 
-test "a league's scores are those of its matches, played one by one" {
+test "a league's scores and replays are those of its matches, played one by one" {
   tournament = Tournament.play(mixed_teams(6), seed: 5, ticks: 250)
   for fixture in tournament.fixtures {
     var game = tournament.rewind(fixture)
-    expect game.finish() == fixture.score
+    expect game.record() == tournament.replay(fixture)
+    expect game.frame.score == fixture.score
   }
 
   expect tournament.standings().sum(row => row.goals_for) > 10
+}
+
+test "a fixture that wasn't in the league is played afresh" {
+  tournament = Tournament.play(mixed_teams(6), ticks: 40)
+  real = tournament.fixtures[0]
+  fixture = each(Fixture { ..real, seed: 9 }, Fixture { ..real, away: real.home })
+  var game = tournament.rewind(fixture)
+  expect tournament.replay(fixture) == game.record()
 }

@@ -34,10 +34,13 @@ type Batch { plan: Plan, wirings: List<Wiring> }
 
 const batch_nodes = 4000
 
+// Says whose cell each of the kept rows is.
+pub type Layout = List<(Lane, Address)>
+
 pub type Group {
   pub readonly size: Int where 0 <= it <= lane_count,
   batches: List<Batch> = [],
-  pub readonly kept: List<(Lane, Address)> = [],
+  pub readonly kept: Layout = [],
 }
 
 // What a group's teams are like in all of their matches at one end. `kept` has a row for each of
@@ -126,6 +129,11 @@ pub fn Group.squads(self, side: Side) -> Squads {
     bodies: List.filled(@size, [Body { heading: facing, camera: facing }; team_size]),
     kept: @kept.map(((_, address)) => [address.first_value(); lane_count]),
   }
+}
+
+pub fn Squads.copy_from(edit self, other: Squads) {
+  @bodies.copy_from(other.bodies)
+  @kept.copy_from(other.kept)
 }
 
 // Has each team sense its scenes and think, and works out the moves that its orders lead to.

@@ -2,10 +2,11 @@
 
 import parallel
 
-import ../game { Score, Team }
-import ./group { Group }
+import ../game { Checkpoint, Score, Team }
+import ./group { Group, Layout }
 import ./mind { Mind }
 import ./rows { Lane, lane_count, per_lane }
+import ./snapshot { Snapshot }
 import ./tile { Tile }
 
 // A smaller or shorter league is quicker in the plain code.
@@ -17,14 +18,26 @@ const most_ticks = (1 << 32) - 1
 
 data Seat { group: Size, lane: Lane }
 
-// The results of the matches between the teams that have seats, by their home and away groups.
-pub type League { seats: List<Seat?>, group_count: Size = 0, scores: List<Scores> = [] }
+// A replay is recorded in this many parts at once. Each part after the first needs a snapshot,
+// which takes about 160 bytes a match.
+const replay_parts = 4
+
+// The matches between the teams that have seats. `tiles` is by home group, and then by away group.
+pub type League { seats: List<Seat?>, layouts: List<Layout> = [], tiles: List<Played> = [] }
+
+League is Equal
+
+data Played { scores: Scores, snapshots: List<Snapshot> }
 
 type Scores = List<[Score; lane_count]>
 
+pub fn League.none_of(team_count: Size) -> League {
+  League { seats: List.filled(team_count, none) }
+}
+
 // `seed_of` is given the positions of the home team and of a different away team.
 pub fn League.play(teams: [Team], ticks: Size, seed_of: pure fn(Int, Int) -> Int) -> League {
-  var league = League { seats: List.filled(teams.size, none) }
+  var league = League.none_of(teams.size)
   if teams.size < fewest_teams or not (fewest_ticks <= ticks <= most_ticks) { return league }
 
   (rosters, groups) = form_groups(teams)
@@ -32,8 +45,8 @@ pub fn League.play(teams: [Team], ticks: Size, seed_of: pure fn(Int, Int) -> Int
     for lane, team in roster { league.seats[team] = Seat { group, lane } }
   }
 
-  league.group_count = groups.size
-  league.scores = parallel.filled_by(groups.size * groups.size, index => {
+  league.layouts = groups.map(group => group.kept)
+  league.tiles = parallel.filled_by(groups.size * groups.size, index => {
     (home, away) = (index / groups.size, index % groups.size)
 
     // A lane that has no fixture plays anyway, since that costs nothing.
@@ -44,8 +57,10 @@ pub fn League.play(teams: [Team], ticks: Size, seed_of: pure fn(Int, Int) -> Int
       }
     })
 
-    tile.play(groups[home], groups[away], ticks)
-    List.filled_by(groups[home].size, row => per_lane(lane => tile.now.score(row, lane)))
+    var snapshots = List.filled(replay_parts - 1, tile.now)
+    tile.play_in_parts(groups[home], groups[away], ticks, edit snapshots)
+    scores = List.filled_by(groups[home].size, row => per_lane(lane => tile.now.score(row, lane)))
+    Played { scores, snapshots }
   })
 
   league
@@ -76,5 +91,24 @@ fn form_groups(teams: [Team]) -> (List<List<Int>>, List<Group>) {
 pub fn League.score(self, home: Size, away: Size) -> Score? {
   host = try @seats[home]
   visitor = try @seats[away]
-  @scores[host.group * @group_count + visitor.group][host.lane][visitor.lane]
+  @tile_of(host, visitor).scores[host.lane][visitor.lane]
+}
+
+// `seed` is the one that the match was played with. A match that wasn't played here has none.
+pub fn League.checkpoints(self, home: Size, away: Size, seed: Int) -> List<Checkpoint> {
+  host = @seats[home] else return []
+  visitor = @seats[away] else return []
+  @tile_of(host, visitor).snapshots.map(snapshot => {
+    snapshot.checkpoint(
+      host.lane,
+      visitor.lane,
+      @layouts[host.group],
+      @layouts[visitor.group],
+      seed,
+    )
+  })
+}
+
+fn League.tile_of(self, host: Seat, visitor: Seat) -> read Played {
+  @tiles[host.group * @layouts.size + visitor.group]
 }

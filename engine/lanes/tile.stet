@@ -3,16 +3,13 @@
 // The tables are kept with a row for each home team, and a lane for each away team. The away teams
 // need a row each too, so the scenes are transposed for them, and their moves are transposed back.
 
-import ../game { Score }
 import ../pitch { player_count, team_size }
 import ../referee { Referee }
-import ./group { Group, Squads }
+import ./group { Group }
 import ./plan { slot_count }
 import ./rows { Lane, Row, lane_count, per_lane, transpose }
+import ./snapshot { Snapshot }
 import ./tables { Moves, Scene, Tables }
-
-// The matches between two ticks, before the players think. It has a row for each home team.
-pub data Snapshot { scenes: List<Scene>, tables: List<Tables>, home: Squads, away: Squads }
 
 // These are Lists because a worker is slow to get new pages of stack. All but the first two are
 // scratch space, and the scenes and moves are padded to a square.
@@ -29,6 +26,7 @@ pub type Tile {
 pub fn Tile.new(home: Group, away: Group, seed_of: fn(Lane, Lane) -> Int) -> Tile {
   var referees = List.filled_by(home.size, row => per_lane(k => Referee.new(seed_of(row, k))))
   var now = Snapshot {
+    tick: 0,
     scenes: List.filled(lane_count, Scene {}),
     tables: List.filled(home.size, Tables {}),
     home: home.squads(:home),
@@ -44,12 +42,34 @@ pub fn Tile.new(home: Group, away: Group, seed_of: fn(Lane, Lane) -> Int) -> Til
   Tile { now, referees }
 }
 
-// The groups are the ones that the tile was made for.
-pub fn Tile.play(edit self, home: Group, away: Group, ticks: Size) {
+// Plays whole matches, and overwrites the snapshots with ones that cut them into equal parts.
+pub fn Tile.play_in_parts(
+  edit self,
+  home: Group,
+  away: Group,
+  ticks: Size,
+  edit snapshots: [Snapshot],
+) {
   claim never allocates
   claim never frees
 
+  parts = snapshots.size + 1
+  for part, edit snapshot in snapshots {
+    @play(home, away, ticks * (part + 1) / parts - @now.tick)
+    snapshot.tick = @now.tick
+    snapshot.scenes.copy_from(@now.scenes)
+    snapshot.tables.copy_from(@now.tables)
+    snapshot.home.copy_from(@now.home)
+    snapshot.away.copy_from(@now.away)
+  }
+
+  @play(home, away, ticks - @now.tick)
+}
+
+// The groups are the ones that the tile was made for.
+fn Tile.play(edit self, home: Group, away: Group, ticks: Size) {
   for _ in 0..ticks {
+    @now.tick += 1
     transpose_scenes(@now.scenes, edit @away_scenes)
     away.consult(:away, @away_scenes, edit @now.away, edit @moves, edit @workspace)
     transpose_moves(@moves, edit @replies)
@@ -58,10 +78,6 @@ pub fn Tile.play(edit self, home: Group, away: Group, ticks: Size) {
       tables.step(edit @now.scenes[row], edit @referees[row], @moves[row], @replies[row])
     }
   }
-}
-
-pub fn Snapshot.score(self, home: Lane, away: Lane) -> Score {
-  Score { home: @tables[home].home_goals[away], away: @tables[home].away_goals[away] }
 }
 
 simd fn transpose_scenes(from: [Scene], edit to: [Scene]) {

@@ -1,24 +1,31 @@
 import ../game { Match, Team }
 import ../helpers { chaser, team_of }
 import ../program
+import ../replay { record_in_parts }
+import ../robot { Robot }
 import ./helpers as lane_helpers { any_program }
 import ./mind { Mind }
-import ./tables { ball_in, place_in }
 
 fn group_of(teams: [Team]) -> Group { Group.of(teams.filter_map(team => Mind.of(team))) }
 
-// Expects every table to end up as it does in the plain code.
+// Expects the plain code's scores, and its frames when a match is replayed from the snapshots.
 fn compare(home: [Team], away: [Team], seed: Int, ticks: Size) {
   groups = (group_of(home), group_of(away))
   var tile = Tile.new(groups.0, groups.1, (h, a) => seed ^ (32 * h + a))
-  tile.play(groups.0, groups.1, ticks)
+  var snapshots = List.filled(2, tile.now)
+  tile.play_in_parts(groups.0, groups.1, ticks, edit snapshots)
+  snapshots.push(tile.now)
   for h, home_team in home {
     for a, away_team in away {
-      var game = Match.new(home_team, away_team, seed ^ (32 * h + a), ticks)
-      expect game.finish() == tile.now.score(h, a)
-      expect game.frame.ball == ball_in(a, tile.now.scenes[h].ball, tile.now.tables[h].velocity)
+      match_seed = seed ^ (32 * h + a)
+      checkpoints =
+        snapshots.map(at => at.checkpoint(h, a, groups.0.kept, groups.1.kept, match_seed))
+      var game = Match.new(home_team, away_team, match_seed, ticks)
+      expect record_in_parts(game, checkpoints) == game.record()
+      expect game.frame.score == tile.now.score(h, a)
+      expect game.frame.ball == checkpoints[2].ball
       for p, robot in game.frame.robots {
-        expect robot.at == place_in(a, tile.now.scenes[h].robots[p])
+        expect Robot { ..robot, has_kicked: false } == checkpoints[2].robots[p]
       }
     }
   }
