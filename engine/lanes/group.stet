@@ -144,6 +144,7 @@ pub fn Group.consult(
   edit squads: Squads,
   edit moves: [Moves],
   edit rows: [Row],
+  edit masks: [Lanes],
 ) {
   var reaches = [[u32(0); team_size]; lane_count]
   for batch in @batches {
@@ -153,7 +154,7 @@ pub fn Group.consult(
         team.sense(side, scenes[team.seat], squads.bodies[team.seat], kept, edit rows)
     }
 
-    batch.plan.carry_out(edit rows)
+    batch.plan.carry_out(edit rows, edit masks)
     for team in batch.wirings {
       edit kept = squads.kept[team.first_kept..][..team.kept.size]
       team.act(

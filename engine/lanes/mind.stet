@@ -4,7 +4,7 @@ import ../game { Team }
 import ../pitch { team_size }
 import ../program { Cell, Program, cell_count, first_variable, variable_count }
 import ./graph { Comparison, Graph, Value }
-import ./plan { plan, roomy_size }
+import ./plan { fits }
 import ./tasks { Formula }
 import ./tracer { follow }
 
@@ -51,7 +51,7 @@ pub fn Mind.of(team: Team) -> Mind? {
 
   var results = orders + values
   formula = Formula { nodes: graph.pruned(edit results), results }
-  if formula.nodes.size > roomy_size and plan([formula]) is none { return none }
+  if not fits(formula) { return none }
 
   Mind { formula, kept }
 }

@@ -2,34 +2,38 @@
 // the same kind, so that choosing the code costs little, and the steps of a run overlap.
 
 import ./graph { Op, apply }
-import ./rows { Row, lane_count, per_lane }
-import ./tasks { Formula, Kind, Range, Task, Tasks }
+import ./rows { Lanes, Row, has_lane, lane_count, lanes_where, per_lane }
+import ./tasks { Formula, Kind, Task, Tasks }
 
 pub const slot_count = 2048
 
-// Formulas with this many nodes in all are sure to fit in the workspace.
-pub const roomy_size = (slot_count - 1) / 2
-
-// A row of the workspace. Slots are reused as soon as they can be, to stay in the fastest cache.
+// A row or a mask in the workspace. Slots are reused as soon as they can be, to stay in the fastest
+// cache.
 pub type Slot = u16 where it < slot_count
 
 // No plan uses this slot, so what nobody reads can be put there without a test.
 pub const spare_slot: Slot = 0
 
-data Step { target: Slot, operands: [Slot; 3], number: i16, range: Range }
+data Step { target: Slot, operands: [Slot; 3], number: i16 }
 data Run { kind: Kind, start: u32, end: u32 }
 
 pub type Plan { steps: List<Step> = [], runs: List<Run> = [] }
 
 // The caller has put the inputs in their slots, and finds the results in theirs afterward.
-pub simd fn Plan.carry_out(self, edit rows: [Row]) {
-  require rows.size == slot_count
+pub simd fn Plan.carry_out(self, edit rows: [Row], edit masks: [Lanes]) {
+  require rows.size == slot_count, masks.size == slot_count
 
   for run in @runs {
     steps = @steps[run.start..run.end]
     match run.kind {
-      :choice => choose(steps, edit rows)
-      :choice_or_number => choose_or_number(steps, edit rows)
+      :choice => choose(steps, masks, edit rows)
+      :number_inside => choose_number(true, steps, masks, edit rows)
+      :number_outside => choose_number(false, steps, masks, edit rows)
+      :mask_choice => choose_masks(steps, edit masks)
+      :compare_number(:if_equal) => compare_number(:if_equal, steps, rows, edit masks)
+      :compare_number(:if_less) => compare_number(:if_less, steps, rows, edit masks)
+      :compare(:if_equal) => compare(:if_equal, steps, rows, edit masks)
+      :compare(:if_less) => compare(:if_less, steps, rows, edit masks)
       :with_number(:add) => with_number(:add, steps, edit rows)
       :with_number(:multiply) => with_number(:multiply, steps, edit rows)
       :with_number(:divide) => with_number(:divide, steps, edit rows)
@@ -49,20 +53,21 @@ pub simd fn Plan.carry_out(self, edit rows: [Row]) {
       :pair(:length) => pair(:length, steps, edit rows)
       :pair(:cos) => pair(:cos, steps, edit rows)
       :pair(:sin) => pair(:sin, steps, edit rows)
-      :pair(:if_equal) => pair(:if_equal, steps, edit rows)
-      :pair(:if_less) => pair(:if_less, steps, edit rows)
       :number => for step in steps { rows[step.target] = [step.number; lane_count] }
+      :all_or_none => for step in steps {
+        masks[step.target] = if step.number == 0 { 0 } else { u32.max_value() }
+      }
       else => panic("no other kind of task becomes a step")
     }
   }
 }
 
-// Each call of these two is compiled for its own `op`.
+// Each call of these is compiled for its own first argument.
 inline fn pair(op: Op, steps: [Step], edit rows: [Row]) {
   for step in steps {
     a = copy rows[step.operands[0]]
     b = copy rows[step.operands[1]]
-    rows[step.target] = per_lane(k => apply(op, a[k], b[k], 1, 0))
+    rows[step.target] = per_lane(k => apply(op, a[k], b[k]))
   }
 }
 
@@ -73,22 +78,52 @@ inline fn with_number(op: Op, steps: [Step], edit rows: [Row]) {
   }
 }
 
-inline fn choose(steps: [Step], edit rows: [Row]) {
+inline fn compare(op: Op, steps: [Step], rows: [Row], edit masks: [Lanes]) {
   for step in steps {
-    subject = copy rows[step.operands[0]]
-    inside = copy rows[step.operands[1]]
-    outside = copy rows[step.operands[2]]
-    rows[step.target] =
-      per_lane(k => if step.range.has(subject[k]) { inside[k] } else { outside[k] })
+    a = copy rows[step.operands[0]]
+    b = copy rows[step.operands[1]]
+    masks[step.target] = lanes_where(k => if op == :if_less { a[k] < b[k] } else { a[k] == b[k] })
   }
 }
 
-inline fn choose_or_number(steps: [Step], edit rows: [Row]) {
+inline fn compare_number(op: Op, steps: [Step], rows: [Row], edit masks: [Lanes]) {
   for step in steps {
-    subject = copy rows[step.operands[0]]
+    a = copy rows[step.operands[0]]
+    b = step.number
+    masks[step.target] = lanes_where(k => if op == :if_less { a[k] < b } else { a[k] == b })
+  }
+}
+
+inline fn choose_number(is_inside: Bool, steps: [Step], masks: [Lanes], edit rows: [Row]) {
+  for step in steps {
+    mask = masks[step.operands[0]]
+    row = copy rows[step.operands[1]]
+    number = step.number
+    rows[step.target] = per_lane(k => {
+      if has_lane(mask, k) {
+        if is_inside { number } else { row[k] }
+      } else if is_inside {
+        row[k]
+      } else {
+        number
+      }
+    })
+  }
+}
+
+inline fn choose(steps: [Step], masks: [Lanes], edit rows: [Row]) {
+  for step in steps {
+    mask = masks[step.operands[0]]
     inside = copy rows[step.operands[1]]
-    outside = step.number
-    rows[step.target] = per_lane(k => if step.range.has(subject[k]) { inside[k] } else { outside })
+    outside = copy rows[step.operands[2]]
+    rows[step.target] = per_lane(k => if has_lane(mask, k) { inside[k] } else { outside[k] })
+  }
+}
+
+inline fn choose_masks(steps: [Step], edit masks: [Lanes]) {
+  for step in steps {
+    mask = masks[step.operands[0]]
+    masks[step.target] = (mask & masks[step.operands[1]]) | (~mask & masks[step.operands[2]])
   }
 }
 
@@ -107,6 +142,13 @@ pub fn plan(formulas: [Formula]) -> (Plan, List<List<Slot>>)? {
   (planned, positions.map(nodes => nodes.map(task => task.map(i => slots[i]) else spare_slot)))
 }
 
+// Says whether the workspace is large enough for a formula by itself.
+pub fn fits(formula: Formula) -> Bool {
+  var tasks = Tasks.new()
+  _ = tasks.add(formula)
+  tasks.list.size < slot_count or plan([formula]) is not none
+}
+
 // The tasks of one kind that are ready, and the longest chain that's waiting for any of them.
 data Queue { ready: List<u32> = [], urgency: Int = 0 }
 
@@ -121,7 +163,7 @@ fn in_runs(tasks: [Task]) -> List<u32> {
   }
 
   // The inputs come first, since they're in their slots before the first step.
-  var kinds = Map<Kind, Int>.of_pairs([(:input, 0), (:number, 1)])
+  var kinds = Map<Kind, Int>.of_pairs([(:input, 0), (:number, 1), (:all_or_none, 2)])
   queue_of = tasks.map(task => copy kinds.get_or_insert(task.kind, kinds.size))
   var queues = List.filled(kinds.size, Queue {})
   for i, task in tasks {
@@ -130,6 +172,7 @@ fn in_runs(tasks: [Task]) -> List<u32> {
 
   queues[0].urgency = Int.max_value()
   queues[1].urgency = Int.max_value() - 1
+  queues[2].urgency = Int.max_value() - 2
 
   var missing = tasks.map(task => task.used().size), order = List<u32>()
   while order.size < tasks.size {
@@ -170,12 +213,7 @@ fn assign_slots(tasks: [Task], order: [u32], results: [u32]) -> (Plan, List<Slot
 
     slots[i] = try free.pop()
     if task.kind != :input {
-      planned.add(task.kind, Step {
-        target: slots[i],
-        operands,
-        number: task.number,
-        range: task.range,
-      })
+      planned.add(task.kind, Step { target: slots[i], operands, number: task.number })
     }
   }
 

@@ -12,7 +12,7 @@ fn any_formula(size: Int) -> Formula {
       Op.all[1 + Sim.below(Op.all.size - 1)]
     }
 
-    var node = Node { op, number: sim.one_of([i16(0), 1, -1, 2, -2, 50, 32767, -32768]) }
+    var node = Node { op, number: sim.one_of([i16(0), 0, 0, 1, 1, -1, 2, -2, 50, 32767, -32768]) }
     for edit operand in node.operands { operand = u32(Sim.below(nodes.size)) }
     nodes.push(node)
   }
@@ -30,7 +30,8 @@ test "a plan gives each formula's results in each lane" (sizes: [u8; 3]) {
     for i in 0..3 { rows[slots[f][i]] = per_lane(k => input_in(k, f, i)) }
   }
 
-  planned.carry_out(edit rows)
+  var masks = List.filled(slot_count, u32(0))
+  planned.carry_out(edit rows, edit masks)
   for f, formula in formulas {
     for k in 0..lane_count {
       var values = List.filled_by(3, i => input_in(k, f, i))

@@ -1,112 +1,164 @@
 // Rewrites formulas so that they load as few rows as they can, since that's most of what a simple
-// operation costs. A number goes into the operation that uses it, and doesn't need a row.
+// operation costs. A number goes into the operation that uses it, and a comparison, or any value
+// that's chosen from 0 and 1, becomes a mask with a bit for each lane.
 
 import ./graph { Node, Op }
 
 // The results are positions among the nodes.
 pub data Formula { nodes: List<Node>, results: List<u32> }
 
-// A comparison that's used as a `pair` gives 1 or 0. A `choice` takes its second operand where the
-// first is in a range, and otherwise its third, which a `choice_or_number` has as its number.
-pub type Kind = input | number | pair(Op) | with_number(Op) | choice | choice_or_number
+pub type Kind =
+  // These make a row.
+  | input
+  | number
+  | pair(Op)
+  | with_number(Op)
+  | choice          // A mask, the row for its lanes, and the row for the others.
+  | number_inside   // A mask, whose lanes get the number, and the row for the others.
+  | number_outside  // A mask, and the row for its lanes. The others get the number.
+  // These make a mask.
+  | all_or_none     // It has every lane, unless the number is 0.
+  | compare(Op)
+  | compare_number(Op)
+  | mask_choice  // A mask, the mask for its lanes, and the mask for the others.
 
-// The numbers from `low` to `low + span`, going around from 32767 to -32768.
-pub data Range { low: i16 = 0, span: u16 = 0 }
-
-pub inline fn Range.has(self, n: i16) -> Bool { u16.wrap(n -% @low) <= @span }
-
-fn Range.complement(self) -> Range {
-  Range { low: @low +% i16.wrap(@span) +% 1, span: u16.max_value() - 1 - @span }
-}
-
-pub data Task { kind: Kind, operands: [u32; 3] = [0; 3], number: i16 = 0, range: Range = Range {} }
+pub data Task { kind: Kind, operands: [u32; 3] = [0; 3], number: i16 = 0 }
 
 pub fn Task.used(self) -> [u32] {
   count = match @kind {
-    :input | :number => 0
-    :with_number(_) => 1
-    :pair(_) | :choice_or_number => 2
-    :choice => 3
+    :input | :number | :all_or_none => 0
+    :with_number(_) | :compare_number(_) => 1
+    :pair(_) | :number_inside | :number_outside | :compare(_) => 2
+    :choice | :mask_choice => 3
   }
 
   @operands[..count]
 }
 
-// A task's operands come before it. No node takes more than two tasks.
+// A task's operands come before it.
 pub type Tasks { pub readonly list: List<Task> = [], shared: Map<Task, u32> = Map() }
 
 pub fn Tasks.new() -> Tasks { Tasks {} }
 
-// What a node has become.
-type Term = task(u32) | number(i16)
+// It's 1 in a mask's lanes and 0 in the others, or the other way around.
+data Flag { mask: u32, is_inverted: Bool = false }
 
-// Returns the position of each node's task. Every input and every result has one.
+fn Flag.inverse(self) -> Flag { Flag { mask: @mask, is_inverted: not @is_inverted } }
+
+// What a node has become.
+type Term = row(u32) | number(i16) | flag(Flag)
+
+fn Term.is_bit(self) -> Bool { self is :flag(_) | :number(0) | :number(1) }
+
+// Returns the position of the task that makes each node's row. Every input and result has one.
 pub fn Tasks.add(edit self, formula: Formula) -> List<u32?> {
   var terms = List<Term>()
   for node in formula.nodes {
     terms.push(match node.op {
-      :input => :task(@push(Task { kind: :input }))
+      :input => :row(@push(Task { kind: :input }))
       :number => :number(node.number)
-      :if_equal | :if_less => @add_choice(node.op, node.operands.map(operand => terms[operand]))
-      else => :task(@add_pair(node.op, terms[node.operands[0]], terms[node.operands[1]]))
+      :if_equal | :if_less => {
+        test = @compare(node.op, terms[node.operands[0]], terms[node.operands[1]])
+        @choose(test, terms[node.operands[2]], terms[node.operands[3]])
+      }
+      else => @work_out(node.op, terms[node.operands[0]], terms[node.operands[1]])
     })
   }
 
-  for result in formula.results { terms[result] = :task(@row(terms[result])) }
-  terms.map(term => if term is :task(position) { position } else { none })
+  for result in formula.results { terms[result] = :row(@row(terms[result])) }
+  terms.map(term => if term is :row(position) { position } else { none })
 }
 
-fn Tasks.add_pair(edit self, op: Op, a: Term, b: Term) -> u32 {
+fn Tasks.work_out(edit self, op: Op, a: Term, b: Term) -> Term {
+  if op == :bit_or and a is :flag(flag) and b.is_bit() { return @choose(flag, :number(1), b) }
+
   left = @row(a)
   if b is :number(number) and op is :add | :multiply | :divide | :bit_and | :min | :max {
-    return @push(Task { kind: :with_number(op), operands: [left, 0, 0], number })
+    return :row(@push(Task { kind: :with_number(op), operands: [left, 0, 0], number }))
   }
 
   right = @row(b)
-  @push(Task { kind: :pair(op), operands: [left, right, 0] })
+  :row(@push(Task { kind: :pair(op), operands: [left, right, 0] }))
 }
 
-fn Tasks.add_choice(edit self, op: Op, terms: [Term]) -> Term {
-  (subject, range) = match (op, terms[0], terms[1]) {
-    (:if_equal, :task(a), :number(low)) | (:if_equal, :number(low), :task(a)) => (a, Range { low })
-    (:if_less, :task(a), :number(end)) if end > i16.min_value() =>
-      (a, Range { low: i16.min_value(), span: u16(Int(end) - 1 - i16.min_value()) })
-    (:if_less, :number(start), :task(b)) if start < i16.max_value() =>
-      (b, Range { low: start + 1, span: u16(Int(i16.max_value()) - 1 - start) })
-    (_, a, b) => {
+fn Tasks.compare(edit self, op: Op, a: Term, b: Term) -> Flag {
+  match (op, a, b) {
+    (:if_equal, :flag(flag), :number(0)) => flag.inverse()
+    (_, _, :number(number)) => @compare_number(op, a, number)
+    (:if_less, :number(number), _) if number < i16.max_value() =>
+      @compare_number(op, b, number + 1).inverse()
+    else => {
       operands = [@row(a), @row(b), 0]
-      (@share(Task { kind: :pair(op), operands }), Range { low: 1 })
+      Flag { mask: @share(Task { kind: :compare(op), operands }) }
     }
   }
+}
 
-  task = match (terms[2], terms[3]) {
-    (inside, :number(number)) => Task {
-      kind: :choice_or_number,
-      operands: [subject, @row(inside), 0],
+fn Tasks.compare_number(edit self, op: Op, a: Term, number: i16) -> Flag {
+  operands = [@row(a), 0, 0]
+  Flag { mask: @share(Task { kind: :compare_number(op), operands, number }) }
+}
+
+fn Tasks.choose(edit self, test: Flag, if_so: Term, if_not: Term) -> Term {
+  (inside, outside) = if test.is_inverted { (if_not, if_so) } else { (if_so, if_not) }
+  mask = test.mask
+  match (inside, outside) {
+    (:number(1), :number(0)) => :flag(Flag { mask })
+    (:number(0), :number(1)) => :flag(Flag { mask, is_inverted: true })
+    _ if inside.is_bit() and outside.is_bit() => {
+      // If one side is inverted, it's cheaper to invert both, and the answer.
+      is_inverted = inside is :flag(Flag { is_inverted: true, .. })
+        or outside is :flag(Flag { is_inverted: true, .. })
+      operands = [mask, @mask(inside, is_inverted), @mask(outside, is_inverted)]
+      :flag(Flag { mask: @share(Task { kind: :mask_choice, operands }), is_inverted })
+    }
+    else => :row(@choose_row(mask, inside, outside))
+  }
+}
+
+fn Tasks.choose_row(edit self, mask: u32, inside: Term, outside: Term) -> u32 {
+  task = match (inside, outside) {
+    (_, :number(number)) => Task {
+      kind: :number_outside,
+      operands: [mask, @row(inside), 0],
       number,
-      range,
     }
-    (:number(number), :task(outside)) => Task {
-      kind: :choice_or_number,
-      operands: [subject, outside, 0],
+    (:number(number), _) => Task {
+      kind: :number_inside,
+      operands: [mask, @row(outside), 0],
       number,
-      range: range.complement(),
     }
-    (:task(inside), :task(outside)) => Task {
-      kind: :choice,
-      operands: [subject, inside, outside],
-      range,
-    }
+    else => Task { kind: :choice, operands: [mask, @row(inside), @row(outside)] }
   }
 
-  :task(@push(task))
+  @share(task)
 }
 
 fn Tasks.row(edit self, term: Term) -> u32 {
   match term {
-    :task(position) => position
+    :row(position) => position
     :number(number) => @share(Task { kind: :number, number })
+    :flag(flag) => {
+      operands = [flag.mask, @share(Task { kind: :number, number: 1 }), 0]
+      @share(Task {
+        kind: if flag.is_inverted { :number_inside } else { :number_outside },
+        operands,
+      })
+    }
   }
+}
+
+// Returns the mask of the lanes where a bit is 1, or if `is_inverted`, where it's 0.
+fn Tasks.mask(edit self, bit: Term, is_inverted: Bool) -> u32 {
+  :flag(flag) = bit else return @all_or_none(has_all: (bit == :number(1)) != is_inverted)
+  if flag.is_inverted == is_inverted { return flag.mask }
+
+  operands = [flag.mask, @all_or_none(has_all: false), @all_or_none(has_all: true)]
+  @share(Task { kind: :mask_choice, operands })
+}
+
+fn Tasks.all_or_none(edit self, has_all: Bool) -> u32 {
+  @share(Task { kind: :all_or_none, number: i16(Int(has_all)) })
 }
 
 fn Tasks.share(edit self, task: Task) -> u32 {

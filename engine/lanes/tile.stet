@@ -7,7 +7,7 @@ import ../pitch { player_count, team_size }
 import ../referee { Referee }
 import ./group { Group }
 import ./plan { slot_count }
-import ./rows { Lane, Row, lane_count, per_lane, transpose }
+import ./rows { Lane, Lanes, Row, lane_count, per_lane, transpose }
 import ./snapshot { Snapshot }
 import ./tables { Moves, Scene, Tables }
 
@@ -19,7 +19,8 @@ pub type Tile {
   away_scenes: List<Scene> = List.filled(lane_count, Scene {}),
   moves: List<Moves> = List.filled(lane_count, Moves {}),
   replies: List<Moves> = List.filled(lane_count, Moves {}),  // The away teams' moves, by home team.
-  workspace: List<Row> = List.filled(slot_count, [0; lane_count]),
+  rows: List<Row> = List.filled(slot_count, [0; lane_count]),
+  masks: List<Lanes> = List.filled(slot_count, 0),
 }
 
 // Returns the matches at their first kickoffs. `seed_of` is given the home and away teams' seats.
@@ -71,9 +72,9 @@ fn Tile.play(edit self, home: Group, away: Group, ticks: Size) {
   for _ in 0..ticks {
     @now.tick += 1
     transpose_scenes(@now.scenes, edit @away_scenes)
-    away.consult(:away, @away_scenes, edit @now.away, edit @moves, edit @workspace)
+    away.consult(:away, @away_scenes, edit @now.away, edit @moves, edit @rows, edit @masks)
     transpose_moves(@moves, edit @replies)
-    home.consult(:home, @now.scenes, edit @now.home, edit @moves, edit @workspace)
+    home.consult(:home, @now.scenes, edit @now.home, edit @moves, edit @rows, edit @masks)
     for row, edit tables in @now.tables {
       tables.step(edit @now.scenes[row], edit @referees[row], @moves[row], @replies[row])
     }
