@@ -7,11 +7,8 @@
 
 import ../geometry { Vector, toward }
 
-// Returns `top / bottom`, rounded toward zero. `top` is below 2^24, and the answer is within
-// `most`.
-pub inline fn quotient(top: i32, bottom: i32, most: i16) -> i16 {
-  i16((F32(top) / F32(bottom)).to_int_clamped(-Int(most), most))
-}
+// Rounds toward zero. In every lane whose answer is used, that's within `most`.
+pub inline fn cut(n: F32, most: i16) -> i16 { i16(n.to_int_clamped(-Int(most), most)) }
 
 // Returns the square root, rounded down, of a number below 2^22.
 pub inline fn small_root(n: i32) -> i16 { i16(F32(n).sqrt().to_int_clamped(0, 2047)) }

@@ -35,14 +35,6 @@ test "a small root is right on either side of a square" {
   }
 }
 
-type Divisor = i32 where 513 <= it < 20_000
-
-test "a quotient is right on either side of a multiple" (bottom: Divisor) {
-  most = ((1 << 24) - 1) / bottom
-  expect quotient(most * bottom, bottom, 32767) == most
-  expect quotient(1 - most * bottom, bottom, 32767) == 1 - most
-}
-
 test "division is a program's" (a: i16, b: i16) {
   expect divide(a, b) == if b == 0 { 0 } else { i16.wrap(Int(a) / b) }
 }

@@ -6,9 +6,10 @@ import ../pitch {
   ball_radius, goal_depth, goal_line, goal_post, player_count, post_radius, rim_width, robot_radius,
   side_board,
 }
-import ./arithmetic { dot, quotient, rough_square, small_root }
+import ./arithmetic { cut, dot, rough_square }
 import ./rows {
-  Lanes, Row, Vectors, has_lane, lane_count, lanes_where, mark, per_lane, take_lowest,
+  Lane, Lanes, Row, Vectors, floats, has_lane, lane_count, lanes_where, lengths, mark, per_lane,
+  ratio, take_lowest,
 }
 import ./shoving { Places }
 
@@ -22,7 +23,7 @@ pub type Speed = i16 where -top_speed <= it <= top_speed
 
 // With robots that move no faster than this along either axis, a bounce's products stay below 2^24.
 const max_pace = 7 * cm
-const max_closing_speed = 32 * cm
+const max_change = 32 * cm
 
 // Multiplying by one of these, in 32768ths, divides a speed by its position here.
 type Share = u16 where it <= 1 << 15
@@ -165,13 +166,13 @@ inline fn Motion.bounce(
   }
 
   is_post = lanes_where(k => obstacle[k] == i16(1) << post)
-  x = per_lane(k => if has_lane(is_post, k) {
+  x = floats(k => if has_lane(is_post, k) {
     from_post(ball.x[k], goal_line)
   } else {
     ball.x[k] - now.x[k]
   })
 
-  y = per_lane(k => if has_lane(is_post, k) {
+  y = floats(k => if has_lane(is_post, k) {
     from_post(ball.y[k], goal_post)
   } else {
     ball.y[k] - now.y[k]
@@ -181,42 +182,37 @@ inline fn Motion.bounce(
     per_lane(k => if has_lane(is_post, k) { 0 } else { now.x[k] - before.x[k] })
   pace_y: [Pace; lane_count] =
     per_lane(k => if has_lane(is_post, k) { 0 } else { now.y[k] - before.y[k] })
-  toward_x = per_lane(k => pace_x[k] - velocity.x[k])
-  toward_y = per_lane(k => pace_y[k] - velocity.y[k])
+  toward_x = floats(k => pace_x[k] - velocity.x[k])
+  toward_y = floats(k => pace_y[k] - velocity.y[k])
 
-  distance = per_lane(k => small_root(dot(x[k], y[k], x[k], y[k])))
-  depth = per_lane(
-    k => (if has_lane(is_post, k) { i16(post_reach) } else { i16(robot_reach) }) - distance[k]
-  )
-  touched = lanes_where(k => (obstacle[k] != 0) & (distance[k] > 0) & (depth[k] > 0))
+  distance = lengths(x, y)
+  depth = per_lane(k => for_post(is_post, k, F32(post_reach), F32(robot_reach)) - distance[k])
+  touched =
+    lanes_where(k => obstacle[k] != 0) & lanes_where(k => (distance[k] > 0.0) & (depth[k] > 0.0))
   hit = touched & lanes_where(k => max(pace_x[k].abs(), pace_y[k].abs()) <= max_pace)
-  closing_speed = per_lane(
-    k => quotient(dot(toward_x[k], toward_y[k], x[k], y[k]), distance[k], max_closing_speed)
-  )
-  quarters = per_lane(k => {
-    kept = if has_lane(is_post, k) {
-      i16((16 + board_bounce) / 4)
-    } else {
-      i16((16 + robot_bounce) / 4)
-    }
-
-    max(closing_speed[k], 0) * kept
+  scale = per_lane(k => ratio(depth[k], distance[k]))
+  change = per_lane(k => {
+    closing = toward_x[k].mul_add(x[k], toward_y[k] * y[k])
+    closing_speed = ((if closing > 0.0 { closing } else { 0.0 }) / distance[k]).trunc()
+    closing_speed
+      * for_post(is_post, k, F32(16 + board_bounce) / 16.0, F32(16 + robot_bounce) / 16.0)
   })
 
-  shift_x = per_lane(k => quotient(i32(x[k]) * depth[k], distance[k], robot_reach))
-  shift_y = per_lane(k => quotient(i32(y[k]) * depth[k], distance[k], robot_reach))
-  change_x =
-    per_lane(k => quotient(i32(x[k]) * quarters[k], 4 * i32(distance[k]), 2 * max_closing_speed))
-  change_y =
-    per_lane(k => quotient(i32(y[k]) * quarters[k], 4 * i32(distance[k]), 2 * max_closing_speed))
-  for k in 0..lane_count {
-    @at.x[k] += if has_lane(hit, k) { shift_x[k] } else { 0 }
-    @at.y[k] += if has_lane(hit, k) { shift_y[k] } else { 0 }
-    @velocity.x[k] += if has_lane(hit, k) { change_x[k] } else { 0 }
-    @velocity.y[k] += if has_lane(hit, k) { change_y[k] } else { 0 }
-  }
-
+  add_in(hit, edit @at.x, k => cut(x[k] * scale[k], robot_reach))
+  add_in(hit, edit @at.y, k => cut(y[k] * scale[k], robot_reach))
+  add_in(hit, edit @velocity.x, k => cut(x[k] * change[k] / distance[k], max_change))
+  add_in(hit, edit @velocity.y, k => cut(y[k] * change[k] / distance[k], max_change))
   touched ^ hit
+}
+
+inline fn for_post(is_post: Lanes, k: Lane, if_so: F32, if_not: F32) -> F32 {
+  if has_lane(is_post, k) { if_so } else { if_not }
+}
+
+inline fn add_in(lanes: Lanes, edit row: Row, amount: fn(Lane) -> i16) {
+  amounts = per_lane(k => amount(k))
+  kept = per_lane(k => if has_lane(lanes, k) { amounts[k] } else { 0 })
+  for k in 0..lane_count { row[k] += kept[k] }
 }
 
 pub inline fn is_too_fast(x: i16, y: i16) -> Bool {

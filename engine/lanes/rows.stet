@@ -46,6 +46,25 @@ pub inline fn take_lowest(edit bits: Row) -> Row {
 // A place or a movement in each lane.
 pub data Vectors<T> { x: [T; lane_count], y: [T; lane_count] }
 
+// Vectors can only divide and take roots in floats, so fixed-point numbers pass through them. An
+// F32 holds every whole number up to 2^24, and a quotient of two of those is cut to the right
+// answer.
+pub type Floats = [F32; lane_count]
+
+pub inline fn floats(value: fn(Lane) -> i16) -> Floats {
+  wide = per_lane(k => i32(value(k)))
+  per_lane(k => F32(wide[k]))
+}
+
+// Returns the lengths of some vectors, rounded down. They're exact up to 2,048.
+pub inline fn lengths(x: Floats, y: Floats) -> Floats {
+  per_lane(k => x[k].mul_add(x[k], y[k] * y[k]).sqrt().trunc())
+}
+
+// Returns `top / bottom`, made slightly larger. A whole number times this is cut to the same answer
+// as if it had been multiplied first and then divided, as long as its product is below 2^19.
+pub inline fn ratio(top: F32, bottom: F32) -> F32 { top * (1.0 + 1.0 / 1_048_576.0) / bottom }
+
 // Loads 32 rows and stores their columns, so that lane j of row i becomes lane i of row j.
 pub inline fn transpose<T: Plain>(
   load: fn(Lane) -> [T; lane_count],

@@ -12,3 +12,26 @@ test "a set of lanes has the ones that were chosen" (chosen: [Bool; lane_count])
   each_lane(lanes, k => { visits[k] += 1 })
   expect visits == per_lane(k => Int(chosen[k]))
 }
+
+type Divisor = Int where 513 <= it < 20_000
+
+test "a quotient of floats is right on either side of a multiple" (bottom: Divisor) {
+  most = ((1 << 24) - 1) / bottom
+  expect (F32(most * bottom) / F32(bottom)).trunc() == F32(most)
+  expect (F32(1 - most * bottom) / F32(bottom)).trunc() == F32(1 - most)
+}
+
+// These are the ratios by which robots are shoved and the ball is pushed out of an obstacle.
+test "multiplying by a ratio is as good as dividing" {
+  var wrong = 0
+  for distance in 1..1792 {
+    for depth in [897 - distance / 2, max(1152 - distance, 0), max(384 - distance, 0)] {
+      scale = ratio(F32(depth), F32(distance))
+      for n in 0..=distance {
+        wrong += Int((F32(n) * scale).trunc() != F32(n * depth / distance))
+      }
+    }
+  }
+
+  expect wrong == 0
+}

@@ -1,9 +1,12 @@
 // The robots' movement, as robot.stet has it, in every lane.
 
-import ../pitch { Player, per_player, player_count, robot_radius }
+import ../pitch { Player, player_count, robot_radius }
 import ../robot { max_x, max_y, min_spacing, shoving_rounds }
-import ./arithmetic { dot, quotient, rough_square, small_root }
-import ./rows { Lanes, Row, Vectors, lane_count, lanes_where, mark, per_lane, take_lowest }
+import ./arithmetic { cut, rough_square }
+import ./rows {
+  Lanes, Row, Vectors, floats, has_lane, lane_count, lanes_where, lengths, mark, per_lane, ratio,
+  take_lowest,
+}
 
 pub type Place = i16 where -max_x <= it <= max_x
 pub type Places = [Vectors<Place>; player_count]
@@ -36,10 +39,17 @@ const as_second: [i16; player_count] = [0, 0x0001, 0x0022, 0x0244, 0x1488, 0x691
 const contact = 2 * robot_radius
 const max_push = robot_radius + 1
 
+type Gap = i16 where -2 * max_x <= it <= 2 * max_x
 type Push = i16 where -max_push <= it <= max_push
 
-// One pair of robots in each lane, or none, and the push on the first of them.
-data Contact { pair: Row, push: Vectors<Push> }
+// A lane that has more pairs touching than this is left to the plain code.
+const max_contacts = 6
+
+// One pair of robots in each lane, or none, and how far the first of them is from the second.
+data Contact { pair: Row, apart: Vectors<Gap> }
+
+// A pair that does touch in each lane, or none, and the push on the first of them.
+data Shove { pair: Row, push: Vectors<Push> }
 
 // Puts a robot as near to a place as the rim allows, and sets its bit in `bumps` if that isn't
 // there.
@@ -58,24 +68,41 @@ pub inline fn move_to(
 // Pushes apart the robots that overlap, and sets their bits in `bumps`. Returns the lanes in which
 // some may still be crushed together, which is rare, and is left to the plain code.
 pub simd fn shove(edit places: Places, edit bumps: Row) -> Lanes {
-  var touched: Row = [0; lane_count]
-  for _ in 0..shoving_rounds {
-    var wanted = per_player(p => widened(places[p]))
+  nothing: Row = [0; lane_count]
+  var contacts = [Contact {
+    pair: nothing,
+    apart: Vectors { x: [0; lane_count], y: [0; lane_count] },
+  }; max_contacts]
 
-    // Few pairs touch in any one match, so each pass takes the next pair of every lane.
-    var left = pairs_within(places, contact)
-    while lanes_where(k => left[k] != 0) != 0 {
-      met = meet(places, take_lowest(edit left))
-      touched = per_lane(k => touched[k] | met.pair[k])
-      for p in 0..player_count {
-        for k in 0..lane_count {
-          wanted[p].x[k] += share(met.push.x[k], met.pair[k], p)
-          wanted[p].y[k] += share(met.push.y[k], met.pair[k], p)
-        }
-      }
+  var shoves = [Shove {
+    pair: nothing,
+    push: Vectors { x: [0; lane_count], y: [0; lane_count] },
+  }; max_contacts]
+
+  var touched = copy nothing, crowded: Lanes = 0
+  for _ in 0..shoving_rounds {
+    // Few pairs touch in any one match, so each contact has the next pair of every lane. The stages
+    // have a short loop each, since the processor can then overlap their passes.
+    var left = pairs_within(places, contact), count = 0
+    while count < max_contacts and lanes_where(k => left[k] != 0) != 0 {
+      contacts[count] = contact_of(take_lowest(edit left), places)
+      count += 1
     }
 
-    for p in 0..player_count { move_to(edit places[p], wanted[p], p, edit bumps) }
+    crowded |= lanes_where(k => left[k] != 0)
+    for i in 0..count {
+      shoves[i] = contacts[i].shove()
+      touched = per_lane(k => touched[k] | shoves[i].pair[k])
+    }
+
+    for i in count..max_contacts { shoves[i].pair = nothing }
+    if count <= 3 {
+      push_all(3, shoves, edit places, edit bumps)
+    } else if count == 4 {
+      push_all(4, shoves, edit places, edit bumps)
+    } else {
+      push_all(max_contacts, shoves, edit places, edit bumps)
+    }
   }
 
   for p in 0..player_count {
@@ -83,7 +110,36 @@ pub simd fn shove(edit places: Places, edit bumps: Row) -> Lanes {
   }
 
   crushed = pairs_within(places, min_spacing)
-  lanes_where(k => crushed[k] != 0)
+  crowded | lanes_where(k => crushed[k] != 0)
+}
+
+// Each call is compiled for its own `count`, which also shows that the sums fit.
+inline fn push_all(
+  count: Int,
+  shoves: [Shove; max_contacts],
+  edit places: Places,
+  edit bumps: Row,
+) {
+  for p in 0..player_count {
+    wanted = Vectors {
+      x: per_lane(
+        k => places[p].x[k] + total(count, i => share(shoves[i].push.x[k], shoves[i].pair[k], p))
+      ),
+      y: per_lane(
+        k => places[p].y[k] + total(count, i => share(shoves[i].push.y[k], shoves[i].pair[k], p))
+      ),
+    }
+
+    move_to(edit places[p], wanted, p, edit bumps)
+  }
+}
+
+inline fn total(count: Int, push: fn(Int) -> Push) -> i16 {
+  push(0)
+    + push(1)
+    + push(2)
+    + (if count > 3 { push(3) } else { 0 })
+    + if count > 4 { push(4) + push(5) } else { 0 }
 }
 
 // Returns each lane's pairs that are closer than `limit`, and perhaps some that almost are.
@@ -99,18 +155,26 @@ inline fn pairs_within(places: Places, limit: Int) -> Row {
   found
 }
 
-inline fn meet(places: Places, pair: Row) -> Contact {
+inline fn contact_of(pair: Row, places: Places) -> Contact {
   a = member(places, pair, as_first)
   b = member(places, pair, as_second)
-  x = per_lane(k => a.x[k] - b.x[k])
-  y = per_lane(k => a.y[k] - b.y[k])
-  distance = per_lane(k => small_root(dot(x[k], y[k], x[k], y[k])))
-  depth = per_lane(k => max_push - (distance[k] >> 1))
   Contact {
-    pair: per_lane(k => if (0 < distance[k]) & (distance[k] < contact) { pair[k] } else { 0 }),
+    pair,
+    apart: Vectors { x: per_lane(k => a.x[k] - b.x[k]), y: per_lane(k => a.y[k] - b.y[k]) },
+  }
+}
+
+inline fn Contact.shove(self) -> Shove {
+  x = floats(k => @apart.x[k])
+  y = floats(k => @apart.y[k])
+  distance = lengths(x, y)
+  scale = per_lane(k => ratio(F32(max_push) - (distance[k] * 0.5).trunc(), distance[k]))
+  touching = lanes_where(k => (0.0 < distance[k]) & (distance[k] < F32(contact)))
+  Shove {
+    pair: per_lane(k => if has_lane(touching, k) { @pair[k] } else { 0 }),
     push: Vectors {
-      x: per_lane(k => quotient(i32(x[k]) * depth[k], distance[k], max_push)),
-      y: per_lane(k => quotient(i32(y[k]) * depth[k], distance[k], max_push)),
+      x: per_lane(k => cut(x[k] * scale[k], max_push)),
+      y: per_lane(k => cut(y[k] * scale[k], max_push)),
     },
   }
 }
@@ -126,11 +190,7 @@ inline fn member(places: Places, pair: Row, roles: [i16; player_count]) -> Vecto
 }
 
 // Returns the part of a pair's push that acts on one robot.
-inline fn share(push: Push, pair: i16, player: Player) -> i16 {
+inline fn share(push: Push, pair: i16, player: Player) -> Push {
   if_first = if (pair & as_first[player]) != 0 { push } else { 0 }
   if (pair & as_second[player]) != 0 { -push } else { if_first }
-}
-
-inline fn widened(at: Vectors<Place>) -> Vectors<i16> {
-  Vectors { x: per_lane(k => i16(at.x[k])), y: per_lane(k => i16(at.y[k])) }
 }

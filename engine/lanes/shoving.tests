@@ -1,6 +1,7 @@
 import random
 
 import ../geometry { Vector }
+import ../pitch { per_player }
 import ../robot { Robot }
 
 test "each robot's pairs are the ones that it's in" {

@@ -50,7 +50,7 @@ pub data Tables {
 }
 
 // Only the referees' random numbers are used, since the tables do their counting.
-pub simd fn Tables.step(
+pub fn Tables.step(
   edit self,
   edit scene: Scene,
   edit referees: [Referee; lane_count],
@@ -63,19 +63,8 @@ pub simd fn Tables.step(
   @kick(home.kicks, away.kicks)
   kicked = copy @velocity
 
-  var bumps: Row = [0; lane_count]
-  for p in 0..player_count {
-    stride = if p < team_size { home.strides[p] } else { away.strides[p - team_size] }
-    at = before.robots[p]
-    wanted = Vectors {
-      x: per_lane(k => at.x[k] + stride.x[k]),
-      y: per_lane(k => at.y[k] + stride.y[k]),
-    }
-
-    move_to(edit scene.robots[p], wanted, p, edit bumps)
-  }
-
-  scene.bumps = bumps
+  scene.drive(home, away)
+  bumps = copy scene.bumps
   driven = copy scene.robots
   crushed = shove(edit scene.robots, edit scene.bumps)
   unusual = crushed | roll(edit scene.ball, edit @velocity, scene.robots, before.robots)
@@ -90,7 +79,23 @@ pub simd fn Tables.step(
   each_lane(lanes_where(k => scene.rulings[k] == away_goal), k => { @away_goals[k] += 1 })
 }
 
-inline fn Tables.kick(edit self, home: Vectors<Impulse>, away: Vectors<Impulse>) {
+simd fn Scene.drive(edit self, home: Moves, away: Moves) {
+  var bumps: Row = [0; lane_count]
+  for p in 0..player_count {
+    stride = if p < team_size { home.strides[p] } else { away.strides[p - team_size] }
+    at = copy @robots[p]
+    wanted = Vectors {
+      x: per_lane(k => at.x[k] + stride.x[k]),
+      y: per_lane(k => at.y[k] + stride.y[k]),
+    }
+
+    move_to(edit @robots[p], wanted, p, edit bumps)
+  }
+
+  @bumps = bumps
+}
+
+simd fn Tables.kick(edit self, home: Vectors<Impulse>, away: Vectors<Impulse>) {
   x = per_lane(k => @velocity.x[k] + home.x[k] + away.x[k])
   y = per_lane(k => @velocity.y[k] + home.y[k] + away.y[k])
 
@@ -148,7 +153,7 @@ fn Scene.put(edit self, k: Lane, robots: [Robot; player_count], ball: Vector) {
   @ball.y[k] = i16(ball.y)
 }
 
-inline fn Tables.rule(edit self, edit scene: Scene) {
+simd fn Tables.rule(edit self, edit scene: Scene) {
   // Only a goal takes the ball beyond the scoring line, and then its progress doesn't matter.
   x: [InPlay; lane_count] = per_lane(k => scene.ball.x[k].clamp(-scoring_line, scoring_line))
   y: [InPlay; lane_count] = per_lane(k => scene.ball.y[k].clamp(-scoring_line, scoring_line))
