@@ -16,7 +16,9 @@ fn main() {
   played = Clock.monotonic()
 
   for row in league.standings() {
-    fixture = league.fixtures.first_where(fixture => fixture.home == row.team) else continue
+    visitor = (row.team + 5) % league.teams.size
+    fixture =
+      league.fixtures.first_where(f => f.home == row.team and f.away == visitor) else continue
     Console.print(
       "{row.place}. {league.teams[row.team].name}: {row.points()} points, "
         + "{row.goals_for}-{row.goals_against}. {report(league.replay(fixture))}"
