@@ -97,6 +97,8 @@ pub fn Operand.of_cell(cell: u8) -> Operand? {
 pub data Instruction { operation: Operation, target: u8, left: Operand, right: Operand }
   where not operation.stores or is_writable(target)
 
+pub fn Instruction.is_jump(self) -> Bool { not @operation.stores and @operation != :end }
+
 const padding = Instruction {
   operation: :end,
   target: 0,

@@ -48,7 +48,7 @@ pub fn any_program(size: Int) -> Program {
 }
 
 // Three loops inside each other, none of which can be counted in advance.
-pub const tangle = """
+pub const nest = """
   outer:
   a = a + x
   middle:
@@ -60,3 +60,6 @@ pub const tangle = """
   drive = b
   if a != 0 goto outer
   """
+
+// The same inside a long loop, which is too much to unroll.
+pub const tangle = "top:\n" + nest + "\nlook = look * a\n".repeat(100) + "goto top"

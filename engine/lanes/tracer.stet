@@ -6,12 +6,14 @@ import ../program { Cell, Instruction, Operand, Program, cell_count, first_varia
 import ./conditions { Condition, Conditions, Test, always, is_set }
 import ./graph { Comparison, Graph, Op, Value }
 
-// A formula with more instructions in it than this would be slower than the plain machine.
-const max_visits = 24 * max_steps
-
-// The most nodes that one more instruction is allowed to find in the graph, which bounds its
-// memory.
+// The instructions that a program may unroll into. Each way of nesting gets the smaller limit
+// first. Beyond the larger one, or in a graph of more nodes, the plain machine would be quicker.
+const visit_limits = [8 * max_steps, 24 * max_steps]
 const max_nodes = 1 << 17
+
+// A loop inside another can be unrolled in each of the outer one's passes, which suits one that
+// ends soon. Or they can take their passes together, which suits one that may use up all the steps.
+type Nesting = inner_first | together
 
 pub data Trace {
   cells: [Value; cell_count],  // What each cell holds at the end of the tick.
@@ -40,7 +42,24 @@ type Tracer {
 
 // Returns none if the program's loops are too tangled to be worth unrolling.
 pub fn follow(program: Program, edit graph: Graph, cells: [Value; cell_count]) -> Trace? {
-  instructions = program.instructions()
+  for limit in visit_limits {
+    for nesting in Nesting.all {
+      if unroll(program.instructions(), nesting, limit, edit graph, cells) is some(found) {
+        return found
+      }
+    }
+  }
+
+  none
+}
+
+fn unroll(
+  instructions: [Instruction],
+  nesting: Nesting,
+  max_visits: Int,
+  edit graph: Graph,
+  cells: [Value; cell_count],
+) -> Trace? {
   start = Way {
     condition: always,
     cells,
@@ -56,12 +75,21 @@ pub fn follow(program: Program, edit graph: Graph, cells: [Value; cell_count]) -
   }
 
   tracer.waiting[0].push(start)
-  end = tracer.run(instructions)
+  end = tracer.run(instructions, nesting, max_visits)
   swap(edit graph, edit tracer.graph)
   Trace { cells: (try end).settled, remembered: tracer.remembered }
 }
 
-fn Tracer.run(edit self, instructions: [Instruction]) -> Way? {
+fn Tracer.run(edit self, instructions: [Instruction], nesting: Nesting, max_visits: Int) -> Way? {
+  // Ways that jump back wait for the last instruction of their loop, and go around from there.
+  var loop_ends = List.filled_by(instructions.size, at => at)
+  for at, instruction in instructions {
+    if not instruction.is_jump() or instruction.target > at { continue }
+
+    start = Int(instruction.target)
+    loop_ends[start..if nesting == :together { at + 1 } else { start + 1 }].fill(at)
+  }
+
   var at = 0, visits = 0
   while at < instructions.size {
     if @gather(at) is some(way) {
@@ -74,22 +102,20 @@ fn Tracer.run(edit self, instructions: [Instruction]) -> Way? {
       }
     }
 
-    // Ways that jump back wait for the loop's last jump, so that they all go around together.
-    target = Int(instructions[at].target)
-    goes_around = jumps_to(instructions[at], target)
-      and target <= at
-      and not @waiting[target].is_empty()
-      and not instructions[at + 1..].any(later => jumps_to(later, target))
-    at = if goes_around { target } else { at + 1 }
+    at = @next_after(at, loop_ends, instructions[at].is_jump())
   }
 
   @gather(instructions.size)
 }
 
-fn jumps_to(instruction: Instruction, target: Int) -> Bool {
-  not instruction.operation.stores
-    and instruction.operation != :end
-    and instruction.target == target
+fn Tracer.next_after(self, at: Int, loop_ends: [Int], is_jump: Bool) -> Int {
+  if is_jump {
+    for start in 0..=at {
+      if loop_ends[start] == at and not @waiting[start].is_empty() { return start }
+    }
+  }
+
+  at + 1
 }
 
 // Joins the ways that have reached an instruction. The latest go first, since they parted last.

@@ -3,13 +3,18 @@ import sim
 import ../assembler { assemble }
 import ../machine
 import ./graph { apply }
-import ./helpers { any_program, tangle }
+import ./helpers { any_program, nest, tangle }
 
 // Returns a program's trace when every cell is an input, and the graph that it's in.
-fn traced(program: Program) -> (Trace?, Graph) {
+fn traced(program: Program, nesting: Nesting? = none) -> (Trace?, Graph) {
   var graph = Graph.new(), inputs = [u32(0); cell_count]
   for i in 0..cell_count { inputs[i] = graph.input(i16(i)) }
-  (follow(program, edit graph, inputs), graph)
+  found = match nesting {
+    some(chosen) => unroll(program.instructions(), chosen, visit_limits[1], edit graph, inputs)
+    none => follow(program, edit graph, inputs)
+  }
+
+  (found, graph)
 }
 
 fn worked_out(graph: Graph, found: Trace, inputs: [i16; cell_count]) -> List<i16> {
@@ -33,9 +38,9 @@ fn any_cells() -> [i16; cell_count] {
   cells
 }
 
-test "a formula leaves the cells as the machine does" (size: u8) {
+test "a formula leaves the cells as the machine does" (size: u8, nesting: Nesting) {
   program = any_program(size % 24)
-  (found, graph) = traced(program)
+  (found, graph) = traced(program, nesting)
   formula = found else return
   for _ in 0..4 {
     var cells = any_cells()
@@ -64,6 +69,15 @@ test "each lane runs out of steps where the machine does" {
     _ = machine.run(program, edit cells)
     expect answer == cells[..]
   }
+}
+
+test "loops inside each other are unrolled together" (_seed: u8) {
+  program = assemble(nest)
+  (found, graph) = traced(program)
+  var cells = any_cells()
+  answer = worked_out(graph, found else panic("it's a short program"), cells)
+  _ = machine.run(program, edit cells)
+  expect answer == cells[..]
 }
 
 // Returns the number of operations that it takes to work out a program's turn.
