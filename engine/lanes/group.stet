@@ -48,7 +48,7 @@ pub type Group {
 pub data Squads { bodies: List<[Body; team_size]>, kept: List<Row> }
 
 // A team's seat is its position in `minds`.
-pub fn Group.of(minds: [Mind]) -> Group {
+pub fn Group.of(minds: [read Mind]) -> Group {
   require minds.size <= lane_count
 
   var group = Group { size: minds.size }, first = 0
@@ -67,7 +67,7 @@ pub fn Group.of(minds: [Mind]) -> Group {
 }
 
 // allow(may-not-terminate): each call has half as many minds.
-fn Group.add_batch(edit self, minds: [Mind], first_seat: Int) {
+fn Group.add_batch(edit self, minds: [read Mind], first_seat: Int) {
   (planned, slots) = plan(minds.map(mind => mind.formula)) else {
     if minds.size == 1 { panic("a mind fits in the workspace by itself") }
 

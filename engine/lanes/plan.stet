@@ -129,7 +129,7 @@ inline fn choose_masks(steps: [Step], edit masks: [Lanes]) {
 
 // Returns a plan, and the slots of each formula's inputs and results, by node. Returns none if the
 // workspace is too small.
-pub fn plan(formulas: [Formula]) -> (Plan, List<List<Slot>>)? {
+pub fn plan(formulas: [read Formula]) -> (Plan, List<List<Slot>>)? {
   var tasks = Tasks.new(), positions = List<List<u32?>>(), results = List<u32>()
   for i, formula in formulas {
     positions.push(tasks.add(formula))
@@ -154,17 +154,19 @@ data Queue { ready: List<u32> = [], urgency: Int = 0 }
 
 // Returns the positions of the tasks in the order to do them. Each run is of the most urgent kind.
 fn in_runs(tasks: [Task]) -> List<u32> {
-  var heights = List.filled(tasks.size, 1), users = List.filled(tasks.size, List<u32>())
+  // Each task's users are a chain through `next_use`, in which a use is 3 * user + operand.
+  var heights = List.filled(tasks.size, u32(1)), first_use = List<u32?>.filled(tasks.size, none)
+  var next_use = List<u32?>.filled(3 * tasks.size, none)
   for i, task in reverse tasks {
-    for operand in task.used() {
+    for j, operand in task.used() {
       heights[operand] = max(heights[operand], heights[i] + 1)
-      users[operand].push(u32(i))
+      next_use[3 * i + j] = replace(edit first_use[operand], u32(3 * i + j))
     }
   }
 
   // The inputs come first, since they're in their slots before the first step.
-  var kinds = Map<Kind, Int>.of_pairs([(:input, 0), (:number, 1), (:all_or_none, 2)])
-  queue_of = tasks.map(task => copy kinds.get_or_insert(task.kind, kinds.size))
+  var kinds = Map<Kind, u8>.of_pairs([(:input, 0), (:number, 1), (:all_or_none, 2)])
+  queue_of = tasks.map(task => copy kinds.get_or_insert(task.kind, u8(kinds.size)))
   var queues = List.filled(kinds.size, Queue {})
   for i, task in tasks {
     if task.used().is_empty() { queues[queue_of[i]].ready.push(u32(i)) }
@@ -174,12 +176,15 @@ fn in_runs(tasks: [Task]) -> List<u32> {
   queues[1].urgency = Int.max_value() - 1
   queues[2].urgency = Int.max_value() - 2
 
-  var missing = tasks.map(task => task.used().size), order = List<u32>()
+  var missing = tasks.map(task => u8(task.used().size)), order = List<u32>()
   while order.size < tasks.size {
     next = queues.find_max_by(queue => queue.urgency) else panic("there are queues")
     for i in replace(edit queues[next], Queue {}).ready {
       order.push(i)
-      for user in users[i] {
+      var use = first_use[i]
+      while use is some(position) {
+        user = position / 3
+        use = next_use[position]
         missing[user] -= 1
         if missing[user] > 0 { continue }
 
@@ -194,7 +199,7 @@ fn in_runs(tasks: [Task]) -> List<u32> {
 }
 
 fn assign_slots(tasks: [Task], order: [u32], results: [u32]) -> (Plan, List<Slot>)? {
-  var uses = List.filled(tasks.size, 0)
+  var uses = List.filled(tasks.size, u32(0))
   for result in results { uses[result] += 1 }
   for task in tasks {
     for operand in task.used() { uses[operand] += 1 }

@@ -24,7 +24,7 @@ fn input_in(lane: Int, formula: Int, which: Int) -> i16 { i16((lane - 9) * (50 *
 
 test "a plan gives each formula's results in each lane" (sizes: [u8; 3]) {
   formulas = sizes.map(size => any_formula(size % 40))
-  (planned, slots) = plan(formulas) else panic("these are small")
+  (planned, slots) = plan(formulas.map(formula => formula)) else panic("these are small")
   var rows = List.filled(slot_count, [i16(0); lane_count])
   for f in 0..3 {
     for i in 0..3 { rows[slots[f][i]] = per_lane(k => input_in(k, f, i)) }

@@ -6,7 +6,10 @@ import ../robot { Robot }
 import ./helpers as lane_helpers { any_program }
 import ./mind { Mind }
 
-fn group_of(teams: [Team]) -> Group { Group.of(teams.filter_map(team => Mind.of(team))) }
+fn group_of(teams: [Team]) -> Group {
+  minds = teams.filter_map(team => Mind.of(team))
+  Group.of(minds.map(mind => mind))
+}
 
 // Expects the plain code's scores, and its frames when a match is replayed from the snapshots.
 fn compare(home: [Team], away: [Team], seed: Int, ticks: Size) {
