@@ -76,7 +76,7 @@ test "a league's scores and replays are those of its matches, played one by one"
 }
 
 test "a fixture that wasn't in the league is played afresh" {
-  tournament = Tournament.play(mixed_teams(6), ticks: 40)
+  tournament = Tournament.play(mixed_teams(6), ticks: 60)
   real = tournament.fixtures[0]
   fixture = each(Fixture { ..real, seed: 9 }, Fixture { ..real, away: real.home })
   var game = tournament.rewind(fixture)

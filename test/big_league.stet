@@ -2,9 +2,10 @@
 // Most of the teams are damaged copies of the samples, so they do things that nobody planned.
 
 import random
-import soccer { Frame, Program, Team, Tournament, cm }
+import soccer { Frame, Tournament, cm }
 
 import ../demo/teams
+import ../bench/damage { damaged }
 
 const team_count = 48
 
@@ -40,18 +41,6 @@ fn main() {
       "goals are real",
     )
   }
-}
-
-// Changes a few of a program's bytes, wherever that still leaves a program.
-fn damaged(original: Program, edit rng: random.Rng) -> Program {
-  var program = copy original
-  for _ in 0..4 {
-    var bytes = program.bytes()
-    bytes[rng.below(bytes.size)] = u8(rng.below(256))
-    program = Program.from_bytes(bytes) catch soccer.BadBytes(_) { continue }
-  }
-
-  program
 }
 
 fn is_ball_over_a_line(frame: Frame) -> Bool {

@@ -11,7 +11,7 @@ import ./tile { Tile }
 
 // A smaller or shorter league is quicker in the plain code.
 const fewest_teams = 5
-const fewest_ticks = 20
+const fewest_team_ticks = 300  // The number of teams, times the length of a match.
 
 // A tile counts goals and kickoffs in 32 bits.
 const most_ticks = (1 << 32) - 1
@@ -38,7 +38,8 @@ pub fn League.none_of(team_count: Size) -> League {
 // `seed_of` is given the positions of the home team and of a different away team.
 pub fn League.play(teams: [Team], ticks: Size, seed_of: pure fn(Int, Int) -> Int) -> League {
   var league = League.none_of(teams.size)
-  if teams.size < fewest_teams or not (fewest_ticks <= ticks <= most_ticks) { return league }
+  if teams.size < fewest_teams or ticks > most_ticks { return league }
+  if ticks < fewest_team_ticks / teams.size { return league }
 
   (rosters, groups) = form_groups(teams)
   for group, roster in rosters {

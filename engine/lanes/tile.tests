@@ -59,3 +59,8 @@ test "any programs play as they do in the plain code" (seed: Int) {
 
   compare(teams, teams, seed, ticks: 12)
 }
+
+test "a match can have fewer ticks than parts" {
+  teams = [team_of(chaser)]
+  compare(teams, teams, seed: 4, ticks: each(0, 1, 2))
+}
