@@ -85,14 +85,9 @@ pub fn Tournament.replay(self, fixture: Fixture) -> List<Frame> {
   // A caller can make up a fixture of its own, which has no checkpoints.
   was_played = fixture.home != fixture.away
     and @fixtures[position(fixture.home, fixture.away, @teams.size)].seed == fixture.seed
-  record_in_parts(
-    game,
-    if was_played {
-      @league.checkpoints(fixture.home, fixture.away, fixture.seed)
-    } else {
-      []
-    },
-  )
+  if not was_played { return record_in_parts(game, []) }
+
+  record_in_parts(game, @league.checkpoints(fixture.home, fixture.away, fixture.seed))
 }
 
 // Returns the table, best first: by points, then by goal difference, and then by goals scored.

@@ -91,10 +91,9 @@ pub simd fn roll(
 
     new_vx = per_lane(k => rebound(next.at.x[k], next.velocity.x[k], length[k]))
     new_vy = per_lane(k => rebound(next.at.y[k], next.velocity.y[k], width[k]))
-    too_fast =
-      lanes_where(k => dot(new_vx[k], new_vy[k], new_vx[k], new_vy[k]) > top_speed * top_speed)
-    unusual |= too_fast & rolling
+    unusual |= rolling & lanes_where(k => is_too_fast(new_vx[k], new_vy[k]))
 
+    // The limits on speed only change the lanes that were just found to be unusual.
     x = per_lane(k => if has_lane(rolling, k) { within(next.at.x[k], length[k]) } else { x[k] })
     y = per_lane(k => if has_lane(rolling, k) { within(next.at.y[k], width[k]) } else { y[k] })
     vx = per_lane(k => if has_lane(rolling, k) {

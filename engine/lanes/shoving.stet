@@ -66,7 +66,8 @@ pub inline fn move_to(
 }
 
 // Pushes apart the robots that overlap, and sets their bits in `bumps`. Returns the lanes in which
-// some may still be crushed together, which is rare, and is left to the plain code.
+// too many touch, or some may still be crushed together. That's rare, and is left to the plain
+// code.
 pub simd fn shove(edit places: Places, edit bumps: Row) -> Lanes {
   nothing: Row = [0; lane_count]
   var contacts = [Contact {
