@@ -6,7 +6,8 @@
 - It doesn't list the sensors. Besides its camera, a player can read its own place and heading,
   since a call of one byte is little use without a shared map. It isn't told the score or the time.
 - Should a tournament store every frame? That would be megabytes for each match, so it keeps the
-  programs and the seeds, and plays a match again when its replay is asked for.
+  programs, the seeds and three snapshots of each match, and plays a match again when its replay is
+  asked for.
 
 ## Rules that must always hold
 1. A player learns nothing beyond its own sensors and its team's messages.
@@ -18,12 +19,15 @@
 6. No program can crash or hang a match, and nothing is allocated during play.
 7. The contest is fair: neither end of the table is better, and a replay shows the very match that
    was scored.
+8. A league gives exactly the results that a `Match` would. So a change to a rule of the physics,
+   the senses, the machine or the referee has to be made in engine/lanes/ too.
 
 ## Other rules
 - The ball is dead the moment that it's wholly over a line. A goal in the last tick counts, and an
   own goal counts for the other team.
 - After a goal, the team that let it in starts with its number 2 nearest to the ball.
-- If the ball stays within 20 cm of one place for 5 seconds, there's a new kickoff that favors nobody.
+- If the ball stays within 20 cm of one place for 5 seconds, there's a new kickoff that favors
+  nobody.
 - A kickoff takes one tick, in which no order is carried out but `say`. Variables are kept, and
   kickers go on recharging.
 - Players start up to 5 cm from their marks, along each axis. That's all that the seed decides.
