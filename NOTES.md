@@ -34,6 +34,8 @@
 - The outer 4 cm of the table slope inward, even in front of a goal. Robots can't go there, and a
   ball that stops partly over the line rolls back.
 - Robots push each other, with no fouls. Their centers stay at least 12 cm apart.
+- The ball moves in straight strides of about 2 cm, and never over 4 cm along an axis. So one that a
+  robot speeds up very sharply in mid-tick goes a little less far in that tick.
 - Kicks in the same tick add up, to the ball's top speed of 12 cm a tick.
 - A win is 3 points and a draw 1. Goal difference breaks ties, and then goals scored. Teams that are
   still level share a place.

@@ -14,6 +14,10 @@ pub const top_speed = 12 * cm
 pub const stride = ball_radius
 pub const max_strides = top_speed / stride
 
+// A bounce can speed the ball up in mid-tick. Even then no stride is longer than the ball is wide,
+// so it's partly over a line at the end of one before it can be wholly over it.
+pub const longest_stride = 2 * ball_radius
+
 pub const rim_pull = cm / 8  // The speed that the rim adds in a tick, toward the middle.
 
 // The sixteenths of its speed that the ball keeps. A robot is soft, so that it can take a pass.
@@ -59,18 +63,24 @@ internal fn Ball.roll(edit self, robots: [Disc]) -> Path {
   claim every side: Side { (scorer(@at) == side) == result.enters_goal(side) }
 
   var path = Path.at_rest(@at)
-  strides = max(1, max(@velocity.x.abs(), @velocity.y.abs()).ceil_div(stride))
+  strides = max(1, @strides_of(stride))
   while path.strides < strides and scorer(@at) is none {
     // This is why the referee only has to look at where the ball stopped.
     invariant every i in 0..path.strides { scorer(path.corners[i]) is none }
 
-    @take_stride(@velocity.scaled(1, strides), robots)
+    @take_stride(@velocity.scaled(1, max(strides, @strides_of(longest_stride))), robots)
     path.strides += 1
     path.corners[path.strides] = @at
   }
 
   if scorer(@at) is none { @slow_down() } else { @velocity = Vector {} }
   path
+}
+
+// Returns how many strides the ball needs for a tick, if none goes more than `length` along an
+// axis.
+inline fn Ball.strides_of(self, length: Int) -> Int {
+  max(@velocity.x.abs(), @velocity.y.abs()).ceil_div(length)
 }
 
 fn Ball.take_stride(edit self, step: Vector, robots: [Disc]) {

@@ -105,3 +105,11 @@ test "a ball behaves the same at both ends" (start: Spot, angle: Angle, speed: S
     expect twin.at == ball.at.opposite()
   }
 }
+
+test "a ball that's knocked across the line in mid-tick isn't taken for wide" {
+  // Half a tick at its new speed would take it wholly into the goal, and on to beyond the post.
+  var ball = rolling(Vector { x: 115 * cm, y: 20 * cm + 100 }, place(-3, 0))
+  robot = Disc { at: Vector { x: 109 * cm, y: 19 * cm + 40 }, velocity: place(9, 3) }
+  _ = ball.roll([robot])
+  expect roll_out(edit ball) == :home
+}

@@ -1,6 +1,8 @@
 // The ball's roll, as ball.stet has it, in every lane.
 
-import ../ball { board_bounce, max_strides, rim_pull, robot_bounce, stride, top_speed }
+import ../ball {
+  board_bounce, longest_stride, max_strides, rim_pull, robot_bounce, stride, top_speed,
+}
 import ../geometry { cm }
 import ../pitch {
   ball_radius, goal_depth, goal_line, goal_post, player_count, post_radius, rim_width, robot_radius,
@@ -53,8 +55,11 @@ pub simd fn roll(
     rolling = lanes_where(k => (strides[k] > u16(taken)) & (x[k].abs() <= scoring_line))
     if rolling == 0 { break }
 
-    moved_x: [Moved; lane_count] = per_lane(k => x[k] + part(vx[k], share[k]))
-    moved_y: [Moved; lane_count] = per_lane(k => y[k] + part(vy[k], share[k]))
+    step_x = per_lane(k => part(vx[k], share[k]))
+    step_y = per_lane(k => part(vy[k], share[k]))
+    unusual |= rolling & lanes_where(k => max(step_x[k].abs(), step_y[k].abs()) > longest_stride)
+    moved_x: [Moved; lane_count] = per_lane(k => x[k] + step_x[k])
+    moved_y: [Moved; lane_count] = per_lane(k => y[k] + step_y[k])
     moved = Vectors { x: moved_x, y: moved_y }
     var next = Motion {
       at: Vectors { x: per_lane(k => i16(moved_x[k])), y: per_lane(k => i16(moved_y[k])) },

@@ -75,3 +75,14 @@ test "the ball rolls as the plain code has it" (seed: Int) {
     expect plain.velocity == Vector { x: velocity.x[k], y: velocity.y[k] }
   }
 }
+
+test "a ball that's knocked into too long a stride is left to the plain code" {
+  everywhere = Vectors<Place> { x: [0; lane_count], y: [0; lane_count] }
+  var robots = [everywhere; player_count], starts = [everywhere; player_count]
+  robots[0] = Vectors { x: [50 * cm; lane_count], y: [0; lane_count] }
+  starts[0].x = per_lane(k => if k == 0 { Place(43 * cm) } else { Place(47 * cm) })
+
+  var at = Vectors<BallPlace> { x: [58 * cm; lane_count], y: [0; lane_count] }
+  var velocity = Vectors<Speed> { x: [-3 * cm; lane_count], y: [0; lane_count] }
+  expect roll(edit at, edit velocity, robots, starts) == 1
+}
