@@ -1,7 +1,8 @@
 // Rules that compare one call with another.
 
+import ./engine/ball { Disc, Step, is_between, is_stride }
 import ./engine/geometry { Vector }
-import ./engine/pitch { Player, has_room_for_ball, side_of }
+import ./engine/pitch { Player, Side, has_room_for_ball, is_wholly_in_goal, scorer, side_of }
 import ./engine/robot { Robots }
 import ./engine/senses { Calls, can_see, goal_of, sense }
 
@@ -47,4 +48,22 @@ pub proof fn hidden_things_stay_hidden(
   prove on_a.sighting_of(3, player) == on_b.sighting_of(3, player)
   prove on_a.sighting_of(4, player) == on_b.sighting_of(4, player)
   prove on_a.sighting_of(5, player) == on_b.sighting_of(5, player)
+}
+
+// If the whole ball is in the goal at any moment of a stride, it's still there after the bounces.
+pub proof fn no_goal_is_missed(
+  from: Vector,
+  step: Step,
+  to: Vector,
+  robots: [Disc],
+  on_the_way: Vector,
+  side: Side,
+) {
+  require is_stride(from, step, to, robots), scorer(from) is none, has_room_for_ball(to)
+  require is_between(on_the_way, from, Vector { x: from.x + step.x, y: from.y + step.y })
+
+  claim if is_wholly_in_goal(on_the_way, side) { is_wholly_in_goal(to, side) }
+
+  prove if is_wholly_in_goal(on_the_way, side) { scorer(on_the_way) == side }
+  prove if scorer(on_the_way) == side { scorer(to) == side }
 }

@@ -1,10 +1,11 @@
 // How the ball rolls and bounces.
 
-import ./geometry { Length, Vector, cm }
+import ./geometry { Length, Vector, cm, limited, share }
 import ./pitch {
   Side, ball_radius, goal_depth, goal_line, goal_post, has_room_for_ball, is_wholly_in_goal,
-  post_radius, rim_width, robot_radius, scorer, side_board,
+  player_count, post_radius, rim_width, robot_radius, scorer, side_board,
 }
+import ./robot { is_on_table }
 
 // Speeds are lengths per tick.
 pub const top_speed = 12 * cm
@@ -30,11 +31,31 @@ pub data Disc { at: Vector, velocity: Vector = Vector {} }
 pub type Ball { pub readonly at: Vector, pub readonly velocity: Vector }
   // The ball never goes through a board.
   claim has_room_for_ball(@at)
+  claim @velocity.is_within(top_speed)
 
-// Where the ball went during one tick.
-pub type Path { corners: [Vector; max_strides + 1], strides: Int where 0 <= it <= max_strides }
+// The ball's own movement in one stride, before any bounce.
+pub data Step {
+  x: i16 where -longest_stride <= it <= longest_stride = 0,
+  y: i16 where -longest_stride <= it <= longest_stride = 0,
+}
 
-internal fn Path.at_rest(at: Vector) -> Path { Path { corners: [at; max_strides + 1], strides: 0 } }
+// Where the ball went during one tick. It took a step from each corner, and any bounces at the end
+// of that step left it at the next one.
+pub type Path {
+  corners: [Vector; max_strides + 1],
+  steps: [Step; max_strides] = [Step {}; max_strides],
+  internal readonly strides: Int where 0 <= it <= max_strides = 0,
+}
+
+internal fn Path.at_rest(at: Vector) -> Path { Path { corners: [at; max_strides + 1] } }
+
+internal fn Path.add(edit self, step: Step, to: Vector) {
+  require @strides < max_strides
+
+  @steps[@strides] = step
+  @strides += 1
+  @corners[@strides] = to
+}
 
 // The ball went in a straight line from each of these places to the next.
 pub fn Path.points(self) -> [Vector] { @corners[..@strides + 1] }
@@ -45,6 +66,68 @@ pub spec fn Path.enters_goal(self, side: Side) -> Bool {
   any point in @points() { is_wholly_in_goal(point, side) }
 }
 
+// Says that the ball got from one place to another in strides, and stopped as soon as it had
+// scored.
+internal spec fn Path.leads(self, from: Vector, to: Vector, robots: [Disc]) -> Bool {
+  @corners[0] == from
+    and @corners[@strides] == to
+    and has_room_for_ball(to)
+    and every i in 0..@strides {
+      scorer(@corners[i]) is none and is_stride(@corners[i], @steps[i], @corners[i + 1], robots)
+    }
+}
+
+// The rule for a stride. No bounce takes away a goal, and with no robot or post nearby, only the
+// boards can keep the ball from the end of its step.
+pub spec fn is_stride(from: Vector, step: Step, to: Vector, robots: [Disc]) -> Bool {
+  if not has_room_for_ball(from) { return false }
+
+  end = Vector { x: from.x + step.x, y: from.y + step.y }
+  (scorer(end) is none or scorer(to) == scorer(end))
+    and if is_clear(end, robots) {
+      if has_room_for_ball(end) { to == end } else { is_between(to, from, end) }
+    }
+}
+
+pub spec fn is_clear(ball: Vector, robots: [Disc]) -> Bool {
+  ((ball.x.abs() - goal_line).abs() >= 3 * cm or (ball.y.abs() - goal_post).abs() >= 3 * cm)
+    and every robot in robots { squared_distance(ball, robot.at) >= (10 * cm) * (10 * cm) }
+}
+
+spec fn squared_distance(a: Vector, b: Vector) -> Int {
+  (a.x - b.x) * (a.x - b.x) + (a.y - b.y) * (a.y - b.y)
+}
+
+pub spec fn is_between(point: Vector, a: Vector, b: Vector) -> Bool {
+  min(a.x, b.x) <= point.x <= max(a.x, b.x) and min(a.y, b.y) <= point.y <= max(a.y, b.y)
+}
+
+// Says that no bounce moved the ball farther than it had run into the robots and the post.
+internal spec fn Path.has_no_jumps(self, robots: [Disc]) -> Bool {
+  every i in 0..@strides { is_no_jump(@corners[i], @steps[i], @corners[i + 1], robots) }
+}
+
+spec fn is_no_jump(from: Vector, step: Step, to: Vector, robots: [Disc]) -> Bool {
+  if not has_room_for_ball(from) { return false }
+
+  end = Vector { x: from.x + step.x, y: from.y + step.y }
+  depth = robots.sum(robot => overlap(end, robot.at, robot_radius))
+    + overlap(end, post_near(end), post_radius)
+  (to.x - from.x).abs() <= step.x.abs() + depth and (to.y - from.y).abs() <= step.y.abs() + depth
+}
+
+spec fn overlap(ball: Vector, obstacle: Vector, radius: Int) -> Int {
+  claim result >= 0
+
+  max(0, radius + ball_radius - squared_distance(ball, obstacle).isqrt())
+}
+
+// Says that these could be the robots of a match.
+pub spec fn are_robots(robots: [Disc]) -> Bool {
+  robots.size <= player_count
+    and every robot in robots { is_on_table(robot.at) and robot.velocity.is_within(220 * cm) }
+}
+
 internal fn Ball.new(at: Vector) -> Ball {
   require has_room_for_ball(at)
 
@@ -53,24 +136,27 @@ internal fn Ball.new(at: Vector) -> Ball {
 
 // Changes the ball's velocity, as far as its top speed allows.
 internal fn Ball.push(edit self, change: Vector) {
-  @velocity = @velocity.plus(change).limited_to(top_speed)
+  @velocity = limited(@velocity.x + change.x, @velocity.y + change.y, top_speed)
 }
 
 // Moves the ball through one tick. It stops the moment that it's in a goal, so nothing that would
 // happen later in the tick can take the goal away.
 internal fn Ball.roll(edit self, robots: [Disc]) -> Path {
+  proved require are_robots(robots)
   claim result.points().first() == old @at and result.points().last() == @at
   claim every side: Side { (scorer(@at) == side) == result.enters_goal(side) }
+  claim result.leads(old @at, @at, robots) and result.has_no_jumps(robots)
 
   var path = Path.at_rest(@at)
   strides = max(1, @strides_of(stride))
   while path.strides < strides and scorer(@at) is none {
     // This is why the referee only has to look at where the ball stopped.
     invariant every i in 0..path.strides { scorer(path.corners[i]) is none }
+    invariant path.leads(old @at, @at, robots) and path.has_no_jumps(robots)
 
-    @take_stride(@velocity.scaled(1, max(strides, @strides_of(longest_stride))), robots)
-    path.strides += 1
-    path.corners[path.strides] = @at
+    step = @step(max(strides, @strides_of(longest_stride)))
+    @take_stride(step, robots)
+    path.add(step, @at)
   }
 
   if scorer(@at) is none { @slow_down() } else { @velocity = Vector {} }
@@ -83,54 +169,110 @@ inline fn Ball.strides_of(self, length: Int) -> Int {
   max(@velocity.x.abs(), @velocity.y.abs()).ceil_div(length)
 }
 
-fn Ball.take_stride(edit self, step: Vector, robots: [Disc]) {
-  moved = Disc { at: @at.plus(step), velocity: @velocity }
+fn Ball.step(self, strides: Int) -> Step {
+  require 1 <= strides <= max_strides, @velocity.is_within(strides * longest_stride)
 
-  // Each bounce is worked out from the same ball, so the robots' order makes no difference.
-  var bounced = copy moved
-  for robot in robots {
-    bounce(edit bounced, moved, robot, robot_radius, robot_bounce)
-  }
-
-  post = Vector { x: moved.at.x.sign() * goal_line, y: moved.at.y.sign() * goal_post }
-  if post.x != 0 and post.y != 0 {
-    bounce(edit bounced, moved, Disc { at: post }, post_radius, board_bounce)
-  }
-
-  kept = inside_boards(bounced, was_in_mouth: @at.x.abs() + ball_radius > goal_line)
-  self = Ball { at: kept.at, velocity: kept.velocity.limited_to(top_speed) }
+  Step { x: i16(@velocity.x / strides), y: i16(@velocity.y / strides) }
 }
 
-// If `ball` overlaps the obstacle, adds the push that parts them to `bounced`.
-inline fn bounce(edit bounced: Disc, ball: Disc, obstacle: Disc, radius: Length, sixteenths: Int) {
+// A ball in the middle of a stride. Its bounces can add up to more than a Vector holds.
+data Motion { x: Int, y: Int, vx: Int, vy: Int }
+
+const max_change = 1 << 22  // More than one bounce can add to the ball's speed.
+
+fn Ball.take_stride(edit self, step: Step, robots: [Disc]) {
+  proved require are_robots(robots)
+  claim is_stride(old @at, step, @at, robots)
+  claim is_no_jump(old @at, step, @at, robots)
+
+  end = Vector { x: @at.x + step.x, y: @at.y + step.y }
+  moved = Disc { at: end, velocity: @velocity }
+
+  // Each bounce is worked out from the same ball, so the robots' order makes no difference.
+  var bounced = Motion { x: end.x, y: end.y, vx: @velocity.x, vy: @velocity.y }
+  for i, robot in robots {
+    spec depth = robots[..i].sum(other => overlap(end, other.at, robot_radius))
+
+    invariant (bounced.x - end.x).abs() <= depth and (bounced.y - end.y).abs() <= depth
+    invariant bounced.is_within((i + 1) * max_change)
+    invariant if scorer(end) is not none or is_clear(end, robots) {
+      bounced.x == end.x and bounced.y == end.y
+    }
+
+    bounced.add(bounce(moved, robot, robot_radius, robot_bounce))
+  }
+
+  bounced.add(bounce(moved, Disc { at: post_near(end) }, post_radius, board_bounce))
+  kept = inside_boards(bounced, was_in_mouth: @at.x.abs() + ball_radius > goal_line)
+  self = Ball {
+    at: Vector { x: kept.x, y: kept.y },
+    velocity: limited(kept.vx, kept.vy, top_speed),
+  }
+}
+
+spec fn Motion.is_within(self, limit: Int) -> Bool {
+  @x.abs() <= limit and @y.abs() <= limit and @vx.abs() <= limit and @vy.abs() <= limit
+}
+
+inline fn Motion.add(edit self, change: Motion) {
+  self = Motion { x: @x + change.x, y: @y + change.y, vx: @vx + change.vx, vy: @vy + change.vy }
+}
+
+fn post_near(ball: Vector) -> Vector {
+  Vector {
+    x: if ball.x < 0 { -goal_line } else { goal_line },
+    y: if ball.y < 0 { -goal_post } else { goal_post },
+  }
+}
+
+// If `ball` overlaps the obstacle, returns the push that parts them.
+inline fn bounce(ball: Disc, obstacle: Disc, radius: Length, sixteenths: Int) -> Motion {
+  proved require 0 <= radius <= robot_radius, 0 <= sixteenths <= 16
+  proved require ball.at.is_within(132 * cm), obstacle.at.is_within(goal_line)
+  proved require ball.velocity.is_within(top_speed), obstacle.velocity.is_within(220 * cm)
+  spec depth = overlap(ball.at, obstacle.at, radius)
+  claim result.x.abs() <= depth and result.y.abs() <= depth and result.is_within(max_change)
+  claim if ball.at.x > obstacle.at.x { result.x >= 0 } else { result.x <= 0 }
+  claim if squared_distance(ball.at, obstacle.at)
+      >= (radius + ball_radius) * (radius + ball_radius) {
+    result.x == 0 and result.y == 0
+  }
+
   apart = ball.at.minus(obstacle.at)
   reach = radius + ball_radius
-  if not apart.is_shorter_than(reach) or apart == Vector {} { return }
+  if not apart.is_shorter_than(reach) or apart == Vector {} {
+    return Motion { x: 0, y: 0, vx: 0, vy: 0 }
+  }
 
   distance = apart.length()
-  bounced.at = bounced.at.plus(apart.scaled(reach - distance, distance))
-  closing_speed = obstacle.velocity.minus(ball.velocity).dot(apart) / distance
-  if closing_speed > 0 {
-    change = apart.scaled(closing_speed * (16 + sixteenths), distance * 16)
-    bounced.velocity = bounced.velocity.plus(change)
+  closing = obstacle.velocity.minus(ball.velocity)
+  prove (closing.x * apart.x).abs() <= 232 * cm * distance
+  prove (closing.y * apart.y).abs() <= 232 * cm * distance
+  closing_speed = max(0, closing.dot(apart) / distance)
+  prove closing_speed <= 464 * cm
+  change = closing_speed * (16 + sixteenths)
+  Motion {
+    x: share(apart.x, distance, reach - distance),
+    y: share(apart.y, distance, reach - distance),
+    vx: share(apart.x, distance * 16, change),
+    vy: share(apart.y, distance * 16, change),
   }
 }
 
 // A ball that's already in a goal's mouth meets the side of the goal. Any other ball that's wide of
 // the mouth meets the end board.
-fn inside_boards(ball: Disc, was_in_mouth: Bool) -> Disc {
-  var x = ball.at.x, y = ball.at.y, vx = ball.velocity.x, vy = ball.velocity.y
-  is_wide = not was_in_mouth and y.abs() + ball_radius > goal_post
+inline fn inside_boards(ball: Motion, was_in_mouth: Bool) -> Motion {
+  is_wide = not was_in_mouth and ball.y.abs() + ball_radius > goal_post
   half_length = if is_wide { goal_line } else { goal_line + goal_depth }
-  (x, vx) = rebound(x, vx, half_length - ball_radius)
+  (x, vx) = rebound(ball.x, ball.vx, half_length - ball_radius)
 
   half_width = if x.abs() + ball_radius > goal_line { goal_post } else { side_board }
-  (y, vy) = rebound(y, vy, half_width - ball_radius)
-  Disc { at: Vector { x, y }, velocity: Vector { x: vx, y: vy } }
+  (y, vy) = rebound(ball.y, ball.vy, half_width - ball_radius)
+  Motion { x, y, vx, vy }
 }
 
 // Returns the ball's place and speed along one axis, between boards at `limit` and `-limit`.
-fn rebound(place: Length, speed: Length, limit: Length) -> (Length, Length) {
+inline fn rebound(place: Int, speed: Int, limit: Length) -> (Int, Int) {
   if place.abs() <= limit { return (place, speed) }
 
   is_outward = speed.sign() == place.sign()
@@ -138,7 +280,7 @@ fn rebound(place: Length, speed: Length, limit: Length) -> (Length, Length) {
 }
 
 fn Ball.slow_down(edit self) {
-  @velocity = @velocity.scaled(31, 32)
+  @velocity = Vector { x: @velocity.x * 31 / 32, y: @velocity.y * 31 / 32 }
   @push(Vector { x: downhill(@at.x, goal_line), y: downhill(@at.y, side_board) })
 }
 

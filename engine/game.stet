@@ -1,6 +1,6 @@
 // A match, in which the programs, the physics and the referee advance together.
 
-import ./ball { Ball, Disc, Path }
+import ./ball { Ball, Path }
 import ./geometry { Vector }
 import ./machine { Memory, Thought, Variables, think, think_and_note }
 import ./pitch {
@@ -8,7 +8,7 @@ import ./pitch {
 }
 import ./program { Program }
 import ./referee { Referee, Ruling }
-import ./robot { Robot, Robots, shove }
+import ./robot { Robot, Robots, discs_of, shove }
 import ./senses { Calls, Senses, sense }
 
 pub const ticks_per_second = 20
@@ -132,7 +132,7 @@ pub fn Match.step(edit self) {
   claim if (old @frame.ruling).stops_play() {
     @frame.ruling == :kickoff
   } else {
-    @frame.ball_path.points().first() == old @frame.ball.at
+    @frame.ball_path.points().first() == old @frame.ball.at and @frame.ball_follows(old @frame)
   }
 
   claim @frame.ball_path.points().last() == @frame.ball.at
@@ -205,6 +205,7 @@ fn Frame.kick_off(edit self, edit referee: Referee) {
 
 fn Frame.play(edit self, edit referee: Referee) {
   claim every side: Side { (@ruling == :goal(side)) == @ball_path.enters_goal(side) }
+  claim @ball_follows(old self)
   claim every player: Player {
     @robots[player].kicker_follows((old @robots)[player], @thoughts[player].orders.kick > 0)
   }
@@ -223,15 +224,17 @@ fn Frame.play(edit self, edit referee: Referee) {
   }
 
   shove(edit @robots, starts)
-  discs = per_player(player => {
-    Disc { at: @robots[player].at, velocity: @robots[player].at.minus(starts[player]) }
-  })
-
   @ball.push(kicks)
-  @ball_path = @ball.roll(discs)
+  @ball_path = @ball.roll(discs_of(@robots, starts))
   @ruling = referee.rule(@ball.at)
   if @ruling == :goal(:home) { @score.home += 1 }
   if @ruling == :goal(:away) { @score.away += 1 }
+}
+
+// Says that the ball went from where it was to where it is, with no jumps.
+spec fn Frame.ball_follows(self, before: Frame) -> Bool {
+  robots = discs_of(@robots, per_player(player => before.robots[player].at))
+  @ball_path.leads(before.ball.at, @ball.at, robots) and @ball_path.has_no_jumps(robots)
 }
 
 fn Frame.consult(

@@ -49,10 +49,16 @@ pub fn Vector.minus(self, other: Vector) -> Vector { Vector { x: @x - other.x, y
 
 pub fn Vector.opposite(self) -> Vector { Vector { x: -@x, y: -@y } }
 
-pub fn Vector.scaled(self, times: Int, over: Int) -> Vector {
-  require over > 0
+// Says that neither of its parts is beyond a limit.
+pub inline fn Vector.is_within(self, limit: Int) -> Bool { @x.abs() <= limit and @y.abs() <= limit }
 
-  Vector { x: @x * times / over, y: @y * times / over }
+// Returns `amount` times a fraction from -1 to 1.
+pub inline fn share(part: Int, whole: Int, amount: Int) -> Int {
+  proved require part.abs() <= whole, 0 < whole <= 1 << 30, 0 <= amount <= 1 << 30
+  claim if part < 0 { -amount <= result <= 0 } else { 0 <= result <= amount }
+  claim if part == 0 { result == 0 }
+
+  part * amount / whole
 }
 
 pub fn Vector.dot(self, other: Vector) -> Int { @x * other.x + @y * other.y }
@@ -62,13 +68,32 @@ pub fn Vector.cross(self, other: Vector) -> Int { @x * other.y - @y * other.x }
 
 pub fn Vector.length_squared(self) -> Int { @x * @x + @y * @y }
 
-pub fn Vector.length(self) -> Int { @length_squared().isqrt() }
+pub fn Vector.length(self) -> Int {
+  claim @is_within(result) and result <= 46_340
+  claim result == (@x * @x + @y * @y).isqrt()
+
+  @length_squared().isqrt()
+}
 
 pub fn Vector.is_shorter_than(self, limit: Length) -> Bool { @length_squared() < limit * limit }
 
-// Shortens the vector, if it has to, so that it's no longer than `limit`.
+// Shortens a vector, if it has to, so that it's no longer than `limit`.
+pub fn limited(x: Int, y: Int, limit: Length) -> Vector {
+  require x.abs() <= 1 << 28, y.abs() <= 1 << 28, limit >= 0
+  claim result.is_within(limit)
+
+  squared = x * x + y * y
+  if squared <= limit * limit { return Vector { x, y } }
+
+  beyond = squared.isqrt() + 1
+  Vector { x: share(x, beyond, limit), y: share(y, beyond, limit) }
+}
+
 pub fn Vector.limited_to(self, limit: Length) -> Vector {
-  if @length_squared() <= limit * limit { self } else { @scaled(limit, @length() + 1) }
+  require limit >= 0
+  claim result.is_within(limit)
+
+  limited(@x, @y, limit)
 }
 
 // Returns the vector that points along `angle`. A negative length points the other way.

@@ -79,6 +79,10 @@ pub fn scorer(center: Vector) -> Side? {
       and (result == :away) == is_wholly_in_goal(center, :away)
   }
 
+  claim every side: Side {
+    if is_wholly_in_goal(center, side) { result == side }
+  }
+
   // The last point of the ball to cross a line is the one that's straight behind its center.
   proof includes_point(center, Vector { x: -ball_radius }, :home)
   proof includes_point(center, Vector { x: ball_radius }, :away)

@@ -1,7 +1,7 @@
 // A player's body: its wheels, its camera's mount and its kicker.
 
-import ./ball { top_speed }
-import ./geometry { Angle, Vector, cm, swing, toward }
+import ./ball { Disc, are_robots, top_speed }
+import ./geometry { Angle, Vector, cm, share, swing, toward }
 import ./pitch {
   ball_radius, goal_line, per_player, player_count, rim_width, robot_radius, side_board,
 }
@@ -42,7 +42,11 @@ pub data Robot {
   recharge: Int where 0 <= it < recharge_ticks = 0,  // The ticks to wait before the next kick.
   has_kicked: Bool = false,  // Whether the kicker fired in the last tick, even if it missed.
   is_bumping: Bool = false,  // Whether another robot or the rim stopped it in the last tick.
-} where at.x.abs() <= max_x and at.y.abs() <= max_y
+} where is_on_table(at)
+
+pub inline fn is_on_table(robot: Vector) -> Bool {
+  robot.x.abs() <= max_x and robot.y.abs() <= max_y
+}
 
 pub type Robots = [Robot; player_count]
 
@@ -99,6 +103,13 @@ fn Robot.move_by(edit self, step: Vector) {
   if @at != wanted { @is_bumping = true }
 }
 
+// Returns the robots as the ball meets them, after they've come from `starts` in one tick.
+pub fn discs_of(robots: Robots, starts: [Vector; player_count]) -> [Disc; player_count] {
+  claim if every start in starts { is_on_table(start) } { are_robots(result) }
+
+  per_player(p => Disc { at: robots[p].at, velocity: robots[p].at.minus(starts[p]) })
+}
+
 spec fn have_same_kickers(a: Robots, b: Robots) -> Bool {
   every i in 0..player_count {
     a[i].recharge == b[i].recharge and a[i].has_kicked == b[i].has_kicked
@@ -118,7 +129,8 @@ pub fn shove(edit robots: Robots, starts: [Vector; player_count]) {
         if not apart.is_shorter_than(2 * robot_radius) or apart == Vector {} { continue }
 
         distance = apart.length()
-        push = apart.scaled(robot_radius - distance / 2 + 1, distance)
+        size = robot_radius - distance / 2 + 1
+        push = Vector { x: share(apart.x, distance, size), y: share(apart.y, distance, size) }
         pushes[a] = pushes[a].plus(push)
         pushes[b] = pushes[b].minus(push)
         robots[a].is_bumping = true

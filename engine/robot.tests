@@ -94,7 +94,7 @@ fn closest_in_rush(target: Vector) -> Int {
 }
 
 test "robots that all rush at one place never ride over each other" (goal: Vector) {
-  expect closest_in_rush(goal.scaled(1, 2)) >= 12 * cm
+  expect closest_in_rush(Vector { x: goal.x / 2, y: goal.y / 2 }) >= 12 * cm
 }
 
 test "six robots can't crush each other into a corner" {

@@ -1,10 +1,10 @@
 // A tick of physics and refereeing, on a table in each lane.
 
-import ../ball { Ball, Disc, top_speed }
+import ../ball { Ball, top_speed }
 import ../geometry { Vector }
 import ../pitch { Side, per_player, player_count, team_size }
 import ../referee { Referee, Ruling, stuck_distance, stuck_ticks }
-import ../robot { Robot, full_speed }
+import ../robot { Robot, discs_of, full_speed }
 import ./arithmetic { dot }
 import ./rolling { BallPlace, Speed, is_too_fast, roll, scoring_line }
 import ./rows { Lane, Lanes, Row, Vectors, each_lane, has_lane, lane_count, lanes_where, per_lane }
@@ -134,7 +134,7 @@ fn Tables.redo(
   var robots = per_player(p => Robot { at: place_in(k, driven[p]), heading: 0, camera: 0 })
   robot.shove(edit robots, starts)
   var ball = copy kicked
-  _ = ball.roll(per_player(p => Disc { at: robots[p].at, velocity: robots[p].at.minus(starts[p]) }))
+  _ = ball.roll(discs_of(robots, starts))
 
   scene.put(k, robots, ball.at)
   scene.bumps[k] |= bumps

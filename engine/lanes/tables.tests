@@ -1,5 +1,6 @@
 import random
 
+import ../ball { Disc }
 import ../geometry { cm }
 import ../robot { max_x, max_y }
 
