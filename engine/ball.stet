@@ -31,7 +31,7 @@ pub data Disc { at: Vector, velocity: Vector = Vector {} }
 pub type Ball { pub readonly at: Vector, pub readonly velocity: Vector }
   // The ball never goes through a board.
   claim has_room_for_ball(@at)
-  claim @velocity.is_within(top_speed)
+  claim @velocity.is_within(top_speed) and @velocity.length_squared() <= top_speed * top_speed
 
 // The ball's own movement in one stride, before any bounce.
 pub data Step {
@@ -136,6 +136,9 @@ internal fn Ball.new(at: Vector) -> Ball {
 
 // Changes the ball's velocity, as far as its top speed allows.
 internal fn Ball.push(edit self, change: Vector) {
+  claim @at == old @at
+  claim if change == Vector {} { self == old self }
+
   @velocity = limited(@velocity.x + change.x, @velocity.y + change.y, top_speed)
 }
 
@@ -161,6 +164,19 @@ internal fn Ball.roll(edit self, robots: [Disc]) -> Path {
 
   if scorer(@at) is none { @slow_down() } else { @velocity = Vector {} }
   path
+}
+
+// Returns the ball a tick later, if kicks add this to its velocity first.
+internal fn Ball.after_tick(self, kicks: Vector, robots: [Disc]) -> (Ball, Path) {
+  proved require are_robots(robots)
+  claim result.1.points().first() == @at and result.1.points().last() == result.0.at
+  claim every side: Side { (scorer(result.0.at) == side) == result.1.enters_goal(side) }
+  claim result.1.leads(@at, result.0.at, robots) and result.1.has_no_jumps(robots)
+
+  var ball = copy self
+  ball.push(kicks)
+  path = ball.roll(robots)
+  (ball, path)
 }
 
 // Returns how many strides the ball needs for a tick, if none goes more than `length` along an

@@ -8,7 +8,7 @@ import ./pitch {
 }
 import ./program { Program }
 import ./referee { Referee, Ruling }
-import ./robot { Robot, Robots, discs_of, shove }
+import ./robot { Robot, Robots, discs_of, kicks_of, obey, shove }
 import ./senses { Calls, Senses, sense }
 
 pub const ticks_per_second = 20
@@ -146,6 +146,9 @@ pub fn Match.step(edit self) {
     )
   }
 
+  // The ball gets the kicks of just those kickers that fired, and otherwise only rolls.
+  claim (old @frame.ruling).stops_play() or @frame.ball_is_kicked_fairly(old @frame)
+
   @frame.tick += 1
   if @frame.ruling.stops_play() {
     @frame.kick_off(edit @referee)
@@ -206,26 +209,15 @@ fn Frame.kick_off(edit self, edit referee: Referee) {
 fn Frame.play(edit self, edit referee: Referee) {
   claim every side: Side { (@ruling == :goal(side)) == @ball_path.enters_goal(side) }
   claim @ball_follows(old self)
+  claim @ball_is_kicked_fairly(old self)
   claim every player: Player {
     @robots[player].kicker_follows((old @robots)[player], @thoughts[player].orders.kick > 0)
   }
 
   starts = per_player(player => @robots[player].at)
-
-  // A kick comes before any movement, so it goes where the player was aiming. Kicks in the same
-  // tick add up, and nobody's comes first.
-  var kicks = Vector {}
-  for player in 0..player_count {
-    orders = @thoughts[player].orders
-    edit robot = @robots[player]
-    robot.work_kicker(is_asked: orders.kick > 0)
-    kicks = kicks.plus(robot.impulse(orders, @ball.at))
-    robot.drive(orders)
-  }
-
+  kicks = obey(edit @robots, per_player(player => @thoughts[player].orders), @ball.at)
   shove(edit @robots, starts)
-  @ball.push(kicks)
-  @ball_path = @ball.roll(discs_of(@robots, starts))
+  (@ball, @ball_path) = @ball.after_tick(kicks, discs_of(@robots, starts))
   @ruling = referee.rule(@ball.at)
   if @ruling == :goal(:home) { @score.home += 1 }
   if @ruling == :goal(:away) { @score.away += 1 }
@@ -235,6 +227,14 @@ fn Frame.play(edit self, edit referee: Referee) {
 spec fn Frame.ball_follows(self, before: Frame) -> Bool {
   robots = discs_of(@robots, per_player(player => before.robots[player].at))
   @ball_path.leads(before.ball.at, @ball.at, robots) and @ball_path.has_no_jumps(robots)
+}
+
+spec fn Frame.ball_is_kicked_fairly(self, before: Frame) -> Bool {
+  orders = per_player(player => before.thoughts[player].orders)
+  fired = per_player(player => @robots[player].has_kicked)
+  kicks = kicks_of(before.robots, fired, orders, before.ball.at)
+  robots = discs_of(@robots, per_player(player => before.robots[player].at))
+  @ball == before.ball.after_tick(kicks, robots).0
 }
 
 fn Frame.consult(

@@ -57,6 +57,7 @@ pub inline fn share(part: Int, whole: Int, amount: Int) -> Int {
   proved require part.abs() <= whole, 0 < whole <= 1 << 30, 0 <= amount <= 1 << 30
   claim if part < 0 { -amount <= result <= 0 } else { 0 <= result <= amount }
   claim if part == 0 { result == 0 }
+  claim result.abs() * whole <= part.abs() * amount
 
   part * amount / whole
 }
@@ -80,13 +81,28 @@ pub fn Vector.is_shorter_than(self, limit: Length) -> Bool { @length_squared() <
 // Shortens a vector, if it has to, so that it's no longer than `limit`.
 pub fn limited(x: Int, y: Int, limit: Length) -> Vector {
   require x.abs() <= 1 << 28, y.abs() <= 1 << 28, limit >= 0
-  claim result.is_within(limit)
+  claim result.is_within(limit) and result.length_squared() <= limit * limit
+  claim if x * x + y * y <= limit * limit { result.x == x and result.y == y }
 
   squared = x * x + y * y
   if squared <= limit * limit { return Vector { x, y } }
 
   beyond = squared.isqrt() + 1
-  Vector { x: share(x, beyond, limit), y: share(y, beyond, limit) }
+  short = Vector { x: share(x, beyond, limit), y: share(y, beyond, limit) }
+  proof is_no_longer(short.x.abs(), short.y.abs(), x.abs(), y.abs(), beyond, limit)
+  short
+}
+
+// (a, b) is at most (x, y) times `limit / whole`.
+proof fn is_no_longer(a: Int, b: Int, x: Int, y: Int, whole: Int, limit: Int) {
+  require a >= 0, b >= 0, x >= 0, y >= 0, whole > 0, limit >= 0
+  require a * whole <= x * limit, b * whole <= y * limit, x * x + y * y <= whole * whole
+  claim a * a + b * b <= limit * limit
+
+  prove (a * whole) * (a * whole) <= (x * limit) * (x * limit)
+  prove (b * whole) * (b * whole) <= (y * limit) * (y * limit)
+  prove (x * x + y * y) * (limit * limit) <= (whole * whole) * (limit * limit)
+  prove (a * a + b * b) * (whole * whole) <= (limit * limit) * (whole * whole)
 }
 
 pub fn Vector.limited_to(self, limit: Length) -> Vector {
@@ -98,6 +114,8 @@ pub fn Vector.limited_to(self, limit: Length) -> Vector {
 
 // Returns the vector that points along `angle`. A negative length points the other way.
 pub fn toward(angle: Angle, length: Length) -> Vector {
+  claim result.is_within(length.abs())
+
   Vector { x: sines[angle +% 64] * length / sine_scale, y: sines[angle] * length / sine_scale }
 }
 

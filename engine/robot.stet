@@ -3,7 +3,8 @@
 import ./ball { Disc, are_robots, top_speed }
 import ./geometry { Angle, Vector, cm, share, swing, toward }
 import ./pitch {
-  ball_radius, goal_line, per_player, player_count, rim_width, robot_radius, side_board,
+  Player, ball_radius, goal_line, has_room_for_ball, per_player, player_count, rim_width,
+  robot_radius, side_board,
 }
 
 // How far a robot's center can get from the center spot.
@@ -79,9 +80,63 @@ pub spec fn Robot.kicker_follows(self, before: Robot, is_asked: Bool) -> Bool {
 
 // Returns the velocity that this tick's kick, if there was one, adds to the ball.
 internal fn Robot.impulse(self, orders: Orders, ball: Vector) -> Vector {
+  claim result == kick_of(self, @has_kicked, orders, ball)
+
   if not @has_kicked or not @can_reach(ball) { return Vector {} }
 
   toward(@heading, top_speed * orders.kick / 100)
+}
+
+spec fn kick_of(robot: Robot, fired: Bool, orders: Orders, ball: Vector) -> Vector {
+  claim result.is_within(top_speed)
+
+  if fired and robot.can_reach(ball) {
+    toward(robot.heading, 12 * cm * orders.kick / 100)
+  } else {
+    Vector {}
+  }
+}
+
+// The sum of the kicks of the robots that fired with the ball in reach.
+pub spec fn kicks_of(
+  robots: Robots,
+  fired: [Bool; player_count],
+  orders: [Orders; player_count],
+  ball: Vector,
+) -> Vector {
+  claim if not fired.has(true) { result == Vector {} }
+
+  kicks = per_player(p => kick_of(robots[p], fired[p], orders[p], ball))
+  Vector {
+    x: kicks[0].x + kicks[1].x + kicks[2].x + kicks[3].x + kicks[4].x + kicks[5].x,
+    y: kicks[0].y + kicks[1].y + kicks[2].y + kicks[3].y + kicks[4].y + kicks[5].y,
+  }
+}
+
+// Has every robot kick and drive, and returns what the kicks add to the ball's velocity. Kicks in
+// the same tick add up, and nobody's comes first.
+pub fn obey(edit robots: Robots, orders: [Orders; player_count], ball: Vector) -> Vector {
+  proved require has_room_for_ball(ball)
+  claim every p: Player {
+    robots[p].kicker_follows((old robots)[p], orders[p].kick > 0)
+  }
+
+  claim result == kicks_of(old robots, per_player(p => robots[p].has_kicked), orders, ball)
+
+  kicks = per_player(p => robots[p].obey(orders[p], ball))
+  kicks[0].plus(kicks[1]).plus(kicks[2]).plus(kicks[3]).plus(kicks[4]).plus(kicks[5])
+}
+
+// A kick comes before any movement, so it goes where the player was aiming.
+inline fn Robot.obey(edit self, orders: Orders, ball: Vector) -> Vector {
+  proved require has_room_for_ball(ball)
+  claim @kicker_follows(old self, orders.kick > 0)
+  claim result == kick_of(old self, @has_kicked, orders, ball)
+
+  @work_kicker(is_asked: orders.kick > 0)
+  kick = @impulse(orders, ball)
+  @drive(orders)
+  kick
 }
 
 // Turns and drives for one tick, as if nothing were in the way.
