@@ -38,6 +38,7 @@ pub type Match {
   pub readonly frame: Frame,
   internal variables_set: [Variables; player_count] = [0; player_count],  // By `step`, so far.
 }
+  claim @frame.score.home + @frame.score.away <= @frame.tick <= @ticks
 
 // Enough of a match to play on from, as it is just before the players think.
 internal data Checkpoint {
@@ -53,6 +54,10 @@ internal data Checkpoint {
 
 // Returns a match at its first kickoff. The same teams and seed always play the same match.
 pub fn Match.new(home: Team, away: Team, seed: Int = 0, ticks: Size = standard_ticks) -> Match {
+  claim never panics
+  claim terminates
+  claim result.ticks == ticks and result.frame.tick == 0
+
   programs = per_player(player => {
     if player < team_size { home.programs[player] } else { away.programs[player - team_size] }
   })
@@ -84,6 +89,8 @@ fn first_frame(programs: [Program; player_count], robots: Robots) -> Frame {
 // Skips to a later tick. The frames after that are right, but for variables that the checkpoint
 // left out and that haven't been set since.
 internal fn Match.skip_to(edit self, checkpoint: Checkpoint) {
+  require checkpoint.score.home + checkpoint.score.away <= checkpoint.tick <= @ticks
+
   @referee = checkpoint.referee
   @frame.tick = checkpoint.tick
   @frame.score = checkpoint.score
@@ -105,6 +112,8 @@ pub fn Match.is_over(self) -> Bool { @frame.tick >= @ticks }
 pub fn Match.step(edit self) {
   require not @is_over()
 
+  claim never panics
+  claim terminates
   claim never allocates
   claim never frees
   claim @frame.tick == old @frame.tick + 1 and @ticks == old @ticks and @programs == old @programs
@@ -163,6 +172,7 @@ pub fn Match.step(edit self) {
 pub fn Match.finish(edit self) -> Score {
   claim never allocates
   claim never frees
+  claim never panics
   claim terminates
 
   while not @is_over() {
@@ -188,8 +198,11 @@ pub fn Match.record_into(edit self, edit frames: [Frame]) {
 
   claim never allocates
   claim never frees
+  claim never panics
 
-  for edit frame in frames {
+  for i, edit frame in frames {
+    invariant @frame.tick == old @frame.tick + i and @ticks == old @ticks
+
     @step()
     frame = @frame
   }

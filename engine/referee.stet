@@ -3,7 +3,7 @@
 import random
 
 import ./geometry { Vector, cm }
-import ./pitch { Side, player_count, scorer, shirt_of, side_of, team_size }
+import ./pitch { Side, has_room_for_ball, player_count, scorer, shirt_of, side_of, team_size }
 import ./robot { Robot, Robots }
 
 // The ball is stuck if it stays this close to one place for this long.
@@ -29,7 +29,10 @@ pub type Ruling = kickoff | play_on | goal(Side) | stuck
 
 pub fn Ruling.stops_play(self) -> Bool { self is :goal(_) | :stuck }
 
-pub type Referee { rng: random.Rng, last_progress: Vector = Vector {}, idle_ticks: Size = 0 }
+pub type IdleTicks = Int where 0 <= it <= stuck_ticks
+
+pub type Referee { rng: random.Rng, last_progress: Vector = Vector {}, idle_ticks: IdleTicks = 0 }
+  where last_progress.is_within(128 * cm)
 
 pub fn Referee.new(seed: Int) -> Referee { Referee { rng: random.new(seed) } }
 
@@ -38,8 +41,10 @@ pub fn Referee.resume(
   seed: Int,
   kickoffs: Size,
   last_progress: Vector,
-  idle_ticks: Size,
+  idle_ticks: IdleTicks,
 ) -> Referee {
+  require last_progress.is_within(128 * cm)
+
   var referee = Referee.new(seed)
   var robots = [Robot { at: Vector {}, heading: 0, camera: 0 }; player_count]
   for _ in 0..kickoffs { referee.line_up(edit robots, after: :kickoff) }
@@ -70,10 +75,12 @@ pub fn Referee.line_up(edit self, edit robots: Robots, after: Ruling) {
 
 // Rules on a tick of play, given where the ball stopped.
 pub fn Referee.rule(edit self, ball: Vector) -> Ruling {
+  proved require has_room_for_ball(ball)
+
   if scorer(ball) is some(side) { return :goal(side) }
 
   if ball.minus(@last_progress).is_shorter_than(stuck_distance) {
-    @idle_ticks += 1
+    @idle_ticks = min(@idle_ticks + 1, stuck_ticks)
   } else {
     @last_progress = ball
     @idle_ticks = 0

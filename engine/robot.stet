@@ -24,6 +24,7 @@ pub const kicker_reach = robot_radius + ball_radius + 3 * cm
 // Pushing two robots apart may push one into a third, so that's repeated. Their bumpers give way
 // for whatever overlap is left, as long as their centers stay `min_spacing` apart.
 pub const shoving_rounds = 3
+pub const max_push = robot_radius + 1
 pub const min_spacing = 2 * robot_radius - 2 * cm
 
 // What a program asks of its robot for the next tick.
@@ -160,7 +161,8 @@ fn Robot.move_by(edit self, step: Vector) {
 
 // Returns the robots as the ball meets them, after they've come from `starts` in one tick.
 pub fn discs_of(robots: Robots, starts: [Vector; player_count]) -> [Disc; player_count] {
-  claim if every start in starts { is_on_table(start) } { are_robots(result) }
+  proved require every start in starts { is_on_table(start) }
+  claim are_robots(result)
 
   per_player(p => Disc { at: robots[p].at, velocity: robots[p].at.minus(starts[p]) })
 }
@@ -173,18 +175,29 @@ spec fn have_same_kickers(a: Robots, b: Robots) -> Bool {
 
 // Pushes apart the robots that have driven into each other since they were at `starts`.
 pub fn shove(edit robots: Robots, starts: [Vector; player_count]) {
+  proved require every start in starts { is_on_table(start) }
   claim have_same_kickers(robots, old robots)
 
   for _ in 0..shoving_rounds {
     // All the pushes are worked out before anyone moves, so that nobody gains by being first.
     var pushes = [Vector {}; player_count], is_crowded = false
     for a in 0..player_count {
+      invariant every p: Player {
+        pushes[p].is_within(max_push * if p < a { 5 } else { a })
+      }
+
       for b in a + 1..player_count {
+        invariant every p: Player {
+          pushes[p].is_within(
+            max_push * if p < a { 5 } else if p == a { b - 1 } else if p < b { a + 1 } else { a }
+          )
+        }
+
         apart = robots[a].at.minus(robots[b].at)
         if not apart.is_shorter_than(2 * robot_radius) or apart == Vector {} { continue }
 
         distance = apart.length()
-        size = robot_radius - distance / 2 + 1
+        size = max_push - distance / 2
         push = Vector { x: share(apart.x, distance, size), y: share(apart.y, distance, size) }
         pushes[a] = pushes[a].plus(push)
         pushes[b] = pushes[b].minus(push)
@@ -204,6 +217,7 @@ pub fn shove(edit robots: Robots, starts: [Vector; player_count]) {
 // Robots that are jammed too tightly to be pushed apart go back to where they started, which was
 // far enough apart. That may be in another's way, but each round sends at least one more back.
 fn undo_crushes(edit robots: Robots, starts: [Vector; player_count]) {
+  proved require every start in starts { is_on_table(start) }
   claim have_same_kickers(robots, old robots)
 
   for _ in 0..player_count {

@@ -10,7 +10,7 @@ import ../senses { cone_ahead, cone_side }
 import ./arithmetic { bearing, cosine, direction, dot, sine, small_root }
 import ./rolling { BallPlace, Speed }
 import ./rows { Lanes, Row, Vectors, has_lane, lane_count, lanes_where, per_lane }
-import ./shoving { Place, Places }
+import ./shoving { Places, Spots }
 import ./tables { Stride }
 
 type Recharge = i16 where 0 <= it < recharge_ticks
@@ -26,7 +26,7 @@ pub data Body {
 // A line from a robot to anything on the table.
 type Offset = i16 where -237 * cm <= it <= 237 * cm
 
-inline fn line_to(target: Vectors<BallPlace>, from: Vectors<Place>) -> Vectors<Offset> {
+inline fn line_to(target: Vectors<BallPlace>, from: Spots) -> Vectors<Offset> {
   Vectors { x: per_lane(k => target.x[k] - from.x[k]), y: per_lane(k => target.y[k] - from.y[k]) }
 }
 
@@ -93,7 +93,7 @@ inline fn clear_lanes(
 }
 
 // Returns the lanes where the ball is at the kicker.
-pub inline fn Body.reaches(self, at: Vectors<Place>, ball: Vectors<BallPlace>) -> Lanes {
+pub inline fn Body.reaches(self, at: Spots, ball: Vectors<BallPlace>) -> Lanes {
   line = line_to(ball, from: at)
   x = per_lane(k => cosine(@heading[k], kicker_reach))
   y = per_lane(k => sine(@heading[k], kicker_reach))

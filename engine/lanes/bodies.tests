@@ -4,6 +4,7 @@ import ../geometry { Vector, toward }
 import ../pitch { per_player }
 import ../robot { Orders, Robot, Robots, max_x, max_y }
 import ../senses { sense }
+import ./shoving { Place, SidePlace }
 import ./tables { place_in }
 
 // The first robot is often looking past the edge of the second, or along the edge of its own cone.
@@ -37,9 +38,9 @@ fn in_lanes(sample: Sample, player: Player) -> (Body, Places, Vectors<BallPlace>
     recharge: per_lane(k => Recharge(sample[k].0[player].recharge)),
   }
 
-  places = per_player(p => Vectors {
+  places = per_player(p => Spots {
     x: per_lane(k => Place(sample[k].0[p].at.x)),
-    y: per_lane(k => Place(sample[k].0[p].at.y)),
+    y: per_lane(k => SidePlace(sample[k].0[p].at.y)),
   })
 
   ball = Vectors {

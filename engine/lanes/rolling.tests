@@ -4,7 +4,7 @@ import ../ball { Ball, Disc }
 import ../geometry { Vector, toward }
 import ../pitch { has_room_for_ball, per_player }
 import ../robot { max_x, max_y }
-import ./shoving { Place }
+import ./shoving { Place, SidePlace, Spots }
 
 test "a speed is split into strides by multiplying" {
   for speed in -top_speed..=top_speed {
@@ -44,14 +44,14 @@ test "the ball rolls as the plain code has it" (seed: Int) {
     })
   })
 
-  robots = per_player(p => Vectors<Place> {
+  robots = per_player(p => Spots {
     x: per_lane(k => Place(discs[k][p].at.x)),
-    y: per_lane(k => Place(discs[k][p].at.y)),
+    y: per_lane(k => SidePlace(discs[k][p].at.y)),
   })
 
-  starts = per_player(p => Vectors<Place> {
+  starts = per_player(p => Spots {
     x: per_lane(k => Place(discs[k][p].at.x - discs[k][p].velocity.x)),
-    y: per_lane(k => Place(discs[k][p].at.y - discs[k][p].velocity.y)),
+    y: per_lane(k => SidePlace(discs[k][p].at.y - discs[k][p].velocity.y)),
   })
 
   var at = Vectors {
@@ -77,9 +77,9 @@ test "the ball rolls as the plain code has it" (seed: Int) {
 }
 
 test "a ball that's knocked into too long a stride is left to the plain code" {
-  everywhere = Vectors<Place> { x: [0; lane_count], y: [0; lane_count] }
+  everywhere = Spots { x: [0; lane_count], y: [0; lane_count] }
   var robots = [everywhere; player_count], starts = [everywhere; player_count]
-  robots[0] = Vectors { x: [50 * cm; lane_count], y: [0; lane_count] }
+  robots[0] = Spots { x: [50 * cm; lane_count], y: [0; lane_count] }
   starts[0].x = per_lane(k => if k == 0 { Place(43 * cm) } else { Place(47 * cm) })
 
   var at = Vectors<BallPlace> { x: [58 * cm; lane_count], y: [0; lane_count] }

@@ -1,7 +1,7 @@
 // The robots' movement, as robot.stet has it, in every lane.
 
 import ../pitch { Player, player_count, robot_radius }
-import ../robot { max_x, max_y, min_spacing, shoving_rounds }
+import ../robot { max_push, max_x, max_y, min_spacing, shoving_rounds }
 import ./arithmetic { cut, rough_square }
 import ./rows {
   Lanes, Row, Vectors, floats, has_lane, lane_count, lanes_where, lengths, mark, per_lane, ratio,
@@ -9,7 +9,15 @@ import ./rows {
 }
 
 pub type Place = i16 where -max_x <= it <= max_x
-pub type Places = [Vectors<Place>; player_count]
+pub type SidePlace = i16 where -max_y <= it <= max_y
+
+// Where one robot is in each lane.
+pub data Spots {
+  x: [Place; lane_count] = [0; lane_count],
+  y: [SidePlace; lane_count] = [0; lane_count],
+}
+
+pub type Places = [Spots; player_count]
 
 // A set of pairs of robots is a number with a bit for each of these.
 const pair_count = 15
@@ -37,7 +45,6 @@ const as_first: [i16; player_count] = [0x001f, 0x01e0, 0x0e00, 0x3000, 0x4000, 0
 const as_second: [i16; player_count] = [0, 0x0001, 0x0022, 0x0244, 0x1488, 0x6910]
 
 const contact = 2 * robot_radius
-const max_push = robot_radius + 1
 
 type Gap = i16 where -2 * max_x <= it <= 2 * max_x
 type Push = i16 where -max_push <= it <= max_push
@@ -53,15 +60,10 @@ data Shove { pair: Row, push: Vectors<Push> }
 
 // Puts a robot as near to a place as the rim allows, and sets its bit in `bumps` if that isn't
 // there.
-pub inline fn move_to(
-  edit at: Vectors<Place>,
-  wanted: Vectors<i16>,
-  player: Player,
-  edit bumps: Row,
-) {
+pub inline fn move_to(edit at: Spots, wanted: Vectors<i16>, player: Player, edit bumps: Row) {
   x: [Place; lane_count] = per_lane(k => wanted.x[k].clamp(-max_x, max_x))
-  y: [Place; lane_count] = per_lane(k => wanted.y[k].clamp(-max_y, max_y))
-  at = Vectors { x, y }
+  y: [SidePlace; lane_count] = per_lane(k => wanted.y[k].clamp(-max_y, max_y))
+  at = Spots { x, y }
   mark(edit bumps, player, k => ((x[k] ^ wanted.x[k]) | (y[k] ^ wanted.y[k])) != 0)
 }
 
@@ -180,7 +182,7 @@ inline fn Contact.shove(self) -> Shove {
   }
 }
 
-inline fn member(places: Places, pair: Row, roles: [i16; player_count]) -> Vectors<Place> {
+inline fn member(places: Places, pair: Row, roles: [i16; player_count]) -> Spots {
   var at = copy places[0]
   for p in 1..player_count {
     at.x = per_lane(k => if (pair[k] & roles[p]) != 0 { places[p].x[k] } else { at.x[k] })

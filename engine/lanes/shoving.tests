@@ -14,7 +14,7 @@ test "each robot's pairs are the ones that it's in" {
 
 // Scatters the robots around a place, more widely in the later lanes.
 fn huddles(edit rng: random.Rng) -> Places {
-  var places = [Vectors<Place> { x: [0; lane_count], y: [0; lane_count] }; player_count]
+  var places = [Spots { x: [0; lane_count], y: [0; lane_count] }; player_count]
   for k in 0..lane_count {
     spread = 1 + 200 * k
     (x, y) = (rng.between(-max_x, max_x), rng.between(-max_y, max_y))

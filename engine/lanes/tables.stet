@@ -8,7 +8,7 @@ import ../robot { Robot, discs_of, full_speed }
 import ./arithmetic { dot }
 import ./rolling { BallPlace, Speed, is_too_fast, roll, scoring_line }
 import ./rows { Lane, Lanes, Row, Vectors, each_lane, has_lane, lane_count, lanes_where, per_lane }
-import ./shoving { Place, Places, move_to, shove }
+import ./shoving { Places, Spots, move_to, shove }
 
 // A lane holds a ruling as its position here. The last three stop play.
 pub const rulings: [Ruling; 5] = [:play_on, :kickoff, :stuck, :goal(:home), :goal(:away)]
@@ -20,7 +20,7 @@ const away_goal = 4
 
 // The part of the tables that players can sense. `bumps` has a bit for each robot.
 pub data Scene {
-  robots: Places = [Vectors { x: [0; lane_count], y: [0; lane_count] }; player_count],
+  robots: Places = [Spots {}; player_count],
   ball: Vectors<BallPlace> = Vectors { x: [0; lane_count], y: [0; lane_count] },
   bumps: Row = [0; lane_count],
   rulings: Row = [kickoff; lane_count],
@@ -118,7 +118,7 @@ pub fn ball_in(k: Lane, at: Vectors<BallPlace>, velocity: Vectors<Speed>) -> Bal
   ball
 }
 
-pub fn place_in(k: Lane, at: Vectors<Place>) -> Vector { Vector { x: at.x[k], y: at.y[k] } }
+pub fn place_in(k: Lane, at: Spots) -> Vector { Vector { x: at.x[k], y: at.y[k] } }
 
 // Has the plain code shove the robots and roll the ball in one lane.
 fn Tables.redo(
