@@ -57,6 +57,14 @@ internal fn Path.add(edit self, step: Step, to: Vector) {
   @corners[@strides] = to
 }
 
+internal spec fn Path.then(self, step: Step, to: Vector) -> Path {
+  if @strides == max_strides { return self }
+
+  var path = self
+  path.add(step, to)
+  path
+}
+
 // The ball went in a straight line from each of these places to the next.
 pub fn Path.points(self) -> [Vector] { @corners[..@strides + 1] }
 
@@ -75,6 +83,25 @@ internal spec fn Path.leads(self, from: Vector, to: Vector, robots: [Disc]) -> B
     and every i in 0..@strides {
       scorer(@corners[i]) is none and is_stride(@corners[i], @steps[i], @corners[i + 1], robots)
     }
+}
+
+pub proof fn path_goes_on(
+  path: Path,
+  from: Vector,
+  last: Vector,
+  step: Step,
+  to: Vector,
+  robots: [Disc],
+) {
+  require path.strides < max_strides, path.leads(from, last, robots), scorer(last) is none
+  require is_stride(last, step, to, robots), has_room_for_ball(to)
+  claim path.then(step, to).leads(from, to, robots)
+}
+
+// Only the end of such a path can be in a goal.
+pub proof fn goal_is_at_the_end(path: Path, from: Vector, to: Vector, robots: [Disc]) {
+  require path.leads(from, to, robots)
+  claim every side: Side { (scorer(to) == side) == path.enters_goal(side) }
 }
 
 // The rule for a stride. No bounce takes away a goal, and with no robot or post nearby, only the

@@ -7,14 +7,12 @@ import ./group { Group, Layout }
 import ./mind { Mind }
 import ./rows { Lane, lane_count, per_lane }
 import ./snapshot { Snapshot }
+import ./tables { most_ticks }
 import ./tile { Tile }
 
 // A smaller or shorter league is quicker in the plain code.
 const fewest_teams = 5
 const fewest_team_ticks = 300  // The number of teams, times the length of a match.
-
-// A tile counts goals and kickoffs in 32 bits.
-const most_ticks = (1 << 32) - 1
 
 data Seat { group: Size, lane: Lane }
 
@@ -27,7 +25,10 @@ pub type League { seats: List<Seat?>, layouts: List<Layout> = [], tiles: List<Pl
 
 League is Equal
 
-data Played { scores: Scores, snapshots: List<Snapshot> }
+type Played { scores: Scores, snapshots: List<Snapshot> }
+  claim every snapshot in @snapshots { snapshot.is_valid() }
+
+Played is Equal
 
 type Scores = List<[Score; lane_count]>
 

@@ -1,19 +1,20 @@
 // The ball's roll, as ball.stet has it, in every lane.
 
 import ../ball {
-  board_bounce, longest_stride, max_strides, rim_pull, robot_bounce, stride, top_speed,
+  Disc, Path, Step, is_clear, is_stride, path_goes_on, board_bounce, longest_stride, max_strides,
+  rim_pull, robot_bounce, stride, top_speed,
 }
-import ../geometry { cm }
+import ../geometry { Vector, cm }
 import ../pitch {
-  ball_radius, goal_depth, goal_line, goal_post, player_count, post_radius, rim_width, robot_radius,
-  side_board,
+  has_room_for_ball, per_player, scorer, ball_radius, goal_depth, goal_line, goal_post,
+  player_count, post_radius, rim_width, robot_radius, side_board,
 }
 import ./arithmetic { cut, dot, rough_square }
 import ./rows {
   Lane, Lanes, Row, Vectors, floats, has_lane, lane_count, lanes_where, lengths, mark, per_lane,
-  ratio, take_lowest,
+  ratio, take_lowest, union_has,
 }
-import ./shoving { Places }
+import ./shoving { Places, place_in, places_in }
 
 const farthest = goal_line + goal_depth - ball_radius
 
@@ -34,92 +35,308 @@ const shares: [Share; 8] = [0, 32768, 16384, 10923, 8192, 6554, 5462, 0]
 
 // Obstacles are numbered by player, and then comes the nearest post.
 const post = player_count
+const obstacle_count = player_count + 1
 const robot_reach = robot_radius + ball_radius
 const post_reach = post_radius + ball_radius
 
 data Motion { at: Vectors<i16>, velocity: Vectors<i16> }
 
+pub inline fn center_in(k: Lane, ball: Vectors<BallPlace>) -> Vector {
+  Vector { x: ball.x[k], y: ball.y[k] }
+}
+
+pub spec fn has_room(ball: Vectors<BallPlace>) -> Bool {
+  every k: Lane { has_room_for_ball(center_in(k, ball)) }
+}
+
+// The robots as the ball meets them, after they've moved for a tick.
+pub spec fn discs_between(
+  starts: [Vector; player_count],
+  ends: [Vector; player_count],
+) -> [Disc; player_count] {
+  per_player(p => Disc { at: ends[p], velocity: ends[p].minus(starts[p]) })
+}
+
+spec fn discs_in(k: Lane, robots: Places, starts: Places) -> [Disc; player_count] {
+  discs_between(places_in(k, starts), places_in(k, robots))
+}
+
+// Where the ball went in each lane. Only proofs keep track of that.
+pub type Paths = ProofOnly<[Path; lane_count]>
+
 // Moves the ball through one tick, in which the robots have gone from `starts` to `robots`. Returns
-// the lanes where something went unusually fast, which are left to the plain code.
+// the lanes where something unusual happened, which are left to the plain code.
 pub simd fn roll(
   edit at: Vectors<BallPlace>,
   edit velocity: Vectors<Speed>,
   robots: Places,
   starts: Places,
-) -> Lanes {
-  var x = copy at.x, y = copy at.y, vx = copy velocity.x, vy = copy velocity.y
-  var unusual: Lanes = 0
-  strides = per_lane(k => max(1, (max(vx[k].abs(), vy[k].abs()) + stride - 1) / stride))
-  share = per_lane(k => shares[strides[k] & 7])
-  for taken in 0..max_strides {
-    rolling = lanes_where(k => (strides[k] > u16(taken)) & (x[k].abs() <= scoring_line))
-    if rolling == 0 { break }
-
-    step_x = per_lane(k => part(vx[k], share[k]))
-    step_y = per_lane(k => part(vy[k], share[k]))
-    unusual |= rolling & lanes_where(k => max(step_x[k].abs(), step_y[k].abs()) > longest_stride)
-    moved_x: [Moved; lane_count] = per_lane(k => x[k] + step_x[k])
-    moved_y: [Moved; lane_count] = per_lane(k => y[k] + step_y[k])
-    moved = Vectors { x: moved_x, y: moved_y }
-    var next = Motion {
-      at: Vectors { x: per_lane(k => i16(moved_x[k])), y: per_lane(k => i16(moved_y[k])) },
-      velocity: Vectors { x: per_lane(k => i16(vx[k])), y: per_lane(k => i16(vy[k])) },
-    }
-
-    // Each pass takes the next obstacle of every lane.
-    near = obstacles_near(moved, robots)
-    var left = per_lane(k => if has_lane(rolling, k) { near[k] } else { 0 })
-    while lanes_where(k => left[k] != 0) != 0 {
-      unusual |= next.bounce(
-        moved,
-        Vectors { x: vx, y: vy },
-        take_lowest(edit left),
-        robots,
-        starts,
-      )
-    }
-
-    length = per_lane(k => {
-      is_wide =
-        (x[k].abs() <= goal_line - ball_radius) & (next.at.y[k].abs() > goal_post - ball_radius)
-      if is_wide { BallPlace(goal_line - ball_radius) } else { BallPlace(farthest) }
-    })
-
-    width = per_lane(k => {
-      is_in_mouth = min(next.at.x[k].abs(), length[k].abs()) > goal_line - ball_radius
-      if is_in_mouth {
-        BallPlace(goal_post - ball_radius)
-      } else {
-        BallPlace(side_board - ball_radius)
-      }
-    })
-
-    new_vx = per_lane(k => rebound(next.at.x[k], next.velocity.x[k], length[k]))
-    new_vy = per_lane(k => rebound(next.at.y[k], next.velocity.y[k], width[k]))
-    unusual |= rolling & lanes_where(k => is_too_fast(new_vx[k], new_vy[k]))
-
-    // The limits on speed only change the lanes that were just found to be unusual.
-    x = per_lane(k => if has_lane(rolling, k) { within(next.at.x[k], length[k]) } else { x[k] })
-    y = per_lane(k => if has_lane(rolling, k) { within(next.at.y[k], width[k]) } else { y[k] })
-    vx = per_lane(k => if has_lane(rolling, k) {
-      new_vx[k].clamp(-top_speed, top_speed)
-    } else {
-      vx[k]
-    })
-
-    vy = per_lane(k => if has_lane(rolling, k) {
-      new_vy[k].clamp(-top_speed, top_speed)
-    } else {
-      vy[k]
-    })
+) -> (Lanes, Paths) {
+  proved require has_room(at)
+  claim has_room(at)
+  claim every k: Lane {
+    has_lane(result.0, k)
+      or result.1[k].leads(center_in(k, old at), center_in(k, at), discs_in(k, robots, starts))
   }
 
-  at = Vectors { x, y }
-  velocity.x =
-    per_lane(k => if x[k].abs() > scoring_line { 0 } else { slowed(vx[k], x[k], goal_line) })
-  velocity.y =
-    per_lane(k => if x[k].abs() > scoring_line { 0 } else { slowed(vy[k], y[k], side_board) })
+  var ball = copy at, speed = copy velocity, unusual: Lanes = 0
+  spec var paths = per_lane(k => Path.at_rest(center_in(k, at)))
+  strides = per_lane(k => max(1, (max(speed.x[k].abs(), speed.y[k].abs()) + stride - 1) / stride))
+  share = per_lane(k => shares[strides[k] & 7])
+  for taken in 0..max_strides {
+    invariant has_room(ball)
+    invariant every k: Lane { paths[k].strides <= taken }
+    invariant every k: Lane {
+      has_lane(unusual, k)
+        or paths[k].leads(center_in(k, at), center_in(k, ball), discs_in(k, robots, starts))
+    }
+
+    rolling = lanes_where(k => (strides[k] > u16(taken)) & (ball.x[k].abs() <= scoring_line))
+    if rolling == 0 { break }
+
+    step = Vectors {
+      x: per_lane(k => part(speed.x[k], share[k])),
+      y: per_lane(k => part(speed.y[k], share[k])),
+    }
+
+    spec (before, were_unusual, so_far) = (ball, unusual, paths)
+    missed = take_stride(edit ball, edit speed, step, rolling, robots, starts)
+    unusual |= missed
+    proof union_has(were_unusual, missed)
+    spec paths = per_lane(k => if has_lane(rolling, k) {
+      so_far[k].then(step_in(k, step), center_in(k, ball))
+    } else {
+      so_far[k]
+    })
+
+    prove every k: Lane {
+      has_lane(unusual, k)
+        or paths[k].leads(center_in(k, at), center_in(k, ball), discs_in(k, robots, starts))
+    } by {
+      if has_lane(rolling, k) {
+        path_goes_on(
+          so_far[k],
+          center_in(k, at),
+          center_in(k, before),
+          step_in(k, step),
+          center_in(k, ball),
+          discs_in(k, robots, starts),
+        )
+      }
+    }
+  }
+
+  at = ball
+  velocity.x = per_lane(k => if ball.x[k].abs() > scoring_line {
+    0
+  } else {
+    slowed(speed.x[k], ball.x[k], goal_line)
+  })
+
+  velocity.y = per_lane(k => if ball.x[k].abs() > scoring_line {
+    0
+  } else {
+    slowed(speed.y[k], ball.y[k], side_board)
+  })
+
+  (unusual, proof_only(paths))
+}
+
+// A lane whose step is too long for this is unusual.
+spec fn step_in(k: Lane, step: Vectors<Speed>) -> Step {
+  if max(step.x[k].abs(), step.y[k].abs()) > longest_stride { return Step {} }
+
+  Step { x: step.x[k], y: step.y[k] }
+}
+
+// Moves the ball by a step in the lanes where it's rolling, and returns those that are unusual.
+inline fn take_stride(
+  edit at: Vectors<BallPlace>,
+  edit velocity: Vectors<Speed>,
+  step: Vectors<Speed>,
+  rolling: Lanes,
+  robots: Places,
+  starts: Places,
+) -> Lanes {
+  proved require has_room(at)
+  claim has_room(at)
+  claim every k: Lane {
+    has_lane(rolling, k) or center_in(k, at) == center_in(k, old at)
+  }
+
+  claim every k: Lane {
+    if has_lane(rolling, k) and not has_lane(result, k) {
+      is_stride(
+        center_in(k, old at),
+        step_in(k, step),
+        center_in(k, at),
+        discs_in(k, robots, starts),
+      )
+    }
+  }
+
+  from = copy at
+  moved: Vectors<Moved> = Vectors {
+    x: per_lane(k => Moved(from.x[k] + step.x[k])),
+    y: per_lane(k => Moved(from.y[k] + step.y[k])),
+  }
+
+  near = obstacles_near(moved, robots)
+  touching = lanes_where(k => near[k] != 0)
+  (next, too_hard) = bounce_all(
+    moved,
+    velocity,
+    per_lane(k => if has_lane(rolling, k) { near[k] } else { 0 }),
+    robots,
+    starts,
+  )
+
+  length = per_lane(k => half_length(from.x[k], next.at.y[k]))
+  width = per_lane(k => half_width(next.at.x[k], length[k]))
+  new_vx = per_lane(k => rebound(next.at.x[k], next.velocity.x[k], length[k]))
+  new_vy = per_lane(k => rebound(next.at.y[k], next.velocity.y[k], width[k]))
+
+  // The plain code also judges a goal that goes in off the post.
+  too_long = lanes_where(k => max(step.x[k].abs(), step.y[k].abs()) > longest_stride)
+  in_goal = lanes_where(k => moved.x[k].abs() > scoring_line)
+  too_fast = lanes_where(k => is_too_fast(new_vx[k], new_vy[k]))
+  unusual = rolling & (too_hard | too_long | too_fast | (in_goal & touching))
+  prove every k: Lane {
+    if has_lane(rolling, k) and not has_lane(unusual, k) {
+      not has_lane(too_long, k) and not (has_lane(in_goal, k) and has_lane(touching, k))
+    }
+  } by {
+    prove has_lane(unusual, k)
+      == (has_lane(rolling, k)
+        and (has_lane(too_hard, k)
+          or has_lane(too_long, k)
+          or has_lane(too_fast, k)
+          or has_lane(in_goal, k) and has_lane(touching, k))) by bits
+  }
+
+  // The limits on speed only change the lanes that were just found to be unusual.
+  at.x =
+    per_lane(k => if has_lane(rolling, k) { within(next.at.x[k], length[k]) } else { from.x[k] })
+  at.y =
+    per_lane(k => if has_lane(rolling, k) { within(next.at.y[k], width[k]) } else { from.y[k] })
+  velocity.x = per_lane(k => if has_lane(rolling, k) {
+    new_vx[k].clamp(-top_speed, top_speed)
+  } else {
+    velocity.x[k]
+  })
+
+  velocity.y = per_lane(k => if has_lane(rolling, k) {
+    new_vy[k].clamp(-top_speed, top_speed)
+  } else {
+    velocity.y[k]
+  })
+
+  prove every k: Lane {
+    if has_lane(rolling, k) and not has_lane(unusual, k) {
+      is_stride(center_in(k, from), step_in(k, step), center_in(k, at), discs_in(k, robots, starts))
+    }
+  } by {
+    end = Vector { x: moved.x[k], y: moved.y[k] }
+    prove step_in(k, step).x == step.x[k] and step_in(k, step).y == step.y[k]
+    prove end == Vector { x: center_in(k, from).x + step.x[k], y: center_in(k, from).y + step.y[k] }
+    clear_is_far(k, moved, robots, starts)
+    prove if is_clear(end, discs_in(k, robots, starts)) or scorer(end) is not none { near[k] == 0 }
+    prove if near[k] == 0 { next.at.x[k] == end.x and next.at.y[k] == end.y }
+    prove at.x[k] == within(next.at.x[k], half_length(from.x[k], next.at.y[k]))
+    prove at.y[k] == within(next.at.y[k], half_width(next.at.x[k], length[k]))
+    boards_keep_the_rule(
+      center_in(k, from),
+      step_in(k, step),
+      next.at.x[k],
+      next.at.y[k],
+      center_in(k, at),
+      discs_in(k, robots, starts),
+    )
+  }
+
   unusual
+}
+
+// These two return how far the ball's center can go. One that's already in a goal's mouth meets the
+// side of the goal, and any other that's wide of the mouth meets the end board.
+inline fn half_length(from_x: i16, y: i16) -> BallPlace {
+  is_wide = (from_x.abs() <= goal_line - ball_radius) & (y.abs() > goal_post - ball_radius)
+  if is_wide { goal_line - ball_radius } else { farthest }
+}
+
+inline fn half_width(x: i16, length: BallPlace) -> BallPlace {
+  is_in_mouth = min(x.abs(), length.abs()) > goal_line - ball_radius
+  if is_in_mouth { goal_post - ball_radius } else { side_board - ball_radius }
+}
+
+// The bounces left the ball at (x, y), and then the boards at `to`.
+proof fn boards_keep_the_rule(
+  from: Vector,
+  step: Step,
+  x: i16,
+  y: i16,
+  to: Vector,
+  robots: [Disc],
+) {
+  require has_room_for_ball(from)
+
+  spec end = Vector { x: from.x + step.x, y: from.y + step.y }
+  spec length = half_length(i16(from.x), y)
+
+  require to.x == within(x, length), to.y == within(y, half_width(x, length))
+  require if is_clear(end, robots) or scorer(end) is not none { x == end.x and y == end.y }
+
+  claim is_stride(from, step, to, robots)
+}
+
+// Bounces the ball off each obstacle that has a bit, and returns the lanes where that's too hard.
+inline fn bounce_all(
+  ball: Vectors<Moved>,
+  velocity: Vectors<Speed>,
+  obstacles: Row,
+  robots: Places,
+  starts: Places,
+) -> (Motion, Lanes) {
+  claim every k: Lane {
+    obstacles[k] != 0 or result.0.at.x[k] == ball.x[k] and result.0.at.y[k] == ball.y[k]
+  }
+
+  var next = Motion {
+    at: Vectors { x: per_lane(k => i16(ball.x[k])), y: per_lane(k => i16(ball.y[k])) },
+    velocity: Vectors {
+      x: per_lane(k => i16(velocity.x[k])),
+      y: per_lane(k => i16(velocity.y[k])),
+    },
+  }
+
+  // Each pass takes the next obstacle of every lane.
+  var left = copy obstacles, too_hard: Lanes = 0
+  for pass in 0..obstacle_count {
+    invariant next.has_bounced(pass)
+    invariant every k: Lane {
+      obstacles[k] != 0 or left[k] == 0 and next.at.x[k] == ball.x[k] and next.at.y[k] == ball.y[k]
+    }
+
+    if lanes_where(k => left[k] != 0) == 0 { break }
+    too_hard |= next.bounce(
+      ball,
+      velocity,
+      take_lowest(edit left),
+      robots,
+      starts,
+      proof_only(pass),
+    )
+  }
+
+  (next, too_hard)
+}
+
+// Says that a ball is as near and as slow as it has to be after this many bounces.
+spec fn Motion.has_bounced(self, count: Int) -> Bool {
+  every k: Lane {
+    max(@at.x[k].abs(), @at.y[k].abs()) <= farthest + top_speed + count * robot_reach
+      and max(@velocity.x[k].abs(), @velocity.y[k].abs()) <= top_speed + count * max_change
+  }
 }
 
 type Moved = i16 where -(farthest + top_speed) <= it <= farthest + top_speed
@@ -134,10 +351,34 @@ inline fn from_post(place: Moved, offset: i16) -> i16 {
   if place < 0 { place + offset } else { place - offset }
 }
 
+spec fn is_far(k: Lane, ball: Vectors<Moved>, robots: Places) -> Bool {
+  (x, y) = (Int(ball.x[k]), Int(ball.y[k]))
+  ((x.abs() - goal_line).abs() >= 3 * cm or (y.abs() - goal_post).abs() >= 3 * cm)
+    and every at in robots {
+      (x - at.x[k]) * (x - at.x[k]) + (y - at.y[k]) * (y - at.y[k]) >= (10 * cm) * (10 * cm)
+    }
+}
+
+proof fn clear_is_far(k: Lane, ball: Vectors<Moved>, robots: Places, starts: Places) {
+  claim if is_clear(Vector { x: ball.x[k], y: ball.y[k] }, discs_in(k, robots, starts)) {
+    is_far(k, ball, robots)
+  }
+
+  prove every p in 0..player_count { discs_in(k, robots, starts)[p].at == place_in(k, robots[p]) }
+}
+
 // Returns a bit for each obstacle that the ball overlaps, and perhaps some that it almost does.
 inline fn obstacles_near(ball: Vectors<Moved>, robots: Places) -> Row {
+  claim every k: Lane {
+    if is_far(k, ball, robots) { result[k] == 0 }
+  }
+
   var near: Row = [0; lane_count]
   for p in 0..player_count {
+    invariant every k: Lane {
+      if is_far(k, ball, robots) { near[k] == 0 }
+    }
+
     mark(edit near, p, k => {
       rough_square(ball.x[k] - robots[p].x[k], ball.y[k] - robots[p].y[k])
         <= (robot_reach * robot_reach) >> 16
@@ -159,7 +400,14 @@ inline fn Motion.bounce(
   obstacle: Row,
   robots: Places,
   starts: Places,
+  count: ProofOnly<Int>,
 ) -> Lanes {
+  proved require 0 <= count < obstacle_count, @has_bounced(count)
+  claim @has_bounced(count + 1)
+  claim every k: Lane {
+    obstacle[k] != 0 or @at.x[k] == (old @at).x[k] and @at.y[k] == (old @at).y[k]
+  }
+
   var now = copy robots[0], before = copy starts[0]
   for p in 1..player_count {
     is_it = lanes_where(k => obstacle[k] == i16(1) << p)
@@ -202,10 +450,11 @@ inline fn Motion.bounce(
       * for_post(is_post, k, F32(16 + board_bounce) / 16.0, F32(16 + robot_bounce) / 16.0)
   })
 
-  add_in(hit, edit @at.x, k => cut(x[k] * scale[k], robot_reach))
-  add_in(hit, edit @at.y, k => cut(y[k] * scale[k], robot_reach))
-  add_in(hit, edit @velocity.x, k => cut(x[k] * change[k] / distance[k], max_change))
-  add_in(hit, edit @velocity.y, k => cut(y[k] * change[k] / distance[k], max_change))
+  prove every k: Lane { obstacle[k] != 0 or not has_lane(hit, k) }
+  add_in(hit, edit @at.x, per_lane(k => cut(x[k] * scale[k], robot_reach)))
+  add_in(hit, edit @at.y, per_lane(k => cut(y[k] * scale[k], robot_reach)))
+  add_in(hit, edit @velocity.x, per_lane(k => cut(x[k] * change[k] / distance[k], max_change)))
+  add_in(hit, edit @velocity.y, per_lane(k => cut(y[k] * change[k] / distance[k], max_change)))
   touched ^ hit
 }
 
@@ -213,13 +462,19 @@ inline fn for_post(is_post: Lanes, k: Lane, if_so: F32, if_not: F32) -> F32 {
   if has_lane(is_post, k) { if_so } else { if_not }
 }
 
-inline fn add_in(lanes: Lanes, edit row: Row, amount: fn(Lane) -> i16) {
-  amounts = per_lane(k => amount(k))
+inline fn add_in(lanes: Lanes, edit row: Row, amounts: Row) {
+  proved require every k: Lane { -32768 <= row[k] + amounts[k] <= 32767 }
+  claim every k: Lane {
+    row[k] == (old row)[k] + if has_lane(lanes, k) { amounts[k] } else { 0 }
+  }
+
   kept = per_lane(k => if has_lane(lanes, k) { amounts[k] } else { 0 })
-  for k in 0..lane_count { row[k] += kept[k] }
+  row = per_lane(k => row[k] + kept[k])
 }
 
 pub inline fn is_too_fast(x: i16, y: i16) -> Bool {
+  claim result == (x * x + y * y > top_speed * top_speed)
+
   // Any part that's over the limit is as good as another, and smaller ones are cheaper to square.
   across = i16(min(x.abs(), top_speed + 1))
   up = i16(min(y.abs(), top_speed + 1))

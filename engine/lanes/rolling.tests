@@ -1,8 +1,7 @@
 import random
 
-import ../ball { Ball, Disc }
-import ../geometry { Vector, toward }
-import ../pitch { has_room_for_ball, per_player }
+import ../ball { Ball }
+import ../geometry { toward }
 import ../robot { max_x, max_y }
 import ./shoving { Place, SidePlace, Spots }
 
@@ -64,7 +63,7 @@ test "the ball rolls as the plain code has it" (seed: Int) {
     y: per_lane(k => Speed(balls[k].velocity.y)),
   }
 
-  unusual = roll(edit at, edit velocity, robots, starts)
+  (unusual, _) = roll(edit at, edit velocity, robots, starts)
   expect unusual.count_ones() < 24
   for k in 0..lane_count {
     if has_lane(unusual, k) { continue }
@@ -84,5 +83,5 @@ test "a ball that's knocked into too long a stride is left to the plain code" {
 
   var at = Vectors<BallPlace> { x: [58 * cm; lane_count], y: [0; lane_count] }
   var velocity = Vectors<Speed> { x: [-3 * cm; lane_count], y: [0; lane_count] }
-  expect roll(edit at, edit velocity, robots, starts) == 1
+  expect roll(edit at, edit velocity, robots, starts).0 == 1
 }

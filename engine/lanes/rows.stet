@@ -12,22 +12,23 @@ pub type Row = [i16; lane_count]
 pub type Lanes = u32
 
 pub inline fn per_lane<T: Plain>(f: fn(Lane) -> T) -> [T; lane_count] {
+  claim every k: Lane { identical(result[k], f(k)) }
+
   var row = [f(0); lane_count]
   for k in 0..lane_count { row[k] = f(k) }
   row
 }
 
-pub inline fn lanes_where(test: fn(Lane) -> Bool) -> Lanes { masks.bitmask_x32(k => test(k)) }
+pub inline fn lanes_where(test: fn(Lane) -> Bool) -> Lanes {
+  claim every k: Lane { has_lane(result, k) == test(k) }
+
+  masks.bitmask_x32(k => test(k))
+}
 
 pub inline fn has_lane(lanes: Lanes, k: Lane) -> Bool { (lanes & (u32(1) << k)) != 0 }
 
-// Visits some lanes one at a time, which is for things that seldom happen.
-pub inline fn each_lane(lanes: Lanes, visit: fn(Lane)) {
-  var left = lanes
-  while left != 0 {
-    visit(left.trailing_zeros())
-    left &= left - 1
-  }
+pub proof fn union_has(a: Lanes, b: Lanes) {
+  claim every k: Lane { has_lane(a | b, k) == (has_lane(a, k) or has_lane(b, k)) }
 }
 
 // Sets a bit in each lane that passes a test.

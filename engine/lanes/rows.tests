@@ -7,10 +7,6 @@ test "transposing swaps rows with lanes" {
 test "a set of lanes has the ones that were chosen" (chosen: [Bool; lane_count]) {
   lanes = lanes_where(k => chosen[k])
   expect per_lane(k => has_lane(lanes, k)) == chosen
-
-  var visits = per_lane(_ => 0)
-  each_lane(lanes, k => { visits[k] += 1 })
-  expect visits == per_lane(k => Int(chosen[k]))
 }
 
 type Divisor = Int where 513 <= it < 20_000

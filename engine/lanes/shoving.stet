@@ -1,11 +1,12 @@
 // The robots' movement, as robot.stet has it, in every lane.
 
-import ../pitch { Player, player_count, robot_radius }
+import ../geometry { Vector }
+import ../pitch { Player, per_player, player_count, robot_radius }
 import ../robot { max_push, max_x, max_y, min_spacing, shoving_rounds }
 import ./arithmetic { cut, rough_square }
 import ./rows {
-  Lanes, Row, Vectors, floats, has_lane, lane_count, lanes_where, lengths, mark, per_lane, ratio,
-  take_lowest,
+  Lane, Lanes, Row, Vectors, floats, has_lane, lane_count, lanes_where, lengths, mark, per_lane,
+  ratio, take_lowest,
 }
 
 pub type Place = i16 where -max_x <= it <= max_x
@@ -18,6 +19,12 @@ pub data Spots {
 }
 
 pub type Places = [Spots; player_count]
+
+pub inline fn place_in(k: Lane, at: Spots) -> Vector { Vector { x: at.x[k], y: at.y[k] } }
+
+pub inline fn places_in(k: Lane, robots: Places) -> [Vector; player_count] {
+  per_player(p => place_in(k, robots[p]))
+}
 
 // A set of pairs of robots is a number with a bit for each of these.
 const pair_count = 15

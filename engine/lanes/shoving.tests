@@ -1,6 +1,5 @@
 import random
 
-import ../geometry { Vector }
 import ../pitch { per_player }
 import ../robot { Robot }
 

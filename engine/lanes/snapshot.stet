@@ -1,5 +1,6 @@
 // The state of a tile's matches between two ticks, and the way from there back to the plain code.
 
+import ../ball { Path }
 import ../game { Checkpoint, Score }
 import ../geometry { Vector }
 import ../pitch { Side, per_player, player_count, shirt_of, side_of }
@@ -7,8 +8,10 @@ import ../program { Cell, first_variable, variable_count }
 import ../referee { Referee }
 import ../robot { Robot }
 import ./group { Layout, Squads }
-import ./rows { Lane }
-import ./tables { Scene, Tables, ball_in, place_in, rulings }
+import ./rolling { has_room }
+import ./rows { Lane, lane_count }
+import ./shoving { place_in }
+import ./tables { Moves, Scene, Tables, ball_in, is_row_refereed, most_ticks, rulings }
 
 // The referee has ruled on `tick`, and the players haven't yet thought about it. The scenes and the
 // tables have a row for each home team.
@@ -20,7 +23,75 @@ pub data Snapshot {
   away: Squads,
 }
 
+pub spec fn Snapshot.is_valid(self) -> Bool {
+  @scenes.size == lane_count
+    and @tables.size <= lane_count
+    and (every scene in @scenes { has_room(scene.ball) })
+    and every tables in @tables { tables.counts_fit(@tick) }
+}
+
+pub type AllPaths = ProofOnly<List<[Path; lane_count]>>
+
+// Says that every match has kept the rule for goals in a tick, in which the balls took these paths.
+pub spec fn Snapshot.is_refereed_since(
+  self,
+  before: Snapshot,
+  paths: [[Path; lane_count]],
+) -> Bool {
+  @tables.size == before.tables.size == paths.size
+    and paths.size <= min(@scenes.size, before.scenes.size)
+    and every row in 0..paths.size {
+      is_row_refereed(
+        before.scenes[row],
+        before.tables[row],
+        paths[row],
+        @scenes[row],
+        @tables[row],
+      )
+    }
+}
+
+// Moves everything on the tables through one tick. Both teams' moves are by home team.
+pub fn Snapshot.step(
+  edit self,
+  edit referees: [[Referee; lane_count]],
+  home: [Moves],
+  away: [Moves],
+) -> AllPaths {
+  proved require @is_valid(), @tick < most_ticks
+  claim @is_valid() and @tick == old @tick + 1
+  claim @is_refereed_since(old self, result)
+
+  spec var paths: List<[Path; lane_count]> = []
+  for row in 0..@tables.size {
+    invariant paths.size == row
+    invariant every scene in @scenes { has_room(scene.ball) }
+    invariant every i in 0..row {
+      @tables[i].counts_fit(@tick + 1)
+        and is_row_refereed((old @scenes)[i], (old @tables)[i], paths[i], @scenes[i], @tables[i])
+    }
+
+    invariant every i in row..@tables.size {
+      @scenes[i] == (old @scenes)[i] and @tables[i] == (old @tables)[i]
+    }
+
+    rolled = @tables[row].step(
+      edit @scenes[row],
+      edit referees[row],
+      home[row],
+      away[row],
+      proof_only(@tick),
+    )
+    spec paths = paths + [rolled]
+  }
+
+  @tick += 1
+  proof_only(paths)
+}
+
 pub fn Snapshot.score(self, home: Lane, away: Lane) -> Score {
+  claim result == @tables[home].score(away)
+
   Score { home: @tables[home].home_goals[away], away: @tables[home].away_goals[away] }
 }
 
@@ -33,6 +104,8 @@ pub fn Snapshot.checkpoint(
   away_layout: Layout,
   seed: Int,
 ) -> Checkpoint {
+  proved require @is_valid()
+
   scene = @scenes[home]
   tables = @tables[home]
   robots = per_player(player => {

@@ -1,14 +1,17 @@
 // A tick of physics and refereeing, on a table in each lane.
 
-import ../ball { Ball, top_speed }
-import ../geometry { Vector }
-import ../pitch { Side, per_player, player_count, team_size }
+import ../ball { Ball, Path, goal_is_at_the_end, top_speed }
+import ../game { Score }
+import ../geometry { Vector, limited }
+import ../pitch { Player, Side, has_room_for_ball, per_player, player_count, scorer, team_size }
 import ../referee { Referee, Ruling, stuck_distance, stuck_ticks }
 import ../robot { Robot, discs_of, full_speed }
 import ./arithmetic { dot }
-import ./rolling { BallPlace, Speed, is_too_fast, roll, scoring_line }
-import ./rows { Lane, Lanes, Row, Vectors, each_lane, has_lane, lane_count, lanes_where, per_lane }
-import ./shoving { Places, Spots, move_to, shove }
+import ./rolling {
+  BallPlace, Paths, Speed, center_in, discs_between, has_room, is_too_fast, roll, scoring_line,
+}
+import ./rows { Lane, Lanes, Row, Vectors, has_lane, lane_count, lanes_where, per_lane }
+import ./shoving { Places, Spots, move_to, place_in, places_in, shove }
 
 // A lane holds a ruling as its position here. The last three stop play.
 pub const rulings: [Ruling; 5] = [:play_on, :kickoff, :stuck, :goal(:home), :goal(:away)]
@@ -18,12 +21,26 @@ pub const stuck = 2
 const home_goal = 3
 const away_goal = 4
 
+type RulingCode = i16 where 0 <= it < rulings.size
+
 // The part of the tables that players can sense. `bumps` has a bit for each robot.
 pub data Scene {
   robots: Places = [Spots {}; player_count],
   ball: Vectors<BallPlace> = Vectors { x: [0; lane_count], y: [0; lane_count] },
   bumps: Row = [0; lane_count],
-  rulings: Row = [kickoff; lane_count],
+  rulings: [RulingCode; lane_count] = [kickoff; lane_count],
+}
+
+// One lane of a Scene.
+pub spec data Table { robots: [Vector; player_count], ball: Vector, bumps: i16, ruling: Ruling }
+
+pub spec fn Scene.table(self, k: Lane) -> Table {
+  Table {
+    robots: places_in(k, @robots),
+    ball: center_in(k, @ball),
+    bumps: @bumps[k],
+    ruling: rulings[@rulings[k]],
+  }
 }
 
 pub type Stride = i16 where -full_speed <= it <= full_speed
@@ -49,34 +66,147 @@ pub data Tables {
   kickoffs: [u32; lane_count] = [0; lane_count],
 }
 
-// Only the referees' random numbers are used, since the tables do their counting.
+// Says that nothing has been counted more often than there have been ticks.
+pub spec fn Tables.counts_fit(self, ticks: Int) -> Bool {
+  every k: Lane {
+    @home_goals[k] + @away_goals[k] <= ticks and @kickoffs[k] <= ticks + 1
+  }
+}
+
+pub spec fn Tables.score(self, k: Lane) -> Score {
+  Score { home: @home_goals[k], away: @away_goals[k] }
+}
+
+// The rule for goals, over one tick of one match. It's the same as `Match.step` claims.
+spec fn is_refereed(
+  before: Table,
+  old_score: Score,
+  path: Path,
+  after: Table,
+  score: Score,
+) -> Bool {
+  (every side: Side { (after.ruling == :goal(side)) == path.enters_goal(side) })
+    and score.home == old_score.home + Int(after.ruling == :goal(:home))
+    and score.away == old_score.away + Int(after.ruling == :goal(:away))
+    and if before.ruling.stops_play() {
+      after.ruling == :kickoff and after.ball == Vector {}
+    } else {
+      path.leads(before.ball, after.ball, discs_between(before.robots, after.robots))
+    }
+}
+
+pub spec fn is_row_refereed(
+  before: Scene,
+  old_tables: Tables,
+  paths: [Path; lane_count],
+  after: Scene,
+  tables: Tables,
+) -> Bool {
+  opaque
+
+  every k: Lane {
+    is_refereed(before.table(k), old_tables.score(k), paths[k], after.table(k), tables.score(k))
+  }
+}
+
+// Goals and kickoffs are counted in 32 bits.
+pub const most_ticks = (1 << 32) - 2
+
+// Plays the tick after `tick`. Only the referees' random numbers are used, since the tables do
+// their counting.
 pub fn Tables.step(
   edit self,
   edit scene: Scene,
   edit referees: [Referee; lane_count],
   home: Moves,
   away: Moves,
-) {
+  tick: ProofOnly<Int>,
+) -> Paths {
+  proved require has_room(scene.ball), @counts_fit(tick), tick < most_ticks
+  claim has_room(scene.ball) and @counts_fit(tick + 1)
+  claim is_row_refereed(old scene, old self, result, scene, self)
+
   // Every lane plays the tick, and it's then overwritten in those that have a kickoff instead.
   before = copy scene
   stopped = lanes_where(k => before.rulings[k] >= stuck)
   @kick(home.kicks, away.kicks)
-  kicked = copy @velocity
+  rolled = play(edit scene, edit @velocity, home, away, stopped)
+  @rule(edit scene)
+  spec ruled = scene
+  @kick_off_all(edit scene, edit referees, stopped, before.rulings)
+  @count_goals(scene)
 
+  spec paths = per_lane(k => if has_lane(stopped, k) { Path.at_rest(Vector {}) } else { rolled[k] })
+  prove every k: Lane {
+    is_refereed(before.table(k), (old self).score(k), paths[k], scene.table(k), @score(k))
+  } by {
+    if has_lane(stopped, k) {
+      goal_is_at_the_end(paths[k], Vector {}, Vector {}, [])
+    } else {
+      prove scene.table(k) == ruled.table(k)
+      goal_is_at_the_end(
+        rolled[k],
+        before.table(k).ball,
+        ruled.table(k).ball,
+        discs_between(before.table(k).robots, ruled.table(k).robots),
+      )
+    }
+  }
+
+  proof_only(paths)
+}
+
+// Says that the ball took this path in one lane.
+spec fn Scene.follows(self, before: Scene, k: Lane, path: Path) -> Bool {
+  path.leads(
+    center_in(k, before.ball),
+    center_in(k, @ball),
+    discs_between(places_in(k, before.robots), places_in(k, @robots)),
+  )
+}
+
+// Moves the robots and the ball. What happens in the lanes that are `stopped` doesn't matter.
+fn play(
+  edit scene: Scene,
+  edit velocity: Vectors<Speed>,
+  home: Moves,
+  away: Moves,
+  stopped: Lanes,
+) -> Paths {
+  proved require has_room(scene.ball)
+  claim has_room(scene.ball)
+  claim every k: Lane {
+    has_lane(stopped, k) or scene.follows(old scene, k, result[k])
+  }
+
+  before = copy scene
+  kicked = copy velocity
   scene.drive(home, away)
   bumps = copy scene.bumps
   driven = copy scene.robots
   crushed = shove(edit scene.robots, edit scene.bumps)
-  unusual = crushed | roll(edit scene.ball, edit @velocity, scene.robots, before.robots)
-  each_lane(unusual & ~stopped, k => {
-    ball = ball_in(k, before.ball, kicked)
-    @redo(edit scene, k, ball, before.robots, driven, bumps[k])
-  })
+  (missed, rolled) = roll(edit scene.ball, edit velocity, scene.robots, before.robots)
+  unusual = (crushed | missed) & ~stopped
+  prove every k: Lane {
+    has_lane(unusual, k) or has_lane(stopped, k) or not has_lane(missed, k)
+  } by bits
 
-  @rule(edit scene)
-  each_lane(stopped, k => @kick_off(edit scene, k, edit referees[k], rulings[before.rulings[k]]))
-  each_lane(lanes_where(k => scene.rulings[k] == home_goal), k => { @home_goals[k] += 1 })
-  each_lane(lanes_where(k => scene.rulings[k] == away_goal), k => { @away_goals[k] += 1 })
+  if unusual == 0 { return rolled }
+
+  spec var paths: [Path; lane_count] = rolled
+  for k in 0..lane_count {
+    invariant has_room(scene.ball)
+    invariant every j: Lane {
+      has_lane(stopped, j) or j >= k and has_lane(unusual, j) or scene.follows(before, j, paths[j])
+    }
+
+    if not has_lane(unusual, k) { continue }
+    ball = ball_in(k, before.ball, kicked)
+    path = redo(edit scene, edit velocity, k, ball, before.robots, driven, bumps[k])
+    spec paths[k] = path
+  }
+
+  proof_only(paths)
 }
 
 simd fn Scene.drive(edit self, home: Moves, away: Moves) {
@@ -96,54 +226,111 @@ simd fn Scene.drive(edit self, home: Moves, away: Moves) {
 }
 
 simd fn Tables.kick(edit self, home: Vectors<Impulse>, away: Vectors<Impulse>) {
+  claim every k: Lane {
+    Vector { x: @velocity.x[k], y: @velocity.y[k] } == limited(
+      (old @velocity).x[k] + home.x[k] + away.x[k],
+      (old @velocity).y[k] + home.y[k] + away.y[k],
+      top_speed,
+    )
+  }
+
   x = per_lane(k => @velocity.x[k] + home.x[k] + away.x[k])
   y = per_lane(k => @velocity.y[k] + home.y[k] + away.y[k])
 
   // The lanes that these limits change are all among those that are set again below.
   @velocity.x = per_lane(k => x[k].clamp(-top_speed, top_speed))
   @velocity.y = per_lane(k => y[k].clamp(-top_speed, top_speed))
-  each_lane(lanes_where(k => is_too_fast(x[k], y[k])), k => {
-    @set_velocity(k, Vector { x: x[k], y: y[k] }.limited_to(top_speed))
-  })
+  too_fast = lanes_where(k => is_too_fast(x[k], y[k]))
+  prove every k: Lane {
+    has_lane(too_fast, k)
+      or Vector { x: @velocity.x[k], y: @velocity.y[k] } == limited(x[k], y[k], top_speed)
+  } by {
+    prove x[k] * x[k] + y[k] * y[k] <= top_speed * top_speed
+    prove x[k].abs() <= top_speed and y[k].abs() <= top_speed
+  }
+
+  prove every k: Lane {
+    if too_fast == 0 { not has_lane(too_fast, k) }
+  }
+
+  if too_fast == 0 { return }
+
+  for k in 0..lane_count {
+    invariant every j: Lane {
+      j >= k and has_lane(too_fast, j)
+        or Vector { x: @velocity.x[j], y: @velocity.y[j] } == limited(x[j], y[j], top_speed)
+    }
+
+    if has_lane(too_fast, k) {
+      set_velocity(edit @velocity, k, limited(x[k], y[k], top_speed))
+    }
+  }
 }
 
-fn Tables.set_velocity(edit self, k: Lane, velocity: Vector) {
-  @velocity.x[k] = i16(velocity.x)
-  @velocity.y[k] = i16(velocity.y)
+inline fn set_velocity(edit velocity: Vectors<Speed>, k: Lane, to: Vector) {
+  require to.is_within(top_speed)
+
+  velocity.x[k] = i16(to.x)
+  velocity.y[k] = i16(to.y)
 }
 
 pub fn ball_in(k: Lane, at: Vectors<BallPlace>, velocity: Vectors<Speed>) -> Ball {
-  var ball = Ball.new(Vector { x: at.x[k], y: at.y[k] })
+  proved require has_room(at)
+  claim result.at == center_in(k, at)
+
+  var ball = Ball.new(center_in(k, at))
   ball.push(Vector { x: velocity.x[k], y: velocity.y[k] })
   ball
 }
 
-pub fn place_in(k: Lane, at: Spots) -> Vector { Vector { x: at.x[k], y: at.y[k] } }
-
 // Has the plain code shove the robots and roll the ball in one lane.
-fn Tables.redo(
-  edit self,
+fn redo(
   edit scene: Scene,
+  edit velocity: Vectors<Speed>,
   k: Lane,
   kicked: Ball,
   before: Places,
   driven: Places,
   bumps: i16,
-) {
-  starts = per_player(p => place_in(k, before[p]))
+) -> Path {
+  claim scene.differs_only_in(k, old scene)
+  claim result.leads(
+    kicked.at,
+    center_in(k, scene.ball),
+    discs_between(places_in(k, before), places_in(k, scene.robots)),
+  )
+
+  starts = places_in(k, before)
   var robots = per_player(p => Robot { at: place_in(k, driven[p]), heading: 0, camera: 0 })
   robot.shove(edit robots, starts)
   var ball = copy kicked
-  _ = ball.roll(discs_of(robots, starts))
+  path = ball.roll(discs_of(robots, starts))
 
   scene.put(k, robots, ball.at)
+  prove discs_of(robots, starts) == discs_between(starts, places_in(k, scene.robots))
   scene.bumps[k] |= bumps
-  @set_velocity(k, ball.velocity)
+  set_velocity(edit velocity, k, ball.velocity)
+  path
+}
+
+spec fn Scene.differs_only_in(self, k: Lane, other: Scene) -> Bool {
+  every j: Lane { j == k or @table(j) == other.table(j) }
 }
 
 fn Scene.put(edit self, k: Lane, robots: [Robot; player_count], ball: Vector) {
+  proved require has_room_for_ball(ball)
+  claim @differs_only_in(k, old self)
+  claim center_in(k, @ball) == ball and places_in(k, @robots) == per_player(p => robots[p].at)
+
   @bumps[k] = 0
   for p in 0..player_count {
+    invariant every q in 0..p { place_in(k, @robots[q]) == robots[q].at }
+    invariant every q: Player, j: Lane {
+      j == k or place_in(j, @robots[q]) == place_in(j, (old @robots)[q])
+    }
+
+    invariant every j: Lane { j == k or @bumps[j] == (old @bumps)[j] }
+
     @robots[p].x[k] = i16(robots[p].at.x)
     @robots[p].y[k] = i16(robots[p].at.y)
     @bumps[k] |= i16(Int(robots[p].is_bumping) << p)
@@ -154,6 +341,10 @@ fn Scene.put(edit self, k: Lane, robots: [Robot; player_count], ball: Vector) {
 }
 
 simd fn Tables.rule(edit self, edit scene: Scene) {
+  claim every k: Lane, side: Side {
+    (rulings[scene.rulings[k]] == :goal(side)) == (scorer(center_in(k, scene.ball)) == side)
+  }
+
   // Only a goal takes the ball beyond the scoring line, and then its progress doesn't matter.
   x: [InPlay; lane_count] = per_lane(k => scene.ball.x[k].clamp(-scoring_line, scoring_line))
   y: [InPlay; lane_count] = per_lane(k => scene.ball.y[k].clamp(-scoring_line, scoring_line))
@@ -166,26 +357,70 @@ simd fn Tables.rule(edit self, edit scene: Scene) {
     per_lane(k => if has_lane(idle, k) { min(@idle_ticks[k] + 1, stuck_ticks) } else { 0 })
 
   scene.rulings = per_lane(k => {
-    no_goal: i16 = if @idle_ticks[k] == stuck_ticks { stuck } else { play_on }
-    goal: i16 = if scene.ball.x[k] > 0 { home_goal } else { away_goal }
+    no_goal: RulingCode = if @idle_ticks[k] == stuck_ticks { stuck } else { play_on }
+    goal: RulingCode = if scene.ball.x[k] > 0 { home_goal } else { away_goal }
     if scene.ball.x[k] != x[k] { goal } else { no_goal }
   })
 }
 
-pub fn Tables.kick_off(
+simd fn Tables.count_goals(edit self, scene: Scene) {
+  proved require every k: Lane { @home_goals[k] + @away_goals[k] <= most_ticks }
+  claim every k: Lane {
+    @home_goals[k] == (old @home_goals)[k] + Int(scene.table(k).ruling == :goal(:home))
+      and @away_goals[k] == (old @away_goals)[k] + Int(scene.table(k).ruling == :goal(:away))
+  }
+
+  if lanes_where(k => scene.rulings[k] >= home_goal) == 0 { return }
+  @home_goals = per_lane(k => @home_goals[k] + if scene.rulings[k] == home_goal { 1 } else { 0 })
+  @away_goals = per_lane(k => @away_goals[k] + if scene.rulings[k] == away_goal { 1 } else { 0 })
+}
+
+// Holds a kickoff in some lanes, after the rulings that stopped play there.
+pub fn Tables.kick_off_all(
   edit self,
   edit scene: Scene,
-  k: Lane,
-  edit referee: Referee,
-  after: Ruling,
+  edit referees: [Referee; lane_count],
+  lanes: Lanes,
+  after: [RulingCode; lane_count],
 ) {
+  proved require every k: Lane { @kickoffs[k] <= most_ticks }
+  claim every k: Lane { @kickoffs[k] <= (old @kickoffs)[k] + 1 }
+  claim every k: Lane {
+    if has_lane(lanes, k) {
+      scene.table(k).is_kickoff()
+    } else {
+      scene.table(k) == (old scene).table(k)
+    }
+  }
+
+  if lanes == 0 { return }
+  for k in 0..lane_count {
+    invariant every j: Lane { @kickoffs[j] <= (old @kickoffs)[j] + Int(j < k) }
+    invariant every j: Lane {
+      if j < k and has_lane(lanes, j) {
+        scene.table(j).is_kickoff()
+      } else {
+        scene.table(j) == (old scene).table(j)
+      }
+    }
+
+    if not has_lane(lanes, k) { continue }
+    @kick_off(edit scene, k, edit referees[k], rulings[after[k]])
+    @kickoffs[k] += 1
+  }
+}
+
+spec fn Table.is_kickoff(self) -> Bool { @ruling == :kickoff and @ball == Vector {} }
+
+fn Tables.kick_off(edit self, edit scene: Scene, k: Lane, edit referee: Referee, after: Ruling) {
+  claim scene.differs_only_in(k, old scene) and scene.table(k).is_kickoff()
+
   var robots = [Robot { at: Vector {}, heading: 0, camera: 0 }; player_count]
   referee.line_up(edit robots, after)
   scene.put(k, robots, Vector {})
   scene.rulings[k] = kickoff
-  @set_velocity(k, Vector {})
+  set_velocity(edit @velocity, k, Vector {})
   @last_progress.x[k] = 0
   @last_progress.y[k] = 0
   @idle_ticks[k] = 0
-  @kickoffs[k] += 1
 }

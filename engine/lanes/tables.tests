@@ -40,13 +40,11 @@ test "the tables agree with the plain code through scrums, goals and kickoffs" (
   var referees = per_lane(k => Referee.new(k)), plain_referees = copy referees
   var robots = per_lane(_ => [Robot { at: Vector {}, heading: 0, camera: 0 }; player_count])
   var balls = per_lane(_ => Ball.new(Vector {})), ruled = per_lane(_ => Ruling.kickoff)
-  for k in 0..lane_count {
-    tables.kick_off(edit scene, k, edit referees[k], :kickoff)
-    plain_referees[k].line_up(edit robots[k], :kickoff)
-  }
+  tables.kick_off_all(edit scene, edit referees, u32.max_value(), [kickoff; lane_count])
+  for k in 0..lane_count { plain_referees[k].line_up(edit robots[k], :kickoff) }
 
   var goals = 0
-  for _ in 0..130 {
+  for tick in 0..130 {
     var moves = [Moves {}; 2]
     for k in 0..lane_count {
       target = if k % 2 == 0 { balls[k].at } else { Vector { x: max_x, y: -max_y } }
@@ -68,7 +66,7 @@ test "the tables agree with the plain code through scrums, goals and kickoffs" (
       goals += Int(ruled[k] is :goal(_))
     }
 
-    tables.step(edit scene, edit referees, moves[0], moves[1])
+    _ = tables.step(edit scene, edit referees, moves[0], moves[1], proof_only(tick))
     for k in 0..lane_count {
       expect rulings[scene.rulings[k]] == ruled[k]
       expect ball_in(k, scene.ball, tables.velocity) == balls[k]

@@ -8,8 +8,8 @@ import ../referee { Referee }
 import ./group { Group }
 import ./plan { slot_count }
 import ./rows { Lane, Lanes, Row, lane_count, per_lane, transpose }
-import ./snapshot { Snapshot }
-import ./tables { Moves, Scene, Tables }
+import ./snapshot { AllPaths, Snapshot }
+import ./tables { Moves, Scene, Tables, kickoff, most_ticks }
 
 // These are Lists because a worker is slow to get new pages of stack. All but the first two are
 // scratch space, and the scenes and moves are padded to a square.
@@ -22,9 +22,12 @@ pub type Tile {
   rows: List<Row> = List.filled(slot_count, [0; lane_count]),
   masks: List<Lanes> = List.filled(slot_count, 0),
 }
+  claim @now.is_valid()
 
 // Returns the matches at their first kickoffs. `seed_of` is given the home and away teams' seats.
 pub fn Tile.new(home: Group, away: Group, seed_of: fn(Lane, Lane) -> Int) -> Tile {
+  claim result.now.tick == 0
+
   var referees = List.filled_by(home.size, row => per_lane(k => Referee.new(seed_of(row, k))))
   var now = Snapshot {
     tick: 0,
@@ -34,10 +37,16 @@ pub fn Tile.new(home: Group, away: Group, seed_of: fn(Lane, Lane) -> Int) -> Til
     away: away.squads(:away),
   }
 
-  for row, edit tables in now.tables {
-    for k in 0..lane_count {
-      tables.kick_off(edit now.scenes[row], k, edit referees[row][k], after: :kickoff)
-    }
+  for row in 0..home.size {
+    invariant now.is_valid() and now.tick == 0
+    invariant every later in row..home.size { now.tables[later] == Tables {} }
+
+    now.tables[row].kick_off_all(
+      edit now.scenes[row],
+      edit referees[row],
+      u32.max_value(),
+      after: [kickoff; lane_count],
+    )
   }
 
   Tile { now, referees }
@@ -51,12 +60,18 @@ pub fn Tile.play_in_parts(
   ticks: Size,
   edit snapshots: [Snapshot],
 ) {
+  proved require @now.tick == 0, ticks <= most_ticks
+  claim every snapshot in snapshots { snapshot.is_valid() }
+  claim @now.tick == ticks
   claim never allocates
   claim never frees
 
   parts = snapshots.size + 1
   for part, edit snapshot in snapshots {
-    @play(home, away, ticks * (part + 1) / parts - @now.tick)
+    invariant @now.tick <= ticks
+    invariant every earlier in 0..part { snapshots[earlier].is_valid() }
+
+    @play(home, away, until: ticks * (part + 1) / parts)
     snapshot.tick = @now.tick
     snapshot.scenes.copy_from(@now.scenes)
     snapshot.tables.copy_from(@now.tables)
@@ -64,21 +79,33 @@ pub fn Tile.play_in_parts(
     snapshot.away.copy_from(@now.away)
   }
 
-  @play(home, away, ticks - @now.tick)
+  @play(home, away, until: ticks)
 }
 
 // The groups are the ones that the tile was made for.
-fn Tile.play(edit self, home: Group, away: Group, ticks: Size) {
-  for _ in 0..ticks {
-    @now.tick += 1
-    transpose_scenes(@now.scenes, edit @away_scenes)
-    away.consult(:away, @away_scenes, edit @now.away, edit @moves, edit @rows, edit @masks)
-    transpose_moves(@moves, edit @replies)
-    home.consult(:home, @now.scenes, edit @now.home, edit @moves, edit @rows, edit @masks)
-    for row, edit tables in @now.tables {
-      tables.step(edit @now.scenes[row], edit @referees[row], @moves[row], @replies[row])
-    }
+fn Tile.play(edit self, home: Group, away: Group, until: Size) {
+  proved require until <= most_ticks
+  claim @now.tick == max(until, old @now.tick)
+
+  while @now.tick < until {
+    invariant @now.tick <= max(until, old @now.tick) and @now.tick >= old @now.tick
+    decreases until - @now.tick
+
+    _ = @step(home, away)
   }
+}
+
+// Plays one tick of every match.
+fn Tile.step(edit self, home: Group, away: Group) -> AllPaths {
+  proved require @now.tick < most_ticks
+  claim @now.tick == old @now.tick + 1
+  claim @now.is_refereed_since(old @now, result)
+
+  transpose_scenes(@now.scenes, edit @away_scenes)
+  away.consult(:away, @away_scenes, edit @now.away, edit @moves, edit @rows, edit @masks)
+  transpose_moves(@moves, edit @replies)
+  home.consult(:home, @now.scenes, edit @now.home, edit @moves, edit @rows, edit @masks)
+  @now.step(edit @referees, @moves, @replies)
 }
 
 simd fn transpose_scenes(from: [Scene], edit to: [Scene]) {
