@@ -130,7 +130,7 @@ pub fn Vector.angle(self) -> Angle {
   if @y < 0 { 0 -% in_half } else { in_half }
 }
 
-fn arctangent(rise: Length, run: Length) -> Angle {
+pub fn arctangent(rise: Length, run: Length) -> Angle {
   require 0 <= rise <= run, run > 0
 
   arctangents[(rise * 256 + run / 2) / run]

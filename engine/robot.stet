@@ -88,7 +88,7 @@ internal fn Robot.impulse(self, orders: Orders, ball: Vector) -> Vector {
   toward(@heading, top_speed * orders.kick / 100)
 }
 
-spec fn kick_of(robot: Robot, fired: Bool, orders: Orders, ball: Vector) -> Vector {
+pub spec fn kick_of(robot: Robot, fired: Bool, orders: Orders, ball: Vector) -> Vector {
   claim result.is_within(top_speed)
 
   if fired and robot.can_reach(ball) {
@@ -142,6 +142,12 @@ inline fn Robot.obey(edit self, orders: Orders, ball: Vector) -> Vector {
 
 // Turns and drives for one tick, as if nothing were in the way.
 internal fn Robot.drive(edit self, orders: Orders) {
+  @steer(orders)
+  @is_bumping = false
+  @move_by(toward(@heading, @speed))
+}
+
+internal fn Robot.steer(edit self, orders: Orders) {
   // The camera keeps its direction while the body turns beneath it.
   camera_turn = swing(@camera, @heading +% u8.wrap(orders.look))
   @camera = @camera +% u8.wrap(camera_turn.clamp(-max_camera_turn, max_camera_turn))
@@ -149,8 +155,6 @@ internal fn Robot.drive(edit self, orders: Orders) {
 
   wanted_speed = full_speed * orders.drive / 100
   @speed = wanted_speed.clamp(@speed - max_acceleration, @speed + max_acceleration)
-  @is_bumping = false
-  @move_by(toward(@heading, @speed))
 }
 
 fn Robot.move_by(edit self, step: Vector) {

@@ -107,6 +107,12 @@ fn feel(player: Player, robot: Robot, has_ball: Bool, calls: Calls, is_kickoff: 
 // Returns the middle of the goal that a side attacks.
 pub fn goal_of(side: Side) -> Vector { side.view(Vector { x: goal_line }) }
 
+// A sighting has three cells: whether the thing is seen, its bearing and its distance.
+pub spec fn cell_of(sighting: Sighting?, part: Int) -> Int {
+  seen = sighting else return 0
+  if part == 0 { 1 } else if part == 1 { seen.bearing } else { seen.distance }
+}
+
 pub spec fn Senses.sighting_of(self, other: Player, by_player: Player) -> Sighting? {
   (if side_of(other) == side_of(by_player) { @teammates } else { @rivals })[shirt_of(other) - 1]
 }
@@ -114,6 +120,11 @@ pub spec fn Senses.sighting_of(self, other: Player, by_player: Player) -> Sighti
 // The rule of sight: the target is in the player's cone, and no robot is in the way.
 pub spec fn can_see(player: Player, robots: Robots, target: Vector) -> Bool {
   is_in_sight(robots[player].at, toward(robots[player].camera, 128 * cm), robots, target)
+}
+
+// What a player's camera makes of a thing.
+pub spec fn sight_of(player: Player, robots: Robots, target: Vector) -> Sighting? {
+  if can_see(player, robots, target) { locate(robots[player], target) } else { none }
 }
 
 spec fn is_in_sight(eye: Vector, ahead: Vector, robots: Robots, target: Vector) -> Bool {
@@ -128,7 +139,7 @@ spec fn is_in_sight(eye: Vector, ahead: Vector, robots: Robots, target: Vector) 
 
 // The robot is nearest to the line somewhere between the line's ends, and there it's less than its
 // own radius away. All the places are measured from the eye.
-spec fn is_in_the_way(robot_x: Int, robot_y: Int, x: Int, y: Int) -> Bool {
+pub spec fn is_in_the_way(robot_x: Int, robot_y: Int, x: Int, y: Int) -> Bool {
   across = x * robot_y - y * robot_x
   0 < x * robot_x + y * robot_y < x * x + y * y
     and across * across < robot_radius * robot_radius * (x * x + y * y)

@@ -1,10 +1,8 @@
 import random
 
-import ../geometry { Vector, toward }
-import ../pitch { per_player }
-import ../robot { Orders, Robot, Robots, max_x, max_y }
+import ../robot { max_x, max_y }
 import ../senses { sense }
-import ./shoving { Place, SidePlace, place_in }
+import ./shoving { Place, SidePlace }
 
 // The first robot is often looking past the edge of the second, or along the edge of its own cone.
 fn any_table(edit rng: random.Rng) -> (Robots, Vector) {

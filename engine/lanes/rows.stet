@@ -31,6 +31,10 @@ pub proof fn union_has(a: Lanes, b: Lanes) {
   claim every k: Lane { has_lane(a | b, k) == (has_lane(a, k) or has_lane(b, k)) }
 }
 
+pub proof fn both_have(a: Lanes, b: Lanes) {
+  claim every k: Lane { has_lane(a & b, k) == (has_lane(a, k) and has_lane(b, k)) }
+}
+
 // Sets a bit in each lane that passes a test.
 pub inline fn mark(edit bits: Row, bit: Int, test: fn(Lane) -> Bool) {
   bits = per_lane(k => if test(k) { bits[k] | (i16(1) << bit) } else { bits[k] })
