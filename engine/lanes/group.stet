@@ -6,7 +6,8 @@ import ../program { Cell, cell_count }
 import ./arithmetic { bearing }
 import ./bodies { Body }
 import ./mind { Address, Mind, order_count }
-import ./plan { Plan, Slot, plan, slot_count, spare_slot }
+import ./plan { Plan, Slot, slot_count, spare_slot }
+import ./planner
 import ./rolling { BallPlace, Speed }
 import ./rows { Lane, Lanes, Row, Vectors, has_lane, lane_count, lanes_where, per_lane }
 import ./tables { Impulse, Moves, Scene, kickoff, stuck }
@@ -68,7 +69,7 @@ pub fn Group.of(minds: [read Mind]) -> Group {
 
 // allow(may-not-terminate): each call has half as many minds.
 fn Group.add_batch(edit self, minds: [read Mind], first_seat: Int) {
-  (planned, slots) = plan(minds.map(mind => mind.formula)) else {
+  (planned, slots) = planner.plan(minds.map(mind => mind.formula)) else {
     if minds.size == 1 { panic("a mind fits in the workspace by itself") }
 
     half = minds.size / 2

@@ -4,7 +4,7 @@ import ../game { Team }
 import ../pitch { team_size }
 import ../program { Cell, Program, cell_count, first_variable, variable_count }
 import ./graph { Comparison, Graph, Value }
-import ./plan { fits }
+import ./planner { fits }
 import ./tasks { Formula }
 import ./tracer { follow }
 

@@ -22,6 +22,10 @@ pub type Kind =
   | compare_number(Op)
   | mask_choice  // A mask, the mask for its lanes, and the mask for the others.
 
+pub inline fn Kind.makes_mask(self) -> Bool {
+  self is :all_or_none | :compare(_) | :compare_number(_) | :mask_choice
+}
+
 pub data Task { kind: Kind, operands: [u32; 3] = [0; 3], number: i16 = 0 }
 
 pub fn Task.used(self) -> [u32] {

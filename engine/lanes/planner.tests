@@ -1,6 +1,7 @@
 import sim
 
-import ./graph { Node }
+import ./graph { Node, Op, apply }
+import ./rows { lane_count, per_lane }
 
 // Returns a formula whose first three nodes are its inputs, with a few results from anywhere.
 fn any_formula(size: Int) -> Formula {
