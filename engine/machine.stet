@@ -22,7 +22,9 @@ pub data Thought {
 
 pub type Cells = [i16; cell_count]
 
-const silence: i16 = -1
+pub const order_count = 5  // The cells from `drive` to `say`.
+
+pub const silence: i16 = -1
 
 // A set of variables, with a bit for each.
 pub type Variables = u64
@@ -114,6 +116,9 @@ fn variable_bit_table() -> [Variables; cell_count] {
 fn fetch(cells: Cells, operand: Operand) -> i16 { cells[operand.cell] +% operand.number }
 
 fn load_senses(edit cells: Cells, senses: Senses) {
+  proved require cells == [0; cell_count]
+  claim every cell in 0..cell_count { cells[cell] == senses.cell(cell) } by { cases cell }
+
   cells[Int(Cell.shirt)] = i16(senses.shirt)
   cells[Int(Cell.x)] = senses.x
   cells[Int(Cell.y)] = senses.y

@@ -107,8 +107,35 @@ fn feel(player: Player, robot: Robot, has_ball: Bool, calls: Calls, is_kickoff: 
 // Returns the middle of the goal that a side attacks.
 pub fn goal_of(side: Side) -> Vector { side.view(Vector { x: goal_line }) }
 
+// Returns a sighting by its place among the cells: the ball, the goal, teammates and rivals.
+pub spec fn Senses.thing(self, thing: Int) -> Sighting? {
+  require 0 <= thing < 2 + player_count
+
+  if thing == 0 { return @ball }
+  if thing == 1 { return @goal }
+  if thing < 5 { @teammates[thing - 2] } else { @rivals[thing - 5] }
+}
+
+// Returns what a program reads from a sensor's cell, as PROGRAMS.md lists them.
+pub spec fn Senses.cell(self, cell: Int) -> i16 {
+  match cell {
+    1 => i16(@shirt)
+    2 => @x
+    3 => @y
+    4 => @heading
+    5 => @camera
+    6 => @recharge
+    7 => i16(Int(@has_ball))
+    8 => i16(Int(@is_bumping))
+    9 => i16(Int(@hears_whistle))
+    10..=33 => cell_of(@thing((cell - 10) / 3), (cell - 10) % 3)
+    34..=36 => if @heard[cell - 34] is some(byte) { byte } else { -1 }
+    else => 0
+  }
+}
+
 // A sighting has three cells: whether the thing is seen, its bearing and its distance.
-pub spec fn cell_of(sighting: Sighting?, part: Int) -> Int {
+pub spec fn cell_of(sighting: Sighting?, part: Int) -> i16 {
   seen = sighting else return 0
   if part == 0 { 1 } else if part == 1 { seen.bearing } else { seen.distance }
 }

@@ -14,7 +14,8 @@ import ./rows { Lane, Lanes, Row, Vectors, both_have, has_lane, lane_count, lane
 import ./shoving { Places, Spots, place_in }
 import ./tables { Stride }
 
-type Part = Int where 0 <= it < 3
+// Which of a sighting's three cells this is.
+pub type Part = Int where 0 <= it < 3
 type Recharge = i16 where 0 <= it < recharge_ticks
 
 // The rest of a robot is in the Scene. Only the low byte of an angle counts.

@@ -3,7 +3,7 @@
 import parallel
 
 import ../game { Checkpoint, Score, Team }
-import ./group { Group, Layout }
+import ./group { Group }
 import ./mind { Mind }
 import ./rows { Lane, lane_count, per_lane }
 import ./snapshot { Snapshot }
@@ -21,7 +21,7 @@ data Seat { group: Size, lane: Lane }
 const replay_parts = 4
 
 // The matches between the teams that have seats. `tiles` is by home group, and then by away group.
-pub type League { seats: List<Seat?>, layouts: List<Layout> = [], tiles: List<Played> = [] }
+pub type League { seats: List<Seat?>, group_count: Size = 0, tiles: List<Played> = [] }
 
 League is Equal
 
@@ -42,12 +42,12 @@ pub fn League.play(teams: [Team], ticks: Size, seed_of: pure fn(Int, Int) -> Int
   if teams.size < fewest_teams or ticks > most_ticks { return league }
   if ticks < fewest_team_ticks / teams.size { return league }
 
-  (rosters, groups) = form_groups(teams)
+  (rosters, groups) = form_groups(teams) else return league
   for group, roster in rosters {
     for lane, team in roster { league.seats[team] = Seat { group, lane } }
   }
 
-  league.layouts = groups.map(group => group.kept)
+  league.group_count = groups.size
   league.tiles = parallel.filled_by(groups.size * groups.size, index => {
     (home, away) = (index / groups.size, index % groups.size)
 
@@ -61,7 +61,7 @@ pub fn League.play(teams: [Team], ticks: Size, seed_of: pure fn(Int, Int) -> Int
 
     var snapshots = List.filled(replay_parts - 1, tile.now)
     tile.play_in_parts(groups[home], groups[away], ticks, edit snapshots)
-    scores = List.filled_by(groups[home].size, row => per_lane(lane => tile.now.score(row, lane)))
+    scores = List.filled_by(groups[home].size(), row => per_lane(lane => tile.now.score(row, lane)))
     Played { scores, snapshots }
   })
 
@@ -70,7 +70,7 @@ pub fn League.play(teams: [Team], ticks: Size, seed_of: pure fn(Int, Int) -> Int
 
 // Returns the positions of each group's teams, and the groups. Every tile takes about as long, and
 // there are at least four for the cores to share.
-fn form_groups(teams: [Team]) -> (List<List<Int>>, List<Group>) {
+fn form_groups(teams: [Team]) -> (List<List<Int>>, List<Group>)? {
   minds = parallel.map(teams, team => Mind.of(team))
   var entrants = List<(Int, Int)>()
   for team, mind in minds {
@@ -85,7 +85,9 @@ fn form_groups(teams: [Team]) -> (List<List<Int>>, List<Group>) {
     rosters[min(turn, 2 * count - 1 - turn)].push(team)
   }
 
-  groups = parallel.map(rosters, roster => Group.of(roster.filter_map(team => minds[team])))
+  planned = parallel.map(rosters, roster => Group.of(roster.filter_map(team => minds[team])))
+  var groups = List<Group>()
+  for group in take planned { groups.push(try group) }
   (rosters, groups)
 }
 
@@ -100,17 +102,10 @@ pub fn League.score(self, home: Size, away: Size) -> Score? {
 pub fn League.checkpoints(self, home: Size, away: Size, seed: Int) -> List<Checkpoint> {
   host = @seats[home] else return []
   visitor = @seats[away] else return []
-  @tile_of(host, visitor).snapshots.map(snapshot => {
-    snapshot.checkpoint(
-      host.lane,
-      visitor.lane,
-      @layouts[host.group],
-      @layouts[visitor.group],
-      seed,
-    )
-  })
+  @tile_of(host, visitor).snapshots
+    .map(snapshot => { snapshot.checkpoint(host.lane, visitor.lane, seed) })
 }
 
 fn League.tile_of(self, host: Seat, visitor: Seat) -> read Played {
-  @tiles[host.group * @layouts.size + visitor.group]
+  @tiles[host.group * @group_count + visitor.group]
 }

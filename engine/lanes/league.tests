@@ -13,9 +13,9 @@ test "only small leagues and tangled teams are left to the plain code" {
 
 test "every team has one seat, and no group is too large" {
   count = each(5, 64, 65, 97)
-  (rosters, groups) = form_groups(List.filled(count, team_of("")))
+  (rosters, groups) = form_groups(List.filled(count, team_of(""))) else panic("they can be planned")
   expect rosters.flatten().sorted() == List.filled_by(count, team => team)
-  expect groups.map(group => Int(group.size)) == rosters.map(roster => Int(roster.size))
+  expect groups.map(group => Int(group.size())) == rosters.map(roster => Int(roster.size))
 }
 
 test "a league can have nothing but tangled teams" {

@@ -10,10 +10,9 @@ fn inputs_of(source: Str, member: Int) -> List<Int> {
     .map(node => Int(node.number) % cell_count)
 }
 
-test "a team keeps its calls, and the variables that it reads before it sets them" {
+test "a team keeps the variables that it reads before it sets them" {
   expect mind_of("a = x\nturn = a").kept.is_empty()
-  expect mind_of(chaser).kept.map(address => (address.member, address.cell))
-    == [(0, 41), (0, 64), (1, 41), (1, 64), (2, 41), (2, 64)]
+  expect mind_of(chaser).kept == [(0, 0), (1, 0), (2, 0)]
 }
 
 test "only the sensors that matter are inputs" {

@@ -4,13 +4,13 @@ import ../ball { Path }
 import ../game { Checkpoint, Score }
 import ../geometry { Vector }
 import ../pitch { Side, per_player, player_count, shirt_of, side_of }
-import ../program { Cell, first_variable, variable_count }
+import ../program { variable_count }
 import ../referee { Referee }
 import ../robot { Robot }
-import ./group { Layout, Squads }
 import ./rolling { has_room }
 import ./rows { Lane, lane_count }
 import ./shoving { place_in }
+import ./squad { Squad }
 import ./tables { Moves, Scene, Tables, ball_in, is_row_refereed, most_ticks, rulings }
 
 // The referee has ruled on `tick`, and the players haven't yet thought about it. The scenes and the
@@ -19,8 +19,8 @@ pub data Snapshot {
   tick: Size,
   scenes: List<Scene>,
   tables: List<Tables>,
-  home: Squads,
-  away: Squads,
+  home: List<Squad>,
+  away: List<Squad>,
 }
 
 pub spec fn Snapshot.is_valid(self) -> Bool {
@@ -96,14 +96,7 @@ pub fn Snapshot.score(self, home: Lane, away: Lane) -> Score {
 }
 
 // Returns the match between the teams in two seats.
-pub fn Snapshot.checkpoint(
-  self,
-  home: Lane,
-  away: Lane,
-  home_layout: Layout,
-  away_layout: Layout,
-  seed: Int,
-) -> Checkpoint {
+pub fn Snapshot.checkpoint(self, home: Lane, away: Lane, seed: Int) -> Checkpoint {
   proved require @is_valid()
 
   scene = @scenes[home]
@@ -111,9 +104,9 @@ pub fn Snapshot.checkpoint(
   robots = per_player(player => {
     member = shirt_of(player) - 1
     (body, k) = if side_of(player) == :home {
-      (@home.bodies[home][member], away)
+      (@home[home][member].body, away)
     } else {
-      (@away.bodies[away][member], home)
+      (@away[away][member].body, home)
     }
 
     Robot {
@@ -138,29 +131,31 @@ pub fn Snapshot.checkpoint(
     memories: [[0; variable_count]; player_count],
   }
 
-  recall(edit checkpoint, :home, @home, home_layout, seat: home, k: away)
-  recall(edit checkpoint, :away, @away, away_layout, seat: away, k: home)
+  recall(edit checkpoint, :home, @home[home], k: away)
+  recall(edit checkpoint, :away, @away[away], k: home)
   checkpoint
 }
 
 // Fills in one team's calls and variables.
-fn recall(
-  edit checkpoint: Checkpoint,
-  side: Side,
-  squads: Squads,
-  layout: Layout,
-  seat: Lane,
-  k: Lane,
-) {
-  for i, (owner, address) in layout {
-    if owner != seat { continue }
+fn recall(edit checkpoint: Checkpoint, side: Side, squad: Squad, k: Lane) {
+  for member, mate in squad {
+    player = side.player(member + 1)
+    checkpoint.calls[player] = u8.of(mate.call[k])
+    for i, variable in mate.variables { checkpoint.memories[player][variable] = mate.kept[i][k] }
+  }
+}
 
-    player = side.player(address.member + 1)
-    value = squads.kept[i][k]
-    if address.cell == Int(Cell.say) {
-      checkpoint.calls[player] = u8.of(value)
-    } else {
-      checkpoint.memories[player][address.cell - first_variable] = value
-    }
+// The other has to be of the same matches.
+pub fn Snapshot.copy_from(edit self, other: Snapshot) {
+  @tick = other.tick
+  @scenes.copy_from(other.scenes)
+  @tables.copy_from(other.tables)
+  copy_squads(edit @home, other.home)
+  copy_squads(edit @away, other.away)
+}
+
+fn copy_squads(edit to: [Squad], from: [Squad]) {
+  for seat, edit squad in to {
+    for member, edit mate in squad { mate.copy_from(from[seat][member]) }
   }
 }

@@ -3,9 +3,11 @@
 import ../ball { Ball, Path, goal_is_at_the_end, top_speed }
 import ../game { Score }
 import ../geometry { Vector, limited }
-import ../pitch { Player, Side, has_room_for_ball, per_player, player_count, scorer, team_size }
+import ../pitch {
+  Player, Side, has_room_for_ball, per_player, per_shirt, player_count, scorer, team_size,
+}
 import ../referee { Referee, Ruling, stuck_distance, stuck_ticks }
-import ../robot { Robot, discs_of, full_speed }
+import ../robot { Robot, discs_of, full_speed, is_on_table }
 import ./arithmetic { dot }
 import ./rolling {
   BallPlace, Paths, Speed, center_in, discs_between, has_room, is_too_fast, roll, scoring_line,
@@ -33,6 +35,7 @@ pub data Scene {
 
 // One lane of a Scene.
 pub spec data Table { robots: [Vector; player_count], ball: Vector, bumps: i16, ruling: Ruling }
+  where every robot in robots { is_on_table(robot) }
 
 pub spec fn Scene.table(self, k: Lane) -> Table {
   Table {
@@ -51,6 +54,19 @@ pub data Moves {
   strides: [Vectors<Stride>; team_size] =
     [Vectors { x: [0; lane_count], y: [0; lane_count] }; team_size],
   kicks: Vectors<Impulse> = Vectors { x: [0; lane_count], y: [0; lane_count] },
+}
+
+// One lane of a Moves.
+pub spec data Move { strides: [Vector; team_size], kicks: Vector }
+
+pub spec fn Moves.in_lane(self, k: Lane) -> Move {
+  Move {
+    strides: per_shirt(shirt => Vector {
+      x: @strides[shirt - 1].x[k],
+      y: @strides[shirt - 1].y[k],
+    }),
+    kicks: Vector { x: @kicks.x[k], y: @kicks.y[k] },
+  }
 }
 
 type InPlay = i16 where -scoring_line <= it <= scoring_line

@@ -28,18 +28,18 @@ pub type Tile {
 pub fn Tile.new(home: Group, away: Group, seed_of: fn(Lane, Lane) -> Int) -> Tile {
   claim result.now.tick == 0
 
-  var referees = List.filled_by(home.size, row => per_lane(k => Referee.new(seed_of(row, k))))
+  var referees = List.filled_by(home.size(), row => per_lane(k => Referee.new(seed_of(row, k))))
   var now = Snapshot {
     tick: 0,
     scenes: List.filled(lane_count, Scene {}),
-    tables: List.filled(home.size, Tables {}),
+    tables: List.filled(home.size(), Tables {}),
     home: home.squads(:home),
     away: away.squads(:away),
   }
 
-  for row in 0..home.size {
+  for row in 0..home.size() {
     invariant now.is_valid() and now.tick == 0
-    invariant every later in row..home.size { now.tables[later] == Tables {} }
+    invariant every later in row..home.size() { now.tables[later] == Tables {} }
 
     now.tables[row].kick_off_all(
       edit now.scenes[row],
@@ -72,11 +72,7 @@ pub fn Tile.play_in_parts(
     invariant every earlier in 0..part { snapshots[earlier].is_valid() }
 
     @play(home, away, until: ticks * (part + 1) / parts)
-    snapshot.tick = @now.tick
-    snapshot.scenes.copy_from(@now.scenes)
-    snapshot.tables.copy_from(@now.tables)
-    snapshot.home.copy_from(@now.home)
-    snapshot.away.copy_from(@now.away)
+    snapshot.copy_from(@now)
   }
 
   @play(home, away, until: ticks)

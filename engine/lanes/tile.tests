@@ -8,7 +8,7 @@ import ./mind { Mind }
 
 fn group_of(teams: [Team]) -> Group {
   minds = teams.filter_map(team => Mind.of(team))
-  Group.of(minds.map(mind => mind))
+  Group.of(minds.map(mind => mind)) else panic("every mind can be planned")
 }
 
 // Expects the plain code's scores, and its frames when a match is replayed from the snapshots.
@@ -21,8 +21,7 @@ fn compare(home: [Team], away: [Team], seed: Int, ticks: Size) {
   for h, home_team in home {
     for a, away_team in away {
       match_seed = seed ^ (32 * h + a)
-      checkpoints =
-        snapshots.map(at => at.checkpoint(h, a, groups.0.kept, groups.1.kept, match_seed))
+      checkpoints = snapshots.map(at => at.checkpoint(h, a, match_seed))
       var game = Match.new(home_team, away_team, match_seed, ticks)
       expect record_in_parts(game, checkpoints) == game.record()
       expect game.frame.score == tile.now.score(h, a)
