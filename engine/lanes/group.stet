@@ -4,6 +4,7 @@ import ../pitch { Side, team_size }
 import ./mind { Mind }
 import ./plan { Plan, slot_count, spare_slot }
 import ./planner
+import ./privacy { is_private }
 import ./rolling { has_room }
 import ./rows { Lanes, Row, lane_count }
 import ./squad { Squad }
@@ -49,7 +50,7 @@ fn batch_size(minds: [read Mind]) -> Size {
   size
 }
 
-// Returns false if the workspace is too small.
+// Returns false if the workspace is too small, or the plan isn't private.
 fn Group.add_batch(edit self, minds: [read Mind]) -> Bool {
   (plan, slots) = planner.plan(minds.map(mind => mind.formula)) else return false
   var wirings = List<Wiring>(), first = Int(spare_slot) + 1
@@ -59,6 +60,7 @@ fn Group.add_batch(edit self, minds: [read Mind]) -> Bool {
     wirings.push(wiring)
   }
 
+  if not is_private(plan, wirings) { return false }
   @batches.push(Batch { plan, first: @wirings.size, end: @wirings.size + wirings.size })
   @wirings.append(wirings)
   true

@@ -4,7 +4,7 @@ import ../geometry { Vector, cm }
 import ../machine { order_count }
 import ../pitch { Side, goal_line, has_room_for_ball, player_count, team_size }
 import ../program { Cell, cell_count, first_variable }
-import ../robot { Orders }
+import ../robot { Robot, kick_of }
 import ../senses { cell_of, goal_of, sight_of }
 import ./arithmetic { bearing }
 import ./bodies { Body, Part, orders_of }
@@ -506,7 +506,7 @@ inline fn Outlet.obey(
 
   prove every k: Lane { mate.kept.map(row => row[k]) == @decision_in(k, rows).memory }
   mate.call = per_lane(k => if rows[say][k] < 0 { Call(-1) } else { Call(rows[say][k] & 255) })
-  impulse = move(
+  move(
     edit mate.body,
     edit stride,
     rows[drive],
@@ -518,7 +518,6 @@ inline fn Outlet.obey(
     scene,
     reach,
   )
-  impulse
 }
 
 inline fn move(
@@ -554,6 +553,21 @@ inline fn move(
   fired = body.work_kicker(kick, allowed: ~stopped)
   proof both_have(fired, reach)
   impulse = body.impulse(kick, hits: fired & reach)
+  prove every k: Lane {
+    at = scene.robots[side.player(member + 1)]
+    Vector { x: impulse.x[k], y: impulse.y[k] } == kick_of(
+      (old body).robot(k, at),
+      has_lane(fired, k),
+      orders_of(drive[k], turn[k], look[k], kick[k]),
+      center_in(k, scene.ball),
+    )
+  }
+
+  prove every k: Lane {
+    Robot { ..(old body).robot(k, Spots {}), at: scene.table(k).robots[side.player(member + 1)] }
+      == (old body).robot(k, scene.robots[side.player(member + 1)])
+  }
+
   stride = body.drive(drive, turn, look)
   body.line_up(stopped, side.attack)
   impulse
