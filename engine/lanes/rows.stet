@@ -75,14 +75,46 @@ pub inline fn transpose<T: Plain>(
   load: fn(Lane) -> [T; lane_count],
   store: fn(Lane, [T; lane_count]),
 ) {
-  columns = riffled(riffled(riffled(riffled(riffled(per_lane(i => load(i)))))))
+  columns = transposed(per_lane(i => load(i)))
   for i in 0..lane_count { store(i, columns[i]) }
+}
+
+inline fn transposed<T: Plain>(
+  rows: [[T; lane_count]; lane_count],
+) -> [[T; lane_count]; lane_count] {
+  claim every i: Lane, k: Lane { identical(result[i][k], rows[k][i]) }
+
+  once = riffled(rows)
+  twice = riffled(once)
+  prove every i: Lane, k: Lane {
+    identical(twice[i][k], rows[k % 4 * 8 + i / 4][i % 4 * 8 + k / 4])
+  }
+
+  thrice = riffled(twice)
+  prove every i: Lane, k: Lane {
+    identical(thrice[i][k], rows[k % 8 * 4 + i / 8][i % 8 * 4 + k / 8])
+  }
+
+  almost = riffled(thrice)
+  prove every i: Lane, k: Lane {
+    identical(almost[i][k], rows[k % 16 * 2 + i / 16][i % 16 * 2 + k / 16])
+  }
+
+  riffled(almost)
 }
 
 // Cuts a square of numbers in half, and interleaves the halves as if they were cards.
 inline fn riffled<T: Plain>(rows: [[T; lane_count]; lane_count]) -> [[T; lane_count]; lane_count] {
+  claim every i: Lane, k: Lane {
+    identical(result[i][k], rows[k % 2 * 16 + i / 2][i % 2 * 16 + k / 2])
+  }
+
   var mixed = copy rows
   for i in 0..16 {
+    invariant every j: Lane, k: Lane {
+      j >= 2 * i or identical(mixed[j][k], rows[k % 2 * 16 + j / 2][j % 2 * 16 + k / 2])
+    }
+
     top = rows[i]
     bottom = rows[i + 16]
     mixed[2 * i] = per_lane(k => if k % 2 == 0 { top[k / 2] } else { bottom[k / 2] })

@@ -3,14 +3,15 @@
 import ../ball { Path }
 import ../game { Checkpoint, Score }
 import ../geometry { Vector }
-import ../pitch { Side, per_player, player_count, shirt_of, side_of }
+import ../pitch { Side, per_player, player_count, shirt_of, side_of, team_size }
 import ../program { variable_count }
 import ../referee { Referee }
 import ../robot { Robot }
+import ./group { Group }
 import ./rolling { has_room }
 import ./rows { Lane, lane_count }
 import ./shoving { place_in }
-import ./squad { Squad }
+import ./squad { Member, Squad }
 import ./tables { Moves, Scene, Tables, ball_in, is_row_refereed, most_ticks, rulings }
 
 // The referee has ruled on `tick`, and the players haven't yet thought about it. The scenes and the
@@ -25,6 +26,7 @@ pub data Snapshot {
 
 pub spec fn Snapshot.is_valid(self) -> Bool {
   @scenes.size == lane_count
+    and @home.size == @tables.size
     and @tables.size <= lane_count
     and (every scene in @scenes { has_room(scene.ball) })
     and every tables in @tables { tables.counts_fit(@tick) }
@@ -145,8 +147,31 @@ fn recall(edit checkpoint: Checkpoint, side: Side, squad: Squad, k: Lane) {
   }
 }
 
-// The other has to be of the same matches.
+// Says that a snapshot is of the matches between two groups.
+pub spec fn Snapshot.is_for(self, home: Group, away: Group) -> Bool {
+  @is_valid() and home.fits(@home) and away.fits(@away)
+}
+
+pub spec fn Snapshot.has_size(self, hosts: Int, visitors: Int) -> Bool {
+  @is_valid() and @home.size == hosts and @away.size == visitors
+}
+
+spec fn are_alike(a: [Squad], b: [Squad]) -> Bool {
+  a.size == b.size and every seat in 0..a.size {
+    every member: Member { a[seat][member].kept.size == b[seat][member].kept.size }
+  }
+}
+
 pub fn Snapshot.copy_from(edit self, other: Snapshot) {
+  proved require @is_valid(),
+    other.is_valid(),
+    are_alike(@home, other.home),
+    are_alike(@away, other.away)
+  claim @is_valid()
+    and @tick == other.tick
+    and @tables == other.tables
+    and @away.size == other.away.size
+
   @tick = other.tick
   @scenes.copy_from(other.scenes)
   @tables.copy_from(other.tables)
@@ -155,7 +180,15 @@ pub fn Snapshot.copy_from(edit self, other: Snapshot) {
 }
 
 fn copy_squads(edit to: [Squad], from: [Squad]) {
-  for seat, edit squad in to {
-    for member, edit mate in squad { mate.copy_from(from[seat][member]) }
+  proved require are_alike(to, from)
+
+  for seat in 0..to.size {
+    invariant are_alike(to, from)
+
+    for member in 0..team_size {
+      invariant are_alike(to, from)
+
+      to[seat][member].copy_from(from[seat][member])
+    }
   }
 }

@@ -142,6 +142,11 @@ pub fn Tables.step(
   claim has_room(scene.ball) and @counts_fit(tick + 1)
   claim is_row_refereed(old scene, old self, result, scene, self)
 
+  // The ball sets off with the teams' kicks, and nothing else, added to its velocity.
+  claim before play(_, velocity, _, _, _) {
+    is_kicked(velocity, old @velocity, home.kicks, away.kicks)
+  }
+
   // Every lane plays the tick, and it's then overwritten in those that have a kickoff instead.
   before = copy scene
   stopped = lanes_where(k => before.rulings[k] >= stuck)
@@ -241,14 +246,20 @@ simd fn Scene.drive(edit self, home: Moves, away: Moves) {
   @bumps = bumps
 }
 
-simd fn Tables.kick(edit self, home: Vectors<Impulse>, away: Vectors<Impulse>) {
-  claim every k: Lane {
-    Vector { x: @velocity.x[k], y: @velocity.y[k] } == limited(
-      (old @velocity).x[k] + home.x[k] + away.x[k],
-      (old @velocity).y[k] + home.y[k] + away.y[k],
-      top_speed,
-    )
+spec fn is_kicked(
+  velocity: Vectors<Speed>,
+  was: Vectors<Speed>,
+  home: Vectors<Impulse>,
+  away: Vectors<Impulse>,
+) -> Bool {
+  every k: Lane {
+    Vector { x: velocity.x[k], y: velocity.y[k] }
+      == limited(was.x[k] + home.x[k] + away.x[k], was.y[k] + home.y[k] + away.y[k], top_speed)
   }
+}
+
+simd fn Tables.kick(edit self, home: Vectors<Impulse>, away: Vectors<Impulse>) {
+  claim is_kicked(@velocity, old @velocity, home, away)
 
   x = per_lane(k => @velocity.x[k] + home.x[k] + away.x[k])
   y = per_lane(k => @velocity.y[k] + home.y[k] + away.y[k])

@@ -8,6 +8,7 @@ import ../referee { Referee }
 import ./group { Group }
 import ./plan { slot_count }
 import ./rows { Lane, Lanes, Row, lane_count, per_lane, transpose }
+import ./shoving { place_in }
 import ./snapshot { AllPaths, Snapshot }
 import ./tables { Moves, Scene, Tables, kickoff, most_ticks }
 
@@ -22,11 +23,15 @@ pub type Tile {
   rows: List<Row> = List.filled(slot_count, [0; lane_count]),
   masks: List<Lanes> = List.filled(slot_count, 0),
 }
-  claim @now.is_valid()
+  claim @now.is_valid() and @referees.size == @now.tables.size
+  claim @away_scenes.size == lane_count
+    and @moves.size == lane_count
+    and @replies.size == lane_count
+  claim @rows.size == slot_count and @masks.size == slot_count
 
 // Returns the matches at their first kickoffs. `seed_of` is given the home and away teams' seats.
 pub fn Tile.new(home: Group, away: Group, seed_of: fn(Lane, Lane) -> Int) -> Tile {
-  claim result.now.tick == 0
+  claim result.now.tick == 0 and result.now.is_for(home, away)
 
   var referees = List.filled_by(home.size(), row => per_lane(k => Referee.new(seed_of(row, k))))
   var now = Snapshot {
@@ -60,16 +65,24 @@ pub fn Tile.play_in_parts(
   ticks: Size,
   edit snapshots: [Snapshot],
 ) {
-  proved require @now.tick == 0, ticks <= most_ticks
-  claim every snapshot in snapshots { snapshot.is_valid() }
-  claim @now.tick == ticks
+  proved require @now.is_for(home, away), @now.tick == 0, ticks <= most_ticks
+  proved require snapshots.size < 100, every snapshot in snapshots { snapshot.is_for(home, away) }
+  claim every snapshot in snapshots {
+    snapshot.has_size(home.size(), away.size()) and snapshot.tick <= ticks
+  }
+
+  claim @now.is_for(home, away) and @now.tick == ticks
   claim never allocates
   claim never frees
 
   parts = snapshots.size + 1
   for part, edit snapshot in snapshots {
-    invariant @now.tick <= ticks
-    invariant every earlier in 0..part { snapshots[earlier].is_valid() }
+    invariant @now.tick <= ticks and @now.is_for(home, away)
+    invariant every earlier in 0..part {
+      snapshots[earlier].has_size(home.size(), away.size()) and snapshots[earlier].tick <= ticks
+    }
+
+    invariant every later in part..snapshots.size { snapshots[later] == (old snapshots)[later] }
 
     @play(home, away, until: ticks * (part + 1) / parts)
     snapshot.copy_from(@now)
@@ -78,13 +91,13 @@ pub fn Tile.play_in_parts(
   @play(home, away, until: ticks)
 }
 
-// The groups are the ones that the tile was made for.
 fn Tile.play(edit self, home: Group, away: Group, until: Size) {
-  proved require until <= most_ticks
-  claim @now.tick == max(until, old @now.tick)
+  proved require @now.is_for(home, away), until <= most_ticks
+  claim @now.is_for(home, away) and @now.tick == max(until, old @now.tick)
 
   while @now.tick < until {
     invariant @now.tick <= max(until, old @now.tick) and @now.tick >= old @now.tick
+    invariant @now.is_for(home, away)
     decreases until - @now.tick
 
     _ = @step(home, away)
@@ -93,8 +106,18 @@ fn Tile.play(edit self, home: Group, away: Group, until: Size) {
 
 // Plays one tick of every match.
 fn Tile.step(edit self, home: Group, away: Group) -> AllPaths {
-  proved require @now.tick < most_ticks
-  claim @now.tick == old @now.tick + 1
+  proved require @now.is_for(home, away), @now.tick < most_ticks
+  claim @now.is_for(home, away) and @now.tick == old @now.tick + 1
+
+  // Both teams go by their own match's table, and it's there that their moves are made.
+  claim every h in 0..home.size() {
+    every a in 0..away.size() {
+      table = (old @now).scenes[h].table(a)
+      home.plays(h, :home, table, a, (old @now).home[h], @now.home[h], @moves[h].in_lane(a))
+        and away.plays(a, :away, table, h, (old @now).away[a], @now.away[a], @replies[h].in_lane(a))
+    }
+  }
+
   claim @now.is_refereed_since(old @now, result)
 
   transpose_scenes(@now.scenes, edit @away_scenes)
@@ -107,7 +130,15 @@ fn Tile.step(edit self, home: Group, away: Group) -> AllPaths {
 simd fn transpose_scenes(from: [Scene], edit to: [Scene]) {
   require from.size == lane_count, to.size == lane_count
 
+  claim every i: Lane, k: Lane { to[i].table(k) == from[k].table(i) }
+
   for p in 0..player_count {
+    invariant every done in 0..p {
+      every i: Lane, k: Lane {
+        place_in(k, to[i].robots[done]) == place_in(i, from[k].robots[done])
+      }
+    }
+
     transpose(i => from[i].robots[p].x, (i, row) => { to[i].robots[p].x = row })
     transpose(i => from[i].robots[p].y, (i, row) => { to[i].robots[p].y = row })
   }
@@ -120,6 +151,8 @@ simd fn transpose_scenes(from: [Scene], edit to: [Scene]) {
 
 simd fn transpose_moves(from: [Moves], edit to: [Moves]) {
   require from.size == lane_count, to.size == lane_count
+
+  claim every i: Lane, k: Lane { to[i].in_lane(k) == from[k].in_lane(i) }
 
   for p in 0..team_size {
     transpose(i => from[i].strides[p].x, (i, row) => { to[i].strides[p].x = row })
