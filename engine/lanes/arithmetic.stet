@@ -129,13 +129,13 @@ inline fn slope(rise: u16, run: u16) -> u16 {
   proved require rise <= run, 0 < run <= 32768
   claim result == (rise * 256 + run / 2) / run
 
-  // The guess is right or one too large, and the remainder's low bits say which.
-  guess = u16((F32(i32(rise) * 256 + i32(run >> 1)) / F32(i32(run)) + 0.5).to_int_clamped(0, 257))
+  // The guess is right or one too small, and the remainder's low bits say which.
+  guess = u16((F32(i32(rise) * 256) / F32(i32(run))).to_int_clamped(0, 256))
   spec left = rise * 256 + run / 2 - guess * run
-  prove -run <= left < run
-  remainder = i16.wrap(rise *% 256 +% (run >> 1) -% guess *% run)
+  prove 0 <= left < 2 * run
+  remainder = rise *% 256 +% (run >> 1) -% guess *% run
   prove remainder == left
-  if remainder < 0 { guess -% 1 } else { guess }
+  if remainder >= run { guess +% 1 } else { guess }
 }
 
 // Returns `Vector { x, y }.angle()`.

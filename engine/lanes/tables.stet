@@ -280,16 +280,28 @@ simd fn Tables.kick(edit self, home: Vectors<Impulse>, away: Vectors<Impulse>) {
     if too_fast == 0 { not has_lane(too_fast, k) }
   }
 
-  if too_fast == 0 { return }
+  if too_fast != 0 { limit_speeds(edit @velocity, too_fast, x, y) }
+}
+
+// Sets the velocity in the lanes where (x, y) is too fast.
+fn limit_speeds(edit velocity: Vectors<Speed>, too_fast: Lanes, x: Row, y: Row) {
+  proved require every k: Lane {
+    has_lane(too_fast, k)
+      or Vector { x: velocity.x[k], y: velocity.y[k] } == limited(x[k], y[k], top_speed)
+  }
+
+  claim every k: Lane {
+    Vector { x: velocity.x[k], y: velocity.y[k] } == limited(x[k], y[k], top_speed)
+  }
 
   for k in 0..lane_count {
     invariant every j: Lane {
       j >= k and has_lane(too_fast, j)
-        or Vector { x: @velocity.x[j], y: @velocity.y[j] } == limited(x[j], y[j], top_speed)
+        or Vector { x: velocity.x[j], y: velocity.y[j] } == limited(x[j], y[j], top_speed)
     }
 
     if has_lane(too_fast, k) {
-      set_velocity(edit @velocity, k, limited(x[k], y[k], top_speed))
+      set_velocity(edit velocity, k, limited(x[k], y[k], top_speed))
     }
   }
 }
