@@ -1,10 +1,12 @@
 // Keeps track of which lanes take which way through a program, so that their values can be put
 // together again where the ways meet.
 
+must only panic explicitly
+
 import ./graph { Comparison, Graph, Value }
 
 // A set of lanes, given by its position in a `Conditions`.
-pub type Condition = Int
+pub type Condition = Size
 
 pub const always: Condition = 0
 
@@ -12,6 +14,11 @@ pub const always: Condition = 0
 pub data Test { comparison: Comparison, outcome: Bool }
 
 pub fn Test.choose(self, edit graph: Graph, if_so: Value, if_not: Value) -> Value {
+  proved require @comparison.is_below(graph.nodes.size),
+    if_so < graph.nodes.size,
+    if_not < graph.nodes.size
+  claim graph.gives(result, old graph)
+
   if @outcome {
     graph.choose(@comparison, if_so, if_not)
   } else {
@@ -24,16 +31,31 @@ data Subset { parent: Condition, test: Test, is_fork: Bool }
 
 // A tree, in which a parent comes before its children. Nothing looks at the root's test.
 pub type Conditions { subsets: List<Subset> }
+  claim @subsets.size > 0 and every i in 0..@subsets.size { @subsets[i].parent < max(i, 1) }
+
+pub spec fn Conditions.size(self) -> Int { @subsets.size }
+
+// Says that every test is of nodes in a graph of this size.
+pub spec fn Conditions.are_below(self, size: Int) -> Bool {
+  every subset in @subsets { subset.test.comparison.is_below(size) }
+}
 
 pub fn Conditions.new() -> Conditions {
+  claim result.are_below(1) and result.size() == 1
+
   test = Test { comparison: Comparison { is_less: false, a: 0, b: 0 }, outcome: true }
   Conditions { subsets: [Subset { parent: always, test, is_fork: false }] }
 }
 
 // Returns a comparison's outcome, if it has been made on the way to `condition`.
 pub fn Conditions.outcome(self, condition: Condition, comparison: Comparison) -> Bool? {
+  proved require condition < @size()
+
   var at = condition
   while at != always {
+    invariant at < @size()
+    decreases at
+
     if @subsets[at].test.comparison == comparison { return @subsets[at].test.outcome }
     at = @subsets[at].parent
   }
@@ -47,10 +69,14 @@ pub fn Conditions.fork(
   parent: Condition,
   comparison: Comparison,
 ) -> (Condition, Condition) {
-  for outcome in [true, false] {
-    @subsets.push(Subset { parent, test: Test { comparison, outcome }, is_fork: true })
+  proved require parent < @size()
+  claim result.0 < @size() and result.1 < @size() and @size() >= (old self).size()
+  claim every size: Size {
+    if (old self).are_below(size) and comparison.is_below(size) { @are_below(size) }
   }
 
+  @subsets.push(Subset { parent, test: Test { comparison, outcome: true }, is_fork: true })
+  @subsets.push(Subset { parent, test: Test { comparison, outcome: false }, is_fork: true })
   (@subsets.size - 2, @subsets.size - 1)
 }
 
@@ -62,8 +88,17 @@ pub fn Conditions.join(
   a: Condition,
   b: Condition,
 ) -> (Condition, Test) {
+  proved require a < @size(), b < @size(), @are_below(graph.nodes.size)
+  claim @are_below(graph.nodes.size)
+    and @size() >= (old self).size()
+    and graph.nodes.size >= (old graph).nodes.size
+  claim result.0 < @size() and result.1.comparison.is_below(graph.nodes.size)
+
   var top_a = a, top_b = b
   while @subsets[top_a].parent != @subsets[top_b].parent {
+    invariant top_a < @size() and top_b < @size()
+    decreases top_a + top_b
+
     if @subsets[top_a].parent > @subsets[top_b].parent {
       top_a = @subsets[top_a].parent
     } else {
@@ -92,9 +127,15 @@ pub fn Conditions.join(
 
 // Returns a value that's 1 in a condition's lanes, and 0 in the other lanes of an ancestor.
 fn Conditions.indicator(self, edit graph: Graph, condition: Condition, within: Condition) -> Value {
+  proved require condition < @size(), @are_below(graph.nodes.size)
+  claim graph.gives(result, old graph)
+
   zero = graph.number(0)
   var value = graph.number(1), at = condition
-  while at != within {
+  while at > within {
+    invariant at < @size() and zero < graph.nodes.size and graph.gives(value, old graph)
+    decreases at
+
     value = @subsets[at].test.choose(edit graph, value, zero)
     at = @subsets[at].parent
   }
@@ -103,6 +144,9 @@ fn Conditions.indicator(self, edit graph: Graph, condition: Condition, within: C
 }
 
 pub fn is_set(edit graph: Graph, indicator: Value) -> Test {
+  proved require indicator < graph.nodes.size
+  claim result.comparison.is_below(graph.nodes.size) and graph.nodes.size >= (old graph).nodes.size
+
   comparison = Comparison { is_less: false, a: indicator, b: graph.number(0) }
   Test { comparison, outcome: false }
 }

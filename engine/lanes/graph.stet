@@ -1,6 +1,8 @@
 // A formula with no jumps, which can be worked out in every lane at once. It's simplified as it's
 // built, and a part that's asked for twice is only kept once.
 
+must only panic explicitly
+
 import ./arithmetic
 
 pub table Op | arity: Int {
@@ -53,19 +55,47 @@ pub data Node { op: Op, number: i16 = 0, operands: [Value; 4] = [0; 4] }
 
 pub fn Node.used(self) -> [Value] { @operands[..@op.arity] }
 
+// Says that each node's operands come before it.
+pub spec fn are_in_order(nodes: [Node]) -> Bool {
+  every i in 0..nodes.size {
+    every j in 0..nodes[i].op.arity { nodes[i].operands[j] < i }
+  }
+}
+
 // Says that `a` equals `b`, or that it's less.
 pub data Comparison { is_less: Bool, a: Value, b: Value }
 
+pub spec fn Comparison.is_below(self, size: Int) -> Bool { @a < size and @b < size }
+
 pub type Graph { pub readonly nodes: List<Node> = [], positions: Map<Node, Value> = Map() }
+  claim are_in_order(@nodes)
+  claim @positions.size == @nodes.size
+    and every _, position in @positions { position < @nodes.size }
+
+// Says that a graph has lost no nodes, and has this one.
+pub spec fn Graph.gives(self, value: Value, before: Graph) -> Bool {
+  value < @nodes.size and before.nodes.size <= @nodes.size
+}
 
 pub fn Graph.new() -> Graph { Graph {} }
 
-pub fn Graph.input(edit self, which: i16) -> Value { @find(Node { op: :input, number: which }) }
+pub fn Graph.input(edit self, which: i16) -> Value {
+  claim @gives(result, old self)
 
-pub fn Graph.number(edit self, number: i16) -> Value { @find(Node { op: :number, number }) }
+  @find(Node { op: :input, number: which })
+}
+
+pub fn Graph.number(edit self, number: i16) -> Value {
+  claim @gives(result, old self)
+
+  @find(Node { op: :number, number })
+}
 
 // Returns the value of an operation that has two operands.
 pub fn Graph.work_out(edit self, op: Op, a: Value, b: Value) -> Value {
+  proved require a < @nodes.size, b < @nodes.size
+  claim @gives(result, old self)
+
   match (op, @constant(a), @constant(b)) {
     (_, some(left), some(right)) => @number(apply(op, left, right))
     (:add, some(left), _) => @offset(b, left)
@@ -77,6 +107,9 @@ pub fn Graph.work_out(edit self, op: Op, a: Value, b: Value) -> Value {
 
 // Adds a number to a value. A run of these becomes one addition, so a loop that counts is free.
 pub fn Graph.offset(edit self, value: Value, by: i16) -> Value {
+  proved require value < @nodes.size
+  claim @gives(result, old self)
+
   if @constant(value) is some(number) { return @number(number +% by) }
 
   var base = value, total = by
@@ -91,6 +124,9 @@ pub fn Graph.offset(edit self, value: Value, by: i16) -> Value {
 }
 
 pub fn Graph.choose(edit self, test: Comparison, if_so: Value, if_not: Value) -> Value {
+  proved require test.is_below(@nodes.size), if_so < @nodes.size, if_not < @nodes.size
+  claim @gives(result, old self)
+
   if if_so == if_not { return if_so }
   if @outcome(test) is some(holds) {
     return if holds { if_so } else { if_not }
@@ -101,6 +137,8 @@ pub fn Graph.choose(edit self, test: Comparison, if_so: Value, if_not: Value) ->
   // A choice inside one with the same test has been made already.
   var operands = [test.a, test.b, if_so, if_not]
   for arm in 2..4 {
+    invariant every operand in operands { operand < @nodes.size }
+
     inner = @nodes[operands[arm]]
     if inner.op == op and inner.operands[..2] == operands[..2] {
       operands[arm] = inner.operands[arm]
@@ -112,6 +150,8 @@ pub fn Graph.choose(edit self, test: Comparison, if_so: Value, if_not: Value) ->
 
 // Returns a comparison's outcome, if that's the same whatever the inputs are.
 pub fn Graph.outcome(self, test: Comparison) -> Bool? {
+  proved require test.is_below(@nodes.size)
+
   if test.a == test.b { return not test.is_less }
 
   a = try @constant(test.a)
@@ -120,10 +160,15 @@ pub fn Graph.outcome(self, test: Comparison) -> Bool? {
 }
 
 fn Graph.constant(self, value: Value) -> i16? {
+  proved require value < @nodes.size
+
   if @nodes[value].op == :number { @nodes[value].number } else { none }
 }
 
 fn Graph.find(edit self, node: Node) -> Value {
+  proved require every j in 0..node.op.arity { node.operands[j] < @nodes.size }
+  claim @gives(result, old self)
+
   position = copy @positions.get_or_insert(node, u32(@nodes.size))
   if position == @nodes.size { @nodes.push(node) }
   position
@@ -131,24 +176,70 @@ fn Graph.find(edit self, node: Node) -> Value {
 
 // Returns just the nodes that `results` depend on, and changes `results` to their new positions.
 pub fn Graph.pruned(self, edit results: [Value]) -> List<Node> {
-  var is_needed = List.filled(@nodes.size, false)
-  for value in results { is_needed[value] = true }
-  for i, node in reverse @nodes {
-    if is_needed[i] {
-      for operand in node.used() { is_needed[operand] = true }
-    }
-  }
+  proved require every value in results { value < @nodes.size }
+  claim are_in_order(result) and every value in results { value < result.size }
 
+  is_needed = @needed_for(results)
   var kept = List<Node>(), moved_to = List.filled(@nodes.size, u32(0))
   for i, node in @nodes {
+    invariant kept.size <= i and are_in_order(kept)
+    invariant every j in 0..i { not is_needed[j] or moved_to[j] < kept.size }
+
     if not is_needed[i] { continue }
 
     var moved = copy node
-    for j, operand in node.used() { moved.operands[j] = moved_to[operand] }
+    for j in 0..node.op.arity {
+      invariant every done in 0..j { moved.operands[done] < kept.size }
+
+      moved.operands[j] = moved_to[node.operands[j]]
+    }
+
     moved_to[i] = u32(kept.size)
     kept.push(moved)
   }
 
-  for edit value in results { value = moved_to[value] }
+  for i, edit value in results {
+    invariant every j in 0..results.size {
+      if j < i { results[j] < kept.size } else { results[j] == (old results)[j] }
+    }
+
+    value = moved_to[value]
+  }
+
   kept
+}
+
+fn Graph.needed_for(self, results: [Value]) -> List<Bool> {
+  proved require every value in results { value < @nodes.size }
+  claim result.size == @nodes.size and every value in results { result[value] }
+  claim @has_operands(result, 0)
+
+  var is_needed = List.filled(@nodes.size, false)
+  for i, value in results {
+    invariant every j in 0..i { is_needed[results[j]] }
+
+    is_needed[value] = true
+  }
+
+  for i in reverse 0..@nodes.size {
+    invariant @has_operands(is_needed, i) and every value in results { is_needed[value] }
+
+    if not is_needed[i] { continue }
+    node = @nodes[i]
+    for j in 0..node.op.arity {
+      invariant @has_operands(is_needed, i + 1) and every value in results { is_needed[value] }
+      invariant every done in 0..j { is_needed[node.operands[done]] }
+
+      is_needed[node.operands[j]] = true
+    }
+  }
+
+  is_needed
+}
+
+// Says that a set of nodes has the operands of those in it, from `first` on.
+spec fn Graph.has_operands(self, set: [Bool], first: Int) -> Bool {
+  set.size == @nodes.size and every i in max(first, 0)..@nodes.size {
+    not set[i] or every j in 0..@nodes[i].op.arity { set[@nodes[i].operands[j]] }
+  }
 }

@@ -7,7 +7,7 @@ import ./graph { Graph, Value }
 import ./planner { fits }
 import ./squad { Member, Variable }
 import ./tasks { Formula }
-import ./tracer { follow }
+import ./tracer { are_below, follow }
 
 // An input node holds this number for one cell of one player's machine.
 fn address(member: Member, cell: Int) -> i16 {
@@ -26,10 +26,15 @@ pub fn Mind.of(team: Team) -> Mind? {
   var graph = Graph.new(), orders = List<Value>(), values = List<Value>()
   var kept = List<(Member, Variable)>()
   for member, program in team.programs {
+    invariant values.size == kept.size and orders.size == member * order_count
+    invariant are_in(orders, graph) and are_in(values, graph)
+
     cells = first_cells(edit graph, team, member)
     end = try follow(program, edit graph, cells)
     orders.extend(end.cells[Int(Cell.drive)..Int(Cell.drive) + order_count])
     for variable in 0..variable_count {
+      invariant values.size == kept.size and are_in(values, graph)
+
       if ((end.remembered >> variable) & 1) == 0 { continue }
 
       kept.push((member, variable))
@@ -44,8 +49,14 @@ pub fn Mind.of(team: Team) -> Mind? {
   Mind { formula, kept }
 }
 
+spec fn are_in(values: [Value], graph: Graph) -> Bool {
+  every value in values { value < graph.nodes.size }
+}
+
 // Returns what a player's cells hold as its program starts.
 fn first_cells(edit graph: Graph, team: Team, member: Member) -> [Value; cell_count] {
+  claim are_below(result, graph.nodes.size) and graph.nodes.size >= (old graph).nodes.size
+
   zero = graph.number(0)
   var cells = [zero; cell_count]
   for cell in Int(Cell.x)..Int(Cell.heard1) { cells[cell] = graph.input(address(member, cell)) }
@@ -59,6 +70,8 @@ fn first_cells(edit graph: Graph, team: Team, member: Member) -> [Value; cell_co
   own_sighting = Int(Cell.mate1_seen) + 3 * member
   cells[own_sighting..own_sighting + 3].fill(zero)
   for speaker, program in team.programs {
+    invariant are_below(cells, graph.nodes.size) and graph.gives(zero, old graph)
+
     cells[Int(Cell.heard1) + speaker] = if speaker != member and speaks(program) {
       graph.input(address(speaker, Int(Cell.say)))
     } else {
