@@ -1,5 +1,7 @@
 // Up to 32 teams. Each plays a match in every lane, so all of a row's lanes run the same programs.
 
+must only panic explicitly
+
 import ../pitch { Side, has_room_for_ball, team_size }
 import ./mind { Mind }
 import ./plan { Plan, lane_of, slot_count, spare_slot }
@@ -41,6 +43,7 @@ pub fn Group.size(self) -> Size { @wirings.size }
 pub fn Group.of(minds: [read Mind]) -> Group? {
   require minds.size <= lane_count
 
+  claim terminates
   claim if result is some(group) { group.size() == minds.size }
 
   var group = Group {}

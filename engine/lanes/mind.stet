@@ -1,7 +1,10 @@
 // A team's three programs and its radio, as one formula.
 
+must only panic explicitly
+
 import ../game { Team }
 import ../machine { order_count, silence }
+import ../pitch { team_size }
 import ../program { Cell, Program, cell_count, first_variable, variable_count }
 import ./graph { Graph, Value }
 import ./planner { fits }
@@ -19,10 +22,19 @@ fn address(member: Member, cell: Int) -> i16 {
 // The formula's inputs are sensors, and the calls and the kept variables from the tick before. Its
 // results are each player's orders, and then the kept variables. Those are just the ones that a
 // program may read before it has set them.
-pub data Mind { formula: Formula, kept: List<(Member, Variable)> }
+pub type Mind { pub readonly formula: Formula, pub readonly kept: List<(Member, Variable)> }
+  claim @formula.is_sound() and @formula.results.size == team_size * order_count + @kept.size
+
+pub fn Mind.new(take formula: Formula, take kept: List<(Member, Variable)>) -> Mind {
+  proved require formula.is_sound(), formula.results.size == team_size * order_count + kept.size
+
+  Mind { formula, kept }
+}
 
 // Returns none for a team that's better left to the plain machine.
 pub fn Mind.of(team: Team) -> Mind? {
+  claim terminates
+
   var graph = Graph.new(), orders = List<Value>(), values = List<Value>()
   var kept = List<(Member, Variable)>()
   for member, program in team.programs {
@@ -46,7 +58,7 @@ pub fn Mind.of(team: Team) -> Mind? {
   formula = Formula { nodes: graph.pruned(edit results), results }
   if not fits(formula) { return none }
 
-  Mind { formula, kept }
+  Mind.new(formula, kept)
 }
 
 spec fn are_in(values: [Value], graph: Graph) -> Bool {

@@ -1,5 +1,7 @@
 // A list of steps that work out some formulas in every lane, and what they do to each lane.
 
+must only panic explicitly
+
 import ./graph { apply }
 import ./rows { Lane, Lanes, Row, has_lane, lane_count, lanes_where, per_lane }
 import ./tasks { Kind }
@@ -17,11 +19,13 @@ pub data Step { target: Slot, operands: [Slot; 3], number: i16 }
 pub data Run { kind: Kind, start: Size, end: Size }
 
 pub type Plan { pub readonly steps: List<Step> = [], pub readonly runs: List<Run> = [] }
-  claim every run in @runs { run.start <= run.end <= @steps.size }
+  claim every run in @runs { run.kind.is_step() and run.start <= run.end <= @steps.size }
 
 pub fn Plan.new() -> Plan { Plan {} }
 
 pub fn Plan.add(edit self, kind: Kind, step: Step) {
+  proved require kind.is_step()
+
   start = @steps.size
   @steps.push(step)
   if @runs.last()?.kind != kind { @runs.push(Run { kind, start, end: start }) }
@@ -108,6 +112,7 @@ pub simd fn Plan.carry_out(self, edit rows: [Row], edit masks: [Lanes]) {
 
 inline fn carry_out_run(kind: Kind, steps: [Step], edit rows: [Row], edit masks: [Lanes]) {
   require rows.size == slot_count, masks.size == slot_count
+  proved require kind.is_step()
   claim every k: Lane {
     lane_of(k, rows, masks) == lane_of(k, old rows, old masks).after_steps(kind, steps, steps.size)
   }
@@ -144,7 +149,7 @@ inline fn carry_out_run(kind: Kind, steps: [Step], edit rows: [Row], edit masks:
     :pair(:sin) => carry_out_all(:pair(:sin), steps, edit rows, edit masks)
     :number => carry_out_all(:number, steps, edit rows, edit masks)
     :all_or_none => carry_out_all(:all_or_none, steps, edit rows, edit masks)
-    else => panic("no other kind of task becomes a step")
+    else => never
   }
 }
 

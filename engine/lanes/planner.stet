@@ -1,85 +1,203 @@
 // Puts several formulas' tasks in an order that has long runs of the same kind, so that choosing
 // the code costs little and the steps of a run overlap, and gives each task a slot.
 
+must only panic explicitly
+
+import ./graph { Op }
 import ./plan { Plan, Slot, Step, slot_count, spare_slot }
-import ./tasks { Formula, Kind, Task, Tasks }
+import ./tasks { Formula, Kind, Task, Tasks, are_sound }
 
 // Returns a plan, and the slots of each formula's inputs and results, by node. Returns none if the
 // workspace is too small.
 pub fn plan(formulas: [read Formula]) -> (Plan, List<List<Slot>>)? {
-  var tasks = Tasks.new(), positions = List<List<u32?>>(), results = List<u32>()
-  for i, formula in formulas {
-    positions.push(tasks.add(formula))
-    for result in formula.results {
-      results.push(positions[i][result] else panic("a result has a row"))
-    }
+  proved require every formula in formulas { formula.is_sound() }
+  claim terminates
+  claim if result is some((_, slots)) {
+    slots.size == formulas.size
+      and every i in 0..slots.size { slots[i].size == formulas[i].nodes.size }
   }
 
-  (planned, slots) = try assign_slots(tasks.list, in_runs(tasks.list), results)
-  (planned, positions.map(nodes => nodes.map(task => task.map(i => slots[i]) else spare_slot)))
+  var tasks = Tasks.new(), positions = List<List<Size?>>(), results = List<Size>()
+  for i, formula in formulas {
+    invariant positions.size == i and are_below(results, tasks.list.size)
+    invariant every done in 0..i {
+      positions[done].size == formulas[done].nodes.size
+        and are_rows(positions[done], tasks.list.size)
+    }
+
+    rows = tasks.add(formula)
+    for node in formula.results {
+      invariant are_below(results, tasks.list.size)
+
+      results.push(rows[node] else never)
+    }
+
+    positions.push(rows)
+  }
+
+  (planned, slots) = try assign_slots(tasks.list, try in_runs(tasks.list), results)
+  (planned, positions.map(rows => rows.map(row => row.map(i => slots[i]) else spare_slot)))
+}
+
+spec fn are_below(positions: [Size], size: Int) -> Bool {
+  every position in positions { position < size }
+}
+
+spec fn are_rows(rows: [Size?], size: Int) -> Bool {
+  every row in rows {
+    if row is some(position) { position < size }
+  }
 }
 
 // Says whether the workspace is large enough for a formula by itself.
 pub fn fits(formula: Formula) -> Bool {
+  proved require formula.is_sound()
+
   var tasks = Tasks.new()
   _ = tasks.add(formula)
   tasks.list.size < slot_count or plan([formula]) is not none
 }
 
 // The tasks of one kind that are ready, and the longest chain that's waiting for any of them.
-data Queue { ready: List<u32> = [], urgency: Int = 0 }
+data Queue { ready: List<Size> = [], urgency: Int = 0 }
+
+const op_count = Op.all.size
+const queue_count = 7 + 4 * op_count
+
+// The kinds that have no operands come first, in the order to do them.
+fn queue_of(kind: Kind) -> Int {
+  claim 0 <= result < queue_count
+
+  match kind {
+    :input => 0
+    :number => 1
+    :all_or_none => 2
+    :choice => 3
+    :number_inside => 4
+    :number_outside => 5
+    :mask_choice => 6
+    :compare_number(op) => 7 + Int(op)
+    :compare(op) => 7 + op_count + Int(op)
+    :with_number(op) => 7 + 2 * op_count + Int(op)
+    :pair(op) => 7 + 3 * op_count + Int(op)
+  }
+}
+
+// Each task's users are a chain through `next`, in which a use is 3 * user + operand. A task's
+// height is the longest chain of tasks that waits for it.
+type Uses { first: List<Int?>, next: List<Int?>, heights: List<Int> }
+  claim @heights.size == @first.size and @next.size == 3 * @first.size
+  claim every link in @first {
+    if link is some(use) { 0 <= use < @next.size }
+  }
+  claim every i in 0..@next.size {
+    if @next[i] is some(use) { i < use < @next.size }
+  }
+
+fn Uses.of(tasks: [Task]) -> Uses {
+  proved require are_sound(tasks)
+  claim result.first.size == tasks.size
+
+  var heights = List.filled(tasks.size, 1), first = List<Int?>.filled(tasks.size, none)
+  var next = List<Int?>.filled(3 * tasks.size, none)
+  for use in reverse 0..next.size {
+    invariant every link in first {
+      if link is some(later) { use <= later < next.size }
+    }
+
+    invariant every i in 0..next.size {
+      if next[i] is some(later) { i < later < next.size }
+    }
+
+    invariant every height in heights { height <= 1 + next.size - use }
+
+    user = use / 3
+    if use % 3 >= tasks[user].kind.arity() { continue }
+
+    operand = tasks[user].operands[use % 3]
+    heights[operand] = max(heights[operand], heights[user] + 1)
+    next[use] = replace(edit first[operand], use)
+  }
+
+  Uses { first, next, heights }
+}
+
+spec fn hold_tasks(queues: [Queue], count: Int) -> Bool {
+  queues.size == queue_count and every queue in queues { are_below(queue.ready, count) }
+}
 
 // Returns the positions of the tasks in the order to do them. Each run is of the most urgent kind.
-fn in_runs(tasks: [Task]) -> List<u32> {
-  // Each task's users are a chain through `next_use`, in which a use is 3 * user + operand.
-  var heights = List.filled(tasks.size, u32(1)), first_use = List<u32?>.filled(tasks.size, none)
-  var next_use = List<u32?>.filled(3 * tasks.size, none)
-  for i, task in reverse tasks {
-    for j, operand in task.used() {
-      heights[operand] = max(heights[operand], heights[i] + 1)
-      next_use[3 * i + j] = replace(edit first_use[operand], u32(3 * i + j))
+fn in_runs(tasks: [Task]) -> List<Size>? {
+  proved require are_sound(tasks)
+  claim if result is some(order) { are_below(order, tasks.size) }
+
+  // The inputs come first, since they're in their slots before the first step.
+  var queues = List.filled(queue_count, Queue {})
+  for i, task in tasks {
+    invariant hold_tasks(queues, tasks.size)
+
+    if task.kind.arity() == 0 {
+      enqueue(edit queues, tasks, i, Int.max_value() - queue_of(task.kind))
     }
   }
 
-  // The inputs come first, since they're in their slots before the first step.
-  var kinds = Map<Kind, u8>.of_pairs([(:input, 0), (:number, 1), (:all_or_none, 2)])
-  queue_of = tasks.map(task => copy kinds.get_or_insert(task.kind, u8(kinds.size)))
-  var queues = List.filled(kinds.size, Queue {})
-  for i, task in tasks {
-    if task.used().is_empty() { queues[queue_of[i]].ready.push(u32(i)) }
-  }
-
-  queues[0].urgency = Int.max_value()
-  queues[1].urgency = Int.max_value() - 1
-  queues[2].urgency = Int.max_value() - 2
-
-  var missing = tasks.map(task => u8(task.used().size)), order = List<u32>()
+  uses = Uses.of(tasks)
+  var missing = tasks.map(task => task.kind.arity()), order = List<Size>()
   while order.size < tasks.size {
-    next = queues.find_max_by(queue => queue.urgency) else panic("there are queues")
-    for i in replace(edit queues[next], Queue {}).ready {
-      order.push(i)
-      var use = first_use[i]
-      while use is some(position) {
-        user = position / 3
-        use = next_use[position]
-        missing[user] -= 1
-        if missing[user] > 0 { continue }
+    invariant hold_tasks(queues, tasks.size) and are_below(order, tasks.size)
+    decreases tasks.size - order.size
 
-        edit queue = queues[queue_of[user]]
-        queue.ready.push(user)
-        queue.urgency = max(queue.urgency, heights[user])
-      }
+    next = queues.find_max_by(queue => queue.urgency) else never
+    ready = replace(edit queues[next], Queue {}).ready
+
+    // Some task is always ready, but that's only tested. Without one, there's no plan.
+    if ready.is_empty() { return none }
+    order.extend(ready)
+    for task in ready {
+      invariant hold_tasks(queues, tasks.size)
+
+      release_users(task, tasks, uses, edit missing, edit queues)
     }
   }
 
   order
 }
 
-fn assign_slots(tasks: [Task], order: [u32], results: [u32]) -> (Plan, List<Slot>)? {
-  var uses = List.filled(tasks.size, u32(0))
-  for result in results { uses[result] += 1 }
+fn enqueue(edit queues: [Queue], tasks: [Task], task: Size, urgency: Int) {
+  proved require hold_tasks(queues, tasks.size), task < tasks.size
+  claim hold_tasks(queues, tasks.size)
+
+  edit queue = queues[queue_of(tasks[task].kind)]
+  queue.ready.push(task)
+  queue.urgency = max(queue.urgency, urgency)
+}
+
+// Queues the tasks that were only waiting for this one. `missing` counts what each is waiting for.
+fn release_users(task: Size, tasks: [Task], uses: Uses, edit missing: [Int], edit queues: [Queue]) {
+  proved require hold_tasks(queues, tasks.size), task < tasks.size
+  proved require uses.first.size == tasks.size, missing.size == tasks.size
+  claim hold_tasks(queues, tasks.size)
+
+  var link = uses.first[task]
+  while link is some(use) {
+    invariant hold_tasks(queues, tasks.size) and if link is some(at) { 0 <= at < uses.next.size }
+    decreases uses.next.size - (link else uses.next.size)
+
+    user = use / 3
+    link = uses.next[use]
+    missing[user] -= 1
+    if missing[user] == 0 { enqueue(edit queues, tasks, user, uses.heights[user]) }
+  }
+}
+
+fn assign_slots(tasks: [Task], order: [Size], results: [Size]) -> (Plan, List<Slot>)? {
+  proved require are_sound(tasks), are_below(order, tasks.size), are_below(results, tasks.size)
+  claim if result is some((_, slots)) { slots.size == tasks.size }
+
+  var uses = List.filled(tasks.size, 0)
+  for task in results { uses[task] += 1 }
   for task in tasks {
-    for operand in task.used() { uses[operand] += 1 }
+    for j in 0..task.kind.arity() { uses[task.operands[j]] += 1 }
   }
 
   var planned = Plan.new(), slots = List.filled(tasks.size, spare_slot)
@@ -87,7 +205,8 @@ fn assign_slots(tasks: [Task], order: [u32], results: [u32]) -> (Plan, List<Slot
   for i in order {
     task = tasks[i]
     var operands = [spare_slot; 3]
-    for j, operand in task.used() {
+    for j in 0..task.kind.arity() {
+      operand = task.operands[j]
       operands[j] = slots[operand]
       uses[operand] -= 1
       if uses[operand] == 0 { free.push(slots[operand]) }

@@ -14,7 +14,7 @@ fn driven_by(member: Int, cell: Cell) -> Mind {
     Node { op: :number },
   ]
   results = List.filled_by(team_size * order_count, i => u32(min(i, 1)))
-  Mind { formula: Formula { nodes, results }, kept: [] }
+  Mind.new(Formula { nodes, results }, kept: [])
 }
 
 fn planned(minds: [Mind]) -> (Plan, List<Wiring>) {

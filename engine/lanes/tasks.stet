@@ -2,10 +2,16 @@
 // operation costs. A number goes into the operation that uses it, and a comparison, or any value
 // that's chosen from 0 and 1, becomes a mask with a bit for each lane.
 
-import ./graph { Node, Op }
+must only panic explicitly
+
+import ./graph { Node, Op, Value, are_in_order }
 
 // The results are positions among the nodes.
-pub data Formula { nodes: List<Node>, results: List<u32> }
+pub data Formula { nodes: List<Node>, results: List<Value> }
+
+pub spec fn Formula.is_sound(self) -> Bool {
+  are_in_order(@nodes) and every result in @results { result < @nodes.size }
+}
 
 pub type Kind =
   // These make a row.
@@ -26,38 +32,77 @@ pub inline fn Kind.makes_mask(self) -> Bool {
   self is :all_or_none | :compare(_) | :compare_number(_) | :mask_choice
 }
 
-pub data Task { kind: Kind, operands: [u32; 3] = [0; 3], number: i16 = 0 }
+// Says that a plan has code for this kind of task.
+pub spec fn Kind.is_step(self) -> Bool {
+  match self {
+    :input => false
+    :pair(op) => op.arity == 2
+    :with_number(op) => op is :add | :multiply | :divide | :bit_and | :min | :max
+    :compare(op) | :compare_number(op) => op.arity == 4
+    else => true
+  }
+}
 
-pub fn Task.used(self) -> [u32] {
-  count = match @kind {
+pub data Task { kind: Kind, operands: [Size; 3] = [0; 3], number: i16 = 0 }
+
+// Returns how many of a task's operands are used.
+pub inline fn Kind.arity(self) -> Int {
+  match self {
     :input | :number | :all_or_none => 0
     :with_number(_) | :compare_number(_) => 1
     :pair(_) | :number_inside | :number_outside | :compare(_) => 2
     :choice | :mask_choice => 3
   }
-
-  @operands[..count]
 }
 
 // A task's operands come before it.
-pub type Tasks { pub readonly list: List<Task> = [], shared: Map<Task, u32> = Map() }
+spec fn Task.is_sound(self, position: Int) -> Bool {
+  (@kind == :input or @kind.is_step()) and every j in 0..@kind.arity() { @operands[j] < position }
+}
+
+pub spec fn are_sound(tasks: [Task]) -> Bool {
+  every i in 0..tasks.size { tasks[i].is_sound(i) }
+}
+
+pub type Tasks { pub readonly list: List<Task> = [], shared: Map<Task, Size> = Map() }
+  claim are_sound(@list) and every _, position in @shared { position < @list.size }
 
 pub fn Tasks.new() -> Tasks { Tasks {} }
 
 // It's 1 in a mask's lanes and 0 in the others, or the other way around.
-data Flag { mask: u32, is_inverted: Bool = false }
+data Flag { mask: Size, is_inverted: Bool = false }
 
 fn Flag.inverse(self) -> Flag { Flag { mask: @mask, is_inverted: not @is_inverted } }
 
 // What a node has become.
-type Term = row(u32) | number(i16) | flag(Flag)
+type Term = row(Size) | number(i16) | flag(Flag)
 
 fn Term.is_bit(self) -> Bool { self is :flag(_) | :number(0) | :number(1) }
 
+spec fn Tasks.has(self, term: Term) -> Bool {
+  match term {
+    :row(position) => position < @list.size
+    :number(_) => true
+    :flag(flag) => flag.mask < @list.size
+  }
+}
+
 // Returns the position of the task that makes each node's row. Every input and result has one.
-pub fn Tasks.add(edit self, formula: Formula) -> List<u32?> {
+pub fn Tasks.add(edit self, formula: Formula) -> List<Size?> {
+  proved require formula.is_sound()
+  claim @list.size >= (old @list).size and result.size == formula.nodes.size
+  claim every row in result {
+    if row is some(position) { position < @list.size }
+  }
+
+  claim every node in formula.results { result[node] is not none }
+
   var terms = List<Term>()
-  for node in formula.nodes {
+  for i, node in formula.nodes {
+    invariant @list.size >= (old @list).size
+      and terms.size == i
+      and every term in terms { @has(term) }
+
     terms.push(match node.op {
       :input => :row(@push(Task { kind: :input }))
       :number => :number(node.number)
@@ -69,11 +114,20 @@ pub fn Tasks.add(edit self, formula: Formula) -> List<u32?> {
     })
   }
 
-  for result in formula.results { terms[result] = :row(@row(terms[result])) }
+  for i, node in formula.results {
+    invariant @list.size >= (old @list).size and every term in terms { @has(term) }
+    invariant every done in 0..i { terms[formula.results[done]] is :row(_) }
+
+    terms[node] = :row(@row(terms[node]))
+  }
+
   terms.map(term => if term is :row(position) { position } else { none })
 }
 
 fn Tasks.work_out(edit self, op: Op, a: Term, b: Term) -> Term {
+  proved require op.arity == 2, @has(a), @has(b)
+  claim @list.size >= (old @list).size and @has(result)
+
   if op == :bit_or and a is :flag(flag) and b.is_bit() { return @choose(flag, :number(1), b) }
 
   left = @row(a)
@@ -86,6 +140,9 @@ fn Tasks.work_out(edit self, op: Op, a: Term, b: Term) -> Term {
 }
 
 fn Tasks.compare(edit self, op: Op, a: Term, b: Term) -> Flag {
+  proved require op.arity == 4, @has(a), @has(b)
+  claim @list.size >= (old @list).size and result.mask < @list.size
+
   match (op, a, b) {
     (:if_equal, :flag(flag), :number(0)) => flag.inverse()
     (_, _, :number(number)) => @compare_number(op, a, number)
@@ -99,11 +156,17 @@ fn Tasks.compare(edit self, op: Op, a: Term, b: Term) -> Flag {
 }
 
 fn Tasks.compare_number(edit self, op: Op, a: Term, number: i16) -> Flag {
+  proved require op.arity == 4, @has(a)
+  claim @list.size >= (old @list).size and result.mask < @list.size
+
   operands = [@row(a), 0, 0]
   Flag { mask: @share(Task { kind: :compare_number(op), operands, number }) }
 }
 
 fn Tasks.choose(edit self, test: Flag, if_so: Term, if_not: Term) -> Term {
+  proved require test.mask < @list.size, @has(if_so), @has(if_not)
+  claim @list.size >= (old @list).size and @has(result)
+
   (inside, outside) = if test.is_inverted { (if_not, if_so) } else { (if_so, if_not) }
   mask = test.mask
   match (inside, outside) {
@@ -120,7 +183,10 @@ fn Tasks.choose(edit self, test: Flag, if_so: Term, if_not: Term) -> Term {
   }
 }
 
-fn Tasks.choose_row(edit self, mask: u32, inside: Term, outside: Term) -> u32 {
+fn Tasks.choose_row(edit self, mask: Size, inside: Term, outside: Term) -> Size {
+  proved require mask < @list.size, @has(inside), @has(outside)
+  claim @list.size >= (old @list).size and result < @list.size
+
   task = match (inside, outside) {
     (_, :number(number)) => Task {
       kind: :number_outside,
@@ -138,7 +204,10 @@ fn Tasks.choose_row(edit self, mask: u32, inside: Term, outside: Term) -> u32 {
   @share(task)
 }
 
-fn Tasks.row(edit self, term: Term) -> u32 {
+fn Tasks.row(edit self, term: Term) -> Size {
+  proved require @has(term)
+  claim @list.size >= (old @list).size and result < @list.size
+
   match term {
     :row(position) => position
     :number(number) => @share(Task { kind: :number, number })
@@ -153,7 +222,10 @@ fn Tasks.row(edit self, term: Term) -> u32 {
 }
 
 // Returns the mask of the lanes where a bit is 1, or if `is_inverted`, where it's 0.
-fn Tasks.mask(edit self, bit: Term, is_inverted: Bool) -> u32 {
+fn Tasks.mask(edit self, bit: Term, is_inverted: Bool) -> Size {
+  proved require @has(bit)
+  claim @list.size >= (old @list).size and result < @list.size
+
   :flag(flag) = bit else return @all_or_none(has_all: (bit == :number(1)) != is_inverted)
   if flag.is_inverted == is_inverted { return flag.mask }
 
@@ -161,17 +233,25 @@ fn Tasks.mask(edit self, bit: Term, is_inverted: Bool) -> u32 {
   @share(Task { kind: :mask_choice, operands })
 }
 
-fn Tasks.all_or_none(edit self, has_all: Bool) -> u32 {
+fn Tasks.all_or_none(edit self, has_all: Bool) -> Size {
+  claim @list.size >= (old @list).size and result < @list.size
+
   @share(Task { kind: :all_or_none, number: i16(Int(has_all)) })
 }
 
-fn Tasks.share(edit self, task: Task) -> u32 {
-  position = copy @shared.get_or_insert(task, u32(@list.size))
+fn Tasks.share(edit self, task: Task) -> Size {
+  proved require task.is_sound(@list.size)
+  claim @list.size >= (old @list).size and result < @list.size
+
+  position = copy @shared.get_or_insert(task, @list.size)
   if position == @list.size { @list.push(task) }
   position
 }
 
-fn Tasks.push(edit self, task: Task) -> u32 {
+fn Tasks.push(edit self, task: Task) -> Size {
+  proved require task.is_sound(@list.size)
+  claim @list.size >= (old @list).size and result < @list.size
+
   @list.push(task)
-  u32(@list.size - 1)
+  @list.size - 1
 }

@@ -1,5 +1,7 @@
 // Takes what a team senses into the workspace, and its orders out again.
 
+must only panic explicitly
+
 import ../geometry { Vector, cm }
 import ../machine { order_count }
 import ../pitch { Side, goal_line, has_room_for_ball, player_count, team_size }
@@ -75,6 +77,7 @@ pub fn Wiring.end(self) -> Int { @first + @inputs.size }
 // `slots` are by node. Returns none unless the formula's inputs are in the slots from `first` on,
 // and are all things that a player can know.
 pub fn Wiring.of(mind: Mind, slots: [Slot], first: Size) -> Wiring? {
+  proved require slots.size == mind.formula.nodes.size
   claim if result is some(wiring) { wiring.first == first }
 
   if first > slot_count { return none }
@@ -94,6 +97,8 @@ pub fn Wiring.of(mind: Mind, slots: [Slot], first: Size) -> Wiring? {
 }
 
 fn outlet_of(member: Member, mind: Mind, results: [Slot]) -> Outlet {
+  proved require results.size == mind.formula.results.size
+
   var orders = [spare_slot; order_count], variables = List<Variable>(), kept = List<Slot>()
   orders.copy_from(results[member * order_count..][..order_count])
   for i, (owner, variable) in mind.kept {
