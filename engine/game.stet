@@ -262,10 +262,9 @@ fn Frame.consult(
   for player in 0..player_count {
     calls = if side_of(player) == :home { home_calls } else { away_calls }
     @senses[player] = sense(player, @robots, @ball.at, calls, is_kickoff: @ruling == :kickoff)
-    (thought, were_set) =
-      think_and_note(programs[player], @thoughts[player].memory, @senses[player])
+    (thought, usage) = think_and_note(programs[player], @thoughts[player].memory, @senses[player])
     @thoughts[player] = thought
-    variables_set[player] |= were_set
+    variables_set[player] |= usage.were_set
   }
 }
 

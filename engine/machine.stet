@@ -3,7 +3,8 @@
 import ./geometry { Vector, swing, toward }
 import ./pitch { team_size }
 import ./program {
-  Cell, Operand, Program, cell_count, first_variable, max_instructions, variable_count,
+  Cell, Instruction, Operand, Operation, Program, cell_count, first_variable, max_instructions,
+  variable_count,
 }
 import ./robot { Orders }
 import ./senses { Senses, Sighting }
@@ -26,91 +27,379 @@ pub const order_count = 5  // The cells from `drive` to `say`.
 
 pub const silence: i16 = -1
 
+pub type Variable = Int where 0 <= it < variable_count
+
 // A set of variables, with a bit for each.
 pub type Variables = u64
+
+pub inline fn has_variable(set: Variables, variable: Variable) -> Bool {
+  (set >> variable) & 1 == 1
+}
+
+// The variables that a program has read before it set them, and those that it has set.
+pub data Usage { were_read: Variables = 0, were_set: Variables = 0 }
+
+// Returns the usage of this, and then of what came later.
+pub inline fn Usage.then(self, later: Usage) -> Usage {
+  claim every v: Variable {
+    has_variable(result.were_set, v)
+      == (has_variable(@were_set, v) or has_variable(later.were_set, v))
+  }
+
+  claim every v: Variable {
+    has_variable(result.were_read, v)
+      == (has_variable(@were_read, v)
+        or has_variable(later.were_read, v) and not has_variable(@were_set, v))
+  }
+
+  Usage {
+    were_read: @were_read | (later.were_read & ~@were_set),
+    were_set: @were_set | later.were_set,
+  }
+}
+
+// Says that two memories have the same values for all that was read.
+pub spec fn Usage.agrees(self, a: Memory, b: Memory) -> Bool {
+  every v: Variable { not has_variable(@were_read, v) or a[v] == b[v] }
+}
+
+// Says that `after` is `before`, with the variables that were set taken from `changes`.
+pub spec fn Usage.updates(self, before: Memory, changes: Memory, after: Memory) -> Bool {
+  every v: Variable {
+    after[v] == if has_variable(@were_set, v) { changes[v] } else { before[v] }
+  }
+}
 
 // Runs a program for one tick, from its first instruction.
 pub fn think(program: Program, memory: Memory, senses: Senses) -> Thought {
   claim terminates
   claim never panics
+  claim result == thought_of(program, memory, senses)
 
   think_and_note(program, memory, senses).0
 }
 
-// The same, and also returns the variables that the program set.
-pub fn think_and_note(program: Program, memory: Memory, senses: Senses) -> (Thought, Variables) {
+spec fn thought_of(program: Program, memory: Memory, senses: Senses) -> Thought {
+  end = after_steps(program, first_cells(memory, senses), max_steps)
+  thought_in(end.cells, end.is_running(program))
+}
+
+// The same, and also returns how the program used its variables.
+pub fn think_and_note(program: Program, memory: Memory, senses: Senses) -> (Thought, Usage) {
   claim terminates
   claim never panics
+  claim result.0 == thought_of(program, memory, senses)
+
+  // The variables that weren't read make no difference.
+  claim every other: Memory {
+    if result.1.agrees(memory, other) {
+      result.1.explains(result.0, other, thought_of(program, other, senses))
+    }
+  }
+
+  var cells = first_cells(memory, senses)
+  spec start = cells
+  (was_cut_off, usage) = run(program, edit cells)
+  thought = thought_in(cells, was_cut_off)
+  prove every other: Memory {
+    if usage.agrees(memory, other) {
+      usage.explains(thought, other, thought_of(program, other, senses))
+    }
+  } by {
+    prove usage.cannot_tell(start, first_cells(other, senses))
+    prove usage.leaves(
+      first_cells(other, senses),
+      cells,
+      after_steps(program, first_cells(other, senses), max_steps).cells,
+    )
+  }
+
+  prove usage.cannot_tell(start, start)
+  (thought, usage)
+}
+
+// Says that `other` is the same thought, but for the variables that `memory` had and weren't set.
+pub spec fn Usage.explains(self, thought: Thought, memory: Memory, other: Thought) -> Bool {
+  other.orders == thought.orders
+    and other.was_cut_off == thought.was_cut_off
+    and @updates(memory, thought.memory, other.memory)
+}
+
+inline fn first_cells(memory: Memory, senses: Senses) -> Cells {
+  claim every cell in 0..cell_count {
+    result[cell]
+      == if cell >= first_variable {
+        memory[cell - first_variable]
+      } else if cell == Int(Cell.say) {
+        silence
+      } else {
+        senses.cell(cell)
+      }
+  }
 
   var cells: Cells = [0; cell_count]
   load_senses(edit cells, senses)
   cells[Int(Cell.say)] = silence
   cells[first_variable..].copy_from(memory)
+  cells
+}
 
-  (was_cut_off, were_set) = run(program, edit cells)
+inline fn thought_in(cells: Cells, was_cut_off: Bool) -> Thought {
+  claim result.orders == orders_in(cells) and result.was_cut_off == was_cut_off
+  claim every v: Variable { result.memory[v] == cells[first_variable + v] }
 
   var thought = Thought { orders: orders_in(cells), was_cut_off }
   thought.memory.copy_from(cells[first_variable..])
-  (thought, were_set)
+  thought
 }
 
-// Returns whether the program was still running when its steps ran out, and the variables it set.
-pub fn run(program: Program, edit cells: Cells) -> (Bool, Variables) {
+// A program partway through a tick.
+spec data Progress { cells: Cells, next: Size = 0, has_ended: Bool = false }
+
+spec fn Progress.is_running(self, program: Program) -> Bool {
+  not @has_ended and @next < program.instructions().size
+}
+
+spec fn after_steps(program: Program, cells: Cells, count: Int) -> Progress {
+  if count <= 0 { return Progress { cells } }
+
+  before = after_steps(program, cells, count - 1)
+  if before.is_running(program) {
+    before.after(program.instructions()[before.next])
+  } else {
+    before
+  }
+}
+
+spec fn Progress.after(self, instruction: Instruction) -> Progress {
+  require @next < max_instructions
+
+  match effect(
+    instruction.operation,
+    fetch(@cells, instruction.left),
+    fetch(@cells, instruction.right),
+  ) {
+    :end => Progress { ..self, has_ended: true }
+    :jump(is_taken) => Progress {
+      ..self,
+      next: if is_taken { instruction.target } else { @next + 1 },
+    }
+    :store(value) => {
+      var cells = @cells
+      cells[instruction.target] = value
+      Progress { cells, next: @next + 1 }
+    }
+  }
+}
+
+proof fn stays_stopped(program: Program, cells: Cells, count: Int, later: Int) {
+  require 0 <= count <= later, not after_steps(program, cells, count).is_running(program)
+  decreases later
+  claim after_steps(program, cells, later) == after_steps(program, cells, count)
+
+  if later > count { stays_stopped(program, cells, count, later - 1) }
+}
+
+spec fn is_in(set: Variables, cell: Int) -> Bool {
+  first_variable <= cell < cell_count and has_variable(set, cell - first_variable)
+}
+
+// Says that two sets of cells differ only in variables that weren't read.
+spec fn Usage.cannot_tell(self, a: Cells, b: Cells) -> Bool {
+  every cell in 0..cell_count {
+    if cell < first_variable or is_in(@were_read, cell) { a[cell] == b[cell] }
+  }
+}
+
+// Says that `after` is `changes`, but for the variables that weren't set, which are as in `before`.
+spec fn Usage.leaves(self, before: Cells, changes: Cells, after: Cells) -> Bool {
+  every cell in 0..cell_count {
+    after[cell]
+      == if cell < first_variable or is_in(@were_set, cell) { changes[cell] } else { before[cell] }
+  }
+}
+
+// Says that a program gets this far from any cells that it can't tell from `start`.
+spec fn Usage.tracks(self, program: Program, start: Cells, count: Int, now: Progress) -> Bool {
+  opaque
+
+  @leaves(start, now.cells, now.cells) and every other: Cells {
+    if @cannot_tell(start, other) {
+      there = after_steps(program, other, count)
+      there.next == now.next
+        and there.has_ended == now.has_ended
+        and @leaves(other, now.cells, there.cells)
+    }
+  }
+}
+
+spec fn Usage.ends(self, program: Program, start: Cells, cells: Cells, was_cut_off: Bool) -> Bool {
+  @leaves(start, cells, cells) and every other: Cells {
+    if @cannot_tell(start, other) {
+      end = after_steps(program, other, max_steps)
+      end.is_running(program) == was_cut_off and @leaves(other, cells, end.cells)
+    }
+  }
+}
+
+proof fn has_stopped(usage: Usage, program: Program, start: Cells, count: Int, now: Progress) {
+  require 0 <= count <= max_steps, usage.tracks(program, start, count, now)
+  require count == max_steps or not now.is_running(program)
+  claim usage.ends(program, start, now.cells, now.is_running(program))
+
+  unfold usage.tracks(program, start, count, now)
+  prove every other: Cells {
+    if usage.cannot_tell(start, other) {
+      after_steps(program, other, max_steps) == after_steps(program, other, count)
+    }
+  } by {
+    if count < max_steps { stays_stopped(program, other, count, max_steps) }
+  }
+}
+
+// Returns whether the program was still running when its steps ran out.
+pub fn run(program: Program, edit cells: Cells) -> (Bool, Usage) {
+  claim result.1.ends(program, old cells, cells, result.0)
+
   instructions = program.instructions()
-  var next = 0, were_set: Variables = 0
-  for _ in 0..max_steps {
-    instruction = instructions.get(next) else return (false, were_set)
-    next += 1
-    a = fetch(cells, instruction.left)
-    b = fetch(cells, instruction.right)
-    target = instruction.target
-    value = match instruction.operation {
-      :end => return (false, were_set)
-      :jump_if_equal => {
-        if a == b { next = target }
-        continue
-      }
-      :jump_if_unequal => {
-        if a != b { next = target }
-        continue
-      }
-      :jump_if_less => {
-        if a < b { next = target }
-        continue
-      }
-      :jump_if_at_most => {
-        if a <= b { next = target }
-        continue
-      }
-      :add => a +% b
-      :subtract => a -% b
-      :multiply => a *% b
-      :divide => if b == 0 { 0 } else { i16.wrap(Int(a) / b) }
-      :remainder => if b == 0 { 0 } else { i16.wrap(Int(a) % b) }
-      :bit_and => a & b
-      :bit_or => a | b
-      :min => min(a, b)
-      :max => max(a, b)
-      :swing => i16(swing(u8.wrap(a), u8.wrap(b)))
-      :angle => i16(Vector { x: a, y: b }.angle())
-      :length => i16.wrap(Vector { x: a, y: b }.length())
-      :cos => i16.wrap(toward(u8.wrap(a), b).x)
-      :sin => i16.wrap(toward(u8.wrap(a), b).y)
+  var next: Size = 0, usage = Usage {}
+  for count in 0..max_steps {
+    invariant usage.tracks(program, old cells, count, Progress { cells, next })
+
+    instruction = instructions.get(next) else {
+      proof has_stopped(usage, program, old cells, count, Progress { cells, next })
+      return (false, usage)
     }
 
-    cells[target] = value
-    were_set |= variable_bits[target]
+    spec (earlier, before) = (usage, Progress { cells, next })
+    usage = usage.with_reads(instruction)
+    next += 1
+    match effect(
+      instruction.operation,
+      fetch(cells, instruction.left),
+      fetch(cells, instruction.right),
+    ) {
+      :end => {
+        spec ended = Progress { ..before, has_ended: true }
+        proof goes_on(earlier, usage, program, old cells, count, before, ended)
+        proof has_stopped(usage, program, old cells, count + 1, ended)
+        return (false, usage)
+      }
+      :jump(is_taken) => if is_taken { next = instruction.target }
+      :store(value) => {
+        cells[instruction.target] = value
+        usage = usage.with_set(instruction.target)
+      }
+    }
+
+    proof goes_on(earlier, usage, program, old cells, count, before, Progress { cells, next })
   }
 
-  (next < instructions.size, were_set)
+  proof has_stopped(usage, program, old cells, max_steps, Progress { cells, next })
+  (next < instructions.size, usage)
 }
 
-const variable_bits = variable_bit_table()
+proof fn goes_on(
+  earlier: Usage,
+  usage: Usage,
+  program: Program,
+  start: Cells,
+  count: Int,
+  before: Progress,
+  now: Progress,
+) {
+  require count >= 0, earlier.tracks(program, start, count, before), before.is_running(program)
 
-fn variable_bit_table() -> [Variables; cell_count] {
-  var bits = [u64(0); cell_count]
-  for variable in 0..variable_count { bits[first_variable + variable] = u64(1) << variable }
-  bits
+  spec instruction = program.instructions()[before.next]
+  spec reading = earlier.with_reads(instruction)
+
+  require now == before.after(instruction)
+  require usage
+    == if instruction.operation.stores { reading.with_set(instruction.target) } else { reading }
+
+  claim usage.tracks(program, start, count + 1, now)
+
+  unfold earlier.tracks(program, start, count, before)
+  unfold usage.tracks(program, start, count + 1, now)
+  prove every other: Cells {
+    if usage.cannot_tell(start, other) {
+      there = after_steps(program, other, count + 1)
+      there.next == now.next
+        and there.has_ended == now.has_ended
+        and usage.leaves(other, now.cells, there.cells)
+    }
+  } by {
+    was = after_steps(program, other, count)
+    prove earlier.cannot_tell(start, other)
+    prove was.next == before.next
+      and not was.has_ended
+      and earlier.leaves(other, before.cells, was.cells)
+    prove was.cells[instruction.left.cell] == before.cells[instruction.left.cell]
+    prove was.cells[instruction.right.cell] == before.cells[instruction.right.cell]
+    prove after_steps(program, other, count + 1) == was.after(instruction)
+  }
+}
+
+inline fn Usage.with_reads(self, instruction: Instruction) -> Usage {
+  claim result.were_set == @were_set
+  claim every cell in 0..cell_count {
+    is_in(result.were_read, cell)
+      == (is_in(@were_read, cell)
+        or cell >= first_variable
+          and (cell == instruction.left.cell or cell == instruction.right.cell)
+          and not is_in(@were_set, cell))
+  }
+
+  operands = bit_of(instruction.left.cell) | bit_of(instruction.right.cell)
+  Usage { ..self, were_read: @were_read | (operands & ~@were_set) }
+}
+
+inline fn Usage.with_set(self, target: u8) -> Usage {
+  require target < cell_count
+
+  claim result.were_read == @were_read
+  claim every cell in 0..cell_count {
+    is_in(result.were_set, cell)
+      == (is_in(@were_set, cell) or cell >= first_variable and cell == target)
+  }
+
+  Usage { ..self, were_set: @were_set | bit_of(target) }
+}
+
+inline fn bit_of(cell: u8) -> Variables {
+  require cell < cell_count
+
+  claim every v: Variable { has_variable(result, v) == (cell == first_variable + v) }
+
+  u64(cell / first_variable) << (cell % first_variable)
+}
+
+type Effect = end | jump(Bool) | store(i16)
+
+inline fn effect(operation: Operation, a: i16, b: i16) -> Effect {
+  claim (result is :store(_)) == operation.stores
+
+  match operation {
+    :end => :end
+    :jump_if_equal => :jump(a == b)
+    :jump_if_unequal => :jump(a != b)
+    :jump_if_less => :jump(a < b)
+    :jump_if_at_most => :jump(a <= b)
+    :add => :store(a +% b)
+    :subtract => :store(a -% b)
+    :multiply => :store(a *% b)
+    :divide => :store(if b == 0 { 0 } else { i16.wrap(Int(a) / b) })
+    :remainder => :store(if b == 0 { 0 } else { i16.wrap(Int(a) % b) })
+    :bit_and => :store(a & b)
+    :bit_or => :store(a | b)
+    :min => :store(min(a, b))
+    :max => :store(max(a, b))
+    :swing => :store(i16(swing(u8.wrap(a), u8.wrap(b))))
+    :angle => :store(i16(Vector { x: a, y: b }.angle()))
+    :length => :store(i16.wrap(Vector { x: a, y: b }.length()))
+    :cos => :store(i16.wrap(toward(u8.wrap(a), b).x))
+    :sin => :store(i16.wrap(toward(u8.wrap(a), b).y))
+  }
 }
 
 fn fetch(cells: Cells, operand: Operand) -> i16 { cells[operand.cell] +% operand.number }

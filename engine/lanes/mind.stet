@@ -3,12 +3,12 @@
 must only panic explicitly
 
 import ../game { Team }
-import ../machine { order_count, silence }
+import ../machine { Variable, order_count, silence }
 import ../pitch { team_size }
 import ../program { Cell, Program, cell_count, first_variable, variable_count }
 import ./graph { Graph, Value }
 import ./planner { fits }
-import ./squad { Member, Variable }
+import ./squad { Member }
 import ./tasks { Formula }
 import ./tracer { are_below, follow }
 

@@ -3,8 +3,8 @@
 must only panic explicitly
 
 import ../geometry { Vector, toward }
+import ../machine { Variable }
 import ../pitch { Side, has_room_for_ball, per_player, per_shirt, team_size }
-import ../program { variable_count }
 import ../robot { Orders, Robot, kick_of }
 import ../senses { Calls, Senses, sense }
 import ./bodies { Body, steered }
@@ -14,8 +14,6 @@ import ./tables { Table }
 
 // A player's shirt, less one.
 pub type Member = Int where 0 <= it < team_size
-
-pub type Variable = Int where 0 <= it < variable_count
 
 // A byte, or -1 for silence.
 pub type Call = i16 where -1 <= it <= 255

@@ -3,7 +3,7 @@
 must only panic explicitly
 
 import ../geometry { Vector, cm }
-import ../machine { order_count }
+import ../machine { Variable, order_count }
 import ../pitch { Side, goal_line, has_room_for_ball, player_count, team_size }
 import ../program { Cell, cell_count, first_variable }
 import ../robot { Robot, kick_of }
@@ -16,8 +16,7 @@ import ./rolling { BallPlace, Speed, center_in, has_room }
 import ./rows { Lane, Lanes, Row, Vectors, both_have, has_lane, lane_count, lanes_where, per_lane }
 import ./shoving { Spots, place_in }
 import ./squad {
-  Call, Knowledge, Mate, Member, Outcome, Squad, Variable, calls_in, knowledge_of, outcome_of,
-  senses_of,
+  Call, Knowledge, Mate, Member, Outcome, Squad, calls_in, knowledge_of, outcome_of, senses_of,
 }
 import ./tables { Impulse, Moves, Scene, Stride, Table, kickoff, stuck }
 
