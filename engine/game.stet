@@ -2,13 +2,13 @@
 
 import ./ball { Ball, Path }
 import ./geometry { Vector }
-import ./machine { Memory, Thought, Variables, think, think_and_note }
+import ./machine { Memory, Thought, Usage, think, think_and_note }
 import ./pitch {
   Player, Shirt, Side, per_player, per_shirt, player_count, shirt_of, side_of, team_size,
 }
 import ./program { Program }
 import ./referee { Referee, Ruling }
-import ./robot { Robot, Robots, discs_of, kicks_of, obey, shove }
+import ./robot { Orders, Robot, Robots, discs_of, kicks_of, obey, shove }
 import ./senses { Calls, Senses, sense }
 
 pub const ticks_per_second = 20
@@ -36,7 +36,6 @@ pub type Match {
   internal referee: Referee,
   pub readonly ticks: Size,
   pub readonly frame: Frame,
-  internal variables_set: [Variables; player_count] = [0; player_count],  // By `step`, so far.
 }
   claim @frame.score.home + @frame.score.away <= @frame.tick <= @ticks
 
@@ -50,7 +49,7 @@ internal data Checkpoint {
   referee: Referee,
   calls: [u8?; player_count],        // What each player said in the tick before.
   memories: [Memory; player_count],  // A variable that's always set before it's read may be left 0.
-}
+} where score.home + score.away <= tick
 
 // Returns a match at its first kickoff. The same teams and seed always play the same match.
 pub fn Match.new(home: Team, away: Team, seed: Int = 0, ticks: Size = standard_ticks) -> Match {
@@ -89,7 +88,9 @@ fn first_frame(programs: [Program; player_count], robots: Robots) -> Frame {
 // Skips to a later tick. The frames after that are right, but for variables that the checkpoint
 // left out and that haven't been set since.
 internal fn Match.skip_to(edit self, checkpoint: Checkpoint) {
-  require checkpoint.score.home + checkpoint.score.away <= checkpoint.tick <= @ticks
+  require checkpoint.tick <= @ticks
+
+  claim @frame.tick == checkpoint.tick and @ticks == old @ticks
 
   @referee = checkpoint.referee
   @frame.tick = checkpoint.tick
@@ -102,7 +103,7 @@ internal fn Match.skip_to(edit self, checkpoint: Checkpoint) {
     thought.orders.say = checkpoint.calls[player]
   }
 
-  @frame.consult(@programs, edit @variables_set)
+  _ = @frame.consult(@programs)
 }
 
 pub fn Match.is_over(self) -> Bool { @frame.tick >= @ticks }
@@ -141,7 +142,8 @@ pub fn Match.step(edit self) {
   claim if (old @frame.ruling).stops_play() {
     @frame.ruling == :kickoff
   } else {
-    @frame.ball_path.points().first() == old @frame.ball.at and @frame.ball_follows(old @frame)
+    @frame.ball_path.points().first() == old @frame.ball.at
+      and @table().ball_follows((old self).table())
   }
 
   claim @frame.ball_path.points().last() == @frame.ball.at
@@ -156,16 +158,114 @@ pub fn Match.step(edit self) {
   }
 
   // The ball gets the kicks of just those kickers that fired, and otherwise only rolls.
-  claim (old @frame.ruling).stops_play() or @frame.ball_is_kicked_fairly(old @frame)
+  claim (old @frame.ruling).stops_play()
+    or @table().ball_is_kicked_fairly((old self).table(), (old @frame).orders())
 
-  @frame.tick += 1
-  if @frame.ruling.stops_play() {
-    @frame.kick_off(edit @referee)
-  } else {
-    @frame.play(edit @referee)
+  @advance()
+  _ = @frame.consult(@programs)
+}
+
+// Returns the match as it will be a tick later.
+internal fn Match.next(self) -> Match {
+  claim result.ticks == @ticks and result.frame.tick == min(@frame.tick + 1, @ticks)
+
+  var game = copy self
+  if not game.is_over() { game.step() }
+  game
+}
+
+internal spec fn Match.after(self, ticks: Int) -> Match {
+  claim result.ticks == @ticks and result.frame.tick == min(@frame.tick + max(ticks, 0), @ticks)
+
+  if ticks <= 0 { self } else { @after(ticks - 1).next() }
+}
+
+// Says that these are the frames of a match from here on, one for each tick.
+internal spec fn Match.is_shown_by(self, frames: [Frame]) -> Bool {
+  every i in 0..frames.size { frames[i] == @after(i).frame }
+}
+
+// Says whether two matches differ only in their players' variables.
+internal fn Match.is_like(self, other: Match) -> Bool {
+  @programs == other.programs
+    and @referee.is_same_as(other.referee)
+    and @ticks == other.ticks
+    and @frame.without_memories() == other.frame.without_memories()
+}
+
+internal fn Frame.without_memories(self) -> Frame {
+  Frame {
+    ..self,
+    thoughts: per_player(player => Thought { ..@thoughts[player], memory: Thought {}.memory }),
+  }
+}
+
+pub type Usages = [Usage; player_count]
+
+// Says that two frames have the same values for all the variables that were read.
+pub spec fn agree(usages: Usages, a: Frame, b: Frame) -> Bool {
+  every p: Player { usages[p].agrees(a.thoughts[p].memory, b.thoughts[p].memory) }
+}
+
+// Says that `after` has the variables that were set from `changes`, and the others from `before`.
+pub spec fn update(usages: Usages, before: Frame, changes: Frame, after: Frame) -> Bool {
+  every p: Player {
+    usages[p].updates(
+      before.thoughts[p].memory,
+      changes.thoughts[p].memory,
+      after.thoughts[p].memory,
+    )
+  }
+}
+
+// Plays one tick, and returns how the players used their variables.
+internal fn Match.step_and_note(edit self) -> Usages {
+  require not @is_over()
+
+  claim self == (old self).next()
+
+  // A variable that nobody read makes no difference.
+  claim every other: Match {
+    if other.is_like(old self) and agree(result, old @frame, other.frame) {
+      other.next().is_like(self) and update(result, other.frame, @frame, other.next().frame)
+    }
   }
 
-  @frame.consult(@programs, edit @variables_set)
+  spec before = self
+  @advance()
+  usages = @frame.consult(@programs)
+  prove every other: Match {
+    if other.is_like(before) and agree(usages, before.frame, other.frame) {
+      other.next().is_like(self) and update(usages, other.frame, @frame, other.next().frame)
+    }
+  } by {
+    tables_stay_alike(before, other)
+    prove self == before.next()
+    prove other.next().frame.follows_from(other.frame, @programs)
+    prove every p: Player { other.next().frame.senses[p] == @frame.senses[p] }
+    prove every p: Player {
+      usages[p].explains(
+        @frame.thoughts[p],
+        other.frame.thoughts[p].memory,
+        other.next().frame.thoughts[p],
+      )
+    }
+  }
+
+  usages
+}
+
+// The physics and the referee take no notice of variables.
+proof fn tables_stay_alike(a: Match, b: Match) {
+  require b.is_like(a), not a.is_over()
+  claim a.next().referee == b.next().referee
+  claim Frame { ..a.next().frame, senses: a.frame.senses, thoughts: a.frame.thoughts }
+    == Frame { ..b.next().frame, senses: a.frame.senses, thoughts: a.frame.thoughts }
+
+  prove every p: Player { a.frame.thoughts[p].orders == b.frame.thoughts[p].orders }
+  prove a.frame.orders() == b.frame.orders() and a.table() == b.table()
+  prove a.next().table() == a.table().next(a.frame.orders())
+  prove b.next().table() == b.table().next(b.frame.orders())
 }
 
 // Plays the rest of the match.
@@ -187,6 +287,8 @@ pub fn Match.finish(edit self) -> Score {
 // Plays the rest of the match, and returns this frame and all the later ones. Their memory is
 // allocated once, before the first tick.
 pub fn Match.record(edit self) -> List<Frame> {
+  claim result.size == @ticks - old @frame.tick + 1 and (old self).is_shown_by(result)
+
   var frames = List.filled(@ticks - @frame.tick + 1, @frame)
   @record_into(edit frames[1..])
   frames
@@ -199,72 +301,159 @@ pub fn Match.record_into(edit self, edit frames: [Frame]) {
   claim never allocates
   claim never frees
   claim never panics
+  claim every i in 0..frames.size { frames[i] == (old self).after(i + 1).frame }
 
   for i, edit frame in frames {
-    invariant @frame.tick == old @frame.tick + i and @ticks == old @ticks
+    invariant self == (old self).after(i)
+    invariant every done in 0..i { frames[done] == (old self).after(done + 1).frame }
 
     @step()
     frame = @frame
   }
 }
 
-fn Frame.kick_off(edit self, edit referee: Referee) {
-  claim every side: Side { not @ball_path.enters_goal(side) }
+// The part of a match that the physics and the referee work on. They aren't shown anyone's
+// thoughts.
+data Table {
+  score: Score,
+  ruling: Ruling,
+  ball: Ball,
+  path: Path,
+  robots: Robots,
+  referee: Referee,
+}
+
+inline fn Match.table(self) -> Table {
+  Frame { score, ruling, ball, ball_path, robots, .. } = @frame
+  Table { score, ruling, ball, path: ball_path, robots, referee: @referee }
+}
+
+inline fn Frame.orders(self) -> [Orders; player_count] {
+  per_player(player => @thoughts[player].orders)
+}
+
+inline fn Match.advance(edit self) {
+  require not @is_over()
+
+  table = @table().next(@frame.orders())
+  @frame.tick += 1
+  @frame.score = table.score
+  @frame.ruling = table.ruling
+  @frame.ball = table.ball
+  @frame.ball_path = table.path
+  @frame.robots = table.robots
+  @referee = table.referee
+}
+
+fn Table.next(self, orders: [Orders; player_count]) -> Table {
+  require @score.home + @score.away < Size.largest()
+
+  claim never panics
+  claim every side: Side {
+    (result.ruling == :goal(side)) == result.path.enters_goal(side)
+  }
+
+  claim result.score.home == @score.home + Int(result.ruling == :goal(:home))
+  claim result.score.away == @score.away + Int(result.ruling == :goal(:away))
+  claim result.path.points().last() == result.ball.at
+  claim if @ruling.stops_play() {
+    result.ruling == :kickoff
+  } else {
+    result.path.points().first() == @ball.at
+      and result.ball_follows(self)
+      and result.ball_is_kicked_fairly(self, orders)
+  }
+
+  claim every player: Player {
+    result.robots[player].kicker_follows(
+      @robots[player],
+      orders[player].kick > 0 and not @ruling.stops_play(),
+    )
+  }
+
+  var table = copy self
+  if table.ruling.stops_play() { table.kick_off() } else { table.play(orders) }
+  table
+}
+
+fn Table.kick_off(edit self) {
+  claim every side: Side { not @path.enters_goal(side) }
   claim every player: Player { @robots[player].kicker_follows((old @robots)[player], false) }
 
   for edit robot in @robots { robot.work_kicker(is_asked: false) }
-  referee.line_up(edit @robots, after: @ruling)
+  @referee.line_up(edit @robots, after: @ruling)
   @ball = Ball.new(Vector {})
-  @ball_path = Path.at_rest(@ball.at)
+  @path = Path.at_rest(@ball.at)
   @ruling = :kickoff
 }
 
-fn Frame.play(edit self, edit referee: Referee) {
-  claim every side: Side { (@ruling == :goal(side)) == @ball_path.enters_goal(side) }
-  claim @ball_follows(old self)
-  claim @ball_is_kicked_fairly(old self)
+fn Table.play(edit self, orders: [Orders; player_count]) {
+  require @score.home + @score.away < Size.largest()
+
+  claim every side: Side { (@ruling == :goal(side)) == @path.enters_goal(side) }
+  claim @ball_follows(old self) and @ball_is_kicked_fairly(old self, orders)
   claim every player: Player {
-    @robots[player].kicker_follows((old @robots)[player], @thoughts[player].orders.kick > 0)
+    @robots[player].kicker_follows((old @robots)[player], orders[player].kick > 0)
   }
 
   starts = per_player(player => @robots[player].at)
-  kicks = obey(edit @robots, per_player(player => @thoughts[player].orders), @ball.at)
+  kicks = obey(edit @robots, orders, @ball.at)
   shove(edit @robots, starts)
-  (@ball, @ball_path) = @ball.after_tick(kicks, discs_of(@robots, starts))
-  @ruling = referee.rule(@ball.at)
+  (@ball, @path) = @ball.after_tick(kicks, discs_of(@robots, starts))
+  @ruling = @referee.rule(@ball.at)
   if @ruling == :goal(:home) { @score.home += 1 }
   if @ruling == :goal(:away) { @score.away += 1 }
 }
 
 // Says that the ball went from where it was to where it is, with no jumps.
-spec fn Frame.ball_follows(self, before: Frame) -> Bool {
+spec fn Table.ball_follows(self, before: Table) -> Bool {
   robots = discs_of(@robots, per_player(player => before.robots[player].at))
-  @ball_path.leads(before.ball.at, @ball.at, robots) and @ball_path.has_no_jumps(robots)
+  @path.leads(before.ball.at, @ball.at, robots) and @path.has_no_jumps(robots)
 }
 
-spec fn Frame.ball_is_kicked_fairly(self, before: Frame) -> Bool {
-  orders = per_player(player => before.thoughts[player].orders)
+spec fn Table.ball_is_kicked_fairly(self, before: Table, orders: [Orders; player_count]) -> Bool {
   fired = per_player(player => @robots[player].has_kicked)
   kicks = kicks_of(before.robots, fired, orders, before.ball.at)
   robots = discs_of(@robots, per_player(player => before.robots[player].at))
   @ball == before.ball.after_tick(kicks, robots).0
 }
 
-fn Frame.consult(
-  edit self,
-  programs: [Program; player_count],
-  edit variables_set: [Variables; player_count],
-) {
+fn Frame.consult(edit self, programs: [Program; player_count]) -> Usages {
+  claim @follows_from(old self, programs)
+  claim every p: Player {
+    is_explained(result[p], programs[p], (old @thoughts)[p].memory, @senses[p], @thoughts[p])
+  }
+
   // The radios are read before anyone thinks. Otherwise a later shirt would hear an earlier one in
   // the same tick.
   home_calls = @calls_of(:home)
   away_calls = @calls_of(:away)
+  var usages = [Usage {}; player_count]
   for player in 0..player_count {
+    invariant every p in 0..player {
+      is_explained(usages[p], programs[p], (old @thoughts)[p].memory, @senses[p], @thoughts[p])
+    }
+
     calls = if side_of(player) == :home { home_calls } else { away_calls }
     @senses[player] = sense(player, @robots, @ball.at, calls, is_kickoff: @ruling == :kickoff)
-    (thought, usage) = think_and_note(programs[player], @thoughts[player].memory, @senses[player])
-    @thoughts[player] = thought
-    variables_set[player] |= usage.were_set
+    (@thoughts[player], usages[player]) =
+      think_and_note(programs[player], @thoughts[player].memory, @senses[player])
+  }
+
+  usages
+}
+
+spec fn is_explained(
+  usage: Usage,
+  program: Program,
+  memory: Memory,
+  senses: Senses,
+  thought: Thought,
+) -> Bool {
+  every other: Memory {
+    if usage.agrees(memory, other) {
+      usage.explains(thought, other, think(program, other, senses))
+    }
   }
 }
 

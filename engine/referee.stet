@@ -36,6 +36,14 @@ pub type Referee { rng: random.Rng, last_progress: Vector = Vector {}, idle_tick
 
 pub fn Referee.new(seed: Int) -> Referee { Referee { rng: random.new(seed) } }
 
+pub fn Referee.is_same_as(self, other: Referee) -> Bool {
+  claim result == identical(self, other)
+
+  @rng.stand_in() == other.rng.stand_in()
+    and @last_progress == other.last_progress
+    and @idle_ticks == other.idle_ticks
+}
+
 // Returns a referee who has held some kickoffs, and has been watching the ball since the last one.
 pub fn Referee.resume(
   seed: Int,

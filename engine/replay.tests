@@ -1,3 +1,6 @@
+import ./ball { Ball }
+import ./geometry { Vector }
+import ./referee { Referee }
 import ./helpers { chaser, team_of }
 
 // `count` is read before it's set. The others aren't, and they're set often, seldom and just once.
@@ -34,4 +37,23 @@ test "a match that's recorded in parts has the same frames" (seed: Int, cuts: [u
   var game = Match.new(team, team, seed, ticks: 256)
   checkpoints = cuts.sorted().map(cut => checkpoint_at(game, Int(cut) + 1))
   expect record_in_parts(game, checkpoints) == game.record()
+}
+
+type Slip = ball | score | call | variable | referee
+
+test "a checkpoint that isn't from the match is noticed" {
+  team = team_of("{chaser}\n{forgetful}\nturn = turn + heard2")
+  game = Match.new(team, team, ticks: 60)
+  var checkpoint = checkpoint_at(game, 30)
+  expect record_in_parts(game, [checkpoint]) is not none
+
+  match each(Slip.all) {
+    :ball => checkpoint.ball = Ball.new(checkpoint.ball.at.plus(Vector { y: 1 }))
+    :score => checkpoint.score.away += 1
+    :call => checkpoint.calls[1] = none
+    :variable => checkpoint.memories[0][0] += 256
+    :referee => checkpoint.referee = Referee.new(1)
+  }
+
+  expect record_in_parts(game, [checkpoint]) is none
 }

@@ -2,7 +2,7 @@
 
 import random
 
-import ./game { Frame, Match, Score, Team, standard_ticks }
+import ./game { Checkpoint, Frame, Match, Score, Team, standard_ticks }
 import ./lanes/league { League }
 import ./replay { record_in_parts }
 
@@ -78,16 +78,34 @@ fn start(fixture: Fixture, teams: [Team], ticks: Size) -> Match {
 // Returns one of this tournament's matches at its first kickoff, to be stepped through again.
 pub fn Tournament.rewind(self, fixture: Fixture) -> Match { start(fixture, @teams, @ticks) }
 
-// Returns every frame of one of this tournament's matches.
+// Returns every frame of one of this tournament's matches. It panics rather than show a match that
+// isn't the one that was scored.
 pub fn Tournament.replay(self, fixture: Fixture) -> List<Frame> {
-  game = @rewind(fixture)
+  claim result.size == @ticks + 1 and @rewind(fixture).is_shown_by(result)
+  claim if @as_played(fixture) is some(played) { result[@ticks].score == played.score }
 
   // A caller can make up a fixture of its own, which has no checkpoints.
-  was_played = fixture.home != fixture.away
-    and @fixtures[position(fixture.home, fixture.away, @teams.size)].seed == fixture.seed
-  if not was_played { return record_in_parts(game, []) }
+  played = @as_played(fixture)
+  checkpoints = if played is none {
+    List<Checkpoint>()
+  } else {
+    @league.checkpoints(fixture.home, fixture.away, fixture.seed)
+  }
 
-  record_in_parts(game, @league.checkpoints(fixture.home, fixture.away, fixture.seed))
+  if record_in_parts(@rewind(fixture), checkpoints) is some(frames)
+      and (played is none or played?.score == frames[@ticks].score) {
+    return frames
+  }
+
+  panic("a league plays the same matches as the plain code")
+}
+
+// Returns the league's own fixture with these teams and this seed.
+fn Tournament.as_played(self, fixture: Fixture) -> Fixture? {
+  if fixture.home == fixture.away { return none }
+
+  played = @fixtures[position(fixture.home, fixture.away, @teams.size)]
+  if played.seed == fixture.seed { played } else { none }
 }
 
 // Returns the table, best first: by points, then by goal difference, and then by goals scored.
