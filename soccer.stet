@@ -3,6 +3,9 @@
 
 pub module
 
+// This covers every module in engine/, so each index, sum and conversion there has to be proved.
+must only panic explicitly
+
 import ./engine/assembler
 import ./engine/ball
 import ./engine/game

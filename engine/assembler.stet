@@ -143,6 +143,8 @@ fn operation_of_function(function: Str) -> Operation fails SourceFault {
 }
 
 fn Names.jump(self, test: Operation, a: Str, b: Str, label: Str) -> Instruction fails SourceFault {
+  require not test.stores
+
   position = @labels.get(label) else fail :unknown_label(label)
   @encode(test, u8.of(position) else fail :distant_label(label), a, b)
 }
@@ -156,6 +158,8 @@ fn Names.store(self, name: Str, operation: Operation, a: Str, b: Str) -> Instruc
 
 fn Names.encode(self, operation: Operation, target: u8, a: Str, b: Str) -> Instruction
     fails SourceFault {
+  require not operation.stores or is_writable(target)
+
   Instruction { operation, target, left: @operand(a), right: @operand(b) }
 }
 

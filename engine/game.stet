@@ -167,6 +167,8 @@ pub fn Match.step(edit self) {
 
 // Returns the match as it will be a tick later.
 internal fn Match.next(self) -> Match {
+  claim never panics
+  claim terminates
   claim result.ticks == @ticks and result.frame.tick == min(@frame.tick + 1, @ticks)
 
   var game = copy self
@@ -242,7 +244,17 @@ internal fn Match.step_and_note(edit self) -> Usages {
     tables_stay_alike(before, other)
     prove self == before.next()
     prove other.next().frame.follows_from(other.frame, @programs)
+    prove every side: Side { other.frame.calls_of(side) == before.frame.calls_of(side) }
     prove every p: Player { other.next().frame.senses[p] == @frame.senses[p] }
+    prove every p: Player {
+      usages[p].agrees(before.frame.thoughts[p].memory, other.frame.thoughts[p].memory)
+    }
+
+    prove every p: Player {
+      other.next().frame.thoughts[p]
+        == think(@programs[p], other.frame.thoughts[p].memory, @frame.senses[p])
+    }
+
     prove every p: Player {
       usages[p].explains(
         @frame.thoughts[p],
@@ -250,6 +262,9 @@ internal fn Match.step_and_note(edit self) -> Usages {
         other.next().frame.thoughts[p],
       )
     }
+
+    prove other.next().frame.senses == @frame.senses
+    prove other.next().frame.without_memories() == @frame.without_memories()
   }
 
   usages

@@ -28,7 +28,7 @@ const arctangents = arctangent_table()
 fn sine_table() -> [Sine; 256] {
   var values: [Sine; 256] = [0; 256]
   for i in 0..256 {
-    values[i] = rounded(F64(sine_scale) * (tau * F64(i) / 256.0).sin())
+    values[i] = rounded(F64(sine_scale) * (tau * F64(i) / 256.0).sin(), -sine_scale, sine_scale)
   }
 
   values
@@ -37,15 +37,33 @@ fn sine_table() -> [Sine; 256] {
 // Returns the angles whose tangents are 0, 1/256, 2/256 and so on up to 1.
 fn arctangent_table() -> [Angle; 257] {
   var angles: [Angle; 257] = [0; 257]
-  for i in 0..=256 { angles[i] = u8(rounded(F64(i).atan2(256.0) * 256.0 / tau)) }
+  for i in 0..=256 {
+    angles[i] = u8(rounded(F64(i).atan2(256.0) * 256.0 / tau, 0, 32))
+  }
+
   angles
 }
 
-fn rounded(x: F64) -> Int { x.round().to_int() else panic("a table's entries are small") }
+// This only runs as the package is built.
+fn rounded(x: F64, low: Int, high: Int) -> Int {
+  require low <= high
 
-pub fn Vector.plus(self, other: Vector) -> Vector { Vector { x: @x + other.x, y: @y + other.y } }
+  claim low <= result <= high
 
-pub fn Vector.minus(self, other: Vector) -> Vector { Vector { x: @x - other.x, y: @y - other.y } }
+  x.round().to_int(low, high) else panic("a table's entries are small")
+}
+
+pub fn Vector.plus(self, other: Vector) -> Vector {
+  require (@x + other.x).abs() <= 256 * cm, (@y + other.y).abs() <= 256 * cm
+
+  Vector { x: @x + other.x, y: @y + other.y }
+}
+
+pub fn Vector.minus(self, other: Vector) -> Vector {
+  require (@x - other.x).abs() <= 256 * cm, (@y - other.y).abs() <= 256 * cm
+
+  Vector { x: @x - other.x, y: @y - other.y }
+}
 
 pub fn Vector.opposite(self) -> Vector { Vector { x: -@x, y: -@y } }
 

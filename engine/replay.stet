@@ -3,8 +3,6 @@
 // Nothing here trusts the checkpoints. Each part has to start where the one before it ended, but
 // for variables that it doesn't read. Those are filled in afterward.
 
-must only panic explicitly
-
 import parallel
 
 import ./game { Checkpoint, Frame, Match, Usages, agree, update }
@@ -54,7 +52,9 @@ pub fn record_in_parts(start: Match, checkpoints: [Checkpoint]) -> List<Frame>? 
 
     spec real = start.after(first - 1)
     prove frames[first..bounds[k + 1]] == recorded[first..bounds[k + 1]]
-    fill_in(edit frames[first..bounds[k + 1]], part, starts[k], before, proof_only(real))
+    fill_in(edit frames[first..bounds[k + 1]], part, starts[k], before)
+    prove real.is_like(starts[k]) and real.frame == before
+    prove leads_to(real, frames[first..bounds[k + 1]], part.end)
     prove every i in first..bounds[k + 1] { frames[i] == start.after(i).frame } by {
       prove frames[first..bounds[k + 1]][i - first] == real.after(i - first + 1).frame
       ticks_add_up(start, first - 1, i - first + 1)
@@ -327,12 +327,18 @@ fn reads_the_same(usages: Usages, a: Frame, b: Frame) -> Bool {
   }
 }
 
+// Says that a match goes on with these frames, and is then like `end`.
+spec fn leads_to(game: Match, frames: [Frame], end: Match) -> Bool {
+  game.after(frames.size).is_like(end)
+    and every i in 0..frames.size { frames[i] == game.after(i + 1).frame }
+}
+
 // Until a variable is set, it has the value that it had in the frame before the part.
-fn fill_in(edit frames: [Frame], part: Part, start: Match, before: Frame, real: ProofOnly<Match>) {
-  proved require part.is_record(start, frames)
-  proved require real.frame == before, real.is_like(start), agree(part.usages, start.frame, before)
-  claim every i in 0..frames.size { frames[i] == real.after(i + 1).frame }
-  claim real.after(frames.size).is_like(part.end)
+fn fill_in(edit frames: [Frame], part: Part, start: Match, before: Frame) {
+  proved require part.is_record(start, frames), agree(part.usages, start.frame, before)
+  claim every real: Match {
+    if real.frame == before and real.is_like(start) { leads_to(real, frames, part.end) }
+  }
 
   proof unfold part.is_record(start, frames)
   for p in 0..player_count {
@@ -352,9 +358,14 @@ fn fill_in(edit frames: [Frame], part: Part, start: Match, before: Frame, real: 
     }
   }
 
-  prove every i in 0..frames.size { frames[i] == real.after(i + 1).frame } by {
-    prove stands_for((old frames)[i], real.after(i + 1).frame, i, part.delays, before)
-    are_the_same(frames[i], real.after(i + 1).frame)
+  prove every real: Match {
+    if real.frame == before and real.is_like(start) { leads_to(real, frames, part.end) }
+  } by {
+    prove real.after(frames.size).is_like(part.end)
+    prove every i in 0..frames.size { frames[i] == real.after(i + 1).frame } by {
+      prove stands_for((old frames)[i], real.after(i + 1).frame, i, part.delays, before)
+      are_the_same(frames[i], real.after(i + 1).frame)
+    }
   }
 }
 

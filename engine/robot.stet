@@ -3,8 +3,7 @@
 import ./ball { Disc, are_robots, top_speed }
 import ./geometry { Angle, Vector, cm, share, swing, toward }
 import ./pitch {
-  Player, ball_radius, goal_line, has_room_for_ball, per_player, player_count, rim_width,
-  robot_radius, side_board,
+  Player, ball_radius, goal_line, per_player, player_count, rim_width, robot_radius, side_board,
 }
 
 // How far a robot's center can get from the center spot.
@@ -55,13 +54,28 @@ pub type Robots = [Robot; player_count]
 // Says whether the ball is close, and within 45° of straight ahead.
 pub fn Robot.can_reach(self, ball: Vector) -> Bool {
   // A player can feel this without seeing the ball, so it mustn't work from afar.
-  claim if result { ball.minus(@at).length_squared() < (12 * cm) * (12 * cm) }
+  claim if result {
+    (ball.x - @at.x) * (ball.x - @at.x) + (ball.y - @at.y) * (ball.y - @at.y)
+      < (12 * cm) * (12 * cm)
+  }
+
+  claim never panics
+  claim result == is_at_kicker(ball.x - @at.x, ball.y - @at.y, toward(@heading, kicker_reach))
+
+  if (ball.x - @at.x).abs() >= kicker_reach or (ball.y - @at.y).abs() >= kicker_reach {
+    return false
+  }
 
   offset = ball.minus(@at)
   if not offset.is_shorter_than(kicker_reach) { return false }
 
   ahead = toward(@heading, kicker_reach)
   ahead.dot(offset) > ahead.cross(offset).abs()
+}
+
+spec fn is_at_kicker(x: Int, y: Int, ahead: Vector) -> Bool {
+  x * x + y * y < kicker_reach * kicker_reach
+    and ahead.x * x + ahead.y * y > (ahead.x * y - ahead.y * x).abs()
 }
 
 // Fires the kicker if it's asked to and is charged, and otherwise recharges it for a tick.
@@ -117,7 +131,6 @@ pub spec fn kicks_of(
 // Has every robot kick and drive, and returns what the kicks add to the ball's velocity. Kicks in
 // the same tick add up, and nobody's comes first.
 pub fn obey(edit robots: Robots, orders: [Orders; player_count], ball: Vector) -> Vector {
-  proved require has_room_for_ball(ball)
   claim every p: Player {
     robots[p].kicker_follows((old robots)[p], orders[p].kick > 0)
   }
@@ -130,7 +143,6 @@ pub fn obey(edit robots: Robots, orders: [Orders; player_count], ball: Vector) -
 
 // A kick comes before any movement, so it goes where the player was aiming.
 inline fn Robot.obey(edit self, orders: Orders, ball: Vector) -> Vector {
-  proved require has_room_for_ball(ball)
   claim @kicker_follows(old self, orders.kick > 0)
   claim result == kick_of(old self, @has_kicked, orders, ball)
 
@@ -158,6 +170,8 @@ internal fn Robot.steer(edit self, orders: Orders) {
 }
 
 fn Robot.move_by(edit self, step: Vector) {
+  proved require step.is_within(5 * max_push)
+
   wanted = @at.plus(step)
   @at = Vector { x: wanted.x.clamp(-max_x, max_x), y: wanted.y.clamp(-max_y, max_y) }
   if @at != wanted { @is_bumping = true }
@@ -168,7 +182,12 @@ pub fn discs_of(robots: Robots, starts: [Vector; player_count]) -> [Disc; player
   proved require every start in starts { is_on_table(start) }
   claim are_robots(result)
 
-  per_player(p => Disc { at: robots[p].at, velocity: robots[p].at.minus(starts[p]) })
+  var discs = [Disc { at: Vector {} }; player_count]
+  for p in 0..player_count {
+    discs[p] = Disc { at: robots[p].at, velocity: robots[p].at.minus(starts[p]) }
+  }
+
+  discs
 }
 
 spec fn have_same_kickers(a: Robots, b: Robots) -> Bool {

@@ -151,6 +151,8 @@ pub spec fn can_see(player: Player, robots: Robots, target: Vector) -> Bool {
 
 // What a player's camera makes of a thing.
 pub spec fn sight_of(player: Player, robots: Robots, target: Vector) -> Sighting? {
+  require target.is_within(128 * cm)
+
   if can_see(player, robots, target) { locate(robots[player], target) } else { none }
 }
 
@@ -185,6 +187,8 @@ inline fn View.team(self, side: Side) -> [Sighting?; team_size] {
 
 // A thing is seen if its center is.
 inline fn View.sighting(self, target: Vector) -> Sighting? {
+  require target.is_within(128 * cm)
+
   claim result
     == if is_in_sight(@viewer.at, @ahead, @robots, target) { locate(@viewer, target) } else { none }
 
@@ -196,6 +200,10 @@ inline fn View.sighting(self, target: Vector) -> Sighting? {
 }
 
 fn locate(viewer: Robot, target: Vector) -> Sighting {
+  require target.is_within(128 * cm)
+
+  claim never panics
+
   line = target.minus(viewer.at)
   Sighting { bearing: swing(viewer.heading, line.angle()), distance: i16(line.length() / cm) }
 }

@@ -3,7 +3,7 @@
 import random
 
 import ./game { Checkpoint, Frame, Match, Score, Team, standard_ticks }
-import ./lanes/league { League }
+import ./lanes/league { League, is_square }
 import ./replay { record_in_parts }
 
 const points_for_win = 3
@@ -28,8 +28,22 @@ pub type Tournament {
   pub readonly ticks: Size,  // The length of each match.
   league: League,
 }
+  claim @league.team_count() == @teams.size and are_fixtures(@fixtures, @teams.size)
 
 Tournament is Equal
+
+// Says that there's a fixture for each two teams at each end, in order.
+spec fn are_fixtures(fixtures: [Fixture], team_count: Int) -> Bool {
+  fixtures.size == team_count * (team_count - 1)
+    and every i in 0..fixtures.size { is_fixture(fixtures[i], i, team_count) }
+}
+
+spec fn is_fixture(fixture: Fixture, at: Int, team_count: Int) -> Bool {
+  fixture.home < team_count
+    and fixture.away < team_count
+    and fixture.home != fixture.away
+    and at == fixture.home * (team_count - 1) + fixture.away - Int(fixture.away > fixture.home)
+}
 
 // Plays every match, on all the machine's cores. The results don't depend on how many it has.
 pub fn Tournament.play(
@@ -37,50 +51,88 @@ pub fn Tournament.play(
   seed: Int = 0,
   ticks: Size = standard_ticks,
 ) -> Tournament {
+  var fixtures = fixtures_for(teams.size, seed)
+  seeds = List.filled_by(teams.size, home => seeds_at(home, fixtures, teams.size))
+  prove teams.size <= 1 << 30
+  league = League.play(teams, ticks, seeds)
+  fixtures.parallel_each((_, edit fixture) => {
+    invariant are_fixtures(fixtures, teams.size)
+
+    fixture.score =
+      league.score(fixture.home, fixture.away) else play_fixture(fixture, teams, ticks)
+  })
+
+  Tournament { teams, fixtures, ticks, league }
+}
+
+fn fixtures_for(team_count: Size, seed: Int) -> List<Fixture> {
+  claim are_fixtures(result, team_count)
+
   var fixtures = List<Fixture>(), rng = random.new(seed)
-  for home in 0..teams.size {
-    for away in 0..teams.size {
+  for home in 0..team_count {
+    invariant fixtures.size == home * (team_count - 1)
+    invariant every i in 0..fixtures.size { is_fixture(fixtures[i], i, team_count) }
+
+    for away in 0..team_count {
+      invariant fixtures.size == home * (team_count - 1) + away - Int(away > home)
+      invariant every i in 0..fixtures.size { is_fixture(fixtures[i], i, team_count) }
+
       if home != away {
         fixtures.push(Fixture { home, away, seed: rng.below(Int.max_value()), score: Score {} })
       }
     }
   }
 
-  league =
-    League.play(teams, ticks, (home, away) => fixtures[position(home, away, teams.size)].seed)
-  fixtures.parallel_each((_, edit fixture) => {
-    match league.score(fixture.home, fixture.away) {
-      some(score) => fixture.score = score
-      none => play_fixture(edit fixture, teams, ticks)
-    }
+  fixtures
+}
+
+// Returns the seeds of a team's home matches, by away team.
+fn seeds_at(home: Size, fixtures: [Fixture], team_count: Size) -> List<Int> {
+  proved require home < team_count, are_fixtures(fixtures, team_count)
+  claim result.size == team_count
+
+  List.filled_by(team_count, away => if away == home {
+    0
+  } else {
+    fixture_of(home, away, fixtures, team_count).seed
   })
-
-  Tournament { teams, fixtures, ticks, league }
 }
 
-// Returns where a match is in the list of fixtures.
-fn position(home: Int, away: Int, team_count: Int) -> Int {
-  home * (team_count - 1) + if away > home { away - 1 } else { away }
+fn fixture_of(home: Size, away: Size, fixtures: [Fixture], team_count: Size) -> Fixture {
+  proved require home < team_count,
+    away < team_count,
+    home != away,
+    are_fixtures(fixtures, team_count)
+  claim result.home == home and result.away == away
+
+  prove (home + 1) * (team_count - 1) <= fixtures.size
+  fixtures[home * (team_count - 1) + if away > home { away - 1 } else { away }]
 }
 
-fn play_fixture(edit fixture: Fixture, teams: [Team], ticks: Size) {
+fn play_fixture(fixture: Fixture, teams: [Team], ticks: Size) -> Score {
+  require fixture.home < teams.size, fixture.away < teams.size
+
   claim never allocates
   claim never frees
 
-  var game = start(fixture, teams, ticks)
-  fixture.score = game.finish()
-}
-
-fn start(fixture: Fixture, teams: [Team], ticks: Size) -> Match {
-  Match.new(teams[fixture.home], teams[fixture.away], fixture.seed, ticks)
+  var game = Match.new(teams[fixture.home], teams[fixture.away], fixture.seed, ticks)
+  game.finish()
 }
 
 // Returns one of this tournament's matches at its first kickoff, to be stepped through again.
-pub fn Tournament.rewind(self, fixture: Fixture) -> Match { start(fixture, @teams, @ticks) }
+pub fn Tournament.rewind(self, fixture: Fixture) -> Match {
+  require fixture.home < @teams.size, fixture.away < @teams.size
+
+  claim result.frame.tick == 0 and result.ticks == @ticks
+
+  Match.new(@teams[fixture.home], @teams[fixture.away], fixture.seed, @ticks)
+}
 
 // Returns every frame of one of this tournament's matches. It panics rather than show a match that
 // isn't the one that was scored.
 pub fn Tournament.replay(self, fixture: Fixture) -> List<Frame> {
+  require fixture.home < @teams.size, fixture.away < @teams.size
+
   claim result.size == @ticks + 1 and @rewind(fixture).is_shown_by(result)
   claim if @as_played(fixture) is some(played) { result[@ticks].score == played.score }
 
@@ -102,9 +154,11 @@ pub fn Tournament.replay(self, fixture: Fixture) -> List<Frame> {
 
 // Returns the league's own fixture with these teams and this seed.
 fn Tournament.as_played(self, fixture: Fixture) -> Fixture? {
+  require fixture.home < @teams.size, fixture.away < @teams.size
+
   if fixture.home == fixture.away { return none }
 
-  played = @fixtures[position(fixture.home, fixture.away, @teams.size)]
+  played = fixture_of(fixture.home, fixture.away, @fixtures, @teams.size)
   if played.seed == fixture.seed { played } else { none }
 }
 
@@ -131,7 +185,13 @@ pub fn Standing.points(self) -> Int { points_for_win * @won + points_for_draw * 
 fn Standing.rank(self) -> (Int, Int, Int) { (-@points(), @goals_against - @goals_for, -@goals_for) }
 
 fn Standing.add_match(edit self, scored: Size, conceded: Size) {
-  @goals_for += scored
-  @goals_against += conceded
-  if scored > conceded { @won += 1 } else if scored == conceded { @drawn += 1 } else { @lost += 1 }
+  @goals_for = total(@goals_for, scored)
+  @goals_against = total(@goals_against, conceded)
+  @won = total(@won, Int(scored > conceded))
+  @drawn = total(@drawn, Int(scored == conceded))
+  @lost = total(@lost, Int(scored < conceded))
+}
+
+fn total(so_far: Size, more: Size) -> Size {
+  Size.of(so_far + more) else panic("no league is played for 2^56 ticks")
 }

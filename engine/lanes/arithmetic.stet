@@ -8,7 +8,11 @@
 import ../geometry { Vector, toward }
 
 // Rounds toward zero. In every lane whose answer is used, that's within `most`.
-pub inline fn cut(n: F32, most: i16) -> i16 { i16(n.to_int_clamped(-Int(most), most)) }
+pub inline fn cut(n: F32, most: i16) -> i16 {
+  require most >= 0
+
+  i16(n.to_int_clamped(-Int(most), most))
+}
 
 // Returns the square root, rounded down, of a small number.
 pub inline fn small_root(n: i32) -> i16 {
@@ -19,10 +23,16 @@ pub inline fn small_root(n: i32) -> i16 {
   i16((F32(n) + 0.5).sqrt().to_int_clamped(0, 2047))
 }
 
-pub inline fn dot(ax: i16, ay: i16, bx: i16, by: i16) -> i32 { i32(ax) * bx + i32(ay) * by }
+pub inline fn dot(ax: i16, ay: i16, bx: i16, by: i16) -> i32 {
+  require ax > -32768
+
+  i32(ax) * bx + i32(ay) * by
+}
 
 // Returns a vector's square in 65536ths, which may be too small by one. It's a cheap first test.
 pub inline fn rough_square(x: i16, y: i16) -> i16 {
+  require x > -32768
+
   i16((i32(x) * x) >> 16) + i16((i32(y) * y) >> 16)
 }
 

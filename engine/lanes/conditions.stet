@@ -1,8 +1,6 @@
 // Keeps track of which lanes take which way through a program, so that their values can be put
 // together again where the ways meet.
 
-must only panic explicitly
-
 import ./graph { Comparison, Graph, Value }
 
 // A set of lanes, given by its position in a `Conditions`.

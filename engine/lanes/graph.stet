@@ -1,8 +1,6 @@
 // A formula with no jumps, which can be worked out in every lane at once. It's simplified as it's
 // built, and a part that's asked for twice is only kept once.
 
-must only panic explicitly
-
 import ./arithmetic
 
 pub table Op | arity: Int {

@@ -1,7 +1,5 @@
 // Up to 32 teams. Each plays a match in every lane, so all of a row's lanes run the same programs.
 
-must only panic explicitly
-
 import ../pitch { Side, has_room_for_ball, team_size }
 import ./mind { Mind }
 import ./plan { Plan, lane_of, slot_count, spare_slot }

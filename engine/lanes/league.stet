@@ -20,79 +20,166 @@ data Seat { group: Size, lane: Lane }
 // which takes about 160 bytes a match.
 const replay_parts = 4
 
-// The matches between the teams that have seats. `tiles` is by home group, and then by away group.
-pub type League { seats: List<Seat?>, group_count: Size = 0, tiles: List<Played> = [] }
+// The matches between the teams that have seats. `sizes` is by group. `tiles` is by home group, and
+// then by away group.
+pub type League { seats: List<Seat?>, sizes: List<Size> = [], tiles: List<Played> = [] }
+  claim are_seats(@seats, @sizes) and @tiles.size == @sizes.size * @sizes.size
+  claim every i in 0..@tiles.size {
+    @tiles[i].has_size(@sizes[i / @sizes.size], @sizes[i % @sizes.size])
+  }
 
 League is Equal
 
-type Played { scores: Scores, snapshots: List<Snapshot> }
-  claim every snapshot in @snapshots { snapshot.is_valid() }
+data Played { scores: List<[Score; lane_count]>, snapshots: List<Snapshot> }
 
-Played is Equal
+spec fn are_seats(seats: [Seat?], sizes: [Size]) -> Bool {
+  every seat in seats {
+    if seat is some(taken) { taken.group < sizes.size and taken.lane < sizes[taken.group] }
+  }
+}
 
-type Scores = List<[Score; lane_count]>
+spec fn Played.has_size(self, hosts: Int, visitors: Int) -> Bool {
+  opaque
+
+  @scores.size == hosts and every snapshot in @snapshots { snapshot.has_size(hosts, visitors) }
+}
+
+pub fn League.team_count(self) -> Size { @seats.size }
 
 pub fn League.none_of(team_count: Size) -> League {
+  claim result.team_count() == team_count
+
   League { seats: List.filled(team_count, none) }
 }
 
-// `seed_of` is given the positions of the home team and of a different away team.
-pub fn League.play(teams: [Team], ticks: Size, seed_of: pure fn(Int, Int) -> Int) -> League {
-  var league = League.none_of(teams.size)
-  if teams.size < fewest_teams or ticks > most_ticks { return league }
-  if ticks < fewest_team_ticks / teams.size { return league }
+// Each match's seed, by home team and then by away team.
+pub type Seeds = [List<Int>]
 
-  (rosters, groups) = form_groups(teams) else return league
-  for group, roster in rosters {
-    for lane, team in roster { league.seats[team] = Seat { group, lane } }
-  }
-
-  league.group_count = groups.size
-  league.tiles = parallel.filled_by(groups.size * groups.size, index => {
-    (home, away) = (index / groups.size, index % groups.size)
-
-    // A lane that has no fixture plays anyway, since that costs nothing.
-    var tile = Tile.new(groups[home], groups[away], (row, lane) => {
-      match rosters[away].get(lane) {
-        some(visitor) if visitor != rosters[home][row] => seed_of(rosters[home][row], visitor)
-        else => 0
-      }
-    })
-
-    var snapshots = List.filled(replay_parts - 1, tile.now)
-    tile.play_in_parts(groups[home], groups[away], ticks, edit snapshots)
-    scores = List.filled_by(groups[home].size(), row => per_lane(lane => tile.now.score(row, lane)))
-    Played { scores, snapshots }
-  })
-
-  league
+pub spec fn is_square(seeds: Seeds, size: Int) -> Bool {
+  seeds.size == size and every row in seeds { row.size == size }
 }
 
-// Returns the positions of each group's teams, and the groups. Every tile takes about as long, and
-// there are at least four for the cores to share.
-fn form_groups(teams: [Team]) -> (List<List<Int>>, List<Group>)? {
+pub fn League.play(teams: [Team], ticks: Size, seeds: Seeds) -> League {
+  proved require is_square(seeds, teams.size), teams.size <= 1 << 30
+  claim result.team_count() == teams.size
+
+  if teams.size < fewest_teams or ticks > most_ticks or ticks < fewest_team_ticks / teams.size {
+    return League.none_of(teams.size)
+  }
+
+  divisions = divisions_of(teams) else return League.none_of(teams.size)
+  count = divisions.size
+  played = parallel.filled_by(
+    count * count,
+    index => play_tile(divisions[index / count], divisions[index % count], ticks, seeds),
+  )
+  sizes = divisions.map(division => Size(division.roster.size))
+  League { seats: seats_of(divisions, teams.size), sizes, tiles: played }
+}
+
+// A group, and the position of the team in each of its seats.
+type Division { roster: List<Size>, group: Group }
+  claim @roster.size == @group.size()
+
+spec fn Division.is_from(self, team_count: Int) -> Bool {
+  every team in @roster { team < team_count }
+}
+
+fn play_tile(home: Division, away: Division, ticks: Size, seeds: Seeds) -> Played {
+  proved require is_square(seeds, seeds.size),
+    home.is_from(seeds.size),
+    away.is_from(seeds.size),
+    ticks <= most_ticks
+  claim result.has_size(home.roster.size, away.roster.size)
+  claim terminates
+
+  // A lane that has no fixture plays anyway, since that costs nothing.
+  var by_seat = List.filled(home.roster.size, [0; lane_count])
+  for row, host in home.roster {
+    for k, visitor in away.roster { by_seat[row][k] = seeds[host][visitor] }
+  }
+
+  var tile = Tile.new(home.group, away.group, by_seat)
+  var snapshots = List.filled(replay_parts - 1, tile.now)
+  tile.play_in_parts(home.group, away.group, ticks, edit snapshots)
+  scores = tile.now.tables.map(tables => per_lane(k => tables.score(k)))
+  Played { scores, snapshots }
+}
+
+fn seats_of(divisions: [Division], team_count: Size) -> List<Seat?> {
+  proved require every division in divisions { division.is_from(team_count) }
+  spec sizes = divisions.map(division => Size(division.roster.size))
+  claim result.size == team_count and are_seats(result, sizes)
+
+  var seats = List<Seat?>.filled(team_count, none)
+  for group, division in divisions {
+    invariant are_seats(seats, sizes)
+
+    for lane, team in division.roster {
+      invariant are_seats(seats, sizes)
+
+      seats[team] = Seat { group, lane }
+    }
+  }
+
+  seats
+}
+
+data Entrant { team: Size, mind: Mind }
+
+// Every tile takes about as long, and there are at least four for the cores to share.
+fn divisions_of(teams: [Team]) -> List<Division>? {
+  claim if result is some(divisions) {
+    divisions.size <= teams.size + 2
+      and every division in divisions { division.is_from(teams.size) }
+  }
+
   minds = parallel.map(teams, team => Mind.of(team))
-  var entrants = List<(Int, Int)>()
-  for team, mind in minds {
-    if mind is some(known) { entrants.push((known.formula.nodes.size, team)) }
+  var entrants = List<Entrant>()
+  for team, mind in take minds {
+    invariant entrants.size <= team and every entrant in entrants { entrant.team < teams.size }
+
+    if take mind is some(known) { entrants.push(Entrant { team, mind: known }) }
   }
 
-  // Each group in turn gets the costliest team that's left, and the turns go back and forth.
+  entrants.sort_by(entrant => (-entrant.mind.formula.nodes.size, -entrant.team))
   count = max(2, entrants.size.ceil_div(lane_count))
-  var rosters = List.filled(count, List<Int>())
-  for rank, (_, team) in entrants.sorted().reversed() {
-    turn = rank % (2 * count)
-    rosters[min(turn, 2 * count - 1 - turn)].push(team)
+  dealt = parallel.filled_by(count, turn => deal(entrants, turn, count, teams.size))
+  var divisions = List<Division>()
+  for i, division in take dealt {
+    invariant divisions.size == i and every earlier in divisions { earlier.is_from(teams.size) }
+
+    divisions.push(try division)
   }
 
-  planned = parallel.map(rosters, roster => Group.of(roster.filter_map(team => minds[team])))
-  var groups = List<Group>()
-  for group in take planned { groups.push(try group) }
-  (rosters, groups)
+  divisions
+}
+
+// Each of `count` groups in turn gets the costliest team that's left, and the turns go back and
+// forth.
+fn deal(entrants: [Entrant], turn: Size, count: Size, team_count: Size) -> Division? {
+  proved require turn < count, every entrant in entrants { entrant.team < team_count }
+  claim if result is some(division) { division.is_from(team_count) }
+
+  var roster = List<Size>(), minds = List<read Mind>()
+  for round in 0..lane_count {
+    invariant roster.size == minds.size
+      and minds.size <= round
+      and every team in roster { team < team_count }
+
+    entrant = entrants.get(round * count + if round % 2 == 0 { turn } else { count - 1 - turn })
+      else continue
+    roster.push(entrant.team)
+    minds.push(entrant.mind)
+  }
+
+  Division { roster, group: try Group.of(minds) }
 }
 
 // Returns none if the match was left to the plain code.
 pub fn League.score(self, home: Size, away: Size) -> Score? {
+  require home < @team_count(), away < @team_count()
+
   host = try @seats[home]
   visitor = try @seats[away]
   @tile_of(host, visitor).scores[host.lane][visitor.lane]
@@ -100,12 +187,17 @@ pub fn League.score(self, home: Size, away: Size) -> Score? {
 
 // `seed` is the one that the match was played with. A match that wasn't played here has none.
 pub fn League.checkpoints(self, home: Size, away: Size, seed: Int) -> List<Checkpoint> {
+  require home < @team_count(), away < @team_count()
+
   host = @seats[home] else return []
   visitor = @seats[away] else return []
   @tile_of(host, visitor).snapshots
-    .map(snapshot => { snapshot.checkpoint(host.lane, visitor.lane, seed) })
+    .map(snapshot => snapshot.checkpoint(host.lane, visitor.lane, seed))
 }
 
 fn League.tile_of(self, host: Seat, visitor: Seat) -> read Played {
-  @tiles[host.group * @group_count + visitor.group]
+  proved require host.group < @sizes.size, visitor.group < @sizes.size
+  claim result.has_size(@sizes[host.group], @sizes[visitor.group])
+
+  @tiles[host.group * @sizes.size + visitor.group]
 }

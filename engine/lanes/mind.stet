@@ -1,7 +1,5 @@
 // A team's three programs and its radio, as one formula.
 
-must only panic explicitly
-
 import ../game { Team }
 import ../machine { Variable, order_count, silence }
 import ../pitch { team_size }

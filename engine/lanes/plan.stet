@@ -1,7 +1,5 @@
 // A list of steps that work out some formulas in every lane, and what they do to each lane.
 
-must only panic explicitly
-
 import ./graph { apply }
 import ./rows { Lane, Lanes, Row, has_lane, lane_count, lanes_where, per_lane }
 import ./tasks { Kind }

@@ -1,8 +1,6 @@
 // Puts several formulas' tasks in an order that has long runs of the same kind, so that choosing
 // the code costs little and the steps of a run overlap, and gives each task a slot.
 
-must only panic explicitly
-
 import ./graph { Op }
 import ./plan { Plan, Slot, Step, slot_count, spare_slot }
 import ./tasks { Formula, Kind, Task, Tasks, are_sound }

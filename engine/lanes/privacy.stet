@@ -4,8 +4,6 @@
 // there. So before a plan is used, this follows its steps, and notes who may know what's in each
 // slot. What passes is proved to be private, however the formulas and the plan were made.
 
-must only panic explicitly
-
 import ../pitch { team_size }
 import ./plan { Plan, Step, Workspace, slot_count }
 import ./squad { Knowledge, Member }

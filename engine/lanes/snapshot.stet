@@ -1,7 +1,7 @@
 // The state of a tile's matches between two ticks, and the way from there back to the plain code.
 
 import ../ball { Path }
-import ../game { Checkpoint, Score }
+import ../game { Checkpoint }
 import ../geometry { Vector }
 import ../pitch { Side, per_player, player_count, shirt_of, side_of, team_size }
 import ../program { variable_count }
@@ -61,6 +61,7 @@ pub fn Snapshot.step(
   away: [Moves],
 ) -> AllPaths {
   proved require @is_valid(), @tick < most_ticks
+  proved require referees.size == @tables.size, home.size == lane_count, away.size == lane_count
   claim @is_valid() and @tick == old @tick + 1
   claim @is_refereed_since(old self, result)
 
@@ -91,15 +92,9 @@ pub fn Snapshot.step(
   proof_only(paths)
 }
 
-pub fn Snapshot.score(self, home: Lane, away: Lane) -> Score {
-  claim result == @tables[home].score(away)
-
-  Score { home: @tables[home].home_goals[away], away: @tables[home].away_goals[away] }
-}
-
 // Returns the match between the teams in two seats.
 pub fn Snapshot.checkpoint(self, home: Lane, away: Lane, seed: Int) -> Checkpoint {
-  proved require @is_valid()
+  proved require @is_valid(), home < @home.size, away < @away.size
 
   scene = @scenes[home]
   tables = @tables[home]
@@ -124,7 +119,7 @@ pub fn Snapshot.checkpoint(self, home: Lane, away: Lane, seed: Int) -> Checkpoin
   last_progress = Vector { x: tables.last_progress.x[away], y: tables.last_progress.y[away] }
   var checkpoint = Checkpoint {
     tick: @tick,
-    score: @score(home, away),
+    score: tables.score(away),
     ruling: rulings[scene.rulings[away]],
     ball: ball_in(away, scene.ball, tables.velocity),
     robots,

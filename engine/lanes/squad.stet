@@ -1,7 +1,5 @@
 // A team's three players in all of its matches, and what each of them senses and does in one.
 
-must only panic explicitly
-
 import ../geometry { Vector, toward }
 import ../machine { Variable }
 import ../pitch { Side, has_room_for_ball, per_player, per_shirt, team_size }

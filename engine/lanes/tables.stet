@@ -89,9 +89,7 @@ pub spec fn Tables.counts_fit(self, ticks: Int) -> Bool {
   }
 }
 
-pub spec fn Tables.score(self, k: Lane) -> Score {
-  Score { home: @home_goals[k], away: @away_goals[k] }
-}
+pub fn Tables.score(self, k: Lane) -> Score { Score { home: @home_goals[k], away: @away_goals[k] } }
 
 // The rule for goals, over one tick of one match. It's the same as `Match.step` claims.
 spec fn is_refereed(
@@ -410,8 +408,15 @@ simd fn Tables.count_goals(edit self, scene: Scene) {
   }
 
   if lanes_where(k => scene.rulings[k] >= home_goal) == 0 { return }
-  @home_goals = per_lane(k => @home_goals[k] + if scene.rulings[k] == home_goal { 1 } else { 0 })
-  @away_goals = per_lane(k => @away_goals[k] + if scene.rulings[k] == away_goal { 1 } else { 0 })
+  for k in 0..lane_count {
+    invariant every j: Lane {
+      @home_goals[j] == (old @home_goals)[j] + Int(j < k and scene.rulings[j] == home_goal)
+        and @away_goals[j] == (old @away_goals)[j] + Int(j < k and scene.rulings[j] == away_goal)
+    }
+
+    @home_goals[k] += if scene.rulings[k] == home_goal { 1 } else { 0 }
+    @away_goals[k] += if scene.rulings[k] == away_goal { 1 } else { 0 }
+  }
 }
 
 // Holds a kickoff in some lanes, after the rulings that stopped play there.

@@ -2,8 +2,6 @@
 // operation costs. A number goes into the operation that uses it, and a comparison, or any value
 // that's chosen from 0 and 1, becomes a mask with a bit for each lane.
 
-must only panic explicitly
-
 import ./graph { Node, Op, Value, are_in_order }
 
 // The results are positions among the nodes.

@@ -29,11 +29,12 @@ pub type Tile {
     and @replies.size == lane_count
   claim @rows.size == slot_count and @masks.size == slot_count
 
-// Returns the matches at their first kickoffs. `seed_of` is given the home and away teams' seats.
-pub fn Tile.new(home: Group, away: Group, seed_of: fn(Lane, Lane) -> Int) -> Tile {
+// Returns the matches at their first kickoffs. `seeds` is by the home and away teams' seats.
+pub fn Tile.new(home: Group, away: Group, seeds: [[Int; lane_count]]) -> Tile {
+  proved require seeds.size == home.size()
   claim result.now.tick == 0 and result.now.is_for(home, away)
 
-  var referees = List.filled_by(home.size(), row => per_lane(k => Referee.new(seed_of(row, k))))
+  var referees = seeds.map(row => per_lane(k => Referee.new(row[k])))
   var now = Snapshot {
     tick: 0,
     scenes: List.filled(lane_count, Scene {}),

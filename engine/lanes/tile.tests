@@ -14,7 +14,8 @@ fn group_of(teams: [Team]) -> Group {
 // Expects the plain code's scores, and its frames when a match is replayed from the snapshots.
 fn compare(home: [Team], away: [Team], seed: Int, ticks: Size) {
   groups = (group_of(home), group_of(away))
-  var tile = Tile.new(groups.0, groups.1, (h, a) => seed ^ (32 * h + a))
+  seeds = List.filled_by(home.size, h => per_lane(a => seed ^ (32 * h + a)))
+  var tile = Tile.new(groups.0, groups.1, seeds)
   var snapshots = List.filled(2, tile.now)
   tile.play_in_parts(groups.0, groups.1, ticks, edit snapshots)
   snapshots.push(tile.now)
@@ -24,7 +25,7 @@ fn compare(home: [Team], away: [Team], seed: Int, ticks: Size) {
       checkpoints = snapshots.map(at => at.checkpoint(h, a, match_seed))
       var game = Match.new(home_team, away_team, match_seed, ticks)
       expect record_in_parts(game, checkpoints) == game.record()
-      expect game.frame.score == tile.now.score(h, a)
+      expect game.frame.score == tile.now.tables[h].score(a)
       expect game.frame.ball == checkpoints[2].ball
       for p, robot in game.frame.robots {
         expect Robot { ..robot, has_kicked: false } == checkpoints[2].robots[p]

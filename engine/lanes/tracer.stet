@@ -1,8 +1,6 @@
 // Turns one tick of a program into a formula. It follows every way through the program, going
 // around loops until they end or the steps run out, and joins the ways wherever they meet.
 
-must only panic explicitly
-
 import ../machine { max_steps }
 import ../program { Cell, Instruction, Operand, Program, cell_count, first_variable }
 import ./conditions { Condition, Conditions, Test, always, is_set }

@@ -1,7 +1,5 @@
 // Takes what a team senses into the workspace, and its orders out again.
 
-must only panic explicitly
-
 import ../geometry { Vector, cm }
 import ../machine { Variable, order_count }
 import ../pitch { Side, goal_line, has_room_for_ball, player_count, team_size }
