@@ -5,6 +5,7 @@ pub module
 
 // This covers every module in engine/, so each index, sum and conversion there has to be proved.
 must only panic explicitly
+must terminate
 
 import ./engine/assembler
 import ./engine/ball

@@ -179,11 +179,14 @@ internal fn Ball.roll(edit self, robots: [Disc]) -> Path {
 
   var path = Path.at_rest(@at)
   strides = max(1, @strides_of(stride))
-  while path.strides < strides and scorer(@at) is none {
+  for taken in 0..strides {
+    invariant path.strides == taken
+
     // This is why the referee only has to look at where the ball stopped.
     invariant every i in 0..path.strides { scorer(path.corners[i]) is none }
     invariant path.leads(old @at, @at, robots) and path.has_no_jumps(robots)
 
+    if scorer(@at) is not none { break }
     step = @step(max(strides, @strides_of(longest_stride)))
     @take_stride(step, robots)
     path.add(step, @at)
@@ -242,10 +245,16 @@ fn Ball.take_stride(edit self, step: Step, robots: [Disc]) {
       bounced.x == end.x and bounced.y == end.y
     }
 
-    bounced.add(bounce(moved, robot, robot_radius, robot_bounce))
+    if touches(end, robot.at, robot_radius) {
+      bounced.add(bounce(moved, robot, robot_radius, robot_bounce))
+    }
   }
 
-  bounced.add(bounce(moved, Disc { at: post_near(end) }, post_radius, board_bounce))
+  post = Disc { at: post_near(end) }
+  if touches(end, post.at, post_radius) {
+    bounced.add(bounce(moved, post, post_radius, board_bounce))
+  }
+
   kept = inside_boards(bounced, was_in_mouth: @at.x.abs() + ball_radius > goal_line)
   self = Ball {
     at: Vector { x: kept.x, y: kept.y },
@@ -268,25 +277,27 @@ fn post_near(ball: Vector) -> Vector {
   }
 }
 
-// If `ball` overlaps the obstacle, returns the push that parts them.
-inline fn bounce(ball: Disc, obstacle: Disc, radius: Length, sixteenths: Int) -> Motion {
+// A ball that's right on an obstacle's center has no way to be pushed, so that doesn't count.
+inline fn touches(ball: Vector, obstacle: Vector, radius: Length) -> Bool {
+  claim result
+    == (0 < squared_distance(ball, obstacle) < (radius + ball_radius) * (radius + ball_radius))
+
+  (x, y) = (ball.x - obstacle.x, ball.y - obstacle.y)
+  0 < x * x + y * y < (radius + ball_radius) * (radius + ball_radius)
+}
+
+// Returns the push that parts the ball from an obstacle that it touches.
+fn bounce(ball: Disc, obstacle: Disc, radius: Length, sixteenths: Int) -> Motion {
+  proved require touches(ball.at, obstacle.at, radius)
   proved require 0 <= radius <= robot_radius, 0 <= sixteenths <= 16
   proved require ball.at.is_within(132 * cm), obstacle.at.is_within(goal_line)
   proved require ball.velocity.is_within(top_speed), obstacle.velocity.is_within(220 * cm)
   spec depth = overlap(ball.at, obstacle.at, radius)
   claim result.x.abs() <= depth and result.y.abs() <= depth and result.is_within(max_change)
   claim if ball.at.x > obstacle.at.x { result.x >= 0 } else { result.x <= 0 }
-  claim if squared_distance(ball.at, obstacle.at)
-      >= (radius + ball_radius) * (radius + ball_radius) {
-    result.x == 0 and result.y == 0
-  }
 
   apart = ball.at.minus(obstacle.at)
   reach = radius + ball_radius
-  if not apart.is_shorter_than(reach) or apart == Vector {} {
-    return Motion { x: 0, y: 0, vx: 0, vy: 0 }
-  }
-
   distance = apart.length()
   closing = obstacle.velocity.minus(ball.velocity)
   prove (closing.x * apart.x).abs() <= 232 * cm * distance

@@ -8,7 +8,9 @@ import math { tau }
 pub const cm = 128  // Lengths are counted in 128ths of a centimeter.
 
 // The limit is more than the table's length, and small enough to square a product of two lengths.
-pub type Length = Int where -256 * cm <= it <= 256 * cm
+const longest = 256 * cm
+
+pub type Length = Int where -longest <= it <= longest
 
 // A place, measured from the center spot, or a movement.
 pub data Vector { x: Length = 0, y: Length = 0 }
@@ -54,13 +56,13 @@ fn rounded(x: F64, low: Int, high: Int) -> Int {
 }
 
 pub fn Vector.plus(self, other: Vector) -> Vector {
-  require (@x + other.x).abs() <= 256 * cm, (@y + other.y).abs() <= 256 * cm
+  require -longest <= @x + other.x <= longest, -longest <= @y + other.y <= longest
 
   Vector { x: @x + other.x, y: @y + other.y }
 }
 
 pub fn Vector.minus(self, other: Vector) -> Vector {
-  require (@x - other.x).abs() <= 256 * cm, (@y - other.y).abs() <= 256 * cm
+  require -longest <= @x - other.x <= longest, -longest <= @y - other.y <= longest
 
   Vector { x: @x - other.x, y: @y - other.y }
 }
@@ -68,7 +70,9 @@ pub fn Vector.minus(self, other: Vector) -> Vector {
 pub fn Vector.opposite(self) -> Vector { Vector { x: -@x, y: -@y } }
 
 // Says that neither of its parts is beyond a limit.
-pub inline fn Vector.is_within(self, limit: Int) -> Bool { @x.abs() <= limit and @y.abs() <= limit }
+pub inline fn Vector.is_within(self, limit: Int) -> Bool {
+  @x <= limit and -@x <= limit and @y <= limit and -@y <= limit
+}
 
 // Returns `amount` times a fraction from -1 to 1.
 pub inline fn share(part: Int, whole: Int, amount: Int) -> Int {
@@ -97,7 +101,7 @@ pub fn Vector.length(self) -> Int {
 pub fn Vector.is_shorter_than(self, limit: Length) -> Bool { @length_squared() < limit * limit }
 
 // Shortens a vector, if it has to, so that it's no longer than `limit`.
-pub fn limited(x: Int, y: Int, limit: Length) -> Vector {
+pub inline fn limited(x: Int, y: Int, limit: Length) -> Vector {
   require x.abs() <= 1 << 28, y.abs() <= 1 << 28, limit >= 0
   claim result.is_within(limit) and result.length_squared() <= limit * limit
   claim if x * x + y * y <= limit * limit { result.x == x and result.y == y }

@@ -371,7 +371,22 @@ inline fn bit_of(cell: u8) -> Variables {
 
   claim every v: Variable { has_variable(result, v) == (cell == first_variable + v) }
 
-  u64(cell / first_variable) << (cell % first_variable)
+  prove variable_bits.by_cell[cell]
+    == if cell < first_variable { 0 } else { u64(1) << (cell - first_variable) }
+  variable_bits.by_cell[cell]
+}
+
+type Bits { by_cell: [Variables; cell_count] }
+  where every cell in 0..cell_count {
+    by_cell[cell] == if cell < first_variable { 0 } else { u64(1) << (cell - first_variable) }
+  }
+
+const variable_bits = variable_bit_table()
+
+fn variable_bit_table() -> Bits {
+  var by_cell = [u64(0); cell_count]
+  for variable in 0..variable_count { by_cell[first_variable + variable] = u64(1) << variable }
+  Bits { by_cell }
 }
 
 type Effect = end | jump(Bool) | store(i16)

@@ -25,11 +25,24 @@ pub fn Test.choose(self, edit graph: Graph, if_so: Value, if_not: Value) -> Valu
 }
 
 // Those of the parent's lanes that pass a test. They're one side of a fork, or else a union.
-data Subset { parent: Condition, test: Test, is_fork: Bool }
+// `gap` is the number of conditions between the parent and this one.
+data Subset { gap: Size, test: Test, is_fork: Bool }
 
 // A tree, in which a parent comes before its children. Nothing looks at the root's test.
 pub type Conditions { subsets: List<Subset> }
-  claim @subsets.size > 0 and every i in 0..@subsets.size { @subsets[i].parent < max(i, 1) }
+  claim @subsets.size > 0
+
+// The root counts as its own parent.
+inline fn Conditions.parent(self, condition: Condition) -> Condition {
+  max(condition - 1 - @subsets[condition].gap, always)
+}
+
+inline fn Conditions.add(edit self, parent: Condition, test: Test, is_fork: Bool) -> Condition {
+  proved require parent < @size()
+
+  @subsets.push(Subset { gap: @subsets.size - 1 - parent, test, is_fork })
+  @subsets.size - 1
+}
 
 pub spec fn Conditions.size(self) -> Int { @subsets.size }
 
@@ -42,7 +55,7 @@ pub fn Conditions.new() -> Conditions {
   claim result.are_below(1) and result.size() == 1
 
   test = Test { comparison: Comparison { is_less: false, a: 0, b: 0 }, outcome: true }
-  Conditions { subsets: [Subset { parent: always, test, is_fork: false }] }
+  Conditions { subsets: [Subset { gap: 0, test, is_fork: false }] }
 }
 
 // Returns a comparison's outcome, if it has been made on the way to `condition`.
@@ -55,7 +68,7 @@ pub fn Conditions.outcome(self, condition: Condition, comparison: Comparison) ->
     decreases at
 
     if @subsets[at].test.comparison == comparison { return @subsets[at].test.outcome }
-    at = @subsets[at].parent
+    at = @parent(at)
   }
 
   none
@@ -73,9 +86,8 @@ pub fn Conditions.fork(
     if (old self).are_below(size) and comparison.is_below(size) { @are_below(size) }
   }
 
-  @subsets.push(Subset { parent, test: Test { comparison, outcome: true }, is_fork: true })
-  @subsets.push(Subset { parent, test: Test { comparison, outcome: false }, is_fork: true })
-  (@subsets.size - 2, @subsets.size - 1)
+  passed = @add(parent, Test { comparison, outcome: true }, is_fork: true)
+  (passed, @add(parent, Test { comparison, outcome: false }, is_fork: true))
 }
 
 // Returns the union of two conditions that share no lane, and a test that passes in the first and
@@ -93,18 +105,14 @@ pub fn Conditions.join(
   claim result.0 < @size() and result.1.comparison.is_below(graph.nodes.size)
 
   var top_a = a, top_b = b
-  while @subsets[top_a].parent != @subsets[top_b].parent {
+  while @parent(top_a) != @parent(top_b) {
     invariant top_a < @size() and top_b < @size()
     decreases top_a + top_b
 
-    if @subsets[top_a].parent > @subsets[top_b].parent {
-      top_a = @subsets[top_a].parent
-    } else {
-      top_b = @subsets[top_b].parent
-    }
+    if @parent(top_a) > @parent(top_b) { top_a = @parent(top_a) } else { top_b = @parent(top_b) }
   }
 
-  parent = @subsets[top_a].parent
+  parent = @parent(top_a)
   are_opposite = @subsets[top_a].is_fork and @subsets[top_b].is_fork
   if are_opposite and a == top_a and b == top_b { return (parent, @subsets[a].test) }
 
@@ -119,8 +127,7 @@ pub fn Conditions.join(
   }
 
   in_either = graph.work_out(:bit_or, in_a, in_b)
-  @subsets.push(Subset { parent, test: is_set(edit graph, in_either), is_fork: false })
-  (@subsets.size - 1, test)
+  (@add(parent, is_set(edit graph, in_either), is_fork: false), test)
 }
 
 // Returns a value that's 1 in a condition's lanes, and 0 in the other lanes of an ancestor.
@@ -135,7 +142,7 @@ fn Conditions.indicator(self, edit graph: Graph, condition: Condition, within: C
     decreases at
 
     value = @subsets[at].test.choose(edit graph, value, zero)
-    at = @subsets[at].parent
+    at = @parent(at)
   }
 
   value

@@ -81,43 +81,32 @@ fn queue_of(kind: Kind) -> Int {
   }
 }
 
-// Each task's users are a chain through `next`, in which a use is 3 * user + operand. A task's
-// height is the longest chain of tasks that waits for it.
-type Uses { first: List<Int?>, next: List<Int?>, heights: List<Int> }
-  claim @heights.size == @first.size and @next.size == 3 * @first.size
-  claim every link in @first {
-    if link is some(use) { 0 <= use < @next.size }
-  }
-  claim every i in 0..@next.size {
-    if @next[i] is some(use) { i < use < @next.size }
-  }
+// A use of a task is 3 * user + operand. Each task has a first use, and each use has a gap before
+// the next one of the same task, which is past the end if there are no more. A task's height is the
+// longest chain of tasks that waits for it.
+type Uses { first: List<Size>, gaps: List<Size>, heights: List<Int> }
+  claim @heights.size == @first.size and @gaps.size == 3 * @first.size
 
 fn Uses.of(tasks: [Task]) -> Uses {
   proved require are_sound(tasks)
   claim result.first.size == tasks.size
 
-  var heights = List.filled(tasks.size, 1), first = List<Int?>.filled(tasks.size, none)
-  var next = List<Int?>.filled(3 * tasks.size, none)
-  for use in reverse 0..next.size {
-    invariant every link in first {
-      if link is some(later) { use <= later < next.size }
-    }
-
-    invariant every i in 0..next.size {
-      if next[i] is some(later) { i < later < next.size }
-    }
-
-    invariant every height in heights { height <= 1 + next.size - use }
+  var heights = List.filled(tasks.size, 1), gaps = List<Size>.filled(3 * tasks.size, 0)
+  var first = List<Size>.filled(tasks.size, gaps.size)
+  for use in reverse 0..gaps.size {
+    invariant every later in first { use <= later }
+    invariant every height in heights { height <= 1 + gaps.size - use }
 
     user = use / 3
     if use % 3 >= tasks[user].kind.arity() { continue }
 
     operand = tasks[user].operands[use % 3]
     heights[operand] = max(heights[operand], heights[user] + 1)
-    next[use] = replace(edit first[operand], use)
+    gaps[use] = first[operand] - use - 1
+    first[operand] = use
   }
 
-  Uses { first, next, heights }
+  Uses { first, gaps, heights }
 }
 
 spec fn hold_tasks(queues: [Queue], count: Int) -> Bool {
@@ -176,13 +165,12 @@ fn release_users(task: Size, tasks: [Task], uses: Uses, edit missing: [Int], edi
   proved require uses.first.size == tasks.size, missing.size == tasks.size
   claim hold_tasks(queues, tasks.size)
 
-  var link = uses.first[task]
-  while link is some(use) {
-    invariant hold_tasks(queues, tasks.size) and if link is some(at) { 0 <= at < uses.next.size }
-    decreases uses.next.size - (link else uses.next.size)
+  var use = Int(uses.first[task])
+  while use < uses.gaps.size {
+    invariant hold_tasks(queues, tasks.size)
 
     user = use / 3
-    link = uses.next[use]
+    use += 1 + uses.gaps[use]
     missing[user] -= 1
     if missing[user] == 0 { enqueue(edit queues, tasks, user, uses.heights[user]) }
   }
