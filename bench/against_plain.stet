@@ -3,10 +3,10 @@
 
 import parallel
 import random
-import soccer { Tournament }
+import soccer { Team, Tournament }
 
 import ./entries
-import ./damage { damaged }
+import ./damage { damaged, noise }
 
 fn main() {
   [argument] = Env.args() else panic("give the number of ticks")
@@ -20,6 +20,17 @@ fn main() {
   }
 
   check(Tournament.play(teams, seed: 3, ticks: ticks / 4))
+
+  // These are random from start to end, and up to the largest size.
+  teams = List.filled_by(40, i => {
+    size = [8, 30, 90, 256][i % 4]
+    Team {
+      name: "Noise",
+      programs: [noise(size, edit rng), noise(size, edit rng), noise(i, edit rng)],
+    }
+  })
+
+  check(Tournament.play(teams, seed: 4, ticks: 40))
 }
 
 fn check(league: Tournament) {
