@@ -55,7 +55,17 @@ internal data Checkpoint {
 pub fn Match.new(home: Team, away: Team, seed: Int = 0, ticks: Size = standard_ticks) -> Match {
   claim never panics
   claim terminates
-  claim result.ticks == ticks and result.frame.tick == 0
+  claim result.ticks == ticks and result.frame.tick == 0 and result.frame.score == Score {}
+  claim every player: Player {
+    team = if side_of(player) == :home { home } else { away }
+    result.programs[player] == team.programs[shirt_of(player) - 1]
+  }
+
+  // At first a player remembers nothing, and has heard nothing.
+  claim result.frame.follows_from(
+    Frame { ..result.frame, thoughts: [Thought {}; player_count] },
+    result.programs,
+  )
 
   programs = per_player(player => {
     if player < team_size { home.programs[player] } else { away.programs[player - team_size] }

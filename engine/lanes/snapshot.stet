@@ -65,6 +65,16 @@ pub fn Snapshot.step(
   claim @is_valid() and @tick == old @tick + 1
   claim @is_refereed_since(old self, result)
 
+  // Each row of tables gets its own moves.
+  claim before Tables.step(tables, scene, _, hosts, visitors, _) {
+    any row in 0..(old @tables).size {
+      tables == (old @tables)[row]
+        and scene == (old @scenes)[row]
+        and hosts == home[row]
+        and visitors == away[row]
+    }
+  }
+
   spec var paths: List<[Path; lane_count]> = []
   for row in 0..@tables.size {
     invariant paths.size == row

@@ -121,6 +121,10 @@ fn Tile.step(edit self, home: Group, away: Group) -> AllPaths {
 
   claim @now.is_refereed_since(old @now, result)
 
+  claim every Snapshot.step(_, _, hosts, visitors) returned _ {
+    hosts == @moves and visitors == @replies
+  }
+
   transpose_scenes(@now.scenes, edit @away_scenes)
   away.consult(:away, @away_scenes, edit @now.away, edit @moves, edit @rows, edit @masks)
   transpose_moves(@moves, edit @replies)
