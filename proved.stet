@@ -65,5 +65,4 @@ pub proof fn no_goal_is_missed(
   claim if is_wholly_in_goal(on_the_way, side) { is_wholly_in_goal(to, side) }
 
   prove if is_wholly_in_goal(on_the_way, side) { scorer(on_the_way) == side }
-  prove if scorer(on_the_way) == side { scorer(to) == side }
 }

@@ -85,25 +85,6 @@ internal spec fn Path.leads(self, from: Vector, to: Vector, robots: [Disc]) -> B
     }
 }
 
-pub proof fn path_goes_on(
-  path: Path,
-  from: Vector,
-  last: Vector,
-  step: Step,
-  to: Vector,
-  robots: [Disc],
-) {
-  require path.strides < max_strides, path.leads(from, last, robots), scorer(last) is none
-  require is_stride(last, step, to, robots), has_room_for_ball(to)
-  claim path.then(step, to).leads(from, to, robots)
-}
-
-// Only the end of such a path can be in a goal.
-pub proof fn goal_is_at_the_end(path: Path, from: Vector, to: Vector, robots: [Disc]) {
-  require path.leads(from, to, robots)
-  claim every side: Side { (scorer(to) == side) == path.enters_goal(side) }
-}
-
 // The rule for a stride. No bounce takes away a goal, and with no robot or post nearby, only the
 // boards can keep the ball from the end of its step.
 pub spec fn is_stride(from: Vector, step: Step, to: Vector, robots: [Disc]) -> Bool {

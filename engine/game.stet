@@ -254,16 +254,6 @@ internal fn Match.step_and_note(edit self) -> Usages {
     tables_stay_alike(before, other)
     prove self == before.next()
     prove other.next().frame.follows_from(other.frame, @programs)
-    prove every side: Side { other.frame.calls_of(side) == before.frame.calls_of(side) }
-    prove every p: Player { other.next().frame.senses[p] == @frame.senses[p] }
-    prove every p: Player {
-      usages[p].agrees(before.frame.thoughts[p].memory, other.frame.thoughts[p].memory)
-    }
-
-    prove every p: Player {
-      other.next().frame.thoughts[p]
-        == think(@programs[p], other.frame.thoughts[p].memory, @frame.senses[p])
-    }
 
     prove every p: Player {
       usages[p].explains(
@@ -273,7 +263,6 @@ internal fn Match.step_and_note(edit self) -> Usages {
       )
     }
 
-    prove other.next().frame.senses == @frame.senses
     prove other.next().frame.without_memories() == @frame.without_memories()
   }
 
@@ -287,8 +276,6 @@ proof fn tables_stay_alike(a: Match, b: Match) {
   claim Frame { ..a.next().frame, senses: a.frame.senses, thoughts: a.frame.thoughts }
     == Frame { ..b.next().frame, senses: a.frame.senses, thoughts: a.frame.thoughts }
 
-  prove every p: Player { a.frame.thoughts[p].orders == b.frame.thoughts[p].orders }
-  prove a.frame.orders() == b.frame.orders() and a.table() == b.table()
   prove a.next().table() == a.table().next(a.frame.orders())
   prove b.next().table() == b.table().next(b.frame.orders())
 }

@@ -124,7 +124,6 @@ proof fn is_no_longer(a: Int, b: Int, x: Int, y: Int, whole: Int, limit: Int) {
   prove (a * whole) * (a * whole) <= (x * limit) * (x * limit)
   prove (b * whole) * (b * whole) <= (y * limit) * (y * limit)
   prove (x * x + y * y) * (limit * limit) <= (whole * whole) * (limit * limit)
-  prove (a * a + b * b) * (whole * whole) <= (limit * limit) * (whole * whole)
 }
 
 pub fn Vector.limited_to(self, limit: Length) -> Vector {

@@ -98,23 +98,9 @@ pub fn think_and_note(program: Program, memory: Memory, senses: Senses) -> (Thou
   }
 
   var cells = first_cells(memory, senses)
-  spec start = cells
   (was_cut_off, usage) = run(program, edit cells)
   thought = thought_in(cells, was_cut_off)
-  prove every other: Memory {
-    if usage.agrees(memory, other) {
-      usage.explains(thought, other, thought_of(program, other, senses))
-    }
-  } by {
-    prove usage.cannot_tell(start, first_cells(other, senses))
-    prove usage.leaves(
-      first_cells(other, senses),
-      cells,
-      after_steps(program, first_cells(other, senses), max_steps).cells,
-    )
-  }
 
-  prove usage.cannot_tell(start, start)
   (thought, usage)
 }
 
@@ -247,7 +233,6 @@ proof fn has_stopped(usage: Usage, program: Program, start: Cells, count: Int, n
   require count == max_steps or not now.is_running(program)
   claim usage.ends(program, start, now.cells, now.is_running(program))
 
-  unfold usage.tracks(program, start, count, now)
   prove every other: Cells {
     if usage.cannot_tell(start, other) {
       after_steps(program, other, max_steps) == after_steps(program, other, count)
@@ -282,7 +267,6 @@ pub fn run(program: Program, edit cells: Cells) -> (Bool, Usage) {
       :end => {
         spec ended = Progress { ..before, has_ended: true }
         proof goes_on(earlier, usage, program, old cells, count, before, ended)
-        proof has_stopped(usage, program, old cells, count + 1, ended)
         return (false, usage)
       }
       :jump(is_taken) => if is_taken { next = instruction.target }
@@ -291,11 +275,8 @@ pub fn run(program: Program, edit cells: Cells) -> (Bool, Usage) {
         usage = usage.with_set(instruction.target)
       }
     }
-
-    proof goes_on(earlier, usage, program, old cells, count, before, Progress { cells, next })
   }
 
-  proof has_stopped(usage, program, old cells, max_steps, Progress { cells, next })
   (next < instructions.size, usage)
 }
 
@@ -318,26 +299,6 @@ proof fn goes_on(
     == if instruction.operation.stores { reading.with_set(instruction.target) } else { reading }
 
   claim usage.tracks(program, start, count + 1, now)
-
-  unfold earlier.tracks(program, start, count, before)
-  unfold usage.tracks(program, start, count + 1, now)
-  prove every other: Cells {
-    if usage.cannot_tell(start, other) {
-      there = after_steps(program, other, count + 1)
-      there.next == now.next
-        and there.has_ended == now.has_ended
-        and usage.leaves(other, now.cells, there.cells)
-    }
-  } by {
-    was = after_steps(program, other, count)
-    prove earlier.cannot_tell(start, other)
-    prove was.next == before.next
-      and not was.has_ended
-      and earlier.leaves(other, before.cells, was.cells)
-    prove was.cells[instruction.left.cell] == before.cells[instruction.left.cell]
-    prove was.cells[instruction.right.cell] == before.cells[instruction.right.cell]
-    prove after_steps(program, other, count + 1) == was.after(instruction)
-  }
 }
 
 inline fn Usage.with_reads(self, instruction: Instruction) -> Usage {
@@ -371,8 +332,6 @@ inline fn bit_of(cell: u8) -> Variables {
 
   claim every v: Variable { has_variable(result, v) == (cell == first_variable + v) }
 
-  prove variable_bits.by_cell[cell]
-    == if cell < first_variable { 0 } else { u64(1) << (cell - first_variable) }
   variable_bits.by_cell[cell]
 }
 

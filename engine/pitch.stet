@@ -1,6 +1,6 @@
 // The table, the two sides, and what counts as a goal.
 
-import ./geometry { Angle, Length, Vector, cm, half_turn }
+import ./geometry { Angle, Vector, cm, half_turn }
 
 pub const goal_line = 120 * cm  // The goal lines are this far from the center spot, along x.
 pub const side_board = 80 * cm  // The side boards are this far from it, along y.

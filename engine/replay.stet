@@ -56,7 +56,6 @@ pub fn record_in_parts(start: Match, checkpoints: [Checkpoint]) -> List<Frame>? 
     prove real.is_like(starts[k]) and real.frame == before
     prove leads_to(real, frames[first..bounds[k + 1]], part.end)
     prove every i in first..bounds[k + 1] { frames[i] == start.after(i).frame } by {
-      prove frames[first..bounds[k + 1]][i - first] == real.after(i - first + 1).frame
       ticks_add_up(start, first - 1, i - first + 1)
     }
 
@@ -81,7 +80,6 @@ fn starts_of(start: Match, checkpoints: [Checkpoint]) -> List<Match> {
 
   var starts: List<Match> = [start], latest = start.frame.tick
   for checkpoint in checkpoints {
-    invariant starts.size > 0 and starts[0] == start and are_in_order(starts, start.ticks)
     invariant every game in starts { game.frame.tick <= latest }
 
     if checkpoint.tick < latest or checkpoint.tick >= start.ticks { continue }
@@ -158,8 +156,9 @@ fn record_part(start: Match, edit frames: [Frame]) -> Part {
   var delays = [[Size(frames.size); variable_count]; player_count]
   spec var history: List<Usages> = []
   for i in 0..frames.size {
+    // Any match that's like `start`, and agrees on what has been read so far, has kept up with
+    // this.
     invariant game == start.after(i) and is_followed(game, start, usages, i)
-    invariant are_delays(delays, usages, i, frames.size)
     invariant history.size == i and every j in 0..i {
       frames[j] == start.after(j + 1).frame
         and is_followed(start.after(j + 1), start, history[j], j + 1)
@@ -189,9 +188,6 @@ fn record_part(start: Match, edit frames: [Frame]) -> Part {
     }
   }
 
-  prove start.is_like(start) and agree(usages, start.frame, start.frame)
-  prove part.leaves_alone(start.frame, frames)
-  proof unfold is_followed(game, start, usages, frames.size)
   part
 }
 
@@ -219,19 +215,6 @@ fn note(edit usages: Usages, edit delays: Delays, latest: Usages, i: Size, size:
   }
 
   for p in 0..player_count {
-    invariant every q: Player {
-      usages[q] == if q < p { (old usages)[q].then(latest[q]) } else { (old usages)[q] }
-    }
-
-    invariant every q: Player, v: Variable {
-      delays[q][v]
-        == if q < p {
-          delay_after((old delays)[q][v], (old usages)[q], latest[q], v, i)
-        } else {
-          (old delays)[q][v]
-        }
-    }
-
     delay_new(edit delays[p], usages[p], latest[p], i)
     usages[p] = usages[p].then(latest[p])
   }
@@ -247,18 +230,10 @@ inline fn delay_new(edit delays: [Size; variable_count], usage: Usage, latest: U
   }
 
   new = latest.were_set & ~usage.were_set
-  prove every v: Variable {
-    has_variable(new, v)
-      == (has_variable(latest.were_set, v) and not has_variable(usage.were_set, v))
-  }
 
   if new == 0 { return }
 
   for v in 0..variable_count {
-    invariant every w: Variable {
-      delays[w] == if w < v and has_variable(new, w) { i } else { (old delays)[w] }
-    }
-
     if has_variable(new, v) { delays[v] = i }
   }
 }
@@ -283,10 +258,7 @@ proof fn is_still_followed(
   require game == was.next()
   claim is_followed(game, start, usages, i + 1)
 
-  unfold is_followed(was, start, earlier, i)
-  prove start.is_like(start) and agree(earlier, start.frame, start.frame)
   prove update(earlier, start.frame, was.frame, was.frame)
-  prove was.is_like(was) and agree(latest, was.frame, was.frame)
   prove update(latest, was.frame, game.frame, game.frame)
   prove every real: Match {
     if real.is_like(start) and agree(usages, start.frame, real.frame) {
@@ -340,12 +312,7 @@ fn fill_in(edit frames: [Frame], part: Part, start: Match, before: Frame) {
     if real.frame == before and real.is_like(start) { leads_to(real, frames, part.end) }
   }
 
-  proof unfold part.is_record(start, frames)
   for p in 0..player_count {
-    invariant every i in 0..frames.size {
-      is_filled(frames[i], (old frames)[i], i, part.delays, before, p, 0)
-    }
-
     for v in 0..variable_count {
       invariant every i in 0..frames.size {
         is_filled(frames[i], (old frames)[i], i, part.delays, before, p, v)
@@ -361,7 +328,6 @@ fn fill_in(edit frames: [Frame], part: Part, start: Match, before: Frame) {
   prove every real: Match {
     if real.frame == before and real.is_like(start) { leads_to(real, frames, part.end) }
   } by {
-    prove real.after(frames.size).is_like(part.end)
     prove every i in 0..frames.size { frames[i] == real.after(i + 1).frame } by {
       prove stands_for((old frames)[i], real.after(i + 1).frame, i, part.delays, before)
       are_the_same(frames[i], real.after(i + 1).frame)
@@ -411,11 +377,4 @@ proof fn are_the_same(a: Frame, b: Frame) {
   require a.without_memories() == b.without_memories()
   require every p: Player, v: Variable { a.thoughts[p].memory[v] == b.thoughts[p].memory[v] }
   claim a == b
-
-  prove every p: Player { a.thoughts[p].memory == b.thoughts[p].memory }
-  prove every p: Player {
-    a.without_memories().thoughts[p] == b.without_memories().thoughts[p]
-  }
-
-  prove every p: Player { a.thoughts[p] == b.thoughts[p] }
 }

@@ -3,7 +3,7 @@
 import random
 
 import ./game { Checkpoint, Frame, Match, Score, Team, standard_ticks }
-import ./lanes/league { League, is_square }
+import ./lanes/league { League }
 import ./replay { record_in_parts }
 
 const points_for_win = 3
@@ -56,8 +56,6 @@ pub fn Tournament.play(
   prove teams.size <= 1 << 30
   league = League.play(teams, ticks, seeds)
   fixtures.parallel_each((_, edit fixture) => {
-    invariant are_fixtures(fixtures, teams.size)
-
     fixture.score =
       league.score(fixture.home, fixture.away) else play_fixture(fixture, teams, ticks)
   })
@@ -70,12 +68,10 @@ fn fixtures_for(team_count: Size, seed: Int) -> List<Fixture> {
 
   var fixtures = List<Fixture>(), rng = random.new(seed)
   for home in 0..team_count {
-    invariant fixtures.size == home * (team_count - 1)
     invariant every i in 0..fixtures.size { is_fixture(fixtures[i], i, team_count) }
 
     for away in 0..team_count {
       invariant fixtures.size == home * (team_count - 1) + away - Int(away > home)
-      invariant every i in 0..fixtures.size { is_fixture(fixtures[i], i, team_count) }
 
       if home != away {
         fixtures.push(Fixture { home, away, seed: rng.below(Int.max_value()), score: Score {} })
@@ -105,7 +101,6 @@ fn fixture_of(home: Size, away: Size, fixtures: [Fixture], team_count: Size) -> 
     are_fixtures(fixtures, team_count)
   claim result.home == home and result.away == away
 
-  prove (home + 1) * (team_count - 1) <= fixtures.size
   fixtures[home * (team_count - 1) + if away > home { away - 1 } else { away }]
 }
 

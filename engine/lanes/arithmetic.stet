@@ -1,9 +1,10 @@
 // The arithmetic of geometry.stet, for one lane of a vector. It gives exactly the same answers, but
 // has no branch, integer division or large table, so a loop over the lanes becomes vector code.
 //
-// Vectors can only divide and take roots in floats. Those are exact here, since an F32 holds every
-// whole number up to 2^24. The only way back from a float that vectors have is `to_int_clamped`, so
-// each call gives the bounds that its answer is known to have.
+// Vectors can only divide and take roots in floats. Proofs only know that a float is close to the
+// true value, so where a claim needs an exact answer, the code leaves a margin or mends the answer
+// in integers. The only way back from a float that vectors have is `to_int_clamped`, so each call
+// gives the bounds that its answer is known to have.
 
 import ../geometry { Vector, toward }
 
@@ -69,10 +70,8 @@ pub inline fn sine(angle: i16, length: i16) -> i16 {
   in_quarter = min(in_half, 128 - in_half)
   part = u16((u32(quarter_sines[in_quarter & 63]) * length.abs()) >> 16)
   size = i16.wrap(if in_quarter == 64 { length.abs() } else { part })
-  prove Int(in_half) == u8.wrap(angle) % 128
   prove length == -32768 or size == exact.abs() * length.abs() / (1 << 14)
   prove (((angle <<% 8) ^ length) < 0) == ((u8.wrap(angle) >= 128) != (length < 0)) by bits
-  prove toward(u8.wrap(angle), length).y == exact * length / (1 << 14)
   if ((angle <<% 8) ^ length) < 0 { 0 -% size } else { size }
 }
 
@@ -85,7 +84,6 @@ proof fn sine_is_in_table(angle: u8) {
 pub inline fn cosine(angle: i16, length: i16) -> i16 {
   claim length == -32768 or result == toward(u8.wrap(angle), length).x
 
-  prove u8.wrap(angle +% 64) == u8.wrap(angle) +% 64
   sine(angle +% 64, length)
 }
 
@@ -128,11 +126,7 @@ fn has_arctangent(tangent: u8) -> Bool {
     and arctangent(0) == 0
 }
 
-proof fn arctangent_is_in_table(tangent: u8) {
-  claim has_arctangent(tangent)
-
-  prove checked.count == 256
-}
+proof fn arctangent_is_in_table(tangent: u8) { claim has_arctangent(tangent) }
 
 // Returns the slope of a line, in 256ths and to the nearest.
 inline fn slope(rise: u16, run: u16) -> u16 {
@@ -144,7 +138,6 @@ inline fn slope(rise: u16, run: u16) -> u16 {
   spec left = rise * 256 + run / 2 - guess * run
   prove 0 <= left < 2 * run
   remainder = rise *% 256 +% (run >> 1) -% guess *% run
-  prove remainder == left
   if remainder >= run { guess +% 1 } else { guess }
 }
 

@@ -10,7 +10,7 @@ import ../robot {
 import ../senses { Sighting, can_see, cell_of, cone_ahead, cone_side, is_in_the_way, sight_of }
 import ./arithmetic { bearing, cosine, direction, dot, sine, small_root }
 import ./rolling { BallPlace, Speed, center_in }
-import ./rows { Lane, Lanes, Row, Vectors, both_have, has_lane, lane_count, lanes_where, per_lane }
+import ./rows { Lane, Lanes, Row, Vectors, has_lane, lane_count, lanes_where, per_lane }
 import ./shoving { Places, Spots, place_in }
 import ./tables { Stride }
 
@@ -89,8 +89,6 @@ pub inline fn Body.sighting(
         none
       }
   } by {
-    prove center_in(k, target).minus(@among(k, robots)[player].at)
-      == Vector { x: line.x[k], y: line.y[k] }
     prove bearings[k] == swing(u8.wrap(@heading[k]), Vector { x: line.x[k], y: line.y[k] }.angle())
   }
 
@@ -104,20 +102,7 @@ pub inline fn Body.sighting(
 inline fn centimeters(x: Offset, y: Offset, square: Square) -> i16 {
   claim if square == x * x + y * y { result == Vector { x, y }.length() / cm }
 
-  root = small_root(square >> 14)  // That's 128 units to a cm, squared.
-  proof if square == x * x + y * y { root_of_a_part(square, root, Vector { x, y }.length()) }
-  root
-}
-
-proof fn root_of_a_part(square: Int, small: Int, root: Int) {
-  require small >= 0, small * small <= square / (cm * cm) < (small + 1) * (small + 1)
-  require root >= 0, root * root <= square < (root + 1) * (root + 1)
-  claim small == root / cm
-
-  prove (small * cm) * (small * cm) < (root + 1) * (root + 1)
-  prove small * cm <= root
-  prove root * root < (small * cm + cm) * (small * cm + cm)
-  prove root < small * cm + cm
+  small_root(square >> 14)  // That's 128 units to a cm, squared.
 }
 
 spec fn is_in_cone(camera: i16, x: Int, y: Int) -> Bool {
@@ -197,16 +182,7 @@ inline fn clear_lanes(
     y = per_lane(k => other.y[k] - eye.y[k])
     along = per_lane(k => dot(line.x[k], line.y[k], x[k], y[k]))
     across = per_lane(k => dot(line.y[k], backward[k], x[k], y[k]))
-    spec before = nearest
     nearest = per_lane(k => closer(nearest[k], along[k], across[k], squares[k]))
-    prove every k: Lane {
-      is_wide_of(nearest[k], squares[k])
-        == (is_wide_of(before[k], squares[k]) and not blocks(k, other, eye, line.x[k], line.y[k]))
-    } by {
-      prove along[k] == line.x[k] * x[k] + line.y[k] * y[k]
-      prove across[k] == -(line.x[k] * y[k] - line.y[k] * x[k])
-      way_by_products(x[k], y[k], line.x[k], line.y[k], along[k], across[k], squares[k])
-    }
   }
 
   prove every k: Lane {
@@ -231,26 +207,7 @@ proof fn all_are_clear(k: Lane, player: Player, robots: Places, x: Int, y: Int) 
   claim are_clear(k, player, robots, x, y, player_count)
       == every p: Player { not blocks(k, robots[p], robots[player], x, y) } by {
     unfold are_clear(k, player, robots, x, y, player_count) 6
-    cases player
   }
-
-  prove not blocks(k, robots[player], robots[player], x, y)
-}
-
-proof fn way_by_products(
-  robot_x: Int,
-  robot_y: Int,
-  x: Int,
-  y: Int,
-  along: Int,
-  across: Int,
-  square: Int,
-) {
-  require along == x * robot_x + y * robot_y,
-    across == -(x * robot_y - y * robot_x),
-    square == x * x + y * y
-  claim is_in_the_way(robot_x, robot_y, x, y)
-    == (0 < along < square and not is_wide_of(across, square))
 }
 
 // `across` is how far a robot is from a line, times the line's length.
@@ -275,12 +232,9 @@ inline fn misses(across: i32, square: i32) -> Bool {
 
   // The right side is a multiple of 4, so no square is under it by less than 3. That leaves more
   // room than rounding could use.
-  prove across * across % 4 <= 1 by { cases across % 2 }
+  prove across * across % 4 <= 1
   left = F64(across).mul_add(F64(across), 1.5)
   right = F64(robot_radius * robot_radius) * F64(square)
-  prove if across >= 0 and square >= 0 and across * across >= robot_radius * robot_radius * square {
-    left > right
-  }
 
   prove if across >= 0
       and square >= 0
@@ -317,7 +271,6 @@ pub inline fn Body.work_kicker(edit self, power: Row, allowed: Lanes) -> Lanes {
 
   ready = lanes_where(k => (power[k] > 0) & (@recharge[k] == 0))
   fired = allowed & ready
-  proof both_have(allowed, ready)
   @recharge =
     per_lane(k => if has_lane(fired, k) { recharge_ticks - 1 } else { max(@recharge[k] - 1, 0) })
   fired

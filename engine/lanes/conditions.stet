@@ -64,7 +64,6 @@ pub fn Conditions.outcome(self, condition: Condition, comparison: Comparison) ->
 
   var at = condition
   while at != always {
-    invariant at < @size()
     decreases at
 
     if @subsets[at].test.comparison == comparison { return @subsets[at].test.outcome }
@@ -138,7 +137,6 @@ fn Conditions.indicator(self, edit graph: Graph, condition: Condition, within: C
   zero = graph.number(0)
   var value = graph.number(1), at = condition
   while at > within {
-    invariant at < @size() and zero < graph.nodes.size and graph.gives(value, old graph)
     decreases at
 
     value = @subsets[at].test.choose(edit graph, value, zero)

@@ -135,8 +135,6 @@ pub fn Graph.choose(edit self, test: Comparison, if_so: Value, if_not: Value) ->
   // A choice inside one with the same test has been made already.
   var operands = [test.a, test.b, if_so, if_not]
   for arm in 2..4 {
-    invariant every operand in operands { operand < @nodes.size }
-
     inner = @nodes[operands[arm]]
     if inner.op == op and inner.operands[..2] == operands[..2] {
       operands[arm] = inner.operands[arm]
@@ -180,29 +178,18 @@ pub fn Graph.pruned(self, edit results: [Value]) -> List<Node> {
   is_needed = @needed_for(results)
   var kept = List<Node>(), moved_to = List.filled(@nodes.size, u32(0))
   for i, node in @nodes {
-    invariant kept.size <= i and are_in_order(kept)
     invariant every j in 0..i { not is_needed[j] or moved_to[j] < kept.size }
 
     if not is_needed[i] { continue }
 
     var moved = copy node
-    for j in 0..node.op.arity {
-      invariant every done in 0..j { moved.operands[done] < kept.size }
-
-      moved.operands[j] = moved_to[node.operands[j]]
-    }
+    for j in 0..node.op.arity { moved.operands[j] = moved_to[node.operands[j]] }
 
     moved_to[i] = u32(kept.size)
     kept.push(moved)
   }
 
-  for i, edit value in results {
-    invariant every j in 0..results.size {
-      if j < i { results[j] < kept.size } else { results[j] == (old results)[j] }
-    }
-
-    value = moved_to[value]
-  }
+  for edit value in results { value = moved_to[value] }
 
   kept
 }
@@ -213,11 +200,7 @@ fn Graph.needed_for(self, results: [Value]) -> List<Bool> {
   claim @has_operands(result, 0)
 
   var is_needed = List.filled(@nodes.size, false)
-  for i, value in results {
-    invariant every j in 0..i { is_needed[results[j]] }
-
-    is_needed[value] = true
-  }
+  for value in results { is_needed[value] = true }
 
   for i in reverse 0..@nodes.size {
     invariant @has_operands(is_needed, i) and every value in results { is_needed[value] }

@@ -4,7 +4,7 @@ import ../pitch { Side, has_room_for_ball, team_size }
 import ./mind { Mind }
 import ./plan { Plan, lane_of, slot_count, spare_slot }
 import ./planner
-import ./privacy { decide, decides_alone, is_input_for, is_private, is_sealed }
+import ./privacy { decide, decides_alone, is_private, is_sealed }
 import ./rolling { has_room }
 import ./rows { Lane, Lanes, Row, lane_count }
 import ./squad { Member, Squad, knowledge_of }
@@ -46,13 +46,11 @@ pub fn Group.of(minds: [read Mind]) -> Group? {
 
   var group = Group {}
   while group.size() < minds.size {
-    invariant group.size() <= minds.size
     decreases minds.size - group.size()
 
     first = group.size()
     var size = batch_size(minds[first..])
     while not group.add_batch(minds[first..first + size]) {
-      invariant group.size() == first and 1 <= size <= minds.size - first
       decreases size
 
       if size == 1 { return none }
@@ -101,11 +99,7 @@ fn Group.add_batch(edit self, minds: [read Mind]) -> Bool {
   spec added = batch
   @batches.push(batch)
   @wirings.append(wirings)
-  prove @batches[@batches.size - 1] == added
   prove added.is_sound(@wirings)
-  prove every i in 0..@batches.size - 1 {
-    @batches[i] == (old @batches)[i] and @batches[i].is_sound(@wirings)
-  }
 
   true
 }
@@ -281,7 +275,6 @@ fn Group.consult_batch(
   spec (fed, stale) = (rows, masks)
   batch.plan.carry_out(edit rows, edit masks)
   for seat in batch.first..batch.end {
-    invariant @fits(squads)
     invariant every other in 0..squads.size {
       if batch.first <= other < seat {
         plays_all(
@@ -352,16 +345,6 @@ fn Group.consult_batch(
         masks,
       )
     }
-
-    prove plays_all(
-      batch.plan,
-      @wirings[seat],
-      side,
-      scenes[seat],
-      before,
-      squads[seat],
-      moves[seat],
-    )
   }
 }
 
@@ -388,15 +371,6 @@ proof fn reads_its_decision(
 
   spec known = knowledge_of(member, side, squad, k, scene.table(k))
   claim wiring.outlets[member].decision_in(k, rows) == decide(plan, wiring, member, known)
-
-  prove every slot in 0..slot_count {
-    if is_input_for(wiring, member, slot) {
-      lane_of(k, fed, stale).rows[slot] == wiring.inputs[slot - wiring.first].value(known)
-    }
-  } by {
-    prove wiring.inputs[slot - wiring.first].is_held_by(fed[slot], side, squad, scene)
-    unfold wiring.inputs[slot - wiring.first].is_held_by(fed[slot], side, squad, scene)
-  }
 
   decides_alone(plan, wiring, member, known, lane_of(k, fed, stale))
 }

@@ -113,13 +113,7 @@ fn seats_of(divisions: [Division], team_count: Size) -> List<Seat?> {
 
   var seats = List<Seat?>.filled(team_count, none)
   for group, division in divisions {
-    invariant are_seats(seats, sizes)
-
-    for lane, team in division.roster {
-      invariant are_seats(seats, sizes)
-
-      seats[team] = Seat { group, lane }
-    }
+    for lane, team in division.roster { seats[team] = Seat { group, lane } }
   }
 
   seats
@@ -163,10 +157,6 @@ fn deal(entrants: [Entrant], turn: Size, count: Size, team_count: Size) -> Divis
 
   var roster = List<Size>(), minds = List<read Mind>()
   for round in 0..lane_count {
-    invariant roster.size == minds.size
-      and minds.size <= round
-      and every team in roster { team < team_count }
-
     entrant = entrants.get(round * count + if round % 2 == 0 { turn } else { count - 1 - turn })
       else continue
     roster.push(entrant.team)

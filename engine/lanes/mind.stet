@@ -43,8 +43,6 @@ pub fn Mind.of(team: Team) -> Mind? {
     end = try follow(program, edit graph, cells)
     orders.extend(end.cells[Int(Cell.drive)..Int(Cell.drive) + order_count])
     for variable in 0..variable_count {
-      invariant values.size == kept.size and are_in(values, graph)
-
       if ((end.remembered >> variable) & 1) == 0 { continue }
 
       kept.push((member, variable))

@@ -24,11 +24,7 @@ pub fn plan(formulas: [read Formula]) -> (Plan, List<List<Slot>>)? {
     }
 
     rows = tasks.add(formula)
-    for node in formula.results {
-      invariant are_below(results, tasks.list.size)
-
-      results.push(rows[node] else never)
-    }
+    for node in formula.results { results.push(rows[node] else never) }
 
     positions.push(rows)
   }
@@ -94,9 +90,6 @@ fn Uses.of(tasks: [Task]) -> Uses {
   var heights = List.filled(tasks.size, 1), gaps = List<Size>.filled(3 * tasks.size, 0)
   var first = List<Size>.filled(tasks.size, gaps.size)
   for use in reverse 0..gaps.size {
-    invariant every later in first { use <= later }
-    invariant every height in heights { height <= 1 + gaps.size - use }
-
     user = use / 3
     if use % 3 >= tasks[user].kind.arity() { continue }
 
@@ -121,8 +114,6 @@ fn in_runs(tasks: [Task]) -> List<Size>? {
   // The inputs come first, since they're in their slots before the first step.
   var queues = List.filled(queue_count, Queue {})
   for i, task in tasks {
-    invariant hold_tasks(queues, tasks.size)
-
     if task.kind.arity() == 0 {
       enqueue(edit queues, tasks, i, Int.max_value() - queue_of(task.kind))
     }
@@ -140,11 +131,7 @@ fn in_runs(tasks: [Task]) -> List<Size>? {
     // Some task is always ready, but that's only tested. Without one, there's no plan.
     if ready.is_empty() { return none }
     order.extend(ready)
-    for task in ready {
-      invariant hold_tasks(queues, tasks.size)
-
-      release_users(task, tasks, uses, edit missing, edit queues)
-    }
+    for task in ready { release_users(task, tasks, uses, edit missing, edit queues) }
   }
 
   order
@@ -167,8 +154,6 @@ fn release_users(task: Size, tasks: [Task], uses: Uses, edit missing: [Int], edi
 
   var use = Int(uses.first[task])
   while use < uses.gaps.size {
-    invariant hold_tasks(queues, tasks.size)
-
     user = use / 3
     use += 1 + uses.gaps[use]
     missing[user] -= 1

@@ -71,9 +71,6 @@ pub proof fn decides_alone(
     == decide(plan, wiring, member, known)
 
   prove have_same_inputs(space, holding_only(wiring, member, known), wiring, member)
-
-  unfold is_sealed(plan, wiring)
-  unfold decide(plan, wiring, member, known)
 }
 
 // The players who may know a value. A team is given by its position among those that share the
@@ -130,31 +127,10 @@ fn Clearances.note(edit self, kind: Kind, step: Step) {
     if (old self).agree(a, b, team, member) {
       @agree(a.after_step(kind, step), b.after_step(kind, step), team, member)
     }
-  } by {
-    step_agrees(old self, kind, step, a, b, team, member)
   }
 
   readers = @readers_of(kind, step)
   if kind.makes_mask() { @masks[step.target] = readers } else { @rows[step.target] = readers }
-}
-
-proof fn step_agrees(
-  cleared: Clearances,
-  kind: Kind,
-  step: Step,
-  a: Workspace,
-  b: Workspace,
-  team: Int,
-  member: Member,
-) {
-  require Int.min_value() <= team <= Int.max_value()
-  claim if cleared.agree(a, b, team, member) and cleared.readers_of(kind, step).has(team, member) {
-    if kind.makes_mask() {
-      a.mask_from(kind, step) == b.mask_from(kind, step)
-    } else {
-      a.row_from(kind, step) == b.row_from(kind, step)
-    }
-  }
 }
 
 fn Clearances.note_run(edit self, kind: Kind, steps: [Step]) {

@@ -1,20 +1,20 @@
 // The ball's roll, as ball.stet has it, in every lane.
 
 import ../ball {
-  Disc, Path, Step, is_clear, is_stride, path_goes_on, board_bounce, longest_stride, max_strides,
-  rim_pull, robot_bounce, stride, top_speed,
+  Disc, Path, Step, is_clear, is_stride, board_bounce, longest_stride, max_strides, rim_pull,
+  robot_bounce, stride, top_speed,
 }
 import ../geometry { Vector, cm }
 import ../pitch {
-  has_room_for_ball, per_player, scorer, ball_radius, goal_depth, goal_line, goal_post,
-  player_count, post_radius, rim_width, robot_radius, side_board,
+  has_room_for_ball, per_player, ball_radius, goal_depth, goal_line, goal_post, player_count,
+  post_radius, rim_width, robot_radius, side_board,
 }
 import ./arithmetic { cut, dot, rough_square }
 import ./rows {
   Lane, Lanes, Row, Vectors, floats, has_lane, lane_count, lanes_where, lengths, mark, per_lane,
-  ratio, take_lowest, union_has,
+  ratio, take_lowest,
 }
-import ./shoving { Places, place_in, places_in }
+import ./shoving { Places, places_in }
 
 const farthest = goal_line + goal_depth - ball_radius
 
@@ -84,8 +84,9 @@ pub simd fn roll(
   strides = per_lane(k => max(1, (max(speed.x[k].abs(), speed.y[k].abs()) + stride - 1) / stride))
   share = per_lane(k => shares[strides[k] & 7])
   for taken in 0..max_strides {
-    invariant has_room(ball)
     invariant every k: Lane { paths[k].strides <= taken }
+
+    // Each lane's path leads to where its ball is now.
     invariant every k: Lane {
       has_lane(unusual, k)
         or paths[k].leads(center_in(k, at), center_in(k, ball), discs_in(k, robots, starts))
@@ -99,10 +100,9 @@ pub simd fn roll(
       y: per_lane(k => part(speed.y[k], share[k])),
     }
 
-    spec (before, were_unusual, so_far) = (ball, unusual, paths)
+    spec so_far = paths
     missed = take_stride(edit ball, edit speed, step, rolling, robots, starts)
     unusual |= missed
-    proof union_has(were_unusual, missed)
     spec paths = per_lane(k => if has_lane(rolling, k) {
       so_far[k].then(step_in(k, step), center_in(k, ball))
     } else {
@@ -112,17 +112,6 @@ pub simd fn roll(
     prove every k: Lane {
       has_lane(unusual, k)
         or paths[k].leads(center_in(k, at), center_in(k, ball), discs_in(k, robots, starts))
-    } by {
-      if has_lane(rolling, k) {
-        path_goes_on(
-          so_far[k],
-          center_in(k, at),
-          center_in(k, before),
-          step_in(k, step),
-          center_in(k, ball),
-          discs_in(k, robots, starts),
-        )
-      }
     }
   }
 
@@ -201,18 +190,6 @@ inline fn take_stride(
   in_goal = lanes_where(k => moved.x[k].abs() > scoring_line)
   too_fast = lanes_where(k => is_too_fast(new_vx[k], new_vy[k]))
   unusual = rolling & (too_hard | too_long | too_fast | (in_goal & touching))
-  prove every k: Lane {
-    if has_lane(rolling, k) and not has_lane(unusual, k) {
-      not has_lane(too_long, k) and not (has_lane(in_goal, k) and has_lane(touching, k))
-    }
-  } by {
-    prove has_lane(unusual, k)
-      == (has_lane(rolling, k)
-        and (has_lane(too_hard, k)
-          or has_lane(too_long, k)
-          or has_lane(too_fast, k)
-          or has_lane(in_goal, k) and has_lane(touching, k))) by bits
-  }
 
   // The limits on speed only change the lanes that were just found to be unusual.
   at.x =
@@ -236,22 +213,7 @@ inline fn take_stride(
       is_stride(center_in(k, from), step_in(k, step), center_in(k, at), discs_in(k, robots, starts))
     }
   } by {
-    end = Vector { x: moved.x[k], y: moved.y[k] }
-    prove step_in(k, step).x == step.x[k] and step_in(k, step).y == step.y[k]
-    prove end == Vector { x: center_in(k, from).x + step.x[k], y: center_in(k, from).y + step.y[k] }
     clear_is_far(k, moved, robots, starts)
-    prove if is_clear(end, discs_in(k, robots, starts)) or scorer(end) is not none { near[k] == 0 }
-    prove if near[k] == 0 { next.at.x[k] == end.x and next.at.y[k] == end.y }
-    prove at.x[k] == within(next.at.x[k], half_length(from.x[k], next.at.y[k]))
-    prove at.y[k] == within(next.at.y[k], half_width(next.at.x[k], length[k]))
-    boards_keep_the_rule(
-      center_in(k, from),
-      step_in(k, step),
-      next.at.x[k],
-      next.at.y[k],
-      center_in(k, at),
-      discs_in(k, robots, starts),
-    )
   }
 
   unusual
@@ -267,26 +229,6 @@ inline fn half_length(from_x: i16, y: i16) -> BallPlace {
 inline fn half_width(x: i16, length: BallPlace) -> BallPlace {
   is_in_mouth = min(x.abs(), length.abs()) > goal_line - ball_radius
   if is_in_mouth { goal_post - ball_radius } else { side_board - ball_radius }
-}
-
-// The bounces left the ball at (x, y), and then the boards at `to`.
-proof fn boards_keep_the_rule(
-  from: Vector,
-  step: Step,
-  x: i16,
-  y: i16,
-  to: Vector,
-  robots: [Disc],
-) {
-  require has_room_for_ball(from)
-
-  spec end = Vector { x: from.x + step.x, y: from.y + step.y }
-  spec length = half_length(i16(from.x), y)
-
-  require to.x == within(x, length), to.y == within(y, half_width(x, length))
-  require if is_clear(end, robots) or scorer(end) is not none { x == end.x and y == end.y }
-
-  claim is_stride(from, step, to, robots)
 }
 
 // Bounces the ball off each obstacle that has a bit, and returns the lanes where that's too hard.
@@ -312,7 +254,6 @@ inline fn bounce_all(
   // Each pass takes the next obstacle of every lane.
   var left = copy obstacles, too_hard: Lanes = 0
   for pass in 0..obstacle_count {
-    invariant next.has_bounced(pass)
     invariant every k: Lane {
       obstacles[k] != 0 or left[k] == 0 and next.at.x[k] == ball.x[k] and next.at.y[k] == ball.y[k]
     }
@@ -363,8 +304,6 @@ proof fn clear_is_far(k: Lane, ball: Vectors<Moved>, robots: Places, starts: Pla
   claim if is_clear(Vector { x: ball.x[k], y: ball.y[k] }, discs_in(k, robots, starts)) {
     is_far(k, ball, robots)
   }
-
-  prove every p in 0..player_count { discs_in(k, robots, starts)[p].at == place_in(k, robots[p]) }
 }
 
 // Returns a bit for each obstacle that the ball overlaps, and perhaps some that it almost does.
@@ -375,10 +314,6 @@ inline fn obstacles_near(ball: Vectors<Moved>, robots: Places) -> Row {
 
   var near: Row = [0; lane_count]
   for p in 0..player_count {
-    invariant every k: Lane {
-      if is_far(k, ball, robots) { near[k] == 0 }
-    }
-
     mark(edit near, p, k => {
       rough_square(ball.x[k] - robots[p].x[k], ball.y[k] - robots[p].y[k])
         <= (robot_reach * robot_reach) >> 16
@@ -450,7 +385,6 @@ inline fn Motion.bounce(
       * for_post(is_post, k, F32(16 + board_bounce) / 16.0, F32(16 + robot_bounce) / 16.0)
   })
 
-  prove every k: Lane { obstacle[k] != 0 or not has_lane(hit, k) }
   add_in(hit, edit @at.x, per_lane(k => cut(x[k] * scale[k], robot_reach)))
   add_in(hit, edit @at.y, per_lane(k => cut(y[k] * scale[k], robot_reach)))
   add_in(hit, edit @velocity.x, per_lane(k => cut(x[k] * change[k] / distance[k], max_change)))

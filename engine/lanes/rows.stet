@@ -27,14 +27,6 @@ pub inline fn lanes_where(test: fn(Lane) -> Bool) -> Lanes {
 
 pub inline fn has_lane(lanes: Lanes, k: Lane) -> Bool { (lanes & (u32(1) << k)) != 0 }
 
-pub proof fn union_has(a: Lanes, b: Lanes) {
-  claim every k: Lane { has_lane(a | b, k) == (has_lane(a, k) or has_lane(b, k)) }
-}
-
-pub proof fn both_have(a: Lanes, b: Lanes) {
-  claim every k: Lane { has_lane(a & b, k) == (has_lane(a, k) and has_lane(b, k)) }
-}
-
 // Sets a bit in each lane that passes a test.
 pub inline fn mark(edit bits: Row, bit: Int, test: fn(Lane) -> Bool) {
   bits = per_lane(k => if test(k) { bits[k] | (i16(1) << bit) } else { bits[k] })
@@ -111,10 +103,6 @@ inline fn riffled<T: Plain>(rows: [[T; lane_count]; lane_count]) -> [[T; lane_co
 
   var mixed = copy rows
   for i in 0..16 {
-    invariant every j: Lane, k: Lane {
-      j >= 2 * i or identical(mixed[j][k], rows[k % 2 * 16 + j / 2][j % 2 * 16 + k / 2])
-    }
-
     top = rows[i]
     bottom = rows[i + 16]
     mixed[2 * i] = per_lane(k => if k % 2 == 0 { top[k / 2] } else { bottom[k / 2] })

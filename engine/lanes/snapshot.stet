@@ -77,17 +77,6 @@ pub fn Snapshot.step(
 
   spec var paths: List<[Path; lane_count]> = []
   for row in 0..@tables.size {
-    invariant paths.size == row
-    invariant every scene in @scenes { has_room(scene.ball) }
-    invariant every i in 0..row {
-      @tables[i].counts_fit(@tick + 1)
-        and is_row_refereed((old @scenes)[i], (old @tables)[i], paths[i], @scenes[i], @tables[i])
-    }
-
-    invariant every i in row..@tables.size {
-      @scenes[i] == (old @scenes)[i] and @tables[i] == (old @tables)[i]
-    }
-
     rolled = @tables[row].step(
       edit @scenes[row],
       edit referees[row],

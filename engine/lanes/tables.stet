@@ -1,6 +1,6 @@
 // A tick of physics and refereeing, on a table in each lane.
 
-import ../ball { Ball, Path, goal_is_at_the_end, top_speed }
+import ../ball { Ball, Path, top_speed }
 import ../game { Score }
 import ../geometry { Vector, limited }
 import ../pitch {
@@ -151,25 +151,12 @@ pub fn Tables.step(
   @kick(home.kicks, away.kicks)
   rolled = play(edit scene, edit @velocity, home, away, stopped)
   @rule(edit scene)
-  spec ruled = scene
   @kick_off_all(edit scene, edit referees, stopped, before.rulings)
   @count_goals(scene)
 
   spec paths = per_lane(k => if has_lane(stopped, k) { Path.at_rest(Vector {}) } else { rolled[k] })
   prove every k: Lane {
     is_refereed(before.table(k), (old self).score(k), paths[k], scene.table(k), @score(k))
-  } by {
-    if has_lane(stopped, k) {
-      goal_is_at_the_end(paths[k], Vector {}, Vector {}, [])
-    } else {
-      prove scene.table(k) == ruled.table(k)
-      goal_is_at_the_end(
-        rolled[k],
-        before.table(k).ball,
-        ruled.table(k).ball,
-        discs_between(before.table(k).robots, ruled.table(k).robots),
-      )
-    }
   }
 
   proof_only(paths)
@@ -206,9 +193,6 @@ fn play(
   crushed = shove(edit scene.robots, edit scene.bumps)
   (missed, rolled) = roll(edit scene.ball, edit velocity, scene.robots, before.robots)
   unusual = (crushed | missed) & ~stopped
-  prove every k: Lane {
-    has_lane(unusual, k) or has_lane(stopped, k) or not has_lane(missed, k)
-  } by bits
 
   if unusual == 0 { return rolled }
 
@@ -266,17 +250,6 @@ simd fn Tables.kick(edit self, home: Vectors<Impulse>, away: Vectors<Impulse>) {
   @velocity.x = per_lane(k => x[k].clamp(-top_speed, top_speed))
   @velocity.y = per_lane(k => y[k].clamp(-top_speed, top_speed))
   too_fast = lanes_where(k => is_too_fast(x[k], y[k]))
-  prove every k: Lane {
-    has_lane(too_fast, k)
-      or Vector { x: @velocity.x[k], y: @velocity.y[k] } == limited(x[k], y[k], top_speed)
-  } by {
-    prove x[k] * x[k] + y[k] * y[k] <= top_speed * top_speed
-    prove x[k].abs() <= top_speed and y[k].abs() <= top_speed
-  }
-
-  prove every k: Lane {
-    if too_fast == 0 { not has_lane(too_fast, k) }
-  }
 
   if too_fast != 0 { limit_speeds(edit @velocity, too_fast, x, y) }
 }
@@ -293,11 +266,6 @@ fn limit_speeds(edit velocity: Vectors<Speed>, too_fast: Lanes, x: Row, y: Row) 
   }
 
   for k in 0..lane_count {
-    invariant every j: Lane {
-      j >= k and has_lane(too_fast, j)
-        or Vector { x: velocity.x[j], y: velocity.y[j] } == limited(x[j], y[j], top_speed)
-    }
-
     if has_lane(too_fast, k) {
       set_velocity(edit velocity, k, limited(x[k], y[k], top_speed))
     }
@@ -361,12 +329,9 @@ fn Scene.put(edit self, k: Lane, robots: [Robot; player_count], ball: Vector) {
 
   @bumps[k] = 0
   for p in 0..player_count {
-    invariant every q in 0..p { place_in(k, @robots[q]) == robots[q].at }
     invariant every q: Player, j: Lane {
       j == k or place_in(j, @robots[q]) == place_in(j, (old @robots)[q])
     }
-
-    invariant every j: Lane { j == k or @bumps[j] == (old @bumps)[j] }
 
     @robots[p].x[k] = i16(robots[p].at.x)
     @robots[p].y[k] = i16(robots[p].at.y)
@@ -409,11 +374,6 @@ simd fn Tables.count_goals(edit self, scene: Scene) {
 
   if lanes_where(k => scene.rulings[k] >= home_goal) == 0 { return }
   for k in 0..lane_count {
-    invariant every j: Lane {
-      @home_goals[j] == (old @home_goals)[j] + Int(j < k and scene.rulings[j] == home_goal)
-        and @away_goals[j] == (old @away_goals)[j] + Int(j < k and scene.rulings[j] == away_goal)
-    }
-
     @home_goals[k] += if scene.rulings[k] == home_goal { 1 } else { 0 }
     @away_goals[k] += if scene.rulings[k] == away_goal { 1 } else { 0 }
   }
@@ -439,7 +399,6 @@ pub fn Tables.kick_off_all(
 
   if lanes == 0 { return }
   for k in 0..lane_count {
-    invariant every j: Lane { @kickoffs[j] <= (old @kickoffs)[j] + Int(j < k) }
     invariant every j: Lane {
       if j < k and has_lane(lanes, j) {
         scene.table(j).is_kickoff()

@@ -96,11 +96,7 @@ pub fn Tasks.add(edit self, formula: Formula) -> List<Size?> {
   claim every node in formula.results { result[node] is not none }
 
   var terms = List<Term>()
-  for i, node in formula.nodes {
-    invariant @list.size >= (old @list).size
-      and terms.size == i
-      and every term in terms { @has(term) }
-
+  for node in formula.nodes {
     terms.push(match node.op {
       :input => :row(@push(Task { kind: :input }))
       :number => :number(node.number)

@@ -97,8 +97,6 @@ fn Tile.play(edit self, home: Group, away: Group, until: Size) {
   claim @now.is_for(home, away) and @now.tick == max(until, old @now.tick)
 
   while @now.tick < until {
-    invariant @now.tick <= max(until, old @now.tick) and @now.tick >= old @now.tick
-    invariant @now.is_for(home, away)
     decreases until - @now.tick
 
     _ = @step(home, away)

@@ -86,11 +86,7 @@ pub fn follow(program: Program, edit graph: Graph, cells: [Value; cell_count]) -
   claim if result is some(found) { are_below(found.cells, graph.nodes.size) }
 
   for limit in visit_limits {
-    invariant graph.nodes.size >= (old graph).nodes.size
-
     for nesting in Nesting.all {
-      invariant graph.nodes.size >= (old graph).nodes.size
-
       if unroll(program.instructions(), nesting, limit, edit graph, cells) is some(found) {
         return found
       }
@@ -153,7 +149,6 @@ fn Tracer.run(
   // It only goes back to an instruction where a way is waiting, and that takes a visit.
   var at: Size = 0
   while at < instructions.size {
-    invariant @follows(old self) and at <= instructions.size
     decreases (
       most_visits - @visits,
       if @waiting[at].is_empty() { instructions.size - at + 1 } else { 0 },
@@ -257,10 +252,6 @@ fn join_cells(edit graph: Graph, edit joined: Way, others: [(Test, Way)]) {
   claim are_below(joined.cells, graph.nodes.size) and are_below(joined.settled, graph.nodes.size)
 
   for i in Int(Cell.drive)..cell_count {
-    invariant graph.nodes.size >= (old graph).nodes.size
-    invariant are_below(joined.cells, graph.nodes.size)
-      and are_below(joined.settled, graph.nodes.size)
-
     joined.cells[i] = join_values(edit graph, joined.cells[i], others, i, is_settled: false)
     joined.settled[i] = join_values(edit graph, joined.settled[i], others, i, is_settled: true)
   }
@@ -282,11 +273,6 @@ fn join_values(
 
   var first = start, second = start, flag = start, has_first = others[0].0
   for (test, way) in others {
-    invariant graph.gives(first, old graph)
-      and second < graph.nodes.size
-      and flag < graph.nodes.size
-    invariant has_first.comparison.is_below(graph.nodes.size)
-
     value = if is_settled { way.settled[cell] } else { way.cells[cell] }
     if value != first and value != second {
       first = has_first.choose(edit graph, first, second)

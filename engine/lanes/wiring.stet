@@ -5,13 +5,13 @@ import ../machine { Variable, order_count }
 import ../pitch { Side, goal_line, has_room_for_ball, player_count, team_size }
 import ../program { Cell, cell_count, first_variable }
 import ../robot { Robot, kick_of }
-import ../senses { cell_of, goal_of, sight_of }
+import ../senses { goal_of, sight_of }
 import ./arithmetic { bearing }
 import ./bodies { Body, Part, orders_of }
 import ./mind { Mind }
 import ./plan { Slot, slot_count, spare_slot }
 import ./rolling { BallPlace, Speed, center_in, has_room }
-import ./rows { Lane, Lanes, Row, Vectors, both_have, has_lane, lane_count, lanes_where, per_lane }
+import ./rows { Lane, Lanes, Row, Vectors, has_lane, lane_count, lanes_where, per_lane }
 import ./shoving { Spots, place_in }
 import ./squad {
   Call, Knowledge, Mate, Member, Outcome, Squad, calls_in, knowledge_of, outcome_of, senses_of,
@@ -82,9 +82,6 @@ pub fn Wiring.of(mind: Mind, slots: [Slot], first: Size) -> Wiring? {
   outlets = [outlet_of(0, mind, results), outlet_of(1, mind, results), outlet_of(2, mind, results)]
   var inputs = List<Input>()
   for i, node in mind.formula.nodes {
-    invariant first + inputs.size <= slot_count
-    invariant every input in inputs { input.is_in(outlets) }
-
     if node.op != :input { continue }
     if slots[i] != first + inputs.size { return none }
     inputs.push(try input_of(node.number, outlets))
@@ -99,8 +96,6 @@ fn outlet_of(member: Member, mind: Mind, results: [Slot]) -> Outlet {
   var orders = [spare_slot; order_count], variables = List<Variable>(), kept = List<Slot>()
   orders.copy_from(results[member * order_count..][..order_count])
   for i, (owner, variable) in mind.kept {
-    invariant variables.size == kept.size
-
     if owner != member { continue }
     variables.push(variable)
     kept.push(results[team_size * order_count + i])
@@ -202,7 +197,6 @@ pub simd fn Wiring.sense(
   // The cells of one sighting come together, so they share the work.
   var latest: (Member, Thing)? = none, cells = [[i16(0); lane_count]; 3]
   for i, input in @inputs {
-    invariant every slot in 0..@first { rows[slot] == (old rows)[slot] }
     invariant every done in 0..i {
       @inputs[done].is_held_by(rows[@first + done], side, squad, scene)
     }
@@ -275,13 +269,6 @@ inline fn listen(speaker: Member, side: Side, squad: Squad, scene: Scene) -> Row
   claim Input.call(speaker).is_held_by(result, side, squad, scene)
 
   row = per_lane(k => i16(squad[speaker].call[k]))
-  prove every k: Lane, member: Member {
-    member == speaker
-      or row[k]
-        == senses_of(member, side, squad, k, scene.table(k)).cell(Int(Cell.heard1) + speaker)
-  } by {
-    senses_in_lane(member, side, squad, k, scene)
-  }
 
   row
 }
@@ -553,7 +540,6 @@ inline fn move(
   stopped = lanes_where(k => scene.rulings[k] >= stuck)
   prove every k: Lane { has_lane(~stopped, k) != scene.table(k).ruling.stops_play() }
   fired = body.work_kicker(kick, allowed: ~stopped)
-  proof both_have(fired, reach)
   impulse = body.impulse(kick, hits: fired & reach)
   prove every k: Lane {
     at = scene.robots[side.player(member + 1)]
