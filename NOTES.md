@@ -37,5 +37,6 @@
 - The ball moves in straight strides of about 2 cm, and never over 4 cm along an axis. So one that a
   robot speeds up very sharply in mid-tick goes a little less far in that tick.
 - Kicks in the same tick add up, to the ball's top speed of 12 cm a tick.
+- `replay` panics rather than show a match that differs from the one that was scored.
 - A win is 3 points and a draw 1. Goal difference breaks ties, and then goals scored. Teams that are
   still level share a place.

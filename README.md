@@ -56,46 +56,74 @@ what each player saw and heard. Build it with `stet build demo/main.stet -o tmp/
 
 ## Speed
 bench/league.stet plays a league of 64 teams (4,032 matches), and replays one match for each. On
-four cores with AVX-512 that takes about 0.45 s and 15 MB, and with AVX2 about 1 s. With 180 teams
-it takes 3 s and 34 MB. A `Match` by itself takes about 6 ms on one core. Time what `stet build`
-makes, since a development build has no vector code, and can be several times slower on a small
-league than `Match`.
+four cores with AVX-512 that takes 0.5 to 0.9 s and 16 MB, and with AVX2 about twice as long. With
+180 teams it takes about 4 s and 37 MB. A `Match` by itself takes about 6 ms on one core. Time what
+`stet build` makes, since a development build has no vector code, and can be several times slower on
+a small league than `Match`.
 
 - A league plays 32 matches at once in each vector (engine/lanes/). Each team's programs become one
   formula with no jumps, and the physics gives the same fixed-point numbers as a `Match` does.
-- It keeps three snapshots of each match, about 500 bytes in all, so that a replay can be recorded
+- It keeps three snapshots of each match, about 550 bytes in all, so that a replay can be recorded
   on four cores.
 - Leagues of under five teams, and any team whose loops are too tangled to unroll, play each match
   as a `Match`. The results are the same, and only the time differs.
 
 ## What's proved
-Apart from the last, these are proved of a `Match`, which is the plain code that defines the game.
-That a league's vector code plays the same matches is only tested.
+There are two engines: `Match`, the plain code that defines the game, and the vector code that
+scores a league. These rules are proved of both, for each tick of each match.
 
-- **A player learns nothing else.** From one tick to the next, its variables and orders depend only
-  on its program, its variables and its senses. Its senses are the same on any two tables that
-  differ only in what it can't see, feel or hear.
+- **A player learns nothing else.** Its variables, orders and call depend only on its senses, its
+  own variables and the code that's run for it, which is fixed before play. Its senses are the same
+  on any two tables that differ only in what it can't see, feel or hear. In a league that code is a
+  plan that many teams share, and it's checked before play: see the next section.
 - **Sight.** The ball, the goal or a player is seen exactly when its center is in the cone with no
-  robot in the way. That the cone points the right way, and that bearings and distances are right,
-  is only tested.
+  robot in the way. Both engines give the same bearings and distances. That the cone points the
+  right way, and that those numbers are right, is only tested.
 - **Radio.** What a player hears is exactly what its own teammates said one tick before.
 - **Goals.** A goal is given exactly when, at some point on the ball's path during the tick, the
   whole ball is over the line and between the posts. It adds one to the right score, a kickoff
-  follows, and nothing else changes the score. The ball never ends a tick outside the boards. That
-  its path is a sensible one, with no jumps, is only tested.
-- **Kickers.** One fires only when it's told to and is charged, and then not again for 30 ticks.
-  That one which didn't fire leaves the ball alone is only tested.
-- **Programs.** No bytes can crash the loader, and no program can crash or hang its machine.
+  follows, and nothing else changes the score. The ball never ends a tick outside the boards.
+- **The ball's path.** It leads from where the ball was to where it is, in steps of at most 4 cm
+  along each axis. If the whole ball is in a goal at any moment of a step, no bounce takes it out
+  again. Away from robots, posts and boards, the ball ends each stride just where its step does. In
+  a `Match`, a bounce moves it no farther than it had run into things. In a league, how far it's
+  moved near a robot or a post is only tested.
+- **Kickers.** One fires exactly when it's told to and is charged, except at a kickoff, and then not
+  again for 30 ticks. The ball gets a kick only from one that fired with the ball in reach.
 - **No allocation.** Playing a match never allocates or frees, whether alone, in a tournament or
   into a replay's frames. The fixtures, formulas, snapshots and frames are allocated before play.
 
-## What's only tested
-- The bounces, and that robots don't ride over each other, including under random orders.
-- That neither end is better, and that a replay is the match that was scored.
-- That a league's scores and replays are those of a `Match`. Each part of the vector code is
-  compared with the plain code on generated tables and programs, and test/against_plain.sh compares
-  whole leagues on the processor's real instructions.
-- The assembler, what each instruction does, the kickoffs and the standings.
+These are proved too.
 
-The ranges of the numbers in the physics are checked at run time. They haven't been exceeded in
-tests, including a league of randomly damaged programs.
+- **No program can crash or hang a match or a league.** That covers loading its bytes, unrolling and
+  planning it, the machine and the physics. Every index and every number in the package stays in
+  range, and every loop ends. The proof doesn't say how much time or memory that takes, and it
+  leaves out the panics in the next section.
+- **Replays.** A replay has exactly the frames that stepping through the fixture's `Match` gives,
+  with every player's senses and variables. That's so whatever the snapshots hold. The same goes for
+  `record` and `record_into`.
+
+The main claims are on `Match.step` (engine/game.stet), `Tile.step` (engine/lanes/tile.stet) and
+`Tournament.replay`, in proved.stet, and in the two `must` lines of soccer.stet.
+
+## What's checked at run time
+- **That a league's plan keeps each player's knowledge private.** Each plan is checked before play
+  (engine/lanes/privacy.stet), and it's proved that one which passes is private. If one failed, the
+  whole league would be played by `Match`. None has in tests.
+- **That a replay is the match that was scored.** Every call compares the replay with the league's
+  three snapshots and its final score, and panics if they differ. It hasn't in tests.
+- **What a caller has to get right.** `step` and `record_into` can't go past the end of a match, a
+  fixture's teams have to be in the tournament, and a sum of `Vector`s has to be in range.
+- There are four other calls of `panic`, none of which runs in a match. Two are the assembler's
+  checks of its own names, one runs as the package is built, and one is for a team with 2^56 goals.
+
+## What's only tested
+- That a league's scores are those of a `Match`. Besides the rules above, that needs each formula to
+  do what its programs say, the same shoves, bumps, bounces and kickoffs, and each fixture's teams,
+  seed and score to go to and from the right lane. Each part of the vector code is compared with the
+  plain code on generated tables and programs. test/against_plain.sh compares whole leagues on the
+  processor's real instructions, with damaged programs and wholly random ones.
+- How fast the ball rolls, which way it bounces, and that robots don't ride over each other,
+  including under random orders.
+- That neither end is better.
+- The assembler, what each instruction does, the kickoffs and the standings.

@@ -17,7 +17,7 @@ const fewest_team_ticks = 300  // The number of teams, times the length of a mat
 data Seat { group: Size, lane: Lane }
 
 // A replay is recorded in this many parts at once. Each part after the first needs a snapshot,
-// which takes about 160 bytes a match.
+// which takes about 180 bytes a match.
 const replay_parts = 4
 
 // The matches between the teams that have seats. `sizes` is by group. `tiles` is by home group, and
