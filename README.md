@@ -97,8 +97,9 @@ These are proved too.
 
 - **No program can crash or hang a match or a league.** That covers loading its bytes, unrolling and
   planning it, the machine and the physics. Every index and every number in the package stays in
-  range, and every loop ends. The proof doesn't say how much time or memory that takes, and it
-  leaves out the panics in the next section.
+  range, and every loop ends. The proof doesn't say how much time or memory that takes. It leaves
+  out the overflow of a plain count, such as `n += 1` on a 64-bit number, and the panics in the next
+  section.
 - **Replays.** A replay has exactly the frames that stepping through the fixture's `Match` gives,
   with every player's senses and variables. That's so whatever the snapshots hold. The same goes for
   `record` and `record_into`.
