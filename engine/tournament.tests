@@ -1,5 +1,7 @@
+import ./assembler { assemble }
 import ./helpers { chaser, team_of }
 import ./lanes/helpers as lane_helpers { tangle }
+import ./program { Program }
 
 fn idle_teams(count: Size) -> List<Team> { List.filled(count, team_of("")) }
 
@@ -81,4 +83,48 @@ test "a fixture that wasn't in the league is played afresh" {
   fixture = each(Fixture { ..real, seed: 9 }, Fixture { ..real, away: real.home })
   var game = tournament.rewind(fixture)
   expect tournament.replay(fixture) == game.record()
+}
+
+// Returns a player who heads for one place, and from tick `change` on for another. It kicks once.
+fn runner(first: (Int, Int), change: Int, second: (Int, Int), kick_at: Int, power: Int) -> Program {
+  assemble("""
+    tick = tick + 1
+    dx = {first.0} - x
+    dy = {first.1} - y
+    if tick < {change} goto steer
+    dx = {second.0} - x
+    dy = {second.1} - y
+    steer:
+    way = angle(dx, dy)
+    turn = swing(heading, way)
+    far = length(dx, dy)
+    drive = far * 10
+    if tick != {kick_at} goto done
+    kick = {power}
+    done:
+    """)
+}
+
+// In mid-tick, these knock a slow ball to 1,025 units a tick. That's just over two longest strides.
+test "a league follows a ball that's knocked just too fast for its strides" {
+  var teams = idle_teams(5)
+  teams[0].programs = [
+    runner((98, -99), change: 42, (27, -39), kick_at: 48, power: 22),
+    runner((7, -38), change: 45, (82, 40), kick_at: 16, power: 93),
+    runner((39, -41), change: 30, (-87, -60), kick_at: 7, power: 26),
+  ]
+
+  teams[1].programs = [
+    runner((92, -12), change: 36, (-19, -29), kick_at: 48, power: 78),
+    runner((-17, 76), change: 47, (-17, 6), kick_at: 0, power: 0),
+    runner((97, -39), change: 23, (-99, 84), kick_at: 43, power: 26),
+  ]
+
+  tournament = Tournament.play(teams, ticks: 80)
+  fixture = tournament.fixtures[0]
+  var game = tournament.rewind(fixture)
+  frames = game.record()
+  expect game.frame.score == Score { home: 1 }
+  expect fixture.score == game.frame.score
+  expect tournament.replay(fixture) == frames
 }
