@@ -159,7 +159,7 @@ internal fn Ball.roll(edit self, robots: [Disc]) -> Path {
   claim result.leads(old @at, @at, robots) and result.has_no_jumps(robots)
 
   var path = Path.at_rest(@at)
-  strides = max(1, @strides_of(stride))
+  strides = strides_for(@velocity)
   for taken in 0..strides {
     invariant path.strides == taken
 
@@ -168,7 +168,7 @@ internal fn Ball.roll(edit self, robots: [Disc]) -> Path {
     invariant path.leads(old @at, @at, robots) and path.has_no_jumps(robots)
 
     if scorer(@at) is not none { break }
-    step = @step(max(strides, @strides_of(longest_stride)))
+    step = step_of(@velocity, strides)
     @take_stride(step, robots)
     path.add(step, @at)
   }
@@ -190,16 +190,26 @@ internal fn Ball.after_tick(self, kicks: Vector, robots: [Disc]) -> (Ball, Path)
   (ball, path)
 }
 
-// Returns how many strides the ball needs for a tick, if none goes more than `length` along an
-// axis.
-inline fn Ball.strides_of(self, length: Int) -> Int {
-  max(@velocity.x.abs(), @velocity.y.abs()).ceil_div(length)
+pub type Strides = Int where 1 <= it <= max_strides
+
+// Returns how many strides a tick has, if the ball begins it with this velocity.
+pub inline fn strides_for(velocity: Vector) -> Strides {
+  proved require velocity.is_within(top_speed)
+
+  max(1, strides_of(velocity, stride))
 }
 
-fn Ball.step(self, strides: Int) -> Step {
-  require 1 <= strides <= max_strides, @velocity.is_within(strides * longest_stride)
+// Returns the ball's next step in such a tick. A bounce may have changed its velocity since then.
+pub fn step_of(velocity: Vector, strides: Strides) -> Step {
+  proved require velocity.is_within(top_speed)
 
-  Step { x: i16(@velocity.x / strides), y: i16(@velocity.y / strides) }
+  parts = max(strides, strides_of(velocity, longest_stride))
+  Step { x: i16(velocity.x / parts), y: i16(velocity.y / parts) }
+}
+
+// Returns how many strides a tick needs, if none goes more than `length` along an axis.
+inline fn strides_of(velocity: Vector, length: Int) -> Int {
+  max(velocity.x.abs(), velocity.y.abs()).ceil_div(length)
 }
 
 // A ball in the middle of a stride. Its bounces can add up to more than a Vector holds.

@@ -2,7 +2,7 @@
 
 import ../ball {
   Disc, Path, Step, is_clear, is_stride, board_bounce, longest_stride, max_strides, rim_pull,
-  robot_bounce, stride, top_speed,
+  robot_bounce, step_of, stride, strides_for, top_speed,
 }
 import ../geometry { Vector, cm }
 import ../pitch {
@@ -81,8 +81,7 @@ pub simd fn roll(
 
   var ball = copy at, speed = copy velocity, unusual: Lanes = 0
   spec var paths = per_lane(k => Path.at_rest(center_in(k, at)))
-  strides = per_lane(k => max(1, (max(speed.x[k].abs(), speed.y[k].abs()) + stride - 1) / stride))
-  share = per_lane(k => shares[strides[k] & 7])
+  strides = count_strides(speed)
   for taken in 0..max_strides {
     invariant every k: Lane { paths[k].strides <= taken }
 
@@ -95,15 +94,12 @@ pub simd fn roll(
     rolling = lanes_where(k => (strides[k] > u16(taken)) & (ball.x[k].abs() <= scoring_line))
     if rolling == 0 { break }
 
-    step = Vectors {
-      x: per_lane(k => part(speed.x[k], share[k])),
-      y: per_lane(k => part(speed.y[k], share[k])),
-    }
-
+    (step, too_long) = next_step(speed, strides)
+    striding = rolling & ~too_long
     spec so_far = paths
-    missed = take_stride(edit ball, edit speed, step, rolling, robots, starts)
-    unusual |= missed
-    spec paths = per_lane(k => if has_lane(rolling, k) {
+    missed = take_stride(edit ball, edit speed, step, striding, robots, starts)
+    unusual |= missed | (rolling & too_long)
+    spec paths = per_lane(k => if has_lane(striding, k) {
       so_far[k].then(step_in(k, step), center_in(k, ball))
     } else {
       so_far[k]
@@ -131,6 +127,39 @@ pub simd fn roll(
   (unusual, proof_only(paths))
 }
 
+type StrideCount = u16 where 1 <= it <= max_strides
+
+spec fn velocity_in(k: Lane, velocity: Vectors<Speed>) -> Vector {
+  Vector { x: velocity.x[k], y: velocity.y[k] }
+}
+
+inline fn count_strides(velocity: Vectors<Speed>) -> [StrideCount; lane_count] {
+  claim every k: Lane { result[k] == strides_for(velocity_in(k, velocity)) }
+
+  per_lane(k => max(1, (max(velocity.x[k].abs(), velocity.y[k].abs()) + stride - 1) / stride))
+}
+
+// Returns each ball's next step, and the lanes where a bounce has made it too fast for its strides.
+inline fn next_step(
+  velocity: Vectors<Speed>,
+  strides: [StrideCount; lane_count],
+) -> (Vectors<Speed>, Lanes) {
+  // In every other lane, it's the very step that the plain code takes.
+  claim every k: Lane {
+    plain = step_of(velocity_in(k, velocity), strides[k])
+    has_lane(result.1, k) or result.0.x[k] == plain.x and result.0.y[k] == plain.y
+  }
+
+  share = per_lane(k => shares[strides[k] & 7])
+  step = Vectors {
+    x: per_lane(k => part(velocity.x[k], share[k])),
+    y: per_lane(k => part(velocity.y[k], share[k])),
+  }
+
+  too_long = lanes_where(k => max(step.x[k].abs(), step.y[k].abs()) > longest_stride)
+  (step, too_long)
+}
+
 // A lane whose step is too long for this is unusual.
 spec fn step_in(k: Lane, step: Vectors<Speed>) -> Step {
   if max(step.x[k].abs(), step.y[k].abs()) > longest_stride { return Step {} }
@@ -148,6 +177,10 @@ inline fn take_stride(
   starts: Places,
 ) -> Lanes {
   proved require has_room(at)
+  proved require every k: Lane {
+    not has_lane(rolling, k) or max(step.x[k].abs(), step.y[k].abs()) <= longest_stride
+  }
+
   claim has_room(at)
   claim every k: Lane {
     has_lane(rolling, k) or center_in(k, at) == center_in(k, old at)
@@ -186,10 +219,9 @@ inline fn take_stride(
   new_vy = per_lane(k => rebound(next.at.y[k], next.velocity.y[k], width[k]))
 
   // The plain code also judges a goal that goes in off the post.
-  too_long = lanes_where(k => max(step.x[k].abs(), step.y[k].abs()) > longest_stride)
   in_goal = lanes_where(k => moved.x[k].abs() > scoring_line)
   too_fast = lanes_where(k => is_too_fast(new_vx[k], new_vy[k]))
-  unusual = rolling & (too_hard | too_long | too_fast | (in_goal & touching))
+  unusual = rolling & (too_hard | too_fast | (in_goal & touching))
 
   // The limits on speed only change the lanes that were just found to be unusual.
   at.x =
@@ -403,7 +435,7 @@ inline fn add_in(lanes: Lanes, edit row: Row, amounts: Row) {
   }
 
   kept = per_lane(k => if has_lane(lanes, k) { amounts[k] } else { 0 })
-  row = per_lane(k => row[k] + kept[k])
+  for k in 0..lane_count { row[k] += kept[k] }
 }
 
 pub inline fn is_too_fast(x: i16, y: i16) -> Bool {

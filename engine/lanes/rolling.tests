@@ -33,16 +33,8 @@ fn on_table(place: Vector) -> Vector {
   Vector { x: place.x.clamp(-max_x, max_x), y: place.y.clamp(-max_y, max_y) }
 }
 
-test "the ball rolls as the plain code has it" (seed: Int) {
-  var rng = random.new(seed)
-  balls = per_lane(_ => any_ball(edit rng))
-  discs = per_lane(k => {
-    per_player(_ => {
-      to = on_table(near(balls[k].at, (12 + k) * cm, edit rng))
-      Disc { at: to, velocity: to.minus(on_table(near(to, (3 + k / 4) * cm, edit rng))) }
-    })
-  })
-
+// Expects each ball to roll as the plain code has it, and returns the lanes that are left to that.
+fn compare(balls: [Ball; lane_count], discs: [[Disc; player_count]; lane_count]) -> Lanes {
   robots = per_player(p => Spots {
     x: per_lane(k => Place(discs[k][p].at.x)),
     y: per_lane(k => SidePlace(discs[k][p].at.y)),
@@ -64,7 +56,6 @@ test "the ball rolls as the plain code has it" (seed: Int) {
   }
 
   (unusual, _) = roll(edit at, edit velocity, robots, starts)
-  expect unusual.count_ones() < 24
   for k in 0..lane_count {
     if has_lane(unusual, k) { continue }
 
@@ -72,6 +63,40 @@ test "the ball rolls as the plain code has it" (seed: Int) {
     _ = plain.roll(discs[k])
     expect plain.at == Vector { x: at.x[k], y: at.y[k] }
     expect plain.velocity == Vector { x: velocity.x[k], y: velocity.y[k] }
+  }
+
+  unusual
+}
+
+test "the ball rolls as the plain code has it" (seed: Int) {
+  var rng = random.new(seed)
+  balls = per_lane(_ => any_ball(edit rng))
+  discs = per_lane(k => {
+    per_player(_ => {
+      to = on_table(near(balls[k].at, (12 + k) * cm, edit rng))
+      Disc { at: to, velocity: to.minus(on_table(near(to, (3 + k / 4) * cm, edit rng))) }
+    })
+  })
+
+  expect compare(balls, discs).count_ones() < 24
+}
+
+// Random tables seldom land right on a limit, so this goes through them all a unit at a time.
+test "a ball that's knocked in mid-tick rolls as the plain code has it, at every pace" {
+  way = each(u8(0), 64, 128, 192)
+  for speed in -top_speed..=top_speed by 97 {
+    var rolled = Ball.new(toward(way, 7 * cm))
+    rolled.push(toward(way, speed))
+    for slowest in 0..=max_pace by lane_count {
+      discs = per_lane(k => {
+        var robots = [Disc { at: Vector { x: max_x, y: max_y } }; player_count]
+        robots[0] = Disc { at: Vector {}, velocity: toward(way, slowest + k) }
+        robots
+      })
+
+      unusual = compare([rolled; lane_count], discs)
+      if slowest < 3 * cm { expect unusual == 0 }
+    }
   }
 }
 
