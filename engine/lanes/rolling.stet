@@ -156,7 +156,8 @@ inline fn next_step(
     y: per_lane(k => part(velocity.y[k], share[k])),
   }
 
-  too_long = lanes_where(k => max(step.x[k].abs(), step.y[k].abs()) > longest_stride)
+  too_long =
+    lanes_where(k => max(velocity.x[k].abs(), velocity.y[k].abs()) > strides[k] * longest_stride)
   (step, too_long)
 }
 
