@@ -48,7 +48,9 @@ The camera sees 16 steps to each side, which makes a cone of 45°, and any dista
 if its center is in the cone, and no other robot is on the line to that center.
 
 ## Orders
-Each tick, `say` starts at -1 and the others at 0. A number beyond a motor's range gets its best.
+Each tick, `say` starts at -1 and the others at 0. A `drive` or a `kick` that's out of range gets
+the motor's best. A bearing goes around the circle instead, so `turn = 200` is `turn = -56`, which
+turns right.
 
 | Cell | Name | What it does |
 |-|-|-|
