@@ -8,6 +8,16 @@
 - Should a tournament store every frame? That would be megabytes for each match, so it keeps the
   programs, the seeds and three snapshots of each match, and plays a match again when its replay is
   asked for.
+- Is the physics fine enough near posts and in scrums? A bounce is worked out at the end of a
+  stride, when the ball has already run into things. So a straight, full-power shot that's 1 cm
+  inside a post's center goes in about one time in 15, depending on its distance, where a real ball
+  would come back. And a ball that's pinched between robots can overlap them, with its center up to
+  3 cm inside one in the benchmark's league. Shorter strides would help with the posts, but would be
+  slower and change every result.
+- Should `replay` refuse a fixture from another tournament? It can't tell one from a fixture that a
+  caller made up, so it shows a match between this tournament's teams, whatever the fixture's score.
+- Should the assembler refuse a variable that's never read? Today `dirve = 100` makes one, and the
+  robot stands still with no warning.
 
 ## Rules that must always hold
 1. A player learns nothing beyond its own sensors and its team's messages.
@@ -37,6 +47,9 @@
 - The ball moves in straight strides of about 2 cm, and never over 4 cm along an axis. So one that a
   robot speeds up very sharply in mid-tick goes a little less far in that tick.
 - Kicks in the same tick add up, to the ball's top speed of 12 cm a tick.
-- `replay` panics rather than show a match that differs from the one that was scored.
+- For one of its own tournament's fixtures, `replay` panics rather than show a match that differs
+  from the one that was scored.
+- A line of a program ends with LF or CR LF. A CR alone counts as a space, so it doesn't end a
+  comment.
 - A win is 3 points and a draw 1. Goal difference breaks ties, and then goals scored. Teams that are
   still level share a place.

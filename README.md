@@ -67,10 +67,14 @@ a small league than `Match`.
   on four cores.
 - Leagues of under five teams, and any team whose loops are too tangled to unroll, play each match
   as a `Match`. The results are the same, and only the time differs.
+- A team whose loops only just unroll is the slowest kind. One that's made to be slow adds about a
+  second to a league, and 64 of those take 26 s and 320 MB.
 
 ## What's proved
 There are two engines: `Match`, the plain code that defines the game, and the vector code that
-scores a league. These rules are proved of both, for each tick of each match.
+scores a league. These rules are proved of both, for each tick of each match. In a league, the
+proofs don't cover turning a team's programs into a formula. So there it's only tested that each
+sense and call gets to the right cell of a program, and that the orders are the ones that it gave.
 
 - **A player learns nothing else.** Its variables, orders and call depend only on its senses, its
   own variables and the code that's run for it, which is fixed before play. Its senses are the same
@@ -87,7 +91,8 @@ scores a league. These rules are proved of both, for each tick of each match.
   along each axis. If the whole ball is in a goal at any moment of a step, no bounce takes it out
   again. Away from robots, posts and boards, the ball ends each stride just where its step does. In
   a `Match`, a bounce moves it no farther than it had run into things. In a league, how far it's
-  moved near a robot or a post is only tested.
+  moved near a robot or a post is only tested. Both engines work out the same step from the same
+  velocity.
 - **Kickers.** One fires exactly when it's told to and is charged, except at a kickoff, and then not
   again for 30 ticks. The ball gets a kick only from one that fired with the ball in reach.
 - **No allocation.** Playing a match never allocates or frees, whether alone, in a tournament or
@@ -111,8 +116,10 @@ The main claims are on `Match.step` (engine/game.stet), `Tile.step` (engine/lane
 - **That a league's plan keeps each player's knowledge private.** Each plan is checked before play
   (engine/lanes/privacy.stet), and it's proved that one which passes is private. If one failed, the
   whole league would be played by `Match`. None has in tests.
-- **That a replay is the match that was scored.** Every call compares the replay with the league's
-  three snapshots and its final score, and panics if they differ. It hasn't in tests.
+- **That a replay is the match that was scored.** `replay` compares it with the league's final score
+  and any snapshots, and panics if they differ. So a score that's never replayed is never checked.
+  It finds the match by the fixture's teams and seed, and ignores the fixture's own score. If this
+  tournament has no such match, it plays a new one, and checks nothing.
 - **What a caller has to get right.** `step` and `record_into` can't go past the end of a match, a
   fixture's teams have to be in the tournament, and a sum of `Vector`s has to be in range.
 - There are four other calls of `panic`, none of which runs in a match. Two are the assembler's
