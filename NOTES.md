@@ -1,19 +1,6 @@
 # Notes
 
 ## Open questions
-- The spec gives no sizes. I chose three a side, a 45° cone, a kicker that recharges in 1.5 s and
-  programs of up to 256 instructions. Are those right for the children who will play?
-- It doesn't list the sensors. Besides its camera, a player can read its own place and heading,
-  since a call of one byte is little use without a shared map. It isn't told the score or the time.
-- Should a tournament store every frame? That would be megabytes for each match, so it keeps the
-  programs, the seeds and three snapshots of each match, and plays a match again when its replay is
-  asked for.
-- Is the physics fine enough near posts and in scrums? A bounce is worked out at the end of a
-  stride, when the ball has already run into things. So a straight, full-power shot that's 1 cm
-  inside a post's center goes in about one time in 15, depending on its distance, where a real ball
-  would come back. And a ball that's pinched between robots can overlap them, with its center up to
-  3 cm inside one in the benchmark's league. Shorter strides would help with the posts, but would be
-  slower and change every result.
 - Should `replay` refuse a fixture from another tournament? It can't tell one from a fixture that a
   caller made up, so it shows a match between this tournament's teams, whatever the fixture's score.
 - Should the assembler refuse a variable that's never read? Today `dirve = 100` makes one, and the

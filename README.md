@@ -54,6 +54,13 @@ demo/ is a program to start from. It plays a league of four sample teams, and dr
 what each player saw and heard. Build it with `stet build demo/main.stet -o tmp/demo`, and run
 `tmp/demo`.
 
+## Limits
+- **The physics is coarse at posts and in scrums.** The ball moves in strides of about 2 cm, and a
+  bounce is worked out at the end of one, when it has already run into things. So a straight,
+  full-power shot that's 1 cm inside a post's center goes in about one time in 15, depending on its
+  distance, where a real ball would come back. And a ball that's pinched between robots can overlap
+  them, with its center up to 3 cm inside one in the benchmark's league.
+
 ## Speed
 bench/league.stet plays a league of 64 teams (4,032 matches), and replays one match for each. On
 four cores with AVX-512 that takes 0.5 to 0.9 s and 16 MB, and with AVX2 about twice as long. With
