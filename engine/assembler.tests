@@ -55,3 +55,43 @@ test "a jump can't reach past the 256th instruction" {
   expect complaint("goto out\n" + "end\n".repeat(255) + "out:")
     == "line 1: out is past the last instruction that a jump can reach"
 }
+
+fn misspelling(line: Int, name: Str, order: Str) -> Text {
+  "line {line}: {name} isn't an order, and no line reads it (did you mean {order}?)"
+}
+
+test "a misspelled order is refused" {
+  expect complaint("dirve = 100")
+    == "line 1: dirve isn't an order, and no line reads it (did you mean drive?)"
+  expect complaint("Drive = 100") == misspelling(1, "Drive", "drive")
+  expect complaint("tern = 3") == misspelling(1, "tern", "turn")
+  expect complaint("loook = 3") == misspelling(1, "loook", "look")
+  expect complaint("kik = 100") == misspelling(1, "kik", "kick")
+  expect complaint("SYA = 1") == misspelling(1, "SYA", "say")
+  expect complaint("way = 5") == misspelling(1, "way", "say")
+}
+
+test "the earliest line that sets a misspelled order is reported" {
+  expect complaint("drive = 100\nkcik = 50\nkcik = 100") == misspelling(2, "kcik", "kick")
+  expect complaint("# Go\ntop:\n\nway = 1\nsya = way\ndirve = 1") == misspelling(5, "sya", "say")
+}
+
+test "a variable is legal if it's unlike any order, or if any line reads it" {
+  expect complaint(each("speed = 100", "drv = 100", "tick = tick + 1")) == "none"
+
+  reader = each("turn = way", "a = 1 - way", "a = sin(way, 1)", "if way > 0 goto out")
+  expect complaint("way = 5\n{reader}\nout:") == "none"
+  expect complaint("end\n{reader}\nout:\nway = 5") == "none"
+}
+
+test "a label, a comment or a name in another case doesn't read a variable" {
+  rest = each("goto way\nway:", "# turn = way", "Way = 1\nturn = Way", "turn = 64")
+  expect complaint("way = 5\n{rest}") == misspelling(1, "way", "say")
+}
+
+test "any other fault is reported before a misspelled order" {
+  expect complaint("dirve = 100\nx = 3") == "line 2: x is a sensor, so it can't be set"
+  expect complaint("dirve = 100\ngoto away") == "line 2: there's no label away"
+  expect complaint("dirve = 100\n" + "end\n".repeat(256))
+    == "line 257: a program has at most 256 instructions"
+}
