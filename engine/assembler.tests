@@ -95,3 +95,42 @@ test "any other fault is reported before a misspelled order" {
   expect complaint("dirve = 100\n" + "end\n".repeat(256))
     == "line 257: a program has at most 256 instructions"
 }
+
+const order_names = ["drive", "turn", "look", "kick", "say"]
+
+// Returns a word, and all that one slip can make of it with these keys.
+fn slips_of(word: Str, keys: Str) -> Set<Text> {
+  var slips = Set<Text>()
+  slips.add(word)
+  for at in 0..=word.size {
+    (head, tail) = (word[..at], word[at..])
+    for key in keys.chars { slips.add("{head}{key}{tail}") }
+    if tail.is_empty() { continue }
+
+    slips.add("{head}{tail[1..]}")
+    for key in keys.chars { slips.add("{head}{key}{tail[1..]}") }
+    if tail.size > 1 { slips.add("{head}{tail[1..2]}{tail[..1]}{tail[2..]}") }
+  }
+
+  slips
+}
+
+test "of the names within two slips of an order, just those within one are refused" {
+  order = each(order_names)
+  keys = "{order}_2"
+  near = slips_of(order, keys)
+  var names = Set<Text>()
+  for slip in near { names.add_all(slips_of(slip, keys)) }
+
+  for lower in names {
+    if not lower[0].is_letter() { continue }
+
+    for name in [copy lower, lower.upper_ascii(), lower[..1] + lower[1..].upper_ascii()] {
+      if Cell.from_name(name) is not none { continue }
+
+      expected = if near.has(lower) { misspelling(1, name, order) } else { "none" }
+      expect complaint("{name} = 1") == expected
+      expect complaint("{name} = {name}") == "none"
+    }
+  }
+}
