@@ -3,8 +3,6 @@
 ## Open questions
 - Should `replay` refuse a fixture from another tournament? It can't tell one from a fixture that a
   caller made up, so it shows a match between this tournament's teams, whatever the fixture's score.
-- Should the assembler refuse a variable that's never read? Today `dirve = 100` makes one, and the
-  robot stands still with no warning.
 
 ## Rules that must always hold
 1. A player learns nothing beyond its own sensors and its team's messages.

@@ -65,6 +65,9 @@ There's one on each line, with spaces around its signs, and `#` starts a comment
 names or whole numbers. Any new name that a line sets is a variable, which starts at 0 and is kept
 for the whole match. There's room for 64 variables (cells 64 to 127) and 256 instructions.
 
+A variable that no line reads is refused if it looks like a misspelled order: `Drive`, `dirve`, or
+even `way`, which is one letter from `say`. If you only want to watch it in a replay, rename it.
+
 | Code | Line | Notes |
 |-|-|-|
 | 0 | `end` | Finishes this tick, as the last line does |

@@ -55,6 +55,11 @@ what each player saw and heard. Build it with `stet build demo/main.stet -o tmp/
 `tmp/demo`.
 
 ## Limits
+- **Only a near miss is caught as a misspelled order.** The assembler refuses a variable that no
+  line reads if its name, ignoring case, is an order or is one slip from one. A slip is a character
+  added, dropped or changed, or two neighbors swapped. So `dirve = 100` and `Drive = 100` are
+  refused, but `drv = 100` assembles, and the robot stands still. Other unread variables are legal,
+  since teams share pieces of programs and watch variables in replays. Bytes have no names to check.
 - **The physics is coarse at posts and in scrums.** The ball moves in strides of about 2 cm, and a
   bounce is worked out at the end of one, when it has already run into things. So a straight,
   full-power shot that's 1 cm inside a post's center goes in about one time in 15, depending on its

@@ -19,6 +19,7 @@ pub type SourceFault =
   | distant_label(Text)
   | too_many_variables
   | too_long
+  | misspelled_order(Text, Text)  // The name as it was written, and the order that it's like.
 
 BadSource is Shown {
   fn text(self) -> Text {
@@ -33,6 +34,8 @@ BadSource is Shown {
       :distant_label(name) => "{name} is past the last instruction that a jump can reach"
       :too_many_variables => "a program has at most {variable_count} variables"
       :too_long => "a program has at most {max_instructions} instructions"
+      :misspelled_order(name, order) =>
+        "{name} isn't an order, and no line reads it (did you mean {order}?)"
     }
 
     "line {@line}: {reason}"
@@ -71,7 +74,38 @@ pub fn assemble(source: Str) -> Program fails BadSource {
     if not program.add(instruction) { fail BadSource { line, fault: :too_long } }
   }
 
+  check_spelling(statements, names, program)
   program
+}
+
+// A misspelled order would otherwise be a variable that has no effect.
+fn check_spelling(statements: [Statement], names: Names, program: Program) fails BadSource {
+  for statement in statements {
+    [name, "=", ..] = statement.words else continue
+    cell = names.variables.get(name) else continue
+    is_read = program.instructions().any(line => line.left.cell == cell or line.right.cell == cell)
+    if not is_read and order_like(name) is some(order) {
+      fail BadSource { line: statement.line, fault: :misspelled_order(name, order.name) }
+    }
+  }
+}
+
+fn order_like(name: Str) -> Cell? {
+  lower = name.lower_ascii()
+  Cell.all[Int(Cell.drive)..].first_where(order => is_within_a_slip(lower, order.name))
+}
+
+// A slip is one character added, dropped or changed, or two neighbors swapped.
+fn is_within_a_slip(a: [u8], b: [u8]) -> Bool {
+  for at in 0..min(a.size, b.size) {
+    if a[at] == b[at] { continue }
+
+    (rest_a, rest_b) = (a[at + 1..], b[at + 1..])
+    is_swap = rest_a.first() == b[at] and rest_b.first() == a[at] and rest_a[1..] == rest_b[1..]
+    return rest_a == b[at..] or a[at..] == rest_b or rest_a == rest_b or is_swap
+  }
+
+  (a.size - b.size).abs() <= 1
 }
 
 fn words_of(line: Str) -> List<Text> {
