@@ -118,6 +118,7 @@ fn play_fixture(fixture: Fixture, teams: [Team], ticks: Size) -> Score {
 pub fn Tournament.rewind(self, fixture: Fixture) -> Match {
   require fixture.home < @teams.size, fixture.away < @teams.size
 
+  claim succeeds == @fixtures.has(fixture)
   claim result.frame.tick == 0 and result.ticks == @ticks
 
   Match.new(@teams[fixture.home], @teams[fixture.away], fixture.seed, @ticks)
@@ -128,8 +129,9 @@ pub fn Tournament.rewind(self, fixture: Fixture) -> Match {
 pub fn Tournament.replay(self, fixture: Fixture) -> List<Frame> {
   require fixture.home < @teams.size, fixture.away < @teams.size
 
+  claim succeeds == @fixtures.has(fixture)
   claim result.size == @ticks + 1 and @rewind(fixture).is_shown_by(result)
-  claim if @as_played(fixture) is some(played) { result[@ticks].score == played.score }
+  claim result[@ticks].score == fixture.score
 
   // A caller can make up a fixture of its own, which has no checkpoints.
   played = @as_played(fixture)
