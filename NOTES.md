@@ -1,8 +1,7 @@
 # Notes
 
 ## Open questions
-- Should `replay` refuse a fixture from another tournament? It can't tell one from a fixture that a
-  caller made up, so it shows a match between this tournament's teams, whatever the fixture's score.
+None.
 
 ## Rules that must always hold
 1. A player learns nothing beyond its own sensors and its team's messages.
@@ -13,7 +12,7 @@
 5. Nobody kicks again until their kicker has recharged.
 6. No program can crash or hang a match, and nothing is allocated during play.
 7. The contest is fair: neither end of the table is better, and a replay shows the very match that
-   was scored.
+   was scored. It always ends with the score of the fixture that was asked for.
 8. A league gives exactly the results that a `Match` would. So a change to a rule of the physics,
    the senses, the machine or the referee has to be made in engine/lanes/ too.
 
@@ -32,8 +31,6 @@
 - The ball moves in straight strides of about 2 cm, and never over 4 cm along an axis. So one that a
   robot speeds up very sharply in mid-tick goes a little less far in that tick.
 - Kicks in the same tick add up, to the ball's top speed of 12 cm a tick.
-- For one of its own tournament's fixtures, `replay` panics rather than show a match that differs
-  from the one that was scored.
 - A line of a program ends with LF or CR LF. A CR alone counts as a space, so it doesn't end a
   comment.
 - A win is 3 points and a draw 1. Goal difference breaks ties, and then goals scored. Teams that are

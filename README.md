@@ -47,8 +47,12 @@ fn main() {
 - `league.replay(fixture)` plays a match again, and returns a `Frame` for each tick. That has the
   ball and its path since the last tick, the robots, the score and the referee's ruling. What each
   player knew is in its `senses`, and the `thoughts` that hold its variables and orders.
-- `Match.new(home, away, seed)` starts one match. `step()` advances its `frame`, `finish()` returns
-  the score, and `record()` returns the frames. `record_into` fills a buffer of your own instead.
+- `league.rewind(fixture)` returns that match at its first kickoff, as a `Match`. It and `replay`
+  accept only a fixture whose teams, seed and score all equal those of one of the league's own. For
+  any other they fail with `NotPlayed`, which prints as "this tournament didn't play that match".
+- `Match.new(home, away, seed)` starts one match, and is the way to play a friendly. `step()`
+  advances its `frame`, `finish()` returns the score, and `record()` returns the frames.
+  `record_into` fills a buffer of your own instead.
 
 demo/ is a program to start from. It plays a league of four sample teams, and draws a goal beside
 what each player saw and heard. Build it with `stet build demo/main.stet -o tmp/demo`, and run
@@ -60,6 +64,9 @@ what each player saw and heard. Build it with `stet build demo/main.stet -o tmp/
   added, dropped or changed, or two neighbors swapped. So `dirve = 100` and `Drive = 100` are
   refused, but `drv = 100` assembles, and the robot stands still. Other unread variables are legal,
   since teams share pieces of programs and watch variables in replays. Bytes have no names to check.
+- **Fixtures with the same teams, seed and score can't be told apart.** A fixture gives a team only
+  by its position in the list. So if one from another league is alike in all those parts, it's
+  accepted, and this league shows its own match.
 - **The physics is coarse at posts and in scrums.** The ball moves in strides of about 2 cm, and a
   bounce is worked out at the end of one, when it has already run into things. So a straight,
   full-power shot that's 1 cm inside a post's center goes in about one time in 15, depending on its
@@ -119,7 +126,8 @@ These are proved too.
   section.
 - **Replays.** A replay has exactly the frames that stepping through the fixture's `Match` gives,
   with every player's senses and variables. That's so whatever the snapshots hold. The same goes for
-  `record` and `record_into`.
+  `record` and `record_into`. `replay` and `rewind` refuse a fixture exactly when it isn't one of
+  the tournament's own.
 
 The main claims are on `Match.step` (engine/game.stet), `Tile.step` (engine/lanes/tile.stet) and
 `Tournament.replay`, in proved.stet, and in the two `must` lines of soccer.stet.
@@ -128,12 +136,10 @@ The main claims are on `Match.step` (engine/game.stet), `Tile.step` (engine/lane
 - **That a league's plan keeps each player's knowledge private.** Each plan is checked before play
   (engine/lanes/privacy.stet), and it's proved that one which passes is private. If one failed, the
   whole league would be played by `Match`. None has in tests.
-- **That a replay is the match that was scored.** `replay` compares it with the league's final score
-  and any snapshots, and panics if they differ. So a score that's never replayed is never checked.
-  It finds the match by the fixture's teams and seed, and ignores the fixture's own score. If this
-  tournament has no such match, it plays a new one, and checks nothing.
-- **What a caller has to get right.** `step` and `record_into` can't go past the end of a match, a
-  fixture's teams have to be in the tournament, and a sum of `Vector`s has to be in range.
+- **That a replay is the match that was scored.** `replay` compares it with the fixture's score and
+  any snapshots, and panics if they differ. So a score that's never replayed is never checked.
+- **What a caller has to get right.** `step` and `record_into` can't go past the end of a match, and
+  a sum of `Vector`s has to be in range.
 - There are four other calls of `panic`, none of which runs in a match. Two are the assembler's
   checks of its own names, one runs as the package is built, and one is for a team with 2^56 goals.
 

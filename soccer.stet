@@ -39,6 +39,7 @@ pub type Match = game.Match
 pub type Score = game.Score
 pub type Tournament = tournament.Tournament
 pub type Fixture = tournament.Fixture
+pub type NotPlayed = tournament.NotPlayed
 pub type Standing = tournament.Standing
 
 pub const ticks_per_second = game.ticks_per_second

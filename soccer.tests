@@ -32,7 +32,7 @@ fn statues() -> Team {
 
 // These two return the score that a match ends with, or the error.
 fn replayed(league: Tournament, fixture: Fixture) -> Text {
-  frames = league.replay(fixture) catch e { return "{e}" }
+  frames = league.replay(fixture) catch NotPlayed(e) { return "{e}" }
   score = frames[league.ticks].score
   "{score.home}-{score.away}"
 }

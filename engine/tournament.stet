@@ -12,6 +12,13 @@ const points_for_draw = 1
 // One match and its result. A team is given by its position in the tournament's list.
 pub data Fixture { home: Size, away: Size, seed: Int, score: Score }
 
+// A fixture's teams, seed and score aren't those of any of a tournament's own.
+pub data NotPlayed {}
+
+NotPlayed is Shown {
+  fn text(self) -> Text { "this tournament didn't play that match" }
+}
+
 pub data Standing {
   team: Size,
   place: Size = 0,  // This counts from 1. Teams that can't be told apart share a place.
@@ -115,48 +122,40 @@ fn play_fixture(fixture: Fixture, teams: [Team], ticks: Size) -> Score {
 }
 
 // Returns one of this tournament's matches at its first kickoff, to be stepped through again.
-pub fn Tournament.rewind(self, fixture: Fixture) -> Match {
-  require fixture.home < @teams.size, fixture.away < @teams.size
-
+pub fn Tournament.rewind(self, fixture: Fixture) -> Match fails NotPlayed {
   claim succeeds == @fixtures.has(fixture)
-  claim result.frame.tick == 0 and result.ticks == @ticks
+  claim if succeeds { result.frame.tick == 0 and result.ticks == @ticks }
 
+  if not @has_played(fixture) { fail NotPlayed {} }
   Match.new(@teams[fixture.home], @teams[fixture.away], fixture.seed, @ticks)
 }
 
 // Returns every frame of one of this tournament's matches. It panics rather than show a match that
 // isn't the one that was scored.
-pub fn Tournament.replay(self, fixture: Fixture) -> List<Frame> {
-  require fixture.home < @teams.size, fixture.away < @teams.size
-
+pub fn Tournament.replay(self, fixture: Fixture) -> List<Frame> fails NotPlayed {
   claim succeeds == @fixtures.has(fixture)
-  claim result.size == @ticks + 1 and @rewind(fixture).is_shown_by(result)
-  claim result[@ticks].score == fixture.score
-
-  // A caller can make up a fixture of its own, which has no checkpoints.
-  played = @as_played(fixture)
-  checkpoints = if played is none {
-    List<Checkpoint>()
-  } else {
-    @league.checkpoints(fixture.home, fixture.away, fixture.seed)
+  claim if succeeds {
+    result.size == @ticks + 1 and @rewind(fixture).is_shown_by(result)
   }
 
-  if record_in_parts(@rewind(fixture), checkpoints) is some(frames)
-      and (played is none or played?.score == frames[@ticks].score) {
+  claim if succeeds { result[@ticks].score == fixture.score }
+
+  start = @rewind(fixture)
+  checkpoints = @league.checkpoints(fixture.home, fixture.away, fixture.seed)
+  if record_in_parts(start, checkpoints) is some(frames) and frames[@ticks].score == fixture.score {
     return frames
   }
 
   panic("a league plays the same matches as the plain code")
 }
 
-// Returns the league's own fixture with these teams and this seed.
-fn Tournament.as_played(self, fixture: Fixture) -> Fixture? {
-  require fixture.home < @teams.size, fixture.away < @teams.size
+fn Tournament.has_played(self, fixture: Fixture) -> Bool {
+  claim result == @fixtures.has(fixture)
 
-  if fixture.home == fixture.away { return none }
-
-  played = fixture_of(fixture.home, fixture.away, @fixtures, @teams.size)
-  if played.seed == fixture.seed { played } else { none }
+  fixture.home < @teams.size
+    and fixture.away < @teams.size
+    and fixture.home != fixture.away
+    and fixture_of(fixture.home, fixture.away, @fixtures, @teams.size) == fixture
 }
 
 // Returns the table, best first: by points, then by goal difference, and then by goals scored.

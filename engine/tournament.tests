@@ -77,12 +77,28 @@ test "a league's scores and replays are those of its matches, played one by one"
   expect tournament.standings().sum(row => row.goals_for) > 10
 }
 
-test "a fixture that wasn't in the league is played afresh" {
+test "just the league's own fixtures can be replayed or rewound" {
   tournament = Tournament.play(mixed_teams(6), ticks: 60)
-  real = tournament.fixtures[0]
-  fixture = each(Fixture { ..real, seed: 9 }, Fixture { ..real, away: real.home })
-  var game = tournament.rewind(fixture)
-  expect tournament.replay(fixture) == game.record()
+  real = tournament.fixtures[each(0, 29)]
+  var fixtures: List<Fixture> = [
+    Fixture { ..real, seed: 9 },
+    Fixture { ..real, score: Score { ..real.score, home: real.score.home + 1 } },
+    Fixture { ..real, score: Score { ..real.score, away: real.score.away + 1 } },
+  ]
+
+  for home in 0..8 {
+    for away in 0..8 { fixtures.push(Fixture { ..real, home, away }) }
+  }
+
+  for fixture in fixtures {
+    if fixture == real {
+      var game = tournament.rewind(fixture)
+      expect tournament.replay(fixture) == game.record()
+    } else {
+      expect tournament.rewind(fixture) fails NotPlayed {}
+      expect tournament.replay(fixture) fails NotPlayed {}
+    }
+  }
 }
 
 // Returns a player who heads for one place, and from tick `change` on for another. It kicks once.
