@@ -134,3 +134,8 @@ test "of the names within two slips of an order, just those within one are refus
     }
   }
 }
+
+test "a CR alone ends a line" {
+  expect assemble("# Go\rdrive = 100\r").bytes() == [197, 37, 100, 0, 0, 0]
+  expect complaint("# Go\r\n\rx = 1") == "line 3: x is a sensor, so it can't be set"
+}
