@@ -139,3 +139,29 @@ test "a CR alone ends a line" {
   expect assemble("# Go\rdrive = 100\r").bytes() == [197, 37, 100, 0, 0, 0]
   expect complaint("# Go\r\n\rx = 1") == "line 3: x is a sensor, so it can't be set"
 }
+
+table Ending | text: Str {
+  lf         | "\n"
+  cr_lf      | "\r\n"
+  cr         | "\r"
+}
+
+table Line | text: Str {
+  blank    | ""
+  comment  | "# Go"
+  order    | "drive = 100"
+  both     | "turn = 3  # Left"
+}
+
+test "each line is kept and counted, however it ends" (lines: List<(Line, Ending)>) {
+  var source = each("", "\u{feff}") + "# Start\n", expected = List<u8>(), count = 1
+  for (line, ending) in lines.first_items(max_instructions) {
+    // An LF straight after a CR is a part of the same line end.
+    count += Int(not (source.ends_with("\r") and line == :blank and ending == :lf))
+    source.add(line.text + ending.text)
+    expected.extend(assemble(line.text).bytes())
+  }
+
+  expect assemble(source).bytes() == expected
+  expect complaint(source + "x = 1") == "line {count + 1}: x is a sensor, so it can't be set"
+}
