@@ -31,7 +31,6 @@ None.
 - The ball moves in straight strides of about 2 cm, and never over 4 cm along an axis. So one that a
   robot speeds up very sharply in mid-tick goes a little less far in that tick.
 - Kicks in the same tick add up, to the ball's top speed of 12 cm a tick.
-- A line of a program ends with LF or CR LF. A CR alone counts as a space, so it doesn't end a
-  comment.
+- A line of a program ends with LF, CR LF or a CR alone.
 - A win is 3 points and a draw 1. Goal difference breaks ties, and then goals scored. Teams that are
   still level share a place.

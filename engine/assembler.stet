@@ -50,7 +50,7 @@ type Names { labels: Map<Text, Int> = Map(), variables: Map<Text, u8> = Map() }
 pub fn assemble(source: Str) -> Program fails BadSource {
   // A name can be used above the line that introduces it, so the names are all found first.
   var names = Names {}, statements = List<Statement>()
-  for index, text in source.lines() {
+  for index, text in with_lf_endings(source).lines() {
     line = index + 1
     words = words_of(text)
     if words.is_empty() { continue }
@@ -107,6 +107,9 @@ fn is_within_a_slip(a: [u8], b: [u8]) -> Bool {
 
   (a.size - b.size).abs() <= 1
 }
+
+// `lines` doesn't end one at a CR alone.
+fn with_lf_endings(source: Str) -> Text { source.replace("\r\n", "\n").replace("\r", "\n") }
 
 fn words_of(line: Str) -> List<Text> {
   (code, _) = line.cut('#')
