@@ -69,3 +69,41 @@ test "a league accepts a fixture from its twin" {
   expect replayed(twin, fixture) == "10-4"
   expect rewound(twin, fixture) == "10-4"
 }
+
+// Five teams are enough for a league to turn their programs into formulas.
+fn expect_score(sources: [Str; team_size], score: Score) {
+  programs = [assemble(sources[0]), assemble(sources[1]), assemble(sources[2])]
+  var teams = List.filled(5, statues())
+  teams[0] = Team { name: "First", programs }
+  fixture = Tournament.play(teams, seed: 7).fixtures[0]
+  var alone = Match.new(teams[0], teams[1], fixture.seed)
+  expect alone.finish() == score
+  expect fixture.score == score
+}
+
+test "a league tells two comparisons of the same things apart" {
+  source = """
+    turn = -4
+    if ball_bearing < 0 goto done
+    turn = 0
+    if ball_bearing == 0 goto done
+    turn = 4
+    done:
+    look = ball_bearing
+    drive = 100
+    kick = has_ball * 100
+    """
+
+  expect_score([source, source, source], Score { home: 5, away: 1 })
+}
+
+const listener = "if heard1 != 100 goto done\n" + chaser
+
+test "a call late in a long program is heard in a league" {
+  caller = "drive = 0\n".repeat(200) + "say = 100"
+  expect_score([caller, listener, listener], Score { home: 14, away: 1 })
+}
+
+test "a call that's set by sin is heard in a league" {
+  expect_score(["say = sin(64, 100)", listener, listener], Score { home: 14, away: 1 })
+}
