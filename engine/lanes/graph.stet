@@ -65,34 +65,64 @@ pub data Comparison { is_less: Bool, a: Value, b: Value }
 
 pub spec fn Comparison.is_below(self, size: Int) -> Bool { @a < size and @b < size }
 
+spec fn Comparison.holds_in(self, values: [i16]) -> Bool {
+  require @is_below(values.size)
+
+  if @is_less { values[@a] < values[@b] } else { values[@a] == values[@b] }
+}
+
 pub type Graph { pub readonly nodes: List<Node> = [], positions: Map<Node, Value> = Map() }
   claim are_in_order(@nodes)
   claim @positions.size == @nodes.size
-    and every _, position in @positions { position < @nodes.size }
+    and every node, position in @positions { position < @nodes.size and @nodes[position] == node }
 
 // Says that a graph has lost no nodes, and has this one.
 pub spec fn Graph.gives(self, value: Value, before: Graph) -> Bool {
   value < @nodes.size and before.nodes.size <= @nodes.size
 }
 
+// Says that these are what the nodes come to, for some inputs. Any further values are ignored.
+pub spec fn Graph.comes_to(self, values: [i16]) -> Bool {
+  @nodes.size <= values.size and every i in 0..@nodes.size { @nodes[i].comes_to(values[i], values) }
+}
+
+spec fn Node.comes_to(self, value: i16, values: [i16]) -> Bool {
+  (a, b) = (values.get(@operands[0]) else 0, values.get(@operands[1]) else 0)
+  (c, d) = (values.get(@operands[2]) else 0, values.get(@operands[3]) else 0)
+  match @op {
+    :input => true
+    :number => value == @number
+    :if_equal | :if_less => value == apply(@op, a, b, c, d)
+    else => value == apply(@op, a, b)
+  }
+}
+
 pub fn Graph.new() -> Graph { Graph {} }
 
 pub fn Graph.input(edit self, which: i16) -> Value {
   claim @gives(result, old self)
+  claim (old @nodes).is_prefix_of(@nodes)
+  claim @nodes[result] == Node { op: :input, number: which }
 
   @find(Node { op: :input, number: which })
 }
 
 pub fn Graph.number(edit self, number: i16) -> Value {
   claim @gives(result, old self)
+  claim (old @nodes).is_prefix_of(@nodes)
+  claim @nodes[result] == Node { op: :number, number }
 
   @find(Node { op: :number, number })
 }
 
 // Returns the value of an operation that has two operands.
 pub fn Graph.work_out(edit self, op: Op, a: Value, b: Value) -> Value {
-  proved require a < @nodes.size, b < @nodes.size
+  proved require op.arity == 2, a < @nodes.size, b < @nodes.size
   claim @gives(result, old self)
+  claim (old @nodes).is_prefix_of(@nodes)
+  claim every values: [i16] {
+    if @comes_to(values) { values[result] == apply(op, values[a], values[b]) }
+  }
 
   match (op, @constant(a), @constant(b)) {
     (_, some(left), some(right)) => @number(apply(op, left, right))
@@ -107,6 +137,10 @@ pub fn Graph.work_out(edit self, op: Op, a: Value, b: Value) -> Value {
 pub fn Graph.offset(edit self, value: Value, by: i16) -> Value {
   proved require value < @nodes.size
   claim @gives(result, old self)
+  claim (old @nodes).is_prefix_of(@nodes)
+  claim every values: [i16] {
+    if @comes_to(values) { values[result] == values[value] +% by }
+  }
 
   if @constant(value) is some(number) { return @number(number +% by) }
 
@@ -124,6 +158,12 @@ pub fn Graph.offset(edit self, value: Value, by: i16) -> Value {
 pub fn Graph.choose(edit self, test: Comparison, if_so: Value, if_not: Value) -> Value {
   proved require test.is_below(@nodes.size), if_so < @nodes.size, if_not < @nodes.size
   claim @gives(result, old self)
+  claim (old @nodes).is_prefix_of(@nodes)
+  claim every values: [i16] {
+    if @comes_to(values) {
+      values[result] == values[if test.holds_in(values) { if_so } else { if_not }]
+    }
+  }
 
   if if_so == if_not { return if_so }
   if @outcome(test) is some(holds) {
@@ -147,12 +187,15 @@ pub fn Graph.choose(edit self, test: Comparison, if_so: Value, if_not: Value) ->
 // Returns a comparison's outcome, if that's the same whatever the inputs are.
 pub fn Graph.outcome(self, test: Comparison) -> Bool? {
   proved require test.is_below(@nodes.size)
+  claim every values: [i16] {
+    if @comes_to(values) and result is some(holds) { holds == test.holds_in(values) }
+  }
 
   if test.a == test.b { return not test.is_less }
 
   a = try @constant(test.a)
   b = try @constant(test.b)
-  test.is_less and a < b
+  if test.is_less { a < b } else { a == b }
 }
 
 fn Graph.constant(self, value: Value) -> i16? {
@@ -164,6 +207,8 @@ fn Graph.constant(self, value: Value) -> i16? {
 fn Graph.find(edit self, node: Node) -> Value {
   proved require every j in 0..node.op.arity { node.operands[j] < @nodes.size }
   claim @gives(result, old self)
+  claim (old @nodes).is_prefix_of(@nodes)
+  claim @nodes[result] == node
 
   position = copy @positions.get_or_insert(node, u32(@nodes.size))
   if position == @nodes.size { @nodes.push(node) }
