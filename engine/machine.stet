@@ -186,6 +186,37 @@ proof fn stays_stopped(program: Program, cells: Cells, count: Int, later: Int) {
   if later > count { stays_stopped(program, cells, count, later - 1) }
 }
 
+// Says that a program says nothing, whatever it senses and remembers.
+pub spec fn is_silent(program: Program) -> Bool {
+  opaque
+
+  every memory: Memory {
+    every senses: Senses { thought_of(program, memory, senses).orders.say is none }
+  }
+}
+
+pub spec fn never_sets(program: Program, cell: Int) -> Bool {
+  every line in program.instructions() { not line.operation.stores or line.target != cell }
+}
+
+pub proof fn stays_silent(program: Program) {
+  require never_sets(program, Int(Cell.say))
+  claim is_silent(program)
+
+  prove every cells: Cells {
+    after_steps(program, cells, max_steps).cells[Int(Cell.say)] == cells[Int(Cell.say)]
+  } by {
+    stays_unset(program, cells, max_steps, Int(Cell.say))
+  }
+}
+
+proof fn stays_unset(program: Program, cells: Cells, count: Int, cell: Int) {
+  require 0 <= cell < cell_count, never_sets(program, cell)
+  claim after_steps(program, cells, count).cells[cell] == cells[cell]
+
+  if count > 0 { stays_unset(program, cells, count - 1, cell) }
+}
+
 spec fn is_in(set: Variables, cell: Int) -> Bool {
   first_variable <= cell < cell_count and has_variable(set, cell - first_variable)
 }

@@ -1,10 +1,10 @@
 // A team's three programs and its radio, as one formula.
 
 import ../game { Team }
-import ../machine { Variable, order_count, silence }
+import ../machine { Variable, is_silent, never_sets, order_count, silence, stays_silent }
 import ../pitch { team_size }
 import ../program { Cell, Program, cell_count, first_variable, variable_count }
-import ./graph { Graph, Value }
+import ./graph { Graph, Node, Value }
 import ./planner { fits }
 import ./squad { Member }
 import ./tasks { Formula }
@@ -64,6 +64,7 @@ spec fn are_in(values: [Value], graph: Graph) -> Bool {
 // Returns what a player's cells hold as its program starts.
 fn first_cells(edit graph: Graph, team: Team, member: Member) -> [Value; cell_count] {
   claim are_below(result, graph.nodes.size) and graph.nodes.size >= (old graph).nodes.size
+  claim every speaker: Member { hears(member, speaker, team, result, graph) }
 
   zero = graph.number(0)
   var cells = [zero; cell_count]
@@ -79,6 +80,7 @@ fn first_cells(edit graph: Graph, team: Team, member: Member) -> [Value; cell_co
   cells[own_sighting..own_sighting + 3].fill(zero)
   for speaker, program in team.programs {
     invariant are_below(cells, graph.nodes.size) and graph.gives(zero, old graph)
+    invariant every earlier in 0..speaker { hears(member, earlier, team, cells, graph) }
 
     cells[Int(Cell.heard1) + speaker] = if speaker != member and speaks(program) {
       graph.input(address(speaker, Int(Cell.say)))
@@ -90,6 +92,26 @@ fn first_cells(edit graph: Graph, team: Team, member: Member) -> [Value; cell_co
   cells
 }
 
+// Says that a player's cell for a teammate holds that teammate's call. Silence may stand in for it
+// only if the teammate would never say anything in a Match.
+spec fn hears(
+  member: Member,
+  speaker: Member,
+  team: Team,
+  cells: [Value; cell_count],
+  graph: Graph,
+) -> Bool {
+  node = graph.nodes.get(cells[Int(Cell.heard1) + speaker])
+  if node == (Node { op: :number, number: silence }) {
+    speaker == member or is_silent(team.programs[speaker])
+  } else {
+    speaker != member and node == Node { op: :input, number: address(speaker, Int(Cell.say)) }
+  }
+}
+
 fn speaks(program: Program) -> Bool {
+  claim result or is_silent(program)
+
+  prove if never_sets(program, Int(Cell.say)) { is_silent(program) } by { stays_silent(program) }
   program.instructions().any(line => line.operation.stores and line.target == Int(Cell.say))
 }
