@@ -1,6 +1,7 @@
 import ../assembler { assemble }
 import ../helpers { chaser, team_of }
 import ../machine { Cells }
+import ../program { max_instructions }
 import ./helpers as lane_helpers { tangle }
 import ./plan { slot_count }
 import ./rows { lane_count, per_lane }
@@ -52,7 +53,7 @@ fn call_in(cells: Cells) -> i16 {
 // next, when calls arrive. With no physics, this is quick enough to try thousands of teams.
 fn compare(sources: [Text]) {
   programs = [assemble(sources[0]), assemble(sources[1]), assemble(sources[2])]
-  mind = Mind.of(Team { name: "Team", programs }) else panic("these have no loops")
+  mind = Mind.of(Team { name: "Team", programs }) else panic("these are simple programs")
   (planned, slots) = planner.plan([mind.formula]) else panic("a mind fits in the workspace")
   var workspace = List.filled(slot_count, [i16(0); lane_count])
   var masks = List.filled(slot_count, u32(0))
@@ -144,4 +145,43 @@ fn choices_of(name: Str, test: Str) -> List<Text> {
   List.filled_by(9, i => {
     "{name} = {i / 3}\nif {test} goto has_{name}\n{name} = {i % 3}\nhas_{name}:\n"
   })
+}
+
+const listener = "drive = heard1\nturn = heard2\nlook = heard3"
+
+// Compares a team in which one player has this program, and the others just listen.
+fn compare_with_listeners(source: Str, member: Int) {
+  compare(List.filled_by(team_size, m => if m == member { copy source } else { copy listener }))
+}
+
+test "every instruction can make a call, give an order, and read or set a variable" {
+  member = each(0..team_size)
+  updates = "a = x + 60\nb = y + 40"
+  for value in operations_on("a", "b") + operations_on("60", "40") {
+    for target in ["drive", "turn", "look", "kick", "say", "c"] {
+      compare_with_listeners("turn = c\nc = 1\n{target} = {value}\n{updates}", member)
+    }
+  }
+
+  for test in comparisons_of("a", "b") {
+    compare_with_listeners("if {test} goto done\nsay = 1\ndone:\na = x\nb = y", member)
+  }
+}
+
+test "calls, variables and jumps work at every place in a program" {
+  piece = each(
+    "say = 100",
+    "turn = a - b\na = x\nb = y",
+    "if x < 1 goto call\nend\ncall:\nsay = y",
+    "goto skip\ncall:\nsay = y\nend\nskip:\nif x < 1 goto call",
+  )
+
+  for before in 0..=max_instructions - assemble(piece).instructions().size {
+    compare_with_listeners("drive = drive + 1\n".repeat(before) + piece, before % team_size)
+  }
+}
+
+test "every variable is kept from one tick to the next" {
+  lines = List.filled_by(variable_count, i => "v{i} = v{i} + {i + 1}\nsay = say + v{i}")
+  compare_with_listeners(lines.join("\n"), each(0..team_size))
 }
