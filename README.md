@@ -92,8 +92,9 @@ a small league than `Match`.
 ## What's proved
 There are two engines: `Match`, the plain code that defines the game, and the vector code that
 scores a league. These rules are proved of both, for each tick of each match. In a league, the
-proofs don't cover turning a team's programs into a formula. So there it's only tested that each
-sense and call gets to the right cell of a program, and that the orders are the ones that it gave.
+proofs cover just two parts of turning a team's programs into a formula, which are listed below. So
+there it's only tested that each sense and call gets all the way to the right cell of a program, and
+that the orders are the ones that it gave.
 
 - **A player learns nothing else.** Its variables, orders and call depend only on its senses, its
   own variables and the code that's run for it, which is fixed before play. Its senses are the same
@@ -128,6 +129,12 @@ These are proved too.
   with every player's senses and variables. That's so whatever the snapshots hold. The same goes for
   `record` and `record_into`. `replay` and `rewind` refuse a fixture exactly when it isn't one of
   the tournament's own.
+- **A formula's simplifications.** When an operation or a choice is added to a formula, whatever is
+  kept in its place has the same value for any inputs (engine/lanes/graph.stet). Following a
+  program's jumps, dropping the parts that aren't needed and making a plan are only tested.
+- **A formula leaves out no call.** It starts each player with both teammates' calls as inputs, and
+  puts silence in place of one only if that teammate could never say anything in a `Match`
+  (engine/lanes/mind.stet).
 
 The main claims are on `Match.step` (engine/game.stet), `Tile.step` (engine/lanes/tile.stet) and
 `Tournament.replay`, in proved.stet, and in the two `must` lines of soccer.stet.
@@ -147,9 +154,12 @@ The main claims are on `Match.step` (engine/game.stet), `Tile.step` (engine/lane
 - That a league's scores are those of a `Match`. Besides the rules above, that needs each formula to
   do what its programs say, the same shoves, bumps, bounces and kickoffs, and each fixture's teams,
   seed and score to go to and from the right lane. Each part of the vector code is compared with the
-  plain code on generated tables and programs. test/against_plain.sh compares whole leagues on the
-  processor's real instructions, with damaged programs and wholly random ones.
+  plain code on generated tables and programs. Plans are also compared with the machine on pairs of
+  comparisons, each kind of instruction, each place in a program and each variable.
+  test/against_plain.sh compares whole leagues on the processor's real instructions, with damaged
+  programs and wholly random ones.
 - How fast the ball rolls, which way it bounces, and that robots don't ride over each other,
   including under random orders.
 - That neither end is better.
-- The assembler, what each instruction does, the kickoffs and the standings.
+- The assembler, with its line ends and its check for misspelled orders.
+- What each instruction does, the kickoffs and the standings.
