@@ -280,6 +280,7 @@ pub fn run(program: Program, edit cells: Cells) -> (Bool, Usage) {
   instructions = program.instructions()
   var next: Size = 0, usage = Usage {}
   for count in 0..max_steps {
+    // So far, the variables that haven't been read have made no difference.
     invariant usage.tracks(program, old cells, count, Progress { cells, next })
 
     instruction = instructions.get(next) else {

@@ -70,6 +70,8 @@ pub inline fn sine(angle: i16, length: i16) -> i16 {
   in_quarter = min(in_half, 128 - in_half)
   part = u16((u32(quarter_sines[in_quarter & 63]) * length.abs()) >> 16)
   size = i16.wrap(if in_quarter == 64 { length.abs() } else { part })
+
+  // The answer has the right size, and then the right sign.
   prove length == -32768 or size == exact.abs() * length.abs() / (1 << 14)
   prove (((angle <<% 8) ^ length) < 0) == ((u8.wrap(angle) >= 128) != (length < 0)) by bits
   if ((angle <<% 8) ^ length) < 0 { 0 -% size } else { size }

@@ -81,6 +81,8 @@ pub inline fn Body.sighting(
   directions = per_lane(k => direction(line.x[k], line.y[k]))
   distances = per_lane(k => centimeters(line.x[k], line.y[k], squares[k]))
   bearings = per_lane(k => bearing(directions[k] -% @heading[k]))
+
+  // Each lane has the plain code's sighting, before it's split into cells.
   prove every k: Lane {
     sight_of(player, @among(k, robots), center_in(k, target))
       == if has_lane(seen, k) {
@@ -236,6 +238,7 @@ inline fn misses(across: i32, square: i32) -> Bool {
   left = F64(across).mul_add(F64(across), 1.5)
   right = F64(robot_radius * robot_radius) * F64(square)
 
+  // Rounding can't turn a hit into a miss.
   prove if across >= 0
       and square >= 0
       and across * across <= robot_radius * robot_radius * square - 3 {

@@ -105,6 +105,7 @@ pub simd fn roll(
       so_far[k]
     })
 
+    // In each lane that isn't left to the plain code, the path has kept up with the ball.
     prove every k: Lane {
       has_lane(unusual, k)
         or paths[k].leads(center_in(k, at), center_in(k, ball), discs_in(k, robots, starts))

@@ -187,7 +187,6 @@ fn Tracer.gather(edit self, at: Size) -> Way? {
 
   var joined = try @take_way(at), others = List<(Test, Way)>()
   while not @waiting[at].is_empty() {
-    invariant @follows(old self) and @knows(joined) and are_choices(others, @graph.nodes.size)
     decreases @waiting[at].size
 
     other = try @take_way(at)
