@@ -132,9 +132,9 @@ These are proved too.
 - **A formula's simplifications.** When an operation or a choice is added to a formula, whatever is
   kept in its place has the same value for any inputs (engine/lanes/graph.stet). Following a
   program's jumps, dropping the parts that aren't needed and making a plan are only tested.
-- **A formula leaves out no call.** It starts each player with both teammates' calls as inputs, and
-  puts silence in place of one only if that teammate could never say anything in a `Match`
-  (engine/lanes/mind.stet).
+- **A formula's calls.** The cells that a player's formula starts from have both teammates' calls.
+  Silence stands in for one only if that teammate could never say anything in a `Match`
+  (engine/lanes/mind.stet). That each program is given its own player's cells is only tested.
 
 The main claims are on `Match.step` (engine/game.stet), `Tile.step` (engine/lanes/tile.stet) and
 `Tournament.replay`, in proved.stet, and in the two `must` lines of soccer.stet.

@@ -125,6 +125,9 @@ fn play_fixture(fixture: Fixture, teams: [Team], ticks: Size) -> Score {
 pub fn Tournament.rewind(self, fixture: Fixture) -> Match fails NotPlayed {
   claim succeeds == @fixtures.has(fixture)
   claim if succeeds { result.frame.tick == 0 and result.ticks == @ticks }
+  claim if succeeds {
+    identical(result, Match.new(@teams[fixture.home], @teams[fixture.away], fixture.seed, @ticks))
+  }
 
   if not @has_played(fixture) { fail NotPlayed {} }
   Match.new(@teams[fixture.home], @teams[fixture.away], fixture.seed, @ticks)
