@@ -15,6 +15,10 @@ None.
    was scored. It always ends with the score of the fixture that was asked for.
 8. A league gives exactly the results that a `Match` would. So a change to a rule of the physics,
    the senses, the machine or the referee has to be made in engine/lanes/ too.
+9. Reports add up. Every goal in the score is credited exactly once, every kick has exactly one
+   outcome, and a season is the total of its matches.
+10. A report describes the very match that was scored. It changes no match, nothing is allocated
+    during its play, and a league that's asked for no report does no work for one.
 
 ## Other rules
 - The ball is dead the moment that it's wholly over a line. A goal in the last tick counts, and an
@@ -34,3 +38,10 @@ None.
 - A line of a program ends with LF, CR LF or a CR alone.
 - A win is 3 points and a draw 1. Goal difference breaks ties, and then goals scored. Teams that are
   still level share a place.
+- In a report, the ball touches a body whenever a stride runs it into one, even if the graze is so
+  slight that the push rounds to nothing.
+- A tick's touches come before its goal or its stuck ball. So a shot that goes in off a teammate
+  isn't *scored*, even if both happen in one tick.
+- If an attacker's kick and a defender's hit the ball together, neither came after the other. So a
+  goal that follows is the attacker's, though both kicks are *lost*.
+- A kickoff doesn't end a run without seeing the ball, or clear the 20 frames before a pass.
