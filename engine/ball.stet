@@ -68,6 +68,13 @@ internal spec fn Path.then(self, step: Step, to: Vector) -> Path {
 // The ball went in a straight line from each of these places to the next.
 pub fn Path.points(self) -> [Vector] { @corners[..@strides + 1] }
 
+// Says whether the ball bounced or was pushed off a robot that ended this tick at `robot`.
+internal fn Path.meets(self, robot: Vector) -> Bool {
+  any i in 0..@strides {
+    touches(@corners[i].plus(Vector { x: @steps[i].x, y: @steps[i].y }), robot, robot_radius)
+  }
+}
+
 // Says whether the whole ball got into the goal that `side` attacks. The corners are enough, since
 // the ball is farthest along a straight stride at one of its ends.
 pub spec fn Path.enters_goal(self, side: Side) -> Bool {

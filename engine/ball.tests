@@ -113,3 +113,19 @@ test "a ball that's knocked across the line in mid-tick isn't taken for wide" {
   _ = ball.roll([robot])
   expect roll_out(edit ball) == :home
 }
+
+test "a path meets the robot that it glances off, and not one that it just misses" {
+  (y, is_met) = each((8, true), (9, false))
+  var ball = rolling(place(0, 0), place(12, 0))
+  expect ball.roll([Disc { at: place(6, y) }]).meets(place(6, y)) == is_met
+  expect not touches(ball.at, place(6, y), robot_radius)
+}
+
+test "a robot that a path doesn't meet makes no difference" (a: Angle, b: Angle, speed: Speed) {
+  robot = Disc { at: toward(a, each(8, 9, 12, 16) * cm), velocity: toward(b, 3 * cm) }
+  var ball = rolling(place(0, 0), toward(b, speed)), alone = copy ball
+  path = ball.roll([robot])
+  free_path = alone.roll([])
+  expect path.meets(robot.at) == free_path.meets(robot.at)
+  if not path.meets(robot.at) { expect ball == alone and path == free_path }
+}

@@ -1,5 +1,6 @@
 import ./assembler { assemble }
-import ./game { Team }
+import ./game { Match, Team }
+import ./tournament { Tournament }
 
 // A player that drives at the ball and kicks it, and says something different in most ticks.
 pub const chaser = """
@@ -19,3 +20,25 @@ pub const chaser = """
 pub fn team_of(source: Str, name: Str = "Team") -> Team {
   Team { name, programs: [assemble(source); 3] }
 }
+
+// README.md's example.
+pub const plain_chaser = """
+  turn = 12
+  if ball_seen == 0 goto done
+  turn = ball_bearing
+  look = ball_bearing
+  drive = 100
+  kick = has_ball * 100
+  done:
+  """
+
+pub fn chasers() -> Team { team_of(plain_chaser, "Chasers") }
+
+pub fn statues() -> Team { team_of("", "Statues") }
+
+// Match A is the first fixture of a league of Chasers and Statues with seed 7. It ends 10-4.
+pub fn seed_of_match_a() -> Int {
+  Tournament.play([chasers(), statues()], seed: 7, ticks: 0).fixtures[0].seed
+}
+
+pub fn match_a() -> Match { Match.new(chasers(), statues(), seed_of_match_a()) }

@@ -1,0 +1,26 @@
+// Who touched the ball in a tick. It's all read from the frames, so a match does no work for it.
+
+import ../game { Frame }
+import ../pitch { Player, Side, per_player, player_count }
+
+// The players who touched the ball at one moment.
+pub data Touchers { players: [Bool; player_count] }
+
+// A tick's kicks all come at one moment, and its body touches all at a later one.
+pub data Touches { kicks: Touchers, bodies: Touchers }
+
+pub fn Touches.between(before: Frame, after: Frame) -> Touches {
+  hits = per_player(p => after.robots[p].has_kicked and before.robots[p].can_reach(before.ball.at))
+  Touches {
+    kicks: Touchers { players: hits },
+    bodies: Touchers { players: per_player(p => after.ball_path.meets(after.robots[p].at)) },
+  }
+}
+
+// Where teammates tie, this is the one with the lowest shirt.
+pub fn Touchers.first_of(self, side: Side) -> Player? {
+  if @players[side.player(1)] { return side.player(1) }
+  if @players[side.player(2)] { return side.player(2) }
+  if @players[side.player(3)] { return side.player(3) }
+  none
+}
