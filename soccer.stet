@@ -15,6 +15,8 @@ import ./engine/machine
 import ./engine/pitch
 import ./engine/program
 import ./engine/referee
+import ./engine/report/counts
+import ./engine/report/match_report
 import ./engine/robot
 import ./engine/senses
 import ./engine/tournament
@@ -60,6 +62,11 @@ pub type Senses = senses.Senses
 pub type Sighting = senses.Sighting
 pub type Thought = machine.Thought
 pub type Orders = robot.Orders
+
+// Reports for coaches.
+pub type MatchReport = match_report.MatchReport
+pub type ReportRow = counts.Row
+pub type Counts = counts.Counts
 
 // The table's measurements, for drawing a frame. They're in a Vector's units, of which `cm` make a
 // centimeter, and the first three are distances from the center spot.
