@@ -16,6 +16,7 @@ import ./engine/pitch
 import ./engine/program
 import ./engine/referee
 import ./engine/report/counts
+import ./engine/report/flight
 import ./engine/report/match_report
 import ./engine/robot
 import ./engine/senses
@@ -67,6 +68,9 @@ pub type Orders = robot.Orders
 pub type MatchReport = match_report.MatchReport
 pub type ReportRow = counts.Row
 pub type Counts = counts.Counts
+pub type Kick = flight.Kick
+pub type Outcome = flight.Outcome
+pub type Pass = flight.Pass
 
 // The table's measurements, for drawing a frame. They're in a Vector's units, of which `cm` make a
 // centimeter, and the first three are distances from the center spot.

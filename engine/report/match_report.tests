@@ -1,5 +1,7 @@
-import ../helpers { chasers, seed_of_match_a, statues, team_of }
+import ../helpers { chasers, plain_chaser, seed_of_match_a, statues, team_of }
 import ./counts { Counts }
+import ./flight { Outcome, Pass }
+import ../assembler { assemble }
 
 fn report_a(ticks: Size = standard_ticks) -> MatchReport {
   MatchReport.play(chasers(), statues(), seed_of_match_a(), ticks)
@@ -12,18 +14,24 @@ fn air_kickers(ticks: Size) -> MatchReport {
 // Writes a row's numbers as the ticket for reports does.
 fn numbers(row: Row) -> Text {
   c = row.counts
-  "{c.saw_ball}, {c.saw_teammate}, {c.said_byte}, {c.longest_without_ball}"
+  "{c.saw_ball}, {c.saw_teammate}, {c.said_byte}, {c.longest_without_ball}; "
+    + "{c.missed}, {c.scored}, {c.lost}, {c.passed}, {c.kept}; "
+    + "{c.seen_passes}, {c.called_passes}, {c.received_passes}"
 }
 
-test "players who stand still and shout have every frame but the last counted" {
+test "players who stand still, shout and kick the air" {
   report = air_kickers(ticks: 100)
-  expect numbers(report.rows[0]) == "100, 100, 100, 0"
-  expect numbers(report.rows[1]) == "0, 0, 100, 100"
+  expect numbers(report.rows[0]) == "100, 100, 100, 0; 4, 0, 0, 0, 0; 0, 0, 0"
+  expect numbers(report.rows[1]) == "0, 0, 100, 100; 4, 0, 0, 0, 0; 0, 0, 0"
+  expect report.kicks == [1, 31, 61, 91].flat_map(tick => {
+    [0, 1, 2].map(player => Kick { tick, player, outcome: :missed })
+  })
 }
 
 test "a match of no ticks has nothing to report" {
   report = air_kickers(ticks: 0)
   expect report.rows.map(row => row.counts) == List.filled(6, Counts {})
+  expect report.kicks.is_empty()
 }
 
 test "match A has a row for each player" {
@@ -32,8 +40,52 @@ test "match A has a row for each player" {
   expect report.rows.map(row => "{row.team} {row.shirt}")
     == ["Chasers 1", "Chasers 2", "Chasers 3", "Statues 1", "Statues 2", "Statues 3"]
 
-  expect numbers(report.rows[0]) == "1794, 1021, 0, 107"
-  expect numbers(report.rows[1]) == "1859, 647, 0, 148"
-  expect numbers(report.rows[2]) == "1868, 647, 0, 127"
-  expect numbers(report.rows[3]) == "787, 3386, 0, 208"
+  expect numbers(report.rows[0]) == "1794, 1021, 0, 107; 0, 2, 5, 12, 8; 2, 0, 14"
+  expect numbers(report.rows[1]) == "1859, 647, 0, 148; 0, 4, 13, 10, 10; 2, 0, 11"
+  expect numbers(report.rows[2]) == "1868, 647, 0, 127; 0, 3, 13, 12, 12; 2, 0, 9"
+  expect numbers(report.rows[3]) == "787, 3386, 0, 208; 0, 0, 0, 0, 0; 0, 0, 0"
+}
+
+// Returns the players who kicked in a tick, and what came of it.
+fn MatchReport.kicks_at(self, tick: Int) -> List<(Int, Outcome)> {
+  @kicks.filter(kick => kick.tick == tick).map(kick => (Int(kick.player), kick.outcome))
+}
+
+fn pass_to_shirt_1(was_seen: Bool = false, was_called: Bool = false) -> Outcome {
+  :passed(Pass { receiver: 0, was_seen, was_called })
+}
+
+test "match A's kicks have the outcomes that the ticket gives" {
+  report = report_a()
+  expect report.kicks.size == 104
+  expect report.kicks[..4] == [
+    Kick { tick: 18, player: 2, outcome: :lost },
+    Kick { tick: 59, player: 2, outcome: :scored },
+    Kick { tick: 89, player: 2, outcome: :lost },
+    Kick { tick: 112, player: 1, outcome: pass_to_shirt_1() },
+  ]
+
+  expect report.kicks_at(274) == [(2, :kept)]
+  expect report.kicks_at(1028) == [(2, pass_to_shirt_1(was_seen: true))]
+  expect report.kicks_at(2081) == [(2, :scored)]
+  expect report.kicks_at(358) == [(1, :lost)]
+  expect report.kicks_at(1033) == [(0, :kept), (1, :kept)]
+}
+
+test "a pass is called by a byte that's heard in the 20 frames before it" {
+  (n, was_called) = each((91, false), (92, true), (111, true), (112, false))
+  var home = chasers()
+  home.programs[0] = assemble("n = n + 1\nif n != {n} goto quiet\nsay = 0\nquiet:\n{plain_chaser}")
+  report = MatchReport.play(home, statues(), seed_of_match_a())
+  expect report.score == Score { home: 10, away: 4 }
+  expect report.kicks_at(112) == [(1, pass_to_shirt_1(was_called: was_called))]
+  expect report.rows[0].counts.said_byte == 1
+  expect report.rows[1].counts.called_passes == Int(was_called)
+}
+
+test "full time ends a kick" {
+  expect report_a(ticks: 59).kicks_at(59) == [(2, :kept)]
+  expect report_a(ticks: 60).kicks_at(59) == [(2, :scored)]
+  expect report_a(ticks: 130).kicks_at(112) == [(1, :kept)]
+  expect report_a(ticks: 144).kicks_at(112) == [(1, pass_to_shirt_1())]
 }

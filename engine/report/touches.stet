@@ -24,3 +24,7 @@ pub fn Touchers.first_of(self, side: Side) -> Player? {
   if @players[side.player(3)] { return side.player(3) }
   none
 }
+
+pub fn Touchers.without(self, player: Player) -> Touchers {
+  Touchers { players: per_player(p => @players[p] and p != player) }
+}
