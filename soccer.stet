@@ -16,6 +16,7 @@ import ./engine/pitch
 import ./engine/program
 import ./engine/referee
 import ./engine/report/counts
+import ./engine/report/credit
 import ./engine/report/flight
 import ./engine/report/match_report
 import ./engine/robot
@@ -71,6 +72,7 @@ pub type Counts = counts.Counts
 pub type Kick = flight.Kick
 pub type Outcome = flight.Outcome
 pub type Pass = flight.Pass
+pub type Goal = credit.Goal
 
 // The table's measurements, for drawing a frame. They're in a Vector's units, of which `cm` make a
 // centimeter, and the first three are distances from the center spot.

@@ -19,6 +19,9 @@ pub data Counts {
   seen_passes: Int = 0,
   called_passes: Int = 0,
   received_passes: Int = 0,
+
+  goals: Int = 0,
+  own_goals: Int = 0,
 }
 
 pub fn Counts.kicks(self) -> Int { @missed + @scored + @lost + @passed + @kept }

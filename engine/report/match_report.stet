@@ -3,6 +3,7 @@
 import ../game { Match, Score, Team, standard_ticks }
 import ../pitch { player_count, shirt_of, side_of }
 import ./counts { Row }
+import ./credit { Goal }
 import ./flight { Kick }
 import ./reporter { Reporter }
 
@@ -10,6 +11,7 @@ pub data MatchReport {
   score: Score,
   rows: List<Row>,    // These are indexed by `side.player(shirt)`.
   kicks: List<Kick>,  // These are by tick, and then by player.
+  goals: List<Goal>,
 }
 
 // Plays the whole of the match that `Match.new` would start, and reports on it.
@@ -26,7 +28,9 @@ pub fn MatchReport.play(
   end = start.finished()
   kick_count = end.counts.sum(counts => counts.kicks())
   var kicks = List.filled(kick_count, Kick { tick: 0, player: 0, outcome: :missed })
-  fill_in(start, edit kicks)
+  score = end.game.frame.score
+  var goals = List.filled(score.home + score.away, Goal { tick: 0, player: 0, is_own_goal: false })
+  fill_in(start, edit kicks, edit goals)
   kicks.sort_by(kick => (kick.tick, kick.player))
 
   rows = List.filled_by(player_count, player => Row {
@@ -35,16 +39,18 @@ pub fn MatchReport.play(
     counts: end.counts[player],
   })
 
-  MatchReport { score: end.game.frame.score, rows, kicks }
+  MatchReport { score, rows, kicks, goals }
 }
 
-// Plays a match, and stores each kick as soon as its outcome is known.
-fn fill_in(start: Reporter, edit kicks: [Kick]) {
+// Plays a match, and stores each goal, and each kick as soon as its outcome is known.
+fn fill_in(start: Reporter, edit kicks: [Kick], edit goals: [Goal]) {
   var reporter = copy start, listed = 0
   while not reporter.game.is_over() {
     decreases reporter.game.ticks - reporter.game.frame.tick
 
+    score = copy reporter.game.frame.score
     news = reporter.step()
+    if news.goal is some(goal) { goals[score.home + score.away] = goal }
     for settled in news.kicks {
       kick = settled else continue
       kicks[listed] = kick

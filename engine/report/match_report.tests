@@ -16,13 +16,13 @@ fn numbers(row: Row) -> Text {
   c = row.counts
   "{c.saw_ball}, {c.saw_teammate}, {c.said_byte}, {c.longest_without_ball}; "
     + "{c.missed}, {c.scored}, {c.lost}, {c.passed}, {c.kept}; "
-    + "{c.seen_passes}, {c.called_passes}, {c.received_passes}"
+    + "{c.seen_passes}, {c.called_passes}, {c.received_passes}; {c.goals}, {c.own_goals}"
 }
 
 test "players who stand still, shout and kick the air" {
   report = air_kickers(ticks: 100)
-  expect numbers(report.rows[0]) == "100, 100, 100, 0; 4, 0, 0, 0, 0; 0, 0, 0"
-  expect numbers(report.rows[1]) == "0, 0, 100, 100; 4, 0, 0, 0, 0; 0, 0, 0"
+  expect numbers(report.rows[0]) == "100, 100, 100, 0; 4, 0, 0, 0, 0; 0, 0, 0; 0, 0"
+  expect numbers(report.rows[1]) == "0, 0, 100, 100; 4, 0, 0, 0, 0; 0, 0, 0; 0, 0"
   expect report.kicks == [1, 31, 61, 91].flat_map(tick => {
     [0, 1, 2].map(player => Kick { tick, player, outcome: :missed })
   })
@@ -31,7 +31,7 @@ test "players who stand still, shout and kick the air" {
 test "a match of no ticks has nothing to report" {
   report = air_kickers(ticks: 0)
   expect report.rows.map(row => row.counts) == List.filled(6, Counts {})
-  expect report.kicks.is_empty()
+  expect report.kicks.is_empty() and report.goals.is_empty()
 }
 
 test "match A has a row for each player" {
@@ -40,10 +40,10 @@ test "match A has a row for each player" {
   expect report.rows.map(row => "{row.team} {row.shirt}")
     == ["Chasers 1", "Chasers 2", "Chasers 3", "Statues 1", "Statues 2", "Statues 3"]
 
-  expect numbers(report.rows[0]) == "1794, 1021, 0, 107; 0, 2, 5, 12, 8; 2, 0, 14"
-  expect numbers(report.rows[1]) == "1859, 647, 0, 148; 0, 4, 13, 10, 10; 2, 0, 11"
-  expect numbers(report.rows[2]) == "1868, 647, 0, 127; 0, 3, 13, 12, 12; 2, 0, 9"
-  expect numbers(report.rows[3]) == "787, 3386, 0, 208; 0, 0, 0, 0, 0; 0, 0, 0"
+  expect numbers(report.rows[0]) == "1794, 1021, 0, 107; 0, 2, 5, 12, 8; 2, 0, 14; 2, 1"
+  expect numbers(report.rows[1]) == "1859, 647, 0, 148; 0, 4, 13, 10, 10; 2, 0, 11; 4, 2"
+  expect numbers(report.rows[2]) == "1868, 647, 0, 127; 0, 3, 13, 12, 12; 2, 0, 9; 4, 1"
+  expect numbers(report.rows[3]) == "787, 3386, 0, 208; 0, 0, 0, 0, 0; 0, 0, 0; 0, 0"
 }
 
 // Returns the players who kicked in a tick, and what came of it.
@@ -88,4 +88,17 @@ test "full time ends a kick" {
   expect report_a(ticks: 60).kicks_at(59) == [(2, :scored)]
   expect report_a(ticks: 130).kicks_at(112) == [(1, :kept)]
   expect report_a(ticks: 144).kicks_at(112) == [(1, pass_to_shirt_1())]
+}
+
+test "match A's goals have the scorers that the ticket gives" {
+  goals = report_a().goals
+  expect goals.size == 14
+  expect goals.has(Goal { tick: 2112, player: 2, is_own_goal: false })
+  expect goals.has(Goal { tick: 367, player: 1, is_own_goal: true })
+  expect goals.has(Goal { tick: 1046, player: 2, is_own_goal: false })
+}
+
+test "a goal in the last tick is listed" {
+  expect report_a(ticks: 59).goals.is_empty()
+  expect report_a(ticks: 60).goals == [Goal { tick: 60, player: 2, is_own_goal: false }]
 }

@@ -3,6 +3,7 @@
 import ../game { Frame, Match }
 import ../pitch { player_count }
 import ./counts { Counts }
+import ./credit { Credit, Goal }
 import ./flight { Flight, Kick }
 import ./lookout { Lookout }
 import ./touches { Touches }
@@ -13,13 +14,14 @@ pub type Reporter {
   pub readonly counts: [Counts; player_count] = [Counts {}; player_count],
   lookouts: [Lookout; player_count] = [Lookout {}; player_count],
   flight: Flight? = none,  // There's never a second, since a kick that hits ends the one before.
+  credit: Credit = Credit {},
 }
 
 // The kicks whose outcomes became known in one tick: the tick's own by player, and then an earlier
 // one.
 pub type Settled = [Kick?; player_count + 1]
 
-pub data News { kicks: Settled }
+pub data News { kicks: Settled, goal: Goal? }
 
 pub fn Reporter.new(game: Match) -> Reporter {
   require game.frame.tick == 0
@@ -45,7 +47,17 @@ pub fn Reporter.step(edit self) -> News {
     if settled is some(kick) { count_kick(edit @counts, kick) }
   }
 
-  News { kicks }
+  goal = @settle_goal(touches)
+  if goal is some(scored) { count_goal(edit @counts, scored) }
+  News { kicks, goal }
+}
+
+fn Reporter.settle_goal(edit self, touches: Touches) -> Goal? {
+  if @game.frame.ruling == :kickoff { @credit = Credit {} }
+  @credit.note(touches)
+
+  :goal(side) = @game.frame.ruling else return none
+  @credit.goal_for(side, @game.frame.tick)
 }
 
 fn Reporter.settle_kicks(edit self, before: Frame, touches: Touches) -> Settled {
@@ -88,6 +100,10 @@ fn count_kick(edit counts: [Counts; player_count], kick: Kick) {
       counts[pass.receiver].received_passes += 1
     }
   }
+}
+
+fn count_goal(edit counts: [Counts; player_count], goal: Goal) {
+  if goal.is_own_goal { counts[goal.player].own_goals += 1 } else { counts[goal.player].goals += 1 }
 }
 
 // Returns this reporter as it will be at full time.
