@@ -70,6 +70,15 @@ test "a league accepts a fixture from its twin" {
   expect rewound(twin, fixture) == "10-4"
 }
 
+test "a league reports on its own fixture as on a friendly, and refuses another" {
+  league = Tournament.play([chasers(), statues()], seed: 7)
+  own = league.fixtures[0]
+  expect league.report(own) == MatchReport.play(chasers(), statues(), own.seed)
+
+  changed = Fixture { ..own, score: Score { home: 10, away: 5 } }
+  expect ("{league.report(changed).score.away}" catch e { "{e}" }) == refusal
+}
+
 // Five teams are enough for a league to turn their programs into formulas.
 fn expect_score(sources: [Str; team_size], score: Score) {
   programs = [assemble(sources[0]), assemble(sources[1]), assemble(sources[2])]

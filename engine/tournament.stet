@@ -5,6 +5,7 @@ import random
 import ./game { Checkpoint, Frame, Match, Score, Team, standard_ticks }
 import ./lanes/league { League }
 import ./replay { record_in_parts }
+import ./report/match_report { MatchReport }
 
 const points_for_win = 3
 const points_for_draw = 1
@@ -150,6 +151,20 @@ pub fn Tournament.replay(self, fixture: Fixture) -> List<Frame> fails NotPlayed 
   }
 
   panic("a league plays the same matches as the plain code")
+}
+
+// Plays one of this tournament's matches again, and reports on it. It panics rather than describe a
+// match that doesn't end with the fixture's score.
+pub fn Tournament.report(self, fixture: Fixture) -> MatchReport fails NotPlayed {
+  if not @has_played(fixture) { fail NotPlayed {} }
+
+  report = MatchReport.play(@teams[fixture.home], @teams[fixture.away], fixture.seed, @ticks)
+  fixture.confirm(report.score)
+  report
+}
+
+internal fn Fixture.confirm(self, replayed: Score) {
+  if replayed != @score { panic("a league plays the same matches as the plain code") }
 }
 
 fn Tournament.has_played(self, fixture: Fixture) -> Bool {

@@ -77,7 +77,7 @@ test "a league's scores and replays are those of its matches, played one by one"
   expect tournament.standings().sum(row => row.goals_for) > 10
 }
 
-test "just the league's own fixtures can be replayed or rewound" {
+test "just the league's own fixtures can be replayed, rewound or reported on" {
   tournament = Tournament.play(mixed_teams(6), ticks: 60)
   real = tournament.fixtures[each(0, 29)]
   var fixtures: List<Fixture> = [
@@ -94,9 +94,11 @@ test "just the league's own fixtures can be replayed or rewound" {
     if fixture == real {
       var game = tournament.rewind(fixture)
       expect tournament.replay(fixture) == game.record()
+      expect tournament.report(fixture).score == fixture.score
     } else {
       expect tournament.rewind(fixture) fails NotPlayed {}
       expect tournament.replay(fixture) fails NotPlayed {}
+      expect tournament.report(fixture) fails NotPlayed {}
     }
   }
 }
