@@ -19,6 +19,7 @@ import ./engine/report/counts
 import ./engine/report/credit
 import ./engine/report/flight
 import ./engine/report/match_report
+import ./engine/report/season_report
 import ./engine/robot
 import ./engine/senses
 import ./engine/tournament
@@ -67,6 +68,7 @@ pub type Orders = robot.Orders
 
 // Reports for coaches.
 pub type MatchReport = match_report.MatchReport
+pub type SeasonReport = season_report.SeasonReport
 pub type ReportRow = counts.Row
 pub type Counts = counts.Counts
 pub type Kick = flight.Kick

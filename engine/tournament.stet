@@ -6,6 +6,7 @@ import ./game { Checkpoint, Frame, Match, Score, Team, standard_ticks }
 import ./lanes/league { League }
 import ./replay { record_in_parts }
 import ./report/match_report { MatchReport }
+import ./report/season_report { SeasonReport, report_on_season }
 
 const points_for_win = 3
 const points_for_draw = 1
@@ -161,6 +162,11 @@ pub fn Tournament.report(self, fixture: Fixture) -> MatchReport fails NotPlayed 
   report = MatchReport.play(@teams[fixture.home], @teams[fixture.away], fixture.seed, @ticks)
   fixture.confirm(report.score)
   report
+}
+
+// Plays every match again, and adds up each player's rows. It panics as `report` does.
+pub fn Tournament.season_report(self) -> SeasonReport {
+  report_on_season(@teams, @fixtures, @ticks)
 }
 
 internal fn Fixture.confirm(self, replayed: Score) {

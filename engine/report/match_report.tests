@@ -1,7 +1,8 @@
+import ../assembler { assemble }
 import ../helpers { chasers, plain_chaser, seed_of_match_a, statues, team_of }
 import ./counts { Counts }
 import ./flight { Outcome, Pass }
-import ../assembler { assemble }
+import ./helpers as report_helpers { numbers }
 
 fn report_a(ticks: Size = standard_ticks) -> MatchReport {
   MatchReport.play(chasers(), statues(), seed_of_match_a(), ticks)
@@ -9,14 +10,6 @@ fn report_a(ticks: Size = standard_ticks) -> MatchReport {
 
 fn air_kickers(ticks: Size) -> MatchReport {
   MatchReport.play(team_of("kick = 100\nsay = 0"), statues(), seed: 7, ticks: ticks)
-}
-
-// Writes a row's numbers as the ticket for reports does.
-fn numbers(row: Row) -> Text {
-  c = row.counts
-  "{c.saw_ball}, {c.saw_teammate}, {c.said_byte}, {c.longest_without_ball}; "
-    + "{c.missed}, {c.scored}, {c.lost}, {c.passed}, {c.kept}; "
-    + "{c.seen_passes}, {c.called_passes}, {c.received_passes}; {c.goals}, {c.own_goals}"
 }
 
 test "players who stand still, shout and kick the air" {

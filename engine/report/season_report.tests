@@ -1,0 +1,49 @@
+import /demo/teams as samples
+
+import ../helpers { chaser, team_of }
+import ../tournament { Tournament }
+import ./helpers as report_helpers { numbers }
+
+test "the sample teams' season has the rows that the ticket gives" {
+  rows = Tournament.play(samples.all(), seed: 1).season_report().rows
+  expect rows.map(row => "{row.team} {row.shirt}")
+    == samples.all().flat_map(team => [1, 2, 3].map(shirt => "{team.name} {shirt}"))
+
+  expect numbers(rows[0]) == "9586, 4637, 0, 221; 0, 1, 46, 12, 27; 4, 0, 8; 3, 2"
+  expect numbers(rows[6]) == "9781, 8752, 0, 305; 0, 3, 6, 4, 0; 4, 0, 0; 5, 0"
+  expect numbers(rows[10]) == "12483, 7159, 12483, 256; 0, 13, 99, 12, 7; 2, 9, 10; 14, 0"
+}
+
+test "a league of one team has three rows of zeros, and a league of none has no rows" {
+  expect Tournament.play([team_of(chaser, "Alone")]).season_report().rows
+    == [1, 2, 3].map(shirt => Row { team: "Alone", shirt, counts: Counts {} })
+  expect Tournament.play([]).season_report().rows.is_empty()
+}
+
+// Five teams are enough for the vector code. They all have the same name.
+test "a season is the total of its matches" {
+  teams = List.filled_by(5, i => {
+    team_of("{chaser}\ndrive = min(drive, {100 - 9 * i})\nif x < 30 goto near\nkick = 70\nnear:")
+  })
+
+  league = Tournament.play(teams, seed: 3, ticks: 500)
+  var played = List.filled(15, List<List<Int>>())
+  for fixture in league.fixtures {
+    for player, row in league.report(fixture).rows {
+      team = if player < 3 { fixture.home } else { fixture.away }
+      played[3 * team + row.shirt - 1].push(columns_of(row))
+    }
+  }
+
+  season = league.season_report().rows.map(row => columns_of(row))
+  expect season == played.map(matches => List.filled_by(14, column => {
+    values = matches.map(row => row[column])
+    if column == 3 { values.max() else 0 } else { values.sum() }
+  }))
+
+  for column in 0..14 { expect season.any(row => row[column] > 0) }
+}
+
+fn columns_of(row: Row) -> List<Int> {
+  numbers(row).replace(";", ",").split_text(", ").filter_map(number => number.to_int())
+}
