@@ -1,4 +1,5 @@
-// Plays a league of the sample teams, and then looks at one goal through the players' eyes.
+// Plays a league of the sample teams and reports on its season. Then it looks at one goal through
+// the players' eyes.
 
 import soccer { Frame, Senses, Side, Tournament }
 
@@ -9,6 +10,7 @@ fn main() {
   league = Tournament.play(teams.all(), seed: 1)
   print_results(league)
   print_standings(league)
+  Console.print("\nThe season's report\n{league.season_report()}")
 
   last = league.fixtures.last() else return
   Console.print("\nReplay: {result_line(league, last)}")

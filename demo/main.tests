@@ -1,6 +1,6 @@
 import system { FakeStdout }
 
-test "the demo prints a league, and what the players knew before a goal" {
+test "the demo prints a league, its report, and what the players knew before a goal" {
   var stdout = FakeStdout.new()
   code = with Console = edit stdout { main() }
   expect code == 0
@@ -9,6 +9,10 @@ test "the demo prints a league, and what the players knew before a goal" {
   // These scores change if the physics or the sample programs do.
   expect lines[..2] == ["Bees 5-6 Foxes", "Bees 4-6 Owls"]
   expect lines.has("1. Whisperers      4     1     1    31    20    13")
+  expect lines.any(line => {
+    line.words().list().join(" ") == "Whisperers 2 12483 7159 12483 256 0 13 99 12 7 2 9 10 14 0"
+  })
+
   expect lines.has(":..................o.A2    H3                                :")
   expect lines.has("H3 sees A2, and hears 39 from H1, 177 from H2")
 }

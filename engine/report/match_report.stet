@@ -5,6 +5,7 @@ import ../pitch { player_count, shirt_of, side_of }
 import ./counts { Row }
 import ./credit { Goal }
 import ./flight { Kick }
+import ./printing { table_of }
 import ./reporter { Reporter }
 
 pub data MatchReport {
@@ -12,6 +13,10 @@ pub data MatchReport {
   rows: List<Row>,    // These are indexed by `side.player(shirt)`.
   kicks: List<Kick>,  // These are by tick, and then by player.
   goals: List<Goal>,
+}
+
+MatchReport is Shown {
+  fn text(self) -> Text { table_of(@rows) }
 }
 
 // Plays the whole of the match that `Match.new` would start, and reports on it.

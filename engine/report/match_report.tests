@@ -95,3 +95,10 @@ test "a goal in the last tick is listed" {
   expect report_a(ticks: 59).goals.is_empty()
   expect report_a(ticks: 60).goals == [Goal { tick: 60, player: 2, is_own_goal: false }]
 }
+
+test "a match's report prints a line for each player" {
+  lines = "{report_a()}".lines().map(line => line.words().list().join(" "))
+  expect lines[2] == "Chasers 1 1794 1021 0 107 0 2 5 12 8 2 0 14 2 1"
+  expect lines[5] == "Statues 1 787 3386 0 208 0 0 0 0 0 0 0 0 0 0"
+  expect lines[7].starts_with("Statues 3 ") and lines[8] == ""
+}

@@ -6,9 +6,14 @@ import ../game { Match, Team }
 import ../pitch { Side, player_count, team_size }
 import ../tournament { Fixture }
 import ./counts { Counts, Row }
+import ./printing { table_of }
 import ./reporter { Reporter }
 
 pub data SeasonReport { rows: List<Row> }  // These are by team, and then by shirt.
+
+SeasonReport is Shown {
+  fn text(self) -> Text { table_of(@rows) }
+}
 
 // Plays every fixture again, on all cores. It keeps no frames, kicks or goals, so a longer match
 // needs no more memory.
