@@ -71,7 +71,8 @@ pub fn Path.points(self) -> [Vector] { @corners[..@strides + 1] }
 // Says whether the ball bounced or was pushed off a robot that ended this tick at `robot`.
 internal fn Path.meets(self, robot: Vector) -> Bool {
   any i in 0..@strides {
-    touches(@corners[i].plus(Vector { x: @steps[i].x, y: @steps[i].y }), robot, robot_radius)
+    (from, step) = (@corners[i], @steps[i])
+    is_in_contact(from.x + step.x - robot.x, from.y + step.y - robot.y, robot_radius)
   }
 }
 
@@ -149,6 +150,8 @@ internal fn Ball.new(at: Vector) -> Ball {
   Ball { at, velocity: Vector {} }
 }
 
+internal spec fn Ball.is_on_the_spot(self) -> Bool { @at == Vector {} and @velocity == Vector {} }
+
 // Changes the ball's velocity, as far as its top speed allows.
 internal fn Ball.push(edit self, change: Vector) {
   claim @at == old @at
@@ -164,6 +167,9 @@ internal fn Ball.roll(edit self, robots: [Disc]) -> Path {
   claim result.points().first() == old @at and result.points().last() == @at
   claim every side: Side { (scorer(@at) == side) == result.enters_goal(side) }
   claim result.leads(old @at, @at, robots) and result.has_no_jumps(robots)
+  claim if (old self).is_on_the_spot() {
+    @is_on_the_spot() or any robot in robots { result.meets(robot.at) }
+  }
 
   var path = Path.at_rest(@at)
   strides = strides_for(@velocity)
@@ -173,6 +179,9 @@ internal fn Ball.roll(edit self, robots: [Disc]) -> Path {
     // This is why the referee only has to look at where the ball stopped.
     invariant every i in 0..path.strides { scorer(path.corners[i]) is none }
     invariant path.leads(old @at, @at, robots) and path.has_no_jumps(robots)
+    invariant if (old self).is_on_the_spot() {
+      @is_on_the_spot() or any robot in robots { path.meets(robot.at) }
+    }
 
     if scorer(@at) is not none { break }
     step = step_of(@velocity, strides)
@@ -190,6 +199,9 @@ internal fn Ball.after_tick(self, kicks: Vector, robots: [Disc]) -> (Ball, Path)
   claim result.1.points().first() == @at and result.1.points().last() == result.0.at
   claim every side: Side { (scorer(result.0.at) == side) == result.1.enters_goal(side) }
   claim result.1.leads(@at, result.0.at, robots) and result.1.has_no_jumps(robots)
+  claim if @is_on_the_spot() and kicks == Vector {} {
+    result.0.is_on_the_spot() or any robot in robots { result.1.meets(robot.at) }
+  }
 
   var ball = copy self
   ball.push(kicks)
@@ -228,6 +240,9 @@ fn Ball.take_stride(edit self, step: Step, robots: [Disc]) {
   proved require are_robots(robots)
   claim is_stride(old @at, step, @at, robots)
   claim is_no_jump(old @at, step, @at, robots)
+  claim if (old self).is_on_the_spot() and step == Step {} {
+    @is_on_the_spot() or any robot in robots { touches(Vector {}, robot.at, robot_radius) }
+  }
 
   end = Vector { x: @at.x + step.x, y: @at.y + step.y }
   moved = Disc { at: end, velocity: @velocity }
@@ -242,6 +257,9 @@ fn Ball.take_stride(edit self, step: Step, robots: [Disc]) {
     invariant if scorer(end) is not none or is_clear(end, robots) {
       bounced.x == end.x and bounced.y == end.y
     }
+
+    invariant bounced == Motion { x: end.x, y: end.y, vx: @velocity.x, vy: @velocity.y }
+      or any other in robots[..i] { touches(end, other.at, robot_radius) }
 
     if touches(end, robot.at, robot_radius) {
       bounced.add(bounce(moved, robot, robot_radius, robot_bounce))
@@ -280,7 +298,13 @@ inline fn touches(ball: Vector, obstacle: Vector, radius: Length) -> Bool {
   claim result
     == (0 < squared_distance(ball, obstacle) < (radius + ball_radius) * (radius + ball_radius))
 
-  (x, y) = (ball.x - obstacle.x, ball.y - obstacle.y)
+  is_in_contact(ball.x - obstacle.x, ball.y - obstacle.y, radius)
+}
+
+// The ball's place is measured from the obstacle's center.
+inline fn is_in_contact(x: Int, y: Int, radius: Length) -> Bool {
+  proved require x.abs() <= 1 << 20, y.abs() <= 1 << 20
+
   0 < x * x + y * y < (radius + ball_radius) * (radius + ball_radius)
 }
 

@@ -280,6 +280,14 @@ proof fn tables_stay_alike(a: Match, b: Match) {
   prove b.next().table() == b.table().next(b.frame.orders())
 }
 
+// A kickoff puts the ball on the center spot, and only a kick or a robot's body takes it away.
+internal proof fn ball_waits_on_the_spot(game: Match) {
+  require not game.is_over()
+  claim game.next().table().ball_waits(game.table())
+
+  prove game.next().table() == game.table().next(game.frame.orders())
+}
+
 // Plays the rest of the match.
 pub fn Match.finish(edit self) -> Score {
   claim never allocates
@@ -368,6 +376,7 @@ fn Table.next(self, orders: [Orders; player_count]) -> Table {
   claim result.score.home == @score.home + Int(result.ruling == :goal(:home))
   claim result.score.away == @score.away + Int(result.ruling == :goal(:away))
   claim result.path.points().last() == result.ball.at
+  claim result.ball_waits(self)
   claim if @ruling.stops_play() {
     result.ruling == :kickoff
   } else {
@@ -404,6 +413,7 @@ fn Table.play(edit self, orders: [Orders; player_count]) {
 
   claim every side: Side { (@ruling == :goal(side)) == @path.enters_goal(side) }
   claim @ball_follows(old self) and @ball_is_kicked_fairly(old self, orders)
+  claim @ball_waits(old self)
   claim every player: Player {
     @robots[player].kicker_follows((old @robots)[player], orders[player].kick > 0)
   }
@@ -428,6 +438,17 @@ spec fn Table.ball_is_kicked_fairly(self, before: Table, orders: [Orders; player
   kicks = kicks_of(before.robots, fired, orders, before.ball.at)
   robots = discs_of(@robots, per_player(player => before.robots[player].at))
   @ball == before.ball.after_tick(kicks, robots).0
+}
+
+spec fn Table.ball_waits(self, before: Table) -> Bool {
+  is_touched = any p: Player {
+    @robots[p].has_kicked and before.robots[p].can_reach(before.ball.at)
+      or @path.meets(@robots[p].at)
+  }
+
+  if @ruling == :kickoff or before.ball.is_on_the_spot() and not is_touched {
+    @ball.is_on_the_spot() and @ruling is not :goal(_)
+  }
 }
 
 fn Frame.consult(edit self, programs: [Program; player_count]) -> Usages {

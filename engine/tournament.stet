@@ -157,6 +157,13 @@ pub fn Tournament.replay(self, fixture: Fixture) -> List<Frame> fails NotPlayed 
 // Plays one of this tournament's matches again, and reports on it. It panics rather than describe a
 // match that doesn't end with the fixture's score.
 pub fn Tournament.report(self, fixture: Fixture) -> MatchReport fails NotPlayed {
+  claim succeeds == @fixtures.has(fixture)
+  claim if succeeds {
+    result.score == fixture.score
+      and result
+        == MatchReport.play(@teams[fixture.home], @teams[fixture.away], fixture.seed, @ticks)
+  }
+
   if not @has_played(fixture) { fail NotPlayed {} }
 
   report = MatchReport.play(@teams[fixture.home], @teams[fixture.away], fixture.seed, @ticks)

@@ -4,27 +4,32 @@ import ../pitch { Shirt }
 
 pub data Counts {
   // These are numbers of frames, and leave out a match's last.
-  saw_ball: Int = 0,
-  saw_teammate: Int = 0,
-  said_byte: Int = 0,
-  longest_without_ball: Int = 0,  // The longest run in which it didn't see the ball.
+  saw_ball: Size = 0,
+  saw_teammate: Size = 0,
+  said_byte: Size = 0,
+  longest_without_ball: Size = 0,  // The longest run in which it didn't see the ball.
 
   // Its kicks, by outcome.
-  missed: Int = 0,
-  scored: Int = 0,
-  lost: Int = 0,
-  passed: Int = 0,
-  kept: Int = 0,
+  missed: Size = 0,
+  scored: Size = 0,
+  lost: Size = 0,
+  passed: Size = 0,
+  kept: Size = 0,
 
-  seen_passes: Int = 0,
-  called_passes: Int = 0,
-  received_passes: Int = 0,
+  seen_passes: Size = 0,
+  called_passes: Size = 0,
+  received_passes: Size = 0,
 
-  goals: Int = 0,
-  own_goals: Int = 0,
+  goals: Size = 0,
+  own_goals: Size = 0,
 }
 
 pub fn Counts.kicks(self) -> Int { @missed + @scored + @lost + @passed + @kept }
+
+// Leaves out the counts of frames.
+internal spec fn Counts.on_the_ball(self) -> Counts {
+  Counts { ..self, saw_ball: 0, saw_teammate: 0, said_byte: 0, longest_without_ball: 0 }
+}
 
 // Adds another match. A run doesn't go on from one match into the next.
 internal fn Counts.add(edit self, other: Counts) {
@@ -46,8 +51,8 @@ internal fn Counts.add(edit self, other: Counts) {
   }
 }
 
-fn total(a: Int, b: Int) -> Int {
-  a.checked_add(b) else panic("no season is played for 2^63 ticks")
+fn total(a: Size, b: Size) -> Size {
+  Size.of(a + b) else panic("no season is played for 2^56 ticks")
 }
 
 pub data Row { team: Text, shirt: Shirt, counts: Counts }

@@ -11,6 +11,9 @@ const shortest_pass = 20 * cm
 // One firing of a kicker.
 pub data Kick { tick: Size, player: Player, outcome: Outcome }
 
+// Something to fill a place for a kick with, before play.
+pub const blank_kick = Kick { tick: 0, player: 0, outcome: :missed }
+
 pub type Outcome = missed | scored | lost | passed(Pass) | kept
 
 // The last two say whether the passer saw and heard the receiver in the second before the kick.

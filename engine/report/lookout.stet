@@ -11,7 +11,7 @@ const recent_frames = 20
 type Age = Int where 0 <= it <= recent_frames
 
 pub data Lookout {
-  frames_without_ball: Int = 0,
+  frames_without_ball: Size = 0,
   sightings: [Age; team_size] = [recent_frames; team_size],  // These two are by teammate's shirt.
   calls: [Age; team_size] = [recent_frames; team_size],
 }

@@ -4,9 +4,9 @@ import ../game { Match, Score, Team, standard_ticks }
 import ../pitch { player_count, shirt_of, side_of }
 import ./counts { Row }
 import ./credit { Goal }
-import ./flight { Kick }
+import ./flight { Kick, blank_kick }
 import ./printing { table_of }
-import ./reporter { Reporter }
+import ./reporter { Reporter, kicks_in, totals_only_grow }
 
 pub data MatchReport {
   score: Score,
@@ -26,13 +26,14 @@ pub fn MatchReport.play(
   seed: Int = 0,
   ticks: Size = standard_ticks,
 ) -> MatchReport {
+  claim result.score == Match.new(home, away, seed, ticks).after(ticks).frame.score
+
   start = Reporter.new(Match.new(home, away, seed, ticks))
 
   // Nothing may be allocated during play. So the match is played once to find out how long the
   // lists are, and again to fill them in.
   end = start.finished()
-  kick_count = end.counts.sum(counts => counts.kicks())
-  var kicks = List.filled(kick_count, Kick { tick: 0, player: 0, outcome: :missed })
+  var kicks = List.filled(kicks_in(end.counts), blank_kick)
   score = end.game.frame.score
   var goals = List.filled(score.home + score.away, Goal { tick: 0, player: 0, is_own_goal: false })
   fill_in(start, edit kicks, edit goals)
@@ -49,17 +50,26 @@ pub fn MatchReport.play(
 
 // Plays a match, and stores each goal, and each kick as soon as its outcome is known.
 fn fill_in(start: Reporter, edit kicks: [Kick], edit goals: [Goal]) {
+  spec end = start.after(start.game.ticks)
+  proved require start.game.frame.tick == 0, kicks_in(start.counts) == 0
+  proved require kicks.size == kicks_in(end.counts)
+  proved require goals.size == end.game.frame.score.home + end.game.frame.score.away
+  claim never allocates
+  claim never frees
+
   var reporter = copy start, listed = 0
-  while not reporter.game.is_over() {
-    decreases reporter.game.ticks - reporter.game.frame.tick
+  for tick in 0..start.game.ticks {
+    invariant reporter == start.after(tick) and reporter.game == start.game.after(tick)
+    invariant listed == kicks_in(reporter.counts)
 
     score = copy reporter.game.frame.score
     news = reporter.step()
+    prove reporter == start.after(tick + 1)
+    proof totals_only_grow(start, tick + 1, start.game.ticks)
     if news.goal is some(goal) { goals[score.home + score.away] = goal }
-    for settled in news.kicks {
-      kick = settled else continue
-      kicks[listed] = kick
-      listed += 1
-    }
+
+    settled = news.kicks.list()
+    kicks[listed..listed + settled.size].copy_from(settled)
+    listed += settled.size
   }
 }

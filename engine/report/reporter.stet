@@ -1,30 +1,48 @@
 // Plays a match and counts what happens in it, without keeping its frames.
 
 import ../game { Frame, Match }
-import ../pitch { player_count }
+import ../pitch { Player, per_player, player_count }
 import ./counts { Counts }
 import ./credit { Credit, Goal }
-import ./flight { Flight, Kick }
+import ./flight { Flight, Kick, blank_kick }
 import ./lookout { Lookout }
-import ./touches { Touches }
+import ./touches { Touches, only_touches_move_the_ball }
+
+pub type AllCounts = [Counts; player_count]
+
+type Lookouts = [Lookout; player_count]
 
 // Like a Match, this owns no memory.
 pub type Reporter {
   pub readonly game: Match,
-  pub readonly counts: [Counts; player_count] = [Counts {}; player_count],
-  lookouts: [Lookout; player_count] = [Lookout {}; player_count],
+  pub readonly counts: AllCounts = [Counts {}; player_count],
+  lookouts: Lookouts = [Lookout {}; player_count],
   flight: Flight? = none,  // There's never a second, since a kick that hits ends the one before.
   credit: Credit = Credit {},
 }
+  // There's always someone to credit a goal to.
+  claim @credit.is_sound() and (@credit != Credit {} or @game.frame.ball.is_on_the_spot())
 
-// The kicks whose outcomes became known in one tick: the tick's own by player, and then an earlier
-// one.
-pub type Settled = [Kick?; player_count + 1]
+// The kicks whose outcomes became known in one tick. One of them may be from an earlier tick.
+pub type Settled {
+  slots: [Kick; player_count + 1] = [blank_kick; player_count + 1],
+  size: Int where 0 <= it <= player_count + 1 = 0,
+}
+
+pub fn Settled.list(self) -> [Kick] { @slots[..@size] }
+
+fn Settled.add(edit self, kick: Kick) {
+  proved require @size <= player_count
+  claim @list() == (old self).list() + [kick] and @size == old @size + 1
+
+  @slots[@size] = kick
+  @size += 1
+}
 
 pub data News { kicks: Settled, goal: Goal? }
 
 pub fn Reporter.new(game: Match) -> Reporter {
-  require game.frame.tick == 0
+  proved require game.frame.ball.is_on_the_spot()
 
   Reporter { game }
 }
@@ -33,61 +51,94 @@ pub fn Reporter.new(game: Match) -> Reporter {
 pub fn Reporter.step(edit self) -> News {
   require not @game.is_over()
 
-  for player in 0..player_count {
-    said = @game.frame.thoughts[player].orders.say
-    @lookouts[player].note(@game.frame.senses[player], said, edit @counts[player])
-  }
+  claim never allocates
+  claim never frees
+
+  // The match goes on just as it would if nobody were watching.
+  claim @game == (old @game).next()
+  claim kicks_in(@counts) == kicks_in(old @counts) + result.kicks.list().size
+  claim (result.goal is not none) == (@game.frame.ruling is :goal(_))
 
   before = copy @game.frame
+  note_frame(edit @lookouts, edit @counts, before)
+  proof only_touches_move_the_ball(@game)
   @game.step()
   touches = Touches.between(before, @game.frame)
 
-  kicks = @settle_kicks(before, touches)
-  for settled in kicks {
-    if settled is some(kick) { count_kick(edit @counts, kick) }
-  }
+  kicks = settle_kicks(edit @flight, @game, before, touches, @lookouts)
+  count_kicks(edit @counts, kicks.list())
 
-  goal = @settle_goal(touches)
+  goal = @credit.settle(@game.frame.tick, touches, @game.frame.ruling)
   if goal is some(scored) { count_goal(edit @counts, scored) }
   News { kicks, goal }
 }
 
-fn Reporter.settle_goal(edit self, touches: Touches) -> Goal? {
-  if @game.frame.ruling == :kickoff { @credit = Credit {} }
-  @credit.note(touches)
+fn note_frame(edit lookouts: Lookouts, edit counts: AllCounts, frame: Frame) {
+  claim every p: Player { counts[p].on_the_ball() == (old counts)[p].on_the_ball() }
 
-  :goal(side) = @game.frame.ruling else return none
-  @credit.goal_for(side, @game.frame.tick)
+  for p in 0..player_count {
+    lookouts[p].note(frame.senses[p], frame.thoughts[p].orders.say, edit counts[p])
+  }
 }
 
-fn Reporter.settle_kicks(edit self, before: Frame, touches: Touches) -> Settled {
-  var kicks: Settled = [none; player_count + 1]
-  if @flight.take() is some(flight) { kicks[player_count] = @follow(flight, before, touches) }
+// Follows the kick that's in flight, and the new ones, through the tick that was just played.
+fn settle_kicks(
+  edit in_flight: Flight?,
+  game: Match,
+  before: Frame,
+  touches: Touches,
+  lookouts: Lookouts,
+) -> Settled {
+  var settled = Settled {}
+  if in_flight.take() is some(flight) {
+    in_flight = follow(flight, game, before, touches, edit settled)
+  }
 
-  tick = @game.frame.tick
+  tick = game.frame.tick
   for player in 0..player_count {
+    invariant settled.size <= player + 1
+
     if touches.kicks.players[player] {
-      flight = Flight.new(tick, player, before.ball.at, @lookouts[player])
-      kicks[player] = @follow(flight, before, touches)
-    } else if @game.frame.robots[player].has_kicked {
-      kicks[player] = Kick { tick, player, outcome: :missed }
+      flight = Flight.new(tick, player, before.ball.at, lookouts[player])
+      in_flight = follow(flight, game, before, touches, edit settled)
+    } else if game.frame.robots[player].has_kicked {
+      settled.add(Kick { tick, player, outcome: :missed })
     }
   }
 
-  kicks
+  settled
 }
 
-// Follows a kick through the tick that was just played. Returns it if that was the end of it, and
-// otherwise keeps it for the next tick.
-fn Reporter.follow(edit self, take flight: Flight, before: Frame, touches: Touches) -> Kick? {
-  flight.follow(@game.frame.tick, before.ball.at, touches, @game.frame.ruling)
-  if flight.is_over or @game.is_over() { return flight.kick }
+// Returns the flight, unless this tick settles it.
+fn follow(
+  take flight: Flight,
+  game: Match,
+  before: Frame,
+  touches: Touches,
+  edit settled: Settled,
+) -> Flight? {
+  proved require settled.size <= player_count
 
-  @flight = flight
+  flight.follow(game.frame.tick, before.ball.at, touches, game.frame.ruling)
+  if not flight.is_over and not game.is_over() { return flight }
+
+  settled.add(flight.kick)
   none
 }
 
-fn count_kick(edit counts: [Counts; player_count], kick: Kick) {
+fn count_kicks(edit counts: AllCounts, kicks: [Kick]) {
+  claim kicks_in(counts) == kicks_in(old counts) + kicks.size
+
+  for i, kick in kicks {
+    invariant kicks_in(counts) == kicks_in(old counts) + i
+
+    count_kick(edit counts, kick)
+  }
+}
+
+fn count_kick(edit counts: AllCounts, kick: Kick) {
+  claim kicks_in(counts) == kicks_in(old counts) + 1 by { cases kick.player }
+
   match kick.outcome {
     :missed => counts[kick.player].missed += 1
     :scored => counts[kick.player].scored += 1
@@ -102,15 +153,59 @@ fn count_kick(edit counts: [Counts; player_count], kick: Kick) {
   }
 }
 
-fn count_goal(edit counts: [Counts; player_count], goal: Goal) {
+fn count_goal(edit counts: AllCounts, goal: Goal) {
+  claim kicks_in(counts) == kicks_in(old counts)
+
   if goal.is_own_goal { counts[goal.player].own_goals += 1 } else { counts[goal.player].goals += 1 }
 }
 
-// Returns this reporter as it will be at full time.
-pub fn Reporter.finished(self) -> Reporter {
+pub fn kicks_in(counts: AllCounts) -> Int {
+  made = per_player(player => counts[player].kicks())
+  made[0] + made[1] + made[2] + made[3] + made[4] + made[5]
+}
+
+// Returns the reporter as it will be a tick later.
+fn Reporter.next(self) -> Reporter? {
+  claim if result is some(later) { later.is_no_earlier_than(self) }
+
+  if @game.is_over() { return none }
+
   var reporter = copy self
-  while not reporter.game.is_over() {
-    decreases reporter.game.ticks - reporter.game.frame.tick
+  _ = reporter.step()
+  reporter
+}
+
+pub spec fn Reporter.after(self, ticks: Int) -> Reporter {
+  if ticks <= 0 { return self }
+
+  before = @after(ticks - 1)
+  before.next() else before
+}
+
+pub spec fn Reporter.is_no_earlier_than(self, other: Reporter) -> Bool {
+  kicks_in(@counts) >= kicks_in(other.counts)
+    and @game.frame.score.home >= other.game.frame.score.home
+    and @game.frame.score.away >= other.game.frame.score.away
+}
+
+pub proof fn totals_only_grow(start: Reporter, earlier: Int, later: Int) {
+  require 0 <= earlier <= later
+  decreases later
+  claim start.after(later).is_no_earlier_than(start.after(earlier))
+
+  if earlier < later { totals_only_grow(start, earlier, later - 1) }
+}
+
+// Returns a new reporter as it will be at full time.
+pub fn Reporter.finished(self) -> Reporter {
+  proved require @game.frame.tick == 0
+  claim never allocates
+  claim never frees
+  claim result == @after(@game.ticks) and result.game == @game.after(@game.ticks)
+
+  var reporter = copy self
+  for tick in 0..@game.ticks {
+    invariant reporter == @after(tick) and reporter.game == @game.after(tick)
 
     _ = reporter.step()
   }

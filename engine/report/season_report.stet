@@ -42,6 +42,8 @@ pub fn report_on_season(teams: [Team], fixtures: [Fixture], ticks: Size) -> Seas
 
 fn counts_in(fixture: Fixture, teams: [Team], ticks: Size) -> [Counts; player_count] {
   proved require fixture.home < teams.size, fixture.away < teams.size
+  claim never allocates
+  claim never frees
 
   game = Match.new(teams[fixture.home], teams[fixture.away], fixture.seed, ticks)
   end = Reporter.new(game).finished()

@@ -1,6 +1,6 @@
 // Who touched the ball in a tick. It's all read from the frames, so a match does no work for it.
 
-import ../game { Frame }
+import ../game { Frame, Match, ball_waits_on_the_spot }
 import ../pitch { Player, Side, per_player, player_count }
 
 // The players who touched the ball at one moment.
@@ -15,6 +15,23 @@ pub fn Touches.between(before: Frame, after: Frame) -> Touches {
     kicks: Touchers { players: hits },
     bodies: Touchers { players: per_player(p => after.ball_path.meets(after.robots[p].at)) },
   }
+}
+
+pub spec fn Touches.are_none(self) -> Bool {
+  every p: Player { not @kicks.players[p] and not @bodies.players[p] }
+}
+
+// A kickoff puts the ball on the center spot, and it stays there until somebody touches it.
+pub proof fn only_touches_move_the_ball(game: Match) {
+  require not game.is_over()
+
+  spec (before, after) = (game.frame, game.next().frame)
+  claim if after.ruling == :kickoff
+      or before.ball.is_on_the_spot() and Touches.between(before, after).are_none() {
+    after.ball.is_on_the_spot() and after.ruling is not :goal(_)
+  }
+
+  ball_waits_on_the_spot(game)
 }
 
 // Where teammates tie, this is the one with the lowest shirt.
