@@ -1,6 +1,7 @@
 // The numbers that a report gives for each player.
 
-import ../pitch { Shirt }
+import ../pitch { Player, Shirt }
+import ./credit { Goal }
 
 pub data Counts {
   // These are numbers of frames, and leave out a match's last.
@@ -29,6 +30,13 @@ pub fn Counts.kicks(self) -> Int { @missed + @scored + @lost + @passed + @kept }
 // Leaves out the counts of frames.
 internal spec fn Counts.on_the_ball(self) -> Counts {
   Counts { ..self, saw_ball: 0, saw_teammate: 0, said_byte: 0, longest_without_ball: 0 }
+}
+
+// Says that a player's counts have grown by just its share of these goals.
+internal spec fn Counts.adds_goals(self, before: Counts, player: Player, goals: [Goal]) -> Bool {
+  @goals == before.goals + goals.count(goal => goal.player == player and not goal.is_own_goal)
+    and @own_goals
+      == before.own_goals + goals.count(goal => goal.player == player and goal.is_own_goal)
 }
 
 // Adds another match. A run doesn't go on from one match into the next.

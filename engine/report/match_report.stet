@@ -1,8 +1,8 @@
 // A match's report, for coaches. README.md says what its words mean.
 
 import ../game { Match, Score, Team, standard_ticks }
-import ../pitch { player_count, shirt_of, side_of }
-import ./counts { Row }
+import ../pitch { Player, Side, player_count, shirt_of, side_of }
+import ./counts { Counts, Row }
 import ./credit { Goal }
 import ./flight { Kick, blank_kick }
 import ./printing { table_of }
@@ -26,7 +26,10 @@ pub fn MatchReport.play(
   seed: Int = 0,
   ticks: Size = standard_ticks,
 ) -> MatchReport {
-  claim result.score == Match.new(home, away, seed, ticks).after(ticks).frame.score
+  spec game = Match.new(home, away, seed, ticks)
+  claim result.score == game.after(ticks).frame.score and result.rows.size == player_count
+  claim are_the_goals(result.goals, game, ticks)
+  claim every p: Player { result.rows[p].counts.adds_goals(Counts {}, p, result.goals) }
 
   start = Reporter.new(Match.new(home, away, seed, ticks))
 
@@ -48,6 +51,17 @@ pub fn MatchReport.play(
   MatchReport { score, rows, kicks, goals }
 }
 
+// Says that each goal in a match's first ticks is listed once, for the team that got it, and that
+// nothing else is.
+spec fn are_the_goals(goals: [Goal], game: Match, ticks: Int) -> Bool {
+  goals.count(goal => goal.side() == :home) == game.after(ticks).frame.score.home
+    and goals.count(goal => goal.side() == :away) == game.after(ticks).frame.score.away
+    and every tick: Int, side: Side {
+      goals.count(goal => goal.tick == tick and goal.side() == side)
+        == Int(0 < tick <= ticks and game.after(tick).frame.ruling == :goal(side))
+    }
+}
+
 // Plays a match, and stores each goal, and each kick as soon as its outcome is known.
 fn fill_in(start: Reporter, edit kicks: [Kick], edit goals: [Goal]) {
   spec end = start.after(start.game.ticks)
@@ -56,17 +70,29 @@ fn fill_in(start: Reporter, edit kicks: [Kick], edit goals: [Goal]) {
   proved require goals.size == end.game.frame.score.home + end.game.frame.score.away
   claim never allocates
   claim never frees
+  claim are_the_goals(goals, start.game, start.game.ticks)
+  claim every p: Player { end.counts[p].adds_goals(start.counts[p], p, goals) }
 
-  var reporter = copy start, listed = 0
+  var reporter = copy start, listed = 0, scored = 0
   for tick in 0..start.game.ticks {
     invariant reporter == start.after(tick) and reporter.game == start.game.after(tick)
     invariant listed == kicks_in(reporter.counts)
+    invariant scored == reporter.game.frame.score.home + reporter.game.frame.score.away
+    invariant scored <= goals.size and are_the_goals(goals[..scored], start.game, tick)
+    invariant every p: Player {
+      reporter.counts[p].adds_goals(start.counts[p], p, goals[..scored])
+    }
 
-    score = copy reporter.game.frame.score
+    spec earlier_goals = goals[..scored]
     news = reporter.step()
     prove reporter == start.after(tick + 1)
     proof totals_only_grow(start, tick + 1, start.game.ticks)
-    if news.goal is some(goal) { goals[score.home + score.away] = goal }
+    if news.goal is some(goal) {
+      goals[scored] = goal
+      scored += 1
+    }
+
+    prove goals[..scored] == earlier_goals + news.goals()
 
     settled = news.kicks.list()
     kicks[listed..listed + settled.size].copy_from(settled)

@@ -41,6 +41,10 @@ fn Settled.add(edit self, kick: Kick) {
 
 pub data News { kicks: Settled, goal: Goal? }
 
+pub spec fn News.goals(self) -> [Goal] {
+  if @goal is some(goal) { [goal] } else { [] }
+}
+
 pub fn Reporter.new(game: Match) -> Reporter {
   proved require game.frame.ball.is_on_the_spot()
 
@@ -57,7 +61,12 @@ pub fn Reporter.step(edit self) -> News {
   // The match goes on just as it would if nobody were watching.
   claim @game == (old @game).next()
   claim kicks_in(@counts) == kicks_in(old @counts) + result.kicks.list().size
-  claim (result.goal is not none) == (@game.frame.ruling is :goal(_))
+  claim match result.goal {
+    some(goal) => goal.tick == @game.frame.tick and @game.frame.ruling == :goal(goal.side())
+    none => @game.frame.ruling is not :goal(_)
+  }
+
+  claim every p: Player { @counts[p].adds_goals((old @counts)[p], p, result.goals()) }
 
   before = copy @game.frame
   note_frame(edit @lookouts, edit @counts, before)
@@ -128,9 +137,11 @@ fn follow(
 
 fn count_kicks(edit counts: AllCounts, kicks: [Kick]) {
   claim kicks_in(counts) == kicks_in(old counts) + kicks.size
+  claim every p: Player { counts[p].adds_goals((old counts)[p], p, []) }
 
   for i, kick in kicks {
     invariant kicks_in(counts) == kicks_in(old counts) + i
+    invariant every p: Player { counts[p].adds_goals((old counts)[p], p, []) }
 
     count_kick(edit counts, kick)
   }
@@ -138,6 +149,7 @@ fn count_kicks(edit counts: AllCounts, kicks: [Kick]) {
 
 fn count_kick(edit counts: AllCounts, kick: Kick) {
   claim kicks_in(counts) == kicks_in(old counts) + 1 by { cases kick.player }
+  claim every p: Player { counts[p].adds_goals((old counts)[p], p, []) }
 
   match kick.outcome {
     :missed => counts[kick.player].missed += 1
@@ -155,6 +167,7 @@ fn count_kick(edit counts: AllCounts, kick: Kick) {
 
 fn count_goal(edit counts: AllCounts, goal: Goal) {
   claim kicks_in(counts) == kicks_in(old counts)
+  claim every p: Player { counts[p].adds_goals((old counts)[p], p, [goal]) }
 
   if goal.is_own_goal { counts[goal.player].own_goals += 1 } else { counts[goal.player].goals += 1 }
 }
