@@ -2,6 +2,7 @@
 
 import ../pitch { Player, Shirt }
 import ./credit { Goal }
+import ./flight { Kick }
 
 pub data Counts {
   // These are numbers of frames, and leave out a match's last.
@@ -32,7 +33,24 @@ internal spec fn Counts.on_the_ball(self) -> Counts {
   Counts { ..self, saw_ball: 0, saw_teammate: 0, said_byte: 0, longest_without_ball: 0 }
 }
 
-// Says that a player's counts have grown by just its share of these goals.
+// These two say that a player's counts have grown by just its share of some kicks or goals.
+internal spec fn Counts.adds_kicks(self, before: Counts, player: Player, kicks: [Kick]) -> Bool {
+  @missed == before.missed + kicks.count(k => k.player == player and k.outcome == :missed)
+    and @scored == before.scored + kicks.count(k => k.player == player and k.outcome == :scored)
+    and @lost == before.lost + kicks.count(k => k.player == player and k.outcome == :lost)
+    and @passed == before.passed + kicks.count(k => k.player == player and k.outcome is :passed(_))
+    and @kept == before.kept + kicks.count(k => k.player == player and k.outcome == :kept)
+    and @seen_passes
+      == before.seen_passes
+        + kicks.count(k => k.player == player and k.outcome is :passed(pass) and pass.was_seen)
+    and @called_passes
+      == before.called_passes
+        + kicks.count(k => k.player == player and k.outcome is :passed(pass) and pass.was_called)
+    and @received_passes
+      == before.received_passes
+        + kicks.count(k => k.outcome is :passed(pass) and pass.receiver == player)
+}
+
 internal spec fn Counts.adds_goals(self, before: Counts, player: Player, goals: [Goal]) -> Bool {
   @goals == before.goals + goals.count(goal => goal.player == player and not goal.is_own_goal)
     and @own_goals

@@ -4,7 +4,7 @@ import ../game { Match, Score, Team, standard_ticks }
 import ../pitch { Player, Side, player_count, shirt_of, side_of }
 import ./counts { Counts, Row }
 import ./credit { Goal }
-import ./flight { Kick, blank_kick }
+import ./flight { Firing, Kick, blank_kick, times_listed }
 import ./printing { table_of }
 import ./reporter { Reporter, kicks_in, totals_only_grow }
 
@@ -30,6 +30,8 @@ pub fn MatchReport.play(
   claim result.score == game.after(ticks).frame.score and result.rows.size == player_count
   claim are_the_goals(result.goals, game, ticks)
   claim every p: Player { result.rows[p].counts.adds_goals(Counts {}, p, result.goals) }
+  claim are_the_kicks(result.kicks, game)
+  claim every p: Player { result.rows[p].counts.adds_kicks(Counts {}, p, result.kicks) }
 
   start = Reporter.new(Match.new(home, away, seed, ticks))
 
@@ -51,6 +53,19 @@ pub fn MatchReport.play(
   MatchReport { score, rows, kicks, goals }
 }
 
+// Says that each firing of a kicker is listed once, and that nothing else is. Just those that were
+// out of reach are listed as missed.
+spec fn are_the_kicks(kicks: [Kick], game: Match) -> Bool {
+  every firing: Firing {
+    times_listed(firing, kicks) == Int(has_fired(firing, game, game.ticks))
+  }
+}
+
+spec fn has_fired(firing: Firing, game: Match, ticks: Int) -> Bool {
+  0 < firing.tick <= ticks
+    and firing.is_between(game.after(firing.tick - 1).frame, game.after(firing.tick).frame)
+}
+
 // Says that each goal in a match's first ticks is listed once, for the team that got it, and that
 // nothing else is.
 spec fn are_the_goals(goals: [Goal], game: Match, ticks: Int) -> Bool {
@@ -66,12 +81,15 @@ spec fn are_the_goals(goals: [Goal], game: Match, ticks: Int) -> Bool {
 fn fill_in(start: Reporter, edit kicks: [Kick], edit goals: [Goal]) {
   spec end = start.after(start.game.ticks)
   proved require start.game.frame.tick == 0, kicks_in(start.counts) == 0
+  proved require every firing: Firing { start.times_pending(firing) == 0 }
   proved require kicks.size == kicks_in(end.counts)
   proved require goals.size == end.game.frame.score.home + end.game.frame.score.away
   claim never allocates
   claim never frees
   claim are_the_goals(goals, start.game, start.game.ticks)
   claim every p: Player { end.counts[p].adds_goals(start.counts[p], p, goals) }
+  claim are_the_kicks(kicks, start.game)
+  claim every p: Player { end.counts[p].adds_kicks(start.counts[p], p, kicks) }
 
   var reporter = copy start, listed = 0, scored = 0
   for tick in 0..start.game.ticks {
@@ -83,7 +101,17 @@ fn fill_in(start: Reporter, edit kicks: [Kick], edit goals: [Goal]) {
       reporter.counts[p].adds_goals(start.counts[p], p, goals[..scored])
     }
 
+    invariant listed <= kicks.size and every firing: Firing {
+      times_listed(firing, kicks[..listed]) + reporter.times_pending(firing)
+        == Int(has_fired(firing, start.game, tick))
+    }
+
+    invariant every p: Player {
+      reporter.counts[p].adds_kicks(start.counts[p], p, kicks[..listed])
+    }
+
     spec earlier_goals = goals[..scored]
+    spec earlier_kicks = kicks[..listed]
     news = reporter.step()
     prove reporter == start.after(tick + 1)
     proof totals_only_grow(start, tick + 1, start.game.ticks)
@@ -97,5 +125,6 @@ fn fill_in(start: Reporter, edit kicks: [Kick], edit goals: [Goal]) {
     settled = news.kicks.list()
     kicks[listed..listed + settled.size].copy_from(settled)
     listed += settled.size
+    prove kicks[..listed] == earlier_kicks + settled
   }
 }

@@ -4,7 +4,7 @@ import ../game { Frame, Match }
 import ../pitch { Player, per_player, player_count }
 import ./counts { Counts }
 import ./credit { Credit, Goal }
-import ./flight { Flight, Kick, blank_kick }
+import ./flight { Firing, Flight, Kick, blank_kick, times_listed }
 import ./lookout { Lookout }
 import ./touches { Touches, only_touches_move_the_ball }
 
@@ -22,6 +22,19 @@ pub type Reporter {
 }
   // There's always someone to credit a goal to.
   claim @credit.is_sound() and (@credit != Credit {} or @game.frame.ball.is_on_the_spot())
+  claim is_pending(@flight, @game)
+
+spec fn is_pending(in_flight: Flight?, game: Match) -> Bool {
+  if in_flight is some(flight) {
+    flight.kick.outcome != :missed and flight.kick.tick <= game.frame.tick < game.ticks
+  }
+}
+
+spec fn times_pending(firing: Firing, in_flight: Flight?) -> Int {
+  Int(in_flight is some(flight) and flight.kick.firing() == firing)
+}
+
+pub spec fn Reporter.times_pending(self, firing: Firing) -> Int { times_pending(firing, @flight) }
 
 // The kicks whose outcomes became known in one tick. One of them may be from an earlier tick.
 pub type Settled {
@@ -67,6 +80,15 @@ pub fn Reporter.step(edit self) -> News {
   }
 
   claim every p: Player { @counts[p].adds_goals((old @counts)[p], p, result.goals()) }
+  claim every p: Player {
+    @counts[p].adds_kicks((old @counts)[p], p, result.kicks.list())
+  }
+
+  // A kick is never dropped or settled twice.
+  claim every firing: Firing {
+    times_listed(firing, result.kicks.list()) + @times_pending(firing)
+      == (old self).times_pending(firing) + Int(firing.is_between(old @game.frame, @game.frame))
+  }
 
   before = copy @game.frame
   note_frame(edit @lookouts, edit @counts, before)
@@ -98,6 +120,17 @@ fn settle_kicks(
   touches: Touches,
   lookouts: Lookouts,
 ) -> Settled {
+  proved require touches == Touches.between(before, game.frame)
+  proved require if in_flight is some(flight) {
+    flight.kick.outcome != :missed and flight.kick.tick < game.frame.tick
+  }
+
+  claim is_pending(in_flight, game)
+  claim every firing: Firing {
+    times_listed(firing, result.list()) + times_pending(firing, in_flight)
+      == times_pending(firing, old in_flight) + Int(firing.is_between(before, game.frame))
+  }
+
   var settled = Settled {}
   if in_flight.take() is some(flight) {
     in_flight = follow(flight, game, before, touches, edit settled)
@@ -105,7 +138,13 @@ fn settle_kicks(
 
   tick = game.frame.tick
   for player in 0..player_count {
-    invariant settled.size <= player + 1
+    invariant settled.size <= player + 1 and is_pending(in_flight, game)
+    invariant in_flight is none or every p in player..player_count { not touches.kicks.players[p] }
+    invariant every firing: Firing {
+      times_listed(firing, settled.list()) + times_pending(firing, in_flight)
+        == times_pending(firing, old in_flight)
+          + Int(firing.player < player and firing.is_between(before, game.frame))
+    }
 
     if touches.kicks.players[player] {
       flight = Flight.new(tick, player, before.ball.at, lookouts[player])
@@ -137,10 +176,12 @@ fn follow(
 
 fn count_kicks(edit counts: AllCounts, kicks: [Kick]) {
   claim kicks_in(counts) == kicks_in(old counts) + kicks.size
+  claim every p: Player { counts[p].adds_kicks((old counts)[p], p, kicks) }
   claim every p: Player { counts[p].adds_goals((old counts)[p], p, []) }
 
   for i, kick in kicks {
     invariant kicks_in(counts) == kicks_in(old counts) + i
+    invariant every p: Player { counts[p].adds_kicks((old counts)[p], p, kicks[..i]) }
     invariant every p: Player { counts[p].adds_goals((old counts)[p], p, []) }
 
     count_kick(edit counts, kick)
@@ -149,6 +190,7 @@ fn count_kicks(edit counts: AllCounts, kicks: [Kick]) {
 
 fn count_kick(edit counts: AllCounts, kick: Kick) {
   claim kicks_in(counts) == kicks_in(old counts) + 1 by { cases kick.player }
+  claim every p: Player { counts[p].adds_kicks((old counts)[p], p, [kick]) }
   claim every p: Player { counts[p].adds_goals((old counts)[p], p, []) }
 
   match kick.outcome {
@@ -167,6 +209,7 @@ fn count_kick(edit counts: AllCounts, kick: Kick) {
 
 fn count_goal(edit counts: AllCounts, goal: Goal) {
   claim kicks_in(counts) == kicks_in(old counts)
+  claim every p: Player { counts[p].adds_kicks((old counts)[p], p, []) }
   claim every p: Player { counts[p].adds_goals((old counts)[p], p, [goal]) }
 
   if goal.is_own_goal { counts[goal.player].own_goals += 1 } else { counts[goal.player].goals += 1 }
