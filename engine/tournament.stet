@@ -173,6 +173,8 @@ pub fn Tournament.report(self, fixture: Fixture) -> MatchReport fails NotPlayed 
 
 // Plays every match again, and adds up each player's rows. It panics as `report` does.
 pub fn Tournament.season_report(self) -> SeasonReport {
+  claim result.adds_up(@teams, @fixtures, @ticks)
+
   report_on_season(@teams, @fixtures, @ticks)
 }
 

@@ -57,8 +57,36 @@ internal spec fn Counts.adds_goals(self, before: Counts, player: Player, goals: 
       == before.own_goals + goals.count(goal => goal.player == player and goal.is_own_goal)
 }
 
+internal spec fn Counts.is_total_of(self, matches: [Counts]) -> Bool {
+  opaque
+
+  @saw_ball == matches.sum(m => m.saw_ball)
+    and @saw_teammate == matches.sum(m => m.saw_teammate)
+    and @said_byte == matches.sum(m => m.said_byte)
+    and @missed == matches.sum(m => m.missed)
+    and @scored == matches.sum(m => m.scored)
+    and @lost == matches.sum(m => m.lost)
+    and @passed == matches.sum(m => m.passed)
+    and @kept == matches.sum(m => m.kept)
+    and @seen_passes == matches.sum(m => m.seen_passes)
+    and @called_passes == matches.sum(m => m.called_passes)
+    and @received_passes == matches.sum(m => m.received_passes)
+    and @goals == matches.sum(m => m.goals)
+    and @own_goals == matches.sum(m => m.own_goals)
+    and (every m in matches { m.longest_without_ball <= @longest_without_ball })
+    and (@longest_without_ball == 0
+      or any m in matches { m.longest_without_ball == @longest_without_ball })
+}
+
+pub proof fn totals_go_on(matches: [Counts], so_far: Counts, next: Counts, sum: Counts) {
+  require so_far.is_total_of(matches), sum.is_total_of([so_far, next])
+  claim sum.is_total_of(matches + [next])
+}
+
 // Adds another match. A run doesn't go on from one match into the next.
 internal fn Counts.add(edit self, other: Counts) {
+  claim @is_total_of([old self, other])
+
   self = Counts {
     saw_ball: total(@saw_ball, other.saw_ball),
     saw_teammate: total(@saw_teammate, other.saw_teammate),

@@ -6,7 +6,7 @@ import ./counts { Counts, Row }
 import ./credit { Goal }
 import ./flight { Firing, Kick, blank_kick, times_listed }
 import ./printing { table_of }
-import ./reporter { Reporter, kicks_in, totals_only_grow }
+import ./reporter { Reporter, final_counts, kicks_in, totals_only_grow }
 
 pub data MatchReport {
   score: Score,
@@ -28,6 +28,10 @@ pub fn MatchReport.play(
 ) -> MatchReport {
   spec game = Match.new(home, away, seed, ticks)
   claim result.score == game.after(ticks).frame.score and result.rows.size == player_count
+  claim every p: Player {
+    result.rows[p].counts == final_counts(home, away, seed, ticks)[p]
+  }
+
   claim are_the_goals(result.goals, game, ticks)
   claim every p: Player { result.rows[p].counts.adds_goals(Counts {}, p, result.goals) }
   claim are_the_kicks(result.kicks, game)

@@ -1,6 +1,6 @@
 // Plays a match and counts what happens in it, without keeping its frames.
 
-import ../game { Frame, Match }
+import ../game { Frame, Match, Team }
 import ../pitch { Player, per_player, player_count }
 import ./counts { Counts }
 import ./credit { Credit, Goal }
@@ -250,6 +250,11 @@ pub proof fn totals_only_grow(start: Reporter, earlier: Int, later: Int) {
   claim start.after(later).is_no_earlier_than(start.after(earlier))
 
   if earlier < later { totals_only_grow(start, earlier, later - 1) }
+}
+
+// The counts that a match has in its own report, and that it adds to a season's.
+pub spec fn final_counts(home: Team, away: Team, seed: Int, ticks: Size) -> AllCounts {
+  Reporter.new(Match.new(home, away, seed, ticks)).after(ticks).counts
 }
 
 // Returns a new reporter as it will be at full time.
