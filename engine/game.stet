@@ -280,14 +280,6 @@ proof fn tables_stay_alike(a: Match, b: Match) {
   prove b.next().table() == b.table().next(b.frame.orders())
 }
 
-// A kickoff puts the ball on the center spot, and only a kick or a robot's body takes it away.
-internal proof fn ball_waits_on_the_spot(game: Match) {
-  require not game.is_over()
-  claim game.next().table().ball_waits(game.table())
-
-  prove game.next().table() == game.table().next(game.frame.orders())
-}
-
 // Plays the rest of the match.
 pub fn Match.finish(edit self) -> Score {
   claim never allocates
@@ -440,6 +432,7 @@ spec fn Table.ball_is_kicked_fairly(self, before: Table, orders: [Orders; player
   @ball == before.ball.after_tick(kicks, robots).0
 }
 
+// Says that a kickoff puts the ball on the center spot, and only a kick or a body takes it away.
 spec fn Table.ball_waits(self, before: Table) -> Bool {
   is_touched = any p: Player {
     @robots[p].has_kicked and before.robots[p].can_reach(before.ball.at)

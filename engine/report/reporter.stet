@@ -179,13 +179,7 @@ fn count_kicks(edit counts: AllCounts, kicks: [Kick]) {
   claim every p: Player { counts[p].adds_kicks((old counts)[p], p, kicks) }
   claim every p: Player { counts[p].adds_goals((old counts)[p], p, []) }
 
-  for i, kick in kicks {
-    invariant kicks_in(counts) == kicks_in(old counts) + i
-    invariant every p: Player { counts[p].adds_kicks((old counts)[p], p, kicks[..i]) }
-    invariant every p: Player { counts[p].adds_goals((old counts)[p], p, []) }
-
-    count_kick(edit counts, kick)
-  }
+  for kick in kicks { count_kick(edit counts, kick) }
 }
 
 fn count_kick(edit counts: AllCounts, kick: Kick) {

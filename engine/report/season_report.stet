@@ -67,7 +67,6 @@ fn totals_of(team_count: Size, fixtures: [Fixture], matches: [AllCounts]) -> Lis
     } by {
       spec earlier = played_by(team, shirt, fixtures, matches, i)
       spec side = if team == fixture.home { Side.home } else { Side.away }
-      prove before[team][shirt - 1].is_total_of(earlier)
       if team == fixture.home or team == fixture.away {
         totals_go_on(
           earlier,

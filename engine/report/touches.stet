@@ -1,6 +1,6 @@
 // Who touched the ball in a tick. It's all read from the frames, so a match does no work for it.
 
-import ../game { Frame, Match, ball_waits_on_the_spot }
+import ../game { Frame, Match }
 import ../pitch { Player, Side, per_player, player_count }
 
 // The players who touched the ball at one moment.
@@ -30,8 +30,6 @@ pub proof fn only_touches_move_the_ball(game: Match) {
       or before.ball.is_on_the_spot() and Touches.between(before, after).are_none() {
     after.ball.is_on_the_spot() and after.ruling is not :goal(_)
   }
-
-  ball_waits_on_the_spot(game)
 }
 
 // Where teammates tie, this is the one with the lowest shirt.
