@@ -1,3 +1,6 @@
+import sim
+import tasks
+
 import ./assembler { assemble }
 import ./helpers { chaser, team_of }
 import ./lanes/helpers as lane_helpers { tangle }
@@ -101,6 +104,17 @@ test "just the league's own fixtures can be replayed, rewound or reported on" {
       expect tournament.report(fixture) fails NotPlayed {}
     }
   }
+}
+
+test "no report is given on a match that doesn't end with the score that was recorded" {
+  var tournament = Tournament.play(idle_teams(2), ticks: 10)
+  tournament.fixtures[1].score.away = 1
+  sim.allow_panics(2)
+  expect tasks.isolated(() => tournament.report(tournament.fixtures[1])) fails tasks.StopReport {
+    ..,
+  }
+
+  expect tasks.isolated(() => tournament.season_report()) fails tasks.StopReport { .. }
 }
 
 // Returns a player who heads for one place, and from tick `change` on for another. It kicks once.
