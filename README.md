@@ -3,7 +3,7 @@
 A tabletop soccer arena, as a Stet package. Teams of three little wheeled robots are driven by byte
 programs. Each robot has a turning camera with a narrow cone, a kicker that must recharge, and a
 radio that sends one byte a tick. The package plays matches and whole leagues, and returns scores,
-replays and what each player knew. PROGRAMS.md says how to write a player.
+replays, what each player knew and reports for coaches. PROGRAMS.md says how to write a player.
 
 ## Using it
 Add it to your project with `stet add PATH/TO/THIS/FOLDER club/soccer`.
@@ -38,6 +38,9 @@ fn main() {
   } else {
     Console.print("The ball was out of sight.")
   }
+
+  // Who looked up, who called, and who passed.
+  Console.print("{league.season_report()}")
 }
 ```
 
@@ -53,10 +56,55 @@ fn main() {
 - `Match.new(home, away, seed)` starts one match, and is the way to play a friendly. `step()`
   advances its `frame`, `finish()` returns the score, and `record()` returns the frames.
   `record_into` fills a buffer of your own instead.
+- `league.report(fixture)` returns a match's report, and refuses a fixture just as `replay` does.
+  `MatchReport.play(home, away, seed, ticks)` plays a whole friendly, and returns its report.
+  `league.season_report()` adds up all of a league's matches.
 
-demo/ is a program to start from. It plays a league of four sample teams, and draws a goal beside
-what each player saw and heard. Build it with `stet build demo/main.stet -o tmp/demo`, and run
-`tmp/demo`.
+demo/ is a program to start from. It plays a league of four sample teams, prints the season's
+report, and draws a goal beside what each player saw and heard. Build it with
+`stet build demo/main.stet -o tmp/demo`, and run `tmp/demo`.
+
+## Reports
+A `MatchReport` has the `score`, and lists of `rows`, `kicks` and `goals`. A `SeasonReport` has just
+`rows`, with one for each shirt of each team, in the teams' order. Both print as a table with a line
+for each player, which is about 120 characters wide.
+
+A row has its player's `team`, `shirt` and `counts`. In a match, `rows[kick.player]` is the row of a
+kick's player, and the same goes for a goal's player and a pass's receiver.
+
+| Counts | What they are |
+|-|-|
+| `saw_ball`, `saw_teammate`, `said_byte` | The frames in which it did that, out of all but a match's last |
+| `longest_without_ball` | Its longest run of those frames without seeing the ball |
+| `missed`, `scored`, `lost`, `passed`, `kept` | Its kicks, by outcome |
+| `seen_passes`, `called_passes` | Those of its passes that were seen, and that were called |
+| `received_passes`, `goals`, `own_goals` | The passes that it received, its goals and its own goals |
+
+In a season each number is a sum, but for the longest run, which is the longest in any one match.
+
+**Touches.** A player touches the ball when its kick hits it, or when the ball bounces or is pushed
+off its body, even between frames. A tick's kicks all come at one moment, and its body touches all
+at a later one. Where teammates tie, the lowest shirt is taken.
+
+**Kicks.** Every firing of a kicker is listed, by tick, then home before away, and then shirt. It's
+*missed* if the ball was out of reach. Otherwise the ball is followed from that same moment, until a
+teammate touches it, any other kick hits it, or there's a goal, a stuck ball or full time. The
+outcome is the first that fits:
+
+1. *scored*: it was followed into the rivals' goal, deflected or not.
+2. *lost*: a rival touched it, even in the final moment, or it was followed into the kicker's own
+   goal.
+3. *passed*: a teammate touched it at least 20 cm from where it was kicked. That's measured between
+   the ball's places as those two ticks began.
+4. *kept*: anything else.
+
+A pass is *seen* if the passer saw the receiver in any of the 20 frames before the kick's tick. It's
+*called* if the passer heard a byte from the receiver in any of them. **Any byte counts as a call,**
+since teams make up their own codes.
+
+**Goals.** Only touches since the last kickoff count. The scorer is the scoring team's last player
+to touch the ball. But if that team hasn't touched it, or a defender's kick has hit it since they
+last did, it's an own goal by the last defender to touch it.
 
 ## Limits
 - **Only a near miss is caught as a misspelled order.** The assembler refuses a variable that no
@@ -88,6 +136,11 @@ a small league than `Match`.
   as a `Match`. The results are the same, and only the time differs.
 - A team whose loops only just unroll is the slowest kind. One that's made to be slow adds about a
   second to a league, and 64 of those take 26 s and 320 MB.
+- A league does no work for reports until one is asked for. A season's report plays every match
+  again as a `Match`, on all cores. For those 64 teams it takes about 7 s (bench/season.stet), and
+  about 700 bytes a match, however long they are.
+- A match's report takes about 14 ms. It plays the match twice, so that its lists can be allocated
+  beforehand at just the right size.
 
 ## What's proved
 There are two engines: `Match`, the plain code that defines the game, and the vector code that
@@ -135,20 +188,33 @@ These are proved too.
 - **A formula's calls.** The cells that a player's formula starts from have both teammates' calls.
   Silence stands in for one only if that teammate could never say anything in a `Match`
   (engine/lanes/mind.stet). That each program is given its own player's cells is only tested.
+- **Reports add up.** Each goal in the score is listed once, with its tick, for the team that got
+  it. Each firing of a kicker is listed once, with one outcome, which is *missed* exactly when the
+  ball was out of reach. A pass's receiver is one of the passer's teammates. A row's kicks, passes
+  and goals are just those in the lists, and a season's rows are the totals of its matches'. Which
+  player gets a goal, and which of the other outcomes a kick has, is only tested.
+- **A report's match.** A report's score, goals and kicks are those of the `Match` with the same
+  teams, seed and length, and nothing is allocated or freed while it's played. `report` refuses a
+  fixture exactly when it isn't one of the tournament's own.
 
-The main claims are on `Match.step` (engine/game.stet), `Tile.step` (engine/lanes/tile.stet) and
-`Tournament.replay`, in proved.stet, and in the two `must` lines of soccer.stet.
+The main claims are on `Match.step` (engine/game.stet), `Tile.step` (engine/lanes/tile.stet),
+`Tournament.replay`, `MatchReport.play` and `Tournament.season_report`, in proved.stet, and in the
+two `must` lines of soccer.stet.
 
 ## What's checked at run time
 - **That a league's plan keeps each player's knowledge private.** Each plan is checked before play
   (engine/lanes/privacy.stet), and it's proved that one which passes is private. If one failed, the
   whole league would be played by `Match`. None has in tests.
 - **That a replay is the match that was scored.** `replay` compares it with the fixture's score and
-  any snapshots, and panics if they differ. So a score that's never replayed is never checked.
+  any snapshots, and panics if they differ. So a score that's never replayed or reported on is never
+  checked.
+- **That a report is of the match that was scored.** `report` and `season_report` compare each match
+  with its fixture's score, and panic if they differ.
 - **What a caller has to get right.** `step` and `record_into` can't go past the end of a match, and
   a sum of `Vector`s has to be in range.
-- There are four other calls of `panic`, none of which runs in a match. Two are the assembler's
-  checks of its own names, one runs as the package is built, and one is for a team with 2^56 goals.
+- There are five other calls of `panic`, none of which runs in a match. Two are the assembler's
+  checks of its own names, one runs as the package is built, and two are for a season's total that
+  passes 2^56.
 
 ## What's only tested
 - That a league's scores are those of a `Match`. Besides the rules above, that needs each formula to
@@ -161,5 +227,8 @@ The main claims are on `Match.step` (engine/game.stet), `Tile.step` (engine/lane
 - How fast the ball rolls, which way it bounces, and that robots don't ride over each other,
   including under random orders.
 - That neither end is better.
+- A report's counts of looking and calling, who touched the ball, what came of a kick that hit it,
+  whether a pass was seen or called, who gets a goal, the order of the lists and the printed table.
+  Whole reports are compared with a slow one that searches the frames (engine/report/model.tests).
 - The assembler, with its line ends and its check for misspelled orders.
 - What each instruction does, the kickoffs and the standings.
