@@ -139,8 +139,8 @@ a small league than `Match`.
 - A league does no work for reports until one is asked for. A season's report plays every match
   again as a `Match`, on all cores. For those 64 teams it takes about 7 s (bench/season.stet), and
   about 700 bytes a match, however long they are.
-- A match's report takes about 14 ms. It plays the match twice, so that its lists can be allocated
-  beforehand at just the right size.
+- A match's report takes twice as long as a `Match`. It plays the match twice, so that its lists can
+  be allocated beforehand at just the right size.
 
 ## What's proved
 There are two engines: `Match`, the plain code that defines the game, and the vector code that
