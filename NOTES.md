@@ -4,7 +4,8 @@
 None.
 
 ## Rules that must always hold
-1. A player learns nothing beyond its own sensors and its team's messages.
+1. A player learns nothing beyond its own sensors and its team's messages. So a substitute gets none
+   of its starter's variables, and its own start at 0.
 2. A player sees just what's inside its camera's cone, and not behind another player.
 3. A byte reaches the sender's teammates exactly one tick later, and never reaches the other team.
 4. A goal counts when the whole ball crosses the line between the posts, even between ticks, and at
@@ -14,11 +15,16 @@ None.
 7. The contest is fair: neither end of the table is better, and a replay shows the very match that
    was scored. It always ends with the score of the fixture that was asked for.
 8. A league gives exactly the results that a `Match` would. So a change to a rule of the physics,
-   the senses, the machine or the referee has to be made in engine/lanes/ too.
+   the senses, the machine or the referee has to be made in engine/lanes/ too. That code knows
+   nothing of half time, so it must never play a team that names a substitute.
 9. Reports add up. Every goal in the score is credited exactly once, every kick has exactly one
    outcome, and a season is the total of its matches.
 10. A report describes the very match that was scored. It changes no match, nothing is allocated
     during its play, and a league that's asked for no report does no work for one.
+11. A starter gives all of its shirt's orders for the first half, and its substitute all of those
+    for the second. The first half is half of the match's ticks, rounded down.
+12. Half time changes nothing for a shirt with no substitute, so a match in which nobody names one
+    has no halves at all.
 
 ## Other rules
 - The ball is dead the moment that it's wholly over a line. A goal in the last tick counts, and an
@@ -28,6 +34,9 @@ None.
   nobody.
 - A kickoff takes one tick, in which no order is carried out but `say`. Variables are kept, and
   kickers go on recharging.
+- The kicker and the radio belong to the shirt. A substitute waits out its starter's recharge, and
+  at once hears what the other two shirts said a tick before. They hear its starter's last byte, but
+  it doesn't.
 - Players start up to 5 cm from their marks, along each axis. That's all that the seed decides.
 - The outer 4 cm of the table slope inward, even in front of a goal. Robots can't go there, and a
   ball that stops partly over the line rolls back.
@@ -45,3 +54,5 @@ None.
 - If an attacker's kick and a defender's hit the ball together, neither came after the other. So a
   goal that follows is the attacker's, though both kicks are *lost*.
 - A kickoff doesn't end a run without seeing the ball, or clear the 20 frames before a pass.
+- A report treats a shirt's two players as one. So a run without seeing the ball goes on through
+  half time, and what a starter saw or heard can make its substitute's pass *seen* or *called*.
