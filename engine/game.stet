@@ -2,7 +2,8 @@
 
 import ./ball { Ball, Path }
 import ./geometry { Vector }
-import ./machine { Memory, Thought, Usage, think, think_and_note }
+import ./lineup { Lineup, Period, Wearers, period_of }
+import ./machine { Memory, Thought, Usage }
 import ./pitch {
   Player, Shirt, Side, per_player, per_shirt, player_count, shirt_of, side_of, team_size,
 }
@@ -14,7 +15,18 @@ import ./senses { Calls, Senses, sense }
 pub const ticks_per_second = 20
 pub const standard_ticks = 3 * 60 * ticks_per_second
 
-pub data Team { name: Text, programs: [Program; team_size] }  // The programs are by shirt.
+// The programs that start, and any substitutes that take over from them at half time, are by shirt.
+pub data Team {
+  name: Text,
+  programs: [Program; team_size],
+  substitutes: [Program?; team_size] = [none; team_size],
+}
+
+internal fn Team.has_substitutes(self) -> Bool { @substitutes.any(program => program is not none) }
+
+fn Team.wearers(self, shirt: Shirt) -> Wearers {
+  Wearers { starter: @programs[shirt - 1], substitute: @substitutes[shirt - 1] }
+}
 
 pub data Score { home: Size = 0, away: Size = 0 }
 
@@ -32,7 +44,7 @@ pub data Frame {
 
 // A Match owns no memory, so a copy of one is a cheap snapshot that can be played on separately.
 pub type Match {
-  programs: [Program; player_count],
+  lineup: Lineup,
   internal referee: Referee,
   pub readonly ticks: Size,
   pub readonly frame: Frame,
@@ -58,26 +70,28 @@ pub fn Match.new(home: Team, away: Team, seed: Int = 0, ticks: Size = standard_t
   claim result.ticks == ticks and result.frame.tick == 0 and result.frame.score == Score {}
   claim every player: Player {
     team = if side_of(player) == :home { home } else { away }
-    result.programs[player] == team.programs[shirt_of(player) - 1]
+    result.lineup[player].starter == team.programs[shirt_of(player) - 1]
+      and result.lineup[player].substitute == team.substitutes[shirt_of(player) - 1]
   }
 
   // At first a player remembers nothing, and has heard nothing.
   claim result.frame.follows_from(
     Frame { ..result.frame, thoughts: [Thought {}; player_count] },
-    result.programs,
+    result.lineup,
+    result.period(),
   )
 
-  programs = per_player(player => {
-    if player < team_size { home.programs[player] } else { away.programs[player - team_size] }
+  lineup = per_player(player => {
+    if player < team_size { home.wearers(shirt_of(player)) } else { away.wearers(shirt_of(player)) }
   })
 
   var referee = Referee.new(seed)
   var robots = [Robot { at: Vector {}, heading: 0, camera: 0 }; player_count]
   referee.line_up(edit robots, after: :kickoff)
-  Match { programs, referee, ticks, frame: first_frame(programs, robots) }
+  Match { lineup, referee, ticks, frame: first_frame(lineup, period_of(0, ticks), robots) }
 }
 
-fn first_frame(programs: [Program; player_count], robots: Robots) -> Frame {
+fn first_frame(lineup: Lineup, period: Period, robots: Robots) -> Frame {
   ball = Ball.new(Vector {})
   senses = per_player(player => {
     sense(player, robots, ball.at, [none; team_size], is_kickoff: true)
@@ -91,7 +105,9 @@ fn first_frame(programs: [Program; player_count], robots: Robots) -> Frame {
     ball_path: Path.at_rest(ball.at),
     robots,
     senses,
-    thoughts: per_player(player => think(programs[player], Thought {}.memory, senses[player])),
+    thoughts: per_player(
+      player => lineup[player].think(period, Thought {}.memory, senses[player]).0
+    ),
   }
 }
 
@@ -113,10 +129,12 @@ internal fn Match.skip_to(edit self, checkpoint: Checkpoint) {
     thought.orders.say = checkpoint.calls[player]
   }
 
-  _ = @frame.consult(@programs)
+  _ = @frame.consult(@lineup, @period())
 }
 
 pub fn Match.is_over(self) -> Bool { @frame.tick >= @ticks }
+
+fn Match.period(self) -> Period { period_of(@frame.tick, @ticks) }
 
 // Plays one tick. The robots carry out their orders, the referee rules, and then each player senses
 // the result and decides what to do next.
@@ -127,10 +145,10 @@ pub fn Match.step(edit self) {
   claim terminates
   claim never allocates
   claim never frees
-  claim @frame.tick == old @frame.tick + 1 and @ticks == old @ticks and @programs == old @programs
+  claim @frame.tick == old @frame.tick + 1 and @ticks == old @ticks and @lineup == old @lineup
 
   // A player's senses are all that's added to what it remembers.
-  claim @frame.follows_from(old @frame, @programs)
+  claim @frame.follows_from(old @frame, @lineup, @period())
 
   // A byte arrives one tick after it's sent, and only at the sender's teammates.
   claim every listener: Player, shirt: Shirt {
@@ -172,7 +190,7 @@ pub fn Match.step(edit self) {
     or @table().ball_is_kicked_fairly((old self).table(), (old @frame).orders())
 
   @advance()
-  _ = @frame.consult(@programs)
+  _ = @frame.consult(@lineup, @period())
 }
 
 // Returns the match as it will be a tick later.
@@ -199,7 +217,7 @@ internal spec fn Match.is_shown_by(self, frames: [Frame]) -> Bool {
 
 // Says whether two matches differ only in their players' variables.
 internal fn Match.is_like(self, other: Match) -> Bool {
-  @programs == other.programs
+  @lineup == other.lineup
     and @referee.is_same_as(other.referee)
     and @ticks == other.ticks
     and @frame.without_memories() == other.frame.without_memories()
@@ -245,7 +263,7 @@ internal fn Match.step_and_note(edit self) -> Usages {
 
   spec before = self
   @advance()
-  usages = @frame.consult(@programs)
+  usages = @frame.consult(@lineup, @period())
   prove every other: Match {
     if other.is_like(before) and agree(usages, before.frame, other.frame) {
       other.next().is_like(self) and update(usages, other.frame, @frame, other.next().frame)
@@ -253,7 +271,7 @@ internal fn Match.step_and_note(edit self) -> Usages {
   } by {
     tables_stay_alike(before, other)
     prove self == before.next()
-    prove other.next().frame.follows_from(other.frame, @programs)
+    prove other.next().frame.follows_from(other.frame, @lineup, @period())
 
     prove every p: Player {
       usages[p].explains(
@@ -444,10 +462,10 @@ spec fn Table.ball_waits(self, before: Table) -> Bool {
   }
 }
 
-fn Frame.consult(edit self, programs: [Program; player_count]) -> Usages {
-  claim @follows_from(old self, programs)
+fn Frame.consult(edit self, lineup: Lineup, period: Period) -> Usages {
+  claim @follows_from(old self, lineup, period)
   claim every p: Player {
-    is_explained(result[p], programs[p], (old @thoughts)[p].memory, @senses[p], @thoughts[p])
+    is_explained(result[p], lineup[p], period, (old @thoughts)[p].memory, @senses[p], @thoughts[p])
   }
 
   // The radios are read before anyone thinks. Otherwise a later shirt would hear an earlier one in
@@ -457,13 +475,20 @@ fn Frame.consult(edit self, programs: [Program; player_count]) -> Usages {
   var usages = [Usage {}; player_count]
   for player in 0..player_count {
     invariant every p in 0..player {
-      is_explained(usages[p], programs[p], (old @thoughts)[p].memory, @senses[p], @thoughts[p])
+      is_explained(
+        usages[p],
+        lineup[p],
+        period,
+        (old @thoughts)[p].memory,
+        @senses[p],
+        @thoughts[p],
+      )
     }
 
     calls = if side_of(player) == :home { home_calls } else { away_calls }
     @senses[player] = sense(player, @robots, @ball.at, calls, is_kickoff: @ruling == :kickoff)
     (@thoughts[player], usages[player]) =
-      think_and_note(programs[player], @thoughts[player].memory, @senses[player])
+      lineup[player].think(period, @thoughts[player].memory, @senses[player])
   }
 
   usages
@@ -471,24 +496,25 @@ fn Frame.consult(edit self, programs: [Program; player_count]) -> Usages {
 
 spec fn is_explained(
   usage: Usage,
-  program: Program,
+  wearers: Wearers,
+  period: Period,
   memory: Memory,
   senses: Senses,
   thought: Thought,
 ) -> Bool {
   every other: Memory {
     if usage.agrees(memory, other) {
-      usage.explains(thought, other, think(program, other, senses))
+      usage.explains(thought, other, wearers.think(period, other, senses).0)
     }
   }
 }
 
-spec fn Frame.follows_from(self, before: Frame, programs: [Program; player_count]) -> Bool {
+spec fn Frame.follows_from(self, before: Frame, lineup: Lineup, period: Period) -> Bool {
   every player: Player {
     @senses[player]
         == sense(player, @robots, @ball.at, before.calls_of(side_of(player)), @ruling == :kickoff)
       and @thoughts[player]
-        == think(programs[player], before.thoughts[player].memory, @senses[player])
+        == lineup[player].think(period, before.thoughts[player].memory, @senses[player]).0
   }
 }
 

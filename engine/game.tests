@@ -1,5 +1,6 @@
 import ./geometry { cm }
 import ./helpers { chaser, team_of }
+import ./machine { think }
 import ./robot { Orders }
 
 fn idle_match(ticks: Size) -> Match { Match.new(team_of(""), team_of(""), ticks: ticks) }
@@ -95,7 +96,7 @@ test "changing ends changes nothing, up to the next kickoff" (seed: Int) {
   fast = team_of(chaser)
   slow = team_of(chaser + "\ndrive = drive / 2")
   var game = Match.new(fast, slow, seed, ticks: 200), twin = Match.new(slow, fast, seed)
-  twin.frame = first_frame(twin.programs, turned_around(game.frame.robots))
+  twin.frame = first_frame(twin.lineup, twin.period(), turned_around(game.frame.robots))
   while not game.is_over() and not game.frame.ruling.stops_play() {
     game.step()
     twin.step()

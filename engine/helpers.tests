@@ -1,5 +1,6 @@
 import ./assembler { assemble }
 import ./game { Match, Team }
+import ./pitch { Shirt }
 import ./tournament { Tournament }
 
 // A player that drives at the ball and kicks it, and says something different in most ticks.
@@ -19,6 +20,11 @@ pub const chaser = """
 
 pub fn team_of(source: Str, name: Str = "Team") -> Team {
   Team { name, programs: [assemble(source); 3] }
+}
+
+pub fn with_substitute(take team: Team, shirt: Shirt, source: Str) -> Team {
+  team.substitutes[shirt - 1] = assemble(source)
+  team
 }
 
 // README.md's example.

@@ -1,4 +1,4 @@
-import ../helpers { chaser, team_of }
+import ../helpers { chaser, team_of, with_substitute }
 import ./helpers as lane_helpers { tangle }
 
 fn played(teams: [Team], ticks: Size) -> League {
@@ -26,4 +26,11 @@ test "every team has one seat, and no group is too large" {
 
 test "a league can have nothing but tangled teams" {
   expect played(List.filled(5, team_of(tangle)), 60).score(0, 1) is none
+}
+
+test "a team with any substitute is left to the plain code, and the others aren't" {
+  teams = List.filled(5, team_of(chaser)) + [with_substitute(team_of(chaser), each(1, 2, 3), "")]
+  league = played(teams, 50)
+  expect league.score(0, 4) is not none
+  expect league.score(0, 5) is none and league.score(5, 0) is none
 }

@@ -33,6 +33,9 @@ pub fn Mind.new(take formula: Formula, take kept: List<(Member, Variable)>) -> M
 pub fn Mind.of(team: Team) -> Mind? {
   claim terminates
 
+  // A formula is the same in every tick, so it can't change players at half time.
+  if team.has_substitutes() { return none }
+
   var graph = Graph.new(), orders = List<Value>(), values = List<Value>()
   var kept = List<(Member, Variable)>()
   for member, program in team.programs {
