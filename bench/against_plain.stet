@@ -13,6 +13,9 @@ fn main() {
   ticks = argument.to_int() else panic("give the number of ticks")
   check(Tournament.play(entries.teams(64), seed: 2, ticks: ticks))
 
+  // The vector code plays only some of these, since it knows nothing of half time.
+  check(Tournament.play(entries.teams(16, with_substitutes: 5), seed: 5, ticks: ticks))
+
   // These make three groups, and do things that nobody planned.
   var rng = random.new(ticks), teams = entries.teams(70)
   for edit team in teams {

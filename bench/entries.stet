@@ -14,11 +14,17 @@ const aim: Str = embed "programs/aim.txt"
 const look_up: Str = embed "programs/look_up.txt"
 const ponder: Str = embed "programs/ponder.txt"
 
-pub fn teams(count: Size) -> List<Team> {
+// The first `with_substitutes` of them name three substitutes, who play like the next team.
+pub fn teams(count: Size, with_substitutes: Size = 0) -> List<Team> {
   var rng = random.new(1), entries = List<Team>()
   for number in 0..count {
     programs = [1, 2, 3].map(shirt => varied(source(number, shirt), edit rng))
     entries.push(Team { name: "Team {number}", programs: [programs[0], programs[1], programs[2]] })
+  }
+
+  for number in 0..with_substitutes {
+    next = entries[(number + 1) % count].programs
+    entries[number].substitutes = [next[0], next[1], next[2]]
   }
 
   entries

@@ -1,7 +1,7 @@
 // Times a whole association's league: every match, the standings, and a replay for each team. The
 // times go to standard error, so that what two builds print can be compared.
 //
-//     stet build bench/league.stet -o tmp/league && tmp/league [TEAMS [TICKS]]
+//     stet build bench/league.stet -o tmp/league && tmp/league [TEAMS [TICKS [TEAMS_WITH_SUBSTITUTES]]]
 
 import soccer { Frame, Tournament }
 
@@ -9,7 +9,7 @@ import ./entries
 
 fn main() {
   numbers = Env.args().filter_map(arg => arg.to_int())
-  teams = entries.teams(numbers.get(0) else 64)
+  teams = entries.teams(numbers.get(0) else 64, with_substitutes: numbers.get(2) else 0)
 
   start = Clock.monotonic()
   league = Tournament.play(teams, seed: 1, ticks: numbers.get(1) else soccer.standard_ticks)

@@ -1,6 +1,6 @@
 // Times a season's report for a whole association, and checks it against the standings.
 //
-//     stet build bench/season.stet -o tmp/season && tmp/season [TEAMS [TICKS]]
+//     stet build bench/season.stet -o tmp/season && tmp/season [TEAMS [TICKS [TEAMS_WITH_SUBSTITUTES]]]
 
 import soccer { Tournament, team_size }
 
@@ -8,7 +8,7 @@ import ./entries
 
 fn main() {
   numbers = Env.args().filter_map(arg => arg.to_int())
-  teams = entries.teams(numbers.get(0) else 64)
+  teams = entries.teams(numbers.get(0) else 64, with_substitutes: numbers.get(2) else 0)
   league = Tournament.play(teams, seed: 1, ticks: numbers.get(1) else soccer.standard_ticks)
 
   start = Clock.monotonic()

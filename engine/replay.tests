@@ -1,7 +1,7 @@
 import ./ball { Ball }
 import ./geometry { Vector }
 import ./referee { Referee }
-import ./helpers { chaser, team_of }
+import ./helpers { chaser, team_of, with_substitute }
 
 // `count` is read before it's set. The others aren't, and they're set often, seldom and just once.
 const forgetful = """
@@ -37,6 +37,12 @@ test "a match that's recorded in parts has the same frames" (seed: Int, cuts: [u
   var game = Match.new(team, team, seed, ticks: 256)
   checkpoints = cuts.sorted().map(cut => checkpoint_at(game, Int(cut) + 1))
   expect record_in_parts(game, checkpoints) == game.record()
+}
+
+test "so does one with a substitute, with a checkpoint on either side of half time or at it" {
+  team = with_substitute(team_of("{chaser}\n{forgetful}"), shirt: 2, chaser)
+  var game = Match.new(team, team, ticks: 60)
+  expect record_in_parts(game, [checkpoint_at(game, each(27..=32))]) == game.record()
 }
 
 type Slip = ball | score | call | variable | referee

@@ -2,7 +2,7 @@ import sim
 import tasks
 
 import ./assembler { assemble }
-import ./helpers { chaser, team_of }
+import ./helpers { chaser, team_of, with_substitute }
 import ./lanes/helpers as lane_helpers { tangle }
 import ./program { Program }
 
@@ -78,6 +78,24 @@ test "a league's scores and replays are those of its matches, played one by one"
   }
 
   expect tournament.standings().sum(row => row.goals_for) > 10
+}
+
+test "substitutes come on in every match of a large league, and change no other team's" {
+  var teams = mixed_teams(7)
+  plain = Tournament.play(teams, seed: 5, ticks: 251)
+  teams[1] = with_substitute(teams[1], shirt: 2, "")
+  teams[4] = with_substitute(teams[4], shirt: 3, "turn = 5\ndrive = 100")
+  tournament = Tournament.play(teams, seed: 5, ticks: 251)
+  for i, fixture in tournament.fixtures {
+    var game = Match.new(teams[fixture.home], teams[fixture.away], fixture.seed, ticks: 251)
+    expect game.record() == tournament.replay(fixture)
+    expect game.frame.score == fixture.score
+    if fixture.home is not 1 | 4 and fixture.away is not 1 | 4 {
+      expect fixture == plain.fixtures[i]
+    }
+  }
+
+  expect tournament.fixtures != plain.fixtures
 }
 
 test "just the league's own fixtures can be replayed, rewound or reported on" {
