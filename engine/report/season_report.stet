@@ -1,7 +1,5 @@
 // A season's report, which adds up the rows of a tournament's matches.
 
-import parallel
-
 import ../game { Match, Team }
 import ../pitch { Shirt, Side, player_count, team_size }
 import ../tournament { Fixture }
@@ -23,7 +21,8 @@ pub fn report_on_season(teams: [Team], fixtures: [Fixture], ticks: Size) -> Seas
   proved require are_between(fixtures, teams.size)
   claim result.adds_up(teams, fixtures, ticks)
 
-  matches = parallel.map(fixtures, fixture => counts_in(fixture, teams, ticks))
+  var matches = List.filled(fixtures.size, [Counts {}; player_count])
+  matches.parallel_each((i, edit counts) => { counts = counts_in(fixtures[i], teams, ticks) })
   prove every i in 0..fixtures.size { matches[i] == counts_for(fixtures[i], teams, ticks) }
   prove matches == fixtures.map(fixture => counts_for(fixture, teams, ticks))
 
