@@ -1,9 +1,11 @@
 // A match, in which the programs, the physics and the referee advance together.
 
+part halves
+
 import ./ball { Ball, Path }
 import ./geometry { Vector }
 import ./lineup { Lineup, Period, Wearers, period_of }
-import ./machine { Memory, Thought, Usage }
+import ./machine { Memory, Thought, Usage, think }
 import ./pitch {
   Player, Shirt, Side, per_player, per_shirt, player_count, shirt_of, side_of, team_size,
 }

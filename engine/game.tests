@@ -1,6 +1,5 @@
 import ./geometry { cm }
 import ./helpers { chaser, team_of }
-import ./machine { think }
 import ./robot { Orders }
 
 fn idle_match(ticks: Size) -> Match { Match.new(team_of(""), team_of(""), ticks: ticks) }
