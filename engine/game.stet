@@ -24,7 +24,11 @@ pub data Team {
   substitutes: [Program?; team_size] = [none; team_size],
 }
 
-internal fn Team.has_substitutes(self) -> Bool { @substitutes.any(program => program is not none) }
+internal fn Team.has_substitutes(self) -> Bool {
+  claim result == (@substitutes != [none; team_size])
+
+  @substitutes.any(program => program is not none)
+}
 
 fn Team.wearers(self, shirt: Shirt) -> Wearers {
   Wearers { starter: @programs[shirt - 1], substitute: @substitutes[shirt - 1] }
@@ -306,8 +310,10 @@ pub fn Match.finish(edit self) -> Score {
   claim never frees
   claim never panics
   claim terminates
+  claim result == (old self).after(@ticks - old @frame.tick).frame.score
 
   while not @is_over() {
+    invariant self == (old self).after(@frame.tick - old @frame.tick)
     decreases @ticks - @frame.tick
 
     @step()

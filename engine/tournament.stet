@@ -60,6 +60,14 @@ pub fn Tournament.play(
   seed: Int = 0,
   ticks: Size = standard_ticks,
 ) -> Tournament {
+  // A match with a substitute is never scored by the vector code, which wouldn't bring it on.
+  claim every fixture in result.fixtures {
+    if result.teams[fixture.home].has_substitutes()
+        or result.teams[fixture.away].has_substitutes() {
+      fixture.score == plain_score(fixture, result.teams, ticks)
+    }
+  }
+
   var fixtures = fixtures_for(teams.size, seed)
   seeds = List.filled_by(teams.size, home => seeds_at(home, fixtures, teams.size))
   prove teams.size <= 1 << 30
@@ -113,11 +121,18 @@ fn fixture_of(home: Size, away: Size, fixtures: [Fixture], team_count: Size) -> 
   fixtures[home * (team_count - 1) + if away > home { away - 1 } else { away }]
 }
 
+spec fn plain_score(fixture: Fixture, teams: [Team], ticks: Size) -> Score {
+  require fixture.home < teams.size, fixture.away < teams.size
+
+  Match.new(teams[fixture.home], teams[fixture.away], fixture.seed, ticks).after(ticks).frame.score
+}
+
 fn play_fixture(fixture: Fixture, teams: [Team], ticks: Size) -> Score {
   require fixture.home < teams.size, fixture.away < teams.size
 
   claim never allocates
   claim never frees
+  claim result == plain_score(fixture, teams, ticks)
 
   var game = Match.new(teams[fixture.home], teams[fixture.away], fixture.seed, ticks)
   game.finish()

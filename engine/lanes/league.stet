@@ -46,6 +46,11 @@ spec fn Played.has_size(self, hosts: Int, visitors: Int) -> Bool {
 
 pub fn League.team_count(self) -> Size { @seats.size }
 
+// Says that a team's matches aren't played here.
+pub spec fn League.leaves_out(self, team: Int) -> Bool {
+  0 <= team < @seats.size and @seats[team] is none
+}
+
 pub fn League.none_of(team_count: Size) -> League {
   claim result.team_count() == team_count
 
@@ -62,6 +67,9 @@ pub spec fn is_square(seeds: Seeds, size: Int) -> Bool {
 pub fn League.play(teams: [Team], ticks: Size, seeds: Seeds) -> League {
   proved require is_square(seeds, teams.size), teams.size <= 1 << 30
   claim result.team_count() == teams.size
+  claim every i in 0..teams.size {
+    if teams[i].has_substitutes() { result.leaves_out(i) }
+  }
 
   if teams.size < fewest_teams or ticks > most_ticks or ticks < fewest_team_ticks / teams.size {
     return League.none_of(teams.size)
@@ -83,6 +91,14 @@ type Division { roster: List<Size>, group: Group }
 
 spec fn Division.is_from(self, team_count: Int) -> Bool {
   every team in @roster { team < team_count }
+}
+
+spec fn Division.has_no_substitutes(self, teams: [Team]) -> Bool {
+  every team in @roster { can_be_seated(team, teams) }
+}
+
+spec fn can_be_seated(team: Size, teams: [Team]) -> Bool {
+  team < teams.size and not teams[team].has_substitutes()
 }
 
 fn play_tile(home: Division, away: Division, ticks: Size, seeds: Seeds) -> Played {
@@ -110,6 +126,9 @@ fn seats_of(divisions: [Division], team_count: Size) -> List<Seat?> {
   proved require every division in divisions { division.is_from(team_count) }
   spec sizes = divisions.map(division => Size(division.roster.size))
   claim result.size == team_count and are_seats(result, sizes)
+  claim every team in 0..team_count {
+    result[team] is none or any division in divisions { division.roster.has(team) }
+  }
 
   var seats = List<Seat?>.filled(team_count, none)
   for group, division in divisions {
@@ -124,24 +143,27 @@ data Entrant { team: Size, mind: Mind }
 // Every tile takes about as long, and there are at least four for the cores to share.
 fn divisions_of(teams: [Team]) -> List<Division>? {
   claim if result is some(divisions) {
-    divisions.size <= teams.size + 2
-      and every division in divisions { division.is_from(teams.size) }
+    divisions.size <= teams.size + 2 and every division in divisions {
+      division.is_from(teams.size) and division.has_no_substitutes(teams)
+    }
   }
 
   minds = parallel.map(teams, team => Mind.of(team))
   var entrants = List<Entrant>()
   for team, mind in take minds {
-    invariant entrants.size <= team and every entrant in entrants { entrant.team < teams.size }
+    invariant entrants.size <= team
+      and every entrant in entrants { can_be_seated(entrant.team, teams) }
 
     if take mind is some(known) { entrants.push(Entrant { team, mind: known }) }
   }
 
   entrants.sort_by(entrant => (-entrant.mind.formula.nodes.size, -entrant.team))
   count = max(2, entrants.size.ceil_div(lane_count))
-  dealt = parallel.filled_by(count, turn => deal(entrants, turn, count, teams.size))
+  dealt = parallel.filled_by(count, turn => deal(entrants, turn, count, teams))
   var divisions = List<Division>()
   for i, division in take dealt {
-    invariant divisions.size == i and every earlier in divisions { earlier.is_from(teams.size) }
+    invariant divisions.size == i
+      and every earlier in divisions { earlier.has_no_substitutes(teams) }
 
     divisions.push(try division)
   }
@@ -151,9 +173,9 @@ fn divisions_of(teams: [Team]) -> List<Division>? {
 
 // Each of `count` groups in turn gets the costliest team that's left, and the turns go back and
 // forth.
-fn deal(entrants: [Entrant], turn: Size, count: Size, team_count: Size) -> Division? {
-  proved require turn < count, every entrant in entrants { entrant.team < team_count }
-  claim if result is some(division) { division.is_from(team_count) }
+fn deal(entrants: [Entrant], turn: Size, count: Size, teams: [Team]) -> Division? {
+  proved require turn < count, every entrant in entrants { can_be_seated(entrant.team, teams) }
+  claim if result is some(division) { division.has_no_substitutes(teams) }
 
   var roster = List<Size>(), minds = List<read Mind>()
   for round in 0..lane_count {
@@ -169,6 +191,8 @@ fn deal(entrants: [Entrant], turn: Size, count: Size, team_count: Size) -> Divis
 // Returns none if the match was left to the plain code.
 pub fn League.score(self, home: Size, away: Size) -> Score? {
   require home < @team_count(), away < @team_count()
+
+  claim (result is none) == (@leaves_out(home) or @leaves_out(away))
 
   host = try @seats[home]
   visitor = try @seats[away]

@@ -32,6 +32,7 @@ pub fn Mind.new(take formula: Formula, take kept: List<(Member, Variable)>) -> M
 // Returns none for a team that's better left to the plain machine.
 pub fn Mind.of(team: Team) -> Mind? {
   claim terminates
+  claim if team.has_substitutes() { result is none }
 
   // A formula is the same in every tick, so it can't change players at half time.
   if team.has_substitutes() { return none }
