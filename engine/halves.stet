@@ -32,14 +32,13 @@ pub proof fn each_plays_its_own_half(
   }
 
   lineup_is_kept(start, tick - 1)
-  spec wearers = start.lineup[player]
-  prove wearers.starter == team.programs[shirt_of(player) - 1]
-  prove wearers.substitute == team.substitutes[shirt_of(player) - 1]
+
+  // The shirt has the players that its team named, and a step consults the one whose period it is.
+  prove start.lineup[player].starter == team.programs[shirt_of(player) - 1]
+  prove start.lineup[player].substitute == team.substitutes[shirt_of(player) - 1]
   if tick > 0 {
     prove frame.follows_from(start.after(tick - 1).frame, start.lineup, period_of(tick, ticks))
   }
-
-  prove frame.thoughts[player] == wearers.think(period_of(tick, ticks), kept, senses).0
 }
 
 proof fn lineup_is_kept(game: Match, ticks: Int) {

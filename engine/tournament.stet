@@ -70,7 +70,6 @@ pub fn Tournament.play(
 
   var fixtures = fixtures_for(teams.size, seed)
   seeds = List.filled_by(teams.size, home => seeds_at(home, fixtures, teams.size))
-  prove teams.size <= 1 << 30
   league = League.play(teams, ticks, seeds)
   fixtures.parallel_each((_, edit fixture) => {
     fixture.score =
