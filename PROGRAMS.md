@@ -18,6 +18,10 @@ chase:
 
 demo/programs/ has more, including a keeper and a way to call for a pass.
 
+A shirt may also have a substitute, which is written in just the same way, and takes over at half
+time. There's no whistle for that, so it may start anywhere on the table, and on the move. Its
+variables start at 0, whatever its starter's were.
+
 ## The table
 It's 240 cm by 160 cm, with boards all around and goals that are 52 cm wide. The center spot is
 0, 0. Whichever end a team plays at, it sees the goal that it attacks at x = 120, with positive y to
@@ -63,7 +67,8 @@ turns right.
 ## Instructions
 There's one on each line, with spaces around its signs, and `#` starts a comment. `a` and `b` are
 names or whole numbers. Any new name that a line sets is a variable, which starts at 0 and is kept
-for the whole match. There's room for 64 variables (cells 64 to 127) and 256 instructions.
+for as long as the program plays. There's room for 64 variables (cells 64 to 127) and 256
+instructions.
 
 A variable that no line reads is refused if it looks like a misspelled order: `Drive`, `dirve`, or
 even `way`, which is one letter from `say`. If you only want to watch it in a replay, rename it.

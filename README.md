@@ -64,10 +64,31 @@ demo/ is a program to start from. It plays a league of four sample teams, prints
 report, and draws a goal beside what each player saw and heard. Build it with
 `stet build demo/main.stet -o tmp/demo`, and run `tmp/demo`.
 
+## Substitutes
+A team may name a substitute for any of its shirts, with `none` for a shirt that has none. An empty
+program counts as one. Here a chaser takes over shirt 2:
+
+```stet
+statues = Team {
+  name: "Statues",
+  programs: [Program.empty(); 3],
+  substitutes: [none, chaser, none],
+}
+```
+
+Every substitute comes on at half time, in friendlies and leagues alike. The first half is half of
+the match's ticks, rounded down. So in a standard match the starter's orders are carried out in
+ticks 1 to 1800, and the orders shown in frame 1800 are the substitute's. In a match of 0 or 1
+ticks, the starter never plays.
+
+Play doesn't stop. The substitute takes over the robot as it stands, with its own variables, which
+start at 0.
+
 ## Reports
 A `MatchReport` has the `score`, and lists of `rows`, `kicks` and `goals`. A `SeasonReport` has just
 `rows`, with one for each shirt of each team, in the teams' order. Both print as a table with a line
-for each player, which is about 120 characters wide.
+for each shirt, which is about 120 characters wide. A starter and its substitute share one row, and
+count as one player below.
 
 A row has its player's `team`, `shirt` and `counts`. In a match, `rows[kick.player]` is the row of a
 kick's player, and the same goes for a goal's player and a pass's receiver.
@@ -134,6 +155,9 @@ a small league than `Match`.
   on four cores.
 - Leagues of under five teams, and any team whose loops are too tangled to unroll, play each match
   as a `Match`. The results are the same, and only the time differs.
+- A team that names a substitute also plays each match as a `Match`, and its replays are recorded on
+  one core. Among 64 teams, each one adds about 0.2 s. If they all name one, the league takes about
+  6 s, and with 180 teams about 50 s.
 - A team whose loops only just unroll is the slowest kind. One that's made to be slow adds about a
   second to a league, and 64 of those take 26 s and 320 MB.
 - A league does no work for reports until one is asked for. A season's report plays every match
@@ -182,6 +206,12 @@ These are proved too.
   with every player's senses and variables. That's so whatever the snapshots hold. The same goes for
   `record` and `record_into`. `replay` and `rewind` refuse a fixture exactly when it isn't one of
   the tournament's own.
+- **Substitutes.** In every frame, a shirt's orders and variables are those of its starter for the
+  first half, and of its substitute, if it has one, for the second. A substitute's variables start
+  at 0. Up to the frame in which one comes on, a match is the same as one of any other length with
+  no substitutes, and in that frame only the `thoughts` can differ. With no substitutes, that goes
+  for the whole match (engine/halves.stet). In a league, each fixture with a substitute has the
+  score of its `Match`.
 - **A formula's simplifications.** When an operation or a choice is added to a formula, whatever is
   kept in its place has the same value for any inputs (engine/lanes/graph.stet). Following a
   program's jumps, dropping the parts that aren't needed and making a plan are only tested.
@@ -198,8 +228,8 @@ These are proved too.
   fixture exactly when it isn't one of the tournament's own.
 
 The main claims are on `Match.step` (engine/game.stet), `Tile.step` (engine/lanes/tile.stet),
-`Tournament.replay`, `MatchReport.play` and `Tournament.season_report`, in proved.stet, and in the
-two `must` lines of soccer.stet.
+`Tournament.play`, `Tournament.replay`, `MatchReport.play` and `Tournament.season_report`, in
+proved.stet and engine/halves.stet, and in the two `must` lines of soccer.stet.
 
 ## What's checked at run time
 - **That a league's plan keeps each player's knowledge private.** Each plan is checked before play
@@ -217,11 +247,12 @@ two `must` lines of soccer.stet.
   passes 2^56.
 
 ## What's only tested
-- That a league's scores are those of a `Match`. Besides the rules above, that needs each formula to
-  do what its programs say, the same shoves, bumps, bounces and kickoffs, and each fixture's teams,
-  seed and score to go to and from the right lane. Each part of the vector code is compared with the
-  plain code on generated tables and programs. Plans are also compared with the machine on pairs of
-  comparisons, each kind of instruction, each place in a program and each variable.
+- That a league's scores are those of a `Match`, where neither team has a substitute. Besides the
+  rules above, that needs each formula to do what its programs say, the same shoves, bumps, bounces
+  and kickoffs, and each fixture's teams, seed and score to go to and from the right lane. Each part
+  of the vector code is compared with the plain code on generated tables and programs. Plans are
+  also compared with the machine on pairs of comparisons, each kind of instruction, each place in a
+  program and each variable.
   test/against_plain.sh compares whole leagues on the processor's real instructions, with damaged
   programs and wholly random ones.
 - How fast the ball rolls, which way it bounces, and that robots don't ride over each other,

@@ -79,6 +79,18 @@ test "a league reports on its own fixture as on a friendly, and refuses another"
   expect ("{league.report(changed).score.away}" catch e { "{e}" }) == refusal
 }
 
+test "a substitute is named as README.md shows" {
+  program = assemble(chaser)
+  team = Team {
+    name: "Statues",
+    programs: [Program.empty(); 3],
+    substitutes: [none, program, none],
+  }
+
+  league = Tournament.play([chasers(), team], seed: 7)
+  expect replayed(league, league.fixtures[0]) == "10-7"
+}
+
 // Five teams are enough for a league to turn their programs into formulas.
 fn expect_score(sources: [Str; team_size], score: Score) {
   programs = [assemble(sources[0]), assemble(sources[1]), assemble(sources[2])]
