@@ -5,7 +5,7 @@ import /demo/teams as samples
 
 import ../game { Frame, Match }
 import ../geometry { cm }
-import ../helpers { chaser, team_of }
+import ../helpers { chaser, team_of, with_substitute }
 import ../pitch { Player, Side, side_of }
 import ./counts { Counts }
 import ./credit { Goal }
@@ -97,7 +97,8 @@ fn counts_of(player: Player, frames: [Frame], kicks: [Kick], goals: [Goal]) -> C
 const wild = "{chaser}\nkick = count % 101\nif kick > 90 goto loud\nsay = -1\nloud:"
 
 fn expect_the_same(home: Int, away: Int, seed: Int, ticks: Size) {
-  teams = samples.all() + [team_of(chaser), team_of(wild), team_of("")]
+  changing = with_substitute(with_substitute(team_of(chaser), shirt: 1, ""), shirt: 2, wild)
+  teams = samples.all() + [team_of(chaser), team_of(wild), team_of(""), changing]
   var game = Match.new(teams[home], teams[away], seed, ticks)
   frames = game.record()
 
@@ -123,9 +124,9 @@ fn expect_the_same(home: Int, away: Int, seed: Int, ticks: Size) {
 
 test "a long match's report is what its frames show" {
   set_time_limit(120s)
-  expect_the_same(each(0..7), each(0..7), seed: 1, ticks: 1500)
+  expect_the_same(each(0..8), each(0..8), seed: 1, ticks: 1500)
 }
 
 test "so is a short match's, wherever full time comes" (home: u8, away: u8, seed: Int, ticks: u8) {
-  expect_the_same(home % 7, away % 7, seed, ticks)
+  expect_the_same(home % 8, away % 8, seed, ticks)
 }
