@@ -168,64 +168,63 @@ a small league than `Match`.
 
 ## What's proved
 There are two engines: `Match`, the plain code that defines the game, and the vector code that
-scores a league. These rules are proved of both, for each tick of each match. In a league, the
-proofs cover just two parts of turning a team's programs into a formula, which are listed below. So
-there it's only tested that each sense and call gets all the way to the right cell of a program, and
-that the orders are the ones that it gave.
+scores a league. The vector code first turns each team's programs into one *formula*, and then joins
+many teams' formulas in a *plan*.
+
+Three gaps apply to the rules below, and each is only tested:
+- that a plan gives each program all of its own senses and calls, and returns the orders that the
+  program would give
+- that the vector code's score for a fixture is the one that its `Match` would have
+- that a tournament keeps the teams, substitutes and length that you gave it. The proofs go by its
+  own `teams` and `ticks`.
+
+These rules are proved of both engines, for every tick.
 
 - **A player learns nothing else.** Its variables, orders and call depend only on its senses, its
-  own variables and the code that's run for it, which is fixed before play. Its senses are the same
-  on any two tables that differ only in what it can't see, feel or hear. In a league that code is a
-  plan that many teams share, and it's checked before play: see the next section.
+  own variables and code that's fixed before play. Its senses give away nothing that it can't see,
+  feel or hear. In a league, this relies on a check of each plan: see the next section.
 - **Sight.** The ball, the goal or a player is seen exactly when its center is in the cone with no
   robot in the way. Both engines give the same bearings and distances. That the cone points the
   right way, and that those numbers are right, is only tested.
 - **Radio.** What a player hears is exactly what its own teammates said one tick before.
 - **Goals.** A goal is given exactly when, at some point on the ball's path during the tick, the
-  whole ball is over the line and between the posts. It adds one to the right score, a kickoff
-  follows, and nothing else changes the score. The ball never ends a tick outside the boards.
-- **The ball's path.** It leads from where the ball was to where it is, in steps of at most 4 cm
-  along each axis. If the whole ball is in a goal at any moment of a step, no bounce takes it out
-  again. Away from robots, posts and boards, the ball ends each stride just where its step does. In
-  a `Match`, a bounce moves it no farther than it had run into things. In a league, how far it's
-  moved near a robot or a post is only tested. Both engines work out the same step from the same
-  velocity.
-- **Kickers.** One fires exactly when it's told to and is charged, except at a kickoff, and then not
-  again for 30 ticks. The ball gets a kick only from one that fired with the ball in reach.
+  whole ball is over the line and between the posts' centers. It adds one to the right score, a
+  kickoff follows, and nothing else changes the score. The ball never ends a tick outside the
+  boards. That posts and robots stop it is only tested, and a post sometimes doesn't: see Limits.
+- **The ball's path.** The ball gets from one frame to the next in steps of at most 4 cm along each
+  axis, and both engines take the same step at the same velocity. If the whole ball is in a goal at
+  any moment of a step, it stays there. Only a bounce near a robot, a post or a board moves it from
+  where a step ends, which can leave two of a path's points more than 4 cm apart. In a `Match`, a
+  bounce moves it no farther than it had run into things. In a league, that's only tested.
+- **Kickers.** A kicker fires exactly when it's told to and is charged, except at a kickoff. After
+  firing, it can't again for 30 ticks. Only one that fires with the ball in reach kicks the ball.
 - **No allocation.** Playing a match never allocates or frees, whether alone, in a tournament or
   into a replay's frames. The fixtures, formulas, snapshots and frames are allocated before play.
 
 These are proved too.
 
-- **No program can crash or hang a match or a league.** That covers loading its bytes, unrolling and
-  planning it, the machine and the physics. Every index and every number in the package stays in
-  range, and every loop ends. The proof doesn't say how much time or memory that takes. It leaves
-  out the overflow of a plain count, such as `n += 1` on a 64-bit number, and the panics in the next
-  section.
+- **No program can crash or hang a match or a league,** from loading its bytes to the physics. Every
+  index and number stays in range, and every loop ends. The proof doesn't limit time or memory. It
+  leaves out the panics in the next section, and the overflow of a 64-bit count that goes up by one.
 - **Replays.** A replay has exactly the frames that stepping through the fixture's `Match` gives,
-  with every player's senses and variables. That's so whatever the snapshots hold. The same goes for
-  `record` and `record_into`. `replay` and `rewind` refuse a fixture exactly when it isn't one of
-  the tournament's own.
-- **Substitutes.** In every frame, a shirt's orders and variables are those of its starter for the
-  first half, and of its substitute, if it has one, for the second. A substitute's variables start
-  at 0. Up to the frame in which one comes on, a match is the same as one of any other length with
-  no substitutes, and in that frame only the `thoughts` can differ. With no substitutes, that goes
-  for the whole match (engine/halves.stet). In a league, each fixture with a substitute has the
-  score of its `Match`.
-- **A formula's simplifications.** When an operation or a choice is added to a formula, whatever is
-  kept in its place has the same value for any inputs (engine/lanes/graph.stet). Following a
-  program's jumps, dropping the parts that aren't needed and making a plan are only tested.
-- **A formula's calls.** The cells that a player's formula starts from have both teammates' calls.
-  Silence stands in for one only if that teammate could never say anything in a `Match`
-  (engine/lanes/mind.stet). That each program is given its own player's cells is only tested.
+  with every player's senses and variables. So do `record` and `record_into`. `replay`, `rewind` and
+  `report` refuse a fixture exactly when it isn't equal to one of the tournament's own.
+- **Substitutes.** A shirt's orders and variables are its starter's for the first half, and its
+  substitute's, if it has one, for the second. A substitute's variables start at 0. Naming one
+  changes nothing until it comes on, and it takes over the robot as it stands. With no substitutes,
+  half time changes nothing at all. In a league, a fixture with a substitute has the score of its
+  `Match`.
+- **Two parts of making a formula.** Simplifying an operation or a choice never changes its value
+  (engine/lanes/graph.stet). And a teammate's call is left out of the cells that a formula starts
+  from only if that teammate could never say anything (engine/lanes/mind.stet).
 - **Reports add up.** Each goal in the score is listed once, with its tick, for the team that got
   it. Each firing of a kicker is listed once, with one outcome, which is *missed* exactly when the
   ball was out of reach. A pass's receiver is one of the passer's teammates. A row's kicks, passes
   and goals are just those in the lists, and a season's rows are the totals of its matches'. Which
-  player gets a goal, and which of the other outcomes a kick has, is only tested.
+  player gets a goal, which of the other outcomes a kick has, and the team and shirt that are named
+  on a match's row are only tested.
 - **A report's match.** A report's score, goals and kicks are those of the `Match` with the same
-  teams, seed and length, and nothing is allocated or freed while it's played. `report` refuses a
-  fixture exactly when it isn't one of the tournament's own.
+  teams, seed and length, and nothing is allocated or freed while it's played.
 
 The main claims are on `Match.step` (engine/game.stet), `Tile.step` (engine/lanes/tile.stet),
 `Tournament.play`, `Tournament.replay`, `MatchReport.play` and `Tournament.season_report`, in
@@ -262,4 +261,4 @@ proved.stet and engine/halves.stet, and in the two `must` lines of soccer.stet.
   whether a pass was seen or called, who gets a goal, the order of the lists and the printed table.
   Whole reports are compared with a slow one that searches the frames (engine/report/model.tests).
 - The assembler, with its line ends and its check for misspelled orders.
-- What each instruction does, the kickoffs and the standings.
+- What each instruction does, when a ball is stuck, the places at a kickoff and the standings.
