@@ -38,3 +38,40 @@ All but the shots at the post ran in built programs that import the package.
 5. **A league can be slower than README.md's slowest.** That's 26 s for 64 teams. With a 23-line
    program of `angle`, `length` and `cos`, in two loops inside an endless one, 64 teams took 62 s.
    Played as plain matches they took 26 s. It was the worst of 1,500 programs made to be slow.
+
+## 2027-01-09, of commit 1f213c1
+**No bug was found.** This looked where the review above didn't, and its five questions still stand.
+
+### What was tried
+The first two ran in a copy of the package, so that they could read its private parts. The rest ran
+in programs that import it as it's committed.
+- **300 leagues against a separate model in Python:** 4,278 matches and 3.3 million frames, with
+  sample and random programs, and some substitutes. It checked each program's bytes, orders,
+  variables and step limit, half time, the radio, the motors, and every sensor. It left out sight
+  that's right on an edge, or of a ball inside a robot. It also worked out 88,000 kicks' outcomes
+  and 5,600 goals' credit by README.md's words, and the rows, seasons, printed tables and standings.
+  Nothing differed.
+- **The vector code's `/`, `length`, `angle`, `cos` and `sin`,** on all 2^32 pairs of numbers, with
+  AVX-512 and without. Each gave the plain answer.
+- **30,000 matches of scrums and shots at the posts.** No ball crossed a goal line wide of a post.
+  The eight that came nearest to going through a robot all went around it. A pinched ball's center
+  got 3.1 cm inside one, about as README.md says.
+- **Other builds.** Three leagues had the same scores, and the same samples of their replays, on 1,
+  3 and 4 cores, inside a Python library, as Wasm and as JavaScript.
+- **Size.** 500 teams at full length took 29 s and 172 MB. Leagues of 2,000 teams and 3 ticks, and
+  of 5 teams and a million ticks, were played, and some of their matches replayed and reported on.
+- **Bytes.** Of 3 million random strings, each was refused, or loaded and came back the same.
+- **README.md's times.** The league of 64 took 0.75 s, as it says. Its season's report took 11 to
+  13 s here, on all four cores, where it says about 7 s. That may just be the machine.
+
+### For the owner to decide
+1. **In JavaScript, a fifth team makes a league 30 times slower.** Build a caller with `stet build
+   --js`, and give `Tournament.play` teams of Chasers. Four take 1.3 s, five take 40 s, and eight
+   take 52 s. Playing each fixture as a `Match` takes 3 s for five and 11 s for eight, with the same
+   scores. In Wasm, five take 0.8 s against 0.13 s. Neither SPEC.md nor README.md offers these
+   builds, so it isn't counted as a bug. But a web page that plays a league could meet it, and
+   README.md warns only of development builds.
+2. **A program's bytes can be cut short with no warning,** if the cut falls between instructions.
+   The chaser has 32 bytes, and its first 0, 6, 11, 16, 21 or 27 load too. With 21, three of it draw
+   0-0 with Statues in a friendly with seed 7, where the whole program wins 10-8. That follows
+   PROGRAMS.md, whose format has no length. It matters only if teams send in files of bytes.
