@@ -33,9 +33,6 @@ type Share = u16 where it <= 1 << 15
 
 const shares: [Share; 8] = [0, 32768, 16384, 10923, 8192, 6554, 5462, 0]
 
-// Obstacles are numbered by player, and then comes the nearest post.
-const post = player_count
-const obstacle_count = player_count + 1
 const robot_reach = robot_radius + ball_radius
 const post_reach = post_radius + ball_radius
 
@@ -205,8 +202,7 @@ inline fn take_stride(
     y: per_lane(k => Moved(from.y[k] + step.y[k])),
   }
 
-  near = obstacles_near(moved, robots)
-  touching = lanes_where(k => near[k] != 0)
+  near = robots_near(moved, robots)
   (next, too_hard) = bounce_all(
     moved,
     velocity,
@@ -220,10 +216,10 @@ inline fn take_stride(
   new_vx = per_lane(k => rebound(next.at.x[k], next.velocity.x[k], length[k]))
   new_vy = per_lane(k => rebound(next.at.y[k], next.velocity.y[k], width[k]))
 
-  // The plain code also judges a goal that goes in off the post.
-  in_goal = lanes_where(k => moved.x[k].abs() > scoring_line)
+  // A ball seldom meets a post, so the plain code works out every bounce off one.
+  at_post = lanes_where(k => is_near_post(moved.x[k], moved.y[k]))
   too_fast = lanes_where(k => is_too_fast(new_vx[k], new_vy[k]))
-  unusual = rolling & (too_hard | too_fast | (in_goal & touching))
+  unusual = rolling & (too_hard | too_fast | at_post)
 
   // The limits on speed only change the lanes that were just found to be unusual.
   at.x =
@@ -265,7 +261,7 @@ inline fn half_width(x: i16, length: BallPlace) -> BallPlace {
   if is_in_mouth { goal_post - ball_radius } else { side_board - ball_radius }
 }
 
-// Bounces the ball off each obstacle that has a bit, and returns the lanes where that's too hard.
+// Bounces the ball off each robot that has a bit, and returns the lanes where that's too hard.
 inline fn bounce_all(
   ball: Vectors<Moved>,
   velocity: Vectors<Speed>,
@@ -287,7 +283,7 @@ inline fn bounce_all(
 
   // Each pass takes the next obstacle of every lane.
   var left = copy obstacles, too_hard: Lanes = 0
-  for pass in 0..obstacle_count {
+  for pass in 0..player_count {
     invariant every k: Lane {
       obstacles[k] != 0 or left[k] == 0 and next.at.x[k] == ball.x[k] and next.at.y[k] == ball.y[k]
     }
@@ -321,27 +317,29 @@ inline fn part(speed: Speed, share: Share) -> Speed {
   if speed < 0 { -size } else { size }
 }
 
-// Returns how far a place is from the nearer of two posts, along one axis.
-inline fn from_post(place: Moved, offset: i16) -> i16 {
-  if place < 0 { place + offset } else { place - offset }
+// Says whether the ball overlaps a post, or almost does.
+inline fn is_near_post(x: Moved, y: Moved) -> Bool {
+  max((i16(x.abs()) - goal_line).abs(), (i16(y.abs()) - goal_post).abs()) < post_reach
 }
 
 spec fn is_far(k: Lane, ball: Vectors<Moved>, robots: Places) -> Bool {
   (x, y) = (Int(ball.x[k]), Int(ball.y[k]))
-  ((x.abs() - goal_line).abs() >= 3 * cm or (y.abs() - goal_post).abs() >= 3 * cm)
-    and every at in robots {
-      (x - at.x[k]) * (x - at.x[k]) + (y - at.y[k]) * (y - at.y[k]) >= (10 * cm) * (10 * cm)
-    }
+  every at in robots {
+    (x - at.x[k]) * (x - at.x[k]) + (y - at.y[k]) * (y - at.y[k]) >= (10 * cm) * (10 * cm)
+  }
 }
 
 proof fn clear_is_far(k: Lane, ball: Vectors<Moved>, robots: Places, starts: Places) {
   claim if is_clear(Vector { x: ball.x[k], y: ball.y[k] }, discs_in(k, robots, starts)) {
     is_far(k, ball, robots)
   }
+
+  // No robot can get near a ball that has scored.
+  claim if ball.x[k].abs() > scoring_line { is_far(k, ball, robots) }
 }
 
-// Returns a bit for each obstacle that the ball overlaps, and perhaps some that it almost does.
-inline fn obstacles_near(ball: Vectors<Moved>, robots: Places) -> Row {
+// Returns a bit for each robot that the ball overlaps, and perhaps some that it almost does.
+inline fn robots_near(ball: Vectors<Moved>, robots: Places) -> Row {
   claim every k: Lane {
     if is_far(k, ball, robots) { result[k] == 0 }
   }
@@ -354,14 +352,10 @@ inline fn obstacles_near(ball: Vectors<Moved>, robots: Places) -> Row {
     })
   }
 
-  mark(edit near, post, k => {
-    max(from_post(ball.x[k], goal_line).abs(), from_post(ball.y[k], goal_post).abs()) < post_reach
-  })
-
   near
 }
 
-// Adds the push that parts a ball from one obstacle, and returns the lanes where that's too fast.
+// Adds the push that parts a ball from one robot, and returns the lanes where that's too fast.
 inline fn Motion.bounce(
   edit self,
   ball: Vectors<Moved>,
@@ -371,7 +365,7 @@ inline fn Motion.bounce(
   starts: Places,
   count: ProofOnly<Int>,
 ) -> Lanes {
-  proved require 0 <= count < obstacle_count, @has_bounced(count)
+  proved require 0 <= count < player_count, @has_bounced(count)
   claim @has_bounced(count + 1)
   claim every k: Lane {
     obstacle[k] != 0 or @at.x[k] == (old @at).x[k] and @at.y[k] == (old @at).y[k]
@@ -386,28 +380,15 @@ inline fn Motion.bounce(
     before.y = per_lane(k => if has_lane(is_it, k) { starts[p].y[k] } else { before.y[k] })
   }
 
-  is_post = lanes_where(k => obstacle[k] == i16(1) << post)
-  x = floats(k => if has_lane(is_post, k) {
-    from_post(ball.x[k], goal_line)
-  } else {
-    ball.x[k] - now.x[k]
-  })
-
-  y = floats(k => if has_lane(is_post, k) {
-    from_post(ball.y[k], goal_post)
-  } else {
-    ball.y[k] - now.y[k]
-  })
-
-  pace_x: [Pace; lane_count] =
-    per_lane(k => if has_lane(is_post, k) { 0 } else { now.x[k] - before.x[k] })
-  pace_y: [Pace; lane_count] =
-    per_lane(k => if has_lane(is_post, k) { 0 } else { now.y[k] - before.y[k] })
+  x = floats(k => ball.x[k] - now.x[k])
+  y = floats(k => ball.y[k] - now.y[k])
+  pace_x: [Pace; lane_count] = per_lane(k => now.x[k] - before.x[k])
+  pace_y: [Pace; lane_count] = per_lane(k => now.y[k] - before.y[k])
   toward_x = floats(k => pace_x[k] - velocity.x[k])
   toward_y = floats(k => pace_y[k] - velocity.y[k])
 
   distance = lengths(x, y)
-  depth = per_lane(k => for_post(is_post, k, F32(post_reach), F32(robot_reach)) - distance[k])
+  depth = per_lane(k => F32(robot_reach) - distance[k])
   touched =
     lanes_where(k => obstacle[k] != 0) & lanes_where(k => (distance[k] > 0.0) & (depth[k] > 0.0))
   hit = touched & lanes_where(k => max(pace_x[k].abs(), pace_y[k].abs()) <= max_pace)
@@ -415,8 +396,7 @@ inline fn Motion.bounce(
   change = per_lane(k => {
     closing = toward_x[k].mul_add(x[k], toward_y[k] * y[k])
     closing_speed = ((if closing > 0.0 { closing } else { 0.0 }) / distance[k]).trunc()
-    closing_speed
-      * for_post(is_post, k, F32(16 + board_bounce) / 16.0, F32(16 + robot_bounce) / 16.0)
+    closing_speed * (F32(16 + robot_bounce) / 16.0)
   })
 
   add_in(hit, edit @at.x, per_lane(k => cut(x[k] * scale[k], robot_reach)))
@@ -424,10 +404,6 @@ inline fn Motion.bounce(
   add_in(hit, edit @velocity.x, per_lane(k => cut(x[k] * change[k] / distance[k], max_change)))
   add_in(hit, edit @velocity.y, per_lane(k => cut(y[k] * change[k] / distance[k], max_change)))
   touched ^ hit
-}
-
-inline fn for_post(is_post: Lanes, k: Lane, if_so: F32, if_not: F32) -> F32 {
-  if has_lane(is_post, k) { if_so } else { if_not }
 }
 
 inline fn add_in(lanes: Lanes, edit row: Row, amounts: Row) {
