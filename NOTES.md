@@ -15,8 +15,9 @@ None.
 7. The contest is fair: neither end of the table is better, and a replay shows the very match that
    was scored. It always ends with the score of the fixture that was asked for.
 8. A league gives exactly the results that a `Match` would. So a change to a rule of the physics,
-   the senses, the machine or the referee has to be made in engine/lanes/ too. That code knows
-   nothing of half time, so it must never play a team that names a substitute.
+   the senses, the machine or the referee has to be made in engine/lanes/ too. That code leaves a
+   ball at a post to the plain code. It knows nothing of half time, so it must never play a team
+   that names a substitute.
 9. Reports add up. Every goal in the score is credited exactly once, every kick has exactly one
    outcome, and a season is the total of its matches.
 10. A report describes the very match that was scored. It changes no match, nothing is allocated
@@ -25,6 +26,8 @@ None.
     for the second. The first half is half of the match's ticks, rounded down.
 12. Half time changes nothing for a shirt with no substitute, so a match in which nobody names one
     has no halves at all.
+13. A ball that a real post would keep out never goes in off it, apart from rounding and the three
+    coarse cases in README.md's limits.
 
 ## Other rules
 - The ball is dead the moment that it's wholly over a line. A goal in the last tick counts, and an
@@ -43,6 +46,9 @@ None.
 - Robots push each other, with no fouls. Their centers stay at least 12 cm apart.
 - The ball moves in straight strides of about 2 cm, and never over 4 cm along an axis. So one that a
   robot speeds up very sharply in mid-tick goes a little less far in that tick.
+- A ball keeps three quarters of its speed into a post, and all of its speed along it, and goes on
+  for the rest of its stride. A replay's path has just the ends of strides, so it cuts that corner.
+- A ball that a robot has pressed into a post bounces from where it lies, and the post pushes it out.
 - Kicks in the same tick add up, to the ball's top speed of 12 cm a tick.
 - A line of a program ends with LF, CR LF or a CR alone.
 - A win is 3 points and a draw 1. Goal difference breaks ties, and then goals scored. Teams that are

@@ -136,11 +136,16 @@ last did, it's an own goal by the last defender to touch it.
 - **Fixtures with the same teams, seed and score can't be told apart.** A fixture gives a team only
   by its position in the list. So if one from another league is alike in all those parts, it's
   accepted, and this league shows its own match.
-- **The physics is coarse at posts and in scrums.** The ball moves in strides of about 2 cm, and a
-  bounce is worked out at the end of one, when it has already run into things. So a straight,
-  full-power shot that's 1 cm inside a post's center goes in about one time in 15, depending on its
-  distance, where a real ball would come back. And a ball that's pinched between robots can overlap
-  them, with its center up to 3 cm inside one in the benchmark's league.
+- **A bounce off a post is coarse in three cases.** The ball moves in strides of about 2 cm. It
+  comes off a post as a round ball would, from where its line first meets it, except in these:
+  - A graze of under 4 mm can fall between the ends of a stride, and then doesn't turn the ball.
+  - A ball that meets a board first, and the post in the same stride, comes off the post as if the
+    board hadn't turned it.
+  - In a tick in which the ball also runs into a robot, it can be pressed into a post or knocked
+    past one, and so go in where a real ball wouldn't.
+- **The physics is coarse in scrums.** A bounce off a robot is worked out at the end of a stride,
+  when the ball has already run into it. A ball that's pinched between robots can overlap them, with
+  its center up to 3 cm inside one in the benchmark's league.
 
 ## Speed
 bench/league.stet plays a league of 64 teams (4,032 matches), and replays one match for each. On
@@ -190,12 +195,14 @@ These rules are proved of both engines, for every tick.
 - **Goals.** A goal is given exactly when, at some point on the ball's path during the tick, the
   whole ball is over the line and between the posts' centers. It adds one to the right score, a
   kickoff follows, and nothing else changes the score. The ball never ends a tick outside the
-  boards. That posts and robots stop it is only tested, and a post sometimes doesn't: see Limits.
+  boards. That posts and robots stop it is only tested, and Limits says when a post may not.
 - **The ball's path.** The ball gets from one frame to the next in steps of at most 4 cm along each
   axis, and both engines take the same step at the same velocity. If the whole ball is in a goal at
   any moment of a step, it stays there. Only a bounce near a robot, a post or a board moves it from
   where a step ends, which can leave two of a path's points more than 4 cm apart. In a `Match`, a
-  bounce moves it no farther than it had run into things. In a league, that's only tested.
+  bounce moves it no farther than it had run into things, except that a post may turn its step.
+  Rounding aside, that makes the step no longer along either axis than it was along both together.
+  In a league, that's only tested.
 - **Kickers.** A kicker fires exactly when it's told to and is charged, except at a kickoff. After
   firing, it can't again for 30 ticks. Only one that fires with the ball in reach kicks the ball.
 - **No allocation.** Playing a match never allocates or frees, whether alone, in a tournament or
@@ -255,7 +262,8 @@ proved.stet and engine/halves.stet, and in the two `must` lines of soccer.stet.
   test/against_plain.sh compares whole leagues on the processor's real instructions, with damaged
   programs and wholly random ones.
 - How fast the ball rolls, which way it bounces, and that robots don't ride over each other,
-  including under random orders.
+  including under random orders. Shots from every side of each post are compared with a real ball,
+  in floats, and none that it keeps out may go in (engine/posts.tests).
 - That neither end is better.
 - A report's counts of looking and calling, who touched the ball, what came of a kick that hit it,
   whether a pass was seen or called, who gets a goal, the order of the lists and the printed table.

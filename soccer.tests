@@ -47,7 +47,7 @@ const refusal = "this tournament didn't play that match"
 
 test "a league refuses another's fixture, and goes on to replay its own" {
   strange = Tournament.play([chasers(), statues()], seed: 7).fixtures[0]
-  expect strange.score == Score { home: 10, away: 4 }
+  expect strange.score == Score { home: 12, away: 7 }
 
   league = Tournament.play([statues(), chasers()], seed: 7)
   expect replayed(league, strange) == refusal
@@ -66,8 +66,8 @@ test "a league refuses its own fixture with another seed or team" {
 test "a league accepts a fixture from its twin" {
   fixture = Tournament.play([chasers(), statues()], seed: 7).fixtures[0]
   twin = Tournament.play([chasers(), statues()], seed: 7)
-  expect replayed(twin, fixture) == "10-4"
-  expect rewound(twin, fixture) == "10-4"
+  expect replayed(twin, fixture) == "12-7"
+  expect rewound(twin, fixture) == "12-7"
 }
 
 test "a league reports on its own fixture as on a friendly, and refuses another" {
@@ -75,7 +75,7 @@ test "a league reports on its own fixture as on a friendly, and refuses another"
   own = league.fixtures[0]
   expect league.report(own) == MatchReport.play(chasers(), statues(), own.seed)
 
-  changed = Fixture { ..own, score: Score { home: 10, away: 5 } }
+  changed = Fixture { ..own, score: Score { home: 12, away: 8 } }
   expect ("{league.report(changed).score.away}" catch e { "{e}" }) == refusal
 }
 
@@ -88,7 +88,7 @@ test "a substitute is named as README.md shows" {
   }
 
   league = Tournament.play([chasers(), team], seed: 7)
-  expect replayed(league, league.fixtures[0]) == "10-7"
+  expect replayed(league, league.fixtures[0]) == "9-5"
 }
 
 // Five teams are enough for a league to turn their programs into formulas.
@@ -115,16 +115,16 @@ test "a league tells two comparisons of the same things apart" {
     kick = has_ball * 100
     """
 
-  expect_score([source, source, source], Score { home: 5, away: 1 })
+  expect_score([source, source, source], Score { home: 6, away: 1 })
 }
 
 const listener = "if heard1 != 100 goto done\n" + chaser
 
 test "a call late in a long program is heard in a league" {
   caller = "drive = 0\n".repeat(200) + "say = 100"
-  expect_score([caller, listener, listener], Score { home: 14, away: 1 })
+  expect_score([caller, listener, listener], Score { home: 12, away: 3 })
 }
 
 test "a call that's set by sin is heard in a league" {
-  expect_score(["say = sin(64, 100)", listener, listener], Score { home: 14, away: 1 })
+  expect_score(["say = sin(64, 100)", listener, listener], Score { home: 12, away: 3 })
 }

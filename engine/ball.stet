@@ -39,8 +39,8 @@ pub data Step {
   y: i16 where -longest_stride <= it <= longest_stride = 0,
 }
 
-// Where the ball went during one tick. It took a step from each corner, and any bounces at the end
-// of that step left it at the next one.
+// Where the ball went during one tick. It took a step from each corner, and any bounces in that
+// step left it at the next one.
 pub type Path {
   corners: [Vector; max_strides + 1],
   steps: [Step; max_strides] = [Step {}; max_strides],
@@ -65,7 +65,8 @@ internal spec fn Path.then(self, step: Step, to: Vector) -> Path {
   path
 }
 
-// The ball went in a straight line from each of these places to the next.
+// The ball went in a straight line from each of these places to the next, unless a post turned it
+// on the way.
 pub fn Path.points(self) -> [Vector] { @corners[..@strides + 1] }
 
 // Says whether the ball bounced or was pushed off a robot that ended this tick at `robot`.
@@ -100,14 +101,18 @@ pub spec fn is_stride(from: Vector, step: Step, to: Vector, robots: [Disc]) -> B
 
   end = Vector { x: from.x + step.x, y: from.y + step.y }
   (scorer(end) is none or scorer(to) == scorer(end))
-    and if is_clear(end, robots) {
+    and if is_clear_of_posts(from) and is_clear(end, robots) {
       if has_room_for_ball(end) { to == end } else { is_between(to, from, end) }
     }
 }
 
 pub spec fn is_clear(ball: Vector, robots: [Disc]) -> Bool {
-  ((ball.x.abs() - goal_line).abs() >= 3 * cm or (ball.y.abs() - goal_post).abs() >= 3 * cm)
+  is_clear_of_posts(ball)
     and every robot in robots { squared_distance(ball, robot.at) >= (10 * cm) * (10 * cm) }
+}
+
+spec fn is_clear_of_posts(ball: Vector) -> Bool {
+  (ball.x.abs() - goal_line).abs() >= 3 * cm or (ball.y.abs() - goal_post).abs() >= 3 * cm
 }
 
 spec fn squared_distance(a: Vector, b: Vector) -> Int {
@@ -118,7 +123,8 @@ pub spec fn is_between(point: Vector, a: Vector, b: Vector) -> Bool {
   min(a.x, b.x) <= point.x <= max(a.x, b.x) and min(a.y, b.y) <= point.y <= max(a.y, b.y)
 }
 
-// Says that no bounce moved the ball farther than it had run into the robots and the post.
+// Says that no bounce moved the ball farther than it had run into things, but for a post turning
+// its step.
 internal spec fn Path.has_no_jumps(self, robots: [Disc]) -> Bool {
   every i in 0..@strides { is_no_jump(@corners[i], @steps[i], @corners[i + 1], robots) }
 }
@@ -127,9 +133,22 @@ spec fn is_no_jump(from: Vector, step: Step, to: Vector, robots: [Disc]) -> Bool
   if not has_room_for_ball(from) { return false }
 
   end = Vector { x: from.x + step.x, y: from.y + step.y }
-  depth = robots.sum(robot => overlap(end, robot.at, robot_radius))
-    + overlap(end, post_near(end), post_radius)
-  (to.x - from.x).abs() <= step.x.abs() + depth and (to.y - from.y).abs() <= step.y.abs() + depth
+  (x, y) = ((to.x - from.x).abs(), (to.y - from.y).abs())
+  in_robots = robots.sum(robot => overlap(end, robot.at, robot_radius))
+  in_post = overlap(end, post_near(end), post_radius)
+  if scorer(end) is none and in_post + overlap(from, post_near(end), post_radius) > 0 {
+    max(x, y) <= turned_reach(from, end) + in_robots
+  } else {
+    x <= step.x.abs() + in_robots + in_post and y <= step.y.abs() + in_robots + in_post
+  }
+}
+
+// How far along an axis a stride can take the ball, if a post turns it. Rounding may put the ball
+// two units into the post as they meet, and a robot may have pressed it in before that.
+spec fn turned_reach(from: Vector, end: Vector) -> Int {
+  (end.x - from.x).abs()
+    + (end.y - from.y).abs()
+    + max(2, overlap(from, post_near(end), post_radius))
 }
 
 spec fn overlap(ball: Vector, obstacle: Vector, radius: Int) -> Int {
@@ -266,9 +285,12 @@ fn Ball.take_stride(edit self, step: Step, robots: [Disc]) {
     }
   }
 
-  post = Disc { at: post_near(end) }
-  if touches(end, post.at, post_radius) {
-    bounced.add(bounce(moved, post, post_radius, board_bounce))
+  post = post_near(end)
+  if scorer(end) is none {
+    if meets_post(@at, end, post) { bounced.add(bounce_off_post(@at, moved, post)) }
+  } else if touches(end, post, post_radius) {
+    // A ball that has scored is dead, so it's only parted from the post.
+    bounced.add(bounce(moved, Disc { at: post }, post_radius, board_bounce))
   }
 
   kept = inside_boards(bounced, was_in_mouth: @at.x.abs() + ball_radius > goal_line)
@@ -318,6 +340,15 @@ fn bounce(ball: Disc, obstacle: Disc, radius: Length, sixteenths: Int) -> Motion
   claim result.x.abs() <= depth and result.y.abs() <= depth and result.is_within(max_change)
   claim if ball.at.x > obstacle.at.x { result.x >= 0 } else { result.x <= 0 }
 
+  // Something that stands still only turns the ball, and never speeds it up.
+  claim if obstacle.velocity == Vector {}
+      and sixteenths == board_bounce
+      and radius >= cm
+      and depth <= cm {
+    max((ball.velocity.x + result.vx).abs(), (ball.velocity.y + result.vy).abs())
+      <= ball.velocity.x.abs() + ball.velocity.y.abs()
+  }
+
   apart = ball.at.minus(obstacle.at)
   reach = radius + ball_radius
   distance = apart.length()
@@ -327,11 +358,134 @@ fn bounce(ball: Disc, obstacle: Disc, radius: Length, sixteenths: Int) -> Motion
   closing_speed = max(0, closing.dot(apart) / distance)
   prove closing_speed <= 464 * cm
   change = closing_speed * (16 + sixteenths)
+  prove if obstacle.velocity == Vector {} and sixteenths == board_bounce and distance >= cm {
+    max(
+      (ball.velocity.x + share(apart.x, distance * 16, change)).abs(),
+      (ball.velocity.y + share(apart.y, distance * 16, change)).abs(),
+    ) <= ball.velocity.x.abs() + ball.velocity.y.abs()
+  } by {
+    only_turns(ball.velocity.x, ball.velocity.y, apart.x, apart.y, distance, closing_speed)
+    only_turns(ball.velocity.y, ball.velocity.x, apart.y, apart.x, distance, closing_speed)
+  }
+
   Motion {
     x: share(apart.x, distance, reach - distance),
     y: share(apart.y, distance, reach - distance),
     vx: share(apart.x, distance * 16, change),
     vy: share(apart.y, distance * 16, change),
+  }
+}
+
+// A ball at (x, y) from an obstacle has the velocity (u, v), and closes on it at `speed`.
+proof fn only_turns(u: Int, v: Int, x: Int, y: Int, distance: Int, speed: Int) {
+  require distance >= cm, x.abs() <= distance, x * x + y * y < (distance + 1) * (distance + 1)
+  require 0 <= speed * distance <= max(0, -u * x - v * y)
+  claim (u + x * (speed * 28) / (distance * 16)).abs() <= u.abs() + v.abs()
+
+  spec square = distance * distance
+  prove x * x <= square
+  prove 2 * (x * y).abs() <= x * x + y * y
+  prove 7 * (x * y).abs() <= 4 * square
+  prove (7 * v * (x * y)).abs() <= 4 * square * v.abs()
+  prove (u * (4 * square - 7 * x * x)).abs() <= 4 * square * u.abs()
+  spec into = max(0, -u * x - v * y)
+  prove (4 * square * u + 7 * x * into).abs() <= 4 * square * (u.abs() + v.abs())
+  prove if x >= 0 {
+    0 <= x * (speed * distance) <= x * into
+  } else {
+    x * into <= x * (speed * distance) <= 0
+  }
+
+  prove (4 * square * u + 7 * x * (speed * distance)).abs() <= 4 * square * (u.abs() + v.abs())
+  prove (4 * distance * u + 7 * x * speed).abs() <= 4 * distance * (u.abs() + v.abs())
+}
+
+// A stride can start in a post if a robot has pressed the ball into it. One with neither end in the
+// post may still graze it, by under 4 mm unless a robot has just sped the ball up.
+fn meets_post(from: Vector, end: Vector, post: Vector) -> Bool {
+  claim if result {
+    overlap(from, post, post_radius) + overlap(end, post, post_radius) > 0
+  }
+
+  claim if result and post == post_near(end) {
+    not is_clear_of_posts(from) or not is_clear_of_posts(end)
+  }
+
+  proof is_near(from, post)
+  proof is_near(end, post)
+  touches(from, post, post_radius) or touches(end, post, post_radius)
+}
+
+proof fn is_near(ball: Vector, post: Vector) {
+  claim if touches(ball, post, post_radius) {
+    (ball.x - post.x).abs() < 3 * cm and (ball.y - post.y).abs() < 3 * cm
+  }
+}
+
+// Returns what a post does to a ball that meets it. A stride can go most of the way to a post's
+// center, so the bounce is worked out from where they first touch.
+fn bounce_off_post(from: Vector, ball: Disc, post: Vector) -> Motion {
+  proved require is_stride_into(from, ball.at, post), ball.velocity.is_within(top_speed)
+  claim result.is_within(2 * max_change)
+  claim max((ball.at.x + result.x - from.x).abs(), (ball.at.y + result.y - from.y).abs())
+    <= turned_reach(from, ball.at)
+
+  met = first_touch(from, ball.at, post)
+  hit = bounce(Disc { ..ball, at: met }, Disc { at: post }, post_radius, board_bounce)
+
+  // The rest of the stride is turned just as the velocity is.
+  rest = Disc { at: met, velocity: ball.at.minus(met) }
+  turn = bounce(rest, Disc { at: post }, post_radius, board_bounce)
+  Motion { ..hit, x: hit.x + turn.vx, y: hit.y + turn.vy }
+}
+
+spec fn is_stride_into(from: Vector, end: Vector, post: Vector) -> Bool {
+  has_room_for_ball(from)
+    and max((end.x - from.x).abs(), (end.y - from.y).abs()) <= longest_stride
+    and post == post_near(end)
+    and meets_post(from, end, post)
+}
+
+// Returns the first place on a stride at which the ball touches a post.
+fn first_touch(from: Vector, end: Vector, post: Vector) -> Vector {
+  proved require is_stride_into(from, end, post)
+  claim is_between(result, from, end) and touches(result, post, post_radius)
+  claim result == from or overlap(result, post, post_radius) <= 2
+
+  if is_in_post(from, post) { return from }
+
+  var clear = 0, inside = longest_stride
+  while inside - clear > 1 {
+    invariant 0 <= clear < inside <= longest_stride
+    invariant is_in_post(along(from, end, inside), post)
+    invariant not is_in_post(along(from, end, clear), post)
+    decreases inside - clear
+
+    middle = (clear + inside) / 2
+    if is_in_post(along(from, end, middle), post) { inside = middle } else { clear = middle }
+  }
+
+  spec (outer, inner) = (along(from, end, clear).minus(post), along(from, end, inside).minus(post))
+  prove (outer.x - inner.x).abs() <= 1 and (outer.y - inner.y).abs() <= 1
+  prove inner.is_within(3 * cm - 1)
+  prove outer.x * outer.x <= inner.x * inner.x + 6 * cm - 1
+  prove outer.y * outer.y <= inner.y * inner.y + 6 * cm - 1
+  prove inner.length_squared() >= (3 * cm - 2) * (3 * cm - 2)
+  along(from, end, inside)
+}
+
+inline fn is_in_post(ball: Vector, post: Vector) -> Bool {
+  ball.minus(post).is_shorter_than(post_radius + ball_radius)
+}
+
+// Returns a place on a stride, which is cut into parts that are no longer than a unit.
+fn along(from: Vector, end: Vector, parts: Int) -> Vector {
+  proved require 0 <= parts <= longest_stride
+  claim is_between(result, from, end)
+
+  Vector {
+    x: from.x + (end.x - from.x) * parts / longest_stride,
+    y: from.y + (end.y - from.y) * parts / longest_stride,
   }
 }
 

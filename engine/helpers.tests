@@ -42,7 +42,7 @@ pub fn chasers() -> Team { team_of(plain_chaser, "Chasers") }
 
 pub fn statues() -> Team { team_of("", "Statues") }
 
-// Match A is the first fixture of a league of Chasers and Statues with seed 7. It ends 10-4.
+// Match A is the first fixture of a league of Chasers and Statues with seed 7. It ends 12-7.
 pub fn seed_of_match_a() -> Int {
   Tournament.play([chasers(), statues()], seed: 7, ticks: 0).fixtures[0].seed
 }

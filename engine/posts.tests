@@ -181,3 +181,28 @@ test "a ball that a real post would keep out, even a mm to either side, never go
     }
   }
 }
+
+test "a ball comes off all four posts in just the same way" (seed: Int) {
+  var rng = random.new(seed)
+  (x, y) = each((1, -1), (-1, 1), (-1, -1))
+  var ball = any_shot(edit rng)
+  var twin = rolling(ball.at.mirrored(x, y), ball.velocity.mirrored(x, y))
+  for _ in 0..10 {
+    expect twin.roll([]).points() == ball.roll([]).points().map(point => point.mirrored(x, y))
+    expect twin.velocity == ball.velocity.mirrored(x, y)
+  }
+}
+
+fn Vector.mirrored(self, x: Int, y: Int) -> Vector { Vector { x: @x * x, y: @y * y } }
+
+test "a ball that a robot has pressed into a post can't be kicked on through it" {
+  // The first stride of one kick would end deep in the post, and of the other just beyond it.
+  (x, y, vx, vy) = each((117.6, 24.9, 12.0, 0.0), (117.46, 25.35, 1.75, -3.75))
+  var ball = rolling(vector_of(x, y), vector_of(vx, vy)), real = RealBall.of(ball)
+  expect not goes_in(ball)
+
+  _ = ball.roll([])
+  real.roll()
+  expect ball.velocity.distance_to(real.vx, real.vy) < 0.1
+  expect ball.at.distance_to(120.0, 26.0) > 3.0
+}

@@ -217,7 +217,8 @@ inline fn take_stride(
   new_vy = per_lane(k => rebound(next.at.y[k], next.velocity.y[k], width[k]))
 
   // A ball seldom meets a post, so the plain code works out every bounce off one.
-  at_post = lanes_where(k => is_near_post(moved.x[k], moved.y[k]))
+  at_post =
+    lanes_where(k => is_near_post(from.x[k], from.y[k]) | is_near_post(moved.x[k], moved.y[k]))
   too_fast = lanes_where(k => is_too_fast(new_vx[k], new_vy[k]))
   unusual = rolling & (too_hard | too_fast | at_post)
 

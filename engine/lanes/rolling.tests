@@ -110,3 +110,19 @@ test "a ball that's knocked into too long a stride is left to the plain code" {
   var velocity = Vectors<Speed> { x: [-3 * cm; lane_count], y: [0; lane_count] }
   expect roll(edit at, edit velocity, robots, starts).0 == 1
 }
+
+test "a ball at a post, or pressed into one, rolls as the plain code has it" {
+  (end, side) = (each(1, -1), each(1, -1))
+  away = [[Disc { at: Vector {} }; player_count]; lane_count]
+  for x in 114 * cm..=118 * cm by cm / 2 {
+    for y in 21 * cm..=31 * cm by cm / 2 {
+      balls = per_lane(k => {
+        var rolled = Ball.new(Vector { x: end * x, y: side * y })
+        rolled.push(toward(u8(8 * k), 4 * cm))
+        rolled
+      })
+
+      _ = compare(balls, away)
+    }
+  }
+}

@@ -4,14 +4,14 @@ import ../helpers { chaser, team_of }
 import ../tournament { Tournament }
 import ./helpers as report_helpers { numbers }
 
-test "the sample teams' season has the rows that the ticket gives" {
+test "the sample teams' season has a row for each shirt" {
   rows = Tournament.play(samples.all(), seed: 1).season_report().rows
   expect rows.map(row => "{row.team} {row.shirt}")
     == samples.all().flat_map(team => [1, 2, 3].map(shirt => "{team.name} {shirt}"))
 
-  expect numbers(rows[0]) == "9586, 4637, 0, 221; 0, 1, 46, 12, 27; 4, 0, 8; 3, 2"
-  expect numbers(rows[6]) == "9781, 8752, 0, 305; 0, 3, 6, 4, 0; 4, 0, 0; 5, 0"
-  expect numbers(rows[10]) == "12483, 7159, 12483, 256; 0, 13, 99, 12, 7; 2, 9, 10; 14, 0"
+  expect numbers(rows[0]) == "9923, 4430, 0, 341; 0, 3, 47, 9, 28; 1, 0, 5; 4, 1"
+  expect numbers(rows[6]) == "9926, 8937, 0, 217; 0, 3, 7, 10, 0; 10, 0, 0; 4, 0"
+  expect numbers(rows[10]) == "11687, 7226, 11687, 366; 0, 10, 93, 15, 6; 5, 13, 14; 11, 0"
 }
 
 test "a league of one team has three rows of zeros, and a league of none has no rows" {

@@ -40,7 +40,7 @@ fn scores_of(league: Tournament) -> List<Text> {
 test "chasers who are replaced by chasers play just the same matches" {
   plain = Tournament.play([chasers(), statues()], seed: 7)
   league = Tournament.play([with_three_chasers(chasers()), statues()], seed: 7)
-  expect scores_of(plain) == ["10-4", "3-12"]
+  expect scores_of(plain) == ["12-7", "3-12"]
   for i in 0..2 {
     expect league.replay(league.fixtures[i]) == plain.replay(plain.fixtures[i])
   }
@@ -49,25 +49,25 @@ test "chasers who are replaced by chasers play just the same matches" {
 test "statues who are replaced by chasers play a different second half" {
   teams = [chasers(), with_three_chasers(statues())]
   league = Tournament.play(teams, seed: 7)
-  expect scores_of(league) == ["11-5", "4-11"]
+  expect scores_of(league) == ["10-6", "5-13"]
   expect league.fixtures.map(fixture => league.replay(fixture)[1800].score)
-    == [Score { home: 5, away: 2 }, Score { home: 1, away: 4 }]
+    == [Score { home: 7, away: 2 }, Score { home: 2, away: 5 }]
 
   var friendly = Match.new(teams[0], teams[1], league.fixtures[0].seed)
-  expect friendly.finish() == Score { home: 11, away: 5 }
+  expect friendly.finish() == Score { home: 10, away: 6 }
 }
 
 test "a shirt has one row, which covers both of its players" {
   league = Tournament.play([chasers(), with_substitute(statues(), shirt: 2, plain_chaser)], seed: 7)
-  expect scores_of(league) == ["10-7", "8-14"]
+  expect scores_of(league) == ["9-5", "5-13"]
 
   report = league.report(league.fixtures[0])
   expect report.kicks.first_where(kick => kick.player >= 3)
-    == Kick { tick: 1967, player: 4, outcome: :lost }
+    == Kick { tick: 1871, player: 4, outcome: :lost }
   expect report.rows.size == 6
-  expect numbers(report.rows[4]) == "1056, 364, 0, 232; 0, 1, 9, 2, 1; 1, 0, 0; 1, 1"
+  expect numbers(report.rows[4]) == "1139, 284, 0, 232; 0, 1, 10, 1, 1; 1, 0, 0; 1, 0"
 
   season = league.season_report()
   expect season.rows.size == 6
-  expect numbers(season.rows[4]) == "2156, 638, 0, 509; 0, 3, 25, 3, 4; 1, 0, 0; 3, 2"
+  expect numbers(season.rows[4]) == "2489, 512, 0, 233; 0, 2, 25, 3, 3; 2, 0, 0; 2, 2"
 }
