@@ -33,8 +33,10 @@ None.
 - The ball is dead the moment that it's wholly over a line. A goal in the last tick counts, and an
   own goal counts for the other team.
 - After a goal, the team that let it in starts with its number 2 nearest to the ball.
-- If the ball stays within 20 cm of one place for 5 seconds, there's a new kickoff that favors
-  nobody.
+- The referee keeps a mark, which is the center spot at a kickoff. When a tick of play ends with the
+  ball 20 cm or more from the mark, the mark moves to the ball. The ball is stuck when 100 ticks of
+  play in a row end without the mark moving, unless the last is a goal. So a ball that stays under
+  10 cm from one place waits 10 seconds at most. The kickoff that follows favors nobody.
 - A kickoff takes one tick, in which no order is carried out but `say`. Variables are kept, and
   kickers go on recharging.
 - The kicker and the radio belong to the shirt. A substitute waits out its starter's recharge, and

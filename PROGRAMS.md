@@ -30,6 +30,12 @@ its left. A robot is 14 cm across, and the ball 4 cm.
 A full turn is 256 steps, and left is positive. A *heading* goes from 0 to 255, and 0 is up the
 table. A *bearing* goes from -128 to 127, and 0 is the way that the body faces.
 
+## A stuck ball
+The referee keeps a mark, which is the center spot at a kickoff. When a tick of play ends with the
+ball 20 cm or more from the mark, the mark moves to the ball. The ball is stuck when 100 ticks of
+play in a row end without the mark moving, unless the last is a goal, and then there's a new
+kickoff. So a ball that stays under 10 cm from one place waits 10 seconds at most.
+
 ## Sensors
 | Cell | Name | What it holds |
 |-|-|-|

@@ -6,7 +6,8 @@ import ./geometry { Vector, cm }
 import ./pitch { Side, has_room_for_ball, player_count, scorer, shirt_of, side_of, team_size }
 import ./robot { Robot, Robots }
 
-// The ball is stuck if it stays this close to one place for this long.
+// The referee's mark moves to the ball when that gets this far from it. The ball is stuck when the
+// mark hasn't moved for this long.
 pub const stuck_distance = 20 * cm
 pub const stuck_ticks = 100
 

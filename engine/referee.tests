@@ -1,3 +1,6 @@
+import ./game { Frame, Match, Team }
+import ./helpers { chasers, statues }
+
 fn lined_up(seed: Int, after: Ruling) -> Robots {
   var robots = [Robot { at: Vector {}, heading: 9, camera: 9, speed: 5, recharge: 7 }; player_count]
   var referee = Referee.new(seed)
@@ -41,4 +44,40 @@ test "a goal at the last moment beats a stuck ball" {
   var referee = Referee.new(0)
   for _ in 0..100 { expect referee.rule(Vector { x: -120 * cm }) == :play_on }
   expect referee.rule(Vector { x: -123 * cm }) == :goal(:away)
+}
+
+test "the mark moves when the ball is 20 cm from it, and not before" {
+  (ball, wait) =
+    each((Vector { x: 12 * cm, y: -16 * cm }, 150), (Vector { x: 12 * cm - 1, y: -16 * cm }, 100))
+
+  var referee = Referee.new(0)
+  for _ in 1..50 { expect referee.rule(Vector {}) == :play_on }
+  for _ in 50..wait { expect referee.rule(ball) == :play_on }
+  expect referee.rule(ball) == :stuck
+}
+
+fn frames_of(home: Team, away: Team, seed: Int, ticks: Size) -> List<Frame> {
+  var game = Match.new(home, away, seed, ticks)
+  game.record()
+}
+
+fn stuck_ticks_in(frames: [Frame]) -> List<Int> {
+  frames.filter(frame => frame.ruling == :stuck).map(frame => Int(frame.tick))
+}
+
+test "a ball that stays near one place can wait over 9 seconds, if the mark moves meanwhile" {
+  frames = frames_of(chasers(), chasers(), seed: 4617, ticks: 450)
+  for frame in frames[259..] {
+    expect frame.ball.at.minus(frames[259].ball.at).is_shorter_than(9 * cm)
+  }
+
+  expect stuck_ticks_in(frames[259..]) == [450]
+
+  var game = Match.new(chasers(), chasers(), seed: 4617, ticks: 450)
+  _ = game.finish()
+  expect game.referee.last_progress == frames[350].ball.at
+}
+
+test "the tick of a kickoff isn't counted toward a stuck ball" {
+  expect stuck_ticks_in(frames_of(statues(), statues(), seed: 4617, ticks: 300)) == [100, 201]
 }
