@@ -196,6 +196,10 @@ These rules are proved of both engines, for every tick.
   whole ball is over the line and between the posts' centers. It adds one to the right score, a
   kickoff follows, and nothing else changes the score. The ball never ends a tick outside the
   boards. That posts and robots stop it is only tested, and Limits says when a post may not.
+- **A stuck ball.** A kickoff puts the referee's mark on the center spot, and the mark moves to a
+  ball that ends a tick of play 20 cm or more from it. The ball is stuck exactly when 100 ticks of
+  play in a row end without the mark moving, unless the last is a goal. A kickoff follows that or a
+  goal, and nothing else. So a ball that stays under 10 cm from one place waits 10 seconds at most.
 - **The ball's path.** The ball gets from one frame to the next in steps of at most 4 cm along each
   axis, and both engines take the same step at the same velocity. If the whole ball is in a goal at
   any moment of a step, it stays there. Only a bounce near a robot, a post or a board moves it from
@@ -269,4 +273,4 @@ proved.stet and engine/halves.stet, and in the two `must` lines of soccer.stet.
   whether a pass was seen or called, who gets a goal, the order of the lists and the printed table.
   Whole reports are compared with a slow one that searches the frames (engine/report/model.tests).
 - The assembler, with its line ends and its check for misspelled orders.
-- What each instruction does, when a ball is stuck, the places at a kickoff and the standings.
+- What each instruction does, the places at a kickoff and the standings.

@@ -1,8 +1,9 @@
 // Rules that compare one call with another.
 
 import ./engine/ball { Disc, Step, is_between, is_stride }
-import ./engine/geometry { Vector }
+import ./engine/geometry { Vector, cm }
 import ./engine/pitch { Player, Side, has_room_for_ball, is_wholly_in_goal, scorer, side_of }
+import ./engine/referee { Watch, is_near }
 import ./engine/robot { Robots }
 import ./engine/senses { Calls, can_see, goal_of, sense }
 
@@ -65,4 +66,33 @@ pub proof fn no_goal_is_missed(
   claim if is_wholly_in_goal(on_the_way, side) { is_wholly_in_goal(to, side) }
 
   prove if is_wholly_in_goal(on_the_way, side) { scorer(on_the_way) == side }
+}
+
+// Play can't go on through 200 ticks, which is 10 seconds, with the ball under 10 cm from one
+// place. `watches` has the referee's before each of those ticks, and then the one after the last.
+pub proof fn a_still_ball_is_soon_stuck(balls: [Vector], watches: [Watch], place: Vector) {
+  require watches.size == balls.size + 1, watches[0].ticks >= 0
+  require every i in 0..balls.size {
+    is_near(balls[i], place, 10 * cm) and watches[i + 1].follows(watches[i], balls[i], :play_on)
+  }
+
+  claim balls.size < 200
+
+  // The mark moves once at most, since it's then within 20 cm of wherever the ball goes.
+  spec last = watches[balls.size]
+  claim last.ticks >= balls.size
+    or is_near(last.mark, place, 10 * cm) and last.ticks >= max(0, balls.size - 100)
+  claim balls.size == 0 or last.ticks < 100
+
+  if balls.last() is some(ball) {
+    a_still_ball_is_soon_stuck(balls[..balls.size - 1], watches[..balls.size], place)
+    both_are_near(ball, watches[balls.size - 1].mark, place)
+  }
+}
+
+proof fn both_are_near(a: Vector, b: Vector, place: Vector) {
+  claim if is_near(a, place, 10 * cm) and is_near(b, place, 10 * cm) { is_near(a, b, 20 * cm) }
+
+  spec (x, y) = (a.x + b.x - 2 * place.x, a.y + b.y - 2 * place.y)
+  prove x * x + y * y >= 0
 }

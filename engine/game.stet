@@ -10,7 +10,7 @@ import ./pitch {
   Player, Shirt, Side, per_player, per_shirt, player_count, shirt_of, side_of, team_size,
 }
 import ./program { Program }
-import ./referee { Referee, Ruling }
+import ./referee { Referee, Ruling, Watch }
 import ./robot { Orders, Robot, Robots, discs_of, kicks_of, obey, shove }
 import ./senses { Calls, Senses, sense }
 
@@ -74,6 +74,7 @@ pub fn Match.new(home: Team, away: Team, seed: Int = 0, ticks: Size = standard_t
   claim never panics
   claim terminates
   claim result.ticks == ticks and result.frame.tick == 0 and result.frame.score == Score {}
+  claim result.referee.watch() == Watch {}
   claim every player: Player {
     team = if side_of(player) == :home { home } else { away }
     result.lineup[player].starter == team.programs[shirt_of(player) - 1]
@@ -181,6 +182,11 @@ pub fn Match.step(edit self) {
   }
 
   claim @frame.ball_path.points().last() == @frame.ball.at
+
+  // A ball is stuck just when the referee's mark hasn't moved for long enough, and nothing but that
+  // or a goal brings a kickoff.
+  claim @referee.watch().follows((old @referee).watch(), @frame.ball.at, @frame.ruling)
+  claim (@frame.ruling == :kickoff) == (old @frame.ruling).stops_play()
 
   // A kicker fires when it's told to and is charged, and nothing but time recharges it.
   claim every player: Player {
@@ -395,6 +401,8 @@ fn Table.next(self, orders: [Orders; player_count]) -> Table {
   claim result.score.away == @score.away + Int(result.ruling == :goal(:away))
   claim result.path.points().last() == result.ball.at
   claim result.ball_waits(self)
+  claim result.referee.watch().follows(@referee.watch(), result.ball.at, result.ruling)
+  claim (result.ruling == :kickoff) == @ruling.stops_play()
   claim if @ruling.stops_play() {
     result.ruling == :kickoff
   } else {
@@ -432,6 +440,7 @@ fn Table.play(edit self, orders: [Orders; player_count]) {
   claim every side: Side { (@ruling == :goal(side)) == @path.enters_goal(side) }
   claim @ball_follows(old self) and @ball_is_kicked_fairly(old self, orders)
   claim @ball_waits(old self)
+  claim @ruling != :kickoff and @referee.watch().follows((old @referee).watch(), @ball.at, @ruling)
   claim every player: Player {
     @robots[player].kicker_follows((old @robots)[player], orders[player].kick > 0)
   }

@@ -35,6 +35,27 @@ pub type IdleTicks = Int where 0 <= it <= stuck_ticks
 pub type Referee { rng: random.Rng, last_progress: Vector = Vector {}, idle_ticks: IdleTicks = 0 }
   where last_progress.is_within(128 * cm)
 
+// A referee's mark, and how many ticks of play in a row have ended without it moving.
+pub spec data Watch { mark: Vector = Vector {}, ticks: Int = 0 }
+
+pub spec fn Referee.watch(self) -> Watch { Watch { mark: @last_progress, ticks: @idle_ticks } }
+
+// The rule for a stuck ball, over one tick that ends with this ball and this ruling.
+pub spec fn Watch.follows(self, before: Watch, ball: Vector, ruling: Ruling) -> Bool {
+  match ruling {
+    :kickoff => self == Watch {}
+    :goal(_) => true
+    :play_on | :stuck if is_near(ball, before.mark, 20 * cm) => self
+        == Watch { mark: before.mark, ticks: min(before.ticks + 1, 100) }
+      and (ruling == :stuck) == (@ticks == 100)
+    else => self == Watch { mark: ball } and ruling == :play_on
+  }
+}
+
+pub spec fn is_near(a: Vector, b: Vector, distance: Int) -> Bool {
+  (a.x - b.x) * (a.x - b.x) + (a.y - b.y) * (a.y - b.y) < distance * distance
+}
+
 pub fn Referee.new(seed: Int) -> Referee { Referee { rng: random.new(seed) } }
 
 pub fn Referee.is_same_as(self, other: Referee) -> Bool {
@@ -66,6 +87,8 @@ pub fn Referee.line_up(edit self, edit robots: Robots, after: Ruling) {
     robots[i].recharge == (old robots)[i].recharge and not robots[i].has_kicked
   }
 
+  claim @watch() == Watch {}
+
   @last_progress = Vector {}
   @idle_ticks = 0
   for player in 0..player_count {
@@ -85,6 +108,7 @@ pub fn Referee.line_up(edit self, edit robots: Robots, after: Ruling) {
 // Rules on a tick of play, given where the ball stopped.
 pub fn Referee.rule(edit self, ball: Vector) -> Ruling {
   proved require has_room_for_ball(ball)
+  claim result != :kickoff and @watch().follows((old self).watch(), ball, result)
 
   if scorer(ball) is some(side) { return :goal(side) }
 

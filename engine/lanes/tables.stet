@@ -6,7 +6,7 @@ import ../geometry { Vector, limited }
 import ../pitch {
   Player, Side, has_room_for_ball, per_player, per_shirt, player_count, scorer, team_size,
 }
-import ../referee { Referee, Ruling, stuck_distance, stuck_ticks }
+import ../referee { Referee, Ruling, Watch, stuck_distance, stuck_ticks }
 import ../robot { Robot, discs_of, full_speed, is_on_table }
 import ./arithmetic { dot }
 import ./rolling {
@@ -91,6 +91,15 @@ pub spec fn Tables.counts_fit(self, ticks: Int) -> Bool {
 
 pub fn Tables.score(self, k: Lane) -> Score { Score { home: @home_goals[k], away: @away_goals[k] } }
 
+spec fn Tables.watch(self, k: Lane) -> Watch {
+  Watch { mark: Vector { x: @last_progress.x[k], y: @last_progress.y[k] }, ticks: @idle_ticks[k] }
+}
+
+// The rule for a stuck ball, over the tick that led to this table.
+spec fn Tables.has_watched(self, before: Tables, k: Lane, table: Table) -> Bool {
+  @watch(k).follows(before.watch(k), table.ball, table.ruling)
+}
+
 // The rule for goals, over one tick of one match. It's the same as `Match.step` claims.
 spec fn is_refereed(
   before: Table,
@@ -105,7 +114,8 @@ spec fn is_refereed(
     and if before.ruling.stops_play() {
       after.ruling == :kickoff and after.ball == Vector {}
     } else {
-      path.leads(before.ball, after.ball, discs_between(before.robots, after.robots))
+      after.ruling != :kickoff
+        and path.leads(before.ball, after.ball, discs_between(before.robots, after.robots))
     }
 }
 
@@ -120,6 +130,7 @@ pub spec fn is_row_refereed(
 
   every k: Lane {
     is_refereed(before.table(k), old_tables.score(k), paths[k], after.table(k), tables.score(k))
+      and tables.has_watched(old_tables, k, after.table(k))
   }
 }
 
@@ -158,6 +169,8 @@ pub fn Tables.step(
   prove every k: Lane {
     is_refereed(before.table(k), (old self).score(k), paths[k], scene.table(k), @score(k))
   }
+
+  prove every k: Lane { @has_watched(old self, k, scene.table(k)) }
 
   proof_only(paths)
 }
@@ -343,6 +356,11 @@ fn Scene.put(edit self, k: Lane, robots: [Robot; player_count], ball: Vector) {
 }
 
 simd fn Tables.rule(edit self, edit scene: Scene) {
+  proved require has_room(scene.ball)
+  claim every k: Lane {
+    scene.table(k).ruling != :kickoff and @has_watched(old self, k, scene.table(k))
+  }
+
   claim every k: Lane, side: Side {
     (rulings[scene.rulings[k]] == :goal(side)) == (scorer(center_in(k, scene.ball)) == side)
   }
@@ -391,9 +409,9 @@ pub fn Tables.kick_off_all(
   claim every k: Lane { @kickoffs[k] <= (old @kickoffs)[k] + 1 }
   claim every k: Lane {
     if has_lane(lanes, k) {
-      scene.table(k).is_kickoff()
+      scene.table(k).is_kickoff() and @watch(k) == Watch {}
     } else {
-      scene.table(k) == (old scene).table(k)
+      scene.table(k) == (old scene).table(k) and @watch(k) == (old self).watch(k)
     }
   }
 
@@ -401,9 +419,9 @@ pub fn Tables.kick_off_all(
   for k in 0..lane_count {
     invariant every j: Lane {
       if j < k and has_lane(lanes, j) {
-        scene.table(j).is_kickoff()
+        scene.table(j).is_kickoff() and @watch(j) == Watch {}
       } else {
-        scene.table(j) == (old scene).table(j)
+        scene.table(j) == (old scene).table(j) and @watch(j) == (old self).watch(j)
       }
     }
 
@@ -417,6 +435,9 @@ spec fn Table.is_kickoff(self) -> Bool { @ruling == :kickoff and @ball == Vector
 
 fn Tables.kick_off(edit self, edit scene: Scene, k: Lane, edit referee: Referee, after: Ruling) {
   claim scene.differs_only_in(k, old scene) and scene.table(k).is_kickoff()
+  claim every j: Lane {
+    @watch(j) == if j == k { Watch {} } else { (old self).watch(j) }
+  }
 
   var robots = [Robot { at: Vector {}, heading: 0, camera: 0 }; player_count]
   referee.line_up(edit robots, after)
