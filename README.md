@@ -136,6 +136,9 @@ last did, it's an own goal by the last defender to touch it.
 - **Fixtures with the same teams, seed and score can't be told apart.** A fixture gives a team only
   by its position in the list. So if one from another league is alike in all those parts, it's
   accepted, and this league shows its own match.
+- **A program's bytes can be cut short with no warning.** The format has no length, so bytes that
+  end between two instructions are simply a shorter program. The chaser above has 32 bytes. Its
+  first 21 load, but never drive or kick. Only a cut inside an instruction is refused.
 - **A bounce off a post is coarse in three cases.** The ball moves in strides of about 2 cm. It
   comes off a post as a round ball would, from where its line first meets it, except in these:
   - A graze of under 4 mm can fall between the ends of a stride, and then doesn't turn the ball.

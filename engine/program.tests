@@ -1,3 +1,6 @@
+import ./assembler { assemble }
+import ./helpers { plain_chaser }
+
 test "an instruction is an operation, a target and two operands" {
   // turn = ball_bearing * -2
   bytes: [u8] = [0x47, 38, 11, 0xfe, 0xff]
@@ -13,6 +16,14 @@ expect Program.from_bytes([5]) fails BadBytes { offset: 0, fault: :cut_short }
 expect Program.from_bytes([0x45, 64, 1, 0]) fails BadBytes { offset: 0, fault: :cut_short }
 expect Program.from_bytes([19, 64, 1, 1]) fails BadBytes { offset: 0, fault: :unknown_operation }
 expect Program.from_bytes([0, 0, 0, 0, 5, 64, 1]) fails BadBytes { offset: 4, fault: :cut_short }
+
+test "bytes that are cut between two instructions are just a shorter program" {
+  chaser = assemble(plain_chaser)
+  bytes = chaser.bytes()
+  expect bytes.size == 32
+  expect Program.from_bytes(bytes[..21]).instructions() == chaser.instructions()[..4]
+  expect Program.from_bytes(bytes[..20]) fails BadBytes { offset: 16, fault: :cut_short }
+}
 
 test "a program can't read outside its own cells" {
   expect Program.from_bytes([5, 64, 1, each(42, 63, 128, 255)]) fails BadBytes {
