@@ -139,6 +139,12 @@ last did, it's an own goal by the last defender to touch it.
 - **A program's bytes can be cut short with no warning.** The format has no length, so bytes that
   end between two instructions are simply a shorter program. The chaser above has 32 bytes. Its
   first 21 load, but never drive or kick. Only a cut inside an instruction is refused.
+- **Built as JavaScript, a league of five teams or more is very slow.** That's the size at which it
+  starts to use vector code. As a web page's script, in a development build, four teams of Chasers
+  took 1.4 s and five took 52 s, where their matches take 3 s one by one. In an ordinary JavaScript
+  build five took 35 to 40 s. **For the web, build as WebAssembly,** without `--dev`, where five
+  take under a second. Use `stet build FILE --lib wasm -o DIR`, or in a Stet page, name the module
+  that plays the league in `site.Config`'s `wasm` list (`stet doc BROWSER.wasm`).
 - **A bounce off a post is coarse in three cases.** The ball moves in strides of about 2 cm. It
   comes off a post as a round ball would, from where its line first meets it, except in these:
   - A graze of under 4 mm can fall between the ends of a stride, and then doesn't turn the ball.
@@ -166,8 +172,10 @@ a small league than `Match`.
 - A team that names a substitute also plays each match as a `Match`, and its replays are recorded on
   one core. Among 64 teams, each one adds about 0.2 s. If they all name one, the league takes about
   6 s, and with 180 teams about 50 s.
-- A team whose loops only just unroll is the slowest kind. One that's made to be slow adds about a
-  second to a league, and 64 of those take 26 s and 320 MB.
+- A team whose loops only just unroll is the slowest kind, and the times for it are only examples,
+  not a ceiling. One that's made to be slow added about a second to a league. Leagues of 64 such
+  teams have taken 26 s and 320 MB, 29 s, and 62 s with another program. Playing each fixture as a
+  plain `Match` can be quicker: eight such teams took 3.3 s as a league, and 0.5 s that way.
 - A league does no work for reports until one is asked for. A season's report plays every match
   again as a `Match`, on all cores. For those 64 teams it takes about 7 s (bench/season.stet), and
   about 700 bytes a match, however long they are.
