@@ -340,7 +340,7 @@ fn bounce(ball: Disc, obstacle: Disc, radius: Length, sixteenths: Int) -> Motion
   claim result.x.abs() <= depth and result.y.abs() <= depth and result.is_within(max_change)
   claim if ball.at.x > obstacle.at.x { result.x >= 0 } else { result.x <= 0 }
 
-  // Something that stands still only turns the ball, and never speeds it up.
+  // A post can turn the ball's speed from one axis to the other, but can't add to it.
   claim if obstacle.velocity == Vector {}
       and sixteenths == board_bounce
       and radius >= cm
@@ -376,7 +376,8 @@ fn bounce(ball: Disc, obstacle: Disc, radius: Length, sixteenths: Int) -> Motion
   }
 }
 
-// A ball at (x, y) from an obstacle has the velocity (u, v), and closes on it at `speed`.
+// A ball at (x, y) from a post has the velocity (u, v), and closes on it at `speed`. Its bounce
+// leaves at most all of u along x, and turns at most seven eighths of v that way.
 proof fn only_turns(u: Int, v: Int, x: Int, y: Int, distance: Int, speed: Int) {
   require distance >= cm, x.abs() <= distance, x * x + y * y < (distance + 1) * (distance + 1)
   require 0 <= speed * distance <= max(0, -u * x - v * y)
@@ -389,7 +390,6 @@ proof fn only_turns(u: Int, v: Int, x: Int, y: Int, distance: Int, speed: Int) {
   prove (7 * v * (x * y)).abs() <= 4 * square * v.abs()
   prove (u * (4 * square - 7 * x * x)).abs() <= 4 * square * u.abs()
   spec into = max(0, -u * x - v * y)
-  prove (4 * square * u + 7 * x * into).abs() <= 4 * square * (u.abs() + v.abs())
   prove if x >= 0 {
     0 <= x * (speed * distance) <= x * into
   } else {
@@ -397,7 +397,6 @@ proof fn only_turns(u: Int, v: Int, x: Int, y: Int, distance: Int, speed: Int) {
   }
 
   prove (4 * square * u + 7 * x * (speed * distance)).abs() <= 4 * square * (u.abs() + v.abs())
-  prove (4 * distance * u + 7 * x * speed).abs() <= 4 * distance * (u.abs() + v.abs())
 }
 
 // A stride can start in a post if a robot has pressed the ball into it. One with neither end in the
@@ -454,9 +453,9 @@ fn first_touch(from: Vector, end: Vector, post: Vector) -> Vector {
 
   if is_in_post(from, post) { return from }
 
+  // Halve the part of the stride that has one end clear of the post, and the other inside it.
   var clear = 0, inside = longest_stride
   while inside - clear > 1 {
-    invariant 0 <= clear < inside <= longest_stride
     invariant is_in_post(along(from, end, inside), post)
     invariant not is_in_post(along(from, end, clear), post)
     decreases inside - clear
@@ -465,6 +464,7 @@ fn first_touch(from: Vector, end: Vector, post: Vector) -> Vector {
     if is_in_post(along(from, end, middle), post) { inside = middle } else { clear = middle }
   }
 
+  // The two ends are now a unit apart, so the inner one is barely in the post.
   spec (outer, inner) = (along(from, end, clear).minus(post), along(from, end, inside).minus(post))
   prove (outer.x - inner.x).abs() <= 1 and (outer.y - inner.y).abs() <= 1
   prove inner.is_within(3 * cm - 1)
