@@ -377,7 +377,7 @@ fn bounce(ball: Disc, obstacle: Disc, radius: Length, sixteenths: Int) -> Motion
 }
 
 // A ball at (x, y) from a post has the velocity (u, v), and closes on it at `speed`. Its bounce
-// leaves at most all of u along x, and turns at most seven eighths of v that way.
+// leaves at most all of u along x, and turns less than all of v that way.
 proof fn only_turns(u: Int, v: Int, x: Int, y: Int, distance: Int, speed: Int) {
   require distance >= cm, x.abs() <= distance, x * x + y * y < (distance + 1) * (distance + 1)
   require 0 <= speed * distance <= max(0, -u * x - v * y)
@@ -410,12 +410,12 @@ fn meets_post(from: Vector, end: Vector, post: Vector) -> Bool {
     not is_clear_of_posts(from) or not is_clear_of_posts(end)
   }
 
-  proof is_near(from, post)
-  proof is_near(end, post)
+  proof touching_is_near(from, post)
+  proof touching_is_near(end, post)
   touches(from, post, post_radius) or touches(end, post, post_radius)
 }
 
-proof fn is_near(ball: Vector, post: Vector) {
+proof fn touching_is_near(ball: Vector, post: Vector) {
   claim if touches(ball, post, post_radius) {
     (ball.x - post.x).abs() < 3 * cm and (ball.y - post.y).abs() < 3 * cm
   }
