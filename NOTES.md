@@ -1,48 +1,37 @@
 # Notes
 
-## Open questions
-None.
-
 ## Rules that must always hold
-1. A player learns nothing beyond its own sensors and its team's messages. So a substitute gets none
-   of its starter's variables, and its own start at 0.
+1. A player learns nothing beyond its own sensors and its team's messages.
 2. A player sees just what's inside its camera's cone, and not behind another player.
 3. A byte reaches the sender's teammates exactly one tick later, and never reaches the other team.
 4. A goal counts when the whole ball crosses the line between the posts, even between ticks, and at
    no other time.
-5. Nobody kicks again until their kicker has recharged.
-6. No program can crash or hang a match, and nothing is allocated during play.
-7. The contest is fair: neither end of the table is better, and a replay shows the very match that
-   was scored. It always ends with the score of the fixture that was asked for.
-8. A league gives exactly the results that a `Match` would. So a change to a rule of the physics,
-   the senses, the machine or the referee has to be made in engine/lanes/ too. That code leaves a
-   ball at a post to the plain code. It knows nothing of half time, so it must never play a team
-   that names a substitute.
-9. Reports add up. Every goal in the score is credited exactly once, every kick has exactly one
-   outcome, and a season is the total of its matches.
-10. A report describes the very match that was scored. It changes no match, nothing is allocated
-    during its play, and a league that's asked for no report does no work for one.
-11. A starter gives all of its shirt's orders for the first half, and its substitute all of those
-    for the second. The first half is half of the match's ticks, rounded down.
-12. Half time changes nothing for a shirt with no substitute, so a match in which nobody names one
-    has no halves at all.
-13. A ball that a real post would keep out never goes in off it, apart from rounding and the three
-    coarse cases in README.md's limits.
+5. A ball that a real post would keep out never goes in off it, apart from rounding and the three
+   coarse cases in README.md's limits.
+6. Nobody kicks again until their kicker has recharged.
+7. No program can crash or hang a match, and nothing is allocated during play, even for a report.
+8. Neither end of the table is better.
+9. There's just one match for each fixture. The league's score, the replay and the report are all
+   those of its `Match`. So a change to the physics, the senses, the machine or the referee has to
+   be made in engine/lanes/ too.
+10. Reports add up. Every goal in the score is credited exactly once, every kick has exactly one
+    outcome, and a season is the total of its matches.
+11. A starter gives all of its shirt's orders for the first half of the ticks, rounded down. Its
+    substitute gives all the rest, with its own variables, which start at 0. Half time does nothing
+    else, and nothing at all to a shirt with no substitute.
 
 ## Other rules
 - The ball is dead the moment that it's wholly over a line. A goal in the last tick counts, and an
   own goal counts for the other team.
-- After a goal, the team that let it in starts with its number 2 nearest to the ball.
-- The referee keeps a mark, which is the center spot at a kickoff. When a tick of play ends with the
-  ball 20 cm or more from the mark, the mark moves to the ball. The ball is stuck when 100 ticks of
-  play in a row end without the mark moving, unless the last is a goal. So a ball that stays under
-  10 cm from one place waits 10 seconds at most. The kickoff that follows favors nobody.
+- After a goal, the team that let it in starts with its number 2 nearest to the ball. The kickoff
+  after a stuck ball favors nobody.
 - A kickoff takes one tick, in which no order is carried out but `say`. Variables are kept, and
   kickers go on recharging.
 - The kicker and the radio belong to the shirt. A substitute waits out its starter's recharge, and
   at once hears what the other two shirts said a tick before. They hear its starter's last byte, but
   it doesn't.
-- Players start up to 5 cm from their marks, along each axis. That's all that the seed decides.
+- Players start up to 5 cm from their places in the formation, along each axis. That's all that the
+  seed decides.
 - The outer 4 cm of the table slope inward, even in front of a goal. Robots can't go there, and a
   ball that stops partly over the line rolls back.
 - Robots push each other, with no fouls. Their centers stay at least 12 cm apart.
