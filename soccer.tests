@@ -1,3 +1,5 @@
+import ./engine/helpers { chaser, chasers, statues }
+
 test "a team that's entered as bytes beats one that stands still" {
   source =
     "look = ball_bearing\nturn = ball_bearing\ndrive = ball_seen * 100\nkick = has_ball * 100"
@@ -9,25 +11,6 @@ test "a team that's entered as bytes beats one that stands still" {
 
   league = Tournament.play(teams)
   expect league.standings().map(row => league.teams[row.team].name) == ["Runners", "Statues"]
-}
-
-// README.md's example.
-const chaser = """
-  turn = 12
-  if ball_seen == 0 goto done
-  turn = ball_bearing
-  look = ball_bearing
-  drive = 100
-  kick = has_ball * 100
-  done:
-  """
-
-fn chasers() -> Team {
-  Team { name: "Chasers", programs: [assemble(chaser); team_size] }
-}
-
-fn statues() -> Team {
-  Team { name: "Statues", programs: [Program.empty(); team_size] }
 }
 
 // These two return the score that a match ends with, or the error.

@@ -1,5 +1,5 @@
 import ./geometry { cm }
-import ./helpers { chaser, team_of }
+import ./helpers { chatty_chaser, team_of }
 import ./robot { Orders }
 
 fn idle_match(ticks: Size) -> Match { Match.new(team_of(""), team_of(""), ticks: ticks) }
@@ -55,7 +55,7 @@ test "a byte is heard in the next tick only, and by teammates only" {
 }
 
 test "six players who all talk and kick keep to the rules" (seed: Int) {
-  var game = Match.new(team_of(chaser), team_of(chaser), seed, ticks: 200)
+  var game = Match.new(team_of(chatty_chaser), team_of(chatty_chaser), seed, ticks: 200)
   var last_kicks = [-100; player_count]
   while not game.is_over() {
     before = copy game.frame
@@ -92,8 +92,8 @@ fn turned_around(robots: Robots) -> Robots {
 }
 
 test "changing ends changes nothing, up to the next kickoff" (seed: Int) {
-  fast = team_of(chaser)
-  slow = team_of(chaser + "\ndrive = drive / 2")
+  fast = team_of(chatty_chaser)
+  slow = team_of(chatty_chaser + "\ndrive = drive / 2")
   var game = Match.new(fast, slow, seed, ticks: 200), twin = Match.new(slow, fast, seed)
   twin.frame = first_frame(twin.lineup, twin.period(), turned_around(game.frame.robots))
   while not game.is_over() and not game.frame.ruling.stops_play() {
@@ -106,7 +106,7 @@ test "changing ends changes nothing, up to the next kickoff" (seed: Int) {
 }
 
 test "a recording has every frame of the match that's played without one" (seed: Int) {
-  var game = Match.new(team_of(chaser), team_of(chaser), seed, ticks: 60)
+  var game = Match.new(team_of(chatty_chaser), team_of(chatty_chaser), seed, ticks: 60)
   var recorded = copy game
   frames = recorded.record()
   expect frames.size == 61 and recorded.is_over()
@@ -117,7 +117,7 @@ test "a recording has every frame of the match that's played without one" (seed:
 }
 
 test "a recording shows all that each player went by" (seed: Int) {
-  team = team_of(chaser)
+  team = team_of(chatty_chaser)
   var game = Match.new(team, team, seed, ticks: 120)
   frames = game.record()
 

@@ -3,8 +3,19 @@ import ./game { Match, Team }
 import ./pitch { Shirt }
 import ./tournament { Tournament }
 
-// A player that drives at the ball and kicks it, and says something different in most ticks.
+// The program in README.md's example.
 pub const chaser = """
+  turn = 12
+  if ball_seen == 0 goto done
+  turn = ball_bearing
+  look = ball_bearing
+  drive = 100
+  kick = has_ball * 100
+  done:
+  """
+
+// This one goes after the ball too, but it keeps a count and says something new in most ticks.
+pub const chatty_chaser = """
   count = count + shirt
   if x < -90 goto hush
   say = count + x
@@ -27,18 +38,7 @@ pub fn with_substitute(take team: Team, shirt: Shirt, source: Str) -> Team {
   team
 }
 
-// README.md's example.
-pub const plain_chaser = """
-  turn = 12
-  if ball_seen == 0 goto done
-  turn = ball_bearing
-  look = ball_bearing
-  drive = 100
-  kick = has_ball * 100
-  done:
-  """
-
-pub fn chasers() -> Team { team_of(plain_chaser, "Chasers") }
+pub fn chasers() -> Team { team_of(chaser, "Chasers") }
 
 pub fn statues() -> Team { team_of("", "Statues") }
 

@@ -1,6 +1,6 @@
 import ./assembler { assemble }
 import ./game { Frame, Match, Team }
-import ./helpers { chaser, statues, team_of, with_substitute }
+import ./helpers { chatty_chaser, statues, team_of, with_substitute }
 
 fn frames_of(home: Team, away: Team, ticks: Size, seed: Int = 0) -> List<Frame> {
   var game = Match.new(home, away, seed, ticks)
@@ -48,9 +48,9 @@ test "each program decides its own half, from just what it sensed" (
   ticks: u8,
   is_replaced: [Bool; player_count],
 ) {
-  starter = assemble(chaser)
-  substitute = assemble("{chaser}\ndrive = drive / 2\nsay = count + heard1")
-  var teams = [team_of(chaser), team_of(chaser)]
+  starter = assemble(chatty_chaser)
+  substitute = assemble("{chatty_chaser}\ndrive = drive / 2\nsay = count + heard1")
+  var teams = [team_of(chatty_chaser), team_of(chatty_chaser)]
   for player in 0..player_count {
     if is_replaced[player] { teams[player / 3].substitutes[player % 3] = substitute }
   }

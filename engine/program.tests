@@ -1,5 +1,5 @@
 import ./assembler { assemble }
-import ./helpers { plain_chaser }
+import ./helpers { chaser }
 
 test "an instruction is an operation, a target and two operands" {
   // turn = ball_bearing * -2
@@ -18,10 +18,10 @@ expect Program.from_bytes([19, 64, 1, 1]) fails BadBytes { offset: 0, fault: :un
 expect Program.from_bytes([0, 0, 0, 0, 5, 64, 1]) fails BadBytes { offset: 4, fault: :cut_short }
 
 test "bytes that are cut between two instructions are just a shorter program" {
-  chaser = assemble(plain_chaser)
-  bytes = chaser.bytes()
+  whole = assemble(chaser)
+  bytes = whole.bytes()
   expect bytes.size == 32
-  expect Program.from_bytes(bytes[..21]).instructions() == chaser.instructions()[..4]
+  expect Program.from_bytes(bytes[..21]).instructions() == whole.instructions()[..4]
   expect Program.from_bytes(bytes[..20]) fails BadBytes { offset: 16, fault: :cut_short }
 }
 

@@ -1,7 +1,7 @@
 import ./ball { Ball }
 import ./geometry { Vector }
 import ./referee { Referee }
-import ./helpers { chaser, team_of, with_substitute }
+import ./helpers { chatty_chaser, team_of, with_substitute }
 
 // `count` is read before it's set. The others aren't, and they're set often, seldom and just once.
 const forgetful = """
@@ -33,14 +33,14 @@ fn checkpoint_at(start: Match, tick: Size) -> Checkpoint {
 }
 
 test "a match that's recorded in parts has the same frames" (seed: Int, cuts: [u8; 3]) {
-  team = team_of("{chaser}\n{forgetful}")
+  team = team_of("{chatty_chaser}\n{forgetful}")
   var game = Match.new(team, team, seed, ticks: 256)
   checkpoints = cuts.sorted().map(cut => checkpoint_at(game, Int(cut) + 1))
   expect record_in_parts(game, checkpoints) == game.record()
 }
 
 test "so does one with a substitute, with a checkpoint on either side of half time or at it" {
-  team = with_substitute(team_of("{chaser}\n{forgetful}"), shirt: 2, chaser)
+  team = with_substitute(team_of("{chatty_chaser}\n{forgetful}"), shirt: 2, chatty_chaser)
   var game = Match.new(team, team, ticks: 60)
   expect record_in_parts(game, [checkpoint_at(game, each(27..=32))]) == game.record()
 }
@@ -48,7 +48,7 @@ test "so does one with a substitute, with a checkpoint on either side of half ti
 type Slip = ball | score | call | variable | referee
 
 test "a checkpoint that isn't from the match is noticed" {
-  team = team_of("{chaser}\n{forgetful}\nturn = turn + heard2")
+  team = team_of("{chatty_chaser}\n{forgetful}\nturn = turn + heard2")
   game = Match.new(team, team, ticks: 60)
   var checkpoint = checkpoint_at(game, 30)
   expect record_in_parts(game, [checkpoint]) is not none

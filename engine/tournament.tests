@@ -2,7 +2,7 @@ import sim
 import tasks
 
 import ./assembler { assemble }
-import ./helpers { chaser, team_of, with_substitute }
+import ./helpers { chatty_chaser, team_of, with_substitute }
 import ./lanes/helpers as lane_helpers { tangle }
 import ./program { Program }
 
@@ -50,7 +50,7 @@ test "teams that are level share a place" {
 }
 
 test "a replay shows the goals that were scored" {
-  teams = [team_of(chaser), team_of(""), team_of(chaser + "\ndrive = drive / 2")]
+  teams = [team_of(chatty_chaser), team_of(""), team_of(chatty_chaser + "\ndrive = drive / 2")]
   tournament = Tournament.play(copy teams[..], seed: each(1, 2), ticks: 600)
   for fixture in tournament.fixtures {
     frames = tournament.replay(fixture)
@@ -65,7 +65,7 @@ test "a replay shows the goals that were scored" {
 // Returns teams that all play differently. The last one's loops leave it to the plain code.
 fn mixed_teams(count: Int) -> List<Team> {
   List.filled_by(count, i => {
-    team_of(if i == count - 1 { tangle } else { "{chaser}\ndrive = min(drive, {100 - i})" })
+    team_of(if i == count - 1 { tangle } else { "{chatty_chaser}\ndrive = min(drive, {100 - i})" })
   })
 }
 

@@ -1,4 +1,4 @@
-import ../helpers { chaser, team_of, with_substitute }
+import ../helpers { chatty_chaser, team_of, with_substitute }
 import ./helpers as lane_helpers { tangle }
 
 fn played(teams: [Team], ticks: Size) -> League {
@@ -6,7 +6,7 @@ fn played(teams: [Team], ticks: Size) -> League {
 }
 
 test "only small leagues and tangled teams are left to the plain code" {
-  teams = List.filled(5, team_of(chaser)) + [team_of(tangle)]
+  teams = List.filled(5, team_of(chatty_chaser)) + [team_of(tangle)]
   league = played(teams, 50)
   expect league.score(0, 4) is not none and league.checkpoints(0, 4, 0).size == 3
   expect league.score(0, 5) is none and league.score(5, 0) is none
@@ -29,7 +29,8 @@ test "a league can have nothing but tangled teams" {
 }
 
 test "a team with any substitute is left to the plain code, and the others aren't" {
-  teams = List.filled(5, team_of(chaser)) + [with_substitute(team_of(chaser), each(1, 2, 3), "")]
+  teams = List.filled(5, team_of(chatty_chaser))
+    + [with_substitute(team_of(chatty_chaser), each(1, 2, 3), "")]
   league = played(teams, 50)
   expect league.score(0, 4) is not none
   expect league.score(0, 5) is none and league.score(5, 0) is none

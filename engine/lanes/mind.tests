@@ -1,5 +1,5 @@
 import ../assembler { assemble }
-import ../helpers { chaser, team_of }
+import ../helpers { chatty_chaser, team_of }
 import ../machine { Cells }
 import ../program { max_instructions }
 import ./helpers as lane_helpers { tangle }
@@ -17,7 +17,7 @@ fn inputs_of(source: Str, member: Int) -> List<Int> {
 
 test "a team keeps the variables that it reads before it sets them" {
   expect mind_of("a = x\nturn = a").kept.is_empty()
-  expect mind_of(chaser).kept == [(0, 0), (1, 0), (2, 0)]
+  expect mind_of(chatty_chaser).kept == [(0, 0), (1, 0), (2, 0)]
 }
 
 test "only the sensors that matter are inputs" {

@@ -1,5 +1,5 @@
 import ../game { Match, Team }
-import ../helpers { chaser, team_of }
+import ../helpers { chatty_chaser, team_of }
 import ../program
 import ../replay { record_in_parts }
 import ../robot { Robot }
@@ -35,14 +35,16 @@ fn compare(home: [Team], away: [Team], seed: Int, ticks: Size) {
 }
 
 test "teams that chase the ball play as they do in the plain code" {
-  teams = [team_of(chaser), team_of(""), team_of(chaser + "\ndrive = heard2 % 99")]
+  teams = [team_of(chatty_chaser), team_of(""), team_of(chatty_chaser + "\ndrive = heard2 % 99")]
   compare(teams, teams[1..], seed: 1, ticks: 400)
 }
 
 test "each sensor steers a team as it does in the plain code" {
   teams = program.Cell.all[..37].chunks(4).map(cells => {
     team_of(
-      chaser + "\nturn = turn / 2\n" + cells.map(cell => "turn = turn + {cell.name}").join("\n")
+      chatty_chaser
+        + "\nturn = turn / 2\n"
+        + cells.map(cell => "turn = turn + {cell.name}").join("\n")
     )
   })
 
@@ -61,6 +63,6 @@ test "any programs play as they do in the plain code" (seed: Int) {
 }
 
 test "a match can have fewer ticks than parts" {
-  teams = [team_of(chaser)]
+  teams = [team_of(chatty_chaser)]
   compare(teams, teams, seed: 4, ticks: each(0, 1, 2))
 }

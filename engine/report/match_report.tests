@@ -1,5 +1,5 @@
 import ../assembler { assemble }
-import ../helpers { chasers, plain_chaser, seed_of_match_a, statues, team_of }
+import ../helpers { chasers, chaser, seed_of_match_a, statues, team_of }
 import ./counts { Counts }
 import ./flight { Outcome, Pass }
 import ./helpers as report_helpers { numbers }
@@ -68,7 +68,7 @@ test "match A's kicks have the right outcomes" {
 test "a pass is called by a byte that's heard in the 20 frames before it" {
   (n, was_called) = each((91, false), (92, true), (111, true), (112, false))
   var home = chasers()
-  home.programs[0] = assemble("n = n + 1\nif n != {n} goto quiet\nsay = 0\nquiet:\n{plain_chaser}")
+  home.programs[0] = assemble("n = n + 1\nif n != {n} goto quiet\nsay = 0\nquiet:\n{chaser}")
   report = MatchReport.play(home, statues(), seed_of_match_a())
   expect report.score == Score { home: 12, away: 7 }
   expect report.kicks_at(112) == [(1, pass_to_shirt_1(was_called: was_called))]

@@ -5,7 +5,7 @@ import /demo/teams as samples
 
 import ../game { Frame, Match }
 import ../geometry { cm }
-import ../helpers { chaser, team_of, with_substitute }
+import ../helpers { chatty_chaser, team_of, with_substitute }
 import ../pitch { Player, Side, side_of }
 import ./counts { Counts }
 import ./credit { Goal }
@@ -94,11 +94,11 @@ fn counts_of(player: Player, frames: [Frame], kicks: [Kick], goals: [Goal]) -> C
 }
 
 // This one kicks whenever it can, with the ball or without, at any power, and seldom calls.
-const wild = "{chaser}\nkick = count % 101\nif kick > 90 goto loud\nsay = -1\nloud:"
+const wild = "{chatty_chaser}\nkick = count % 101\nif kick > 90 goto loud\nsay = -1\nloud:"
 
 fn expect_the_same(home: Int, away: Int, seed: Int, ticks: Size) {
-  changing = with_substitute(with_substitute(team_of(chaser), shirt: 1, ""), shirt: 2, wild)
-  teams = samples.all() + [team_of(chaser), team_of(wild), team_of(""), changing]
+  changing = with_substitute(with_substitute(team_of(chatty_chaser), shirt: 1, ""), shirt: 2, wild)
+  teams = samples.all() + [team_of(chatty_chaser), team_of(wild), team_of(""), changing]
   var game = Match.new(teams[home], teams[away], seed, ticks)
   frames = game.record()
 

@@ -1,6 +1,6 @@
 import /demo/teams as samples
 
-import ../helpers { chaser, team_of }
+import ../helpers { chatty_chaser, team_of }
 import ../tournament { Tournament }
 import ./helpers as report_helpers { numbers }
 
@@ -15,7 +15,7 @@ test "the sample teams' season has a row for each shirt" {
 }
 
 test "a league of one team has three rows of zeros, and a league of none has no rows" {
-  expect Tournament.play([team_of(chaser, "Alone")]).season_report().rows
+  expect Tournament.play([team_of(chatty_chaser, "Alone")]).season_report().rows
     == [1, 2, 3].map(shirt => Row { team: "Alone", shirt, counts: Counts {} })
   expect Tournament.play([]).season_report().rows.is_empty()
 }
@@ -23,7 +23,9 @@ test "a league of one team has three rows of zeros, and a league of none has no 
 // Five teams are enough for the vector code. They all have the same name.
 test "a season is the total of its matches" {
   teams = List.filled_by(5, i => {
-    team_of("{chaser}\ndrive = min(drive, {100 - 9 * i})\nif x < 30 goto near\nkick = 70\nnear:")
+    team_of(
+      "{chatty_chaser}\ndrive = min(drive, {100 - 9 * i})\nif x < 30 goto near\nkick = 70\nnear:"
+    )
   })
 
   league = Tournament.play(teams, seed: 3, ticks: 500)

@@ -2,7 +2,7 @@
 
 import ../assembler { assemble }
 import ../game { Match, Score, Team }
-import ../helpers { chasers, plain_chaser, statues, with_substitute }
+import ../helpers { chasers, chaser, statues, with_substitute }
 import ../tournament { Tournament }
 import ./flight { Kick }
 import ./helpers as report_helpers { numbers }
@@ -29,9 +29,7 @@ test "a starter kicks up to the last tick of the first half, if an empty program
   expect_misses(home, ticks: each(61, 62), at: [1, 31, 61])
 }
 
-fn with_three_chasers(team: Team) -> Team {
-  Team { ..team, substitutes: [assemble(plain_chaser); 3] }
-}
+fn with_three_chasers(team: Team) -> Team { Team { ..team, substitutes: [assemble(chaser); 3] } }
 
 fn scores_of(league: Tournament) -> List<Text> {
   league.fixtures.map(fixture => "{fixture.score.home}-{fixture.score.away}")
@@ -58,7 +56,7 @@ test "statues who are replaced by chasers play a different second half" {
 }
 
 test "a shirt has one row, which covers both of its players" {
-  league = Tournament.play([chasers(), with_substitute(statues(), shirt: 2, plain_chaser)], seed: 7)
+  league = Tournament.play([chasers(), with_substitute(statues(), shirt: 2, chaser)], seed: 7)
   expect scores_of(league) == ["9-5", "5-13"]
 
   report = league.report(league.fixtures[0])
