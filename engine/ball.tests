@@ -1,4 +1,5 @@
 import ./geometry { Angle, toward }
+import ./helpers { place, rolling }
 
 type Speed = Int where 0 <= it <= top_speed
 
@@ -6,14 +7,6 @@ type Speed = Int where 0 <= it <= top_speed
 data Spot { x: Int where -114 * cm <= it <= 114 * cm, y: Int where -74 * cm <= it <= 74 * cm }
 
 fn Spot.place(self) -> Vector { Vector { x: @x, y: @y } }
-
-fn place(x: Int, y: Int) -> Vector { Vector { x: x * cm, y: y * cm } }
-
-fn rolling(at: Vector, velocity: Vector) -> Ball {
-  var ball = Ball.new(at)
-  ball.push(velocity)
-  ball
-}
 
 // Rolls the ball for long enough to stop, and returns who scored.
 fn roll_out(edit ball: Ball, robots: [Disc] = []) -> Side? {

@@ -1,13 +1,10 @@
 import ./geometry { cm }
-import ./helpers { chatty_chaser, team_of }
+import ./helpers { chatty_chaser, rolling, team_of }
 import ./robot { Orders }
 
 fn idle_match(ticks: Size) -> Match { Match.new(team_of(""), team_of(""), ticks: ticks) }
 
-fn Match.shoot(edit self, from: Vector, velocity: Vector) {
-  @frame.ball = Ball.new(from)
-  @frame.ball.push(velocity)
-}
+fn Match.shoot(edit self, from: Vector, velocity: Vector) { @frame.ball = rolling(from, velocity) }
 
 test "a goal between ticks counts once, and a kickoff follows" {
   var game = idle_match(ticks: 10)

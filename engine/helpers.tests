@@ -1,6 +1,9 @@
 import ./assembler { assemble }
-import ./game { Match, Team }
+import ./ball { Ball }
+import ./game { Frame, Match, Team }
+import ./geometry { Angle, Vector, cm }
 import ./pitch { Shirt }
+import ./robot { Robot, max_x, max_y }
 import ./tournament { Tournament }
 
 // The program in README.md's example.
@@ -48,3 +51,26 @@ pub fn seed_of_match_a() -> Int {
 }
 
 pub fn match_a() -> Match { Match.new(chasers(), statues(), seed_of_match_a()) }
+
+pub fn frames_of(home: Team, away: Team, seed: Int, ticks: Size) -> List<Frame> {
+  var game = Match.new(home, away, seed, ticks)
+  game.record()
+}
+
+// These two take centimeters.
+pub fn place(x: Int, y: Int) -> Vector { Vector { x: x * cm, y: y * cm } }
+
+pub fn robot_at(x: Int, y: Int, heading: Angle = 0) -> Robot {
+  Robot { at: place(x, y), heading, camera: heading }
+}
+
+// Returns the nearest place that a robot can be.
+pub fn on_table(at: Vector) -> Vector {
+  Vector { x: at.x.clamp(-max_x, max_x), y: at.y.clamp(-max_y, max_y) }
+}
+
+pub fn rolling(at: Vector, velocity: Vector) -> Ball {
+  var ball = Ball.new(at)
+  ball.push(velocity)
+  ball
+}

@@ -1,18 +1,13 @@
 import ./assembler { assemble }
-import ./game { Frame, Match, Team }
-import ./helpers { chatty_chaser, statues, team_of, with_substitute }
-
-fn frames_of(home: Team, away: Team, ticks: Size, seed: Int = 0) -> List<Frame> {
-  var game = Match.new(home, away, seed, ticks)
-  game.record()
-}
+import ./game { Frame }
+import ./helpers { chatty_chaser, frames_of, statues, team_of, with_substitute }
 
 test "a substitute's orders are shown from the frame that ends the first half" {
   (ticks, first) = each((0, 0), (1, 0), (2, 1), (3, 1), (4, 2), (3600, 1800))
   player = each(0..player_count)
   var teams = [team_of("say = 1"), team_of("say = 1")]
   teams[player / 3].substitutes[player % 3] = assemble("say = 2")
-  for frame in frames_of(teams[0], teams[1], ticks) {
+  for frame in frames_of(teams[0], teams[1], seed: 0, ticks: ticks) {
     for p, thought in frame.thoughts {
       expect thought.orders.say == if p == player and frame.tick >= first { 2 } else { 1 }
     }
@@ -21,7 +16,7 @@ test "a substitute's orders are shown from the frame that ends the first half" {
 
 test "a substitute's variables start at 0 and are then kept, and nobody else's are touched" {
   home = with_substitute(team_of("n = n + 10\nsecret = 7"), shirt: 2, "count = count + 1")
-  frames = frames_of(home, statues(), ticks: 4)
+  frames = frames_of(home, statues(), seed: 0, ticks: 4)
   memories = frames.map(frame => frame.thoughts[1].memory)
   expect memories.map(memory => (memory[0], memory[1]))
     == [(10, 7), (20, 7), (1, 0), (2, 0), (3, 0)]
@@ -30,7 +25,7 @@ test "a substitute's variables start at 0 and are then kept, and nobody else's a
 
 test "a starter's last byte reaches the other shirts, and a substitute hears theirs at once" {
   home = with_substitute(team_of("say = shirt"), shirt: 1, "say = 100 + heard2")
-  frames = frames_of(with_substitute(home, shirt: 3, ""), statues(), ticks: 4)
+  frames = frames_of(with_substitute(home, shirt: 3, ""), statues(), seed: 0, ticks: 4)
   expect frames[2].senses[0].heard == [none, 2, 3]
   expect frames[2].senses[1].heard == [1, none, 3]
   expect frames[2].senses[2].heard == [1, 2, none]
@@ -39,7 +34,7 @@ test "a starter's last byte reaches the other shirts, and a substitute hears the
 
 test "a substitute waits for the kicker that its starter fired" {
   home = with_substitute(team_of("kick = 100"), shirt: 1, "kick = 50")
-  kicks = frames_of(home, statues(), ticks: 64).filter(frame => frame.robots[0].has_kicked)
+  kicks = frames_of(home, statues(), seed: 0, ticks: 64).filter(frame => frame.robots[0].has_kicked)
   expect kicks.map(frame => frame.tick) == [1, 31, 61]
 }
 
@@ -55,7 +50,7 @@ test "each program decides its own half, from just what it sensed" (
     if is_replaced[player] { teams[player / 3].substitutes[player % 3] = substitute }
   }
 
-  frames = frames_of(teams[0], teams[1], ticks, seed)
+  frames = frames_of(teams[0], teams[1], seed, ticks)
   for player in 0..player_count {
     change = if is_replaced[player] { Int(ticks / 2) } else { frames.size }
     expect_played_by(starter, player, frames[..change])

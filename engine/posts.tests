@@ -4,16 +4,10 @@ import math { tau }
 import random
 
 import ./ball { Ball }
-import ./game { Frame, Match, Score }
+import ./game { Score }
 import ./geometry { Vector, cm }
-import ./helpers { chasers, statues }
+import ./helpers { chasers, frames_of, rolling, statues }
 import ./pitch { has_room_for_ball, scorer }
-
-fn rolling(at: Vector, velocity: Vector) -> Ball {
-  var ball = Ball.new(at)
-  ball.push(velocity)
-  ball
-}
 
 // Says whether a shot goes into the nearer goal. A hard one can come all the way back to the other.
 fn goes_in(shot: Ball) -> Bool {
@@ -33,18 +27,13 @@ test "a straight shot goes in only if it's well inside the post, from any distan
   expect shots.count(shot => goes_in(shot)) == goals
 }
 
-fn chasers_against_statues(seed: Int, ticks: Size) -> List<Frame> {
-  var game = Match.new(chasers(), statues(), seed, ticks)
-  game.record()
-}
-
 // Returns how far a vector is from (x, y), in cm.
 fn Vector.distance_to(self, x: F64, y: F64) -> F64 {
   (F64(@x) / F64(cm) - x).hypot(F64(@y) / F64(cm) - y)
 }
 
 test "a free ball that rolls into a post comes back out" {
-  frames = chasers_against_statues(seed: 584, ticks: 161)
+  frames = frames_of(chasers(), statues(), seed: 584, ticks: 161)
   expect frames[159].ball.at.distance_to(-115.5, 28.9) < 0.1
   expect frames[159].ball.velocity.distance_to(-4.75, -5.99) < 0.01
   expect frames[160].ball.velocity.distance_to(5.6, -2.8) < 0.5
@@ -53,19 +42,19 @@ test "a free ball that rolls into a post comes back out" {
 
 test "a post keeps out a goal, at either end" {
   (seed, tick, x, y, home) = each((103, 164, 4.4, -4.0, 1), (4843, 214, -4.7, 7.5, 0))
-  frames = chasers_against_statues(seed, ticks: tick + 1)
+  frames = frames_of(chasers(), statues(), seed, ticks: tick + 1)
   expect frames[tick].ball.velocity.distance_to(x, y) < 0.5
   expect frames[tick + 1].score == Score { home }
 }
 
 test "a shot off the inside of a post goes in" {
-  frames = chasers_against_statues(seed: 197, ticks: 157)
+  frames = frames_of(chasers(), statues(), seed: 197, ticks: 157)
   expect frames[154].ball.velocity.distance_to(4.0, -5.1) < 0.5
   expect frames[157].score == Score { home: 1, away: 1 }
 }
 
-test "a match in which the ball never meets a post has the goals that it always had" {
-  frames = chasers_against_statues(seed: 1, ticks: 400)
+test "posts make no difference to the goals of a match in which the ball never meets one" {
+  frames = frames_of(chasers(), statues(), seed: 1, ticks: 400)
   expect frames.filter(frame => frame.ruling is :goal(_)).map(frame => frame.tick) == [84, 314, 333]
   expect frames[400].score == Score { home: 2, away: 1 }
 }

@@ -1,5 +1,5 @@
-import ./game { Frame, Match, Team }
-import ./helpers { chasers, statues }
+import ./game { Frame, Match }
+import ./helpers { chasers, frames_of, statues }
 
 fn lined_up(seed: Int, after: Ruling) -> Robots {
   var robots = [Robot { at: Vector {}, heading: 9, camera: 9, speed: 5, recharge: 7 }; player_count]
@@ -54,11 +54,6 @@ test "the mark moves when the ball is 20 cm from it, and not before" {
   for _ in 1..50 { expect referee.rule(Vector {}) == :play_on }
   for _ in 50..wait { expect referee.rule(ball) == :play_on }
   expect referee.rule(ball) == :stuck
-}
-
-fn frames_of(home: Team, away: Team, seed: Int, ticks: Size) -> List<Frame> {
-  var game = Match.new(home, away, seed, ticks)
-  game.record()
 }
 
 fn stuck_ticks_in(frames: [Frame]) -> List<Int> {

@@ -1,8 +1,4 @@
-fn place(x: Int, y: Int) -> Vector { Vector { x: x * cm, y: y * cm } }
-
-fn robot_at(x: Int, y: Int, heading: Angle = 0) -> Robot {
-  Robot { at: place(x, y), heading, camera: heading }
-}
+import ./helpers { place, robot_at }
 
 test "a robot takes four ticks to reach full speed" {
   var robot = robot_at(0, 0), speeds = List<Int>()

@@ -1,13 +1,9 @@
 import math { tau }
+
+import ./helpers { place, robot_at }
 import ./pitch { per_player }
 
 const silence: Calls = [none; team_size]
-
-fn place(x: Int, y: Int) -> Vector { Vector { x: x * cm, y: y * cm } }
-
-fn robot_at(x: Int, y: Int, heading: Angle = 0) -> Robot {
-  Robot { at: place(x, y), heading, camera: heading }
-}
 
 // The first player is on the center spot, facing the goal, and the others are well behind it.
 fn scene() -> Robots {

@@ -1,5 +1,6 @@
 import random
 
+import ../helpers { on_table }
 import ../robot { max_x, max_y }
 import ../senses { sense }
 import ./shoving { Place, SidePlace }
@@ -19,10 +20,6 @@ fn any_table(edit rng: random.Rng) -> (Robots, Vector) {
   robots[1].at = on_table(robots[0].at.plus(toward(aim +% u8(rng.below(20)), 20 * cm)))
   ball = on_table(robots[0].at.plus(toward(aim, rng.below([14 * cm, 140 * cm][rng.below(2)]))))
   (robots, ball)
-}
-
-fn on_table(place: Vector) -> Vector {
-  Vector { x: place.x.clamp(-max_x, max_x), y: place.y.clamp(-max_y, max_y) }
 }
 
 type Sample = [(Robots, Vector); lane_count]

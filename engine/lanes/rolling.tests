@@ -2,6 +2,7 @@ import random
 
 import ../ball { Ball }
 import ../geometry { toward }
+import ../helpers { on_table, rolling }
 import ../robot { max_x, max_y }
 import ./shoving { Place, SidePlace, Spots }
 
@@ -23,14 +24,8 @@ fn any_ball(edit rng: random.Rng) -> Ball {
     at = near(Vector { x, y }, 14 * cm, edit rng)
     if not has_room_for_ball(at) { continue }
 
-    var rolled = Ball.new(at)
-    rolled.push(toward(u8(rng.below(256)), rng.below(15 * cm)))
-    return rolled
+    return rolling(at, toward(u8(rng.below(256)), rng.below(15 * cm)))
   }
-}
-
-fn on_table(place: Vector) -> Vector {
-  Vector { x: place.x.clamp(-max_x, max_x), y: place.y.clamp(-max_y, max_y) }
 }
 
 // Expects each ball to roll as the plain code has it, and returns the lanes that are left to that.
@@ -85,8 +80,7 @@ test "the ball rolls as the plain code has it" (seed: Int) {
 test "a ball that's knocked in mid-tick rolls as the plain code has it, at every pace" {
   way = each(u8(0), 64, 128, 192)
   for speed in -top_speed..=top_speed by 97 {
-    var rolled = Ball.new(toward(way, 7 * cm))
-    rolled.push(toward(way, speed))
+    rolled = rolling(toward(way, 7 * cm), toward(way, speed))
     for slowest in 0..=max_pace by lane_count {
       discs = per_lane(k => {
         var robots = [Disc { at: Vector { x: max_x, y: max_y } }; player_count]
@@ -116,12 +110,7 @@ test "a ball at a post, or pressed into one, rolls as the plain code has it" {
   away = [[Disc { at: Vector {} }; player_count]; lane_count]
   for x in 114 * cm..=118 * cm by cm / 2 {
     for y in 21 * cm..=31 * cm by cm / 2 {
-      balls = per_lane(k => {
-        var rolled = Ball.new(Vector { x: end * x, y: side * y })
-        rolled.push(toward(u8(8 * k), 4 * cm))
-        rolled
-      })
-
+      balls = per_lane(k => rolling(Vector { x: end * x, y: side * y }, toward(u8(8 * k), 4 * cm)))
       _ = compare(balls, away)
     }
   }

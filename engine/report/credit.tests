@@ -1,4 +1,4 @@
-import ../pitch { per_player }
+import ./helpers { only }
 
 data Tick { kicks: List<Int> = [], bodies: List<Int> = [] }
 
@@ -6,10 +6,7 @@ data Tick { kicks: List<Int> = [], bodies: List<Int> = [] }
 fn credited(ticks: [Tick]) -> (Int, Bool) {
   var credit = Credit {}
   for tick in ticks {
-    credit.note(Touches {
-      kicks: Touchers { players: per_player(p => tick.kicks.has(p)) },
-      bodies: Touchers { players: per_player(p => tick.bodies.has(p)) },
-    })
+    credit.note(Touches { kicks: only(tick.kicks), bodies: only(tick.bodies) })
   }
 
   goal = credit.goal_for(:home, ticks.size)

@@ -1,4 +1,4 @@
-import ../pitch { per_player }
+import ./helpers { only }
 
 // Some ticks in a row, each with the players who kicked, those who touched, and the ball's x.
 data Tick { kicks: List<Int> = [], bodies: List<Int> = [], x: Int = 0, ruling: Ruling = :play_on }
@@ -7,11 +7,8 @@ data Tick { kicks: List<Int> = [], bodies: List<Int> = [], x: Int = 0, ruling: R
 fn outcome_of(ticks: [Tick]) -> Outcome? {
   var flight = Flight.new(0, 1, Vector {}, Lookout {})
   for i, tick in ticks {
-    touches = Touches {
-      kicks: Touchers { players: per_player(p => tick.kicks.has(p) or i == 0 and p == 1) },
-      bodies: Touchers { players: per_player(p => tick.bodies.has(p)) },
-    }
-
+    kickers = if i == 0 { tick.kicks + [1] } else { tick.kicks }
+    touches = Touches { kicks: only(kickers), bodies: only(tick.bodies) }
     flight.follow(i, Vector { x: tick.x }, touches, tick.ruling)
     if flight.is_over { return flight.kick.outcome }
   }

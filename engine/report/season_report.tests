@@ -2,7 +2,7 @@ import /demo/teams as samples
 
 import ../helpers { chatty_chaser, team_of }
 import ../tournament { Tournament }
-import ./helpers as report_helpers { numbers }
+import ./helpers as report_helpers { columns_of, numbers }
 
 test "the sample teams' season has a row for each shirt" {
   rows = Tournament.play(samples.all(), seed: 1).season_report().rows
@@ -44,8 +44,4 @@ test "a season is the total of its matches" {
   }))
 
   for column in 0..14 { expect season.any(row => row[column] > 0) }
-}
-
-fn columns_of(row: Row) -> List<Int> {
-  numbers(row).replace(";", ",").split_text(", ").filter_map(number => number.to_int())
 }

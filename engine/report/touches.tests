@@ -1,8 +1,7 @@
 import ../geometry { cm }
 import ../helpers { match_a, team_of }
 import ../game { Match }
-
-fn only(players: [Int]) -> Touchers { Touchers { players: per_player(p => players.has(p)) } }
+import ./helpers as report_helpers { only }
 
 // Returns the frames at the start and the end of a tick.
 fn frames_around(tick: Int) -> (Frame, Frame) {
