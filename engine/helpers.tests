@@ -52,6 +52,10 @@ pub fn seed_of_match_a() -> Int {
 
 pub fn match_a() -> Match { Match.new(chasers(), statues(), seed_of_match_a()) }
 
+pub fn scores_of(league: Tournament) -> List<Text> {
+  league.fixtures.map(fixture => "{fixture.score.home}-{fixture.score.away}")
+}
+
 pub fn frames_of(home: Team, away: Team, seed: Int, ticks: Size) -> List<Frame> {
   var game = Match.new(home, away, seed, ticks)
   game.record()

@@ -1,6 +1,8 @@
 import ./assembler { assemble }
-import ./game { Frame }
+import ./game { Frame, Team }
 import ./helpers { chatty_chaser, frames_of, statues, team_of, with_substitute }
+import ./report/flight { Kick }
+import ./report/match_report { MatchReport }
 
 test "a substitute's orders are shown from the frame that ends the first half" {
   (ticks, first) = each((0, 0), (1, 0), (2, 1), (3, 1), (4, 2), (3600, 1800))
@@ -64,4 +66,26 @@ fn expect_played_by(program: Program, player: Int, frames: [Frame]) {
     thought = think(program, thought.memory, frame.senses[player])
     expect frame.thoughts[player] == thought
   }
+}
+
+// Expects the only kicks to be misses by the home shirt 1, in these ticks.
+fn expect_misses(home: Team, ticks: Size, at: [Size]) {
+  expect MatchReport.play(home, statues(), seed: 7, ticks: ticks).kicks
+    == at.map(tick => Kick { tick, player: 0, outcome: :missed })
+}
+
+test "a substitute first kicks in the first tick of the second half" {
+  home = with_substitute(statues(), shirt: 1, "kick = 100")
+  expect_misses(home, ticks: 100, at: [51, 81])
+  expect_misses(home, ticks: 101, at: [51, 81])
+  expect_misses(home, ticks: 102, at: [52, 82])
+  expect_misses(home, ticks: 1, at: [1])
+}
+
+test "a starter kicks up to the last tick of the first half, if an empty program follows it" {
+  var home = statues()
+  home.programs[0] = assemble("kick = 100")
+  expect_misses(with_substitute(home, shirt: 1, ""), ticks: 62, at: [1, 31])
+  expect_misses(with_substitute(home, shirt: 1, ""), ticks: 61, at: [1])
+  expect_misses(home, ticks: each(61, 62), at: [1, 31, 61])
 }

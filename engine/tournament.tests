@@ -2,7 +2,7 @@ import sim
 import tasks
 
 import ./assembler { assemble }
-import ./helpers { chatty_chaser, team_of, with_substitute }
+import ./helpers { chaser, chasers, chatty_chaser, scores_of, statues, team_of, with_substitute }
 import ./lanes/helpers as lane_helpers { tangle }
 import ./program { Program }
 
@@ -78,6 +78,28 @@ test "a league's scores and replays are those of its matches, played one by one"
   }
 
   expect tournament.standings().sum(row => row.goals_for) > 10
+}
+
+fn with_three_chasers(team: Team) -> Team { Team { ..team, substitutes: [assemble(chaser); 3] } }
+
+test "chasers who are replaced by chasers play just the same matches" {
+  plain = Tournament.play([chasers(), statues()], seed: 7)
+  league = Tournament.play([with_three_chasers(chasers()), statues()], seed: 7)
+  expect scores_of(plain) == ["12-7", "3-12"]
+  for i in 0..2 {
+    expect league.replay(league.fixtures[i]) == plain.replay(plain.fixtures[i])
+  }
+}
+
+test "statues who are replaced by chasers play a different second half" {
+  teams = [chasers(), with_three_chasers(statues())]
+  league = Tournament.play(teams, seed: 7)
+  expect scores_of(league) == ["10-6", "5-13"]
+  expect league.fixtures.map(fixture => league.replay(fixture)[1800].score)
+    == [Score { home: 7, away: 2 }, Score { home: 2, away: 5 }]
+
+  var friendly = Match.new(teams[0], teams[1], league.fixtures[0].seed)
+  expect friendly.finish() == Score { home: 10, away: 6 }
 }
 
 test "substitutes come on in every match of a large league, and change no other team's" {

@@ -1,7 +1,8 @@
 import /demo/teams as samples
 
-import ../helpers { chatty_chaser, team_of }
+import ../helpers { chaser, chasers, chatty_chaser, scores_of, statues, team_of, with_substitute }
 import ../tournament { Tournament }
+import ./flight { Kick }
 import ./helpers as report_helpers { columns_of, numbers }
 
 test "the sample teams' season has a row for each shirt" {
@@ -18,6 +19,21 @@ test "a league of one team has three rows of zeros, and a league of none has no 
   expect Tournament.play([team_of(chatty_chaser, "Alone")]).season_report().rows
     == [1, 2, 3].map(shirt => Row { team: "Alone", shirt, counts: Counts {} })
   expect Tournament.play([]).season_report().rows.is_empty()
+}
+
+test "a shirt has one row, which covers both of its players, in a match and in a season" {
+  league = Tournament.play([chasers(), with_substitute(statues(), shirt: 2, chaser)], seed: 7)
+  expect scores_of(league) == ["9-5", "5-13"]
+
+  report = league.report(league.fixtures[0])
+  expect report.kicks.first_where(kick => kick.player >= 3)
+    == Kick { tick: 1871, player: 4, outcome: :lost }
+  expect report.rows.size == 6
+  expect numbers(report.rows[4]) == "1139, 284, 0, 232; 0, 1, 10, 1, 1; 1, 0, 0; 1, 0"
+
+  season = league.season_report()
+  expect season.rows.size == 6
+  expect numbers(season.rows[4]) == "2489, 512, 0, 233; 0, 2, 25, 3, 3; 2, 0, 0; 2, 2"
 }
 
 // Five teams are enough for the vector code. They all have the same name.
