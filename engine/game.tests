@@ -1,5 +1,5 @@
 import ./geometry { cm }
-import ./helpers { chatty_chaser, rolling, team_of }
+import ./helpers { chasers, chatty_chaser, frames_of, rolling, statues, team_of }
 import ./robot { Orders }
 
 fn idle_match(ticks: Size) -> Match { Match.new(team_of(""), team_of(""), ticks: ticks) }
@@ -32,6 +32,21 @@ test "a match of no ticks is a draw" {
 test "teams that stand still get a new kickoff, and no goals" {
   var game = idle_match(ticks: 101)
   expect game.finish() == Score {} and game.frame.ruling == :kickoff
+}
+
+test "a kickoff carries out no order but `say`, and keeps the variables" {
+  home = team_of("n = n + 1\nsay = n\nif n != 101 goto done\ndrive = 100\nkick = 100\ndone:")
+  frames = frames_of(home, statues(), seed: 0, ticks: 102)
+  expect frames[100].ruling == :stuck
+  expect frames[100].thoughts[0].orders == Orders { drive: 100, kick: 100, say: 101 }
+
+  kickoff = frames[101]
+  robot = kickoff.robots[0]
+  expect kickoff.ruling == :kickoff
+  expect robot.speed == 0 and robot.recharge == 0 and not robot.has_kicked
+  expect kickoff.senses[0].heard == [none, 101, 101]
+  expect kickoff.thoughts[0].memory[0] == 102
+  expect not frames[102].robots[0].has_kicked
 }
 
 test "a byte is heard in the next tick only, and by teammates only" {
@@ -111,6 +126,24 @@ test "a recording has every frame of the match that's played without one" (seed:
     expect frame == game.frame
     if not game.is_over() { game.step() }
   }
+}
+
+test "a match can be recorded in pieces, and a copy plays on by itself" {
+  var game = Match.new(chasers(), statues(), seed: 1, ticks: 400)
+  for _ in 0..80 { game.step() }
+  var twin = copy game
+
+  var buffer = List.filled(10, game.frame)
+  game.record_into(edit buffer)
+  expect buffer.map(frame => frame.tick) == [81, 82, 83, 84, 85, 86, 87, 88, 89, 90]
+  expect buffer[3].ruling == :goal(:home) and buffer[4].ruling == :kickoff
+
+  rest = game.record()
+  expect rest.map(frame => Int(frame.tick)) == List.filled_by(311, i => 90 + i)
+  expect rest[310].score == Score { home: 2, away: 1 }
+
+  expect twin.frame.tick == 80
+  expect twin.finish() == Score { home: 2, away: 1 }
 }
 
 test "a recording shows all that each player went by" (seed: Int) {

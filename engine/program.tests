@@ -47,6 +47,19 @@ test "a program has room for 256 instructions" {
   }
 }
 
+fn refusal(bytes: [u8]) -> Text {
+  _ = Program.from_bytes(bytes) catch e { return "{e}" }
+  "accepted"
+}
+
+test "bytes that are refused print their reason" {
+  expect refusal([0, 0, 0, 0, 5, 64, 1]) == "byte 4: the instruction is cut short"
+  expect refusal([19, 64, 1, 1]) == "byte 0: there's no such operation"
+  expect refusal([5, 64, 1, 42]) == "byte 0: there's no such cell"
+  expect refusal([5, 2, 1, 1]) == "byte 0: only an order or a variable can be set"
+  expect refusal(List.filled(1028, u8(0))) == "byte 1024: a program has at most 256 instructions"
+}
+
 test "a program comes back from its bytes" (instructions: List<Instruction>) {
   var program = Program.empty()
   for instruction in instructions { _ = program.add(instruction) }

@@ -49,6 +49,13 @@ test "teams that are level share a place" {
   expect places_after([(3, 1, 1, 0), (0, 2, 1, 0)]) == [(1, 0), (1, 3), (3, 1), (3, 2)]
 }
 
+test "teams that draw every match are all first, in the order that they were entered" {
+  expect Tournament.play(List.filled(5, statues()), seed: 0)
+      .standings()
+      .map(row => (row, row.points()))
+    == List.filled_by(5, team => (Standing { team, place: 1, drawn: 8 }, 8))
+}
+
 test "a replay shows the goals that were scored" {
   teams = [team_of(chatty_chaser), team_of(""), team_of(chatty_chaser + "\ndrive = drive / 2")]
   tournament = Tournament.play(copy teams[..], seed: each(1, 2), ticks: 600)

@@ -1,5 +1,5 @@
 import ../assembler { assemble }
-import ../helpers { chasers, chaser, seed_of_match_a, statues, team_of }
+import ../helpers { chasers, chaser, frames_of, seed_of_match_a, statues, team_of }
 import ./counts { Counts }
 import ./flight { Outcome, Pass }
 import ./helpers as report_helpers { numbers }
@@ -91,6 +91,32 @@ test "match A's goals have the right scorers" {
   expect goals.has(Goal { tick: 1046, player: 2, is_own_goal: false })
 }
 
+test "a goal is credited only by touches since the last kickoff" {
+  var home = statues(), away = statues()
+  home.programs[1] = assemble("n = n + 1\nif n > 40 goto done\n{chaser}")
+
+  // This one waits for the second kickoff, drives past the ball, and pushes it into its own goal.
+  away.programs[1] = assemble("""
+    n = n + 1
+    if n < 260 goto done
+    if past == 1 goto push
+    drive = 100
+    if x < 20 goto done
+    turn = -12
+    if y > 0 goto done
+    past = 1
+    push:
+    {chaser.replace("kick = has_ball * 100\n", "")}
+    """)
+
+  report = MatchReport.play(home, away, seed: 6, ticks: 340)
+  expect report.kicks.map(kick => (kick.tick, kick.player)) == [(33, 1)]
+  expect report.kicks[0].outcome != :missed
+  expect frames_of(home, away, seed: 6, ticks: 340)[251].ruling == :stuck
+  expect report.score == Score { home: 1 }
+  expect report.goals == [Goal { tick: 335, player: 4, is_own_goal: true }]
+}
+
 test "a goal in the last tick is listed" {
   expect report_a(ticks: 59).goals.is_empty()
   expect report_a(ticks: 60).goals == [Goal { tick: 60, player: 2, is_own_goal: false }]
@@ -101,4 +127,15 @@ test "a match's report prints a line for each player" {
   expect lines[2] == "Chasers 1 1823 1047 0 107 0 2 6 13 6 3 0 13 2 4"
   expect lines[5] == "Statues 1 772 3412 0 219 0 0 0 0 0 0 0 0 0 0"
   expect lines[7].starts_with("Statues 3 ") and lines[8] == ""
+}
+
+test "a report gives each goal's side and each player's kicks, and explains its table" {
+  report = MatchReport.play(chasers(), statues(), seed: 1, ticks: 400)
+  expect report.goals.map(goal => goal.side()) == [:home, :away, :home]
+  expect report.goals[1] == Goal { tick: 314, player: 2, is_own_goal: true }
+  expect report.rows.map(row => row.counts.kicks()) == [4, 2, 5, 0, 0, 0]
+  expect "{report}".lines().last_items(2) == [
+    "Seeing, the radio and the longest search for the ball are in ticks. 20 ticks make a second.",
+    "A pass is seen if the kicker had just seen that teammate, and called if it had just heard them.",
+  ]
 }
