@@ -1,7 +1,8 @@
 // Rules that compare one call with another.
 
-import ./engine/ball { Disc, Step, is_between, is_stride }
+import ./engine/bounce { Disc }
 import ./engine/geometry { Vector, cm }
+import ./engine/path { Step, is_between, is_stride }
 import ./engine/pitch { Player, Side, has_room_for_ball, is_wholly_in_goal, scorer, side_of }
 import ./engine/referee { Watch, is_near }
 import ./engine/robot { Robots }

@@ -12,6 +12,7 @@ import ./engine/ball
 import ./engine/game
 import ./engine/geometry
 import ./engine/machine
+import ./engine/path
 import ./engine/pitch
 import ./engine/program
 import ./engine/referee
@@ -57,7 +58,7 @@ pub type Side = pitch.Side
 pub type Shirt = pitch.Shirt
 pub type Robot = robot.Robot
 pub type Ball = ball.Ball
-pub type BallPath = ball.Path
+pub type BallPath = path.Path
 pub type Vector = geometry.Vector
 
 // What each player knew.

@@ -2,10 +2,11 @@
 
 part halves
 
-import ./ball { Ball, Path }
+import ./ball { Ball }
 import ./geometry { Vector }
 import ./lineup { Lineup, Period, Wearers, period_of }
 import ./machine { Memory, Thought, Usage, think }
+import ./path { Path }
 import ./pitch {
   Player, Shirt, Side, per_player, per_shirt, player_count, shirt_of, side_of, team_size,
 }

@@ -10,6 +10,8 @@ pub const post_radius = 1 * cm
 pub const ball_radius = 2 * cm
 pub const robot_radius = 7 * cm
 
+pub const top_speed = 12 * cm  // The ball's. Speeds are lengths per tick.
+
 // The table's edge slopes up all the way around, so a ball never dies in a corner. Robots can't
 // climb this rim, so they can't trap the ball against a board either.
 pub const rim_width = 2 * ball_radius
@@ -49,6 +51,13 @@ pub inline fn per_shirt<T: Plain>(f: fn(Shirt) -> T) -> [T; team_size] { [f(1), 
 // Converts between the table's axes and a team's own, in which it always attacks positive x.
 pub fn Side.view(self, place: Vector) -> Vector {
   if self == :home { place } else { place.opposite() }
+}
+
+pub fn post_near(ball: Vector) -> Vector {
+  Vector {
+    x: if ball.x < 0 { -goal_line } else { goal_line },
+    y: if ball.y < 0 { -goal_post } else { goal_post },
+  }
 }
 
 // Says whether the ball's center can be here, which is inside the boards or in a goal's mouth.

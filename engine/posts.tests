@@ -1,13 +1,10 @@
-// How the ball comes off a post.
-
 import math { tau }
 import random
 
 import ./ball { Ball }
 import ./game { Score }
-import ./geometry { Vector, cm }
 import ./helpers { chasers, frames_of, rolling, statues }
-import ./pitch { has_room_for_ball, scorer }
+import ./pitch { scorer }
 
 // Says whether a shot goes into the nearer goal. A hard one can come all the way back to the other.
 fn goes_in(shot: Ball) -> Bool {

@@ -1,9 +1,10 @@
 // A player's body: its wheels, its camera's mount and its kicker.
 
-import ./ball { Disc, are_robots, top_speed }
+import ./bounce { Disc }
 import ./geometry { Angle, Vector, cm, share, swing, toward }
 import ./pitch {
   Player, ball_radius, goal_line, per_player, player_count, rim_width, robot_radius, side_board,
+  top_speed,
 }
 
 // How far a robot's center can get from the center spot.
@@ -175,6 +176,12 @@ fn Robot.move_by(edit self, step: Vector) {
   wanted = @at.plus(step)
   @at = Vector { x: wanted.x.clamp(-max_x, max_x), y: wanted.y.clamp(-max_y, max_y) }
   if @at != wanted { @is_bumping = true }
+}
+
+// Says that these could be the robots of a match.
+pub spec fn are_robots(robots: [Disc]) -> Bool {
+  robots.size <= player_count
+    and every robot in robots { is_on_table(robot.at) and robot.velocity.is_within(220 * cm) }
 }
 
 // Returns the robots as the ball meets them, after they've come from `starts` in one tick.

@@ -1,8 +1,7 @@
 // A robot's camera, kicker and wheels, as senses.stet and robot.stet have them, in every lane.
 
-import ../ball { top_speed }
 import ../geometry { Vector, cm, swing, toward }
-import ../pitch { Player, per_player, player_count, robot_radius }
+import ../pitch { Player, per_player, player_count, robot_radius, top_speed }
 import ../robot {
   Orders, Robot, Robots, full_speed, kicker_reach, max_acceleration, max_camera_turn, max_turn,
   recharge_ticks,

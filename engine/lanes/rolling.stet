@@ -1,13 +1,13 @@
 // The ball's roll, as ball.stet has it, in every lane.
 
-import ../ball {
-  Disc, Path, Step, is_clear, is_stride, board_bounce, longest_stride, max_strides, rim_pull,
-  robot_bounce, step_of, stride, strides_for, top_speed,
-}
+import ../ball { rim_pull, step_of, strides_for }
+import ../boards { board_bounce }
+import ../bounce { Disc, robot_bounce }
 import ../geometry { Vector, cm }
+import ../path { Path, Step, is_clear, is_stride, longest_stride, max_strides, stride }
 import ../pitch {
-  has_room_for_ball, per_player, ball_radius, goal_depth, goal_line, goal_post, player_count,
-  post_radius, rim_width, robot_radius, side_board,
+  ball_radius, goal_depth, goal_line, goal_post, has_room_for_ball, per_player, player_count,
+  post_radius, rim_width, robot_radius, side_board, top_speed,
 }
 import ./arithmetic { cut, dot, rough_square }
 import ./rows {

@@ -1,8 +1,8 @@
 // The state of a tile's matches between two ticks, and the way from there back to the plain code.
 
-import ../ball { Path }
 import ../game { Checkpoint }
 import ../geometry { Vector }
+import ../path { Path }
 import ../pitch { Side, per_player, player_count, shirt_of, side_of, team_size }
 import ../program { variable_count }
 import ../referee { Referee }

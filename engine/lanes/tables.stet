@@ -1,10 +1,12 @@
 // A tick of physics and refereeing, on a table in each lane.
 
-import ../ball { Ball, Path, top_speed }
+import ../ball { Ball }
 import ../game { Score }
 import ../geometry { Vector, limited }
+import ../path { Path }
 import ../pitch {
   Player, Side, has_room_for_ball, per_player, per_shirt, player_count, scorer, team_size,
+  top_speed,
 }
 import ../referee { Referee, Ruling, Watch, stuck_distance, stuck_ticks }
 import ../robot { Robot, discs_of, full_speed, is_on_table }

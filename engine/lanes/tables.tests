@@ -1,6 +1,6 @@
 import random
 
-import ../ball { Disc }
+import ../bounce { Disc }
 import ../geometry { cm }
 import ../robot { max_x, max_y }
 
