@@ -1,13 +1,13 @@
 // How the ball rolls through a tick, in strides. What it runs into on the way is in bounce.stet,
 // posts.stet and boards.stet.
 
-import ./boards { board_bounce, inside_boards }
-import ./bounce { Disc, Motion, bounce, max_change, overlap, robot_bounce, touches }
+import ./boards { inside_boards }
+import ./bounce { Disc, Motion, bounce_off_robot, max_change, overlap, touches }
 import ./geometry { Length, Vector, cm, limited }
 import ./path { Path, Step, is_clear, is_no_jump, is_stride, longest_stride, max_strides, stride }
 import ./pitch {
-  Side, ball_radius, goal_line, has_room_for_ball, post_near, post_radius, rim_width, robot_radius,
-  scorer, side_board, top_speed,
+  Side, ball_radius, goal_line, has_room_for_ball, rim_width, robot_radius, scorer, side_board,
+  top_speed,
 }
 import ./posts { bounce_off_post, meets_post }
 import ./robot { are_robots }
@@ -131,18 +131,10 @@ fn Ball.take_stride(edit self, step: Step, robots: [Disc]) {
     invariant bounced == Motion { x: end.x, y: end.y, vx: @velocity.x, vy: @velocity.y }
       or any other in robots[..i] { touches(end, other.at, robot_radius) }
 
-    if touches(end, robot.at, robot_radius) {
-      bounced.add(bounce(moved, robot, robot_radius, robot_bounce))
-    }
+    if touches(end, robot.at, robot_radius) { bounced.add(bounce_off_robot(moved, robot)) }
   }
 
-  post = post_near(end)
-  if scorer(end) is none {
-    if meets_post(@at, end, post) { bounced.add(bounce_off_post(@at, moved, post)) }
-  } else if touches(end, post, post_radius) {
-    // A ball that has scored is dead, so it's only parted from the post.
-    bounced.add(bounce(moved, Disc { at: post }, post_radius, board_bounce))
-  }
+  if meets_post(@at, end) { bounced.add(bounce_off_post(@at, moved)) }
 
   kept = inside_boards(bounced, was_in_mouth: @at.x.abs() + ball_radius > goal_line)
   self = Ball {

@@ -1,16 +1,16 @@
-// How the ball comes off something round, which is a robot or a post.
+// How the ball comes off something round, such as a robot. posts.stet builds on this.
 
-import ./boards { board_bounce }
 import ./geometry { Length, Vector, cm, share }
-import ./pitch { ball_radius, goal_line, robot_radius, top_speed }
+import ./pitch { ball_radius, robot_radius, top_speed }
 
-// The sixteenths of its speed that the ball keeps. A robot is soft, so that it can take a pass.
+// The sixteenths of its speed into a robot that the ball keeps. It's soft, so it can take a pass.
 pub const robot_bounce = 4
 
-// Something round that the ball can hit.
+// A robot or the ball, as a bounce sees it.
 pub data Disc { at: Vector, velocity: Vector = Vector {} }
 
-// A ball in the middle of a stride. Its bounces can add up to more than a Vector holds.
+// A ball in the middle of a stride, or what a bounce adds to one. Bounces can add up to more than a
+// Vector holds.
 pub data Motion { x: Int, y: Int, vx: Int, vy: Int }
 
 pub const max_change = 1 << 22  // More than one bounce can add to the ball's speed.
@@ -27,6 +27,7 @@ pub spec fn squared_distance(a: Vector, b: Vector) -> Int {
   (a.x - b.x) * (a.x - b.x) + (a.y - b.y) * (a.y - b.y)
 }
 
+// Returns how far the ball has run into an obstacle.
 pub spec fn overlap(ball: Vector, obstacle: Vector, radius: Int) -> Int {
   claim result >= 0
 
@@ -48,71 +49,57 @@ pub inline fn is_in_contact(x: Int, y: Int, radius: Length) -> Bool {
   0 < x * x + y * y < (radius + ball_radius) * (radius + ball_radius)
 }
 
-// Returns the push that parts the ball from an obstacle that it touches.
-pub fn bounce(ball: Disc, obstacle: Disc, radius: Length, sixteenths: Int) -> Motion {
-  proved require touches(ball.at, obstacle.at, radius)
-  proved require 0 <= radius <= robot_radius, 0 <= sixteenths <= 16
-  proved require ball.at.is_within(132 * cm), obstacle.at.is_within(goal_line)
-  proved require ball.velocity.is_within(top_speed), obstacle.velocity.is_within(220 * cm)
-  spec depth = overlap(ball.at, obstacle.at, radius)
-  claim result.x.abs() <= depth and result.y.abs() <= depth and result.is_within(max_change)
-  claim if ball.at.x > obstacle.at.x { result.x >= 0 } else { result.x <= 0 }
+// The line from the center of an obstacle to that of a ball that touches it. A bounce acts along
+// it.
+pub data Contact { apart: Vector, distance: Int, depth: Int }
+  where apart.is_within(distance), distance > 0, depth >= 0, distance + depth <= 9 * cm
 
-  // A post can turn the ball's speed from one axis to the other, but can't add to it.
-  claim if obstacle.velocity == Vector {}
-      and sixteenths == board_bounce
-      and radius >= cm
-      and depth <= cm {
-    max((ball.velocity.x + result.vx).abs(), (ball.velocity.y + result.vy).abs())
-      <= ball.velocity.x.abs() + ball.velocity.y.abs()
-  }
+pub inline fn Contact.between(ball: Vector, obstacle: Vector, radius: Length) -> Contact {
+  proved require touches(ball, obstacle, radius), 0 <= radius <= robot_radius
+  claim result.depth == overlap(ball, obstacle, radius)
 
-  apart = ball.at.minus(obstacle.at)
-  reach = radius + ball_radius
+  apart = ball.minus(obstacle)
   distance = apart.length()
-  closing = obstacle.velocity.minus(ball.velocity)
-  prove (closing.x * apart.x).abs() <= 232 * cm * distance
-  prove (closing.y * apart.y).abs() <= 232 * cm * distance
-  closing_speed = max(0, closing.dot(apart) / distance)
-  prove closing_speed <= 464 * cm
-  change = closing_speed * (16 + sixteenths)
-  prove if obstacle.velocity == Vector {} and sixteenths == board_bounce and distance >= cm {
-    max(
-      (ball.velocity.x + share(apart.x, distance * 16, change)).abs(),
-      (ball.velocity.y + share(apart.y, distance * 16, change)).abs(),
-    ) <= ball.velocity.x.abs() + ball.velocity.y.abs()
-  } by {
-    only_turns(ball.velocity.x, ball.velocity.y, apart.x, apart.y, distance, closing_speed)
-    only_turns(ball.velocity.y, ball.velocity.x, apart.y, apart.x, distance, closing_speed)
-  }
-
-  Motion {
-    x: share(apart.x, distance, reach - distance),
-    y: share(apart.y, distance, reach - distance),
-    vx: share(apart.x, distance * 16, change),
-    vy: share(apart.y, distance * 16, change),
-  }
+  Contact { apart, distance, depth: radius + ball_radius - distance }
 }
 
-// A ball at (x, y) from a post has the velocity (u, v), and closes on it at `speed`. Its bounce
-// leaves at most all of u along x, and turns less than all of v that way.
-proof fn only_turns(u: Int, v: Int, x: Int, y: Int, distance: Int, speed: Int) {
-  require distance >= cm, x.abs() <= distance, x * x + y * y < (distance + 1) * (distance + 1)
-  require 0 <= speed * distance <= max(0, -u * x - v * y)
-  claim (u + x * (speed * 28) / (distance * 16)).abs() <= u.abs() + v.abs()
+// Returns the move that takes the ball back out of the obstacle.
+pub inline fn Contact.push_out(self) -> (Int, Int) {
+  claim result.0.abs() <= @depth and result.1.abs() <= @depth
+  claim if @apart.x > 0 { result.0 >= 0 } else { result.0 <= 0 }
 
-  spec square = distance * distance
-  prove x * x <= square
-  prove 2 * (x * y).abs() <= x * x + y * y
-  prove 7 * (x * y).abs() <= 4 * square
-  prove (7 * v * (x * y)).abs() <= 4 * square * v.abs()
-  prove (u * (4 * square - 7 * x * x)).abs() <= 4 * square * u.abs()
-  spec into = max(0, -u * x - v * y)
-  prove if x >= 0 {
-    0 <= x * (speed * distance) <= x * into
-  } else {
-    x * into <= x * (speed * distance) <= 0
-  }
+  (share(@apart.x, @distance, @depth), share(@apart.y, @distance, @depth))
+}
 
-  prove (4 * square * u + 7 * x * (speed * distance)).abs() <= 4 * square * (u.abs() + v.abs())
+// Returns how much of a movement goes straight into the obstacle.
+pub inline fn Contact.inward(self, movement: Vector) -> Int {
+  proved require movement.is_within(232 * cm)
+  claim 0 <= result <= 464 * cm
+
+  prove (movement.x * @apart.x).abs() <= 232 * cm * @distance
+  prove (movement.y * @apart.y).abs() <= 232 * cm * @distance
+  max(0, -movement.dot(@apart) / @distance)
+}
+
+// Returns what a bounce adds to a movement, which is measured as if the obstacle stood still. The
+// part that goes into the obstacle is undone, and some sixteenths of it come back out.
+pub inline fn Contact.deflection(self, movement: Vector, sixteenths: Int) -> (Int, Int) {
+  proved require movement.is_within(232 * cm), 0 <= sixteenths <= 16
+  claim result.0.abs() <= max_change and result.1.abs() <= max_change
+
+  change = @inward(movement) * (16 + sixteenths)
+  (share(@apart.x, @distance * 16, change), share(@apart.y, @distance * 16, change))
+}
+
+// Returns what a robot does to a ball that touches it.
+pub fn bounce_off_robot(ball: Disc, robot: Disc) -> Motion {
+  proved require touches(ball.at, robot.at, robot_radius)
+  proved require ball.velocity.is_within(top_speed), robot.velocity.is_within(220 * cm)
+  spec depth = overlap(ball.at, robot.at, robot_radius)
+  claim result.x.abs() <= depth and result.y.abs() <= depth and result.is_within(max_change)
+
+  contact = Contact.between(ball.at, robot.at, robot_radius)
+  (x, y) = contact.push_out()
+  (vx, vy) = contact.deflection(ball.velocity.minus(robot.velocity), robot_bounce)
+  Motion { x, y, vx, vy }
 }

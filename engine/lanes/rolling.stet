@@ -266,12 +266,12 @@ inline fn half_width(x: i16, length: BallPlace) -> BallPlace {
 inline fn bounce_all(
   ball: Vectors<Moved>,
   velocity: Vectors<Speed>,
-  obstacles: Row,
+  near: Row,
   robots: Places,
   starts: Places,
 ) -> (Motion, Lanes) {
   claim every k: Lane {
-    obstacles[k] != 0 or result.0.at.x[k] == ball.x[k] and result.0.at.y[k] == ball.y[k]
+    near[k] != 0 or result.0.at.x[k] == ball.x[k] and result.0.at.y[k] == ball.y[k]
   }
 
   var next = Motion {
@@ -282,11 +282,11 @@ inline fn bounce_all(
     },
   }
 
-  // Each pass takes the next obstacle of every lane.
-  var left = copy obstacles, too_hard: Lanes = 0
+  // Each pass takes the next robot in every lane.
+  var left = copy near, too_hard: Lanes = 0
   for pass in 0..player_count {
     invariant every k: Lane {
-      obstacles[k] != 0 or left[k] == 0 and next.at.x[k] == ball.x[k] and next.at.y[k] == ball.y[k]
+      near[k] != 0 or left[k] == 0 and next.at.x[k] == ball.x[k] and next.at.y[k] == ball.y[k]
     }
 
     if lanes_where(k => left[k] != 0) == 0 { break }
@@ -361,7 +361,7 @@ inline fn Motion.bounce(
   edit self,
   ball: Vectors<Moved>,
   velocity: Vectors<Speed>,
-  obstacle: Row,
+  robot_bit: Row,
   robots: Places,
   starts: Places,
   count: ProofOnly<Int>,
@@ -369,12 +369,12 @@ inline fn Motion.bounce(
   proved require 0 <= count < player_count, @has_bounced(count)
   claim @has_bounced(count + 1)
   claim every k: Lane {
-    obstacle[k] != 0 or @at.x[k] == (old @at).x[k] and @at.y[k] == (old @at).y[k]
+    robot_bit[k] != 0 or @at.x[k] == (old @at).x[k] and @at.y[k] == (old @at).y[k]
   }
 
   var now = copy robots[0], before = copy starts[0]
   for p in 1..player_count {
-    is_it = lanes_where(k => obstacle[k] == i16(1) << p)
+    is_it = lanes_where(k => robot_bit[k] == i16(1) << p)
     now.x = per_lane(k => if has_lane(is_it, k) { robots[p].x[k] } else { now.x[k] })
     now.y = per_lane(k => if has_lane(is_it, k) { robots[p].y[k] } else { now.y[k] })
     before.x = per_lane(k => if has_lane(is_it, k) { starts[p].x[k] } else { before.x[k] })
@@ -391,7 +391,7 @@ inline fn Motion.bounce(
   distance = lengths(x, y)
   depth = per_lane(k => F32(robot_reach) - distance[k])
   touched =
-    lanes_where(k => obstacle[k] != 0) & lanes_where(k => (distance[k] > 0.0) & (depth[k] > 0.0))
+    lanes_where(k => robot_bit[k] != 0) & lanes_where(k => (distance[k] > 0.0) & (depth[k] > 0.0))
   hit = touched & lanes_where(k => max(pace_x[k].abs(), pace_y[k].abs()) <= max_pace)
   scale = per_lane(k => ratio(depth[k], distance[k]))
   change = per_lane(k => {
