@@ -11,6 +11,7 @@ import ./engine/assembler
 import ./engine/ball
 import ./engine/game
 import ./engine/geometry
+import ./engine/lineup
 import ./engine/machine
 import ./engine/path
 import ./engine/pitch
@@ -23,6 +24,7 @@ import ./engine/report/match_report
 import ./engine/report/season_report
 import ./engine/robot
 import ./engine/senses
+import ./engine/table
 import ./engine/tournament
 
 pub type Length = geometry.Length
@@ -35,14 +37,14 @@ pub type BadBytes = program.BadBytes
 pub type ByteFault = program.ByteFault
 pub type BadSource = assembler.BadSource
 pub type SourceFault = assembler.SourceFault
-pub type Team = game.Team
+pub type Team = lineup.Team
 
 // Turns a program's text into a Program. `Program.from_bytes` loads one that's already in bytes.
 pub fn assemble(source: Str) -> Program fails BadSource { assembler.assemble(source) }
 
 // Playing.
 pub type Match = game.Match
-pub type Score = game.Score
+pub type Score = table.Score
 pub type Tournament = tournament.Tournament
 pub type Fixture = tournament.Fixture
 pub type NotPlayed = tournament.NotPlayed

@@ -4,38 +4,19 @@ part halves
 
 import ./ball { Ball }
 import ./geometry { Vector }
-import ./lineup { Lineup, Period, Wearers, period_of }
+import ./lineup { Lineup, Period, Team, Wearers, period_of }
 import ./machine { Memory, Thought, Usage, think }
 import ./path { Path }
 import ./pitch {
   Player, Shirt, Side, per_player, per_shirt, player_count, shirt_of, side_of, team_size,
 }
-import ./program { Program }
 import ./referee { Referee, Ruling, Watch }
-import ./robot { Orders, Robot, Robots, discs_of, kicks_of, obey, shove }
+import ./robot { Orders, Robot, Robots }
 import ./senses { Calls, Senses, sense }
+import ./table { Score, Table }
 
 pub const ticks_per_second = 20
 pub const standard_ticks = 3 * 60 * ticks_per_second
-
-// The programs that start, and any substitutes that take over from them at half time, are by shirt.
-pub data Team {
-  name: Text,
-  programs: [Program; team_size],
-  substitutes: [Program?; team_size] = [none; team_size],
-}
-
-internal fn Team.has_substitutes(self) -> Bool {
-  claim result == (@substitutes != [none; team_size])
-
-  @substitutes.any(program => program is not none)
-}
-
-fn Team.wearers(self, shirt: Shirt) -> Wearers {
-  Wearers { starter: @programs[shirt - 1], substitute: @substitutes[shirt - 1] }
-}
-
-pub data Score { home: Size = 0, away: Size = 0 }
 
 // A match at the end of one tick. The last three fields are indexed by `side.player(shirt)`.
 pub data Frame {
@@ -357,17 +338,6 @@ pub fn Match.record_into(edit self, edit frames: [Frame]) {
   }
 }
 
-// The part of a match that the physics and the referee work on. They aren't shown anyone's
-// thoughts.
-data Table {
-  score: Score,
-  ruling: Ruling,
-  ball: Ball,
-  path: Path,
-  robots: Robots,
-  referee: Referee,
-}
-
 inline fn Match.table(self) -> Table {
   Frame { score, ruling, ball, ball_path, robots, .. } = @frame
   Table { score, ruling, ball, path: ball_path, robots, referee: @referee }
@@ -388,96 +358,6 @@ inline fn Match.advance(edit self) {
   @frame.ball_path = table.path
   @frame.robots = table.robots
   @referee = table.referee
-}
-
-fn Table.next(self, orders: [Orders; player_count]) -> Table {
-  require @score.home + @score.away < Size.largest()
-
-  claim never panics
-  claim every side: Side {
-    (result.ruling == :goal(side)) == result.path.enters_goal(side)
-  }
-
-  claim result.score.home == @score.home + Int(result.ruling == :goal(:home))
-  claim result.score.away == @score.away + Int(result.ruling == :goal(:away))
-  claim result.path.points().last() == result.ball.at
-  claim result.ball_waits(self)
-  claim result.referee.watch().follows(@referee.watch(), result.ball.at, result.ruling)
-  claim (result.ruling == :kickoff) == @ruling.stops_play()
-  claim if @ruling.stops_play() {
-    result.ruling == :kickoff
-  } else {
-    result.path.points().first() == @ball.at
-      and result.ball_follows(self)
-      and result.ball_is_kicked_fairly(self, orders)
-  }
-
-  claim every player: Player {
-    result.robots[player].kicker_follows(
-      @robots[player],
-      orders[player].kick > 0 and not @ruling.stops_play(),
-    )
-  }
-
-  var table = copy self
-  if table.ruling.stops_play() { table.kick_off() } else { table.play(orders) }
-  table
-}
-
-fn Table.kick_off(edit self) {
-  claim every side: Side { not @path.enters_goal(side) }
-  claim every player: Player { @robots[player].kicker_follows((old @robots)[player], false) }
-
-  for edit robot in @robots { robot.work_kicker(is_asked: false) }
-  @referee.line_up(edit @robots, after: @ruling)
-  @ball = Ball.new(Vector {})
-  @path = Path.at_rest(@ball.at)
-  @ruling = :kickoff
-}
-
-fn Table.play(edit self, orders: [Orders; player_count]) {
-  require @score.home + @score.away < Size.largest()
-
-  claim every side: Side { (@ruling == :goal(side)) == @path.enters_goal(side) }
-  claim @ball_follows(old self) and @ball_is_kicked_fairly(old self, orders)
-  claim @ball_waits(old self)
-  claim @ruling != :kickoff and @referee.watch().follows((old @referee).watch(), @ball.at, @ruling)
-  claim every player: Player {
-    @robots[player].kicker_follows((old @robots)[player], orders[player].kick > 0)
-  }
-
-  starts = per_player(player => @robots[player].at)
-  kicks = obey(edit @robots, orders, @ball.at)
-  shove(edit @robots, starts)
-  (@ball, @path) = @ball.after_tick(kicks, discs_of(@robots, starts))
-  @ruling = @referee.rule(@ball.at)
-  if @ruling == :goal(:home) { @score.home += 1 }
-  if @ruling == :goal(:away) { @score.away += 1 }
-}
-
-// Says that the ball went from where it was to where it is, with no jumps.
-spec fn Table.ball_follows(self, before: Table) -> Bool {
-  robots = discs_of(@robots, per_player(player => before.robots[player].at))
-  @path.leads(before.ball.at, @ball.at, robots) and @path.has_no_jumps(robots)
-}
-
-spec fn Table.ball_is_kicked_fairly(self, before: Table, orders: [Orders; player_count]) -> Bool {
-  fired = per_player(player => @robots[player].has_kicked)
-  kicks = kicks_of(before.robots, fired, orders, before.ball.at)
-  robots = discs_of(@robots, per_player(player => before.robots[player].at))
-  @ball == before.ball.after_tick(kicks, robots).0
-}
-
-// Says that a kickoff puts the ball on the center spot, and only a kick or a body takes it away.
-spec fn Table.ball_waits(self, before: Table) -> Bool {
-  is_touched = any p: Player {
-    @robots[p].has_kicked and before.robots[p].can_reach(before.ball.at)
-      or @path.meets(@robots[p].at)
-  }
-
-  if @ruling == :kickoff or before.ball.is_on_the_spot() and not is_touched {
-    @ball.is_on_the_spot() and @ruling is not :goal(_)
-  }
 }
 
 fn Frame.consult(edit self, lineup: Lineup, period: Period) -> Usages {

@@ -1,7 +1,8 @@
 import ./assembler { assemble }
 import ./ball { Ball }
-import ./game { Frame, Match, Team }
+import ./game { Frame, Match }
 import ./geometry { Angle, Vector, cm }
+import ./lineup { Team }
 import ./pitch { Shirt }
 import ./robot { Robot, max_x, max_y }
 import ./tournament { Tournament }

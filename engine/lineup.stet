@@ -1,9 +1,26 @@
-// Who plays in each shirt, and the change of players at half time.
+// A team: who plays in each shirt, and the change of players at half time.
 
 import ./machine { Memory, Thought, Usage, think, think_and_note }
-import ./pitch { player_count }
+import ./pitch { Shirt, player_count, team_size }
 import ./program { Program }
 import ./senses { Senses }
+
+// The programs that start, and any substitutes that take over from them at half time, are by shirt.
+pub data Team {
+  name: Text,
+  programs: [Program; team_size],
+  substitutes: [Program?; team_size] = [none; team_size],
+}
+
+internal fn Team.has_substitutes(self) -> Bool {
+  claim result == (@substitutes != [none; team_size])
+
+  @substitutes.any(program => program is not none)
+}
+
+internal fn Team.wearers(self, shirt: Shirt) -> Wearers {
+  Wearers { starter: @programs[shirt - 1], substitute: @substitutes[shirt - 1] }
+}
 
 // Half time is the frame between the halves. It shows the first orders for the second half.
 pub type Period = first_half | half_time | second_half

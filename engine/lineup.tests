@@ -1,5 +1,5 @@
 import ./assembler { assemble }
-import ./game { Frame, Team }
+import ./game { Frame }
 import ./helpers { chatty_chaser, frames_of, statues, team_of, with_substitute }
 import ./report/flight { Kick }
 import ./report/match_report { MatchReport }

@@ -2,9 +2,9 @@ import math { tau }
 import random
 
 import ./ball { Ball }
-import ./game { Score }
 import ./helpers { chasers, frames_of, rolling, statues }
 import ./pitch { scorer }
+import ./table { Score }
 
 // Says whether a shot goes into the nearer goal. A hard one can come all the way back to the other.
 fn goes_in(shot: Ball) -> Bool {

@@ -2,11 +2,13 @@
 
 import random
 
-import ./game { Checkpoint, Frame, Match, Score, Team, standard_ticks }
+import ./game { Checkpoint, Frame, Match, standard_ticks }
 import ./lanes/league { League }
+import ./lineup { Team }
 import ./replay { record_in_parts }
 import ./report/match_report { MatchReport }
 import ./report/season_report { SeasonReport, report_on_season }
+import ./table { Score }
 
 const points_for_win = 3
 const points_for_draw = 1

@@ -8,7 +8,7 @@ import ./privacy { decide, decides_alone, is_private, is_sealed }
 import ./rolling { has_room }
 import ./rows { Lane, Lanes, Row, lane_count }
 import ./squad { Member, Squad, knowledge_of }
-import ./tables { Move, Moves, Scene, Table }
+import ./tables { Move, Moves, Scene, TableView }
 import ./wiring { Reaches, Wiring, are_reaches, carries_out }
 
 // The teams in some seats, which share a plan. More of them make its runs longer, but take more of
@@ -123,7 +123,7 @@ spec fn plays(
   plan: Plan,
   wiring: Wiring,
   side: Side,
-  table: Table,
+  table: TableView,
   k: Lane,
   before: Squad,
   after: Squad,
@@ -150,7 +150,7 @@ pub spec fn Group.plays(
   self,
   seat: Int,
   side: Side,
-  table: Table,
+  table: TableView,
   k: Lane,
   before: Squad,
   after: Squad,

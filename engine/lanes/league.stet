@@ -2,7 +2,9 @@
 
 import parallel
 
-import ../game { Checkpoint, Score, Team }
+import ../game { Checkpoint }
+import ../lineup { Team }
+import ../table { Score }
 import ./group { Group }
 import ./mind { Mind }
 import ./rows { Lane, lane_count, per_lane }

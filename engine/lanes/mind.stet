@@ -1,6 +1,6 @@
 // A team's three programs and its radio, as one formula.
 
-import ../game { Team }
+import ../lineup { Team }
 import ../machine { Variable, is_silent, never_sets, order_count, silence, stays_silent }
 import ../pitch { team_size }
 import ../program { Cell, Program, cell_count, first_variable, variable_count }

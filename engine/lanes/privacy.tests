@@ -1,4 +1,4 @@
-import ../game { Team }
+import ../lineup { Team }
 import ../machine { order_count }
 import ../program { Cell, cell_count }
 import ./graph { Node }

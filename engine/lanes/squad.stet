@@ -8,7 +8,7 @@ import ../senses { Calls, Senses, sense }
 import ./bodies { Body, steered }
 import ./rows { Lane, Row, lane_count }
 import ./shoving { Spots }
-import ./tables { Table }
+import ./tables { TableView }
 
 // A player's shirt, less one.
 pub type Member = Int where 0 <= it < team_size
@@ -53,7 +53,7 @@ pub spec fn knowledge_of(
   side: Side,
   squad: Squad,
   k: Lane,
-  table: Table,
+  table: TableView,
 ) -> Knowledge {
   require has_room_for_ball(table.ball)
 
@@ -64,7 +64,13 @@ pub spec fn knowledge_of(
 }
 
 // These are the plain code's senses, with the calls that its own team made in the tick before.
-pub spec fn senses_of(member: Member, side: Side, squad: Squad, k: Lane, table: Table) -> Senses {
+pub spec fn senses_of(
+  member: Member,
+  side: Side,
+  squad: Squad,
+  k: Lane,
+  table: TableView,
+) -> Senses {
   require has_room_for_ball(table.ball)
 
   player = side.player(member + 1)
@@ -88,7 +94,7 @@ pub spec fn outcome_of(
   pose: Robot,
   member: Member,
   side: Side,
-  table: Table,
+  table: TableView,
 ) -> Outcome {
   is_stopped = table.ruling.stops_play()
   fired = orders.kick > 0 and pose.recharge == 0 and not is_stopped

@@ -1,7 +1,6 @@
 // A tick of physics and refereeing, on a table in each lane.
 
 import ../ball { Ball }
-import ../game { Score }
 import ../geometry { Vector, limited }
 import ../path { Path }
 import ../pitch {
@@ -10,6 +9,7 @@ import ../pitch {
 }
 import ../referee { Referee, Ruling, Watch, stuck_distance, stuck_ticks }
 import ../robot { Robot, discs_of, full_speed, is_on_table }
+import ../table { Score }
 import ./arithmetic { dot }
 import ./rolling {
   BallPlace, Paths, Speed, center_in, discs_between, has_room, is_too_fast, roll, scoring_line,
@@ -35,12 +35,12 @@ pub data Scene {
   rulings: [RulingCode; lane_count] = [kickoff; lane_count],
 }
 
-// One lane of a Scene.
-pub spec data Table { robots: [Vector; player_count], ball: Vector, bumps: i16, ruling: Ruling }
+// One lane of a Scene, which is all that players can sense of one table.
+pub spec data TableView { robots: [Vector; player_count], ball: Vector, bumps: i16, ruling: Ruling }
   where every robot in robots { is_on_table(robot) }
 
-pub spec fn Scene.table(self, k: Lane) -> Table {
-  Table {
+pub spec fn Scene.table(self, k: Lane) -> TableView {
+  TableView {
     robots: places_in(k, @robots),
     ball: center_in(k, @ball),
     bumps: @bumps[k],
@@ -98,16 +98,16 @@ spec fn Tables.watch(self, k: Lane) -> Watch {
 }
 
 // The rule for a stuck ball, over the tick that led to this table.
-spec fn Tables.has_watched(self, before: Tables, k: Lane, table: Table) -> Bool {
+spec fn Tables.has_watched(self, before: Tables, k: Lane, table: TableView) -> Bool {
   @watch(k).follows(before.watch(k), table.ball, table.ruling)
 }
 
 // The rule for goals, over one tick of one match. It's the same as `Match.step` claims.
 spec fn is_refereed(
-  before: Table,
+  before: TableView,
   old_score: Score,
   path: Path,
-  after: Table,
+  after: TableView,
   score: Score,
 ) -> Bool {
   (every side: Side { (after.ruling == :goal(side)) == path.enters_goal(side) })
@@ -433,7 +433,7 @@ pub fn Tables.kick_off_all(
   }
 }
 
-spec fn Table.is_kickoff(self) -> Bool { @ruling == :kickoff and @ball == Vector {} }
+spec fn TableView.is_kickoff(self) -> Bool { @ruling == :kickoff and @ball == Vector {} }
 
 fn Tables.kick_off(edit self, edit scene: Scene, k: Lane, edit referee: Referee, after: Ruling) {
   claim scene.differs_only_in(k, old scene) and scene.table(k).is_kickoff()

@@ -1,5 +1,6 @@
-import ../game { Match, Team }
+import ../game { Match }
 import ../helpers { chatty_chaser, team_of }
+import ../lineup { Team }
 import ../program
 import ../replay { record_in_parts }
 import ../robot { Robot }

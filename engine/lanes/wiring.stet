@@ -16,7 +16,7 @@ import ./shoving { Spots, place_in }
 import ./squad {
   Call, Knowledge, Mate, Member, Outcome, Squad, calls_in, knowledge_of, outcome_of, senses_of,
 }
-import ./tables { Impulse, Moves, Scene, Stride, Table, kickoff, stuck }
+import ./tables { Impulse, Moves, Scene, Stride, TableView, kickoff, stuck }
 
 // The cells from `x` to `whistle`, which don't need the camera.
 type Feeling = Int where 2 <= it < 10
@@ -382,7 +382,7 @@ pub spec fn Decision.outcome(
   member: Member,
   side: Side,
   k: Lane,
-  table: Table,
+  table: TableView,
 ) -> Outcome {
   orders = orders_of(@orders[0], @orders[1], @orders[2], @orders[3])
   outcome_of(orders, before.body.robot(k, Spots {}), member, side, table)
@@ -402,7 +402,7 @@ pub spec fn carries_out(
   b: Decision,
   c: Decision,
   side: Side,
-  table: Table,
+  table: TableView,
   k: Lane,
   before: Squad,
   after: Squad,

@@ -1,7 +1,9 @@
 // A match's report, for coaches. README.md says what its words mean.
 
-import ../game { Match, Score, Team, standard_ticks }
+import ../game { Match, standard_ticks }
+import ../lineup { Team }
 import ../pitch { Player, Side, player_count, shirt_of, side_of }
+import ../table { Score }
 import ./counts { Counts, Row }
 import ./credit { Goal }
 import ./flight { Firing, Kick, blank_kick, times_listed }

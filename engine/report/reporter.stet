@@ -1,6 +1,7 @@
 // Plays a match and counts what happens in it, without keeping its frames.
 
-import ../game { Frame, Match, Team }
+import ../game { Frame, Match }
+import ../lineup { Team }
 import ../pitch { Player, per_player, player_count }
 import ./counts { Counts }
 import ./credit { Credit, Goal }

@@ -1,6 +1,7 @@
 // A season's report, which adds up the rows of a tournament's matches.
 
-import ../game { Match, Team }
+import ../game { Match }
+import ../lineup { Team }
 import ../pitch { Shirt, Side, player_count, team_size }
 import ../tournament { Fixture }
 import ./counts { Counts, Row, totals_go_on }
