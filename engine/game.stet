@@ -1,6 +1,6 @@
 // A match, in which the programs, the physics and the referee advance together.
 
-part halves
+part checkpoints, halves
 
 import ./ball { Ball }
 import ./geometry { Vector }
@@ -38,18 +38,6 @@ pub type Match {
   pub readonly frame: Frame,
 }
   claim @frame.score.home + @frame.score.away <= @frame.tick <= @ticks
-
-// Enough of a match to play on from, as it is just before the players think.
-internal data Checkpoint {
-  tick: Size,
-  score: Score,
-  ruling: Ruling,
-  ball: Ball,
-  robots: Robots,
-  referee: Referee,
-  calls: [u8?; player_count],        // What each player said in the tick before.
-  memories: [Memory; player_count],  // A variable that's always set before it's read may be left 0.
-} where score.home + score.away <= tick
 
 // Returns a match at its first kickoff. The same teams and seed always play the same match.
 pub fn Match.new(home: Team, away: Team, seed: Int = 0, ticks: Size = standard_ticks) -> Match {
@@ -98,27 +86,6 @@ fn first_frame(lineup: Lineup, period: Period, robots: Robots) -> Frame {
       player => lineup[player].think(period, Thought {}.memory, senses[player]).0
     ),
   }
-}
-
-// Skips to a later tick. The frames after that are right, but for variables that the checkpoint
-// left out and that haven't been set since.
-internal fn Match.skip_to(edit self, checkpoint: Checkpoint) {
-  require checkpoint.tick <= @ticks
-
-  claim @frame.tick == checkpoint.tick and @ticks == old @ticks
-
-  @referee = checkpoint.referee
-  @frame.tick = checkpoint.tick
-  @frame.score = checkpoint.score
-  @frame.ruling = checkpoint.ruling
-  @frame.ball = checkpoint.ball
-  @frame.robots = checkpoint.robots
-  for player, edit thought in @frame.thoughts {
-    thought.memory = checkpoint.memories[player]
-    thought.orders.say = checkpoint.calls[player]
-  }
-
-  _ = @frame.consult(@lineup, @period())
 }
 
 pub fn Match.is_over(self) -> Bool { @frame.tick >= @ticks }
@@ -187,109 +154,74 @@ pub fn Match.step(edit self) {
   _ = @frame.consult(@lineup, @period())
 }
 
-// Returns the match as it will be a tick later.
-internal fn Match.next(self) -> Match {
-  claim never panics
-  claim terminates
-  claim result.ticks == @ticks and result.frame.tick == min(@frame.tick + 1, @ticks)
-
-  var game = copy self
-  if not game.is_over() { game.step() }
-  game
-}
-
-internal spec fn Match.after(self, ticks: Int) -> Match {
-  claim result.ticks == @ticks and result.frame.tick == min(@frame.tick + max(ticks, 0), @ticks)
-
-  if ticks <= 0 { self } else { @after(ticks - 1).next() }
-}
-
-// Says that these are the frames of a match from here on, one for each tick.
-internal spec fn Match.is_shown_by(self, frames: [Frame]) -> Bool {
-  every i in 0..frames.size { frames[i] == @after(i).frame }
-}
-
-// Says whether two matches differ only in their players' variables.
-internal fn Match.is_like(self, other: Match) -> Bool {
-  @lineup == other.lineup
-    and @referee.is_same_as(other.referee)
-    and @ticks == other.ticks
-    and @frame.without_memories() == other.frame.without_memories()
-}
-
-internal fn Frame.without_memories(self) -> Frame {
-  Frame {
-    ..self,
-    thoughts: per_player(player => Thought { ..@thoughts[player], memory: Thought {}.memory }),
-  }
-}
-
-pub type Usages = [Usage; player_count]
-
-// Says that two frames have the same values for all the variables that were read.
-pub spec fn agree(usages: Usages, a: Frame, b: Frame) -> Bool {
-  every p: Player { usages[p].agrees(a.thoughts[p].memory, b.thoughts[p].memory) }
-}
-
-// Says that `after` has the variables that were set from `changes`, and the others from `before`.
-pub spec fn update(usages: Usages, before: Frame, changes: Frame, after: Frame) -> Bool {
-  every p: Player {
-    usages[p].updates(
-      before.thoughts[p].memory,
-      changes.thoughts[p].memory,
-      after.thoughts[p].memory,
-    )
-  }
-}
-
-// Plays one tick, and returns how the players used their variables.
-internal fn Match.step_and_note(edit self) -> Usages {
+// The first part of a tick, in which the robots and the ball move, and the referee rules.
+inline fn Match.advance(edit self) {
   require not @is_over()
 
-  claim self == (old self).next()
+  table = @table().next(@frame.orders())
+  @frame.tick += 1
+  @frame.score = table.score
+  @frame.ruling = table.ruling
+  @frame.ball = table.ball
+  @frame.ball_path = table.path
+  @frame.robots = table.robots
+  @referee = table.referee
+}
 
-  // A variable that nobody read makes no difference.
-  claim every other: Match {
-    if other.is_like(old self) and agree(result, old @frame, other.frame) {
-      other.next().is_like(self) and update(result, other.frame, @frame, other.next().frame)
-    }
+inline fn Match.table(self) -> Table {
+  Frame { score, ruling, ball, ball_path, robots, .. } = @frame
+  Table { score, ruling, ball, path: ball_path, robots, referee: @referee }
+}
+
+inline fn Frame.orders(self) -> [Orders; player_count] {
+  per_player(player => @thoughts[player].orders)
+}
+
+// The second part of a tick, in which each player senses the frame and thinks. Only
+// checkpoints.stet needs the result.
+fn Frame.consult(edit self, lineup: Lineup, period: Period) -> Usages {
+  claim @follows_from(old self, lineup, period)
+  claim every p: Player {
+    is_explained(result[p], lineup[p], period, (old @thoughts)[p].memory, @senses[p], @thoughts[p])
   }
 
-  spec before = self
-  @advance()
-  usages = @frame.consult(@lineup, @period())
-  prove every other: Match {
-    if other.is_like(before) and agree(usages, before.frame, other.frame) {
-      other.next().is_like(self) and update(usages, other.frame, @frame, other.next().frame)
-    }
-  } by {
-    tables_stay_alike(before, other)
-    prove self == before.next()
-    prove other.next().frame.follows_from(other.frame, @lineup, @period())
-
-    prove every p: Player {
-      usages[p].explains(
-        @frame.thoughts[p],
-        other.frame.thoughts[p].memory,
-        other.next().frame.thoughts[p],
+  // The radios are read before anyone thinks. Otherwise a later shirt would hear an earlier one in
+  // the same tick.
+  home_calls = @calls_of(:home)
+  away_calls = @calls_of(:away)
+  var usages = [Usage {}; player_count]
+  for player in 0..player_count {
+    invariant every p in 0..player {
+      is_explained(
+        usages[p],
+        lineup[p],
+        period,
+        (old @thoughts)[p].memory,
+        @senses[p],
+        @thoughts[p],
       )
     }
 
-    prove other.next().frame.without_memories() == @frame.without_memories()
+    calls = if side_of(player) == :home { home_calls } else { away_calls }
+    @senses[player] = sense(player, @robots, @ball.at, calls, is_kickoff: @ruling == :kickoff)
+    (@thoughts[player], usages[player]) =
+      lineup[player].think(period, @thoughts[player].memory, @senses[player])
   }
 
   usages
 }
 
-// The physics and the referee take no notice of variables.
-proof fn tables_stay_alike(a: Match, b: Match) {
-  require b.is_like(a), not a.is_over()
-  claim a.next().referee == b.next().referee
-  claim Frame { ..a.next().frame, senses: a.frame.senses, thoughts: a.frame.thoughts }
-    == Frame { ..b.next().frame, senses: a.frame.senses, thoughts: a.frame.thoughts }
+spec fn Frame.follows_from(self, before: Frame, lineup: Lineup, period: Period) -> Bool {
+  every player: Player {
+    @senses[player]
+        == sense(player, @robots, @ball.at, before.calls_of(side_of(player)), @ruling == :kickoff)
+      and @thoughts[player]
+        == lineup[player].think(period, before.thoughts[player].memory, @senses[player]).0
+  }
+}
 
-  prove a.next().table() == a.table().next(a.frame.orders())
-  prove b.next().table() == b.table().next(b.frame.orders())
+fn Frame.calls_of(self, side: Side) -> Calls {
+  per_shirt(shirt => @thoughts[side.player(shirt)].orders.say)
 }
 
 // Plays the rest of the match.
@@ -338,84 +270,24 @@ pub fn Match.record_into(edit self, edit frames: [Frame]) {
   }
 }
 
-inline fn Match.table(self) -> Table {
-  Frame { score, ruling, ball, ball_path, robots, .. } = @frame
-  Table { score, ruling, ball, path: ball_path, robots, referee: @referee }
+// Returns the match as it will be a tick later.
+internal fn Match.next(self) -> Match {
+  claim never panics
+  claim terminates
+  claim result.ticks == @ticks and result.frame.tick == min(@frame.tick + 1, @ticks)
+
+  var game = copy self
+  if not game.is_over() { game.step() }
+  game
 }
 
-inline fn Frame.orders(self) -> [Orders; player_count] {
-  per_player(player => @thoughts[player].orders)
+internal spec fn Match.after(self, ticks: Int) -> Match {
+  claim result.ticks == @ticks and result.frame.tick == min(@frame.tick + max(ticks, 0), @ticks)
+
+  if ticks <= 0 { self } else { @after(ticks - 1).next() }
 }
 
-inline fn Match.advance(edit self) {
-  require not @is_over()
-
-  table = @table().next(@frame.orders())
-  @frame.tick += 1
-  @frame.score = table.score
-  @frame.ruling = table.ruling
-  @frame.ball = table.ball
-  @frame.ball_path = table.path
-  @frame.robots = table.robots
-  @referee = table.referee
-}
-
-fn Frame.consult(edit self, lineup: Lineup, period: Period) -> Usages {
-  claim @follows_from(old self, lineup, period)
-  claim every p: Player {
-    is_explained(result[p], lineup[p], period, (old @thoughts)[p].memory, @senses[p], @thoughts[p])
-  }
-
-  // The radios are read before anyone thinks. Otherwise a later shirt would hear an earlier one in
-  // the same tick.
-  home_calls = @calls_of(:home)
-  away_calls = @calls_of(:away)
-  var usages = [Usage {}; player_count]
-  for player in 0..player_count {
-    invariant every p in 0..player {
-      is_explained(
-        usages[p],
-        lineup[p],
-        period,
-        (old @thoughts)[p].memory,
-        @senses[p],
-        @thoughts[p],
-      )
-    }
-
-    calls = if side_of(player) == :home { home_calls } else { away_calls }
-    @senses[player] = sense(player, @robots, @ball.at, calls, is_kickoff: @ruling == :kickoff)
-    (@thoughts[player], usages[player]) =
-      lineup[player].think(period, @thoughts[player].memory, @senses[player])
-  }
-
-  usages
-}
-
-spec fn is_explained(
-  usage: Usage,
-  wearers: Wearers,
-  period: Period,
-  memory: Memory,
-  senses: Senses,
-  thought: Thought,
-) -> Bool {
-  every other: Memory {
-    if usage.agrees(memory, other) {
-      usage.explains(thought, other, wearers.think(period, other, senses).0)
-    }
-  }
-}
-
-spec fn Frame.follows_from(self, before: Frame, lineup: Lineup, period: Period) -> Bool {
-  every player: Player {
-    @senses[player]
-        == sense(player, @robots, @ball.at, before.calls_of(side_of(player)), @ruling == :kickoff)
-      and @thoughts[player]
-        == lineup[player].think(period, before.thoughts[player].memory, @senses[player]).0
-  }
-}
-
-fn Frame.calls_of(self, side: Side) -> Calls {
-  per_shirt(shirt => @thoughts[side.player(shirt)].orders.say)
+// Says that these are the frames of a match from here on, one for each tick.
+internal spec fn Match.is_shown_by(self, frames: [Frame]) -> Bool {
+  every i in 0..frames.size { frames[i] == @after(i).frame }
 }

@@ -5,7 +5,7 @@
 
 import parallel
 
-import ./game { Checkpoint, Frame, Match, Usages, agree, update }
+import ./game { Checkpoint, Frame, Match, Usages, read_variables_agree, set_variables_carry_over }
 import ./machine { Usage, Variable, has_variable }
 import ./pitch { Player, player_count }
 import ./program { variable_count }
@@ -118,7 +118,7 @@ spec fn Part.is_record(self, start: Match, frames: [Frame]) -> Bool {
   (every p: Player, v: Variable { @delays[p][v] <= frames.size })
     and @leaves_alone(start.frame, frames)
     and every real: Match {
-      if real.is_like(start) and agree(@usages, start.frame, real.frame) {
+      if real.is_like(start) and read_variables_agree(@usages, start.frame, real.frame) {
         real.after(frames.size).is_like(@end) and every i in 0..frames.size {
           stands_for(frames[i], real.after(i + 1).frame, i, @delays, real.frame)
         }
@@ -139,9 +139,9 @@ spec fn is_followed(game: Match, start: Match, usages: Usages, ticks: Int) -> Bo
   opaque
 
   every real: Match {
-    if real.is_like(start) and agree(usages, start.frame, real.frame) {
+    if real.is_like(start) and read_variables_agree(usages, start.frame, real.frame) {
       real.after(ticks).is_like(game)
-        and update(usages, real.frame, game.frame, real.after(ticks).frame)
+        and set_variables_carry_over(usages, real.frame, game.frame, real.after(ticks).frame)
     }
   }
 }
@@ -175,7 +175,7 @@ fn record_part(start: Match, edit frames: [Frame]) -> Part {
 
   part = Part { end: game, usages, delays }
   prove every real: Match {
-    if real.is_like(start) and agree(usages, start.frame, real.frame) {
+    if real.is_like(start) and read_variables_agree(usages, start.frame, real.frame) {
       every i in 0..frames.size {
         stands_for(frames[i], real.after(i + 1).frame, i, delays, real.frame)
       }
@@ -250,25 +250,27 @@ proof fn is_still_followed(
   require i >= 0, was == start.after(i), is_followed(was, start, earlier, i)
   require every p: Player { usages[p] == earlier[p].then(latest[p]) }
   require every other: Match {
-    if other.is_like(was) and agree(latest, was.frame, other.frame) {
-      other.next().is_like(game) and update(latest, other.frame, game.frame, other.next().frame)
+    if other.is_like(was) and read_variables_agree(latest, was.frame, other.frame) {
+      other.next().is_like(game)
+        and set_variables_carry_over(latest, other.frame, game.frame, other.next().frame)
     }
   }
 
   require game == was.next()
   claim is_followed(game, start, usages, i + 1)
 
-  prove update(earlier, start.frame, was.frame, was.frame)
-  prove update(latest, was.frame, game.frame, game.frame)
+  prove set_variables_carry_over(earlier, start.frame, was.frame, was.frame)
+  prove set_variables_carry_over(latest, was.frame, game.frame, game.frame)
   prove every real: Match {
-    if real.is_like(start) and agree(usages, start.frame, real.frame) {
+    if real.is_like(start) and read_variables_agree(usages, start.frame, real.frame) {
       real.after(i + 1).is_like(game)
-        and update(usages, real.frame, game.frame, real.after(i + 1).frame)
+        and set_variables_carry_over(usages, real.frame, game.frame, real.after(i + 1).frame)
     }
   } by {
-    prove agree(earlier, start.frame, real.frame)
-    prove real.after(i).is_like(was) and update(earlier, real.frame, was.frame, real.after(i).frame)
-    prove agree(latest, was.frame, real.after(i).frame)
+    prove read_variables_agree(earlier, start.frame, real.frame)
+    prove real.after(i).is_like(was)
+      and set_variables_carry_over(earlier, real.frame, was.frame, real.after(i).frame)
+    prove read_variables_agree(latest, was.frame, real.after(i).frame)
     prove real.after(i + 1) == real.after(i).next()
   }
 }
@@ -281,16 +283,16 @@ proof fn frame_stands_for(
   usages: Usages,
   delays: Delays,
 ) {
-  require real.is_like(start), agree(usages, start.frame, real.frame)
+  require real.is_like(start), read_variables_agree(usages, start.frame, real.frame)
   require is_followed(start.after(i + 1), start, then, i + 1), is_before(then, i, usages, delays)
   claim stands_for(start.after(i + 1).frame, real.after(i + 1).frame, i, delays, real.frame)
 
   unfold is_followed(start.after(i + 1), start, then, i + 1)
-  prove agree(then, start.frame, real.frame)
+  prove read_variables_agree(then, start.frame, real.frame)
 }
 
 fn reads_the_same(usages: Usages, a: Frame, b: Frame) -> Bool {
-  claim result == agree(usages, a, b)
+  claim result == read_variables_agree(usages, a, b)
 
   every p in 0..player_count {
     every v in 0..variable_count {
@@ -307,7 +309,8 @@ spec fn leads_to(game: Match, frames: [Frame], end: Match) -> Bool {
 
 // Until a variable is set, it has the value that it had in the frame before the part.
 fn fill_in(edit frames: [Frame], part: Part, start: Match, before: Frame) {
-  proved require part.is_record(start, frames), agree(part.usages, start.frame, before)
+  proved require part.is_record(start, frames),
+    read_variables_agree(part.usages, start.frame, before)
   claim every real: Match {
     if real.frame == before and real.is_like(start) { leads_to(real, frames, part.end) }
   }
