@@ -11,7 +11,7 @@ import ./pitch {
   Player, Shirt, Side, per_player, per_shirt, player_count, shirt_of, side_of, team_size,
 }
 import ./referee { Referee, Ruling, Watch }
-import ./robot { Orders, Robot, Robots }
+import ./robot { Orders, Robots }
 import ./senses { Calls, Senses, sense }
 import ./table { Score, Table }
 
@@ -63,8 +63,7 @@ pub fn Match.new(home: Team, away: Team, seed: Int = 0, ticks: Size = standard_t
   })
 
   var referee = Referee.new(seed)
-  var robots = [Robot { at: Vector {}, heading: 0, camera: 0 }; player_count]
-  referee.line_up(edit robots, after: :kickoff)
+  robots = referee.line_up(after: :kickoff)
   Match { lineup, referee, ticks, frame: first_frame(lineup, period_of(0, ticks), robots) }
 }
 

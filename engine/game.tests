@@ -1,6 +1,6 @@
 import ./geometry { cm }
 import ./helpers { chasers, chatty_chaser, frames_of, rolling, statues, team_of }
-import ./robot { Orders }
+import ./robot { Orders, Robot }
 
 fn idle_match(ticks: Size) -> Match { Match.new(team_of(""), team_of(""), ticks: ticks) }
 

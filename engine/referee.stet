@@ -3,7 +3,7 @@
 import random
 
 import ./geometry { Vector, cm }
-import ./pitch { Side, has_room_for_ball, player_count, scorer, shirt_of, side_of, team_size }
+import ./pitch { Side, has_room_for_ball, per_player, scorer, shirt_of, side_of, team_size }
 import ./robot { Robot, Robots }
 
 // The referee's mark moves to the ball when that gets this far from it. The ball is stuck when the
@@ -22,7 +22,7 @@ const formation: [Vector; team_size] = [
 const taker_shirt = 2
 const taker_place = Vector { x: -20 * cm }
 
-// Players are put down up to this far from their marks, so that kickoffs don't repeat themselves.
+// Players are put down up to this far from their places, so that kickoffs don't repeat themselves.
 const scatter = 5 * cm
 
 // What the referee made of a tick. The tick after a goal or a stuck ball is a kickoff.
@@ -32,13 +32,13 @@ pub fn Ruling.stops_play(self) -> Bool { self is :goal(_) | :stuck }
 
 pub type IdleTicks = Int where 0 <= it <= stuck_ticks
 
-pub type Referee { rng: random.Rng, last_progress: Vector = Vector {}, idle_ticks: IdleTicks = 0 }
-  where last_progress.is_within(128 * cm)
+pub type Referee { rng: random.Rng, mark: Vector = Vector {}, idle_ticks: IdleTicks = 0 }
+  where mark.is_within(128 * cm)
 
 // A referee's mark, and how many ticks of play in a row have ended without it moving.
 pub spec data Watch { mark: Vector = Vector {}, ticks: Int = 0 }
 
-pub spec fn Referee.watch(self) -> Watch { Watch { mark: @last_progress, ticks: @idle_ticks } }
+pub spec fn Referee.watch(self) -> Watch { Watch { mark: @mark, ticks: @idle_ticks } }
 
 // The rule for a stuck ball, over one tick that ends with this ball and this ruling.
 pub spec fn Watch.follows(self, before: Watch, ball: Vector, ruling: Ruling) -> Bool {
@@ -62,47 +62,33 @@ pub fn Referee.is_same_as(self, other: Referee) -> Bool {
   claim result == identical(self, other)
 
   @rng.stand_in() == other.rng.stand_in()
-    and @last_progress == other.last_progress
+    and @mark == other.mark
     and @idle_ticks == other.idle_ticks
 }
 
 // Returns a referee who has held some kickoffs, and has been watching the ball since the last one.
-pub fn Referee.resume(
-  seed: Int,
-  kickoffs: Size,
-  last_progress: Vector,
-  idle_ticks: IdleTicks,
-) -> Referee {
-  require last_progress.is_within(128 * cm)
+pub fn Referee.resume(seed: Int, kickoffs: Size, mark: Vector, idle_ticks: IdleTicks) -> Referee {
+  require mark.is_within(128 * cm)
 
   var referee = Referee.new(seed)
-  var robots = [Robot { at: Vector {}, heading: 0, camera: 0 }; player_count]
-  for _ in 0..kickoffs { referee.line_up(edit robots, after: :kickoff) }
-  Referee { ..referee, last_progress, idle_ticks }
+  for _ in 0..kickoffs { _ = referee.line_up(after: :kickoff) }
+  Referee { ..referee, mark, idle_ticks }
 }
 
-// Puts the robots in their places for a kickoff. Their kickers go on recharging as they were.
-pub fn Referee.line_up(edit self, edit robots: Robots, after: Ruling) {
-  claim every i in 0..player_count {
-    robots[i].recharge == (old robots)[i].recharge and not robots[i].has_kicked
-  }
-
+// Returns the robots in their places for a kickoff, with their kickers charged.
+pub fn Referee.line_up(edit self, after: Ruling) -> Robots {
+  claim every robot in result { robot.recharge == 0 and not robot.has_kicked }
   claim @watch() == Watch {}
 
-  @last_progress = Vector {}
+  @mark = Vector {}
   @idle_ticks = 0
-  for player in 0..player_count {
+  per_player(player => {
     side = side_of(player)
     is_taker = after == :goal(side.other()) and shirt_of(player) == taker_shirt
-    mark = if is_taker { taker_place } else { formation[shirt_of(player) - 1] }
+    place = if is_taker { taker_place } else { formation[shirt_of(player) - 1] }
     slip = Vector { x: @rng.between(-scatter, scatter), y: @rng.between(-scatter, scatter) }
-    robots[player] = Robot {
-      at: side.view(mark.plus(slip)),
-      heading: side.attack,
-      camera: side.attack,
-      recharge: robots[player].recharge,
-    }
-  }
+    Robot { at: side.view(place.plus(slip)), heading: side.attack, camera: side.attack }
+  })
 }
 
 // Rules on a tick of play, given where the ball stopped.
@@ -112,10 +98,10 @@ pub fn Referee.rule(edit self, ball: Vector) -> Ruling {
 
   if scorer(ball) is some(side) { return :goal(side) }
 
-  if ball.minus(@last_progress).is_shorter_than(stuck_distance) {
+  if ball.minus(@mark).is_shorter_than(stuck_distance) {
     @idle_ticks = min(@idle_ticks + 1, stuck_ticks)
   } else {
-    @last_progress = ball
+    @mark = ball
     @idle_ticks = 0
   }
 

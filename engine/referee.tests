@@ -2,10 +2,8 @@ import ./game { Frame, Match }
 import ./helpers { chasers, frames_of, statues }
 
 fn lined_up(seed: Int, after: Ruling) -> Robots {
-  var robots = [Robot { at: Vector {}, heading: 9, camera: 9, speed: 5, recharge: 7 }; player_count]
   var referee = Referee.new(seed)
-  referee.line_up(edit robots, after)
-  robots
+  referee.line_up(after)
 }
 
 test "players start apart, in their own half, facing the other goal" (seed: Int, after: Ruling) {
@@ -13,7 +11,7 @@ test "players start apart, in their own half, facing the other goal" (seed: Int,
   for player, robot in robots {
     side = side_of(player)
     expect side.view(robot.at).x <= -15 * cm and robot.heading == side.attack
-    expect robot.speed == 0 and robot.recharge == 7
+    expect robot.speed == 0
     for other in robots[..player] { expect not other.at.minus(robot.at).is_shorter_than(14 * cm) }
   }
 }
@@ -70,7 +68,7 @@ test "a ball that stays near one place can wait over 9 seconds, if the mark move
 
   var game = Match.new(chasers(), chasers(), seed: 4617, ticks: 450)
   _ = game.finish()
-  expect game.referee.last_progress == frames[350].ball.at
+  expect game.referee.mark == frames[350].ball.at
 }
 
 test "the tick of a kickoff isn't counted toward a stuck ball" {

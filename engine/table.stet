@@ -6,7 +6,7 @@ import ./geometry { Vector }
 import ./path { Path }
 import ./pitch { Player, Side, per_player, player_count }
 import ./referee { Referee, Ruling }
-import ./robot { Orders, Robots, discs_of, kicks_of, obey, shove }
+import ./robot { Orders, Robot, Robots, discs_of, kicks_of, obey, shove }
 
 pub data Score { home: Size = 0, away: Size = 0 }
 
@@ -58,8 +58,11 @@ fn Table.kick_off(edit self) {
   claim every side: Side { not @path.enters_goal(side) }
   claim every player: Player { @robots[player].kicker_follows((old @robots)[player], false) }
 
+  // The kickers go on recharging as they were.
+  lined_up = @referee.line_up(after: @ruling)
+  @robots = per_player(player => Robot { ..lined_up[player], recharge: @robots[player].recharge })
   for edit robot in @robots { robot.work_kicker(is_asked: false) }
-  @referee.line_up(edit @robots, after: @ruling)
+
   @ball = Ball.new(Vector {})
   @path = Path.at_rest(@ball.at)
   @ruling = :kickoff

@@ -11,7 +11,7 @@ import ../pitch {
 }
 import ./arithmetic { cut, dot, rough_square }
 import ./rows {
-  Lane, Lanes, Row, Vectors, floats, has_lane, lane_count, lanes_where, lengths, mark, per_lane,
+  Lane, Lanes, Row, Vectors, floats, has_lane, lane_count, lanes_where, lengths, set_bit, per_lane,
   ratio, take_lowest,
 }
 import ./shoving { Places, places_in }
@@ -347,7 +347,7 @@ inline fn robots_near(ball: Vectors<Moved>, robots: Places) -> Row {
 
   var near: Row = [0; lane_count]
   for p in 0..player_count {
-    mark(edit near, p, k => {
+    set_bit(edit near, p, k => {
       rough_square(ball.x[k] - robots[p].x[k], ball.y[k] - robots[p].y[k])
         <= (robot_reach * robot_reach) >> 16
     })

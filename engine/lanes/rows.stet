@@ -28,7 +28,7 @@ pub inline fn lanes_where(test: fn(Lane) -> Bool) -> Lanes {
 pub inline fn has_lane(lanes: Lanes, k: Lane) -> Bool { (lanes & (u32(1) << k)) != 0 }
 
 // Sets a bit in each lane that passes a test.
-pub inline fn mark(edit bits: Row, bit: Int, test: fn(Lane) -> Bool) {
+pub inline fn set_bit(edit bits: Row, bit: Int, test: fn(Lane) -> Bool) {
   bits = per_lane(k => if test(k) { bits[k] | (i16(1) << bit) } else { bits[k] })
 }
 

@@ -5,7 +5,7 @@ import ../pitch { Player, per_player, player_count, robot_radius }
 import ../robot { max_push, max_x, max_y, min_spacing, shoving_rounds }
 import ./arithmetic { cut, rough_square }
 import ./rows {
-  Lane, Lanes, Row, Vectors, floats, has_lane, lane_count, lanes_where, lengths, mark, per_lane,
+  Lane, Lanes, Row, Vectors, floats, has_lane, lane_count, lanes_where, lengths, set_bit, per_lane,
   ratio, take_lowest,
 }
 
@@ -71,7 +71,7 @@ pub inline fn move_to(edit at: Spots, wanted: Vectors<i16>, player: Player, edit
   x: [Place; lane_count] = per_lane(k => wanted.x[k].clamp(-max_x, max_x))
   y: [SidePlace; lane_count] = per_lane(k => wanted.y[k].clamp(-max_y, max_y))
   at = Spots { x, y }
-  mark(edit bumps, player, k => ((x[k] ^ wanted.x[k]) | (y[k] ^ wanted.y[k])) != 0)
+  set_bit(edit bumps, player, k => ((x[k] ^ wanted.x[k]) | (y[k] ^ wanted.y[k])) != 0)
 }
 
 // Pushes apart the robots that overlap, and sets their bits in `bumps`. Returns the lanes in which
@@ -116,7 +116,7 @@ pub simd fn shove(edit places: Places, edit bumps: Row) -> Lanes {
   }
 
   for p in 0..player_count {
-    mark(edit bumps, p, k => (touched[k] & (as_first[p] | as_second[p])) != 0)
+    set_bit(edit bumps, p, k => (touched[k] & (as_first[p] | as_second[p])) != 0)
   }
 
   crushed = pairs_within(places, min_spacing)
@@ -159,7 +159,7 @@ inline fn pairs_within(places: Places, limit: Int) -> Row {
   for i in 0..pair_count {
     a = places[pairs[i].0]
     b = places[pairs[i].1]
-    mark(edit found, i, k => rough_square(a.x[k] - b.x[k], a.y[k] - b.y[k]) < rough_limit)
+    set_bit(edit found, i, k => rough_square(a.x[k] - b.x[k], a.y[k] - b.y[k]) < rough_limit)
   }
 
   found

@@ -115,14 +115,14 @@ pub fn Snapshot.checkpoint(self, home: Lane, away: Lane, seed: Int) -> Checkpoin
     }
   })
 
-  last_progress = Vector { x: tables.last_progress.x[away], y: tables.last_progress.y[away] }
+  mark = Vector { x: tables.mark.x[away], y: tables.mark.y[away] }
   var checkpoint = Checkpoint {
     tick: @tick,
     score: tables.score(away),
     ruling: rulings[scene.rulings[away]],
     ball: ball_in(away, scene.ball, tables.velocity),
     robots,
-    referee: Referee.resume(seed, tables.kickoffs[away], last_progress, tables.idle_ticks[away]),
+    referee: Referee.resume(seed, tables.kickoffs[away], mark, tables.idle_ticks[away]),
     calls: [none; player_count],
     memories: [[0; variable_count]; player_count],
   }

@@ -77,7 +77,7 @@ type IdleTicks = i16 where 0 <= it <= stuck_ticks
 // The rest of the tables. A match has to be short enough for these counts.
 pub data Tables {
   velocity: Vectors<Speed> = Vectors { x: [0; lane_count], y: [0; lane_count] },
-  last_progress: Vectors<InPlay> = Vectors { x: [0; lane_count], y: [0; lane_count] },
+  mark: Vectors<InPlay> = Vectors { x: [0; lane_count], y: [0; lane_count] },
   idle_ticks: [IdleTicks; lane_count] = [0; lane_count],
   home_goals: [u32; lane_count] = [0; lane_count],
   away_goals: [u32; lane_count] = [0; lane_count],
@@ -94,7 +94,7 @@ pub spec fn Tables.counts_fit(self, ticks: Int) -> Bool {
 pub fn Tables.score(self, k: Lane) -> Score { Score { home: @home_goals[k], away: @away_goals[k] } }
 
 spec fn Tables.watch(self, k: Lane) -> Watch {
-  Watch { mark: Vector { x: @last_progress.x[k], y: @last_progress.y[k] }, ticks: @idle_ticks[k] }
+  Watch { mark: Vector { x: @mark.x[k], y: @mark.y[k] }, ticks: @idle_ticks[k] }
 }
 
 // The rule for a stuck ball, over the tick that led to this table.
@@ -367,14 +367,14 @@ simd fn Tables.rule(edit self, edit scene: Scene) {
     (rulings[scene.rulings[k]] == :goal(side)) == (scorer(center_in(k, scene.ball)) == side)
   }
 
-  // Only a goal takes the ball beyond the scoring line, and then its progress doesn't matter.
+  // Only a goal takes the ball beyond the scoring line, and then the mark doesn't matter.
   x: [InPlay; lane_count] = per_lane(k => scene.ball.x[k].clamp(-scoring_line, scoring_line))
   y: [InPlay; lane_count] = per_lane(k => scene.ball.y[k].clamp(-scoring_line, scoring_line))
-  across = per_lane(k => x[k] - @last_progress.x[k])
-  up = per_lane(k => y[k] - @last_progress.y[k])
+  across = per_lane(k => x[k] - @mark.x[k])
+  up = per_lane(k => y[k] - @mark.y[k])
   idle = lanes_where(k => dot(across[k], up[k], across[k], up[k]) < stuck_distance * stuck_distance)
-  @last_progress.x = per_lane(k => if has_lane(idle, k) { @last_progress.x[k] } else { x[k] })
-  @last_progress.y = per_lane(k => if has_lane(idle, k) { @last_progress.y[k] } else { y[k] })
+  @mark.x = per_lane(k => if has_lane(idle, k) { @mark.x[k] } else { x[k] })
+  @mark.y = per_lane(k => if has_lane(idle, k) { @mark.y[k] } else { y[k] })
   @idle_ticks =
     per_lane(k => if has_lane(idle, k) { min(@idle_ticks[k] + 1, stuck_ticks) } else { 0 })
 
@@ -441,12 +441,10 @@ fn Tables.kick_off(edit self, edit scene: Scene, k: Lane, edit referee: Referee,
     @watch(j) == if j == k { Watch {} } else { (old self).watch(j) }
   }
 
-  var robots = [Robot { at: Vector {}, heading: 0, camera: 0 }; player_count]
-  referee.line_up(edit robots, after)
-  scene.put(k, robots, Vector {})
+  scene.put(k, referee.line_up(after), Vector {})
   scene.rulings[k] = kickoff
   set_velocity(edit @velocity, k, Vector {})
-  @last_progress.x[k] = 0
-  @last_progress.y[k] = 0
+  @mark.x[k] = 0
+  @mark.y[k] = 0
   @idle_ticks[k] = 0
 }

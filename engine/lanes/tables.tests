@@ -15,7 +15,7 @@ fn plain_step(
   kicks: Vector,
 ) -> Ruling {
   if ruling.stops_play() {
-    referee.line_up(edit robots, ruling)
+    robots = referee.line_up(ruling)
     ball = Ball.new(Vector {})
     return :kickoff
   }
@@ -38,10 +38,9 @@ fn plain_step(
 test "the tables agree with the plain code through scrums, goals and kickoffs" (seed: Int) {
   var rng = random.new(seed), tables = Tables {}, scene = Scene {}
   var referees = per_lane(k => Referee.new(k)), plain_referees = copy referees
-  var robots = per_lane(_ => [Robot { at: Vector {}, heading: 0, camera: 0 }; player_count])
+  var robots = List.filled_by(lane_count, k => plain_referees[k].line_up(:kickoff))
   var balls = per_lane(_ => Ball.new(Vector {})), ruled = per_lane(_ => Ruling.kickoff)
   tables.kick_off_all(edit scene, edit referees, u32.max_value(), [kickoff; lane_count])
-  for k in 0..lane_count { plain_referees[k].line_up(edit robots[k], :kickoff) }
 
   var goals = 0
   for tick in 0..130 {
