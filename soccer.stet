@@ -9,6 +9,7 @@ must terminate
 
 import ./engine/assembler
 import ./engine/ball
+import ./engine/fixture
 import ./engine/game
 import ./engine/geometry
 import ./engine/lineup
@@ -46,7 +47,7 @@ pub fn assemble(source: Str) -> Program fails BadSource { assembler.assemble(sou
 pub type Match = game.Match
 pub type Score = table.Score
 pub type Tournament = tournament.Tournament
-pub type Fixture = tournament.Fixture
+pub type Fixture = fixture.Fixture
 pub type NotPlayed = tournament.NotPlayed
 pub type Standing = tournament.Standing
 

@@ -2,19 +2,18 @@
 
 import random
 
-import ./game { Checkpoint, Frame, Match, standard_ticks }
+import ./fixture { Fixture, engines_disagree }
+import ./game { Frame, Match, standard_ticks }
 import ./lanes/league { League }
 import ./lineup { Team }
 import ./replay { record_in_parts }
 import ./report/match_report { MatchReport }
 import ./report/season_report { SeasonReport, report_on_season }
 import ./table { Score }
+import ./tally { total }
 
 const points_for_win = 3
 const points_for_draw = 1
-
-// One match and its result. A team is given by its position in the tournament's list.
-pub data Fixture { home: Size, away: Size, seed: Int, score: Score }
 
 // A fixture's teams, seed and score aren't those of any of a tournament's own.
 pub data NotPlayed {}
@@ -135,7 +134,7 @@ fn play_fixture(fixture: Fixture, teams: [Team], ticks: Size) -> Score {
   claim never frees
   claim result == plain_score(fixture, teams, ticks)
 
-  var game = Match.new(teams[fixture.home], teams[fixture.away], fixture.seed, ticks)
+  var game = fixture.start(teams, ticks)
   game.finish()
 }
 
@@ -148,7 +147,7 @@ pub fn Tournament.rewind(self, fixture: Fixture) -> Match fails NotPlayed {
   }
 
   if not @has_played(fixture) { fail NotPlayed {} }
-  Match.new(@teams[fixture.home], @teams[fixture.away], fixture.seed, @ticks)
+  fixture.start(@teams, @ticks)
 }
 
 // Returns every frame of one of this tournament's matches. It panics rather than show a match that
@@ -163,11 +162,9 @@ pub fn Tournament.replay(self, fixture: Fixture) -> List<Frame> fails NotPlayed 
 
   start = @rewind(fixture)
   checkpoints = @league.checkpoints(fixture.home, fixture.away, fixture.seed)
-  if record_in_parts(start, checkpoints) is some(frames) and frames[@ticks].score == fixture.score {
-    return frames
-  }
-
-  panic("a league plays the same matches as the plain code")
+  frames = record_in_parts(start, checkpoints) else engines_disagree()
+  fixture.confirm(frames[@ticks].score)
+  frames
 }
 
 // Plays one of this tournament's matches again, and reports on it. It panics rather than describe a
@@ -192,10 +189,6 @@ pub fn Tournament.season_report(self) -> SeasonReport {
   claim result.adds_up(@teams, @fixtures, @ticks)
 
   report_on_season(@teams, @fixtures, @ticks)
-}
-
-internal fn Fixture.confirm(self, replayed: Score) {
-  if replayed != @score { panic("a league plays the same matches as the plain code") }
 }
 
 fn Tournament.has_played(self, fixture: Fixture) -> Bool {
@@ -235,8 +228,4 @@ fn Standing.add_match(edit self, scored: Size, conceded: Size) {
   @won = total(@won, Int(scored > conceded))
   @drawn = total(@drawn, Int(scored == conceded))
   @lost = total(@lost, Int(scored < conceded))
-}
-
-fn total(so_far: Size, more: Size) -> Size {
-  Size.of(so_far + more) else panic("no league is played for 2^56 ticks")
 }

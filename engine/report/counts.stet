@@ -1,6 +1,7 @@
 // The numbers that a report gives for each player.
 
 import ../pitch { Player, Shirt }
+import ../tally { total }
 import ./credit { Goal }
 import ./flight { Kick }
 
@@ -103,10 +104,6 @@ internal fn Counts.add(edit self, other: Counts) {
     goals: total(@goals, other.goals),
     own_goals: total(@own_goals, other.own_goals),
   }
-}
-
-fn total(a: Size, b: Size) -> Size {
-  Size.of(a + b) else panic("no season is played for 2^56 ticks")
 }
 
 pub data Row { team: Text, shirt: Shirt, counts: Counts }

@@ -1,9 +1,8 @@
 // A season's report, which adds up the rows of a tournament's matches.
 
-import ../game { Match }
+import ../fixture { Fixture }
 import ../lineup { Team }
 import ../pitch { Shirt, Side, player_count, team_size }
-import ../tournament { Fixture }
 import ./counts { Counts, Row, totals_go_on }
 import ./printing { table_of }
 import ./reporter { AllCounts, Reporter, final_counts }
@@ -41,8 +40,7 @@ fn counts_in(fixture: Fixture, teams: [Team], ticks: Size) -> AllCounts {
   claim never frees
   claim result == counts_for(fixture, teams, ticks)
 
-  game = Match.new(teams[fixture.home], teams[fixture.away], fixture.seed, ticks)
-  end = Reporter.new(game).finished()
+  end = Reporter.new(fixture.start(teams, ticks)).finished()
   fixture.confirm(end.game.frame.score)
   end.counts
 }
