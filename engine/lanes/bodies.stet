@@ -11,7 +11,7 @@ import ./arithmetic { bearing, cosine, direction, dot, sine, small_root }
 import ./rolling { BallPlace, Speed, center_in }
 import ./rows { Lane, Lanes, Row, Vectors, has_lane, lane_count, lanes_where, per_lane }
 import ./shoving { Places, Spots, place_in }
-import ./tables { Stride }
+import ./tables { Travel }
 
 // Which of a sighting's three cells this is.
 pub type Part = Int where 0 <= it < 3
@@ -21,7 +21,7 @@ type Recharge = i16 where 0 <= it < recharge_ticks
 pub data Body {
   heading: Row = [0; lane_count],
   camera: Row = [0; lane_count],
-  speed: [Stride; lane_count] = [0; lane_count],
+  speed: [Travel; lane_count] = [0; lane_count],
   recharge: [Recharge; lane_count] = [0; lane_count],
 }
 
@@ -314,7 +314,7 @@ pub spec fn orders_of(drive: i16, turn: i16, look: i16, kick: i16) -> Orders {
 }
 
 // Carries out the other orders, and returns how far the wheels try to move the robot.
-pub inline fn Body.drive(edit self, drive: Row, turn: Row, look: Row) -> Vectors<Stride> {
+pub inline fn Body.drive(edit self, drive: Row, turn: Row, look: Row) -> Vectors<Travel> {
   claim every k: Lane {
     @robot(k, Spots {})
       == steered((old self).robot(k, Spots {}), orders_of(drive[k], turn[k], look[k], 0))
@@ -347,7 +347,7 @@ inline fn turned_body(heading: i16, turn: i16) -> i16 {
   heading +% bearing(turn).clamp(-max_turn, max_turn)
 }
 
-inline fn new_speed(speed: Stride, drive: i16) -> Stride {
+inline fn new_speed(speed: Travel, drive: i16) -> Travel {
   claim result == (full_speed * drive.clamp(-100, 100) / 100).clamp(
     speed - max_acceleration,
     speed + max_acceleration,

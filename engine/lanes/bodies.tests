@@ -28,7 +28,7 @@ fn in_lanes(sample: Sample, player: Player) -> (Body, Places, Vectors<BallPlace>
   body = Body {
     heading: per_lane(k => i16(sample[k].0[player].heading) - 512),
     camera: per_lane(k => i16(sample[k].0[player].camera) + 256),
-    speed: per_lane(k => Stride(sample[k].0[player].speed)),
+    speed: per_lane(k => Travel(sample[k].0[player].speed)),
     recharge: per_lane(k => Recharge(sample[k].0[player].recharge)),
   }
 
@@ -95,7 +95,7 @@ test "orders are carried out as the plain code has it" (seed: Int) {
   var body = copy start
   fired = body.work_kicker(orders[0], u32.max_value())
   impulse = body.impulse(orders[0], fired & body.reaches(places[0], ball))
-  stride = body.drive(orders[1], orders[2], orders[3])
+  travel = body.drive(orders[1], orders[2], orders[3])
   for k, (robots, at) in sample {
     plain_orders = Orders {
       kick: orders[0][k].clamp(0, 100),
@@ -110,7 +110,7 @@ test "orders are carried out as the plain code has it" (seed: Int) {
 
     plain.drive(plain_orders)
     expect plain.at
-      == on_table(place_in(k, places[0]).plus(Vector { x: stride.x[k], y: stride.y[k] }))
+      == on_table(place_in(k, places[0]).plus(Vector { x: travel.x[k], y: travel.y[k] }))
     expect (plain.heading, plain.camera) == (u8.wrap(body.heading[k]), u8.wrap(body.camera[k]))
     expect plain.speed == body.speed[k] and plain.recharge == body.recharge[k]
   }

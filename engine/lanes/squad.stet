@@ -86,24 +86,24 @@ pub spec fn calls_in(k: Lane, squad: Squad) -> Calls {
 
 // What comes of a player's orders: its robot apart from its place, and the movements that it gives
 // itself and the ball.
-pub spec data Outcome { pose: Robot, stride: Vector, kick: Vector }
+pub spec data Effect { pose: Robot, travel: Vector, kick: Vector }
 
 // Where play has stopped, the next tick is a kickoff, with no orders.
-pub spec fn outcome_of(
+pub spec fn effect_of(
   orders: Orders,
   pose: Robot,
   member: Member,
   side: Side,
   table: TableView,
-) -> Outcome {
+) -> Effect {
   is_stopped = table.ruling.stops_play()
   fired = orders.kick > 0 and pose.recharge == 0 and not is_stopped
   recharge = if fired { 29 } else { max(pose.recharge - 1, 0) }
   moving = steered(Robot { ..pose, recharge }, orders)
   lined_up = Robot { ..moving, heading: side.attack, camera: side.attack, speed: 0 }
-  Outcome {
+  Effect {
     pose: if is_stopped { lined_up } else { moving },
-    stride: toward(moving.heading, moving.speed),
+    travel: toward(moving.heading, moving.speed),
     kick: kick_of(
       Robot { ..pose, at: table.robots[side.player(member + 1)] },
       fired,

@@ -48,24 +48,26 @@ pub spec fn Scene.table(self, k: Lane) -> TableView {
   }
 }
 
-pub type Stride = i16 where -full_speed <= it <= full_speed
+// How far a robot's wheels take it in a tick.
+pub type Travel = i16 where -full_speed <= it <= full_speed
+
 pub type Impulse = i16 where -team_size * top_speed <= it <= team_size * top_speed
 
 // What one team's wheels and kickers do in a tick.
 pub data Moves {
-  strides: [Vectors<Stride>; team_size] =
+  travels: [Vectors<Travel>; team_size] =
     [Vectors { x: [0; lane_count], y: [0; lane_count] }; team_size],
   kicks: Vectors<Impulse> = Vectors { x: [0; lane_count], y: [0; lane_count] },
 }
 
 // One lane of a Moves.
-pub spec data Move { strides: [Vector; team_size], kicks: Vector }
+pub spec data Move { travels: [Vector; team_size], kicks: Vector }
 
 pub spec fn Moves.in_lane(self, k: Lane) -> Move {
   Move {
-    strides: per_shirt(shirt => Vector {
-      x: @strides[shirt - 1].x[k],
-      y: @strides[shirt - 1].y[k],
+    travels: per_shirt(shirt => Vector {
+      x: @travels[shirt - 1].x[k],
+      y: @travels[shirt - 1].y[k],
     }),
     kicks: Vector { x: @kicks.x[k], y: @kicks.y[k] },
   }
@@ -230,11 +232,11 @@ fn play(
 simd fn Scene.drive(edit self, home: Moves, away: Moves) {
   var bumps: Row = [0; lane_count]
   for p in 0..player_count {
-    stride = if p < team_size { home.strides[p] } else { away.strides[p - team_size] }
+    travel = if p < team_size { home.travels[p] } else { away.travels[p - team_size] }
     at = copy @robots[p]
     wanted = Vectors {
-      x: per_lane(k => at.x[k] + stride.x[k]),
-      y: per_lane(k => at.y[k] + stride.y[k]),
+      x: per_lane(k => at.x[k] + travel.x[k]),
+      y: per_lane(k => at.y[k] + travel.y[k]),
     }
 
     move_to(edit @robots[p], wanted, p, edit bumps)

@@ -11,7 +11,7 @@ fn plain_step(
   edit ball: Ball,
   edit referee: Referee,
   ruling: Ruling,
-  strides: [Vector; player_count],
+  travels: [Vector; player_count],
   kicks: Vector,
 ) -> Ruling {
   if ruling.stops_play() {
@@ -22,7 +22,7 @@ fn plain_step(
 
   starts = per_player(p => robots[p].at)
   for p in 0..player_count {
-    wanted = starts[p].plus(strides[p])
+    wanted = starts[p].plus(travels[p])
     robots[p].at = Vector { x: wanted.x.clamp(-max_x, max_x), y: wanted.y.clamp(-max_y, max_y) }
     robots[p].is_bumping = robots[p].at != wanted
   }
@@ -47,10 +47,10 @@ test "the tables agree with the plain code through scrums, goals and kickoffs" (
     var moves = [Moves {}; 2]
     for k in 0..lane_count {
       target = if k % 2 == 0 { balls[k].at } else { Vector { x: max_x, y: -max_y } }
-      strides = per_player(p => target.minus(robots[k][p].at).limited_to(full_speed))
-      for p, stride in strides {
-        moves[p / 3].strides[p % 3].x[k] = i16(stride.x)
-        moves[p / 3].strides[p % 3].y[k] = i16(stride.y)
+      travels = per_player(p => target.minus(robots[k][p].at).limited_to(full_speed))
+      for p, travel in travels {
+        moves[p / 3].travels[p % 3].x[k] = i16(travel.x)
+        moves[p / 3].travels[p % 3].y[k] = i16(travel.y)
       }
 
       var kicks = Vector {}
@@ -61,7 +61,7 @@ test "the tables agree with the plain code through scrums, goals and kickoffs" (
       moves[k % 2].kicks.x[k] = i16(kicks.x)
       moves[k % 2].kicks.y[k] = i16(kicks.y)
       ruled[k] =
-        plain_step(edit robots[k], edit balls[k], edit plain_referees[k], ruled[k], strides, kicks)
+        plain_step(edit robots[k], edit balls[k], edit plain_referees[k], ruled[k], travels, kicks)
       goals += Int(ruled[k] is :goal(_))
     }
 

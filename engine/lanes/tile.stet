@@ -158,8 +158,8 @@ simd fn transpose_moves(from: [Moves], edit to: [Moves]) {
   claim every i: Lane, k: Lane { to[i].in_lane(k) == from[k].in_lane(i) }
 
   for p in 0..team_size {
-    transpose(i => from[i].strides[p].x, (i, row) => { to[i].strides[p].x = row })
-    transpose(i => from[i].strides[p].y, (i, row) => { to[i].strides[p].y = row })
+    transpose(i => from[i].travels[p].x, (i, row) => { to[i].travels[p].x = row })
+    transpose(i => from[i].travels[p].y, (i, row) => { to[i].travels[p].y = row })
   }
 
   transpose(i => from[i].kicks.x, (i, row) => { to[i].kicks.x = row })

@@ -14,9 +14,9 @@ import ./rolling { BallPlace, Speed, center_in, has_room }
 import ./rows { Lane, Lanes, Row, Vectors, has_lane, lane_count, lanes_where, per_lane }
 import ./shoving { Spots, place_in }
 import ./squad {
-  Call, Knowledge, Mate, Member, Outcome, Squad, calls_in, knowledge_of, outcome_of, senses_of,
+  Call, Effect, Knowledge, Mate, Member, Squad, calls_in, effect_of, knowledge_of, senses_of,
 }
-import ./tables { Impulse, Moves, Scene, Stride, TableView, kickoff, stuck }
+import ./tables { Impulse, Moves, Scene, TableView, Travel, kickoff, stuck }
 
 // The cells from `x` to `whistle`, which don't need the camera.
 type Feeling = Int where 2 <= it < 10
@@ -376,24 +376,24 @@ pub spec fn Outlet.decision(self, rows: [i16]) -> Decision {
   }
 }
 
-pub spec fn Decision.outcome(
+pub spec fn Decision.effect(
   self,
   before: Mate,
   member: Member,
   side: Side,
   k: Lane,
   table: TableView,
-) -> Outcome {
+) -> Effect {
   orders = orders_of(@orders[0], @orders[1], @orders[2], @orders[3])
-  outcome_of(orders, before.body.robot(k, Spots {}), member, side, table)
+  effect_of(orders, before.body.robot(k, Spots {}), member, side, table)
 }
 
 // Says that a player is left in one lane as a decision has it.
-spec fn Decision.leaves(self, mate: Mate, k: Lane, outcome: Outcome) -> Bool {
+spec fn Decision.leaves(self, mate: Mate, k: Lane, effect: Effect) -> Bool {
   say = @orders[4]
   mate.call[k] == (if say < 0 { -1 } else { say % 256 })
     and mate.kept.map(row => row[k]) == @memory
-    and mate.body.robot(k, Spots {}) == outcome.pose
+    and mate.body.robot(k, Spots {}) == effect.pose
 }
 
 // Says that a team has carried out these decisions in one match, and done nothing else there.
@@ -410,13 +410,13 @@ pub spec fn carries_out(
 ) -> Bool {
   opaque
 
-  first = a.outcome(before[0], 0, side, k, table)
-  second = b.outcome(before[1], 1, side, k, table)
-  third = c.outcome(before[2], 2, side, k, table)
+  first = a.effect(before[0], 0, side, k, table)
+  second = b.effect(before[1], 1, side, k, table)
+  third = c.effect(before[2], 2, side, k, table)
   a.leaves(after[0], k, first)
     and b.leaves(after[1], k, second)
     and c.leaves(after[2], k, third)
-    and moves.strides == [first.stride, second.stride, third.stride]
+    and moves.travels == [first.travel, second.travel, third.travel]
     and moves.kicks.x == first.kick.x + second.kick.x + third.kick.x
     and moves.kicks.y == first.kick.y + second.kick.y + third.kick.y
 }
@@ -455,9 +455,9 @@ pub simd fn Wiring.act(
     )
   }
 
-  a = @outlets[0].obey(0, side, scene, reaches[0], rows, edit squad[0], edit moves.strides[0])
-  b = @outlets[1].obey(1, side, scene, reaches[1], rows, edit squad[1], edit moves.strides[1])
-  c = @outlets[2].obey(2, side, scene, reaches[2], rows, edit squad[2], edit moves.strides[2])
+  a = @outlets[0].obey(0, side, scene, reaches[0], rows, edit squad[0], edit moves.travels[0])
+  b = @outlets[1].obey(1, side, scene, reaches[1], rows, edit squad[1], edit moves.travels[1])
+  c = @outlets[2].obey(2, side, scene, reaches[2], rows, edit squad[2], edit moves.travels[2])
   moves.kicks.x = per_lane(k => Impulse(a.x[k] + b.x[k] + c.x[k]))
   moves.kicks.y = per_lane(k => Impulse(a.y[k] + b.y[k] + c.y[k]))
 }
@@ -471,7 +471,7 @@ inline fn Outlet.obey(
   reach: Lanes,
   rows: [Row],
   edit mate: Mate,
-  edit stride: Vectors<Stride>,
+  edit travel: Vectors<Travel>,
 ) -> Vectors<Speed> {
   require rows.size == slot_count
 
@@ -480,10 +480,10 @@ inline fn Outlet.obey(
   claim mate.kept.size == @kept.size
   claim every k: Lane {
     decision = @decision_in(k, rows)
-    outcome = decision.outcome(old mate, member, side, k, scene.table(k))
-    decision.leaves(mate, k, outcome)
-      and outcome.stride == Vector { x: stride.x[k], y: stride.y[k] }
-      and outcome.kick == Vector { x: result.x[k], y: result.y[k] }
+    effect = decision.effect(old mate, member, side, k, scene.table(k))
+    decision.leaves(mate, k, effect)
+      and effect.travel == Vector { x: travel.x[k], y: travel.y[k] }
+      and effect.kick == Vector { x: result.x[k], y: result.y[k] }
   }
 
   [drive, turn, look, kick, say] = @orders
@@ -497,7 +497,7 @@ inline fn Outlet.obey(
   mate.call = per_lane(k => if rows[say][k] < 0 { Call(-1) } else { Call(rows[say][k] & 255) })
   move(
     edit mate.body,
-    edit stride,
+    edit travel,
     rows[drive],
     rows[turn],
     rows[look],
@@ -511,7 +511,7 @@ inline fn Outlet.obey(
 
 inline fn move(
   edit body: Body,
-  edit stride: Vectors<Stride>,
+  edit travel: Vectors<Travel>,
   drive: Row,
   turn: Row,
   look: Row,
@@ -523,16 +523,16 @@ inline fn move(
 ) -> Vectors<Speed> {
   proved require is_reach(reach, body, scene.robots[side.player(member + 1)], scene)
   claim every k: Lane {
-    outcome_of(
+    effect_of(
       orders_of(drive[k], turn[k], look[k], kick[k]),
       (old body).robot(k, Spots {}),
       member,
       side,
       scene.table(k),
     )
-      == Outcome {
+      == Effect {
         pose: body.robot(k, Spots {}),
-        stride: Vector { x: stride.x[k], y: stride.y[k] },
+        travel: Vector { x: travel.x[k], y: travel.y[k] },
         kick: Vector { x: result.x[k], y: result.y[k] },
       }
   }
@@ -556,7 +556,7 @@ inline fn move(
       == (old body).robot(k, scene.robots[side.player(member + 1)])
   }
 
-  stride = body.drive(drive, turn, look)
+  travel = body.drive(drive, turn, look)
   body.line_up(stopped, side.attack)
   impulse
 }
