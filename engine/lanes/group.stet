@@ -305,36 +305,9 @@ fn Group.consult_batch(
         moves[seat].in_lane(k),
       )
     } by {
-      reads_its_decision(
+      reads_decisions(
         batch.plan,
         @wirings[seat],
-        0,
-        side,
-        scenes[seat],
-        k,
-        before,
-        fed,
-        stale,
-        rows,
-        masks,
-      )
-      reads_its_decision(
-        batch.plan,
-        @wirings[seat],
-        1,
-        side,
-        scenes[seat],
-        k,
-        before,
-        fed,
-        stale,
-        rows,
-        masks,
-      )
-      reads_its_decision(
-        batch.plan,
-        @wirings[seat],
-        2,
         side,
         scenes[seat],
         k,
@@ -348,11 +321,11 @@ fn Group.consult_batch(
   }
 }
 
-// `fed` and `stale` are the workspace before the plan, and `rows` and `masks` after it.
-proof fn reads_its_decision(
+// After a plan, each player's results are what it would decide alone. `fed` and `stale` are the
+// workspace before the plan, and `rows` and `masks` after it.
+proof fn reads_decisions(
   plan: Plan,
   wiring: Wiring,
-  member: Member,
   side: Side,
   scene: Scene,
   k: Lane,
@@ -369,8 +342,12 @@ proof fn reads_its_decision(
   require has_room(scene.ball), is_sealed(plan, wiring), wiring.is_fed(fed, side, squad, scene)
   require lane_of(k, rows, masks) == lane_of(k, fed, stale).after(plan)
 
-  spec known = knowledge_of(member, side, squad, k, scene.table(k))
-  claim wiring.outlets[member].decision_in(k, rows) == decide(plan, wiring, member, known)
-
-  decides_alone(plan, wiring, member, known, lane_of(k, fed, stale))
+  spec table = scene.table(k)
+  claim every member: Member {
+    wiring.outlets[member].decision_in(k, rows)
+      == decide(plan, wiring, member, knowledge_of(member, side, squad, k, table))
+  } by {
+    known = knowledge_of(member, side, squad, k, table)
+    decides_alone(plan, wiring, member, known, lane_of(k, fed, stale))
+  }
 }
