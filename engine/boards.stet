@@ -9,6 +9,8 @@ pub const board_bounce = 12  // The sixteenths of its speed into a board that th
 // A ball that's already in a goal's mouth meets the side of the goal. Any other ball that's wide of
 // the mouth meets the end board.
 pub inline fn inside_boards(ball: Motion, was_in_mouth: Bool) -> Motion {
+  proved require ball.is_within(1 << 28)
+
   is_wide = not was_in_mouth and ball.y.abs() + ball_radius > goal_post
   half_length = if is_wide { goal_line } else { goal_line + goal_depth }
   (x, vx) = rebound(ball.x, ball.vx, half_length - ball_radius)

@@ -20,6 +20,8 @@ pub spec fn Motion.is_within(self, limit: Int) -> Bool {
 }
 
 pub inline fn Motion.add(edit self, change: Motion) {
+  proved require @is_within(1 << 28), change.is_within(1 << 28)
+
   self = Motion { x: @x + change.x, y: @y + change.y, vx: @vx + change.vx, vy: @vy + change.vy }
 }
 
