@@ -78,8 +78,6 @@ pub inline fn Contact.inward(self, movement: Vector) -> Int {
   proved require movement.is_within(232 * cm)
   claim 0 <= result <= 464 * cm
 
-  prove (movement.x * @apart.x).abs() <= 232 * cm * @distance
-  prove (movement.y * @apart.y).abs() <= 232 * cm * @distance
   max(0, -movement.dot(@apart) / @distance)
 }
 

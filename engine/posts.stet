@@ -126,13 +126,6 @@ fn along(from: Vector, end: Vector, parts: Int) -> Vector {
 proof fn parts_are_short(length: Int, first: Int, last: Int) {
   require length.abs() <= longest_stride, 0 <= first <= last
   claim (length * last / longest_stride - length * first / longest_stride).abs() <= last - first
-
-  prove (length * last - length * first).abs() <= longest_stride * (last - first)
-  prove if length >= 0 {
-    0 <= length * first <= length * last
-  } else {
-    length * last <= length * first <= 0
-  }
 }
 
 // Half a stride can't get from outside a post to its very center, where `touches` would be false.
@@ -151,6 +144,7 @@ proof fn is_barely_inside(outer: Vector, inner: Vector) {
   require inner.length_squared() < (3 * cm) * (3 * cm) <= outer.length_squared()
   claim inner.length_squared() >= (3 * cm - 2) * (3 * cm - 2)
 
+  // A move of one unit adds less than 6 cm to either square.
   prove inner.is_within(3 * cm - 1)
   prove outer.x * outer.x <= inner.x * inner.x + 6 * cm - 1
   prove outer.y * outer.y <= inner.y * inner.y + 6 * cm - 1
