@@ -1,4 +1,5 @@
 // Deals a league's teams into groups, and plays each pair of groups as a tile, on all cores.
+// README.md in this folder says how the vector code fits together.
 
 import parallel
 
