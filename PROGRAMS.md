@@ -22,6 +22,9 @@ A shirt may also have a substitute, which is written in just the same way, and t
 time. There's no whistle for that, so it may start anywhere on the table, and on the move. Its
 variables start at 0, whatever its starter's were.
 
+In a standard match, the starter's orders are carried out in ticks 1 to 1800, so the orders shown in
+frame 1800 are the substitute's. In a match of 0 or 1 ticks, the starter never plays.
+
 ## The table
 It's 240 cm by 160 cm, with boards all around and goals that are 52 cm wide. The center spot is
 0, 0. Whichever end a team plays at, it sees the goal that it attacks at x = 120, with positive y to

@@ -1,4 +1,4 @@
-// A match's report, for coaches. README.md says what its words mean.
+// A match's report, for coaches. REPORTS.md says what its words mean.
 
 import ../game { Match, standard_ticks }
 import ../lineup { Team }

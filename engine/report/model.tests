@@ -1,4 +1,4 @@
-// A slow report that searches a match's frames, written from README.md's words. Of the real one's
+// A slow report that searches a match's frames, written from REPORTS.md's words. Of the real one's
 // code it shares only `Path.meets`.
 
 import /demo/teams as samples
